@@ -1,0 +1,63 @@
+import ./samples { drawn, in_cells, scattered }
+
+test "a grid with no marks has no patches" { expect trace(drawn("..\n..")).is_empty() }
+
+test "a patch is traced counterclockwise, with a point only where it turns" {
+  expect trace(drawn("#..\n###")) == [in_cells([(0, 0), (3, 0), (3, 1), (1, 1), (1, 2), (0, 2)])]
+}
+
+test "separate patches are traced separately" {
+  expect trace(drawn("#.#"))
+    == [in_cells([(0, 0), (1, 0), (1, 1), (0, 1)]), in_cells([(2, 0), (3, 0), (3, 1), (2, 1)])]
+}
+
+test "cells that share a corner are one patch" {
+  expect trace(drawn(".#\n#."))
+    == [in_cells([(0, 0), (1, 0), (1, 1), (2, 1), (2, 2), (1, 2), (1, 1), (0, 1)])]
+}
+
+test "a lake and its island are inside the patch around them" {
+  expect trace(drawn("#####\n#...#\n#.#.#\n#...#\n#####"))
+    == [in_cells([(0, 0), (5, 0), (5, 5), (0, 5)])]
+}
+
+// The cells that can be reached from beyond the grid without stepping on a mark.
+fn open_country(marks: Marks) -> Set<(Int, Int)> {
+  var reached = Set<(Int, Int)>(), waiting: List<(Int, Int)> = [(-1, -1)]
+  while waiting.pop() is some((x, y)) {
+    if not (-1 <= x <= marks.columns and -1 <= y <= marks.rows) or reached.has((x, y)) { continue }
+    is_on_grid = 0 <= x < marks.columns and 0 <= y < marks.rows
+    if is_on_grid and marks.cells[y * marks.columns + x] { continue }
+    reached.add((x, y))
+    waiting.extend([(x + 1, y), (x - 1, y), (x, y + 1), (x, y - 1)])
+  }
+
+  reached
+}
+
+// How often the rings go around a cell, counted from the upright edges east of it.
+fn windings(rings: [List<Point>], column: Int, row: Int) -> Int {
+  var total = 0
+  level = row * cell_steps + 1
+  for ring in rings {
+    for i, from in ring {
+      to = ring[(i + 1) % ring.size]
+      if from.x <= column * cell_steps { continue }
+      if from.y < level < to.y { total += 1 }
+      if to.y < level < from.y { total -= 1 }
+    }
+  }
+
+  total
+}
+
+test "the rings go once around exactly the cells that aren't open country" (seed: Int) {
+  marks = scattered(seed, 12)
+  rings = trace(marks)
+  open = open_country(marks)
+  for row in 0..marks.rows {
+    for column in 0..marks.columns {
+      expect windings(rings, column, row) == if open.has((column, row)) { 0 } else { 1 }
+    }
+  }
+}
