@@ -9,3 +9,11 @@ pub const cell_steps = 25
 pub type Coordinate = Int where -250_000_000 <= it <= 250_000_000
 
 pub data Point { x: Coordinate, y: Coordinate }
+
+pub type CornerLimit = Int where it >= 3, "has to be at least 3"
+
+// Twice the area of the triangle. It's positive if c is left of the line from a to b, negative if
+// it's to the right, and zero if it's on that line.
+pub fn turn(a: Point, b: Point, c: Point) -> Int {
+  (b.x - a.x) * (c.y - a.y) - (b.y - a.y) * (c.x - a.x)
+}

@@ -1,3 +1,4 @@
+import ./geometry { turn }
 import ./samples { drawn, in_cells, scattered }
 
 test "a grid with no marks has no patches" { expect trace(drawn("..\n..")).is_empty() }
@@ -58,6 +59,38 @@ test "the rings go once around exactly the cells that aren't open country" (seed
   for row in 0..marks.rows {
     for column in 0..marks.columns {
       expect windings(rings, column, row) == if open.has((column, row)) { 0 } else { 1 }
+    }
+  }
+}
+
+fn outline_of(picture: Str, limit: CornerLimit) -> List<Point> {
+  convex_outline(trace(drawn(picture))[0], limit)
+}
+
+test "the old outline closes a bay, however many corners it may have" {
+  expect outline_of("#.#\n#.#\n###", 100) == in_cells([(0, 0), (3, 0), (3, 3), (0, 3)])
+}
+
+test "the edge that adds the least area is dropped" {
+  picture = "##..\n####\n####"
+  expect outline_of(picture, 5) == in_cells([(0, 0), (4, 0), (4, 2), (2, 3), (0, 3)])
+  expect outline_of(picture, 4) == in_cells([(0, 0), (4, 0), (4, 3), (0, 3)])
+}
+
+test "a square becomes a triangle of twice its area" {
+  [a, b, c] = outline_of("#", 3) else panic("it isn't a triangle")
+  expect turn(a, b, c) == 4 * cell_steps * cell_steps
+}
+
+test "the old outline is convex, within the limit, and holds its ring" (seed: Int, extra: u8) {
+  limit = 3 + Int(extra) % 8
+  for ring in trace(scattered(seed, 30)) {
+    outline = convex_outline(ring, limit)
+    expect 3 <= outline.size <= limit
+    for i, from in outline {
+      to = outline[(i + 1) % outline.size]
+      expect ring.all(point => turn(from, to, point) >= 0)
+      expect outline.count(corner => turn(from, to, corner) > 0) == outline.size - 2
     }
   }
 }
