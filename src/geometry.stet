@@ -17,3 +17,46 @@ pub type CornerLimit = Int where it >= 3, "has to be at least 3"
 pub fn turn(a: Point, b: Point, c: Point) -> Int {
   (b.x - a.x) * (c.y - a.y) - (b.y - a.y) * (c.x - a.x)
 }
+
+pub data Edge { from: Point, to: Point }
+
+// The edge that starts at a ring's corner. The last one leads back to the first corner.
+pub fn edge_at(ring: [Point], index: Int) -> Edge {
+  require 0 <= index < ring.size
+
+  Edge { from: ring[index], to: ring[if index + 1 == ring.size { 0 } else { index + 1 }] }
+}
+
+// The smallest upright rectangle around something.
+pub data Bounds { west: Coordinate, south: Coordinate, east: Coordinate, north: Coordinate }
+
+pub fn Edge.bounds(self) -> Bounds {
+  Bounds {
+    west: min(@from.x, @to.x),
+    south: min(@from.y, @to.y),
+    east: max(@from.x, @to.x),
+    north: max(@from.y, @to.y),
+  }
+}
+
+pub fn Bounds.overlaps(self, other: Bounds) -> Bool {
+  @west <= other.east and other.west <= @east and @south <= other.north and other.south <= @north
+}
+
+fn Edge.is_to_one_side_of(self, line: Edge) -> Bool {
+  start = turn(line.from, line.to, @from)
+  end = turn(line.from, line.to, @to)
+  (start > 0 and end > 0) or (start < 0 and end < 0)
+}
+
+// Whether two edges cross or touch, even at an end.
+pub fn Edge.meets(self, other: Edge) -> Bool {
+  @bounds().overlaps(other.bounds())
+    and not @is_to_one_side_of(other)
+    and not other.is_to_one_side_of(self)
+}
+
+// Whether the path from a through b to c goes back over itself, or repeats a point.
+pub fn doubles_back(a: Point, b: Point, c: Point) -> Bool {
+  turn(a, b, c) == 0 and (a.x - b.x) * (c.x - b.x) + (a.y - b.y) * (c.y - b.y) >= 0
+}
