@@ -27,3 +27,29 @@ pub fn scattered(seed: Int, side: Int) -> Marks {
 pub fn in_cells(corners: [(Int, Int)]) -> List<Point> {
   corners.map(((x, y)) => Point { x: x * cell_steps, y: y * cell_steps })
 }
+
+// A ring of 3 to 8 corners anywhere on or near a grid of 6 by 6 cells. It may cross itself.
+pub fn wild_ring(edit rng: random.Rng) -> List<Point> {
+  // Whole cells often put a centre right on an edge.
+  unit = if rng.chance(0.5) { cell_steps } else { 1 }
+  reach = 8 * cell_steps / unit
+  List.filled_by(rng.between(3, 8), _ => Point {
+    x: rng.below(reach) * unit - cell_steps,
+    y: rng.below(reach) * unit - cell_steps,
+  })
+}
+
+// A slow model of whether a point, in half steps, is inside a ring or on it. Unlike the program, it
+// looks north from the point.
+pub fn model_covers(ring: [Point], x: Int, y: Int) -> Bool {
+  var is_inside = false
+  for i, from in ring {
+    to = ring[(i + 1) % ring.size]
+    (x0, y0, x1, y1) = (2 * from.x - x, 2 * from.y - y, 2 * to.x - x, 2 * to.y - y)
+    cross = x0 * y1 - y0 * x1
+    if cross == 0 and x0 * x1 + y0 * y1 <= 0 { return true }
+    if (x0 <= 0 < x1 and cross < 0) or (x1 <= 0 < x0 and cross > 0) { is_inside = not is_inside }
+  }
+
+  is_inside
+}
