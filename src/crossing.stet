@@ -2,6 +2,7 @@
 part proofs/crossing
 
 import ./geometry { Edge, Point, doubles_back, edge_at, turn }
+import ./proofs/averages { average_is_between }
 
 // A place on each of two edges: first / whole of the way along one, and second / whole along the
 // other. Edges between whole points can only meet at such fractions.

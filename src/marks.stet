@@ -7,3 +7,16 @@ pub type Side = Int where 1 <= it <= max_side
 
 // The cells go row by row, from the south-west corner.
 pub data Marks { columns: Side, rows: Side, cells: List<Bool> } where cells.size == columns * rows
+
+pub type Index = Int where 0 <= it < max_side
+
+// Columns count from the west, and rows from the south.
+pub data Cell { column: Index, row: Index }
+
+pub fn Marks.index_of(self, cell: Cell) -> Int {
+  require cell.column < @columns, cell.row < @rows
+  claim 0 <= result < @cells.size
+  claim result % @columns == cell.column and result / @columns == cell.row
+
+  cell.row * @columns + cell.column
+}

@@ -1,12 +1,12 @@
 // Finds the cells whose centres a polygon covers.
 import ./geometry { Edge, Point, cell_steps, edge_at }
-import ./marks { Side }
+import ./marks { Index, Side }
 
 // The cells of one row, from column `start` up to but not including column `end`.
-pub data Span { row: Int, start: Int, end: Int }
+pub data Span { row: Index, start: Int, end: Int }
 
 // Where a cell's centre is along either axis. It's in half steps, since it falls between two steps.
-pub fn centre(index: Int) -> Int { (2 * index + 1) * cell_steps }
+pub fn centre(index: Index) -> Int { (2 * index + 1) * cell_steps }
 
 // The first row whose centres are north of y.
 fn first_row_above(y: Int) -> Int { (2 * y - cell_steps).ceil_div(2 * cell_steps) }

@@ -1,11 +1,5 @@
 part of crossing
 
-// A weighted average lies between its two ends.
-proof fn average_is_between(a: Int, b: Int, share: Int, whole: Int) {
-  require 0 <= share <= whole
-  claim min(a, b) * whole <= a * (whole - share) + b * share <= max(a, b) * whole
-}
-
 proof fn shared_point_is_in_both_bounds(one: Edge, other: Edge, at: Places) {
   require coincide(one, other, at)
   claim one.bounds().overlaps(other.bounds())

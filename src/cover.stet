@@ -1,0 +1,144 @@
+// The check that every marked cell lies wholly inside one polygon.
+part proofs/cover
+
+import ./geometry { Edge, Point, cell_steps, edge_at }
+import ./marks { Cell, Index, Marks }
+import ./proofs/averages { average_is_between }
+import ./raster
+
+// A place on an edge, part / whole of the way along it.
+pub spec data Place { part: Int, whole: Int }
+
+// That place on the edge is within the cell, and not just on its border.
+pub spec fn is_within(edge: Edge, at: Place, cell: Cell) -> Bool {
+  x = edge.from.x * (at.whole - at.part) + edge.to.x * at.part
+  y = edge.from.y * (at.whole - at.part) + edge.to.y * at.part
+  0 <= at.part <= at.whole
+    and cell.column * cell_steps * at.whole < x < (cell.column + 1) * cell_steps * at.whole
+    and cell.row * cell_steps * at.whole < y < (cell.row + 1) * cell_steps * at.whole
+}
+
+// The edge crosses the ray that runs east from the cell's centre. This counts in half steps.
+pub spec fn crosses_ray(edge: Edge, cell: Cell) -> Bool {
+  (x, y) = ((2 * cell.column + 1) * cell_steps, (2 * cell.row + 1) * cell_steps)
+  (low, high) = if edge.from.y < edge.to.y { (edge.from, edge.to) } else { (edge.to, edge.from) }
+  2 * low.y < y < 2 * high.y
+    and (x - 2 * low.x) * (high.y - low.y) < (y - 2 * low.y) * (high.x - low.x)
+}
+
+// The cell's centre is inside, by the even-odd rule, and no part of the boundary is within the
+// cell.
+pub spec fn encloses(edges: [Edge], cell: Cell) -> Bool {
+  edges.count(edge => crosses_ray(edge, cell)) % 2 == 1 and every edge in edges {
+    every at: Place { not is_within(edge, at, cell) }
+  }
+}
+
+pub spec fn boundary(ring: [Point]) -> [Edge] {
+  range_list(0, ring.size).map(i => Edge { from: ring[i], to: ring[(i + 1) % ring.size] })
+}
+
+pub spec fn is_covered(polygons: [List<Point>], cell: Cell) -> Bool {
+  any ring in polygons { encloses(boundary(ring), cell) }
+}
+
+pub spec fn cell_at(marks: Marks, index: Int) -> Cell {
+  require 0 <= index < marks.cells.size
+
+  Cell { column: index % marks.columns, row: index / marks.columns }
+}
+
+pub spec fn leaves_nobody_out(polygons: [List<Point>], marks: Marks) -> Bool {
+  every index, is_marked in marks.cells {
+    if is_marked { is_covered(polygons, cell_at(marks, index)) }
+  }
+}
+
+// Returns a marked cell that isn't wholly inside any one of the polygons, if there is one.
+pub fn first_left_out(polygons: [List<Point>], marks: Marks) -> Cell? {
+  claim if result is none { leaves_nobody_out(polygons, marks) }
+
+  var waiting = copy marks.cells
+  for ring in polygons {
+    invariant waiting.size == marks.cells.size
+    invariant every i in 0..waiting.size {
+      if marks.cells[i] and not waiting[i] { is_covered(polygons, cell_at(marks, i)) }
+    }
+
+    cross_off(ring, marks, edit waiting)
+  }
+
+  index = try waiting.find(true)
+  Cell { column: index % marks.columns, row: index / marks.columns }
+}
+
+spec fn only_enclosed_go(before: [Bool], after: [Bool], edges: [Edge], marks: Marks) -> Bool {
+  before.size == after.size == marks.cells.size and every i in 0..before.size {
+    if before[i] and not after[i] { encloses(edges, cell_at(marks, i)) }
+  }
+}
+
+// Crosses off the waiting cells that are wholly inside the ring.
+fn cross_off(ring: [Point], marks: Marks, edit waiting: [Bool]) {
+  require waiting.size == marks.cells.size
+  claim only_enclosed_go(old waiting, waiting, boundary(ring), marks)
+
+  edges = edges_of(ring)
+
+  // The spans only say where to look, so a mistake in them can't let a cell pass.
+  for span in raster.spans(ring, marks.columns, marks.rows) {
+    invariant only_enclosed_go(old waiting, waiting, edges, marks)
+
+    nearby = edges.filter(edge => reaches_row(edge, span.row))
+    for column in span.start..span.end {
+      invariant only_enclosed_go(old waiting, waiting, edges, marks)
+
+      cell = Cell { column, row: span.row }
+      index = marks.index_of(cell)
+      if waiting[index] and holds(nearby, cell) {
+        proof nearby_edges_decide(edges, nearby, cell)
+        waiting[index] = false
+      }
+    }
+  }
+}
+
+fn edges_of(ring: [Point]) -> List<Edge> {
+  claim result == boundary(ring)
+
+  List.filled_by(ring.size, i => edge_at(ring, i))
+}
+
+fn holds(edges: [Edge], cell: Cell) -> Bool {
+  edges.count(edge => passes_east(edge, cell)) % 2 == 1 and not edges.any(edge => cuts(edge, cell))
+}
+
+fn reaches_row(edge: Edge, row: Index) -> Bool {
+  bounds = edge.bounds()
+  bounds.south < (row + 1) * cell_steps and bounds.north > row * cell_steps
+}
+
+fn reaches_column(edge: Edge, column: Index) -> Bool {
+  bounds = edge.bounds()
+  bounds.west < (column + 1) * cell_steps and bounds.east > column * cell_steps
+}
+
+// Twice the turn from the edge to the cell's centre, so it's positive if that's on the left.
+fn offset(edge: Edge, cell: Cell) -> Int {
+  (edge.to.x - edge.from.x) * (raster.centre(cell.row) - 2 * edge.from.y)
+    - (edge.to.y - edge.from.y) * (raster.centre(cell.column) - 2 * edge.from.x)
+}
+
+fn passes_east(edge: Edge, cell: Cell) -> Bool {
+  level = raster.centre(cell.row)
+  (2 * edge.from.y < level < 2 * edge.to.y and offset(edge, cell) > 0)
+    or (2 * edge.to.y < level < 2 * edge.from.y and offset(edge, cell) < 0)
+}
+
+fn cuts(edge: Edge, cell: Cell) -> Bool {
+  // The line misses the cell if the centre's offset is at least what any corner adds to it.
+  margin = cell_steps * ((edge.to.x - edge.from.x).abs() + (edge.to.y - edge.from.y).abs())
+  reaches_column(edge, cell.column)
+    and reaches_row(edge, cell.row)
+    and (edge.from == edge.to or offset(edge, cell).abs() < margin)
+}
