@@ -1,7 +1,8 @@
-// Ways for tests to write marks and rings.
+// Sample marks, rings and populations for tests, and slow models to compare the program with.
 import random
 import ./geometry { Point, cell_steps }
 import ./marks { Marks }
+import ./people { People }
 
 // Reads a picture, with north at the top and # for a marked cell.
 pub fn drawn(picture: Str) -> Marks {
@@ -52,4 +53,23 @@ pub fn model_covers(ring: [Point], x: Int, y: Int) -> Bool {
   }
 
   is_inside
+}
+
+// A slow model of the count, which asks of each cell whether some polygon covers its centre.
+pub fn model_count(polygons: [List<Point>], marks: Marks, population: [People]) -> People {
+  var total: People = 0
+  for index, people in population {
+    (x, y) = (50 * (index % marks.columns) + 25, 50 * (index / marks.columns) + 25)
+    if not marks.cells[index] and polygons.any(ring => model_covers(ring, x, y)) { total += people }
+  }
+
+  total
+}
+
+// A population with a few crowded cells, and some empty ones.
+pub fn settled(seed: Int, marks: Marks) -> List<People> {
+  var rng = random.new(seed)
+  marks.cells.map(
+    _ => People.units(rng.below(4) * rng.below(if rng.chance(0.1) { 900_000 } else { 9000 }))
+  )
 }
