@@ -1,0 +1,61 @@
+// Finds the edges of a changing ring that meet a given edge, without trying them all.
+//
+// It's a binary tree of bounds over the edges' positions in the ring. Edges that are close in the
+// ring are close on the map, so the bounds stay tight with no sorting or rebalancing.
+import ./geometry { Bounds, Edge }
+
+pub type EdgeTree {
+  edges: List<Edge?>,
+  // Node 1 is the root, node n has children 2n and 2n + 1, and edge i is at node edges.size + i.
+  bounds: List<Bounds?>,
+}
+
+pub fn EdgeTree.new(edges: [Edge]) -> EdgeTree {
+  var tree = EdgeTree {
+    edges: edges.map(edge => some(edge)),
+    bounds: List.filled(2 * edges.size, none),
+  }
+
+  for i, edge in edges { tree.bounds[edges.size + i] = edge.bounds() }
+  for node in reverse 1..edges.size { tree.refresh(node) }
+  tree
+}
+
+// Replaces the edge at a position, or removes it.
+pub fn EdgeTree.set(edit self, position: Int, edge: Edge?) {
+  @edges[position] = edge
+  var node = @edges.size + position
+  @bounds[node] = edge?.bounds()
+  while node > 1 {
+    node /= 2
+    @refresh(node)
+  }
+}
+
+fn EdgeTree.refresh(edit self, node: Int) {
+  @bounds[node] = match (@bounds[2 * node], @bounds[2 * node + 1]) {
+    (some(a), some(b)) => Bounds {
+      west: min(a.west, b.west),
+      south: min(a.south, b.south),
+      east: max(a.east, b.east),
+      north: max(a.north, b.north),
+    }
+    (a, b) => a else b
+  }
+}
+
+// Whether the probe crosses or touches an edge, other than those at the ignored positions.
+pub fn EdgeTree.meets(self, probe: Edge, ignored: [Int]) -> Bool {
+  not @edges.is_empty() and @meets_below(1, probe, ignored)
+}
+
+fn EdgeTree.meets_below(self, node: Int, probe: Edge, ignored: [Int]) -> Bool {
+  bounds = @bounds[node] else return false
+  if not bounds.overlaps(probe.bounds()) { return false }
+  if node < @edges.size {
+    return @meets_below(2 * node, probe, ignored) or @meets_below(2 * node + 1, probe, ignored)
+  }
+
+  position = node - @edges.size
+  not ignored.has(position) and @edges[position] is some(edge) and edge.meets(probe)
+}
