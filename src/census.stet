@@ -1,5 +1,5 @@
 // Counts the people whom a warning reaches needlessly: those who live outside the marked cells.
-import ./geometry { Point }
+import ./geometry { Edge, Point }
 import ./marks { Marks, Side }
 import ./people { People }
 import ./raster
@@ -46,4 +46,22 @@ pub fn Census.needlessly_warned(self, polygons: [List<Point>]) -> People {
   }
 
   total
+}
+
+// Estimates the people in unmarked cells due west of an edge, as if each cell's were spread evenly
+// across it. It's negative for an edge that runs south, so that adding up a counterclockwise ring's
+// edges gives the people inside.
+pub fn Census.west_of(self, edge: Edge) -> F64 {
+  var units = 0.0
+  raster.each_crossing(edge, @rows, (row, numerator, denominator) => {
+    // Nobody is known to live beyond the grid.
+    across = (F64(numerator) / F64(denominator) + 0.5).clamp(0.0, F64(@columns))
+    column = across.to_int_clamped(0, @columns - 1)
+    index = row * @columns + column
+    before = @total_before(index)
+    units += F64((before - @total_before(row * @columns)).units)
+      + (across - F64(column)) * F64((@running_totals[index] - before).units)
+  })
+
+  (if edge.from.y < edge.to.y { units } else { -units }) / 1000.0
 }

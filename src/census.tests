@@ -24,3 +24,11 @@ test "the count matches a model that tries every cell" (seed: Int) {
   expect Census(marks, population).needlessly_warned(polygons)
     == model_count(polygons, marks, population)
 }
+
+test "an edge's estimate takes a share of the cell that it cuts" {
+  (south, north) = (Point { x: 60, y: 0 }, Point { x: 60, y: 25 })
+  expect (row_of_four().west_of(Edge { from: south, to: north }) - 121.0).abs() < 1e-9
+  expect (row_of_four().west_of(Edge { from: north, to: south }) + 121.0).abs() < 1e-9
+  expect row_of_four().west_of(Edge { from: Point { x: 900, y: -90 }, to: Point { x: 900, y: 90 } })
+    == 4301.0
+}

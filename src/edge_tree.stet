@@ -34,12 +34,7 @@ pub fn EdgeTree.set(edit self, position: Int, edge: Edge?) {
 
 fn EdgeTree.refresh(edit self, node: Int) {
   @bounds[node] = match (@bounds[2 * node], @bounds[2 * node + 1]) {
-    (some(a), some(b)) => Bounds {
-      west: min(a.west, b.west),
-      south: min(a.south, b.south),
-      east: max(a.east, b.east),
-      north: max(a.north, b.north),
-    }
+    (some(a), some(b)) => a.around(b)
     (a, b) => a else b
   }
 }

@@ -39,6 +39,15 @@ pub fn Edge.bounds(self) -> Bounds {
   }
 }
 
+pub fn Bounds.around(self, other: Bounds) -> Bounds {
+  Bounds {
+    west: min(@west, other.west),
+    south: min(@south, other.south),
+    east: max(@east, other.east),
+    north: max(@north, other.north),
+  }
+}
+
 pub fn Bounds.overlaps(self, other: Bounds) -> Bool {
   @west <= other.east and other.west <= @east and @south <= other.north and other.south <= @north
 }

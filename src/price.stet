@@ -1,0 +1,31 @@
+// What it costs to add ground to one patch's outline, counted in people.
+//
+// It's the people who live on that ground, plus a charge for its area. Without that charge a bay of
+// open water would be free to fill, and would go before the smallest notch on land.
+import ./census { Census }
+import ./geometry { Bounds, Edge, Point, cell_steps, edge_at, turn }
+
+// A cell's area as `turn` gives it.
+const cell_area = F64(2 * cell_steps * cell_steps)
+
+// Where nobody lives, area alone decides.
+const least_density = 0.001
+
+// The charge for one unit of `turn`'s area. It's the average density of the ground around the ring,
+// within its bounds, so that area and people weigh about the same in a city and in the hills.
+pub fn area_price(ring: [Point], bounds: Bounds, census: Census) -> F64 {
+  upright = [bounds.east, bounds.west].map(x => Edge {
+    from: Point { x, y: bounds.south },
+    to: Point { x, y: bounds.north },
+  })
+
+  var people = census.west_of(upright[0]) - census.west_of(upright[1])
+  var area = 2.0 * F64(bounds.east - bounds.west) * F64(bounds.north - bounds.south)
+  for i in 0..ring.size {
+    edge = edge_at(ring, i)
+    people -= census.west_of(edge)
+    area -= F64(turn(ring[0], edge.from, edge.to))
+  }
+
+  max(people / max(area, cell_area), least_density / cell_area)
+}

@@ -1,0 +1,155 @@
+// The new method. It starts from a patch's trace, and makes the cheapest outward change that keeps
+// the ring simple, again and again, until few enough corners are left.
+import ./census { Census }
+import ./edge_tree { EdgeTree }
+import ./geometry { Bounds, CornerLimit, Edge, Point, doubles_back, edge_at }
+import ./outward { Stretch }
+import ./price
+
+// Returns the outline of one traced patch. It's over the limit if the changes run out first, as
+// they do for a rectangle with a limit of three.
+pub fn bayed_outline(trace: [Point], limit: CornerLimit, census: Census) -> List<Point> {
+  var ring = Ring(outward.open_pinches(trace), census)
+  while ring.size > 3 and ring.changes.pop(is_cheaper) is some(change) {
+    if not ring.is_current(change) { continue }
+
+    // Within the limit, only corners on a straight line still go.
+    if ring.size <= limit and change.area > 0 { break }
+
+    // A ring only grows, so what blocks a change now will go on blocking it.
+    if ring.stays_simple(change) { ring.apply(change, census) }
+  }
+
+  ring.points()
+}
+
+// A corner of the ring, with the edge that starts at it.
+type Corner {
+  point: Point,
+  previous: Int,
+  next: Int,
+  people_west: F64,  // Census.west_of the edge
+  version: Int = 0,  // This goes up whenever the changes proposed for the edge go out of date.
+}
+
+// Replaces the corner at `position` and the next one with `tip`.
+type Change { position: Int, version: Int, tip: Point, area: Int, cost: F64 }
+
+// Ties are broken by position, so the result doesn't depend on the heap's own order.
+fn is_cheaper(a: Change, b: Change) -> Bool {
+  (a.cost, a.position, a.tip.x, a.tip.y) < (b.cost, b.position, b.tip.x, b.tip.y)
+}
+
+type Ring {
+  corners: List<Corner>,  // Removed corners keep their places, and are unlinked.
+  size: Int,
+  start: Int = 0,  // the position of a corner that's still in the ring
+  edges: EdgeTree,
+  changes: Heap<Change> = Heap(),
+  reach: Bounds,
+  area_price: F64,
+}
+
+fn Ring.new(points: [Point], census: Census) -> Ring {
+  size = points.size
+  edges = List.filled_by(size, i => edge_at(points, i))
+  var bounds = edges[0].bounds()
+  for edge in edges { bounds = bounds.around(edge.bounds()) }
+
+  var ring = Ring {
+    corners: List.filled_by(size, i => Corner {
+      point: points[i],
+      previous: (i + size - 1) % size,
+      next: (i + 1) % size,
+      people_west: census.west_of(edges[i]),
+    }),
+    size,
+    edges: EdgeTree(edges),
+    reach: reach_around(bounds),
+    area_price: price.area_price(points, bounds, census),
+  }
+
+  for position in 0..size { ring.propose(position, census) }
+  ring
+}
+
+// Nearly parallel edges meet far away, so a corner may only go the patch's own length beyond it.
+fn reach_around(bounds: Bounds) -> Bounds {
+  length = max(bounds.east - bounds.west, bounds.north - bounds.south)
+  Bounds {
+    west: bounds.west - length,
+    south: bounds.south - length,
+    east: bounds.east + length,
+    north: bounds.north + length,
+  }
+}
+
+fn Ring.point(self, position: Int) -> Point { @corners[position].point }
+fn Ring.previous(self, position: Int) -> Int { @corners[position].previous }
+fn Ring.next(self, position: Int) -> Int { @corners[position].next }
+
+// The positions of the stretch whose middle edge starts at b.
+fn Ring.stretch_at(self, b: Int) -> (Int, Int, Int, Int) {
+  (@previous(b), b, @next(b), @next(@next(b)))
+}
+
+// Queues the changes that would remove the edge at a position, in place of any earlier ones.
+fn Ring.propose(edit self, position: Int, census: Census) {
+  @corners[position].version += 1
+  (a, b, c, d) = @stretch_at(position)
+  stretch = Stretch { a: @point(a), b: @point(b), c: @point(c), d: @point(d) }
+  for candidate in [stretch.bridge(), stretch.join(@reach)] {
+    tip = candidate else continue
+    area = stretch.added_area(tip) else panic("a proposed tip only adds ground")
+    people = census.west_of(Edge { from: stretch.a, to: tip })
+      + census.west_of(Edge { from: tip, to: stretch.d })
+      - (@corners[a].people_west + @corners[b].people_west + @corners[c].people_west)
+    cost = if area == 0 { 0.0 } else { people + @area_price * F64(area) }
+    @changes.push(Change { position, version: @corners[b].version, tip, area, cost }, is_cheaper)
+  }
+}
+
+fn Ring.is_current(self, change: Change) -> Bool {
+  change.version == @corners[change.position].version
+}
+
+fn Ring.stays_simple(self, change: Change) -> Bool {
+  (a, b, c, d) = @stretch_at(change.position)
+  (start, tip, end) = (@point(a), change.tip, @point(d))
+  not doubles_back(@point(@previous(a)), start, tip)
+    and not doubles_back(start, tip, end)
+    and not doubles_back(tip, end, @point(@next(d)))
+    and not @edges.meets(Edge { from: start, to: tip }, [@previous(a), a, b, c])
+    and not @edges.meets(Edge { from: tip, to: end }, [a, b, c, d])
+}
+
+fn Ring.apply(edit self, change: Change, census: Census) {
+  (a, b, c, d) = @stretch_at(change.position)
+  @corners[b].point = change.tip
+  @corners[b].next = d
+  @corners[d].previous = b
+  @corners[c].version += 1
+  @edges.set(c, none)
+  @size -= 1
+  @start = b
+
+  for position in [a, b] {
+    edge = Edge { from: @point(position), to: @point(@next(position)) }
+    @edges.set(position, edge)
+    @corners[position].people_west = census.west_of(edge)
+  }
+
+  for position in [@previous(a), a, b, d] { @propose(position, census) }
+}
+
+// The corners that are left, from the one furthest south, and then furthest west.
+fn Ring.points(self) -> List<Point> {
+  var points = List<Point>(), position = @start
+  for _ in 0..@size {
+    points.push(@point(position))
+    position = @next(position)
+  }
+
+  first = points.find_min_by(point => (point.y, point.x)) else panic("a ring has corners")
+  points[first..] + points[..first]
+}
