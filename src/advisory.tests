@@ -1,0 +1,62 @@
+import ./legacy { Legacy }
+import ./samples { drawn, in_cells, model_count, scattered, settled }
+
+// The marked cell is the middle one of three.
+fn choose_between(convex: List<Point>, bayed: List<Point>) -> Advisory {
+  marks = drawn(".#.")
+  Advisory.choose([convex], [bayed], marks, 5, Census(marks, [10, 500, 10.001]))
+}
+
+fn block(west: Int, east: Int) -> List<Point> {
+  in_cells([(west, 0), (east, 0), (east, 1), (west, 1)])
+}
+
+test "the new outline is published if it warns fewer people needlessly, or as many" {
+  bayed = each(block(1, 2), block(-1, 2))
+  advisory = choose_between(block(0, 2), bayed)
+  expect advisory.method == :bayed and advisory.outline == [bayed]
+}
+
+test "the old outline is published if the new one warns even slightly more" {
+  advisory = choose_between(block(0, 2), block(1, 3))
+  expect advisory.method == :convex and advisory.outline == [block(0, 2)]
+  expect advisory.verdicts == Verdicts { convex: :passed(10), bayed: :passed(10.001) }
+}
+
+fn expect_fallback(bayed: List<Point>, fault: Fault) {
+  advisory = choose_between(block(0, 3), bayed)
+  expect advisory.method == :convex and advisory.outline == [block(0, 3)]
+  expect advisory.verdicts.bayed == :failed(fault)
+}
+
+test "the old outline is published if the new one fails any check" {
+  expect_fallback(in_cells([(1, -1), (2, -1), (2, 0), (2, 1), (1, 1), (1, 0)]), :too_many_corners)
+  expect_fallback(in_cells([(1, 0), (2, 0), (2, 2), (3, 1), (1, 1)]), :crosses_itself)
+  expect_fallback(block(0, 1), :leaves_out(Cell { column: 1, row: 0 }))
+}
+
+test "a wrong outline from the C module is never published" {
+  marks = drawn(".#.")
+  Legacy.convex_outline.answer_next(block(0, 1))
+  expect Advisory.draw(marks, 4, Census(marks, [0, 0, 0])).outline == [block(1, 2)]
+}
+
+test "nothing is published if the C module's tracing misses a patch" {
+  marks = drawn("#.#")
+  Legacy.trace.answer_next([block(0, 1)])
+  expect Advisory.draw(marks, 4, Census(marks, [0, 0, 0])) fails NothingSafe { .. }
+}
+
+test "any marks get an advisory, which is no worse than the old module's" (seed: Int, extra: u8) {
+  marks = scattered(seed, 16)
+  population = settled(seed, marks)
+  limit = 3 + Int(extra) % 12
+  advisory = Advisory.draw(marks, limit, Census(marks, population))
+
+  convex = legacy.trace(marks).map(trace => legacy.convex_outline(trace, limit))
+  old_count = model_count(convex, marks, population)
+  count = model_count(advisory.outline, marks, population)
+  expect advisory.verdicts.convex == :passed(old_count)
+  expect count <= old_count
+  if advisory.method == :bayed { expect advisory.verdicts.bayed == :passed(count) }
+}
