@@ -8,6 +8,11 @@ import ./geometry { Bounds, Edge, Point, cell_steps, edge_at, turn }
 // A cell's area as `turn` gives it.
 const cell_area = F64(2 * cell_steps * cell_steps)
 
+// Joining two edges makes a point that later edges have to clear, so it costs more in the end than
+// the ground that it adds. On 40 generated coasts, this weight warned a fifth fewer people
+// needlessly than a weight of 1 did, with 8 to 20 corners. From 3 to 5 did about as well.
+pub const join_weight = 5.0
+
 // Where nobody lives, area alone decides.
 const least_density = 0.001
 

@@ -98,13 +98,13 @@ fn Ring.propose(edit self, position: Int, census: Census) {
   @corners[position].version += 1
   (a, b, c, d) = @stretch_at(position)
   stretch = Stretch { a: @point(a), b: @point(b), c: @point(c), d: @point(d) }
-  for candidate in [stretch.bridge(), stretch.join(@reach)] {
+  for (candidate, weight) in [(stretch.bridge(), 1.0), (stretch.join(@reach), price.join_weight)] {
     tip = candidate else continue
     area = stretch.added_area(tip) else panic("a proposed tip only adds ground")
     people = census.west_of(Edge { from: stretch.a, to: tip })
       + census.west_of(Edge { from: tip, to: stretch.d })
       - (@corners[a].people_west + @corners[b].people_west + @corners[c].people_west)
-    cost = if area == 0 { 0.0 } else { people + @area_price * F64(area) }
+    cost = if area == 0 { 0.0 } else { weight * (people + @area_price * F64(area)) }
     @changes.push(Change { position, version: @corners[b].version, tip, area, cost }, is_cheaper)
   }
 }

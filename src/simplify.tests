@@ -97,3 +97,13 @@ test "so is the outline of every grid of three by four cells" {
     expect_sound_outlines(marks, Census(marks, settled(bits, marks)), 4 + bits % 3)
   }
 }
+
+test "a round island, which has no bay to gain from, does as well as with the old module" {
+  cells = List.filled_by(900, i => (2 * (i % 30) - 29).pow(2) + (2 * (i / 30) - 29).pow(2) < 700)
+  marks = Marks { columns: 30, rows: 30, cells }
+  census = Census(marks, List.filled(900, 1))
+  trace = legacy.trace(marks)[0]
+  limit = each(8, 12, 16, 20)
+  expect census.needlessly_warned([bayed_outline(trace, limit, census)])
+    <= census.needlessly_warned([legacy.convex_outline(trace, limit)])
+}

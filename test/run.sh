@@ -21,12 +21,12 @@ expect_text() {
 examples=$(dirname "$0")/../examples
 
 expect_exit 0 "$PROGRAM" "$examples/marks.asc" "$examples/population.asc" --corners 12
-expect_text out '"published":"new","old":{"needlessly_warned":33640},"new":{"needlessly_warned":9829}'
+expect_text out '"published":"new","old":{"needlessly_warned":33640},"new":{"needlessly_warned":9364}'
 expect_text err 'Published the new outline: 2 polygons, 16 corners'
 
 # Six corners are too few to follow this bay, and the new outline warns more people than the old.
 expect_exit 0 "$PROGRAM" "$examples/marks.asc" "$examples/population.asc" --corners 6
-expect_text out '"published":"old","old":{"needlessly_warned":34442},"new":{"needlessly_warned":37788}'
+expect_text out '"published":"old","old":{"needlessly_warned":34442},"new":{"needlessly_warned":35844}'
 
 expect_exit 2 "$PROGRAM" missing "$examples/population.asc" --corners 12
 expect_text err 'no such file or folder'
