@@ -73,14 +73,15 @@ fn Ring.new(points: [Point], census: Census) -> Ring {
   ring
 }
 
-// Nearly parallel edges meet far away, so a corner may only go the patch's own length beyond it.
+// Nearly parallel edges meet far away, so a corner may only go three of the patch's lengths beyond
+// it. With just one, a ring that has already grown can get stuck at five corners.
 fn reach_around(bounds: Bounds) -> Bounds {
-  length = max(bounds.east - bounds.west, bounds.north - bounds.south)
+  margin = 3 * max(bounds.east - bounds.west, bounds.north - bounds.south)
   Bounds {
-    west: bounds.west - length,
-    south: bounds.south - length,
-    east: bounds.east + length,
-    north: bounds.north + length,
+    west: bounds.west - margin,
+    south: bounds.south - margin,
+    east: bounds.east + margin,
+    north: bounds.north + margin,
   }
 }
 

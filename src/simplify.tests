@@ -107,3 +107,18 @@ test "a round island, which has no bay to gain from, does as well as with the ol
   expect census.needlessly_warned([bayed_outline(trace, limit, census)])
     <= census.needlessly_warned([legacy.convex_outline(trace, limit)])
 }
+
+// A small patch once grew into this pentagon, and got no further.
+test "a pentagon that has outgrown its patch can still lose a corner" {
+  corners =
+    [(646, 371), (915, 640), (657, 1061), (325, 1051), (308, 601)].map(((x, y)) => Point { x, y })
+  stretches = List.filled_by(5, i => Stretch {
+    a: corners[i],
+    b: corners[(i + 1) % 5],
+    c: corners[(i + 2) % 5],
+    d: corners[(i + 3) % 5],
+  })
+
+  reach = reach_around(Bounds { west: 550, south: 525, east: 825, north: 750 })
+  expect stretches.any(stretch => stretch.join(reach) is not none)
+}
