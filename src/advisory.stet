@@ -65,7 +65,7 @@ pub fn Advisory.draw(marks: Marks, limit: CornerLimit, census: Census) -> Adviso
   traces = legacy.trace(marks)
   convex = traces.map(trace => legacy.convex_outline(trace, limit))
   bayed = traces.map(trace => simplify.bayed_outline(trace, limit, census))
-  Advisory.choose(convex, bayed, marks, limit, census)
+  Advisory.choose(convex, cover.without_spares(bayed, marks), marks, limit, census)
 }
 
 fn Advisory.choose(

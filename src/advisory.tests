@@ -58,5 +58,13 @@ test "any marks get an advisory, which is no worse than the old module's" (seed:
   count = model_count(advisory.outline, marks, population)
   expect advisory.verdicts.convex == :passed(old_count)
   expect count <= old_count
+  if limit > 3 { expect advisory.verdicts.bayed is :passed(_) }
   if advisory.method == :bayed { expect advisory.verdicts.bayed == :passed(count) }
+}
+
+test "an islet in a bay has its own polygon until the bay is filled" {
+  marks = drawn("#.#.#\n#...#\n#####")
+  census = Census(marks, List.filled(15, 1))
+  expect Advisory.draw(marks, 8, census).outline.size == 2
+  expect Advisory.draw(marks, 4, census).outline.size == 1
 }

@@ -1,7 +1,7 @@
 // The check that every marked cell lies wholly inside one polygon.
 part proofs/cover
 
-import ./geometry { Edge, Point, cell_steps, edge_at }
+import ./geometry { Edge, Point, cell_steps, edge_at, ring_area }
 import ./marks { Cell, Index, Marks }
 import ./proofs/averages { average_is_between }
 import ./raster
@@ -65,11 +65,22 @@ pub fn first_left_out(polygons: [List<Point>], marks: Marks) -> Cell? {
       if marks.cells[i] and not waiting[i] { is_covered(polygons, cell_at(marks, i)) }
     }
 
-    cross_off(ring, marks, edit waiting)
+    _ = cross_off(ring, marks, edit waiting)
   }
 
   index = try waiting.find(true)
   Cell { column: index % marks.columns, row: index / marks.columns }
+}
+
+// Returns the polygons from the largest down, without those whose marked cells are all inside
+// larger ones. A widened outline often swallows the specks along its shore.
+pub fn without_spares(polygons: [List<Point>], marks: Marks) -> List<List<Point>> {
+  var waiting = copy marks.cells, needed = List<List<Point>>()
+  for ring in polygons.sorted_by(each => -ring_area(each)) {
+    if cross_off(ring, marks, edit waiting) { needed.push(ring) }
+  }
+
+  needed
 }
 
 spec fn only_enclosed_go(before: [Bool], after: [Bool], edges: [Edge], marks: Marks) -> Bool {
@@ -78,12 +89,13 @@ spec fn only_enclosed_go(before: [Bool], after: [Bool], edges: [Edge], marks: Ma
   }
 }
 
-// Crosses off the waiting cells that are wholly inside the ring.
-fn cross_off(ring: [Point], marks: Marks, edit waiting: [Bool]) {
+// Crosses off the waiting cells that are wholly inside the ring, and returns whether it found any.
+fn cross_off(ring: [Point], marks: Marks, edit waiting: [Bool]) -> Bool {
   require waiting.size == marks.cells.size
   claim only_enclosed_go(old waiting, waiting, boundary(ring), marks)
 
   edges = edges_of(ring)
+  var has_found = false
 
   // The spans only say where to look, so a mistake in them can't let a cell pass.
   for span in raster.spans(ring, marks.columns, marks.rows) {
@@ -98,9 +110,12 @@ fn cross_off(ring: [Point], marks: Marks, edit waiting: [Bool]) {
       if waiting[index] and holds(nearby, cell) {
         proof nearby_edges_decide(edges, nearby, cell)
         waiting[index] = false
+        has_found = true
       }
     }
   }
+
+  has_found
 }
 
 fn edges_of(ring: [Point]) -> List<Edge> {

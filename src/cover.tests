@@ -66,3 +66,11 @@ test "a cell passes exactly when the model holds it" (seed: Int) {
     expect (first_left_out([ring], marks) is none) == model_holds(ring, index % 6, index / 6)
   }
 }
+
+test "a polygon is spare only if larger ones hold all of its marked cells" {
+  marks = drawn("#.#.##")
+  inside = in_cells([(0, 0), (1, 0), (1, 1), (0, 1)])
+  overlapping = in_cells([(4, 0), (6, 0), (6, 1), (4, 1)])
+  large = in_cells([(0, 0), (5, 0), (5, 1), (0, 1)])
+  expect without_spares([inside, overlapping, large], marks) == [large, overlapping]
+}

@@ -27,6 +27,13 @@ pub fn edge_at(ring: [Point], index: Int) -> Edge {
   Edge { from: ring[index], to: ring[if index + 1 == ring.size { 0 } else { index + 1 }] }
 }
 
+// Twice the area of a counterclockwise ring, as `turn` gives it, but rounded if it's huge.
+pub fn ring_area(ring: [Point]) -> F64 {
+  var area = 0.0
+  for i in 2..ring.size { area += F64(turn(ring[0], ring[i - 1], ring[i])) }
+  area
+}
+
 // The smallest upright rectangle around something.
 pub data Bounds { west: Coordinate, south: Coordinate, east: Coordinate, north: Coordinate }
 

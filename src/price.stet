@@ -3,7 +3,7 @@
 // It's the people who live on that ground, plus a charge for its area. Without that charge a bay of
 // open water would be free to fill, and would go before the smallest notch on land.
 import ./census { Census }
-import ./geometry { Bounds, Edge, Point, cell_steps, edge_at, turn }
+import ./geometry { Bounds, Edge, Point, cell_steps, edge_at, ring_area }
 
 // A cell's area as `turn` gives it.
 const cell_area = F64(2 * cell_steps * cell_steps)
@@ -25,12 +25,8 @@ pub fn area_price(ring: [Point], bounds: Bounds, census: Census) -> F64 {
   })
 
   var people = census.west_of(upright[0]) - census.west_of(upright[1])
-  var area = 2.0 * F64(bounds.east - bounds.west) * F64(bounds.north - bounds.south)
-  for i in 0..ring.size {
-    edge = edge_at(ring, i)
-    people -= census.west_of(edge)
-    area -= F64(turn(ring[0], edge.from, edge.to))
-  }
+  for i in 0..ring.size { people -= census.west_of(edge_at(ring, i)) }
 
+  area = 2.0 * F64(bounds.east - bounds.west) * F64(bounds.north - bounds.south) - ring_area(ring)
   max(people / max(area, cell_area), least_density / cell_area)
 }
