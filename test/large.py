@@ -1,0 +1,39 @@
+#!/usr/bin/env python3
+"""Runs $PROGRAM on a grid as large as the Philippines at 1 km, and on the widest and the tallest."""
+import json
+import math
+import os
+import random
+import subprocess
+
+
+def advise(columns, rows, is_marked, limit):
+    header = f"ncols {columns}\nnrows {rows}\nxllcorner 116.9\nyllcorner 4.5\ncellsize 0.0083333\n"
+    with open("marks", "w") as marks, open("people", "w") as people:
+        marks.write(header)
+        people.write(header + "12.5 " * (columns * rows))
+        for y in range(rows):
+            marks.write(" ".join("01"[is_marked(x, y)] for x in range(columns)) + "\n")
+
+    command = [os.environ["PROGRAM"], "marks", "people", "--corners", str(limit)]
+    advisory = json.loads(subprocess.run(command, check=True, stdout=subprocess.PIPE).stdout)
+    return advisory["old"]["needlessly_warned"], advisory["new"]["needlessly_warned"]
+
+
+rng = random.Random(1)
+
+
+def is_on_ragged_bay_shore(x, y):
+    return abs(math.hypot(x - 100, y - 1000) - 800) < 90 + 40 * rng.random()
+
+
+old, new = advise(1200, 2000, is_on_ragged_bay_shore, 20)
+assert new < old / 4, (old, new)
+
+# Two rows along the whole length, with a bay of two more between the ends.
+assert advise(1_000_000, 4, lambda x, y: y < 2 or x in (0, 999_999), 8) == (24_999_950, 0)
+assert advise(4, 1_000_000, lambda x, y: x < 2 or y in (0, 999_999), 8) == (24_999_950, 0)
+
+# These need corners far beyond the grid.
+old, new = advise(1_000_000, 4, lambda x, y: x <= 250_000 * (y + 1), 3)
+assert old > 0 and new > 0

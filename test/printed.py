@@ -1,0 +1,109 @@
+#!/usr/bin/env python3
+"""Checks the rules on the coordinates that $PROGRAM prints, in exact fractions.
+
+This shares nothing with the program, and goes another way: it clips each polygon to each cell.
+"""
+import json
+import math
+import os
+import random
+import subprocess
+from fractions import Fraction
+
+COLUMNS, ROWS = 28, 22
+WEST, SOUTH, CELL = "120.404166666667", "-0.05", "8.3333333333333e-03"
+
+
+def write_grid(name, rows):
+    with open(name, "w") as file:
+        file.write(f"ncols {COLUMNS}\nnrows {ROWS}\n")
+        file.write(f"xllcorner {WEST}\nyllcorner {SOUTH}\ncellsize {CELL}\n")
+        file.writelines(" ".join(map(str, row)) + "\n" for row in reversed(rows))
+
+
+def edges(ring):
+    return list(zip(ring, ring[1:] + ring[:1]))
+
+
+def turn(a, b, c):
+    return (b[0] - a[0]) * (c[1] - a[1]) - (b[1] - a[1]) * (c[0] - a[0])
+
+
+def is_on(point, a, b):
+    return turn(a, b, point) == 0 and min(a, b) <= point <= max(a, b)
+
+
+def is_simple(ring):
+    for a, b in edges(ring):
+        if sum(is_on(corner, a, b) for corner in ring) != 2:
+            return False
+        for c, d in edges(ring):
+            if turn(a, b, c) * turn(a, b, d) < 0 and turn(c, d, a) * turn(c, d, b) < 0:
+                return False
+    return True
+
+
+def area_in_cell(ring, x, y):
+    for start, end in edges([(x, y), (x + 1, y), (x + 1, y + 1), (x, y + 1)]):
+        clipped = []
+        for a, b in edges(ring):
+            here, there = turn(start, end, a), turn(start, end, b)
+            if here >= 0:
+                clipped.append(a)
+            if here * there < 0:
+                share = here / (here - there)
+                clipped.append((a[0] + share * (b[0] - a[0]), a[1] + share * (b[1] - a[1])))
+        ring = clipped
+    return sum(turn((0, 0), a, b) for a, b in edges(ring)) / Fraction(2)
+
+
+def covers(ring, point):
+    winding = 0
+    for a, b in edges(ring):
+        if is_on(point, a, b):
+            return True
+        winding += a[1] <= point[1] < b[1] and turn(a, b, point) > 0
+        winding -= b[1] <= point[1] < a[1] and turn(a, b, point) < 0
+    return winding != 0
+
+
+def check(seed, limit):
+    rng = random.Random(seed)
+    marks = [
+        [int(abs(math.hypot(x - 14, y - 5) - 10) < 2 + rng.gauss(0, 1)) for x in range(COLUMNS)]
+        for y in range(ROWS)
+    ]
+    people = [[rng.randrange(500) for _ in range(COLUMNS)] for _ in range(ROWS)]
+    write_grid("marks", marks)
+    write_grid("people", people)
+    command = [os.environ["PROGRAM"], "marks", "people", "--corners", str(limit)]
+    output = subprocess.run(command, check=True, capture_output=True).stdout
+    advisory = json.loads(output, parse_float=Fraction)
+
+    rings = []
+    for feature in advisory["features"]:
+        [positions] = feature["geometry"]["coordinates"]
+        assert positions[0] == positions[-1]
+        ring = [
+            ((x - Fraction(WEST)) / Fraction(CELL), (y - Fraction(SOUTH)) / Fraction(CELL))
+            for x, y in positions[:-1]
+        ]
+        assert 3 <= len(ring) <= limit and is_simple(ring), (seed, limit)
+        rings.append(ring)
+
+    needless = 0
+    for y in range(ROWS):
+        for x in range(COLUMNS):
+            centre = (x + Fraction(1, 2), y + Fraction(1, 2))
+            if marks[y][x]:
+                assert any(area_in_cell(ring, x, y) == 1 for ring in rings), (seed, limit, x, y)
+            elif any(covers(ring, centre) for ring in rings):
+                needless += people[y][x]
+
+    assert needless == advisory[advisory["published"]]["needlessly_warned"], (seed, limit)
+    assert needless <= advisory["old"]["needlessly_warned"], (seed, limit)
+    return advisory["published"]
+
+
+published = {check(seed, limit) for seed, limit in enumerate([3, 4, 5, 6, 8, 12, 20, 40])}
+assert published == {"old", "new"}
