@@ -17,3 +17,21 @@
 5. If the new outline fails a check, the old one goes out in its place.
 6. The counts are honest: each person who is warned outside the marked cells counts once.
 7. A large bay stays outside the warning, if the limit leaves corners for it.
+
+## Other rules
+- Cells that share a side or a corner are one patch. A polygon has no holes, so unmarked cells that
+  a patch surrounds are warned by both methods.
+- Polygons may overlap. The new outline drops one whose marked cells are all inside larger ones, and
+  the old outline keeps one for every patch.
+- The whole advisory is old or new, and never a mix. On equal counts it's new.
+- The new method can't bring every shape down to 3 corners. It then fails the corner check.
+- A change's cost is the people it adds plus a charge for its area, so an empty bay is kept too.
+- A ring's first corner is repeated at its end, as GeoJSON requires, and counts once.
+- Corners stand at 25ths of a cell, and are printed exactly, in the marks grid's own coordinates.
+  Rounding them can cut into a marked cell. Nothing is reprojected or wrapped at 180 degrees.
+- A cell with no data is unmarked, or has nobody in it. Any other negative value is refused.
+- Each cell's people are rounded to a thousandth.
+- The two grids need the same columns and rows, and sides within a hundredth of a cell.
+- To keep the arithmetic exact, a grid has at most 1,000,000 cells each way. A header's position and
+  cell size have to be below a billion, and are read to 20 decimal places.
+- A grid with no marks gives an advisory with no polygons.
