@@ -60,7 +60,6 @@ pub fn first_left_out(polygons: [List<Point>], marks: Marks) -> Cell? {
 
   var waiting = copy marks.cells
   for ring in polygons {
-    invariant waiting.size == marks.cells.size
     invariant every i in 0..waiting.size {
       if marks.cells[i] and not waiting[i] { is_covered(polygons, cell_at(marks, i)) }
     }

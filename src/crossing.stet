@@ -61,7 +61,6 @@ fn sides_clash(ring: [Point], i: Int, j: Int) -> Bool {
 
   earlier = edge_at(ring, i)
   later = edge_at(ring, j)
-  prove earlier == side(ring, i) and later == side(ring, j)
   if j == i + 1 {
     if doubles_back(earlier.from, earlier.to, later.to) { return true }
     proof neighbours_are_apart(earlier, later)

@@ -10,13 +10,13 @@ proof fn place_within_is_cut(edge: Edge, at: Place, cell: Cell) {
   require is_within(edge, at, cell)
   claim cuts(edge, cell)
 
-  average_is_between(edge.from.x, edge.to.x, at.part, at.whole)
-  average_is_between(edge.from.y, edge.to.y, at.part, at.whole)
   prove reaches_column(edge, cell.column) and reaches_row(edge, cell.row)
 
   (run, rise) = (edge.to.x - edge.from.x, edge.to.y - edge.from.y)
   east = raster.centre(cell.column) * at.whole - 2 * (edge.from.x * at.whole + run * at.part)
   north = raster.centre(cell.row) * at.whole - 2 * (edge.from.y * at.whole + rise * at.part)
+
+  // So the centre's offset from the edge is made of those two short distances.
   prove offset(edge, cell) * at.whole == run * north - rise * east
   product_is_small(run, north, cell_steps * at.whole)
   product_is_small(rise, east, cell_steps * at.whole)

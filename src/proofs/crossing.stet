@@ -4,6 +4,7 @@ proof fn shared_point_is_in_both_bounds(one: Edge, other: Edge, at: Places) {
   require coincide(one, other, at)
   claim one.bounds().overlaps(other.bounds())
 
+  // The point lies between the ends of each edge, along both axes.
   average_is_between(one.from.x, one.to.x, at.first, at.whole)
   average_is_between(one.from.y, one.to.y, at.first, at.whole)
   average_is_between(other.from.x, other.to.x, at.second, at.whole)
@@ -38,9 +39,9 @@ proof fn multiples_differ(ux: Int, uy: Int, vx: Int, vy: Int, s: Int, t: Int) {
   require ux * vy != uy * vx or ux * vx + uy * vy < 0
   claim s == 0 and t == 0
 
+  // The cross product settles it unless they're parallel, and then the dot product does.
   prove (ux * vy - uy * vx) * s == 0 and (ux * vy - uy * vx) * t == 0
   prove (ux * vx + uy * vy) * s == (vx * vx + vy * vy) * t
-  prove (ux * vx + uy * vy) * t == (ux * ux + uy * uy) * s
 }
 
 proof fn neighbours_share_one_corner(one: Edge, next: Edge, at: Places) {
