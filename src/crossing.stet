@@ -42,8 +42,9 @@ pub spec fn never_crosses_itself(ring: [Point]) -> Bool {
   }
 }
 
+// This refuses no good polygon, since that could leave the agency with no advisory.
 pub fn is_simple(ring: [Point]) -> Bool {
-  claim if result { never_crosses_itself(ring) }
+  claim result == never_crosses_itself(ring)
 
   if ring.size < 3 { return false }
   for j in 0..ring.size {
@@ -56,21 +57,19 @@ pub fn is_simple(ring: [Point]) -> Bool {
 }
 
 fn sides_clash(ring: [Point], i: Int, j: Int) -> Bool {
-  require 0 <= i < j < ring.size
-  claim if not result { sides_stay_apart(ring, i, j) }
+  require 0 <= i < j < ring.size, ring.size >= 3
+  claim result == not sides_stay_apart(ring, i, j)
 
   earlier = edge_at(ring, i)
   later = edge_at(ring, j)
   if j == i + 1 {
-    if doubles_back(earlier.from, earlier.to, later.to) { return true }
-    proof neighbours_are_apart(earlier, later)
+    proof neighbours_overlap_if_doubled_back(earlier, later)
+    doubles_back(earlier.from, earlier.to, later.to)
   } else if i == 0 and j == ring.size - 1 {
-    if doubles_back(later.from, later.to, earlier.to) { return true }
-    proof neighbours_are_apart(later, earlier)
+    proof neighbours_overlap_if_doubled_back(later, earlier)
+    doubles_back(later.from, later.to, earlier.to)
   } else {
-    if earlier.meets(later) { return true }
-    proof unmet_edges_are_apart(earlier, later)
+    proof edges_meet_if_they_share_a_point(earlier, later)
+    earlier.meets(later)
   }
-
-  false
 }
