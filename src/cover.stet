@@ -1,10 +1,10 @@
 // The check that every marked cell lies wholly inside one polygon.
 part proofs/cover
 
-import ./geometry { Edge, Point, cell_steps, edge_at, ring_area }
-import ./marks { Cell, Index, Marks }
+import ./geometry { Edge, Point, boundary, cell_steps, edge_at, ring_area }
+import ./marks { Cell, Index, Marks, cell_at }
 import ./proofs/averages { average_is_between }
-import ./raster
+import ./raster { crosses_ray }
 
 // A place on an edge, part / whole of the way along it.
 pub spec data Place { part: Int, whole: Int }
@@ -18,14 +18,6 @@ pub spec fn is_within(edge: Edge, at: Place, cell: Cell) -> Bool {
     and cell.row * cell_steps * at.whole < y < (cell.row + 1) * cell_steps * at.whole
 }
 
-// The edge crosses the ray that runs east from the cell's centre. This counts in half steps.
-pub spec fn crosses_ray(edge: Edge, cell: Cell) -> Bool {
-  (x, y) = ((2 * cell.column + 1) * cell_steps, (2 * cell.row + 1) * cell_steps)
-  (low, high) = if edge.from.y < edge.to.y { (edge.from, edge.to) } else { (edge.to, edge.from) }
-  2 * low.y < y < 2 * high.y
-    and (x - 2 * low.x) * (high.y - low.y) < (y - 2 * low.y) * (high.x - low.x)
-}
-
 // The cell's centre is inside, by the even-odd rule, and no part of the boundary is within the
 // cell.
 pub spec fn encloses(edges: [Edge], cell: Cell) -> Bool {
@@ -34,18 +26,8 @@ pub spec fn encloses(edges: [Edge], cell: Cell) -> Bool {
   }
 }
 
-pub spec fn boundary(ring: [Point]) -> [Edge] {
-  range_list(0, ring.size).map(i => Edge { from: ring[i], to: ring[(i + 1) % ring.size] })
-}
-
 pub spec fn is_covered(polygons: [List<Point>], cell: Cell) -> Bool {
   any ring in polygons { encloses(boundary(ring), cell) }
-}
-
-pub spec fn cell_at(marks: Marks, index: Int) -> Cell {
-  require 0 <= index < marks.cells.size
-
-  Cell { column: index % marks.columns, row: index / marks.columns }
 }
 
 pub spec fn leaves_nobody_out(polygons: [List<Point>], marks: Marks) -> Bool {

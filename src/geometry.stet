@@ -27,6 +27,10 @@ pub fn edge_at(ring: [Point], index: Int) -> Edge {
   Edge { from: ring[index], to: ring[if index + 1 == ring.size { 0 } else { index + 1 }] }
 }
 
+pub spec fn boundary(ring: [Point]) -> [Edge] {
+  range_list(0, ring.size).map(i => Edge { from: ring[i], to: ring[(i + 1) % ring.size] })
+}
+
 // Twice the area of a counterclockwise ring, as `turn` gives it, but rounded if it's huge.
 pub fn ring_area(ring: [Point]) -> F64 {
   var area = 0.0

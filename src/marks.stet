@@ -13,6 +13,12 @@ pub type Index = Int where 0 <= it < max_side
 // Columns count from the west, and rows from the south.
 pub data Cell { column: Index, row: Index }
 
+pub spec fn cell_at(marks: Marks, index: Int) -> Cell {
+  require 0 <= index < marks.cells.size
+
+  Cell { column: index % marks.columns, row: index / marks.columns }
+}
+
 pub fn Marks.index_of(self, cell: Cell) -> Int {
   require cell.column < @columns, cell.row < @rows
   claim 0 <= result < @cells.size

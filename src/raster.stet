@@ -1,9 +1,35 @@
 // Finds the cells whose centres a polygon covers.
-import ./geometry { Edge, Point, cell_steps, edge_at }
-import ./marks { Index, Side }
+part proofs/raster
+
+import ./geometry { Edge, Point, boundary, cell_steps, edge_at }
+import ./marks { Cell, Index, Side, max_side }
+
+// The edge crosses the ray that runs east from the cell's centre. This counts in half steps.
+pub spec fn crosses_ray(edge: Edge, cell: Cell) -> Bool {
+  (x, y) = ((2 * cell.column + 1) * cell_steps, (2 * cell.row + 1) * cell_steps)
+  (low, high) = if edge.from.y < edge.to.y { (edge.from, edge.to) } else { (edge.to, edge.from) }
+  2 * low.y < y < 2 * high.y
+    and (x - 2 * low.x) * (high.y - low.y) < (y - 2 * low.y) * (high.x - low.x)
+}
+
+// The edge goes right through the cell's centre. No corner is level with a centre.
+pub spec fn touches_centre(edge: Edge, cell: Cell) -> Bool {
+  (x, y) = ((2 * cell.column + 1) * cell_steps, (2 * cell.row + 1) * cell_steps)
+  (low, high) = if edge.from.y < edge.to.y { (edge.from, edge.to) } else { (edge.to, edge.from) }
+  2 * low.y <= y <= 2 * high.y
+    and (x - 2 * low.x) * (high.y - low.y) == (y - 2 * low.y) * (high.x - low.x)
+}
+
+// The cell's centre is inside, by the even-odd rule, or on the boundary.
+pub spec fn covers_centre(edges: [Edge], cell: Cell) -> Bool {
+  edges.count(edge => crosses_ray(edge, cell)) % 2 == 1
+    or edges.any(edge => touches_centre(edge, cell))
+}
 
 // The cells of one row, from column `start` up to but not including column `end`.
 pub data Span { row: Index, start: Int, end: Int }
+
+pub spec fn Span.has(self, cell: Cell) -> Bool { @row == cell.row and @start <= cell.column < @end }
 
 // Where a cell's centre is along either axis. It's in half steps, since it falls between two steps.
 pub fn centre(index: Index) -> Int { (2 * index + 1) * cell_steps }
@@ -22,23 +48,68 @@ pub fn each_crossing(edge: Edge, rows: Side, visit: fn(Int, Int, Int)) {
   }
 }
 
+// Where an edge passes a row's centres, with the columns of the nearest ones on its west and east.
+data Crossing { row: Index, west: Int, east: Int }
+
+Crossing is Ordered
+
+fn add_crossings(edit crossings: List<Crossing>, edge: Edge, rows: Side) {
+  claim crossings == old crossings + edge_crossings(edge, rows)
+
+  spec first = max(first_row_above(min(edge.from.y, edge.to.y)), 0)
+  spec var count = 0
+  proof rows_not_passed_add_nothing(edge, 0, min(first, rows))
+  each_crossing(edge, rows, (row, numerator, denominator) => {
+    invariant count >= 0
+      and crossings == old crossings + edge_crossings(edge, min(first + count, rows))
+
+    prove row == first + count
+    spec count += 1
+    (west, east) = (numerator.floor_div(denominator), numerator.ceil_div(denominator))
+    prove passes_row(edge, row) and crossing_at(edge, row) == Crossing { row, west, east }
+    crossings.push(Crossing { row, west, east })
+  })
+
+  proof rows_not_passed_add_nothing(edge, min(first + count, rows), rows)
+}
+
 // Returns the grid's cells whose centres are inside the ring or on it, from south to north.
 pub fn spans(ring: [Point], columns: Side, rows: Side) -> List<Span> {
-  // Each crossing has its row, and the columns of the nearest centres on its west and east.
-  var crossings = List<(Int, Int, Int)>()
+  claim every span in result { span.row < rows and 0 <= span.start < span.end <= columns }
+  claim every cell: Cell {
+    if cell.column < columns and cell.row < rows {
+      result.any(span => span.has(cell)) == covers_centre(boundary(ring), cell)
+    }
+  }
+
+  var crossings = List<Crossing>()
   for i in 0..ring.size {
-    each_crossing(edge_at(ring, i), rows, (row, numerator, denominator) => {
-      crossings.push((row, numerator.floor_div(denominator), numerator.ceil_div(denominator)))
-    })
+    invariant crossings == all_crossings(boundary(ring)[..i], rows)
+
+    add_crossings(edit crossings, edge_at(ring, i), rows)
+  }
+
+  crossings.sort()
+  prove every cell: Cell {
+    if cell.row < rows {
+      is_between_a_pair(crossings, crossings.size / 2, cell) == covers_centre(boundary(ring), cell)
+    }
+  } by {
+    pairs_hold_the_covered_cells(crossings, ring, rows, cell)
   }
 
   // No corner is level with a centre, so each row's crossings go in and out by turns.
-  crossings.sort()
   var found = List<Span>()
-  for i in 0..crossings.size by 2 {
-    (row, _, first) = crossings[i]
-    (_, last, _) = crossings[i + 1]
-    span = Span { row, start: max(first, 0), end: min(last + 1, columns) }
+  for pair in 0..crossings.size / 2 {
+    invariant every span in found { span.row < rows and 0 <= span.start < span.end <= columns }
+    invariant every cell: Cell {
+      if cell.column < columns {
+        found.any(span => span.has(cell)) == is_between_a_pair(crossings, pair, cell)
+      }
+    }
+
+    (enter, leave) = (crossings[2 * pair], crossings[2 * pair + 1])
+    span = Span { row: enter.row, start: max(enter.east, 0), end: min(leave.west + 1, columns) }
     if span.start < span.end { found.push(span) }
   }
 
