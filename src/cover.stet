@@ -38,13 +38,12 @@ pub spec fn leaves_nobody_out(polygons: [List<Point>], marks: Marks) -> Bool {
 
 // Returns a marked cell that isn't wholly inside any one of the polygons, if there is one.
 pub fn first_left_out(polygons: [List<Point>], marks: Marks) -> Cell? {
-  claim if result is none { leaves_nobody_out(polygons, marks) }
+  claim (result is none) == leaves_nobody_out(polygons, marks)
+  claim if result is some(cell) { marks.has(cell) and not is_covered(polygons, cell) }
 
   var waiting = copy marks.cells
-  for ring in polygons {
-    invariant every i in 0..waiting.size {
-      if marks.cells[i] and not waiting[i] { is_covered(polygons, cell_at(marks, i)) }
-    }
+  for at, ring in polygons {
+    invariant are_waiting(waiting, polygons[..at], marks)
 
     _ = cross_off(ring, marks, edit waiting)
   }
@@ -56,44 +55,59 @@ pub fn first_left_out(polygons: [List<Point>], marks: Marks) -> Cell? {
 // Returns the polygons from the largest down, without those whose marked cells are all inside
 // larger ones. A widened outline often swallows the specks along its shore.
 pub fn without_spares(polygons: [List<Point>], marks: Marks) -> List<List<Point>> {
+  claim every ring in result { polygons.has(ring) }
+  claim if leaves_nobody_out(polygons, marks) { leaves_nobody_out(result, marks) }
+
   var waiting = copy marks.cells, needed = List<List<Point>>()
-  for ring in polygons.sorted_by(each => -ring_area(each)) {
+  by_size = polygons.sorted_by(each => -ring_area(each))
+  for at, ring in by_size {
+    invariant are_waiting(waiting, by_size[..at], marks) and are_waiting(waiting, needed, marks)
+    invariant every each in needed { polygons.has(each) }
+
     if cross_off(ring, marks, edit waiting) { needed.push(ring) }
   }
 
   needed
 }
 
-spec fn only_enclosed_go(before: [Bool], after: [Bool], edges: [Edge], marks: Marks) -> Bool {
-  before.size == after.size == marks.cells.size and every i in 0..before.size {
-    if before[i] and not after[i] { encloses(edges, cell_at(marks, i)) }
-  }
-}
-
 // Crosses off the waiting cells that are wholly inside the ring, and returns whether it found any.
 fn cross_off(ring: [Point], marks: Marks, edit waiting: [Bool]) -> Bool {
   require waiting.size == marks.cells.size
-  claim only_enclosed_go(old waiting, waiting, boundary(ring), marks)
+  claim every i, was_waiting in old waiting {
+    waiting[i] == (was_waiting and not encloses(boundary(ring), cell_at(marks, i)))
+  }
+
+  claim result or waiting == old waiting
 
   edges = edges_of(ring)
   var has_found = false
 
-  // The spans only say where to look, so a mistake in them can't let a cell pass.
-  for span in raster.spans(ring, marks.columns, marks.rows) {
+  // A cell can only be wholly inside if its centre is, so the spans say where to look.
+  spans = raster.spans(ring, marks.columns, marks.rows)
+  for at, span in spans {
     invariant only_enclosed_go(old waiting, waiting, edges, marks)
+    invariant has_found or waiting == old waiting
+    invariant every done in spans[..at] { is_searched(waiting, done, edges, marks) }
 
     nearby = edges.filter(edge => reaches_row(edge, span.row))
     for column in span.start..span.end {
       invariant only_enclosed_go(old waiting, waiting, edges, marks)
+      invariant has_found or waiting == old waiting
+      invariant every done in spans[..at] { is_searched(waiting, done, edges, marks) }
+      invariant is_searched(waiting, raster.Span { ..span, end: column }, edges, marks)
 
       cell = Cell { column, row: span.row }
       index = marks.index_of(cell)
+      proof nearby_edges_decide(edges, nearby, cell)
       if waiting[index] and holds(nearby, cell) {
-        proof nearby_edges_decide(edges, nearby, cell)
         waiting[index] = false
         has_found = true
       }
     }
+  }
+
+  prove every i in 0..waiting.size {
+    if encloses(edges, cell_at(marks, i)) { spans.any(span => span.has(cell_at(marks, i))) }
   }
 
   has_found

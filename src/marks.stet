@@ -15,8 +15,14 @@ pub data Cell { column: Index, row: Index }
 
 pub spec fn cell_at(marks: Marks, index: Int) -> Cell {
   require 0 <= index < marks.cells.size
+  claim result.column < marks.columns and result.row < marks.rows
+  claim result.row * marks.columns + result.column == index
 
   Cell { column: index % marks.columns, row: index / marks.columns }
+}
+
+pub spec fn Marks.has(self, cell: Cell) -> Bool {
+  cell.column < @columns and @cells.get(cell.row * @columns + cell.column) == true
 }
 
 pub fn Marks.index_of(self, cell: Cell) -> Int {
