@@ -1,50 +1,137 @@
 // Counts the people whom a warning reaches needlessly: those who live outside the marked cells.
-import ./geometry { Edge, Point }
-import ./marks { Marks, Side }
+part proofs/census
+
+import ./geometry { Edge, Point, boundary }
+import ./marks { Cell, Marks, Side, cell_at }
 import ./people { People }
-import ./raster
+import ./raster { covers_centre }
+
+// A cell's people are warned if its centre is in some polygon or on its edge.
+pub spec fn is_warned(polygons: [List<Point>], cell: Cell) -> Bool {
+  any ring in polygons { covers_centre(boundary(ring), cell) }
+}
+
+// What the count means, in thousandths of a person: each unmarked cell that's warned counts once.
+pub spec fn needless_count(polygons: [List<Point>], marks: Marks, population: [People]) -> Int {
+  range_list(0, marks.cells.size)
+    .sum(i => if 0 <= i < marks.cells.size and is_warned(polygons, cell_at(marks, i)) {
+      unmarked_people(marks, population, i)
+    } else {
+      0
+    })
+}
+
+pub spec fn unmarked_people(marks: Marks, population: [People], index: Int) -> Int {
+  if marks.cells.get(index) == false and population.get(index) is some(people) {
+    people.units
+  } else {
+    0
+  }
+}
 
 pub type Census {
+  pub readonly marks: ProofOnly<Marks>,
+  pub readonly population: ProofOnly<List<People>>,
   columns: Side,
   rows: Side,
   // For each cell, the people in the unmarked cells up to and including it.
   running_totals: List<People>,
 }
+  claim @columns == @marks.columns and @rows == @marks.rows
+  claim @running_totals.size == @marks.cells.size
+  claim every i, total in @running_totals {
+    total.units == people_before(@marks, @population, i + 1)
+  }
 
 pub fn Census.new(marks: Marks, take population: List<People>) -> Census {
   require population.size == marks.cells.size
+  claim result.marks == marks and result.population == old population
 
+  spec given = population
   var total: People = 0
   for index, edit people in population {
+    invariant total.units == people_before(marks, given, index)
+    invariant every i in 0..index { population[i].units == people_before(marks, given, i + 1) }
+    invariant every i in index..population.size { population[i] == given[i] }
+
     if not marks.cells[index] { total += people }
     people = total
   }
 
-  Census { columns: marks.columns, rows: marks.rows, running_totals: population }
+  Census {
+    marks: proof_only(marks),
+    population: proof_only(given),
+    columns: marks.columns,
+    rows: marks.rows,
+    running_totals: population,
+  }
 }
 
 fn Census.total_before(self, index: Int) -> People {
+  claim result.units == people_before(@marks, @population, index)
+
   if index == 0 { 0 } else { @running_totals[index - 1] }
 }
 
 // Counts the people in unmarked cells whose centres are in a polygon or on its edge. Someone who is
 // in several polygons counts once.
 pub fn Census.needlessly_warned(self, polygons: [List<Point>]) -> People {
+  claim result.units == needless_count(polygons, @marks, @population)
+
+  @people_in(@warned_ranges(polygons))
+}
+
+// The warned cells, as ranges of their indexes, which may overlap.
+fn Census.warned_ranges(self, polygons: [List<Point>]) -> List<(Int, Int)> {
+  claim are_on_grid(result, @marks)
+  claim every i in 0..@marks.cells.size {
+    is_in(result, i) == is_warned(polygons, cell_at(@marks, i))
+  }
+
   var ranges = List<(Int, Int)>()
-  for ring in polygons {
-    for span in raster.spans(ring, @columns, @rows) {
+  for at, ring in polygons {
+    invariant are_on_grid(ranges, @marks)
+    invariant every i in 0..@marks.cells.size {
+      is_in(ranges, i) == is_warned(polygons[..at], cell_at(@marks, i))
+    }
+
+    spec earlier = ranges
+    spans = raster.spans(ring, @columns, @rows)
+    for done, span in spans {
+      invariant are_on_grid(ranges, @marks)
+      invariant every i in 0..@marks.cells.size {
+        is_in(ranges, i)
+          == (is_in(earlier, i) or spans[..done].any(each => each.has(cell_at(@marks, i))))
+      }
+
+      proof span_is_a_range(span, @marks)
       ranges.push((span.row * @columns + span.start, span.row * @columns + span.end))
     }
   }
 
+  ranges
+}
+
+fn Census.people_in(self, take ranges: List<(Int, Int)>) -> People {
+  proved require are_on_grid(ranges, @marks)
+  claim result.units == people_among(old ranges, @marks, @population, @marks.cells.size)
+
   ranges.sort()
   var total: People = 0, counted_to = 0
-  for (start, end) in ranges {
+  for at, (start, end) in ranges {
+    invariant 0 <= counted_to <= @marks.cells.size
+    invariant total.units == people_among(old ranges, @marks, @population, counted_to)
+    invariant every (_, done) in ranges[..at] { done <= counted_to }
+
     if end <= counted_to { continue }
+    prove every i in counted_to..end { is_in(ranges, i) == (i >= start) }
+    proof gap_adds_nobody(old ranges, @marks, @population, counted_to, max(start, counted_to))
+    proof run_adds_everybody(old ranges, @marks, @population, max(start, counted_to), end)
     total += @total_before(end) - @total_before(max(start, counted_to))
     counted_to = end
   }
 
+  proof gap_adds_nobody(old ranges, @marks, @population, counted_to, @marks.cells.size)
   total
 }
 
