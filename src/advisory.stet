@@ -1,6 +1,6 @@
 // Draws a warning area by both methods, and decides which outline is published. Nothing is proved
 // about either method, so each outline is checked here, and no Advisory can skip the checks.
-import ./census { Census }
+import ./census { Census, needless_count }
 import ./cover
 import ./crossing
 import ./geometry { CornerLimit, Point }
@@ -22,10 +22,27 @@ pub type Fault = too_many_corners | crosses_itself | leaves_out(Cell)
 // An outline that passes the checks has a count of the people whom it warns needlessly.
 pub type Verdict = passed(People) | failed(Fault)
 
-fn judge(outline: Outline, marks: Marks, limit: CornerLimit, census: Census) -> Verdict {
-  claim if result is :passed(count) {
-    is_safe(outline, marks, limit) and count == census.needlessly_warned(outline)
+// The verdict tells the truth about the outline, which goes for the fault that it names too.
+pub spec fn is_fair(
+  verdict: Verdict,
+  outline: Outline,
+  marks: Marks,
+  limit: Int,
+  population: [People],
+) -> Bool {
+  match verdict {
+    :passed(count) =>
+      is_safe(outline, marks, limit) and count.units == needless_count(outline, marks, population)
+    :failed(:too_many_corners) => any ring in outline { ring.size > limit }
+    :failed(:crosses_itself) => any ring in outline { not crossing.never_crosses_itself(ring) }
+    :failed(:leaves_out(cell)) => marks.has(cell) and not cover.is_covered(outline, cell)
   }
+}
+
+fn judge(outline: Outline, marks: Marks, limit: CornerLimit, census: Census) -> Verdict {
+  proved require census.marks == marks
+  claim (result is :passed(_)) == is_safe(outline, marks, limit)
+  claim is_fair(result, outline, marks, limit, census.population)
 
   if outline.any(ring => ring.size > limit) { return :failed(:too_many_corners) }
   if not outline.all(ring => crossing.is_simple(ring)) { return :failed(:crosses_itself) }
@@ -47,9 +64,14 @@ fn Verdicts.winner(self) -> Method? {
   }
 }
 
+// What each method drew, before any check.
+pub data Drafts { convex: Outline, bayed: Outline }
+
 pub type Advisory {
   pub readonly marks: Marks,
   pub readonly limit: CornerLimit,
+  pub readonly population: ProofOnly<List<People>>,
+  pub readonly drafts: ProofOnly<Drafts>,
   pub readonly outline: Outline,
   pub readonly method: Method,
   pub readonly verdicts: Verdicts,
@@ -57,55 +79,82 @@ pub type Advisory {
   // Every marked cell is wholly inside a polygon, and none crosses itself or is over the limit.
   claim is_safe(@outline, @marks, @limit)
 
-pub data NothingSafe { verdicts: Verdicts }
-
-pub fn Advisory.draw(marks: Marks, limit: CornerLimit, census: Census) -> Advisory {
-  claim if succeeds { result.marks == marks and result.limit == limit }
-
-  traces = legacy.trace(marks)
-  convex = traces.map(trace => legacy.convex_outline(trace, limit))
-  bayed = traces.map(trace => simplify.bayed_outline(trace, limit, census))
-  Advisory.choose(convex, cover.without_spares(bayed, marks), marks, limit, census)
-}
-
-fn Advisory.choose(
-  convex: Outline,
-  bayed: Outline,
-  marks: Marks,
-  limit: CornerLimit,
-  census: Census,
-) -> Advisory {
-  spec before = judge(convex, marks, limit, census)
-  spec after = judge(bayed, marks, limit, census)
-  claim fails == (before is :failed(_) and after is :failed(_))
-  claim if succeeds {
-    result.marks == marks
-      and result.limit == limit
-      and result.verdicts == Verdicts { convex: before, bayed: after }
-      and result.outline == if result.method == :convex { convex } else { bayed }
-  }
+  // What's said of each method is true.
+  claim @outline == if @method == :convex { @drafts.convex } else { @drafts.bayed }
+  claim is_fair(@verdicts.convex, @drafts.convex, @marks, @limit, @population)
+  claim is_fair(@verdicts.bayed, @drafts.bayed, @marks, @limit, @population)
 
   // The old outline goes out if the new one fails a check or warns more people, and only then.
-  claim if succeeds and before is :passed(old_count) {
-    (result.method == :convex)
-      == (after is :failed(_) or (after is :passed(count) and count > old_count))
+  claim if is_safe(@drafts.convex, @marks, @limit) {
+    (@method == :convex)
+      == (not is_safe(@drafts.bayed, @marks, @limit)
+        or needless_count(@drafts.bayed, @marks, @population)
+          > needless_count(@drafts.convex, @marks, @population))
   }
 
   // The harm: nobody is worse off in total than with the old module.
-  claim if succeeds and before is :passed(_) {
-    census.needlessly_warned(result.outline) <= census.needlessly_warned(convex)
+  claim if is_safe(@drafts.convex, @marks, @limit) {
+    needless_count(@outline, @marks, @population)
+      <= needless_count(@drafts.convex, @marks, @population)
+  }
+
+pub data NothingSafe { verdicts: Verdicts, drafts: ProofOnly<Drafts> }
+
+// `population` has the people in each cell, in the same order as the marks.
+pub fn Advisory.draw(marks: Marks, limit: CornerLimit, take population: List<People>) -> Advisory {
+  require population.size == marks.cells.size
+  claim if succeeds {
+    result.marks == marks
+      and result.limit == limit
+      and result.population == old population
+      and legacy.has_drawn(result.drafts.convex, marks, limit)
+  }
+
+  // The agency is never left without an advisory if either outline is safe.
+  claim if fails NothingSafe { drafts, .. } {
+    legacy.has_drawn(drafts.convex, marks, limit)
+      and not is_safe(drafts.convex, marks, limit)
+      and not is_safe(drafts.bayed, marks, limit)
+  }
+
+  census = Census(marks, population)
+  traces = legacy.trace(marks)
+  convex = legacy.convex_outlines(traces, limit)
+  prove legacy.has_drawn(convex, marks, limit)
+
+  bayed = traces.map(trace => simplify.bayed_outline(trace, limit, census))
+  Advisory.choose(
+    Drafts { convex, bayed: cover.without_spares(bayed, marks) },
+    marks,
+    limit,
+    census,
+  )
+}
+
+fn Advisory.choose(drafts: Drafts, marks: Marks, limit: CornerLimit, census: Census) -> Advisory {
+  proved require census.marks == marks
+  claim fails
+    == (not is_safe(drafts.convex, marks, limit) and not is_safe(drafts.bayed, marks, limit))
+  claim if fails NothingSafe(refusal) { refusal.drafts == drafts }
+  claim if succeeds {
+    result.marks == marks
+      and result.limit == limit
+      and result.population == census.population
+      and result.drafts == drafts
   }
 
   verdicts = Verdicts {
-    convex: judge(convex, marks, limit, census),
-    bayed: judge(bayed, marks, limit, census),
+    convex: judge(drafts.convex, marks, limit, census),
+    bayed: judge(drafts.bayed, marks, limit, census),
   }
 
-  method = verdicts.winner() else fail NothingSafe { verdicts }
+  method = verdicts.winner() else fail NothingSafe { verdicts, drafts: proof_only(drafts) }
   Advisory {
     marks,
     limit,
-    outline: if method == :convex { convex } else { bayed },
+    population: proof_only(census.population),
+    drafts: proof_only(drafts),
+    outline: if method == :convex { drafts.convex } else { drafts.bayed },
     method,
     verdicts,
   }

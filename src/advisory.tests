@@ -4,7 +4,9 @@ import ./samples { drawn, in_cells, model_count, scattered, settled }
 // The marked cell is the middle one of three.
 fn choose_between(convex: List<Point>, bayed: List<Point>) -> Advisory {
   marks = drawn(".#.")
-  Advisory.choose([convex], [bayed], marks, 5, Census(marks, [10, 500, 10.001]))
+  Advisory.choose(Drafts { convex: [convex], bayed: [bayed] }, marks, 5, Census(marks, [
+    10, 500, 10.001,
+  ]))
 }
 
 fn block(west: Int, east: Int) -> List<Point> {
@@ -38,20 +40,26 @@ test "the old outline is published if the new one fails any check" {
 test "a wrong outline from the C module is never published" {
   marks = drawn(".#.")
   Legacy.convex_outline.answer_next(block(0, 1))
-  expect Advisory.draw(marks, 4, Census(marks, [0, 0, 0])).outline == [block(1, 2)]
+  expect Advisory.draw(marks, 4, [0, 0, 0]).outline == [block(1, 2)]
+}
+
+test "the old outline is the C module's answer, whatever that is" {
+  Legacy.convex_outline.answer_next(block(1, 3))
+  advisory = Advisory.draw(drawn(".#."), 4, [10, 500, 7])
+  expect advisory.verdicts == Verdicts { convex: :passed(7), bayed: :passed(0) }
 }
 
 test "nothing is published if the C module's tracing misses a patch" {
   marks = drawn("#.#")
   Legacy.trace.answer_next([block(0, 1)])
-  expect Advisory.draw(marks, 4, Census(marks, [0, 0, 0])) fails NothingSafe { .. }
+  expect Advisory.draw(marks, 4, [0, 0, 0]) fails NothingSafe { .. }
 }
 
 test "any marks get an advisory, which is no worse than the old module's" (seed: Int, extra: u8) {
   marks = scattered(seed, 16)
   population = settled(seed, marks)
   limit = 3 + Int(extra) % 12
-  advisory = Advisory.draw(marks, limit, Census(marks, population))
+  advisory = Advisory.draw(marks, limit, population)
 
   convex = legacy.trace(marks).map(trace => legacy.convex_outline(trace, limit))
   old_count = model_count(convex, marks, population)
@@ -64,7 +72,7 @@ test "any marks get an advisory, which is no worse than the old module's" (seed:
 
 test "an islet in a bay has its own polygon until the bay is filled" {
   marks = drawn("#.#.#\n#...#\n#####")
-  census = Census(marks, List.filled(15, 1))
-  expect Advisory.draw(marks, 8, census).outline.size == 2
-  expect Advisory.draw(marks, 4, census).outline.size == 1
+  population = List.filled(15, People.units(1000))
+  expect Advisory.draw(marks, 8, population).outline.size == 2
+  expect Advisory.draw(marks, 4, population).outline.size == 1
 }

@@ -6,7 +6,6 @@ import io
 import system
 import ./advisory { Advisory }
 import ./ascii_grid { GridError }
-import ./census { Census }
 import ./frame { Frame }
 import ./geometry { CornerLimit }
 import ./report
@@ -37,7 +36,7 @@ fn run(options: Options) {
     fail Failure.bad_input("the grids differ in their size, position or cell size")
   }
 
-  advisory = Advisory.draw(marks, options.corners, Census(marks, population)) catch e {
+  advisory = Advisory.draw(marks, options.corners, population) catch e {
     fail Failure.nothing_safe(report.comparison(e.verdicts, frame))
   }
 
