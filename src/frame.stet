@@ -1,5 +1,7 @@
 // Where a grid lies on the map. This is all in exact decimals, so that the coordinates that are
 // printed are the very ones that were checked.
+part proofs/frame
+
 import ./geometry { Coordinate, Point, cell_steps }
 import ./marks { Side }
 
@@ -9,6 +11,39 @@ const places = 22
 
 // A distance on the map, in its own degrees or metres, times 10 to the power of `places`.
 pub type Measure = i128
+
+// What a written number means: its digits, times 10 to the power of its exponent.
+pub spec data Number { is_negative: Bool, digits: Int, exponent: Int }
+
+pub spec fn number_in(word: [u8]) -> Number? {
+  marker = word.find_where(c => c == 'e' or c == 'E') else word.size
+  shift = if marker < word.size { try parsed_int(word[marker + 1..]) } else { 0 }
+  mantissa = word[Int(word.starts_with("-") or word.starts_with("+"))..marker]
+  point = mantissa.find('.') else mantissa.size
+  fraction = mantissa[min(point + 1, mantissa.size)..]
+  digits = mantissa[..point] + fraction
+  if digits.size == 0 or not every c in digits { '0' <= c <= '9' } { return none }
+
+  Number {
+    is_negative: word.starts_with("-"),
+    digits: value_of_digits(digits, 10),
+    exponent: shift - fraction.size,
+  }
+}
+
+// The number times 10 to the power of `kept`, without any decimal places that are then left.
+pub spec fn Number.to_places(self, kept: Int) -> Int {
+  shift = @exponent + kept
+  size = if shift >= 0 { @digits * pow10(shift) } else { @digits / pow10(-shift) }
+  if @is_negative { -size } else { size }
+}
+
+// The text is exactly this measure, with nothing rounded.
+pub spec fn spells(text: [u8], measure: Int) -> Bool {
+  number_in(text) is some(number)
+    and number.exponent >= -places
+    and number.to_places(places) == measure
+}
 
 // Reads a number such as 120.5 or 8.3e-03, if it's less than a billion in size.
 pub fn read_measure(word: Str) -> Measure? {
@@ -31,13 +66,29 @@ pub fn read_measure(word: Str) -> Measure? {
 }
 
 fn measure_text(measure: Measure) -> Text {
+  claim spells(result, measure)
+
   digits = measure.abs().text().pad_start(places + 1, '0')
+  proof padding_keeps_value(measure.abs(), places + 1)
   point = digits.size - places
+  var end = digits.size
+  while end > point and digits[end - 1] == '0' {
+    invariant point <= end <= digits.size
+    invariant value_of_digits(digits[..end], 10) * pow10(digits.size - end) == measure.abs()
+
+    end -= 1
+  }
+
   sign = if measure < 0 { "-" } else { "" }
-  "{sign}{digits[..point]}.{digits[point..]}".without_trailing_zeros()
+  fraction = if end > point { ".{digits[point..end]}" } else { "" }
+  text = "{sign}{digits[..point]}{fraction}"
+  proof plain_number_reads_back(text, measure < 0, digits[..end], point)
+  text
 }
 
+// A cell's size divides into steps exactly, so that no corner's place is rounded.
 pub data Frame { columns: Side, rows: Side, west: Measure, south: Measure, cell_size: Measure }
+  where cell_size > 0 and cell_size % cell_steps == 0
 
 // Whether two grids have the same cells. Tools round a header differently, so their sides may be up
 // to a hundredth of a cell apart.
@@ -52,6 +103,9 @@ pub fn Frame.matches(self, other: Frame) -> Bool {
 
 // The point's place on the map, east and then north.
 pub fn Frame.locate(self, point: Point) -> (Text, Text) {
+  claim spells(result.0, @west + @cell_size * point.x / cell_steps)
+  claim spells(result.1, @south + @cell_size * point.y / cell_steps)
+
   (measure_text(@west + @distance(point.x)), measure_text(@south + @distance(point.y)))
 }
 

@@ -31,6 +31,13 @@ test "other words aren't numbers" {
 
 test "no word makes the reader panic" (word: Text) { _ = read_measure(word) }
 
+test measure_text {
+  0                                 => "0"
+  -1                                => "-0.0000000000000000000001"
+  1_200_000_000_000_000_000_000_000 => "120"
+  -105_000_000_000_000_000_000_000  => "-10.5"
+}
+
 test "a point is located without rounding" {
   expect frame("120", "0.008333333333").locate(Point { x: 26, y: -1 })
     == ("120.00866666666632", "13.99966666666668")

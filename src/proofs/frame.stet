@@ -1,0 +1,44 @@
+part of frame
+
+proof fn leading_zeros_add_nothing(zeros: Int, digits: [u8]) {
+  claim value_of_digits(repeated_byte('0', zeros) + digits, 10) == value_of_digits(digits, 10)
+
+  if digits.size > 0 {
+    leading_zeros_add_nothing(zeros, digits[..digits.size - 1])
+  } else {
+    zeros_are_zero(repeated_byte('0', zeros))
+  }
+}
+
+proof fn zeros_are_zero(digits: [u8]) {
+  require every c in digits { c == '0' }
+  claim value_of_digits(digits, 10) == 0
+}
+
+proof fn padding_keeps_value(number: Int, width: Int) {
+  require number >= 0
+
+  spec padded = decimal(number).pad_start(width, '0')
+  claim value_of_digits(padded, 10) == number and every c in padded { '0' <= c <= '9' }
+
+  decimal_back(number)
+  leading_zeros_add_nothing(width - decimal(number).char_count(), decimal(number))
+}
+
+proof fn plain_number_reads_back(text: [u8], is_negative: Bool, digits: [u8], point: Int) {
+  require 0 < point <= digits.size, every c in digits { '0' <= c <= '9' }
+  require text
+    == (if is_negative { ['-'] } else { [] })
+      + digits[..point]
+      + if point < digits.size { ['.'] + digits[point..] } else { [] }
+  claim number_in(text)
+    == Number { is_negative, digits: value_of_digits(digits, 10), exponent: point - digits.size }
+
+  prove text.find_where(c => c == 'e' or c == 'E') is none
+  prove text.starts_with("-") == is_negative and not text.starts_with("+")
+
+  mantissa = text[Int(is_negative)..]
+  prove mantissa[..point] == digits[..point]
+  prove (mantissa.find('.') else mantissa.size) == point
+  prove mantissa[..point] + mantissa[min(point + 1, mantissa.size)..] == digits
+}
