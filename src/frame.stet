@@ -47,22 +47,52 @@ pub spec fn spells(text: [u8], measure: Int) -> Bool {
 
 // Reads a number such as 120.5 or 8.3e-03, if it's less than a billion in size.
 pub fn read_measure(word: Str) -> Measure? {
-  value = try word.to_float()
-  if not value.abs() < 1e9 { return none }
-  if value == 0.0 { return 0 }
-
-  lower = word.lower_ascii()
-  (mantissa, exponent) = lower.cut('e')
-  (whole, fraction) = mantissa.trim_prefix("-").trim_prefix("+").cut('.')
-  digits = "{whole}{fraction else ""}"
-  shift = try (exponent else "0").to_int()
-
-  var units: Measure = 0
-  for i in 0..whole.size + shift + places_read {
-    units = units * 10 + if i < digits.size { try digits[i].to_digit(10) } else { 0 }
+  claim if result is some(measure) {
+    number_in(word) is some(number)
+      and measure == number.to_places(places_read) * pow10(places - places_read)
   }
 
-  units * if value < 0.0 { -100 } else { 100 }
+  // The float only settles the number's form and its size.
+  if not (try word.to_float()).abs() < 1e9 { return none }
+
+  marker = word.bytes.find_where(c => c is 'e' | 'E') else word.size
+  shift = if marker < word.size { try word[marker + 1..].to_int() } else { 0 }
+  mantissa = word.bytes[Int(word.starts_with("-") or word.starts_with("+"))..marker]
+  (whole, fraction) = mantissa.cut('.')
+  digits = concat([whole, fraction else []])
+  if digits.is_empty() or not digits.all(c => c.is_digit()) { return none }
+
+  units = leading_digits(digits, try shift.checked_add(whole.size + places_read))
+  units * if word.starts_with("-") { -100 } else { 100 }
+}
+
+// The number that the first `count` digits make, with zeros after them if there are too few.
+fn leading_digits(digits: [u8], count: Int) -> i128 {
+  proved require every c in digits { '0' <= c <= '9' }
+  claim result
+    == Number {
+      is_negative: false,
+      digits: value_of_digits(digits, 10),
+      exponent: count,
+    }.to_places(-digits.size)
+
+  var units: i128 = 0
+  kept = count.clamp(0, digits.size)
+  for i in 0..kept {
+    invariant units == value_of_digits(digits[..i], 10)
+
+    units = units * 10 + (digits[i] - '0')
+  }
+
+  proof dropping_digits_divides(digits, count)
+  if units == 0 { return 0 }  // Zero may have any exponent, however large.
+  for i in kept..count {
+    invariant units == value_of_digits(digits[..kept], 10) * pow10(i - kept)
+
+    units *= 10
+  }
+
+  units
 }
 
 fn measure_text(measure: Measure) -> Text {

@@ -20,8 +20,22 @@ test "numbers are read exactly, in each way that they're written" {
     ("8.3333333333333e-004", "0.00083333333333333"),
     ("999999999.1234567890123456789099", "999999999.1234567890123456789"),
     ("-7e-30", "0"),
+    ("-.5", "-0.5"),
+    ("+1.e-3", "0.001"),
+    ("0e9223372036854775000", "0"),
+    ("0.000000000000000000000000000000000000000012e42", "12"),
   ] {
     expect measure_text(measure(word)) == expected
+  }
+}
+
+// The claim only says that a number isn't misread, so this says that it isn't refused.
+test "a number is accepted wherever its exponent puts the point" (whole: u16, fraction: u32) {
+  sign = each("", "-")
+  digits = "{whole}{fraction}"
+  for point in 0..=digits.size {
+    word = "{sign}{digits[..point]}.{digits[point..]}e{"{whole}".size - point}"
+    expect measure(word) == measure("{sign}{whole}.{fraction}")
   }
 }
 

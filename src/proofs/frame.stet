@@ -42,3 +42,22 @@ proof fn plain_number_reads_back(text: [u8], is_negative: Bool, digits: [u8], po
   prove (mantissa.find('.') else mantissa.size) == point
   prove mantissa[..point] + mantissa[min(point + 1, mantissa.size)..] == digits
 }
+
+proof fn dropping_digits_divides(digits: [u8], count: Int) {
+  require every c in digits { '0' <= c <= '9' }
+  claim if count <= digits.size {
+    value_of_digits(digits, 10) / pow10(digits.size - count)
+      == value_of_digits(digits[..max(count, 0)], 10)
+  }
+
+  if count >= digits.size or digits.size == 0 { return }
+  earlier = digits[..digits.size - 1]
+  dropping_digits_divides(earlier, count)
+  prove earlier[..max(count, 0)] == digits[..max(count, 0)]
+  dividing_in_two_steps(value_of_digits(digits, 10), pow10(earlier.size - count))
+}
+
+proof fn dividing_in_two_steps(number: Int, divisor: Int) {
+  require number >= 0, divisor > 0
+  claim number / (10 * divisor) == number / 10 / divisor
+}
