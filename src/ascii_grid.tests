@@ -1,5 +1,5 @@
 import ./geometry { Point }
-import ./samples { drawn }
+import ./samples { drawn, grid_text, scattered, settled }
 
 const header = "ncols 3\nnrows 2\nxllcorner 120\nyllcorner 14\ncellsize 0.5\n"
 
@@ -30,6 +30,18 @@ test "a header may be in any order and case, and rows may be wrapped" {
   expect read_marks(text) == read_marks("{header}1 0 0\n0 1 1\n")
 }
 
+// The claims only say that a grid isn't misread, so this says that it isn't refused.
+test "a grid of any shape is accepted, and reads back" (seed: Int) {
+  marks = scattered(seed, 9)
+  population = settled(seed, marks)
+  place = "xllcorner 120\nyllcorner 14\ncellsize 0.5"
+  gap = each(" ", "\t", "\r\n")
+  flags = marks.cells.map(is_marked => "{Int(is_marked)}")
+  counts = population.map(people => people.text())
+  expect read_marks(grid_text(flags, marks.columns, place, gap)).1 == marks
+  expect read_population(grid_text(counts, marks.columns, place, gap)).1 == population
+}
+
 test "a bad cell is refused by its place" {
   expect refusal("{header}0 0 0\n0 {each("-1", "x", "nan", "inf", "1,5")} 0")
     == "row 2, column 2: expected a number from 0 up, or the NODATA_value"
@@ -50,6 +62,7 @@ test "a population that can't be added up is refused" {
 test "a bad header is refused" {
   expect refusal("") == "the header has no ncols"
   expect refusal("{header}dx 1\n") == "this isn't an ESRI ASCII grid with square cells"
+  expect refusal(header.replace(" 0.5", each("", " 0.5 0.5"))) == "cellsize has to have one value"
   expect refusal("{header}nrows 2\n") == "nrows is given twice"
   expect refusal("{header}xllcenter 1\n") == "the header has both xllcorner and xllcenter"
   expect refusal("{header}nodata_value none\n") == "NODATA_value has to be a number or nan"

@@ -38,6 +38,11 @@ pub spec fn Number.to_places(self, kept: Int) -> Int {
   if @is_negative { -size } else { size }
 }
 
+// The measure that a header's word stands for.
+pub spec fn measure_in(word: [u8]) -> Int? {
+  (try number_in(word)).to_places(places_read) * pow10(places - places_read)
+}
+
 // The text is exactly this measure, with nothing rounded.
 pub spec fn spells(text: [u8], measure: Int) -> Bool {
   number_in(text) is some(number)
@@ -47,10 +52,7 @@ pub spec fn spells(text: [u8], measure: Int) -> Bool {
 
 // Reads a number such as 120.5 or 8.3e-03, if it's less than a billion in size.
 pub fn read_measure(word: Str) -> Measure? {
-  claim if result is some(measure) {
-    number_in(word) is some(number)
-      and measure == number.to_places(places_read) * pow10(places - places_read)
-  }
+  claim if result is some(measure) { measure_in(word) is some(meant) and measure == meant }
 
   // The float only settles the number's form and its size.
   if not (try word.to_float()).abs() < 1e9 { return none }
@@ -123,6 +125,17 @@ pub data Frame { columns: Side, rows: Side, west: Measure, south: Measure, cell_
 // Whether two grids have the same cells. Tools round a header differently, so their sides may be up
 // to a hundredth of a cell apart.
 pub fn Frame.matches(self, other: Frame) -> Bool {
+  spec slack = @cell_size / 100
+  claim result
+    == (@columns == other.columns
+      and @rows == other.rows
+      and (@west - other.west).abs() <= slack
+      and (@south - other.south).abs() <= slack
+      and (@west + @columns * @cell_size - (other.west + other.columns * other.cell_size)).abs()
+        <= slack
+      and (@south + @rows * @cell_size - (other.south + other.rows * other.cell_size)).abs()
+        <= slack)
+
   (west_gap, south_gap) = (@west - other.west, @south - other.south)
   growth = @cell_size - other.cell_size
   gaps = [west_gap, south_gap, west_gap + growth * @columns, south_gap + growth * @rows]

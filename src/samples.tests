@@ -73,3 +73,15 @@ pub fn settled(seed: Int, marks: Marks) -> List<People> {
     _ => People.units(rng.below(4) * rng.below(if rng.chance(0.1) { 900_000 } else { 9000 }))
   )
 }
+
+// Writes an ESRI ASCII grid of cells that are listed from the south-west. `place` is the header's
+// lines for its position and cell size.
+pub fn grid_text(cells: [Text], columns: Int, place: Str, gap: Str = " ") -> Text {
+  rows = cells.size / columns
+  var text = "ncols {columns}\nnrows {rows}\n{place}\n"
+  for row in reverse 0..rows {
+    text.add("{cells[row * columns..(row + 1) * columns].join(gap)}\n")
+  }
+
+  text
+}
