@@ -1,9 +1,13 @@
 // Writes an advisory as GeoJSON for programs, and sums it up for people.
 import json
-import ./advisory { Advisory, Fault, Method, Verdict, Verdicts }
-import ./frame { Frame }
+import ./advisory { Advisory, Fault, Method, Outline, Verdict, Verdicts }
+import ./frame { Frame, spells }
 import ./geometry { Point, cell_steps }
 import ./people { people_text }
+
+const feature_start = `{"type":"Feature","properties":{"corners":`
+const geometry_start = `},"geometry":{"type":"Polygon","coordinates":[[`
+const feature_end = `]]}}`
 
 table method_name(method: Method) -> Str {
   :convex => "old"
@@ -28,16 +32,55 @@ fn is_on_grid(point: Point, frame: Frame) -> Bool {
   0 <= point.x <= frame.columns * cell_steps and 0 <= point.y <= frame.rows * cell_steps
 }
 
+// The text ends with a feature for each of the polygons, in order, and no others.
+pub spec fn shows(text: [u8], outline: Outline, frame: Frame) -> Bool {
+  any features: List<Text> {
+    text.ends_with(`,"features":[` + features.join(",") + `]}`)
+      and features.size == outline.size
+      and every i, ring in outline { is_feature(features[i], ring, frame) }
+  }
+}
+
+// The feature's one ring has each corner in turn, and then the first one again.
+pub spec fn is_feature(text: [u8], ring: [Point], frame: Frame) -> Bool {
+  any positions: List<Text> {
+    text
+        == feature_start
+          + signed_decimal(ring.size)
+          + geometry_start
+          + positions.join(",")
+          + feature_end
+      and positions.size == ring.size + 1
+      and positions.last() == positions.first()
+      and every i, point in ring { is_position(positions[i], point, frame) }
+  }
+}
+
+pub spec fn is_position(text: [u8], point: Point, frame: Frame) -> Bool {
+  any east: Text {
+    any north: Text {
+      text == "[" + east + "," + north + "]"
+        and spells(east, frame.west + frame.cell_size * point.x / cell_steps)
+        and spells(north, frame.south + frame.cell_size * point.y / cell_steps)
+    }
+  }
+}
+
 pub fn geojson(advisory: Advisory, frame: Frame) -> Text {
-  json.object()
+  claim shows(result, advisory.outline, frame)
+
+  members = json.object()
     .text("type", "FeatureCollection")
     .int("corner_limit", advisory.limit)
     .text("published", method_name(advisory.method))
     .object("old", verdict_json(advisory.verdicts.convex, frame))
     .object("new", verdict_json(advisory.verdicts.bayed, frame))
     .bool("reaches_beyond_grid", reaches_beyond_grid(advisory, frame))
-    .raw_list("features", advisory.outline.map(ring => feature_json(ring, frame)))
     .finish()
+
+  // The features are joined by hand, since a proof can't follow raw text through a json.Writer.
+  features = advisory.outline.map(ring => feature_json(ring, frame))
+  members.trim_suffix("\}") + `,"features":[` + features.join(",") + `]}`
 }
 
 fn verdict_json(verdict: Verdict, frame: Frame) -> json.Writer {
@@ -48,21 +91,19 @@ fn verdict_json(verdict: Verdict, frame: Frame) -> json.Writer {
 }
 
 fn feature_json(ring: [Point], frame: Frame) -> Text {
-  var positions = ring.map(point => {
-    (east, north) = frame.locate(point)
-    "[{east},{north}]"
-  })
+  claim is_feature(result, ring, frame)
 
+  var positions = ring.map(point => position_json(point, frame))
   positions.push(positions[0])  // GeoJSON closes a ring by repeating its first corner.
 
-  json.object()
-    .text("type", "Feature")
-    .object("properties", json.object().int("corners", ring.size))
-    .object(
-      "geometry",
-      json.object().text("type", "Polygon").raw("coordinates", "[[{positions.join(",")}]]"),
-    )
-    .finish()
+  "{feature_start}{ring.size}{geometry_start}{positions.join(",")}{feature_end}"
+}
+
+fn position_json(point: Point, frame: Frame) -> Text {
+  claim is_position(result, point, frame)
+
+  (east, north) = frame.locate(point)
+  "[{east},{north}]"
 }
 
 // A line for each method.
