@@ -124,17 +124,21 @@ pub data Frame { columns: Side, rows: Side, west: Measure, south: Measure, cell_
 
 // Whether two grids have the same cells. Tools round a header differently, so their sides may be up
 // to a hundredth of a cell apart.
+pub spec fn Frame.has_cells_of(self, other: Frame) -> Bool {
+  @columns == other.columns
+    and @rows == other.rows
+    and @is_near(@west, other.west)
+    and @is_near(@south, other.south)
+    and @is_near(@west + @columns * @cell_size, other.west + other.columns * other.cell_size)
+    and @is_near(@south + @rows * @cell_size, other.south + other.rows * other.cell_size)
+}
+
+pub spec fn Frame.is_near(self, side: Int, other: Int) -> Bool {
+  100 * (side - other).abs() <= @cell_size
+}
+
 pub fn Frame.matches(self, other: Frame) -> Bool {
-  spec slack = @cell_size / 100
-  claim result
-    == (@columns == other.columns
-      and @rows == other.rows
-      and (@west - other.west).abs() <= slack
-      and (@south - other.south).abs() <= slack
-      and (@west + @columns * @cell_size - (other.west + other.columns * other.cell_size)).abs()
-        <= slack
-      and (@south + @rows * @cell_size - (other.south + other.rows * other.cell_size)).abs()
-        <= slack)
+  claim result == @has_cells_of(other)
 
   (west_gap, south_gap) = (@west - other.west, @south - other.south)
   growth = @cell_size - other.cell_size

@@ -8,6 +8,7 @@ import ./advisory { Advisory }
 import ./ascii_grid { GridError }
 import ./frame { Frame }
 import ./geometry { CornerLimit }
+import ./legacy
 import ./report
 
 // Draws polygons with few corners around the marked cells of a grid, and prints them as GeoJSON.
@@ -23,12 +24,58 @@ Options is cli.Cli {
 
 type Failure = nothing_safe(Text) | bad_input(Text) | write_failed(Text)
 
+// What's printed is the advisory for the two files and the limit that the user named, on the marks
+// file's own map. The rules that it keeps are those of the Advisory type.
+spec fn is_advisory_for(printed: [u8], options: Options) -> Bool {
+  any Advisory.draw(_, _, _) returned advisory {
+    advisory.limit == options.corners
+      and legacy.has_drawn(advisory.drafts.convex, advisory.marks, advisory.limit)
+      and any io.read_text(marks_path, _) returned marks_file {
+        any io.read_text(population_path, _) returned population_file {
+          marks_path == options.marks.path()
+            and population_path == options.population.path()
+            and is_drawn_from(printed, advisory, marks_file, population_file)
+        }
+      }
+  }
+}
+
+spec fn is_drawn_from(
+  printed: [u8],
+  advisory: Advisory,
+  marks_file: [u8],
+  population_file: [u8],
+) -> Bool {
+  any frame: Frame {
+    ascii_grid.has_marks(marks_file, frame, advisory.marks)
+      and printed.strip_suffix("\n") is some(line)
+      and report.shows(line, advisory.outline, frame)
+      and any other: Frame {
+        frame.has_cells_of(other)
+          and ascii_grid.has_population(population_file, other, advisory.population)
+      }
+  }
+}
+
+// Only `run` prints, apart from the help, and it's given the options that the user wrote.
+claim before run(options) {
+  any cli.read<Options>(_, _, _, _, _) returned parsed { identical(parsed, options) }
+}
+
+claim never uses Stdout except [run, cli.read, cli.report]
+
 fn read_grid<T: Owned>(file: cli.File, parse: fn(Str) -> (Frame, T) fails GridError) -> (Frame, T) {
   text = io.read_text(file.path()) catch e { fail Failure.bad_input("{e.unquoted()}") }
   parse(text) catch e { fail Failure.bad_input("{file}: {e.message}") }
 }
 
 fn run(options: Options) {
+  claim before io.write_stdout(printed) { is_advisory_for(printed, options) }
+  claim never uses Stdout except [io.write_stdout]
+
+  // An advisory that was drawn is never held back.
+  claim if Advisory.draw returned _ { io.write_stdout.calls.size == 1 }
+
   (frame, marks) = read_grid(options.marks, text => ascii_grid.read_marks(text))
   (other_frame, population) =
     read_grid(options.population, text => ascii_grid.read_population(text))
