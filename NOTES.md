@@ -1,6 +1,14 @@
 # Notes
 
 ## Open questions about the spec
+- **Should an empty bay be kept, even if that warns more people?** Rules 4 and 7 disagree there, and
+  rule 4 wins, as the spec's last sentence says. The new outline spends corners on a bay of open
+  water, so it fits the rest of the shore less well, and the old one is published with the bay
+  filled. On generated islands with people all around an empty bay, that happened nearly every time
+  at 14 to 20 corners.
+- **How many corners does rule 7 allow a bay?** The spec doesn't say. The tests ask for over three
+  quarters of each bay, given 12 corners and 8 more for each bay. At 8 corners the search nearly
+  always fills a round island's bay, though a square with a notch could keep it.
 - **Is the corner limit for each polygon, or for the whole advisory?** The spec speaks of "a few
   coordinates per advisory", but its rule limits polygons. The limit is for each polygon, and each
   separate patch of marked cells gets its own. So scattered marks can make a long advisory.

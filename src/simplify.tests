@@ -1,3 +1,5 @@
+import ./advisory { Advisory }
+import ./coasts { Coast, Settlement, coast }
 import ./cover
 import ./crossing
 import ./geometry { turn }
@@ -121,4 +123,69 @@ test "a pentagon that has outgrown its patch can still lose a corner" {
 
   reach = reach_around(Bounds { west: 550, south: 525, east: 825, north: 750 })
   expect stretches.any(stretch => stretch.join(reach) is not none)
+}
+
+// The new method's polygons, whether or not they'd be published.
+fn new_outline(island: Coast, limit: CornerLimit) -> List<List<Point>> {
+  census = Census(island.marks, island.population)
+  legacy.trace(island.marks).map(trace => bayed_outline(trace, limit, census))
+}
+
+fn warned_cells(bay: [Int], island: Coast, outline: [List<Point>]) -> Int {
+  columns = island.marks.columns
+  bay.count(index => outline.any(ring => warns(ring, index % columns, index / columns)))
+}
+
+fn keeps_its_bays(island: Coast, outline: [List<Point>]) -> Bool {
+  island.bays.all(bay => 4 * warned_cells(bay, island, outline) < bay.size)
+}
+
+test "over three quarters of each large bay is kept, with 12 corners and 8 more for each" {
+  (bays, settlement) = (each(1, 2), each(Settlement.all))
+  for seed in 0..12 {
+    island = coast(seed, bays, settlement)
+    expect keeps_its_bays(island, new_outline(island, 12 + 8 * bays))
+  }
+}
+
+test "a bay where people live is kept in what's published" {
+  (bays, settlement) = (each(1, 2), each(Settlement.even, Settlement.towns))
+  for seed in 0..12 {
+    island = coast(seed, bays, settlement)
+    expect keeps_its_bays(
+      island,
+      Advisory.draw(island.marks, 12 + 8 * bays, island.population).outline,
+    )
+  }
+}
+
+// The corners that an empty bay takes are missed on the rest of the shore. See NOTES.md.
+test "an empty bay is given up if keeping it would warn more people than the old outline" {
+  island = coast(0, 1, :open_water)
+  advisory = Advisory.draw(island.marks, 20, island.population)
+  expect advisory.method == :convex and advisory.verdicts.bayed is :passed(_)
+  expect not keeps_its_bays(island, advisory.outline)
+}
+
+// The fallback would hide a worse search, so these are its results before the fallback, added up
+// over 24 coasts. Lower the numbers when the search improves.
+test "the new outline warns no more people, and no more of the bays, than it used to" {
+  (limit, most_people, most_cells) = each(
+    (6, 158_327, 6061),
+    (8, 133_595, 6061),
+    (12, 84_973, 3401),
+    (16, 56_231, 783),
+    (24, 43_010, 94),
+  )
+  var people: People = 0, cells = 0
+  for seed in 0..24 {
+    island = coast(seed, 1 + seed / 12, Settlement.all[seed % 4])
+    :passed(count) = Advisory.draw(island.marks, limit, island.population).verdicts.bayed
+      else panic("the new outline failed a check")
+    people += count
+    outline = new_outline(island, limit)
+    cells += island.bays.sum(bay => warned_cells(bay, island, outline))
+  }
+
+  expect people <= People.units(1000 * most_people) and cells <= most_cells
 }

@@ -1,0 +1,58 @@
+// Generated coasts with bays in known places, for judging how well an outline follows them.
+import math { tau }
+import random
+import ./marks { Marks }
+import ./people { People }
+
+const side = 64
+
+// Who lives in the unmarked cells.
+pub type Settlement =
+  | nobody
+  | even
+  | open_water  // The bays are empty, and the land around them isn't.
+  | towns       // Most cells have a few people, and some have crowds.
+
+pub data Coast {
+  marks: Marks,
+  population: List<People>,
+  bays: List<List<Int>>,  // the indexes of each bay's cells, without those near its shore
+}
+
+// A round island with a ragged shore, and one or two bays that face any way. Each bay is 12 to 16
+// cells wide, and about 20 deep.
+pub fn coast(seed: Int, bay_count: Int, settlement: Settlement) -> Coast {
+  var rng = random.new(seed)
+  (heading, half_width) = (tau * rng.float(), 6.0 + 2.0 * rng.float())
+  var cells = List<Bool>(), population = List<People>()
+  var bays = List.filled(bay_count, List<Int>())
+  for index in 0..side * side {
+    (x, y) = (F64(index % side - side / 2), F64(index / side - side / 2))
+    radius = (x * x + y * y).sqrt()
+
+    // How far the cell is from the shore, which is negative if it's unmarked.
+    var inland = 27.0 - radius, is_in_bay = false
+    for bay in 0..bay_count {
+      angle = heading + tau * F64(bay) / F64(bay_count)
+      (along, across) = (x * angle.cos() + y * angle.sin(), y * angle.cos() - x * angle.sin())
+      offshore = min(along - 5.0, half_width - across.abs())
+      inland = min(inland, -offshore)
+      is_in_bay = is_in_bay or offshore > 0.0
+      if offshore > 2.0 and radius < 24.0 { bays[bay].push(index) }
+    }
+
+    cells.push(inland > 2.0 * rng.float() - 1.0)
+    population.push(
+      People.units(
+        1000 * match settlement {
+          :nobody => 0
+          :even => 10
+          :open_water => if is_in_bay { 0 } else { 10 }
+          :towns => rng.below(if rng.chance(0.05) { 500 } else { 10 })
+        }
+      )
+    )
+  }
+
+  Coast { marks: Marks { columns: side, rows: side, cells }, population, bays }
+}
