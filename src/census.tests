@@ -1,4 +1,6 @@
 import random
+import ./geometry { edge_at }
+import ./legacy
 import ./samples { drawn, in_cells, model_count, scattered, settled, wild_ring }
 
 fn row_of_four() -> Census { Census(drawn(".#.."), [1, 20, 300, 4000]) }
@@ -31,4 +33,16 @@ test "an edge's estimate takes a share of the cell that it cuts" {
   expect (row_of_four().west_of(Edge { from: north, to: south }) + 121.0).abs() < 1e-9
   expect row_of_four().west_of(Edge { from: Point { x: 900, y: -90 }, to: Point { x: 900, y: 90 } })
     == 4301.0
+}
+
+// The search prices its changes by these estimates, so a slip would only show as a worse outline.
+test "the estimates of a ring that follows the grid's lines add up to its count" (seed: Int) {
+  marks = scattered(seed, 9)
+  population = settled(seed, marks)
+  census = Census(marks, population)
+  for ring in legacy.trace(Marks { ..marks, cells: marks.cells.reversed() }) {
+    var estimate = 0.0
+    for i in 0..ring.size { estimate += census.west_of(edge_at(ring, i)) }
+    expect (1000.0 * estimate - F64(model_count([ring], marks, population).units)).abs() < 0.001
+  }
 }

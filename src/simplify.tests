@@ -189,3 +189,80 @@ test "the new outline warns no more people, and no more of the bays, than it use
 
   expect people <= People.units(1000 * most_people) and cells <= most_cells
 }
+
+// A corner, with its place in the trace, which breaks ties.
+data ModelCorner { position: Int, point: Point }
+
+// The same search with no heap, tree or cache. Each round prices every change afresh, and tries the
+// whole ring for crossings.
+fn model_outline(trace: [Point], limit: Int, census: Census) -> List<Point> {
+  start = outward.open_pinches(trace)
+  var bounds = edge_at(start, 0).bounds()
+  for i in 0..start.size { bounds = bounds.around(edge_at(start, i).bounds()) }
+
+  var ring = List.filled_by(start.size, i => ModelCorner { position: i, point: start[i] })
+  while ring.size > 3 {
+    changes =
+      model_changes(ring, reach_around(bounds), price.area_price(start, bounds, census), census)
+    (_, next) = changes.first_where(((change, after)) => {
+      (ring.size > limit or change.area == 0)
+        and crossing.is_simple(after.map(corner => corner.point))
+    }) else break
+
+    ring = next
+  }
+
+  ring.map(corner => corner.point)
+}
+
+// Each change with the ring that it would leave, from the cheapest up.
+fn model_changes(
+  ring: [ModelCorner],
+  reach: Bounds,
+  area_price: F64,
+  census: Census,
+) -> List<(Change, List<ModelCorner>)> {
+  var changes = List<(Change, List<ModelCorner>)>()
+  for at, corner in ring {
+    [a, b, c, d] = [-1, 0, 1, 2].map(step => ring[(at + step).floor_mod(ring.size)].point)
+      else panic("there are four")
+    stretch = Stretch { a, b, c, d }
+    for (candidate, weight) in [(stretch.bridge(), 1.0), (stretch.join(reach), price.join_weight)] {
+      tip = candidate else continue
+      area = -turn(a, b, tip) - turn(b, c, tip) - turn(c, d, tip)
+      people = people_west_of([a, tip, d], census) - people_west_of([a, b, c, d], census)
+      cost = if area == 0 { 0.0 } else { weight * (people + area_price * F64(area)) }
+
+      var after = copy ring
+      after[at].point = tip
+      after.remove((at + 1) % ring.size)
+      changes.push((Change { position: corner.position, version: 0, tip, area, cost }, after))
+    }
+  }
+
+  changes.sorted_by(((change, _)) => (change.cost, change.position, change.tip.x, change.tip.y))
+}
+
+fn people_west_of(path: [Point], census: Census) -> F64 {
+  var people = 0.0
+  for i in 1..path.size {
+    people += census.west_of(Edge { from: path[i - 1], to: path[i] })
+  }
+
+  people
+}
+
+test "the search always makes the cheapest change that keeps the ring simple" (
+  seed: Int,
+  extra: u8,
+) {
+  marks = scattered(seed, 10)
+  census = Census(marks, settled(seed, marks))
+  limit = 3 + Int(extra) % 16
+  for trace in legacy.trace(marks) {
+    ring = bayed_outline(trace, limit, census)
+    model = model_outline(trace, limit, census)
+    first = model.find(ring[0]) else 0
+    expect ring == model[first..] + model[..first]
+  }
+}
