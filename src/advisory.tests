@@ -70,6 +70,15 @@ test "any marks get an advisory, which is no worse than the old module's" (seed:
   if advisory.method == :bayed { expect advisory.verdicts.bayed == :passed(count) }
 }
 
+// The old outline is the last resort, and the new one often can't come down to three corners.
+test "the old outline passes its checks on every grid of three by four cells" {
+  limit = each(3, 4)
+  for bits in 0..1 << 12 {
+    marks = Marks { columns: 4, rows: 3, cells: List.filled_by(12, i => ((bits >> i) & 1) == 1) }
+    expect Advisory.draw(marks, limit, settled(bits, marks)).verdicts.convex is :passed(_)
+  }
+}
+
 test "an islet in a bay has its own polygon until the bay is filled" {
   marks = drawn("#.#.#\n#...#\n#####")
   population = List.filled(15, People.units(1000))

@@ -77,6 +77,10 @@ test "the edge that adds the least area is dropped" {
   expect outline_of(picture, 4) == in_cells([(0, 0), (4, 0), (4, 3), (0, 3)])
 }
 
+test "a staircase becomes the triangle along its steps, which is smaller than doubling two sides" {
+  expect outline_of("#..\n##.\n###", 3) == in_cells([(0, 0), (4, 0), (0, 4)])
+}
+
 test "a square becomes a triangle of twice its area" {
   [a, b, c] = outline_of("#", 3) else panic("it isn't a triangle")
   expect turn(a, b, c) == 4 * cell_steps * cell_steps

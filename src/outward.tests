@@ -30,6 +30,10 @@ test "lines that meet between steps are joined further out" {
   expect stretch([(0, 0), (10, 0), (12, 1), (15, 11)]).join(anywhere) == Point { x: 12, y: 0 }
 }
 
+test "lines that meet at a sharp angle are joined several steps further out" {
+  expect stretch([(0, 0), (20, 1), (20, 2), (0, 4)]).join(anywhere) == Point { x: 30, y: 1 }
+}
+
 test "edges that are parallel or part ways can't be joined" {
   expect stretch([(0, 0), (10, 0), (10, 5), (0, each(5, 1))]).join(anywhere) is none
 }
