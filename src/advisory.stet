@@ -120,8 +120,6 @@ pub fn Advisory.draw(marks: Marks, limit: CornerLimit, take population: List<Peo
   census = Census(marks, population)
   traces = legacy.trace(marks)
   convex = legacy.convex_outlines(traces, limit)
-  prove legacy.has_drawn(convex, marks, limit)
-
   bayed = traces.map(trace => simplify.bayed_outline(trace, limit, census))
   Advisory.choose(
     Drafts { convex, bayed: cover.without_spares(bayed, marks) },

@@ -7,6 +7,7 @@ import ./people { People }
 
 pub data GridError { message: Text }
 
+// The file has this frame, and a value above zero in exactly the marked cells.
 pub spec fn has_marks(file: [u8], frame: Frame, marks: Marks) -> Bool {
   words = words_of(file)
   is_frame_of(header_of(words, frame), frame)
@@ -15,6 +16,7 @@ pub spec fn has_marks(file: [u8], frame: Frame, marks: Marks) -> Bool {
     and every i, is_marked in marks.cells { is_marked == (value_at(words, frame, i) > 0.0) }
 }
 
+// The file has this frame, and these people in its cells, to the nearest thousandth.
 pub spec fn has_population(file: [u8], frame: Frame, population: [People]) -> Bool {
   words = words_of(file)
   is_frame_of(header_of(words, frame), frame)
@@ -165,15 +167,9 @@ fn turn_upside_down<T: Plain>(edit cells: [T], columns: Side, rows: Side) {
   cells.reverse()
   spec reversed = cells
   for row in 0..rows {
-    invariant every i in 0..row * columns {
-      0 <= flipped(i, columns, cells.size) < cells.size
-        and identical(cells[i], (old cells)[flipped(i, columns, cells.size)])
-    }
-
     invariant every i in row * columns..cells.size { identical(cells[i], reversed[i]) }
 
     start = row * columns
-    proof row_is_flipped(row, columns, rows)
     cells[start..start + columns].reverse()
   }
 }

@@ -51,8 +51,6 @@ pub fn Census.new(marks: Marks, take population: List<People>) -> Census {
   var total: People = 0
   for index, edit people in population {
     invariant total.units == people_before(marks, given, index)
-    invariant every i in 0..index { population[i].units == people_before(marks, given, i + 1) }
-    invariant every i in index..population.size { population[i] == given[i] }
 
     if not marks.cells[index] { total += people }
     people = total
@@ -90,7 +88,6 @@ fn Census.warned_ranges(self, polygons: [List<Point>]) -> List<(Int, Int)> {
 
   var ranges = List<(Int, Int)>()
   for at, ring in polygons {
-    invariant are_on_grid(ranges, @marks)
     invariant every i in 0..@marks.cells.size {
       is_in(ranges, i) == is_warned(polygons[..at], cell_at(@marks, i))
     }
@@ -104,7 +101,6 @@ fn Census.warned_ranges(self, polygons: [List<Point>]) -> List<(Int, Int)> {
           == (is_in(earlier, i) or spans[..done].any(each => each.has(cell_at(@marks, i))))
       }
 
-      proof span_is_a_range(span, @marks)
       ranges.push((span.row * @columns + span.start, span.row * @columns + span.end))
     }
   }
@@ -119,12 +115,10 @@ fn Census.people_in(self, take ranges: List<(Int, Int)>) -> People {
   ranges.sort()
   var total: People = 0, counted_to = 0
   for at, (start, end) in ranges {
-    invariant 0 <= counted_to <= @marks.cells.size
     invariant total.units == people_among(old ranges, @marks, @population, counted_to)
     invariant every (_, done) in ranges[..at] { done <= counted_to }
 
     if end <= counted_to { continue }
-    prove every i in counted_to..end { is_in(ranges, i) == (i >= start) }
     proof gap_adds_nobody(old ranges, @marks, @population, counted_to, max(start, counted_to))
     proof run_adds_everybody(old ranges, @marks, @population, max(start, counted_to), end)
     total += @total_before(end) - @total_before(max(start, counted_to))

@@ -3,7 +3,6 @@ part proofs/cover
 
 import ./geometry { Edge, Point, boundary, cell_steps, edge_at, ring_area }
 import ./marks { Cell, Index, Marks, cell_at }
-import ./proofs/averages { average_is_between }
 import ./raster { crosses_ray }
 
 // A place on an edge, part / whole of the way along it.
@@ -62,7 +61,6 @@ pub fn without_spares(polygons: [List<Point>], marks: Marks) -> List<List<Point>
   by_size = polygons.sorted_by(each => -ring_area(each))
   for at, ring in by_size {
     invariant are_waiting(waiting, by_size[..at], marks) and are_waiting(waiting, needed, marks)
-    invariant every each in needed { polygons.has(each) }
 
     if cross_off(ring, marks, edit waiting) { needed.push(ring) }
   }
@@ -86,14 +84,11 @@ fn cross_off(ring: [Point], marks: Marks, edit waiting: [Bool]) -> Bool {
   spans = raster.spans(ring, marks.columns, marks.rows)
   for at, span in spans {
     invariant only_enclosed_go(old waiting, waiting, edges, marks)
-    invariant has_found or waiting == old waiting
     invariant every done in spans[..at] { is_searched(waiting, done, edges, marks) }
 
     nearby = edges.filter(edge => reaches_row(edge, span.row))
     for column in span.start..span.end {
       invariant only_enclosed_go(old waiting, waiting, edges, marks)
-      invariant has_found or waiting == old waiting
-      invariant every done in spans[..at] { is_searched(waiting, done, edges, marks) }
       invariant is_searched(waiting, raster.Span { ..span, end: column }, edges, marks)
 
       cell = Cell { column, row: span.row }
@@ -104,10 +99,6 @@ fn cross_off(ring: [Point], marks: Marks, edit waiting: [Bool]) -> Bool {
         has_found = true
       }
     }
-  }
-
-  prove every i in 0..waiting.size {
-    if encloses(edges, cell_at(marks, i)) { spans.any(span => span.has(cell_at(marks, i))) }
   }
 
   has_found

@@ -105,7 +105,6 @@ fn measure_text(measure: Measure) -> Text {
   point = digits.size - places
   var end = digits.size
   while end > point and digits[end - 1] == '0' {
-    invariant point <= end <= digits.size
     invariant value_of_digits(digits[..end], 10) * pow10(digits.size - end) == measure.abs()
 
     end -= 1

@@ -45,12 +45,5 @@ pub fn convex_outline(ring: [Point], limit: CornerLimit) -> List<Point> {
 pub fn convex_outlines(traces: [List<Point>], limit: CornerLimit) -> List<List<Point>> {
   claim has_outlined(result, traces, limit)
 
-  var polygons = List<List<Point>>()
-  for at, ring in traces {
-    invariant has_outlined(polygons, traces[..at], limit)
-
-    polygons.push(convex_outline(ring, limit))
-  }
-
-  polygons
+  traces.map(ring => convex_outline(ring, limit))
 }

@@ -58,7 +58,6 @@ fn add_crossings(edit crossings: List<Crossing>, edge: Edge, rows: Side) {
 
   spec first = max(first_row_above(min(edge.from.y, edge.to.y)), 0)
   spec var count = 0
-  proof rows_not_passed_add_nothing(edge, 0, min(first, rows))
   each_crossing(edge, rows, (row, numerator, denominator) => {
     invariant count >= 0
       and crossings == old crossings + edge_crossings(edge, min(first + count, rows))

@@ -11,24 +11,11 @@ proof fn words_of_first_line(text: [u8]) {
   claim text.word_list() == line.word_list() + (after else []).word_list()
 
   words_split_at_a_space(line, text[line.size..])
-  prove text == line + text[line.size..]
 }
 
 // Where a cell is once the rows are in the opposite order.
 spec fn flipped(index: Int, columns: Side, size: Int) -> Int {
   size - (index / columns + 1) * columns + index % columns
-}
-
-proof fn row_is_flipped(row: Int, columns: Side, rows: Side) {
-  require 0 <= row < rows
-
-  spec start = row * columns
-  claim 0 <= start and start + columns <= columns * rows
-  claim every i in start..start + columns {
-    flipped(i, columns, columns * rows) == columns * rows - 2 * start - columns + i
-  } by {
-    prove i / columns == row
-  }
 }
 
 proof fn cell_is_in_the_body(words: [List<u8>], body: [List<u8>], frame: Frame, index: Int) {

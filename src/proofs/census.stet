@@ -18,18 +18,6 @@ spec fn people_among(ranges: [(Int, Int)], marks: Marks, population: [People], e
     .sum(i => if is_in(ranges, i) { unmarked_people(marks, population, i) } else { 0 })
 }
 
-proof fn span_is_a_range(span: raster.Span, marks: Marks) {
-  require span.row < marks.rows, 0 <= span.start <= span.end <= marks.columns
-
-  spec first = span.row * marks.columns
-  claim 0 <= first and first + span.end <= marks.cells.size
-  claim every i in 0..marks.cells.size {
-    span.has(cell_at(marks, i)) == (first + span.start <= i < first + span.end)
-  } by {
-    scaling_keeps_order(span.row, cell_at(marks, i).row, marks.columns)
-  }
-}
-
 proof fn gap_adds_nobody(
   ranges: [(Int, Int)],
   marks: Marks,

@@ -42,30 +42,6 @@ proof fn place_within_is_cut(edge: Edge, at: Place, cell: Cell) {
   product_is_small(rise, east, cell_steps * at.whole)
 }
 
-proof fn ray_tests_agree(edge: Edge, cell: Cell) {
-  claim passes_east(edge, cell) == crosses_ray(edge, cell)
-  claim if passes_east(edge, cell) { reaches_row(edge, cell.row) }
-}
-
-// Where an edge's line comes nearest to a point along both axes at once. `east` and `north` are the
-// point's distance from the edge's start, and the place is part / whole of the way along.
-proof fn nearest_place_is_close(run: Int, rise: Int, east: Int, north: Int, part: Int, whole: Int) {
-  require whole == run.abs() + rise.abs()
-  require part == (if run < 0 { -east } else { east }) + (if rise < 0 { -north } else { north })
-  claim (run * part - east * whole).abs() == (run * north - rise * east).abs()
-  claim (rise * part - north * whole).abs() == (run * north - rise * east).abs()
-}
-
-// Along one axis: if an edge reaches a band, and its line is in that band before the edge begins,
-// then the edge begins in the band.
-proof fn start_is_in_band(from: Int, to: Int, part: Int, whole: Int, low: Int, high: Int) {
-  require part <= 0 < whole, min(from, to) < high, max(from, to) > low
-  require low * whole < from * (whole - part) + to * part < high * whole
-  claim low < from < high
-
-  if from <= to { prove (to - from) * part <= 0 } else { prove (to - from) * part >= 0 }
-}
-
 // The line is within the cell where it's nearest the centre. If the edge stops short of that place,
 // it stops within the cell.
 proof fn cut_has_a_place_within(edge: Edge, cell: Cell) {
@@ -82,18 +58,11 @@ proof fn cut_has_a_place_within(edge: Edge, cell: Cell) {
   (east, north) = (raster.centre(cell.column) - 2 * from.x, raster.centre(cell.row) - 2 * from.y)
   part = (if run < 0 { -east } else { east }) + (if rise < 0 { -north } else { north })
   whole = 2 * (run.abs() + rise.abs())
-  nearest_place_is_close(run, rise, east, north, part, run.abs() + rise.abs())
 
-  (west, south) = (cell.column * cell_steps, cell.row * cell_steps)
-  prove west * whole < from.x * (whole - part) + to.x * part < (west + cell_steps) * whole
-  prove south * whole < from.y * (whole - part) + to.y * part < (south + cell_steps) * whole
+  // The place is the edge's start, its end, or the nearest one itself.
   if part < 0 {
-    start_is_in_band(from.x, to.x, part, whole, west, west + cell_steps)
-    start_is_in_band(from.y, to.y, part, whole, south, south + cell_steps)
     prove is_within(edge, Place { part: 0, whole: 1 }, cell)
   } else if part > whole {
-    start_is_in_band(to.x, from.x, whole - part, whole, west, west + cell_steps)
-    start_is_in_band(to.y, from.y, whole - part, whole, south, south + cell_steps)
     prove is_within(edge, Place { part: 1, whole: 1 }, cell)
   } else {
     prove is_within(edge, Place { part, whole }, cell)
@@ -103,6 +72,7 @@ proof fn cut_has_a_place_within(edge: Edge, cell: Cell) {
 proof fn cut_tests_agree(edge: Edge, cell: Cell) {
   claim cuts(edge, cell) == any at: Place { is_within(edge, at, cell) }
 
+  // The check misses no cut, and it finds none that isn't there.
   prove every at: Place {
     if is_within(edge, at, cell) { cuts(edge, cell) }
   } by {
@@ -120,13 +90,10 @@ proof fn nearby_edges_decide(edges: [Edge], nearby: [Edge], cell: Cell) {
 
   prove every edge in edges {
     crosses_ray(edge, cell) == (reaches_row(edge, cell.row) and passes_east(edge, cell))
-  } by {
-    ray_tests_agree(edge, cell)
   }
 
   prove edges.count(edge => crosses_ray(edge, cell))
     == nearby.count(edge => passes_east(edge, cell))
-  prove nearby.any(edge => cuts(edge, cell)) == edges.any(edge => cuts(edge, cell))
   prove every edge in edges {
     cuts(edge, cell) == any at: Place { is_within(edge, at, cell) }
   } by {

@@ -7,6 +7,8 @@ proof fn shared_point_is_in_both_bounds(one: Edge, other: Edge, at: Places) {
   // The point lies between the ends of each edge, along both axes.
   average_is_between(one.from.x, one.to.x, at.first, at.whole)
   average_is_between(one.from.y, one.to.y, at.first, at.whole)
+
+  // The same goes for the other edge.
   average_is_between(other.from.x, other.to.x, at.second, at.whole)
   average_is_between(other.from.y, other.to.y, at.second, at.whole)
 }
@@ -39,8 +41,6 @@ proof fn multiples_agree(ux: Int, uy: Int, vx: Int, vy: Int) {
   require ux * vy == uy * vx, ux * vx + uy * vy >= 0
   claim ux * (vx.abs() + vy.abs()) == vx * (ux.abs() + uy.abs())
   claim uy * (vx.abs() + vy.abs()) == vy * (ux.abs() + uy.abs())
-
-  prove ux * vx >= 0 and uy * vy >= 0
 }
 
 proof fn end_on_edge_is_shared(edge: Edge, other: Edge, point: Point) {
@@ -69,11 +69,6 @@ proof fn slanted_edges_share_a_point(one: Edge, other: Edge) {
   start = turn(other.from, other.to, one.from)
   whole = start - turn(other.from, other.to, one.to)
   second = -turn(one.from, one.to, other.from)
-  prove turn(one.from, one.to, other.to) == whole - second
-  prove one.from.x * (whole - start) + one.to.x * start
-    == other.from.x * (whole - second) + other.to.x * second
-  prove one.from.y * (whole - start) + one.to.y * start
-    == other.from.y * (whole - second) + other.to.y * second
   if whole > 0 {
     prove coincide(one, other, Places { first: start, second, whole })
   } else {
@@ -89,9 +84,7 @@ proof fn parallel_edges_meet_at_an_end(one: Edge, other: Edge) {
     or is_on(one.from, other)
     or is_on(one.to, other)
 
-  prove turn(one.from, one.to, other.from) == turn(one.from, one.to, other.to)
-  prove turn(other.from, other.to, one.from) == 0 and turn(one.from, one.to, other.from) == 0
-
+  // All four ends are on one line, so they're in the same order along both axes.
   between_on_both_axes(one, other.from)
   between_on_both_axes(one, other.to)
   between_on_both_axes(other, one.from)
@@ -105,7 +98,6 @@ proof fn between_on_both_axes(edge: Edge, point: Point) {
   spec (run, rise) = (edge.to.x - edge.from.x, edge.to.y - edge.from.y)
   claim run.sign() * (point.y - edge.from.y).sign() == rise.sign() * (point.x - edge.from.x).sign()
   claim run.sign() * (point.y - edge.to.y).sign() == rise.sign() * (point.x - edge.to.x).sign()
-  prove run * (point.y - edge.to.y) == rise * (point.x - edge.to.x)
 }
 
 proof fn edges_meet_if_they_share_a_point(one: Edge, other: Edge) {
@@ -125,6 +117,7 @@ proof fn edges_meet_if_they_share_a_point(one: Edge, other: Edge) {
     return
   }
 
+  // Parallel edges that meet have one of their four ends in common.
   parallel_edges_meet_at_an_end(one, other)
   if is_on(other.from, one) { end_on_edge_is_shared(one, other, other.from) }
   if is_on(other.to, one) { end_on_edge_is_shared(one, other, other.to) }

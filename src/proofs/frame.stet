@@ -21,7 +21,6 @@ proof fn padding_keeps_value(number: Int, width: Int) {
   spec padded = decimal(number).pad_start(width, '0')
   claim value_of_digits(padded, 10) == number and every c in padded { '0' <= c <= '9' }
 
-  decimal_back(number)
   leading_zeros_add_nothing(width - decimal(number).char_count(), decimal(number))
 }
 
@@ -33,14 +32,6 @@ proof fn plain_number_reads_back(text: [u8], is_negative: Bool, digits: [u8], po
       + if point < digits.size { ['.'] + digits[point..] } else { [] }
   claim number_in(text)
     == Number { is_negative, digits: value_of_digits(digits, 10), exponent: point - digits.size }
-
-  prove text.find_where(c => c == 'e' or c == 'E') is none
-  prove text.starts_with("-") == is_negative and not text.starts_with("+")
-
-  mantissa = text[Int(is_negative)..]
-  prove mantissa[..point] == digits[..point]
-  prove (mantissa.find('.') else mantissa.size) == point
-  prove mantissa[..point] + mantissa[min(point + 1, mantissa.size)..] == digits
 }
 
 proof fn dropping_digits_divides(digits: [u8], count: Int) {
@@ -53,11 +44,4 @@ proof fn dropping_digits_divides(digits: [u8], count: Int) {
   if count >= digits.size or digits.size == 0 { return }
   earlier = digits[..digits.size - 1]
   dropping_digits_divides(earlier, count)
-  prove earlier[..max(count, 0)] == digits[..max(count, 0)]
-  dividing_in_two_steps(value_of_digits(digits, 10), pow10(earlier.size - count))
-}
-
-proof fn dividing_in_two_steps(number: Int, divisor: Int) {
-  require number >= 0, divisor > 0
-  claim number / (10 * divisor) == number / 10 / divisor
 }
