@@ -81,6 +81,11 @@ test "a staircase becomes the triangle along its steps, which is smaller than do
   expect outline_of("#..\n##.\n###", 3) == in_cells([(0, 0), (4, 0), (0, 4)])
 }
 
+test "a trapezium's short side is dropped while that's smaller than doubling two sides" {
+  expect convex_outline(in_cells([(0, 0), (5, 0), (3, 2), (0, 2)]), 3)
+    == in_cells([(0, 0), (5, 0), (0, 5)])
+}
+
 test "a square becomes a triangle of twice its area" {
   [a, b, c] = outline_of("#", 3) else panic("it isn't a triangle")
   expect turn(a, b, c) == 4 * cell_steps * cell_steps
