@@ -6,9 +6,9 @@
   water, so it fits the rest of the shore less well, and the old one is published with the bay
   filled. On generated islands with people all around an empty bay, that happened nearly every time
   at 14 to 20 corners.
-- **How many corners does rule 7 allow a bay?** The spec doesn't say. The tests ask for over three
-  quarters of each bay, given 12 corners and 8 more for each bay. At 8 corners the search nearly
-  always fills a round island's bay, though a square with a notch could keep it.
+- **How many corners does rule 7 allow a bay?** The spec doesn't say. It's taken to mean that over
+  three quarters of each bay stays out, given 12 corners and 8 more for each bay. At 8 corners the
+  search nearly always fills a round island's bay, though a square with a notch could keep it.
 - **Is the corner limit for each polygon, or for the whole advisory?** The spec speaks of "a few
   coordinates per advisory", but its rule limits polygons. The limit is for each polygon, and each
   separate patch of marked cells gets its own. So scattered marks can make a long advisory.
@@ -38,7 +38,9 @@
 - Corners stand at 25ths of a cell, and are printed exactly, in the marks grid's own coordinates.
   Rounding them can cut into a marked cell. Nothing is reprojected or wrapped at 180 degrees.
 - A cell with no data is unmarked, or has nobody in it. Any other negative value is refused.
+- A cell's value is read as the nearest 64-bit float, so one as small as 1e-400 is zero.
 - Each cell's people are rounded to a thousandth.
+- Each line of a header has one name and one value.
 - The two grids need the same columns and rows, and sides within a hundredth of a cell.
 - To keep the arithmetic exact, a grid has at most 1,000,000 cells each way. A header's position and
   cell size have to be below a billion, and are read to 20 decimal places.

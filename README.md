@@ -22,7 +22,8 @@ island.
 Both files are ESRI ASCII grids of the same cells, as `gdal_translate -of AAIGrid` writes. In the
 first, a value above zero marks a cell. The second has each cell's people. `--corners` is the limit
 for each polygon, from 3 up. Below about 10, there are seldom enough corners to follow a bay, and
-the old outline usually wins.
+the old outline usually wins. It also tends to win around a bay where nobody lives, since keeping
+that bay spares nobody.
 
 The output is a GeoJSON FeatureCollection of the published polygons, with these members too:
 
@@ -41,22 +42,42 @@ and 4 million cells of pure noise took 10 s. The checks slow down with the squar
 corners, which shows from about 10,000.
 
 ## How far to trust it
-**Checked on every run, by checks that are proved.** Whatever the C module or the new method draws,
-an advisory can only be made if:
+The proofs are about runs that finish. They don't rule out a crash, or running out of memory.
+
+**Checked on every run, by checks that are proved.** Nothing is proved about what the C module or
+the new method draws. Whatever that is, an advisory can only be made if:
 - Every marked cell lies wholly inside one of its polygons. That is, the cell's centre is inside by
   the even-odd rule, and no point of any edge is within the cell.
 - No polygon crosses or touches itself.
 - No polygon has more corners than the limit.
 
-**Proved.** When the old outline passes those checks, it's published exactly if the new one fails
-them or has a higher count. So the published count is then never above the old one's. An advisory is
-refused only if both fail. The counting itself is only tested.
+**Proved:**
+- *The checks.* An outline passes exactly if it keeps those three rules, so no good one is refused.
+  The fault that's found in a bad one is really there.
+- *The counts.* Each is the people in the unmarked cells whose centres are inside a polygon or on
+  its edge, with each cell counted once. Nobody beyond the grid is counted.
+- *The fallback.* The old outline is the C module's answer for these marks and this limit. When it
+  passes the checks, it's published exactly if the new one fails them or has a higher count. So the
+  published count is then never above the old one's. Once the grids are read, an advisory is
+  refused only if both outlines fail.
+- *Reading.* If the files are accepted, each cell's mark and people come from that cell's own value
+  in the file that was named for them. The grid's size and place are those in the marks file's
+  header, to 20 decimal places, and the population grid's sides are within a hundredth of a cell of
+  its sides. Turning a cell's value into a float is left to Stet's library.
+- *Printing.* The output's `features` are the published polygons, each with its corners in order,
+  and each corner's digits are exactly its place on the marks file's map. Apart from the help,
+  nothing but the advisory goes to standard output.
 
 **Only tested:**
-- That the checks accept good outlines, and that both methods draw good ones.
+- That valid files are accepted, and the messages and exit codes for those that aren't.
+- That either method draws an outline that passes, and that the old one is convex.
 - That the new method keeps large bays. It's a greedy search, and may not find the best outline.
-- The counts, against a model that tries every cell.
-- Reading the grids, and printing the polygons. test/printed.py checks the rules again on the
-  printed coordinates, in exact fractions.
+  It's compared with a slow model of the same search. On generated coasts, it has to keep over three
+  quarters of each bay (one at 20 corners, or two at 28), and do no worse than its recorded results
+  at 6 to 24. Those tests see the new outline before the fallback. None uses real data.
+- The output's other members, and the summary. That includes the text of the two counts.
+
+test/printed.py also checks the three rules and the published count again, on the built program's
+output, in exact fractions.
 
 NOTES.md has the open questions and the smaller rules.
