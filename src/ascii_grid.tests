@@ -25,6 +25,17 @@ test "a cell with no data is unmarked" {
   expect marks == drawn(".#.\n...")
 }
 
+// A 32-bit grid can't hold these exactly, so its cells have other digits than its header.
+test "a 32-bit grid's cells with no data are unmarked, and have nobody in them" {
+  (declared, stored) = each(
+    ("1e+20", "1.0000000200408773427e+20"),
+    ("-3.3999999999999999612e+38", "-3.3999999521443642491e+38"),
+  )
+  text = "{header}NODATA_value {declared}\n{stored} 1 0\n0 0 {stored}"
+  expect read_marks(text).1 == drawn(".#.\n...")
+  expect read_population(text).1.map(count => count.units) == [0, 0, 0, 0, 1000, 0]
+}
+
 test "a header may be in any order and case, and rows may be wrapped" {
   text = "\u{feff}CELLSIZE\t.5\r\n\r\n nRows 2\r\nncols 3\r\nxllcenter 120.25\r\nyllcenter 14.25\r\n1 0\r\n0 0 1\r\n1"
   expect read_marks(text) == read_marks("{header}1 0 0\n0 1 1\n")
