@@ -68,7 +68,12 @@ pub spec fn value_at(words: [List<u8>], frame: Frame, index: Int) -> F64 {
 }
 
 pub spec fn value_of(word: [u8], no_data: F64?) -> F64 {
-  if float_in(word) is some(value) and no_data != value { value } else { 0.0 }
+  if float_in(word) is some(value) and not means_no_data(value, no_data) { value } else { 0.0 }
+}
+
+// A grid of 32-bit floats can't hold every NODATA_value, so it stores the nearest one that it can.
+pub spec fn means_no_data(value: F64, no_data: F64?) -> Bool {
+  no_data is some(declared) and (value == declared or value == F64(F32(declared)))
 }
 
 pub spec fn no_data_in(header: [List<u8>]) -> F64? {

@@ -36,6 +36,18 @@ test "a 32-bit grid's cells with no data are unmarked, and have nobody in them" 
   expect read_population(text).1.map(count => count.units) == [0, 0, 0, 0, 1000, 0]
 }
 
+// The harm runs both ways: an empty cell that's warned, or a marked one that's taken to be empty.
+test "no data is what either kind of grid stores for it, and nothing near that" (
+  digits: u32,
+  exponent: u8,
+) {
+  declared = "{Int(digits) + 1}e{Int(exponent) % 58 - 30}".to_float() else panic("it's a number")
+  stored = F32(declared)
+  (below, above) = (F64(stored.nextafter(0.0)), F64(stored.nextafter(F32.max_value())))
+  cells = "{declared} {F64(stored)} 0\n{below} {above} {declared * 1.000_000_000_001}"
+  expect read_marks("{header}NODATA_value {declared}\n{cells}").1 == drawn("...\n###")
+}
+
 test "a header may be in any order and case, and rows may be wrapped" {
   text = "\u{feff}CELLSIZE\t.5\r\n\r\n nRows 2\r\nncols 3\r\nxllcenter 120.25\r\nyllcenter 14.25\r\n1 0\r\n0 0 1\r\n1"
   expect read_marks(text) == read_marks("{header}1 0 0\n0 1 1\n")
