@@ -38,6 +38,7 @@
 - Corners stand at 25ths of a cell, and are printed exactly, in the marks grid's own coordinates.
   Rounding them can cut into a marked cell. Nothing is reprojected or wrapped at 180 degrees.
 - A cell with no data is unmarked, or has nobody in it. Any other negative value is refused.
+- A cell has no data if it holds the NODATA_value, or exactly the nearest 32-bit float to it.
 - A cell's value is read as the nearest 64-bit float, so one as small as 1e-400 is zero.
 - Each cell's people are rounded to a thousandth.
 - Each line of a header has one name and one value.

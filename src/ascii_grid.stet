@@ -186,7 +186,8 @@ fn cell_value(word: Str, no_data: F64?) -> F64? {
   claim if result is some(value) { identical(value, value_of(word, no_data)) }
 
   value = word.to_float() else return if no_data is none and is_nan(word) { 0.0 } else { none }
-  if no_data == value { 0.0 } else if value >= 0.0 { value } else { none }
+  if no_data is some(declared) and (value == declared or value == F64(F32(declared))) { return 0.0 }
+  if value >= 0.0 { value } else { none }
 }
 
 pub type Field =
