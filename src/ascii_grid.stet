@@ -13,7 +13,9 @@ pub spec fn has_marks(file: [u8], frame: Frame, marks: Marks) -> Bool {
   is_frame_of(header_of(words, frame), frame)
     and marks.columns == frame.columns
     and marks.rows == frame.rows
-    and every i, is_marked in marks.cells { is_marked == (value_at(words, frame, i) > 0.0) }
+    and every i, is_marked in marks.cells {
+      value_at(words, frame, i) is some(value) and is_marked == (value > 0.0)
+    }
 }
 
 // The file has this frame, and these people in its cells, to the nearest thousandth.
@@ -22,7 +24,7 @@ pub spec fn has_population(file: [u8], frame: Frame, population: [People]) -> Bo
   is_frame_of(header_of(words, frame), frame)
     and population.size == frame.columns * frame.rows
     and every i, people in population {
-      (value_at(words, frame, i) * 1000.0).round().to_int() == people.units
+      value_at(words, frame, i) is some(value) and (value * 1000.0).round().to_int() == people.units
     }
 }
 
@@ -59,16 +61,21 @@ pub spec fn is_given(header: [List<u8>], field: Field, measure: Int) -> Bool {
   given(header, field) is some(word) and measure_in(word) == measure
 }
 
-// The value that the file has for a cell, or zero if it has no data there. Its rows begin with the
-// northern one.
-pub spec fn value_at(words: [List<u8>], frame: Frame, index: Int) -> F64 {
+// The value that the file has for a cell. Its rows begin with the northern one.
+pub spec fn value_at(words: [List<u8>], frame: Frame, index: Int) -> F64? {
   (column, row) = (index % frame.columns, index / frame.columns)
-  word = words.get(words.size - (row + 1) * frame.columns + column) else return 0.0
+  word = try words.get(words.size - (row + 1) * frame.columns + column)
   value_of(word, no_data_in(header_of(words, frame)))
 }
 
-pub spec fn value_of(word: [u8], no_data: F64?) -> F64 {
-  if float_in(word) is some(value) and not means_no_data(value, no_data) { value } else { 0.0 }
+// A cell is a number from 0 up, or has no data, which counts as zero. Any other word has no value.
+pub spec fn value_of(word: [u8], no_data: F64?) -> F64? {
+  value = float_in(word) else return if no_data is none and spells_nan(word) { 0.0 } else { none }
+  if means_no_data(value, no_data) { 0.0 } else if value >= 0.0 { value } else { none }
+}
+
+pub spec fn spells_nan(word: [u8]) -> Bool {
+  (word.strip_prefix("-") else word).lower_ascii() == "nan"
 }
 
 // A grid of 32-bit floats can't hold every NODATA_value, so it stores the nearest one that it can.
@@ -119,7 +126,9 @@ fn read_cells<T: Plain>(text: Str, convert: fn(F64) -> T?) -> (Frame, List<T>) {
   }
 
   claim if succeeds {
-    every i, cell in result.1 { identical(convert(value_at(words, result.0, i)), some(cell)) }
+    every i, cell in result.1 {
+      value_at(words, result.0, i) is some(value) and identical(convert(value), some(cell))
+    }
   }
 
   (header, body) = read_header(text.trim_prefix("\u{feff}"))
@@ -132,7 +141,8 @@ fn read_cells<T: Plain>(text: Str, convert: fn(F64) -> T?) -> (Frame, List<T>) {
     invariant cells.size + _rest.remaining().size == body.word_list().size
     invariant _rest.remaining() == body.word_list()[cells.size..]
     invariant every i, cell in cells {
-      identical(convert(value_of(body.word_list()[i], no_data)), some(cell))
+      value_of(body.word_list()[i], no_data) is some(written)
+        and identical(convert(written), some(cell))
     }
 
     value = cell_value(word, no_data) else {
@@ -183,7 +193,7 @@ fn is_nan(word: Str) -> Bool { word.trim_prefix("-").equals_no_case_ascii("nan")
 
 // A cell with no data has the value zero. `no_data` is none if such cells say nan.
 fn cell_value(word: Str, no_data: F64?) -> F64? {
-  claim if result is some(value) { identical(value, value_of(word, no_data)) }
+  claim identical(result, value_of(word, no_data))
 
   value = word.to_float() else return if no_data is none and is_nan(word) { 0.0 } else { none }
   if no_data is some(declared) and (value == declared or value == F64(F32(declared))) { return 0.0 }
