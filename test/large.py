@@ -16,7 +16,8 @@ def advise(columns, rows, is_marked, limit):
             marks.write(" ".join("01"[is_marked(x, y)] for x in range(columns)) + "\n")
 
     command = [os.environ["PROGRAM"], "marks", "people", "--corners", str(limit)]
-    advisory = json.loads(subprocess.run(command, check=True, stdout=subprocess.PIPE).stdout)
+    output = subprocess.run(command, check=True, stdout=subprocess.PIPE, timeout=120).stdout
+    advisory = json.loads(output)
     return advisory["old"]["needlessly_warned"], advisory["new"]["needlessly_warned"]
 
 
@@ -33,6 +34,10 @@ assert new < old / 4, (old, new)
 # Two rows along the whole length, with a bay of two more between the ends.
 assert advise(1_000_000, 4, lambda x, y: y < 2 or x in (0, 999_999), 8) == (24_999_950, 0)
 assert advise(4, 1_000_000, lambda x, y: x < 2 or y in (0, 999_999), 8) == (24_999_950, 0)
+
+# A straight shore with a notch in every other row. It takes seconds.
+old, new = advise(4, 300_000, lambda x, y: x < 2 + y % 2, 20)
+assert new <= old == 1_875_000, (old, new)
 
 # These need corners far beyond the grid.
 old, new = advise(1_000_000, 4, lambda x, y: x <= 250_000 * (y + 1), 3)
