@@ -37,7 +37,17 @@ type Change { position: Int, version: Int, tip: Point, area: Int, cost: F64 }
 
 // Ties are broken by position, so the result doesn't depend on the heap's own order.
 fn is_cheaper(a: Change, b: Change) -> Bool {
-  (a.cost, a.position, a.tip.x, a.tip.y) < (b.cost, b.position, b.tip.x, b.tip.y)
+  if a.cost != b.cost { return a.cost < b.cost }
+  (tie_rank(a.position), a.tip.x, a.tip.y) < (tie_rank(b.position), b.tip.x, b.tip.y)
+}
+
+const section_corners = 512
+
+// A straight shore's notches all cost the same. Filled in order, they would lengthen one edge a
+// step at a time, and each step would price that whole edge again. So the sections of a long ring
+// take turns, in the order 0, 4, 2, 6, 1, 5, 3, 7, which joins edges of about the same length.
+fn tie_rank(position: Int) -> (Int, u64) {
+  (position % section_corners, u64(position / section_corners).reverse_bits())
 }
 
 type Ring {

@@ -190,7 +190,7 @@ test "the new outline warns no more people, and no more of the bays, than it use
   expect people <= People.units(1000 * most_people) and cells <= most_cells
 }
 
-// A corner, with its place in the trace, which breaks ties.
+// A corner, with its place in the trace, which breaks ties in a ring of just one section.
 data ModelCorner { position: Int, point: Point }
 
 // The same search with no heap, tree or cache. Each round prices every change afresh, and tries the
