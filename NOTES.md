@@ -6,9 +6,19 @@
   water, so it fits the rest of the shore less well, and the old one is published with the bay
   filled. On generated islands with people all around an empty bay, that happened nearly every time
   at 14 to 20 corners.
+- **Should land that marked cells surround be warned?** It is, since a polygon has no holes. For a
+  storm surge around an island's whole shore, both methods warn the whole interior. On a generated
+  island that was 200,810 people needlessly warned, and 19,550 once the marks had a gap three cells
+  wide. The alternatives are polygons with holes, or cutting such a patch in two.
+- **Should a grid be refused if a polygon goes beyond it?** It isn't. Nobody there is counted, and
+  the output says so. So rule 4 only holds of the people on the grid. On generated grids that were
+  cropped to their marks, with people all around, about one advisory in seven warned more people
+  than the old outline would have, by up to 60%.
 - **How many corners does rule 7 allow a bay?** The spec doesn't say. It's taken to mean that over
-  three quarters of each bay stays out, given 12 corners and 8 more for each bay. At 8 corners the
-  search nearly always fills a round island's bay, though a square with a notch could keep it.
+  three quarters of each wide, open bay stays out, given 12 corners and 8 more for each bay. Other
+  shapes need more. At 20 corners, a winding inlet usually lost over a quarter, and at worst four
+  fifths, and a lagoon with a narrow mouth sometimes lost a third. At 8 corners the search nearly
+  always fills a round island's bay, though a square with a notch could keep it.
 - **Is the corner limit for each polygon, or for the whole advisory?** The spec speaks of "a few
   coordinates per advisory", but its rule limits polygons. The limit is for each polygon, and each
   separate patch of marked cells gets its own. So scattered marks can make a long advisory.
@@ -16,12 +26,15 @@
   polygon or on its edge, and otherwise nobody, as in the usual zonal statistics.
 - **What if the old outline fails a check too?** Nothing is published, since it could leave someone
   out. If only the old one fails, the new one is published.
+- **Should a marks file have only zeros and ones?** Any value above zero marks a cell, so that a
+  grid of depths will do. But then two files given in the wrong order are accepted, and everywhere
+  that people live is warned. So is a file that's cut off within its last number, as from 0.5 to 0.
 
 ## Rules that must always hold
 1. Nobody in danger is left out: every marked cell lies wholly inside a published polygon.
 2. No published polygon crosses or touches itself.
 3. No published polygon has more corners than the limit.
-4. We never warn more people needlessly than the old module would have.
+4. We never warn more of the grid's people needlessly than the old module would have.
 5. If the new outline fails a check, the old one goes out in its place.
 6. The counts are honest: each person who is warned outside the marked cells counts once.
 7. A large bay stays outside the warning, if the limit leaves corners for it.

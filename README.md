@@ -25,6 +25,10 @@ for each polygon, from 3 up. Below about 10, there are seldom enough corners to 
 the old outline usually wins. It also tends to win around a bay where nobody lives, since keeping
 that bay spares nobody.
 
+Leave a wide margin around the marks in both grids. A polygon may go beyond them, and nobody is
+counted there, so on a tightly cropped grid the outline with the lower count may warn more people.
+A polygon has no holes, so marks that go all around an island warn its interior too.
+
 The output is a GeoJSON FeatureCollection of the published polygons, with these members too:
 
 | Member | Meaning |
@@ -39,7 +43,8 @@ and 3 if output was lost.
 
 On one machine, a smooth patch on 240 million cells (the Philippines at 100 m) took 17 s and 2.7 GB,
 and 4 million cells of pure noise took 10 s. The checks slow down with the square of a polygon's
-corners, which shows from about 10,000.
+corners, which shows from about 10,000. The search is slow on a patch of hundreds of long, thin,
+slanting teeth: a million cells of those took 30 s.
 
 ## How far to trust it
 The proofs are about runs that finish. They don't rule out a crash, or running out of memory.
@@ -63,7 +68,8 @@ the new method draws. Whatever that is, an advisory can only be made if:
 - *Reading.* If the files are accepted, each cell's mark and people come from that cell's own value
   in the file that was named for them. The grid's size and place are those in the marks file's
   header, to 20 decimal places, and the population grid's sides are within a hundredth of a cell of
-  its sides. Turning a cell's value into a float is left to Stet's library.
+  its sides. A grid is refused unless each cell is a number from 0 up, or has no data. Turning a
+  cell's value into a float is left to Stet's library.
 - *Printing.* The output's `features` are the published polygons, each with its corners in order,
   and each corner's digits are exactly its place on the marks file's map. Apart from the help,
   nothing but the advisory goes to standard output.
@@ -71,10 +77,12 @@ the new method draws. Whatever that is, an advisory can only be made if:
 **Only tested:**
 - That valid files are accepted, and the messages and exit codes for those that aren't.
 - That either method draws an outline that passes, and that the old one is convex.
+- That time keeps in step with the length of a straight, regular shore.
 - That the new method keeps large bays. It's a greedy search, and may not find the best outline.
   It's compared with a slow model of the same search. On generated coasts, it has to keep over three
-  quarters of each bay (one at 20 corners, or two at 28), and do no worse than its recorded results
-  at 6 to 24. Those tests see the new outline before the fallback. None uses real data.
+  quarters of each wide bay (one at 20 corners, or two at 28), and do no worse than its recorded
+  results at 6 to 24. A winding inlet needs more corners. Those tests see the new outline before the
+  fallback. None uses real data.
 - The output's other members, and the summary. That includes the text of the two counts.
 
 test/printed.py also checks the three rules and the published count again, on the built program's
