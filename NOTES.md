@@ -28,7 +28,8 @@
   out. If only the old one fails, the new one is published.
 - **Should a marks file have only zeros and ones?** Any value above zero marks a cell, so that a
   grid of depths will do. But then two files given in the wrong order are accepted, and everywhere
-  that people live is warned. So is a file that's cut off within its last number, as from 0.5 to 0.
+  that people live is warned. And a file that's cut off within its last number, as from 0.5 to 0,
+  loses that mark unnoticed.
 
 ## Rules that must always hold
 1. Nobody in danger is left out: every marked cell lies wholly inside a published polygon.
