@@ -1,6 +1,7 @@
 // These tests run the real main, and the real C module, on a simulated machine.
 import server/scenarios { CommandResult, run_command, start_command, write_file }
 import ./legacy { Legacy }
+import ./samples { drawn, grid_text }
 
 const header = "ncols 3\nnrows 2\nxllcorner 120\nyllcorner 14\ncellsize 0.5\n"
 
@@ -43,6 +44,45 @@ test "the old outline is published when the new one can't meet the limit" with s
       It reaches beyond the grid, and anyone who lives there isn't counted
 
       """
+  })
+}
+
+// Writes both grids, with cells of 0.01 degrees. In the picture of the marks, north is at the top.
+fn write_grids(picture: Str, people: fn(Int) -> Int) {
+  marks = drawn(picture)
+  place = "xllcorner 120\nyllcorner 14\ncellsize 0.01"
+  cells = marks.cells.map(is_marked => "{Int(is_marked)}")
+  write_file("marks", grid_text(cells, marks.columns, place))
+  population = List.filled_by(cells.size, i => "{people(i)}")
+  write_file("people", grid_text(population, marks.columns, place))
+}
+
+// The output for a new outline of one polygon.
+fn new_advisory(limit: Int, old_count: Int, new_count: Int, corners: Int, ring: Str) -> Text {
+  `{"type":"FeatureCollection","corner_limit":`
+    + "{limit}"
+    + `,"published":"new",`
+    + `"old":{"needlessly_warned":`
+    + "{old_count}"
+    + `},`
+    + `"new":{"needlessly_warned":`
+    + "{new_count}"
+    + `},"reaches_beyond_grid":false,`
+    + `"features":[{"type":"Feature","properties":{"corners":`
+    + "{corners}"
+    + `},`
+    + `"geometry":{"type":"Polygon","coordinates":[[`
+    + ring
+    + `]]}}]}`
+    + "\n"
+}
+
+test "the new outline doesn't take in ground beyond a cropped grid" with scenarios {
+  with_tool(() => {
+    write_grids("####\n#...\n###.\n####", _ => 10)
+    square = "[120,14],[120.04,14],[120.04,14.04],[120,14.04],[120,14]"
+    outcome = run_command("marks people --corners 4")
+    expect outcome.exit_code == 0 and outcome.stdout == new_advisory(4, 40, 40, 4, square)
   })
 }
 
