@@ -1,6 +1,6 @@
 // Draws a warning area by both methods, and decides which outline is published. Nothing is proved
 // about either method, so each outline is checked here, and no Advisory can skip the checks.
-import ./census { Census, needless_count }
+import ./census { Census, needless_count, warns_only_the_grid }
 import ./cover
 import ./crossing
 import ./geometry { CornerLimit, Point }
@@ -97,6 +97,9 @@ pub type Advisory {
     needless_count(@outline, @marks, @population)
       <= needless_count(@drafts.convex, @marks, @population)
   }
+
+  // That holds wherever people live, since a new outline that goes out warns nobody uncounted.
+  claim if @method == :bayed { warns_only_the_grid(@outline, @marks) }
 
 pub data NothingSafe { verdicts: Verdicts, drafts: ProofOnly<Drafts> }
 

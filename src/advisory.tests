@@ -1,5 +1,5 @@
 import ./legacy { Legacy }
-import ./samples { drawn, in_cells, model_count, scattered, settled }
+import ./samples { drawn, in_cells, model_count, model_covers, scattered, settled }
 
 // The marked cell is the middle one of three.
 fn choose_between(convex: List<Point>, bayed: List<Point>) -> Advisory {
@@ -68,6 +68,34 @@ test "any marks get an advisory, which is no worse than the old module's" (seed:
   expect count <= old_count
   if limit > 3 { expect advisory.verdicts.bayed is :passed(_) }
   if advisory.method == :bayed { expect advisory.verdicts.bayed == :passed(count) }
+}
+
+// The cells beyond the grid that the polygons warn. None reaches four of the grid's lengths away.
+fn cells_warned_beyond(outline: Outline, marks: Marks) -> Int {
+  margin = 4 * max(marks.columns, marks.rows)
+  var count = 0
+  for row in -margin..marks.rows + margin {
+    for column in -margin..marks.columns + margin {
+      if 0 <= column < marks.columns and 0 <= row < marks.rows { continue }
+      if outline.any(ring => model_covers(ring, 50 * column + 25, 50 * row + 25)) { count += 1 }
+    }
+  }
+
+  count
+}
+
+test "nor is it worse if there are crowds all around the grid" (seed: Int, extra: u8) {
+  marks = scattered(seed, 8)
+  population = settled(seed, marks)
+  limit = 3 + Int(extra) % 6
+  published = Advisory.draw(marks, limit, population).outline
+  convex = legacy.convex_outlines(legacy.trace(marks), limit)
+  [count, old_count] = [published, convex].map(outline => {
+    model_count(outline, marks, population)
+      + People.units(1_000_000 * cells_warned_beyond(outline, marks))
+  }) else panic("there are two")
+
+  expect count <= old_count
 }
 
 // The old outline is the last resort, and the new one often can't come down to three corners.

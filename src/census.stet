@@ -4,7 +4,7 @@ part proofs/census
 import ./geometry { Edge, Point, boundary }
 import ./marks { Cell, Marks, Side, cell_at }
 import ./people { People }
-import ./raster { covers_centre }
+import ./raster { covers_centre, covers_centre_at }
 
 // A cell's people are warned if its centre is in some polygon or on its edge.
 pub spec fn is_warned(polygons: [List<Point>], cell: Cell) -> Bool {
@@ -19,6 +19,19 @@ pub spec fn needless_count(polygons: [List<Point>], marks: Marks, population: [P
     } else {
       0
     })
+}
+
+// The count misses nobody, whoever lives beyond the grid, since no cell there is warned.
+pub spec fn warns_only_the_grid(polygons: [List<Point>], marks: Marks) -> Bool {
+  every ring in polygons {
+    every column: Int {
+      every row: Int {
+        if covers_centre_at(boundary(ring), column, row) {
+          0 <= column < marks.columns and 0 <= row < marks.rows
+        }
+      }
+    }
+  }
 }
 
 pub spec fn unmarked_people(marks: Marks, population: [People], index: Int) -> Int {

@@ -4,26 +4,39 @@ part proofs/raster
 import ./geometry { Edge, Point, boundary, cell_steps, edge_at }
 import ./marks { Cell, Index, Side, max_side }
 
-// The edge crosses the ray that runs east from the cell's centre. This counts in half steps.
-pub spec fn crosses_ray(edge: Edge, cell: Cell) -> Bool {
-  (x, y) = ((2 * cell.column + 1) * cell_steps, (2 * cell.row + 1) * cell_steps)
+// The edge crosses the ray that runs east from a cell's centre. This counts in half steps.
+spec fn crosses_ray_at(edge: Edge, column: Int, row: Int) -> Bool {
+  (x, y) = ((2 * column + 1) * cell_steps, (2 * row + 1) * cell_steps)
   (low, high) = if edge.from.y < edge.to.y { (edge.from, edge.to) } else { (edge.to, edge.from) }
   2 * low.y < y < 2 * high.y
     and (x - 2 * low.x) * (high.y - low.y) < (y - 2 * low.y) * (high.x - low.x)
 }
 
-// The edge goes right through the cell's centre. No corner is level with a centre.
-pub spec fn touches_centre(edge: Edge, cell: Cell) -> Bool {
-  (x, y) = ((2 * cell.column + 1) * cell_steps, (2 * cell.row + 1) * cell_steps)
+pub spec fn crosses_ray(edge: Edge, cell: Cell) -> Bool {
+  crosses_ray_at(edge, cell.column, cell.row)
+}
+
+// The edge goes right through a cell's centre. No corner is level with a centre.
+spec fn touches_centre_at(edge: Edge, column: Int, row: Int) -> Bool {
+  (x, y) = ((2 * column + 1) * cell_steps, (2 * row + 1) * cell_steps)
   (low, high) = if edge.from.y < edge.to.y { (edge.from, edge.to) } else { (edge.to, edge.from) }
   2 * low.y <= y <= 2 * high.y
     and (x - 2 * low.x) * (high.y - low.y) == (y - 2 * low.y) * (high.x - low.x)
 }
 
-// The cell's centre is inside, by the even-odd rule, or on the boundary.
+pub spec fn touches_centre(edge: Edge, cell: Cell) -> Bool {
+  touches_centre_at(edge, cell.column, cell.row)
+}
+
+// A cell's centre is inside, by the even-odd rule, or on the boundary. The columns and rows go on
+// beyond the grid, in every direction.
+pub spec fn covers_centre_at(edges: [Edge], column: Int, row: Int) -> Bool {
+  edges.count(edge => crosses_ray_at(edge, column, row)) % 2 == 1
+    or edges.any(edge => touches_centre_at(edge, column, row))
+}
+
 pub spec fn covers_centre(edges: [Edge], cell: Cell) -> Bool {
-  edges.count(edge => crosses_ray(edge, cell)) % 2 == 1
-    or edges.any(edge => touches_centre(edge, cell))
+  covers_centre_at(edges, cell.column, cell.row)
 }
 
 // The cells of one row, from column `start` up to but not including column `end`.

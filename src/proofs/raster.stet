@@ -196,4 +196,12 @@ proof fn pairs_hold_the_covered_cells(
   crossings_come_in_pairs(ring, rows, cell.row + 1)
   all_crossings_agree(boundary(ring), rows, cell)
   pairs_follow_the_even_odd_rule(crossings, cell)
+  prove boundary(ring).count(edge => crosses_ray(edge, cell))
+    == boundary(ring).count(edge => crosses_ray_at(edge, cell.column, cell.row))
+  prove every edge in boundary(ring) {
+    touches_centre(edge, cell) == touches_centre_at(edge, cell.column, cell.row)
+  }
+
+  prove boundary(ring).any(edge => touches_centre(edge, cell))
+    == boundary(ring).any(edge => touches_centre_at(edge, cell.column, cell.row))
 }
