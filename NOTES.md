@@ -10,10 +10,6 @@
   storm surge around an island's whole shore, both methods warn the whole interior. On a generated
   island that was 200,810 people needlessly warned, and 19,550 once the marks had a gap three cells
   wide. The alternatives are polygons with holes, or cutting such a patch in two.
-- **Should a grid be refused if a polygon goes beyond it?** It isn't. Nobody there is counted, and
-  the output says so. So rule 4 only holds of the people on the grid. On generated grids that were
-  cropped to their marks, with people all around, about one advisory in seven warned more people
-  than the old outline would have, by up to 60%.
 - **How many corners does rule 7 allow a bay?** The spec doesn't say. It's taken to mean that over
   three quarters of each wide, open bay stays out, given 12 corners and 8 more for each bay. Other
   shapes need more. At 20 corners, a winding inlet usually lost over a quarter, and at worst four
@@ -35,10 +31,13 @@
 1. Nobody in danger is left out: every marked cell lies wholly inside a published polygon.
 2. No published polygon crosses or touches itself.
 3. No published polygon has more corners than the limit.
-4. We never warn more of the grid's people needlessly than the old module would have.
+4. The new outline never goes out if it warns more people needlessly than a safe old one, wherever
+   they live.
 5. If the new outline fails a check, the old one goes out in its place.
 6. The counts are honest: each person who is warned outside the marked cells counts once.
 7. A large bay stays outside the warning, if the limit leaves corners for it.
+8. The new outline stays on the grid, or fails a check. A corner on the grid's edge is on it. From
+   4 corners up there's always room, so it has to pass.
 
 ## Other rules
 - Cells that share a side or a corner are one patch. A polygon has no holes, so unmarked cells that
@@ -46,7 +45,9 @@
 - Polygons may overlap. The new outline drops one whose marked cells are all inside larger ones, and
   the old outline keeps one for every patch.
 - The whole advisory is old or new, and never a mix. On equal counts it's new.
-- The new method can't bring every shape down to 3 corners. It then fails the corner check.
+- The new method can't bring every shape down to 3 corners on the grid. It then fails the corner check.
+- The old outline may go beyond the grid, where nobody is counted. The output then says so.
+- If the search can't reach a limit of 4 or more, the patch gets its bounding rectangle.
 - A change's cost is the people it adds plus a charge for its area, so an empty bay is kept too.
 - A ring's first corner is repeated at its end, as GeoJSON requires, and counts once.
 - Corners stand at 25ths of a cell, and are printed exactly, in the marks grid's own coordinates.

@@ -25,8 +25,8 @@ for each polygon, from 3 up. Below about 10, there are seldom enough corners to 
 the old outline usually wins. It also tends to win around a bay where nobody lives, since keeping
 that bay spares nobody.
 
-Leave a wide margin around the marks in both grids. A polygon may go beyond them, and nobody is
-counted there, so on a tightly cropped grid the outline with the lower count may warn more people.
+The grids may be cropped to the marks. Nobody can be counted beyond them, so the new outline stays
+on the grid, which can take a few more corners than with a wide margin. The old one may go beyond.
 A polygon has no holes, so marks that go all around an island warn its interior too.
 
 The output is a GeoJSON FeatureCollection of the published polygons, with these members too:
@@ -36,7 +36,7 @@ The output is a GeoJSON FeatureCollection of the published polygons, with these 
 | `corner_limit` | The limit that was given |
 | `published` | `"new"` or `"old"` |
 | `old`, `new` | `{"needlessly_warned": 9364}`, or `{"failed_check": "…"}` |
-| `reaches_beyond_grid` | Whether a polygon goes outside the grid, where nobody can be counted |
+| `reaches_beyond_grid` | Whether a published polygon goes outside the grid, as only old ones may |
 
 The exit code is 0 if either outline was published, 1 if neither passed the checks, 2 for bad input
 and 3 if output was lost.
@@ -55,16 +55,18 @@ the new method draws. Whatever that is, an advisory can only be made if:
   the even-odd rule, and no point of any edge is within the cell.
 - No polygon crosses or touches itself.
 - No polygon has more corners than the limit.
+- If it's the new outline, every corner is on the grid.
 
 **Proved:**
-- *The checks.* An outline passes exactly if it keeps those three rules, so no good one is refused.
+- *The checks.* An outline passes exactly if it keeps those rules, so no good one is refused.
   The fault that's found in a bad one is really there.
 - *The counts.* Each is the people in the unmarked cells whose centres are inside a polygon or on
   its edge, with each cell counted once. Nobody beyond the grid is counted.
 - *The fallback.* The old outline is the C module's answer for these marks and this limit. When it
   passes the checks, it's published exactly if the new one fails them or has a higher count. So the
-  published count is then never above the old one's. Once the grids are read, an advisory is
-  refused only if both outlines fail.
+  published count is then never above the old one's. A published new outline warns no cell beyond
+  the grid, so it's no worse whoever lives there. Once the grids are read, an advisory is refused
+  only if both outlines fail.
 - *Reading.* If the files are accepted, each cell's mark and people come from that cell's own value
   in the file that was named for them. The grid's size and place are those in the marks file's
   header, to 20 decimal places, and the population grid's sides are within a hundredth of a cell of
@@ -76,16 +78,17 @@ the new method draws. Whatever that is, an advisory can only be made if:
 
 **Only tested:**
 - That valid files are accepted, and the messages and exit codes for those that aren't.
-- That either method draws an outline that passes, and that the old one is convex.
+- That the old method draws a convex outline that passes, and that the new one's passes from
+  4 corners up.
 - That time keeps in step with the length of a straight, regular shore.
 - That the new method keeps large bays. It's a greedy search, and may not find the best outline.
   It's compared with a slow model of the same search. On generated coasts, it has to keep over three
-  quarters of each wide bay (one at 20 corners, or two at 28), and do no worse than its recorded
-  results at 6 to 24. A winding inlet needs more corners. Those tests see the new outline before the
-  fallback. None uses real data.
+  quarters of each wide bay (one at 20 corners, or two at 28), on a cropped grid too, and do no
+  worse than its recorded results at 6 to 24. A winding inlet needs more corners. Most of those
+  tests see the new outline before the fallback. None uses real data.
 - The output's other members, and the summary. That includes the text of the two counts.
 
-test/printed.py also checks the three rules and the published count again, on the built program's
+test/printed.py also checks the first three rules and the published count again, on the built program's
 output, in exact fractions.
 
 NOTES.md has the open questions and the smaller rules.

@@ -1,12 +1,15 @@
 // Draws a warning area by both methods, and decides which outline is published. Nothing is proved
 // about either method, so each outline is checked here, and no Advisory can skip the checks.
+part proofs/advisory
+
 import ./census { Census, needless_count, warns_only_the_grid }
 import ./cover
 import ./crossing
-import ./geometry { CornerLimit, Point }
+import ./geometry { CornerLimit, Point, boundary, cell_steps }
 import ./legacy
-import ./marks { Cell, Marks }
+import ./marks { Cell, Marks, grid_bounds }
 import ./people { People }
+import ./raster
 import ./simplify
 
 // A warning area's polygons.
@@ -17,7 +20,31 @@ pub spec fn is_safe(outline: Outline, marks: Marks, limit: Int) -> Bool {
     and every ring in outline { crossing.never_crosses_itself(ring) and ring.size <= limit }
 }
 
-pub type Fault = too_many_corners | crosses_itself | leaves_out(Cell)
+// A corner on the grid's edge is on it.
+pub spec fn is_on_grid(outline: Outline, marks: Marks) -> Bool {
+  every ring in outline {
+    every point in ring {
+      0 <= point.x <= marks.columns * cell_steps and 0 <= point.y <= marks.rows * cell_steps
+    }
+  }
+}
+
+pub fn reaches_beyond_grid(outline: Outline, marks: Marks) -> Bool {
+  claim result == not is_on_grid(outline, marks)
+
+  grid = grid_bounds(marks.columns, marks.rows)
+  outline.any(ring => ring.any(point => not grid.has(point)))
+}
+
+// The old module's method, and the new one.
+pub type Method = convex | bayed
+
+// Nobody can be counted beyond the grid, so only the old outline may go there.
+pub spec fn passes(method: Method, outline: Outline, marks: Marks, limit: Int) -> Bool {
+  is_safe(outline, marks, limit) and (method == :convex or is_on_grid(outline, marks))
+}
+
+pub type Fault = too_many_corners | crosses_itself | leaves_out(Cell) | beyond_grid
 
 // An outline that passes the checks has a count of the people whom it warns needlessly.
 pub type Verdict = passed(People) | failed(Fault)
@@ -25,33 +52,39 @@ pub type Verdict = passed(People) | failed(Fault)
 // The verdict tells the truth about the outline, which goes for the fault that it names too.
 pub spec fn is_fair(
   verdict: Verdict,
+  method: Method,
   outline: Outline,
   marks: Marks,
   limit: Int,
   population: [People],
 ) -> Bool {
   match verdict {
-    :passed(count) =>
-      is_safe(outline, marks, limit) and count.units == needless_count(outline, marks, population)
+    :passed(count) => passes(method, outline, marks, limit)
+      and count.units == needless_count(outline, marks, population)
     :failed(:too_many_corners) => any ring in outline { ring.size > limit }
     :failed(:crosses_itself) => any ring in outline { not crossing.never_crosses_itself(ring) }
     :failed(:leaves_out(cell)) => marks.has(cell) and not cover.is_covered(outline, cell)
+    :failed(:beyond_grid) => method == :bayed and not is_on_grid(outline, marks)
   }
 }
 
-fn judge(outline: Outline, marks: Marks, limit: CornerLimit, census: Census) -> Verdict {
+fn judge(
+  method: Method,
+  outline: Outline,
+  marks: Marks,
+  limit: CornerLimit,
+  census: Census,
+) -> Verdict {
   proved require census.marks == marks
-  claim (result is :passed(_)) == is_safe(outline, marks, limit)
-  claim is_fair(result, outline, marks, limit, census.population)
+  claim (result is :passed(_)) == passes(method, outline, marks, limit)
+  claim is_fair(result, method, outline, marks, limit, census.population)
 
   if outline.any(ring => ring.size > limit) { return :failed(:too_many_corners) }
   if not outline.all(ring => crossing.is_simple(ring)) { return :failed(:crosses_itself) }
   if cover.first_left_out(outline, marks) is some(cell) { return :failed(:leaves_out(cell)) }
+  if method == :bayed and reaches_beyond_grid(outline, marks) { return :failed(:beyond_grid) }
   :passed(census.needlessly_warned(outline))
 }
-
-// The old module's method, and the new one.
-pub type Method = convex | bayed
 
 pub data Verdicts { convex: Verdict, bayed: Verdict }
 
@@ -81,13 +114,13 @@ pub type Advisory {
 
   // What's said of each method is true.
   claim @outline == if @method == :convex { @drafts.convex } else { @drafts.bayed }
-  claim is_fair(@verdicts.convex, @drafts.convex, @marks, @limit, @population)
-  claim is_fair(@verdicts.bayed, @drafts.bayed, @marks, @limit, @population)
+  claim is_fair(@verdicts.convex, :convex, @drafts.convex, @marks, @limit, @population)
+  claim is_fair(@verdicts.bayed, :bayed, @drafts.bayed, @marks, @limit, @population)
 
   // The old outline goes out if the new one fails a check or warns more people, and only then.
   claim if is_safe(@drafts.convex, @marks, @limit) {
     (@method == :convex)
-      == (not is_safe(@drafts.bayed, @marks, @limit)
+      == (not passes(:bayed, @drafts.bayed, @marks, @limit)
         or needless_count(@drafts.bayed, @marks, @population)
           > needless_count(@drafts.convex, @marks, @population))
   }
@@ -113,11 +146,11 @@ pub fn Advisory.draw(marks: Marks, limit: CornerLimit, take population: List<Peo
       and legacy.has_drawn(result.drafts.convex, marks, limit)
   }
 
-  // The agency is never left without an advisory if either outline is safe.
+  // The agency is never left without an advisory if either outline passes.
   claim if fails NothingSafe { drafts, .. } {
     legacy.has_drawn(drafts.convex, marks, limit)
       and not is_safe(drafts.convex, marks, limit)
-      and not is_safe(drafts.bayed, marks, limit)
+      and not passes(:bayed, drafts.bayed, marks, limit)
   }
 
   census = Census(marks, population)
@@ -135,7 +168,7 @@ pub fn Advisory.draw(marks: Marks, limit: CornerLimit, take population: List<Peo
 fn Advisory.choose(drafts: Drafts, marks: Marks, limit: CornerLimit, census: Census) -> Advisory {
   proved require census.marks == marks
   claim fails
-    == (not is_safe(drafts.convex, marks, limit) and not is_safe(drafts.bayed, marks, limit))
+    == (not is_safe(drafts.convex, marks, limit) and not passes(:bayed, drafts.bayed, marks, limit))
   claim if fails NothingSafe(refusal) { refusal.drafts == drafts }
   claim if succeeds {
     result.marks == marks
@@ -145,11 +178,15 @@ fn Advisory.choose(drafts: Drafts, marks: Marks, limit: CornerLimit, census: Cen
   }
 
   verdicts = Verdicts {
-    convex: judge(drafts.convex, marks, limit, census),
-    bayed: judge(drafts.bayed, marks, limit, census),
+    convex: judge(:convex, drafts.convex, marks, limit, census),
+    bayed: judge(:bayed, drafts.bayed, marks, limit, census),
   }
 
   method = verdicts.winner() else fail NothingSafe { verdicts, drafts: proof_only(drafts) }
+  if method == :bayed {
+    proof on_grid_warns_only_the_grid(drafts.bayed, marks)
+  }
+
   Advisory {
     marks,
     limit,

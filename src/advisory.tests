@@ -1,3 +1,4 @@
+import ./geometry { Bounds }
 import ./legacy { Legacy }
 import ./samples { drawn, in_cells, model_count, model_covers, scattered, settled }
 
@@ -14,7 +15,7 @@ fn block(west: Int, east: Int) -> List<Point> {
 }
 
 test "the new outline is published if it warns fewer people needlessly, or as many" {
-  bayed = each(block(1, 2), block(-1, 2))
+  bayed = each(block(1, 2), in_cells([(0, 0), (1, 0), (2, 0), (2, 1), (0, 1)]))
   advisory = choose_between(block(0, 2), bayed)
   expect advisory.method == :bayed and advisory.outline == [bayed]
 }
@@ -35,6 +36,21 @@ test "the old outline is published if the new one fails any check" {
   expect_fallback(in_cells([(1, -1), (2, -1), (2, 0), (2, 1), (1, 1), (1, 0)]), :too_many_corners)
   expect_fallback(in_cells([(1, 0), (2, 0), (2, 2), (3, 1), (1, 1)]), :crosses_itself)
   expect_fallback(block(0, 1), :leaves_out(Cell { column: 1, row: 0 }))
+}
+
+test "a new outline fails if it goes one step beyond any side of the grid" {
+  grid = grid_bounds(3, 1)
+  beyond = each(
+    Bounds { ..grid, west: -1 },
+    Bounds { ..grid, south: -1 },
+    Bounds { ..grid, east: 76 },
+    Bounds { ..grid, north: 26 },
+  )
+  expect_fallback(beyond.corners(), :beyond_grid)
+}
+
+test "the old outline may go beyond the grid" {
+  expect choose_between(block(-1, 2), block(0, 3)).outline == [block(-1, 2)]
 }
 
 test "a wrong outline from the C module is never published" {

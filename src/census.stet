@@ -1,8 +1,8 @@
 // Counts the people whom a warning reaches needlessly: those who live outside the marked cells.
 part proofs/census
 
-import ./geometry { Edge, Point, boundary }
-import ./marks { Cell, Marks, Side, cell_at }
+import ./geometry { Bounds, Edge, Point, boundary }
+import ./marks { Cell, Marks, Side, cell_at, grid_bounds }
 import ./people { People }
 import ./raster { covers_centre, covers_centre_at }
 
@@ -77,6 +77,9 @@ pub fn Census.new(marks: Marks, take population: List<People>) -> Census {
     running_totals: population,
   }
 }
+
+// The ground where people can be counted.
+pub fn Census.grid(self) -> Bounds { grid_bounds(@columns, @rows) }
 
 fn Census.total_before(self, index: Int) -> People {
   claim result.units == people_before(@marks, @population, index)

@@ -1,6 +1,7 @@
 // Generated coasts with bays in known places, for judging how well an outline follows them.
 import math { tau }
 import random
+import ./geometry { Bounds }
 import ./marks { Marks }
 import ./people { People }
 
@@ -55,4 +56,28 @@ pub fn coast(seed: Int, bay_count: Int, settlement: Settlement) -> Coast {
   }
 
   Coast { marks: Marks { columns: side, rows: side, cells }, population, bays }
+}
+
+// The same coast, on a grid that ends this many cells from the marks. Nobody lives on new ground.
+pub fn Coast.with_margin(self, margin: Int) -> Coast {
+  var bounds = Bounds { west: side, south: side, east: 0, north: 0 }
+  for index, is_marked in @marks.cells {
+    (x, y) = (index % side, index / side)
+    if is_marked {
+      bounds = bounds.around(Bounds { west: x, south: y, east: x + 1, north: y + 1 })
+    }
+  }
+
+  (west, south) = (bounds.west - margin, bounds.south - margin)
+  (columns, rows) = (bounds.east + margin - west, bounds.north + margin - south)
+  sources = List.filled_by(columns * rows, i => {
+    (x, y) = (west + i % columns, south + i / columns)
+    if 0 <= x < side and 0 <= y < side { some(y * side + x) } else { none }
+  })
+
+  Coast {
+    marks: Marks { columns, rows, cells: sources.map(at => at is some(i) and @marks.cells[i]) },
+    population: sources.map(at => if at is some(i) { @population[i] } else { People.units(0) }),
+    bays: @bays.map(bay => bay.map(i => (i / side - south) * columns + i % side - west)),
+  }
 }

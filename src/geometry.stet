@@ -50,6 +50,12 @@ pub fn Edge.bounds(self) -> Bounds {
   }
 }
 
+pub fn ring_bounds(ring: [Point]) -> Bounds {
+  var bounds = edge_at(ring, 0).bounds()
+  for i in 1..ring.size { bounds = bounds.around(edge_at(ring, i).bounds()) }
+  bounds
+}
+
 pub fn Bounds.around(self, other: Bounds) -> Bounds {
   Bounds {
     west: min(@west, other.west),
@@ -57,6 +63,20 @@ pub fn Bounds.around(self, other: Bounds) -> Bounds {
     east: max(@east, other.east),
     north: max(@north, other.north),
   }
+}
+
+pub fn Bounds.has(self, point: Point) -> Bool {
+  @west <= point.x <= @east and @south <= point.y <= @north
+}
+
+// Counterclockwise, from the south-west.
+pub fn Bounds.corners(self) -> List<Point> {
+  [
+    Point { x: @west, y: @south },
+    Point { x: @east, y: @south },
+    Point { x: @east, y: @north },
+    Point { x: @west, y: @north },
+  ]
 }
 
 pub fn Bounds.overlaps(self, other: Bounds) -> Bool {

@@ -86,6 +86,24 @@ test "the new outline doesn't take in ground beyond a cropped grid" with scenari
   })
 }
 
+test "the new outline follows a bay on a cropped grid" with scenarios {
+  with_tool(() => {
+    write_grids("#...#\n#...#\n#...#\n#####", _ => 10)
+    ring = "[120,14],[120.05,14],[120.05,14.04],[120.04,14.04],[120.04,14.01],[120.01,14.01],"
+      + "[120.01,14.04],[120,14.04],[120,14]"
+    outcome = run_command("marks people --corners 8")
+    expect outcome.exit_code == 0 and outcome.stdout == new_advisory(8, 90, 0, 8, ring)
+  })
+}
+
+test "the old outline is published if no triangle fits on the grid" with scenarios {
+  with_tool(() => {
+    write_grids("#...\n##..\n###.\n####", _ => 10)
+    outcome = run_command("marks people --corners 3")
+    expect outcome.exit_code == 0 and outcome.stderr.contains("Published the old outline")
+  })
+}
+
 test "no marks make an advisory with no polygons" with scenarios {
   with_tool(() => {
     write_file("marks", "{header}0 0 0\n0 0 0\n")

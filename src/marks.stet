@@ -1,9 +1,14 @@
 // Which cells of the grid have to be warned.
+import ./geometry { Bounds, cell_steps }
 
 pub const max_side = 1_000_000
 
 // A grid's number of columns or of rows.
 pub type Side = Int where 1 <= it <= max_side
+
+pub fn grid_bounds(columns: Side, rows: Side) -> Bounds {
+  Bounds { west: 0, south: 0, east: columns * cell_steps, north: rows * cell_steps }
+}
 
 // The cells go row by row, from the south-west corner.
 pub data Marks { columns: Side, rows: Side, cells: List<Bool> } where cells.size == columns * rows

@@ -2,7 +2,7 @@
 part proofs/raster
 
 import ./geometry { Edge, Point, boundary, cell_steps, edge_at }
-import ./marks { Cell, Index, Side, max_side }
+import ./marks { Cell, Index, Side, grid_bounds, max_side }
 
 // The edge crosses the ray that runs east from a cell's centre. This counts in half steps.
 spec fn crosses_ray_at(edge: Edge, column: Int, row: Int) -> Bool {

@@ -1,6 +1,6 @@
 // Writes an advisory as GeoJSON for programs, and sums it up for people.
 import json
-import ./advisory { Advisory, Fault, Method, Outline, Verdict, Verdicts }
+import ./advisory { Advisory, Fault, Method, Outline, Verdict, Verdicts, reaches_beyond_grid }
 import ./frame { Frame, spells }
 import ./geometry { Point, cell_steps }
 import ./people { people_text }
@@ -18,18 +18,10 @@ fn fault_text(fault: Fault, frame: Frame) -> Text {
   match fault {
     :too_many_corners => "a polygon has too many corners"
     :crosses_itself => "a polygon crosses itself"
+    :beyond_grid => "a polygon goes beyond the grid"
     // This counts as the file does, from 1 at the north-west.
     :leaves_out(cell) => "row {frame.rows - cell.row}, column {cell.column + 1} is left out"
   }
-}
-
-// People beyond the grid can't be counted, so the reader is told when a polygon goes there.
-fn reaches_beyond_grid(advisory: Advisory, frame: Frame) -> Bool {
-  advisory.outline.any(ring => ring.any(point => not is_on_grid(point, frame)))
-}
-
-fn is_on_grid(point: Point, frame: Frame) -> Bool {
-  0 <= point.x <= frame.columns * cell_steps and 0 <= point.y <= frame.rows * cell_steps
 }
 
 // The text ends with a feature for each of the polygons, in order, and no others.
@@ -75,7 +67,7 @@ pub fn geojson(advisory: Advisory, frame: Frame) -> Text {
     .text("published", method_name(advisory.method))
     .object("old", verdict_json(advisory.verdicts.convex, frame))
     .object("new", verdict_json(advisory.verdicts.bayed, frame))
-    .bool("reaches_beyond_grid", reaches_beyond_grid(advisory, frame))
+    .bool("reaches_beyond_grid", reaches_beyond_grid(advisory.outline, advisory.marks))
     .finish()
 
   // The features are joined by hand, since a proof can't follow raw text through a json.Writer.
@@ -123,7 +115,7 @@ pub fn summary(advisory: Advisory, frame: Frame) -> Text {
   corners = advisory.outline.sum(ring => ring.size).with_noun("corner", "corners")
   var text = comparison(advisory.verdicts, frame)
   text.add("\nPublished the {method_name(advisory.method)} outline: {polygons}, {corners}")
-  if reaches_beyond_grid(advisory, frame) {
+  if reaches_beyond_grid(advisory.outline, advisory.marks) {
     text.add("\nIt reaches beyond the grid, and anyone who lives there isn't counted")
   }
 

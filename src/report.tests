@@ -16,7 +16,7 @@ fn advisory_with_block(west: Int, south: Int, east: Int, north: Int) -> Advisory
 }
 
 test "a polygon that ends at the grid's sides isn't beyond it" {
-  expect not reaches_beyond_grid(advisory_with_block(0, 0, 3, 2), grid)
+  expect geojson(advisory_with_block(0, 0, 3, 2), grid).contains(`"reaches_beyond_grid":false`)
 }
 
 test "the reader is told of a polygon that's beyond any side of the grid" {
@@ -29,6 +29,7 @@ test "the reader is told of a polygon that's beyond any side of the grid" {
 test "each fault is named, and a cell by its place in the file" {
   expect fault_text(:too_many_corners, grid) == "a polygon has too many corners"
   expect fault_text(:crosses_itself, grid) == "a polygon crosses itself"
+  expect fault_text(:beyond_grid, grid) == "a polygon goes beyond the grid"
   expect fault_text(:leaves_out(Cell { column: 2, row: 1 }), grid) == "row 1, column 3 is left out"
 }
 

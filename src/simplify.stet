@@ -1,14 +1,23 @@
 // The new method. It starts from a patch's trace, and makes the cheapest outward change that keeps
-// the ring simple, again and again, until few enough corners are left.
+// the ring simple and on the grid, again and again, until few enough corners are left.
 import ./census { Census }
 import ./edge_tree { EdgeTree }
-import ./geometry { Bounds, CornerLimit, Edge, Point, doubles_back, edge_at }
+import ./geometry { Bounds, CornerLimit, Edge, Point, doubles_back, edge_at, ring_bounds }
 import ./outward { Stretch }
 import ./price
 
-// Returns the outline of one traced patch. It's over the limit if the changes run out first, as
-// they do for a rectangle with a limit of three.
+// Returns the outline of one traced patch, which stays on the grid. With a limit of three it's over
+// the limit if the changes run out first, as they do for a rectangle.
 pub fn bayed_outline(trace: [Point], limit: CornerLimit, census: Census) -> List<Point> {
+  claim limit == 3 or result.size <= limit
+
+  outline = search(trace, limit, census)
+
+  // The grid's sides can block every change that's left.
+  if outline.size > limit and limit > 3 { ring_bounds(trace).corners() } else { outline }
+}
+
+fn search(trace: [Point], limit: CornerLimit, census: Census) -> List<Point> {
   var ring = Ring(outward.open_pinches(trace), census)
   while ring.size > 3 and ring.changes.pop(is_cheaper) is some(change) {
     if not ring.is_current(change) { continue }
@@ -17,7 +26,7 @@ pub fn bayed_outline(trace: [Point], limit: CornerLimit, census: Census) -> List
     if ring.size <= limit and change.area > 0 { break }
 
     // A ring only grows, so what blocks a change now will go on blocking it.
-    if ring.stays_simple(change) { ring.apply(change, census) }
+    if census.grid().has(change.tip) and ring.stays_simple(change) { ring.apply(change, census) }
   }
 
   ring.points()
@@ -63,9 +72,7 @@ type Ring {
 fn Ring.new(points: [Point], census: Census) -> Ring {
   size = points.size
   edges = List.filled_by(size, i => edge_at(points, i))
-  var bounds = edges[0].bounds()
-  for edge in edges { bounds = bounds.around(edge.bounds()) }
-
+  bounds = ring_bounds(points)
   var ring = Ring {
     corners: List.filled_by(size, i => Corner {
       point: points[i],

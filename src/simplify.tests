@@ -78,6 +78,7 @@ fn expect_sound_outlines(marks: Marks, census: Census, limit: CornerLimit) {
   rings = legacy.trace(marks).map(trace => bayed_outline(trace, limit, census))
   for ring in rings {
     expect ring.size <= limit and crossing.is_simple(ring)
+    expect ring.all(point => 0 <= point.x <= 25 * marks.columns and 0 <= point.y <= 25 * marks.rows)
     expect List.filled_by(ring.size, i => turn(ring[0], ring[i], edge_at(ring, i).to)).sum() > 0
   }
 
@@ -85,7 +86,7 @@ fn expect_sound_outlines(marks: Marks, census: Census, limit: CornerLimit) {
 }
 
 // The program would survive a failure here, by falling back, so only this test would show one.
-test "outlines are simple, counterclockwise, within the limit and hold their cells" (
+test "outlines are simple, counterclockwise, on the grid, within the limit and hold their cells" (
   seed: Int,
   extra: u8,
 ) {
@@ -159,6 +160,25 @@ test "a bay where people live is kept in what's published" {
   }
 }
 
+test "bays are kept on a grid that's cropped to its marks, or nearly" {
+  (bays, settlement, margin) = (each(1, 2), each(Settlement.even, Settlement.towns), each(0, 1))
+  for seed in 0..12 {
+    island = coast(seed, bays, settlement).with_margin(margin)
+    expect keeps_its_bays(
+      island,
+      Advisory.draw(island.marks, 12 + 8 * bays, island.population).outline,
+    )
+  }
+}
+
+test "from four corners up, the new outline passes however narrow the margin is" {
+  (limit, margin) = (each(4..=8), each(0, 1, 3))
+  for seed in 0..4 {
+    island = coast(seed, 1, :even).with_margin(margin)
+    expect Advisory.draw(island.marks, limit, island.population).verdicts.bayed is :passed(_)
+  }
+}
+
 // The corners that an empty bay takes are missed on the rest of the shore. See NOTES.md.
 test "an empty bay is given up if keeping it would warn more people than the old outline" {
   island = coast(0, 1, :open_water)
@@ -168,7 +188,7 @@ test "an empty bay is given up if keeping it would warn more people than the old
 }
 
 // The fallback would hide a worse search, so these are its results before the fallback, added up
-// over 24 coasts. Lower the numbers when the search improves.
+// over 24 coasts with wide margins. Lower the numbers when the search improves.
 test "the new outline warns no more people, and no more of the bays, than it used to" {
   (limit, most_people, most_cells) = each(
     (6, 158_327, 6061),
@@ -179,7 +199,7 @@ test "the new outline warns no more people, and no more of the bays, than it use
   )
   var people: People = 0, cells = 0
   for seed in 0..24 {
-    island = coast(seed, 1 + seed / 12, Settlement.all[seed % 4])
+    island = coast(seed, 1 + seed / 12, Settlement.all[seed % 4]).with_margin(50)
     :passed(count) = Advisory.draw(island.marks, limit, island.population).verdicts.bayed
       else panic("the new outline failed a check")
     people += count
@@ -206,6 +226,7 @@ fn model_outline(trace: [Point], limit: Int, census: Census) -> List<Point> {
       model_changes(ring, reach_around(bounds), price.area_price(start, bounds, census), census)
     (_, next) = changes.first_where(((change, after)) => {
       (ring.size > limit or change.area == 0)
+        and after.all(corner => census.grid().has(corner.point))
         and crossing.is_simple(after.map(corner => corner.point))
     }) else break
 
@@ -252,7 +273,7 @@ fn people_west_of(path: [Point], census: Census) -> F64 {
   people
 }
 
-test "the search always makes the cheapest change that keeps the ring simple" (
+test "the search always makes the cheapest change that keeps the ring simple and on the grid" (
   seed: Int,
   extra: u8,
 ) {
@@ -260,7 +281,7 @@ test "the search always makes the cheapest change that keeps the ring simple" (
   census = Census(marks, settled(seed, marks))
   limit = 3 + Int(extra) % 16
   for trace in legacy.trace(marks) {
-    ring = bayed_outline(trace, limit, census)
+    ring = search(trace, limit, census)
     model = model_outline(trace, limit, census)
     first = model.find(ring[0]) else 0
     expect ring == model[first..] + model[..first]

@@ -18,7 +18,7 @@ def advise(columns, rows, is_marked, limit):
     command = [os.environ["PROGRAM"], "marks", "people", "--corners", str(limit)]
     output = subprocess.run(command, check=True, stdout=subprocess.PIPE, timeout=120).stdout
     advisory = json.loads(output)
-    return advisory["old"]["needlessly_warned"], advisory["new"]["needlessly_warned"]
+    return advisory["old"]["needlessly_warned"], advisory["new"].get("needlessly_warned")
 
 
 rng = random.Random(1)
@@ -39,6 +39,6 @@ assert advise(4, 1_000_000, lambda x, y: x < 2 or y in (0, 999_999), 8) == (24_9
 old, new = advise(4, 300_000, lambda x, y: x < 2 + y % 2, 20)
 assert new <= old == 1_875_000, (old, new)
 
-# These need corners far beyond the grid.
+# This needs corners far beyond the grid, where only the old outline may go.
 old, new = advise(1_000_000, 4, lambda x, y: x <= 250_000 * (y + 1), 3)
-assert old > 0 and new > 0
+assert old > 0 and new is None

@@ -205,3 +205,40 @@ proof fn pairs_hold_the_covered_cells(
   prove boundary(ring).any(edge => touches_centre(edge, cell))
     == boundary(ring).any(edge => touches_centre_at(edge, cell.column, cell.row))
 }
+
+// A ray from beyond the grid misses every edge, unless it starts to the west. Then it crosses all
+// that pass its row.
+proof fn edge_seen_from_beyond(edge: Edge, columns: Side, rows: Side, column: Int, row: Int) {
+  require grid_bounds(columns, rows).has(edge.from), grid_bounds(columns, rows).has(edge.to)
+  require not (0 <= column < columns and 0 <= row < rows)
+  claim not touches_centre_at(edge, column, row)
+  claim crosses_ray_at(edge, column, row)
+    == (column < 0 and 0 <= row < rows and passes_row(edge, row))
+}
+
+pub proof fn ring_covers_nothing_beyond(
+  ring: [Point],
+  columns: Side,
+  rows: Side,
+  column: Int,
+  row: Int,
+) {
+  require every point in ring { grid_bounds(columns, rows).has(point) }
+  require not (0 <= column < columns and 0 <= row < rows)
+  claim not covers_centre_at(boundary(ring), column, row)
+
+  edges = boundary(ring)
+  prove every edge in edges {
+    not touches_centre_at(edge, column, row)
+      and crosses_ray_at(edge, column, row)
+        == (column < 0 and 0 <= row < rows and passes_row(edge, row))
+  } by {
+    edge_seen_from_beyond(edge, columns, rows, column, row)
+  }
+
+  if column < 0 and 0 <= row < rows and ring.size > 0 {
+    path_passes_by_turns(ring, ring.size, row)
+    prove edges.count(edge => crosses_ray_at(edge, column, row))
+      == edges.count(edge => passes_row(edge, row))
+  }
+}

@@ -1,0 +1,18 @@
+part of advisory
+
+proof fn on_grid_warns_only_the_grid(outline: Outline, marks: Marks) {
+  require is_on_grid(outline, marks)
+  claim warns_only_the_grid(outline, marks)
+
+  prove every ring in outline {
+    every column: Int {
+      every row: Int {
+        if not (0 <= column < marks.columns and 0 <= row < marks.rows) {
+          not raster.covers_centre_at(boundary(ring), column, row)
+        }
+      }
+    }
+  } by {
+    raster.ring_covers_nothing_beyond(ring, marks.columns, marks.rows, column, row)
+  }
+}
