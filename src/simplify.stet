@@ -11,14 +11,25 @@ import ./price
 pub fn bayed_outline(trace: [Point], limit: CornerLimit, census: Census) -> List<Point> {
   claim limit == 3 or result.size <= limit
 
-  outline = search(trace, limit, census)
+  bounds = ring_bounds(trace)
+  (first, was_hemmed_in) = search(trace, limit, census, census.grid())
+  if first.size <= limit and not was_hemmed_in { return first }
 
-  // The grid's sides can block every change that's left.
-  if outline.size > limit and limit > 3 { ring_bounds(trace).corners() } else { outline }
+  // A ring that grows into a narrow margin meets the grid's side at a point, and can lose neither
+  // edge there. One that's held to the patch's bounds lies flat along them, and may do better.
+  var tries: List<List<Point>> = [first]
+  if was_hemmed_in and bounds != census.grid() {
+    tries.push(search(trace, limit, census, bounds).0)
+  }
+
+  tries.retain(ring => ring.size <= limit)
+  if tries.min_by(ring => census.needlessly_warned([ring])) is some(best) { return best }
+  if limit > 3 { bounds.corners() } else { first }
 }
 
-fn search(trace: [Point], limit: CornerLimit, census: Census) -> List<Point> {
-  var ring = Ring(outward.open_pinches(trace), census)
+// Also returns whether it had to pass over a change, to stay within `room`.
+fn search(trace: [Point], limit: CornerLimit, census: Census, room: Bounds) -> (List<Point>, Bool) {
+  var ring = Ring(outward.open_pinches(trace), census), was_hemmed_in = false
   while ring.size > 3 and ring.changes.pop(is_cheaper) is some(change) {
     if not ring.is_current(change) { continue }
 
@@ -26,10 +37,11 @@ fn search(trace: [Point], limit: CornerLimit, census: Census) -> List<Point> {
     if ring.size <= limit and change.area > 0 { break }
 
     // A ring only grows, so what blocks a change now will go on blocking it.
-    if census.grid().has(change.tip) and ring.stays_simple(change) { ring.apply(change, census) }
+    if not ring.stays_simple(change) { continue }
+    if room.has(change.tip) { ring.apply(change, census) } else { was_hemmed_in = true }
   }
 
-  ring.points()
+  (ring.points(), was_hemmed_in)
 }
 
 // A corner of the ring, with the edge that starts at it.

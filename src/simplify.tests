@@ -179,6 +179,22 @@ test "from four corners up, the new outline passes however narrow the margin is"
   }
 }
 
+test "a margin of a cell or two costs hardly more than none" {
+  limit = each(5, 6, 8, 12)
+  [cropped, narrow] = [0, each(1, 2)].map(margin => {
+    var people: People = 0
+    for seed in 0..12 {
+      island = coast(seed, 1, :even).with_margin(margin)
+      people += Census(island.marks, island.population)
+        .needlessly_warned(new_outline(island, limit))
+    }
+
+    people.units
+  }) else panic("there are two")
+
+  expect 100 * narrow <= 101 * cropped
+}
+
 // The corners that an empty bay takes are missed on the rest of the shore. See NOTES.md.
 test "an empty bay is given up if keeping it would warn more people than the old outline" {
   island = coast(0, 1, :open_water)
@@ -281,7 +297,7 @@ test "the search always makes the cheapest change that keeps the ring simple and
   census = Census(marks, settled(seed, marks))
   limit = 3 + Int(extra) % 16
   for trace in legacy.trace(marks) {
-    ring = search(trace, limit, census)
+    (ring, _) = search(trace, limit, census, census.grid())
     model = model_outline(trace, limit, census)
     first = model.find(ring[0]) else 0
     expect ring == model[first..] + model[..first]
