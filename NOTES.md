@@ -1,31 +1,10 @@
 # Notes
 
 ## Open questions about the spec
-- **Should an empty bay be kept, even if that warns more people?** Rules 4 and 7 disagree there, and
-  rule 4 wins, as the spec's last sentence says. The new outline spends corners on a bay of open
-  water, so it fits the rest of the shore less well, and the old one is published with the bay
-  filled. On generated islands with people all around an empty bay, that happened nearly every time
-  at 14 to 20 corners.
-- **Should land that marked cells surround be warned?** It is, since a polygon has no holes. For a
-  storm surge around an island's whole shore, both methods warn the whole interior. On a generated
-  island that was 200,810 people needlessly warned, and 19,550 once the marks had a gap three cells
-  wide. The alternatives are polygons with holes, or cutting such a patch in two.
-- **How many corners does rule 7 allow a bay?** The spec doesn't say. It's taken to mean that over
-  three quarters of each wide, open bay stays out, given 12 corners and 8 more for each bay. Other
-  shapes need more. At 20 corners, a winding inlet usually lost over a quarter, and at worst four
-  fifths, and a lagoon with a narrow mouth sometimes lost a third. At 8 corners the search nearly
-  always fills a round island's bay, though a square with a notch could keep it.
-- **Is the corner limit for each polygon, or for the whole advisory?** The spec speaks of "a few
-  coordinates per advisory", but its rule limits polygons. The limit is for each polygon, and each
-  separate patch of marked cells gets its own. So scattered marks can make a long advisory.
-- **Who is warned in a cell that an edge cuts through?** Everyone in it if its centre is inside a
-  polygon or on its edge, and otherwise nobody, as in the usual zonal statistics.
-- **What if the old outline fails a check too?** Nothing is published, since it could leave someone
-  out. If only the old one fails, the new one is published.
-- **Should a marks file have only zeros and ones?** Any value above zero marks a cell, so that a
-  grid of depths will do. But then two files given in the wrong order are accepted, and everywhere
-  that people live is warned. And a file that's cut off within its last number, as from 0.5 to 0,
-  loses that mark unnoticed.
+- **What if a large interior lies within one that isn't large?** That's a ring of marks inside
+  another, with few people between them. One polygon around the outer patch would warn the large
+  interior too. So the two patches and the ground between them are cut as one, with the extra
+  polygon that the inner patch may have.
 
 ## Rules that must always hold
 1. Nobody in danger is left out: every marked cell lies wholly inside a published polygon.
@@ -35,15 +14,28 @@
    they live.
 5. If the new outline fails a check, the old one goes out in its place.
 6. The counts are honest: each person who is warned outside the marked cells counts once.
-7. A large bay stays outside the warning, if the limit leaves corners for it.
+7. A large bay stays outside the warning, if the limit leaves corners for it. This yields to rule 4:
+   a bay is lost if keeping it warns more people. Over three quarters of each wide, open bay has to
+   stay out, given 12 corners and 8 more for each bay. A winding inlet may need more corners.
 8. The new outline stays on the grid, or fails a check. A corner on the grid's edge is on it. From
    4 corners up there's always room, so it has to pass.
+9. The new outline keeps each large interior out, as far as the corners allow. On a round island
+   with evenly spread people, at 20 corners, over three quarters of the interior's people stay
+   unwarned. Rules 1 to 4 hold however a patch is cut, and for marked cells within an interior.
+10. A patch has at most one more polygon for each large interior. It stays whole if cutting it
+    wouldn't warn fewer people.
 
 ## Other rules
-- Cells that share a side or a corner are one patch. A polygon has no holes, so unmarked cells that
-  a patch surrounds are warned by both methods.
-- Polygons may overlap. The new outline drops one whose marked cells are all inside larger ones, and
-  the old outline keeps one for every patch.
+- Any value above zero marks a cell. Marked cells that share a side or a corner are one patch.
+- An interior is a group of unmarked cells, joined by their sides, with no cell at the grid's edge.
+  It belongs to the patch that directly surrounds it.
+- An interior is large if it has people, and at least a tenth as many as its patch's marked cells.
+  A polygon has no holes, so other interiors are warned, and the old outline warns them all.
+- The limit is for each polygon, so scattered marks can make a long advisory.
+- A cell's people are warned if its centre is inside a polygon or on its edge.
+- If both outlines fail a check, nothing is published. If only the old one does, the new one is.
+- Polygons may touch or overlap. The new outline drops one whose marked cells are all inside larger
+  ones, and the old outline keeps one for every patch.
 - The whole advisory is old or new, and never a mix. On equal counts it's new.
 - The new method can't bring every shape down to 3 corners on the grid. It then fails the corner check.
 - The old outline may go beyond the grid, where nobody is counted. The output then says so.

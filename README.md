@@ -20,10 +20,13 @@ island.
     Published the new outline: 2 polygons, 16 corners
 
 Both files are ESRI ASCII grids of the same cells, as `gdal_translate -of AAIGrid` writes. In the
-first, a value above zero marks a cell. The second has each cell's people. `--corners` is the limit
-for each polygon, from 3 up. Below about 10, there are seldom enough corners to follow a bay, and
-the old outline usually wins. It also tends to win around a bay where nobody lives, since keeping
-that bay spares nobody.
+first, a value above zero marks a cell. The second has each cell's people. Two mistakes can't be
+noticed: files in the wrong order, which warns everywhere that people live, and a file that's cut
+off within its last number, as from 0.5 to 0.
+
+`--corners` is the limit for each polygon, from 3 up. Below about 10, there are seldom enough
+corners to follow a bay, and the old outline usually wins. It also tends to win around a bay where
+nobody lives, since keeping that bay spares nobody.
 
 The grids may be cropped to the marks. Nobody can be counted beyond them, so the new outline stays
 on the grid, which can take a few more corners than with a wide margin. The old one may go beyond.
