@@ -37,7 +37,7 @@
 - Polygons may touch or overlap. The new outline drops one whose marked cells are all inside larger
   ones, and the old outline keeps one for every patch.
 - The whole advisory is old or new, and never a mix. On equal counts it's new.
-- The new method can't bring every shape down to 3 corners on the grid. It then fails the corner check.
+- The new method can't bring every shape down to 3 corners on the grid. It then fails a check.
 - The old outline may go beyond the grid, where nobody is counted. The output then says so.
 - If the search can't reach a limit of 4 or more, the patch gets its bounding rectangle.
 - A change's cost is the people it adds plus a charge for its area, so an empty bay is kept too.

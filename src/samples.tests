@@ -3,6 +3,7 @@ import random
 import ./geometry { Point, cell_steps }
 import ./marks { Marks }
 import ./people { People }
+import ./raster { Span }
 
 // Reads a picture, with north at the top and # for a marked cell.
 pub fn drawn(picture: Str) -> Marks {
@@ -84,4 +85,93 @@ pub fn grid_text(cells: [Text], columns: Int, place: Str, gap: Str = " ") -> Tex
   }
 
   text
+}
+
+// In the picture, a digit is an unmarked cell with that many people, and a mark has `at_risk`.
+pub fn peopled(picture: Str, at_risk: People) -> List<People> {
+  picture.lines().reversed().join("").bytes.map(byte => {
+    if byte == '#' { at_risk } else { People.units(1000 * (byte.to_digit(10) else 0)) }
+  })
+}
+
+// The outlines of a few rectangles, which cross and lie within each other, and then some noise.
+pub fn walled(seed: Int, side: Int) -> Marks {
+  var rng = random.new(seed)
+  (columns, rows) = (rng.between(3, side), rng.between(3, side))
+  var cells = List.filled(columns * rows, false)
+  for _ in 0..rng.between(1, 5) {
+    (west, south) = (rng.below(columns / 2), rng.below(rows / 2))
+    (east, north) = (rng.between(columns / 2, columns - 1), rng.between(rows / 2, rows - 1))
+    for y in south..=north {
+      for x in west..=east {
+        if x == west or x == east or y == south or y == north { cells[y * columns + x] = true }
+      }
+    }
+  }
+
+  noise = 0.1 * rng.float()
+  Marks { columns, rows, cells: cells.map(is_marked => is_marked != rng.chance(noise)) }
+}
+
+// A slow model of the cells that can be reached from one, through those that are `open`.
+pub fn model_flood(marks: Marks, start: Int, by_corners: Bool, open: fn(Int) -> Bool) -> List<Int> {
+  var reached = Set<Int>(), waiting: List<Int> = [start]
+  while waiting.pop() is some(index) {
+    if reached.has(index) or not open(index) { continue }
+    reached.add(index)
+    for step in 0..9 {
+      (x, y) = (index % marks.columns + step % 3 - 1, index / marks.columns + step / 3 - 1)
+      if (by_corners or step % 2 == 1) and 0 <= x < marks.columns and 0 <= y < marks.rows {
+        waiting.push(y * marks.columns + x)
+      }
+    }
+  }
+
+  reached.keys().sorted()
+}
+
+// The indexes of each patch's cells, or of each group of unmarked ones.
+pub fn model_groups(marks: Marks, is_marked: Bool) -> List<List<Int>> {
+  var found = List<List<Int>>()
+  for index, cell in marks.cells {
+    if cell == is_marked and not found.any(group => group.has(index)) {
+      found.push(model_flood(marks, index, is_marked, i => marks.cells[i] == is_marked))
+    }
+  }
+
+  found
+}
+
+fn has_edge_cell(cells: [Int], marks: Marks) -> Bool {
+  cells.any(
+    i => [0, marks.columns - 1].has(i % marks.columns) or [0, marks.rows - 1].has(i / marks.columns)
+  )
+}
+
+pub fn model_interiors(marks: Marks) -> List<List<Int>> {
+  model_groups(marks, false).filter(group => not has_edge_cell(group, marks))
+}
+
+// Of the patches that bar an interior's way to the grid's edge, the nearest leaves it least room.
+pub fn model_large_interiors(marks: Marks, population: [People]) -> List<List<Int>> {
+  patches = model_groups(marks, true).map(patch => Set.of(patch))
+  model_interiors(marks).filter(interior => {
+    var least_room = Int.max_value(), at_risk = 0
+    for patch in patches {
+      room = model_flood(marks, interior[0], false, i => not patch.has(i))
+      if not has_edge_cell(room, marks) and room.size < least_room {
+        least_room = room.size
+        at_risk = patch.keys().sum(i => population[i].units)
+      }
+    }
+
+    people = interior.sum(i => population[i].units)
+    people > 0 and 10 * people >= at_risk
+  })
+}
+
+pub fn indexes_of(spans: [Span], marks: Marks) -> List<Int> {
+  spans.flat_map(
+    span => List.filled_by(span.end - span.start, i => span.row * marks.columns + span.start + i)
+  )
 }
