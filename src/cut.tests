@@ -1,0 +1,32 @@
+import ./samples { drawn, in_cells, indexes_of, model_covers, scattered, walled }
+
+test "a rectangular ring is cut into two Ls" {
+  expect trace_pieces(groups.patches(drawn(".####\n.#..#\n.####\n....."))[0]) == [
+    in_cells([(1, 1), (5, 1), (5, 2), (2, 2), (2, 3), (1, 3)]),
+    in_cells([(4, 2), (5, 2), (5, 4), (1, 4), (1, 3), (4, 3)]),
+  ]
+}
+
+test "a ring of cells that only share corners is cut at two of those" {
+  expect pieces(drawn(".#.\n#.#\n.#.")).map(piece => piece.size) == [2, 2]
+}
+
+test "a cut stops at the first shore that it reaches" {
+  expect pieces(drawn("#.###.#\n#.#.#.#\n#.###.#\n#..#..#\n#######")).size == 2
+}
+
+test "each hole makes one more piece at most, and the pieces hold just the patch's cells" (
+  seed: Int,
+) {
+  marks = each(scattered(seed, 14), walled(seed, 18))
+  for patch in groups.patches(marks) {
+    rings = trace_pieces(patch)
+    expect rings.size <= 1 + groups.interiors(Crop(patch).marks).size
+
+    cells = Set.of(indexes_of(patch, marks))
+    for index in 0..marks.cells.size {
+      (x, y) = (50 * (index % marks.columns) + 25, 50 * (index / marks.columns) + 25)
+      expect rings.count(ring => model_covers(ring, x, y)) == Int(cells.has(index))
+    }
+  }
+}
