@@ -2,15 +2,16 @@
 // about either method, so each outline is checked here, and no Advisory can skip the checks.
 part proofs/advisory
 
+import ./bayed
 import ./census { Census, needless_count, warns_only_the_grid }
 import ./cover
 import ./crossing
 import ./geometry { CornerLimit, Point, boundary, cell_steps }
+import ./land
 import ./legacy
 import ./marks { Cell, Marks, grid_bounds }
 import ./people { People }
 import ./raster
-import ./simplify
 
 // A warning area's polygons.
 pub type Outline = List<List<Point>>
@@ -153,16 +154,12 @@ pub fn Advisory.draw(marks: Marks, limit: CornerLimit, take population: List<Peo
       and not passes(:bayed, drafts.bayed, marks, limit)
   }
 
+  lands = land.around_large_interiors(marks, population)
   census = Census(marks, population)
   traces = legacy.trace(marks)
   convex = legacy.convex_outlines(traces, limit)
-  bayed = traces.map(trace => simplify.bayed_outline(trace, limit, census))
-  Advisory.choose(
-    Drafts { convex, bayed: cover.without_spares(bayed, marks) },
-    marks,
-    limit,
-    census,
-  )
+  drafts = Drafts { convex, bayed: bayed.draw(traces, lands, marks, limit, census) }
+  Advisory.choose(drafts, marks, limit, census)
 }
 
 fn Advisory.choose(drafts: Drafts, marks: Marks, limit: CornerLimit, census: Census) -> Advisory {

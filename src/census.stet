@@ -87,6 +87,11 @@ fn Census.total_before(self, index: Int) -> People {
   if index == 0 { 0 } else { @running_totals[index - 1] }
 }
 
+// The people in one cell, or nobody if it's marked.
+pub fn Census.unmarked_in(self, index: Int) -> People {
+  @running_totals[index] - @total_before(index)
+}
+
 // Counts the people in unmarked cells whose centres are in a polygon or on its edge. Someone who is
 // in several polygons counts once.
 pub fn Census.needlessly_warned(self, polygons: [List<Point>]) -> People {

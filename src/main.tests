@@ -99,8 +99,78 @@ test "the new outline follows a bay on a cropped grid" with scenarios {
 test "the old outline is published if no triangle fits on the grid" with scenarios {
   with_tool(() => {
     write_grids("#...\n##..\n###.\n####", _ => 10)
-    outcome = run_command("marks people --corners 3")
-    expect outcome.exit_code == 0 and outcome.stderr.contains("Published the old outline")
+    expect_summary("marks people --corners 3", "Published the old outline")
+  })
+}
+
+const island = ".......\n.#####.\n.#...#.\n.#...#.\n.#...#.\n.#####.\n......."
+
+// The shore has 1,600 people, and the interior has 140 and those in its north-eastern cell.
+fn write_island(north_east: Int) {
+  write_grids(island, i => match i {
+    24 => 0
+    32 => north_east
+    16..=18 | 23 | 25 | 30 | 31 => 20
+    else => 100
+  })
+}
+
+const whole_island = "[120.01,14.01],[120.06,14.01],[120.06,14.06],[120.01,14.06],[120.01,14.01]"
+
+fn expect_summary(arguments: Str, part: Str) {
+  outcome = run_command(arguments)
+  expect outcome.exit_code == 0 and outcome.stderr.contains(part)
+}
+
+test "an interior with a tenth as many people as its shore is kept out" with scenarios {
+  with_tool(() => {
+    write_island(20)
+    expect_summary(
+      "marks people --corners 12",
+      "New outline: 0 needlessly warned\nPublished the new outline: 2 polygons",
+    )
+  })
+}
+
+test "an interior with fewer is warned, and so is an empty one" with scenarios {
+  with_tool(() => {
+    write_island(19)
+    expect run_command("marks people --corners 12").stdout
+      == new_advisory(12, 159, 159, 4, whole_island)
+    write_grids(island, _ => 0)
+    expect run_command("marks people --corners 12").stdout
+      == new_advisory(12, 0, 0, 4, whole_island)
+  })
+}
+
+test "a mark within an interior gets its own polygon" with scenarios {
+  with_tool(() => {
+    picture = """
+      .........
+      .#######.
+      .#.....#.
+      .#.....#.
+      .#..#..#.
+      .#.....#.
+      .#.....#.
+      .#######.
+      .........
+      """
+    write_grids(picture, _ => 100)
+    expect_summary(
+      "marks people --corners 12",
+      "New outline: 0 needlessly warned\nPublished the new outline: 3 polygons",
+    )
+  })
+}
+
+test "both of a patch's interiors are kept out" with scenarios {
+  with_tool(() => {
+    write_grids("#########\n#...#...#\n#...#...#\n#...#...#\n#########", _ => 100)
+    expect_summary(
+      "marks people --corners 20",
+      "Old outline: 1,800 needlessly warned\nNew outline: 0 needlessly warned",
+    )
   })
 }
 

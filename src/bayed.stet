@@ -1,0 +1,95 @@
+// The new method's whole outline. Each patch is drawn as one polygon, or as several if that keeps
+// the people of a large interior out.
+import ./census { Census }
+import ./cover
+import ./cut
+import ./geometry { CornerLimit, Point, cell_steps }
+import ./land { Land }
+import ./marks { Marks }
+import ./simplify { bayed_outline }
+import ./tally { Tally }
+
+type Polygons = List<List<Point>>
+
+// `traces` are the C module's, and `lands` is empty if there's no large interior.
+pub fn draw(
+  traces: [List<Point>],
+  lands: [Land],
+  marks: Marks,
+  limit: CornerLimit,
+  census: Census,
+) -> Polygons {
+  wholes = traces.map(trace => bayed_outline(trace, limit, census))
+  uncut = cover.without_spares(wholes, marks)
+  if lands.is_empty() { return uncut }
+
+  // A trace starts at its patch's first cell. Land within an interior has none yet.
+  by_start = Map.of_pairs(List.filled_by(traces.size, i => (traces[i][0], i)))
+  drawings = lands.map(land => {
+    start = Point { x: land.cells[0].start * cell_steps, y: land.cells[0].row * cell_steps }
+    Drawing {
+      whole: if by_start.get(start) is some(i) {
+        wholes[i]
+      } else {
+        bayed_outline(cut.trace(land.cells), limit, census)
+      },
+      pieces: if land.has_holes { draw_pieces(land, limit, census) } else { none },
+    }
+  })
+
+  // The cuts were judged one at a time, and with spare polygons, so the outcome is judged again.
+  with_cuts = cover.without_spares(keep_useful_cuts(drawings, marks, census), marks)
+  if fit(with_cuts, limit)
+      and census.needlessly_warned(with_cuts) < census.needlessly_warned(uncut) {
+    with_cuts
+  } else {
+    uncut
+  }
+}
+
+// One land's polygon, and those that may stand in for it.
+data Drawing { whole: List<Point>, pieces: Polygons? }
+
+fn Drawing.polygons(self) -> Polygons { @pieces else [@whole] }
+
+fn fit(polygons: [List<Point>], limit: CornerLimit) -> Bool {
+  polygons.all(ring => ring.size <= limit)
+}
+
+fn draw_pieces(land: Land, limit: CornerLimit, census: Census) -> Polygons? {
+  pieces = cut.trace_pieces(land.cells).map(trace => bayed_outline(trace, limit, census))
+  if fit(pieces, limit) { pieces } else { none }
+}
+
+// Starts with every cut, and undoes those that spare nobody, given what the other polygons warn.
+// Inner land goes first, since a cut around it may only pay if that land is cut too.
+fn keep_useful_cuts(take drawings: List<Drawing>, marks: Marks, census: Census) -> Polygons {
+  var tally = Tally(marks)
+  for drawing in drawings { tally.add(drawing.polygons(), census) }
+
+  // A polygon that's whole again may warn the people whom a neighbour's cut had spared.
+  var has_changed = true
+  while has_changed {
+    has_changed = false
+    for at in reverse 0..drawings.size {
+      if drawings[at].undo_useless_cut(edit tally, census) { has_changed = true }
+    }
+  }
+
+  drawings.flat_map(drawing => drawing.polygons())
+}
+
+fn Drawing.undo_useless_cut(edit self, edit tally: Tally, census: Census) -> Bool {
+  pieces = @pieces else return false
+  warned_if_cut = tally.warned
+  tally.remove(pieces, census)
+  tally.add([@whole], census)
+  if tally.warned <= warned_if_cut {
+    @pieces = none
+    return true
+  }
+
+  tally.remove([@whole], census)
+  tally.add(pieces, census)
+  false
+}

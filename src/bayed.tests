@@ -1,0 +1,103 @@
+import ./advisory { Advisory }
+import ./groups
+import ./legacy
+import ./people { People }
+import ./samples {
+  drawn, in_cells, model_count, model_covers, model_large_interiors, peopled, scattered, settled,
+  walled,
+}
+
+// The new outline, before the checks and the fallback.
+fn new_outline(marks: Marks, population: [People], limit: CornerLimit) -> Polygons {
+  lands = land.around_large_interiors(marks, population)
+  draw(legacy.trace(marks), lands, marks, limit, Census(marks, population))
+}
+
+// The number of polygons and the people needlessly warned. Each marked cell has one person.
+fn outcome(picture: Str, limit: CornerLimit) -> (Int, People) {
+  (marks, population) = (drawn(picture), peopled(picture, 1))
+  outline = new_outline(marks, population, limit)
+  expect cover.first_left_out(outline, marks) is none
+  (outline.size, model_count(outline, marks, population))
+}
+
+test "a patch stays whole if there are too few corners to spare anyone" {
+  expect outcome("###\n#9#\n###", 6) == (2, 0)
+  expect outcome("###\n#9#\n###", 4) == (1, 9)
+}
+
+test "an interior that isn't large is warned, though the patch is cut through it" {
+  expect outcome("#######\n#1#9#1#\n#######", 20) == (2, 2)
+}
+
+test "a ring within a ring is cut too, whether or not the ground between them is kept out" {
+  picture = """
+    #######
+    #X0000#
+    #0###0#
+    #0#9#0#
+    #0###0#
+    #00000#
+    #######
+    """
+  expect outcome(picture.replace("X", "3"), 8) == (4, 0)
+  expect outcome(picture.replace("X", "2"), 8) == (2, 2)
+}
+
+test "a cut is undone if a neighbour's polygon warns the same people" {
+  marks = drawn("###.###\n#.#.#.#\n###.###")
+  census = Census(marks, List.filled(21, 10))
+  drawings = groups.patches(marks)
+    .map(patch => Drawing { whole: cut.trace(patch), pieces: cut.trace_pieces(patch) })
+  neighbour = Drawing { whole: in_cells([(1, 1), (2, 1), (2, 4), (1, 4)]), pieces: none }
+  expect keep_useful_cuts(drawings + [neighbour], marks, census)
+    == [drawings[0].whole] + drawings[1].polygons() + [neighbour.whole]
+}
+
+test "cuts pass the checks, take a polygon for each large interior at most, and warn fewer" (
+  seed: Int,
+  extra: u8,
+) {
+  marks = each(scattered(seed, 14), walled(seed, 18))
+  population = settled(seed, marks)
+  limit = 4 + Int(extra) % 16
+  outline = new_outline(marks, population, limit)
+  count = model_count(outline, marks, population)
+  expect Advisory.draw(marks, limit, population).verdicts.bayed == :passed(count)
+
+  large = model_large_interiors(marks, population).size
+  expect outline.size <= groups.patches(marks).size + large
+  uncut = draw(legacy.trace(marks), [], marks, limit, Census(marks, population))
+  expect outline == uncut or (large > 0 and count < model_count(uncut, marks, population))
+}
+
+test "with corners enough, no large interior's people are warned" (seed: Int) {
+  marks = each(scattered(seed, 14), walled(seed, 18))
+  population = settled(seed, marks)
+  outline = new_outline(marks, population, 1000)
+  for index in model_large_interiors(marks, population).flat_map(cells => cells) {
+    (x, y) = (50 * (index % marks.columns) + 25, 50 * (index / marks.columns) + 25)
+    expect population[index] == 0 or not outline.any(ring => model_covers(ring, x, y))
+  }
+}
+
+// A third of the radius is nearly the smallest interior that's large.
+test "at 20 corners, over three quarters of a round island's interior stays unwarned" {
+  (radius, inland, margin) = (each(8, 13, 25, 60), each(0.33, 0.6, 0.85), each(0, 1, 20))
+  side = 2 * (radius + margin)
+  places = List.filled_by(side * side, i => (50 * (i % side) + 25, 50 * (i / side) + 25))
+  distances = places.map(
+    ((x, y)) => F64((x - 25 * side).pow(2) + (y - 25 * side).pow(2)).sqrt() / F64(50 * radius)
+  )
+  marks = Marks { columns: side, rows: side, cells: distances.map(out => inland <= out < 1.0) }
+  outline = Advisory.draw(marks, 20, List.filled(side * side, 10)).outline
+
+  var interior = 0, warned = 0
+  for i, (x, y) in places {
+    if distances[i] >= inland { continue }
+    interior += 1
+    if outline.any(ring => model_covers(ring, x, y)) { warned += 1 }
+  }
+
+  expect outline.size == 2 and 4 * warned < interior
+}
