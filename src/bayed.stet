@@ -56,9 +56,14 @@ fn fit(polygons: [List<Point>], limit: CornerLimit) -> Bool {
   polygons.all(ring => ring.size <= limit)
 }
 
+// The land's pieces, cut in the direction that warns fewer people.
 fn draw_pieces(land: Land, limit: CornerLimit, census: Census) -> Polygons? {
-  pieces = cut.trace_pieces(land.cells).map(trace => bayed_outline(trace, limit, census))
-  if fit(pieces, limit) { pieces } else { none }
+  var ways = cut.Direction.all.map(direction => {
+    cut.trace_pieces(land.cells, direction).map(trace => bayed_outline(trace, limit, census))
+  })
+
+  ways.retain(pieces => fit(pieces, limit))
+  ways.min_by(pieces => census.needlessly_warned(pieces))
 }
 
 // Starts with every cut, and undoes those that spare nobody, given what the other polygons warn.

@@ -48,7 +48,7 @@ test "a cut is undone if a neighbour's polygon warns the same people" {
   marks = drawn("###.###\n#.#.#.#\n###.###")
   census = Census(marks, List.filled(21, 10))
   drawings = groups.patches(marks)
-    .map(patch => Drawing { whole: cut.trace(patch), pieces: cut.trace_pieces(patch) })
+    .map(patch => Drawing { whole: cut.trace(patch), pieces: cut.trace_pieces(patch, :east_west) })
   neighbour = Drawing { whole: in_cells([(1, 1), (2, 1), (2, 4), (1, 4)]), pieces: none }
   expect keep_useful_cuts(drawings + [neighbour], marks, census)
     == [drawings[0].whole] + drawings[1].polygons() + [neighbour.whole]
@@ -79,6 +79,19 @@ test "with corners enough, no large interior's people are warned" (seed: Int) {
     (x, y) = (50 * (index % marks.columns) + 25, 50 * (index / marks.columns) + 25)
     expect population[index] == 0 or not outline.any(ring => model_covers(ring, x, y))
   }
+}
+
+test "a chain of round interiors is kept out, whichever way it runs" {
+  runs_east = each(true, false)
+  (columns, rows) = if runs_east { (120, 20) } else { (20, 120) }
+  cells = List.filled_by(
+    2400,
+    i => (2 * (i % columns % 20) - 19).pow(2) + (2 * (i / columns % 20) - 19).pow(2) > 300,
+  )
+  marks = Marks { columns, rows, cells }
+  population = List.filled(2400, People.units(1000))
+  warned = model_count(new_outline(marks, population, 20), marks, population)
+  expect 4 * warned.units < 1000 * cells.count(is_marked => not is_marked)
 }
 
 // A third of the radius is nearly the smallest interior that's large.

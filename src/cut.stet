@@ -27,10 +27,33 @@ fn pieces(land: Marks) -> List<Group> {
   })
 }
 
+// Which way the cuts run. A piece that runs along a row of holes needs corners for them all.
+pub type Direction = east_west | north_south
+
 // The outer boundary of each of the land's pieces.
-pub fn trace_pieces(land: Group) -> List<List<Point>> {
+pub fn trace_pieces(land: Group, direction: Direction) -> List<List<Point>> {
   crop = Crop(land)
-  pieces(crop.marks).map(piece => crop.on_grid(trace(piece)))
+  rings = match direction {
+    :east_west => pieces(crop.marks).map(piece => trace(piece))
+    :north_south => pieces(transposed(crop.marks)).map(piece => transposed_ring(trace(piece)))
+  }
+
+  rings.map(ring => crop.on_grid(ring))
+}
+
+fn transposed(marks: Marks) -> Marks {
+  var cells = List<Bool>()
+  cells.reserve(marks.cells.size)
+  for column in 0..marks.columns {
+    for row in 0..marks.rows { cells.push(marks.cells[row * marks.columns + column]) }
+  }
+
+  Marks { columns: marks.rows, rows: marks.columns, cells }
+}
+
+// A mirror image runs the other way around, so it's reversed to stay counterclockwise.
+fn transposed_ring(ring: [Point]) -> List<Point> {
+  ring.reversed().map(point => Point { x: point.y, y: point.x })
 }
 
 // The group's outer boundary. The C module doesn't trace a patch within another unless it's alone.
