@@ -41,6 +41,7 @@
 - The old outline may go beyond the grid, where nobody is counted. The output then says so.
 - If the search can't reach a limit of 4 or more, the patch gets its bounding rectangle.
 - A change's cost is the people it adds plus a charge for its area, so an empty bay is kept too.
+  Along a large interior it's four times that, so a cut patch fits its outer shore less closely.
 - A ring's first corner is repeated at its end, as GeoJSON requires, and counts once.
 - Corners stand at 25ths of a cell, and are printed exactly, in the marks grid's own coordinates.
   Rounding them can cut into a marked cell. Nothing is reprojected or wrapped at 180 degrees.

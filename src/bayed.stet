@@ -3,9 +3,10 @@
 import ./census { Census }
 import ./cover
 import ./cut
-import ./geometry { CornerLimit, Point, cell_steps }
+import ./geometry { Bounds, CornerLimit, Point, cell_steps }
 import ./land { Land }
 import ./marks { Marks }
+import ./raster { Span }
 import ./simplify { bayed_outline }
 import ./tally { Tally }
 
@@ -26,14 +27,14 @@ pub fn draw(
   // A trace starts at its patch's first cell. Land within an interior has none yet.
   by_start = Map.of_pairs(List.filled_by(traces.size, i => (traces[i][0], i)))
   drawings = lands.map(land => {
-    start = Point { x: land.cells[0].start * cell_steps, y: land.cells[0].row * cell_steps }
+    start = bounds_of(land.cells[0]).corners()[0]
     Drawing {
       whole: if by_start.get(start) is some(i) {
         wholes[i]
       } else {
         bayed_outline(cut.trace(land.cells), limit, census)
       },
-      pieces: if land.has_holes { draw_pieces(land, limit, census) } else { none },
+      pieces: draw_pieces(land, limit, census),
     }
   })
 
@@ -44,6 +45,15 @@ pub fn draw(
     with_cuts
   } else {
     uncut
+  }
+}
+
+fn bounds_of(span: Span) -> Bounds {
+  Bounds {
+    west: span.start * cell_steps,
+    south: span.row * cell_steps,
+    east: span.end * cell_steps,
+    north: (span.row + 1) * cell_steps,
   }
 }
 
@@ -58,8 +68,16 @@ fn fit(polygons: [List<Point>], limit: CornerLimit) -> Bool {
 
 // The land's pieces, cut in the direction that warns fewer people.
 fn draw_pieces(land: Land, limit: CornerLimit, census: Census) -> Polygons? {
+  if land.holes.is_empty() { return none }
+
+  var inland = Set<Point>()
+  for hole in land.holes {
+    for span in hole { inland.extend(bounds_of(span).corners()) }
+  }
+
   var ways = cut.Direction.all.map(direction => {
-    cut.trace_pieces(land.cells, direction).map(trace => bayed_outline(trace, limit, census))
+    cut.trace_pieces(land.cells, direction)
+      .map(trace => bayed_outline(trace, limit, census, inland))
   })
 
   ways.retain(pieces => fit(pieces, limit))

@@ -94,13 +94,15 @@ test "a chain of round interiors is kept out, whichever way it runs" {
   expect 4 * warned.units < 1000 * cells.count(is_marked => not is_marked)
 }
 
-// A third of the radius is nearly the smallest interior that's large.
+// A third of the radius is nearly the smallest interior that's large. A shore that's under a cell
+// wide has gaps, and so no interior.
 test "at 20 corners, over three quarters of a round island's interior stays unwarned" {
-  (radius, inland, margin) = (each(8, 13, 25, 60), each(0.33, 0.6, 0.85), each(0, 1, 20))
-  side = 2 * (radius + margin)
+  diameter = each(13, 16, 17, 20, 26, 50, 120)
+  inland = min(each(0.33, 0.6, 0.85), 1.0 - 2.4 / F64(diameter))
+  side = diameter + each(0, 1, 2, 3, 40)
   places = List.filled_by(side * side, i => (50 * (i % side) + 25, 50 * (i / side) + 25))
   distances = places.map(
-    ((x, y)) => F64((x - 25 * side).pow(2) + (y - 25 * side).pow(2)).sqrt() / F64(50 * radius)
+    ((x, y)) => F64((x - 25 * side).pow(2) + (y - 25 * side).pow(2)).sqrt() / F64(25 * diameter)
   )
   marks = Marks { columns: side, rows: side, cells: distances.map(out => inland <= out < 1.0) }
   outline = Advisory.draw(marks, 20, List.filled(side * side, 10)).outline

@@ -5,7 +5,7 @@ import ./people { People }
 
 // Ground that's drawn as one. It's a patch, with its interiors that aren't large and whatever is
 // within those. So any hole that it has is a large interior.
-pub data Land { cells: Group, has_holes: Bool }
+pub data Land { cells: Group, holes: List<Group> }
 
 // Returns all the grid's land, or none of it if there's no large interior to keep out.
 pub fn around_large_interiors(marks: Marks, population: [People]) -> List<Land> {
@@ -16,24 +16,22 @@ pub fn around_large_interiors(marks: Marks, population: [People]) -> List<Land> 
   by_start = Map.of_pairs(
     List.filled_by(interiors.size, i => ((interiors[i][0].row, interiors[i][0].start), i))
   )
-  var filled = copy marks, large_starts = Set<(Int, Int)>()
+  var filled = copy marks, large = Map<(Int, Int), Group>()
   for patch in groups.patches(marks) {
     at_risk = people_in(patch, marks, population)
     for span in patch {
       at = by_start.get((span.row, span.end)) else continue
       if is_large(people_in(interiors[at], marks, population), at_risk) {
-        large_starts.add((span.row, span.end))
+        large[(span.row, span.end)] = interiors[at]
       } else {
         groups.mark(edit filled, interiors[at])
       }
     }
   }
 
-  if large_starts.is_empty() { return [] }
-  groups.patches(filled).map(cells => Land {
-    cells,
-    has_holes: cells.any(span => large_starts.has((span.row, span.end))),
-  })
+  if large.is_empty() { return [] }
+  groups.patches(filled)
+    .map(cells => Land { cells, holes: cells.filter_map(span => large.get((span.row, span.end))) })
 }
 
 fn is_large(interior: People, at_risk: People) -> Bool {

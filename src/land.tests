@@ -6,7 +6,7 @@ import ./samples {
 // For each land, its number of cells and whether it has holes.
 fn land_in(picture: Str, at_risk: People) -> List<(Int, Bool)> {
   around_large_interiors(drawn(picture), peopled(picture, at_risk))
-    .map(land => (land.cells.sum(span => span.end - span.start), land.has_holes))
+    .map(land => (land.cells.sum(span => span.end - span.start), land.holes.size > 0))
 }
 
 test "an interior is large from exactly a tenth of its patch's people" {
@@ -56,7 +56,9 @@ test "the land is the marks and the interiors that a slow model doesn't find lar
   for land in lands {
     var alone = Marks { ..marks, cells: List.filled(marks.cells.size, false) }
     groups.mark(edit alone, land.cells)
-    expect land.has_holes == (model_interiors(alone).size > 0)
+    expect land.holes.map(hole => indexes_of(hole, marks)[0])
+      == model_interiors(alone).map(hole => hole[0])
+    expect land.holes.all(hole => large.has(indexes_of(hole, marks)))
   }
 }
 

@@ -13,6 +13,11 @@ const cell_area = F64(2 * cell_steps * cell_steps)
 // needlessly than a weight of 1 did, with 8 to 20 corners. From 3 to 5 did about as well.
 pub const join_weight = 5.0
 
+// A cut is made for the sake of a large interior, so a change along its side costs more than one on
+// the outer shore. With a weight of 1, a small island with a thick shore could lose a third of its
+// interior at 20 corners. On 1,300 round islands, this weight also warned 5% fewer people in all.
+pub const interior_weight = 4.0
+
 // Where nobody lives, area alone decides.
 const least_density = 0.001
 

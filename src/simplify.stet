@@ -7,19 +7,25 @@ import ./outward { Stretch }
 import ./price
 
 // Returns the outline of one traced patch, which stays on the grid. With a limit of three it's over
-// the limit if the changes run out first, as they do for a rectangle.
-pub fn bayed_outline(trace: [Point], limit: CornerLimit, census: Census) -> List<Point> {
+// the limit if the changes run out first, as they do for a rectangle. `inland` has the corners of
+// any large interiors.
+pub fn bayed_outline(
+  trace: [Point],
+  limit: CornerLimit,
+  census: Census,
+  inland: Set<Point> = Set(),
+) -> List<Point> {
   claim limit == 3 or result.size <= limit
 
   bounds = ring_bounds(trace)
-  (first, was_hemmed_in) = search(trace, limit, census, census.grid())
+  (first, was_hemmed_in) = search(trace, limit, census, inland, census.grid())
   if first.size <= limit and not was_hemmed_in { return first }
 
   // A ring that grows into a narrow margin meets the grid's side at a point, and can lose neither
   // edge there. One that's held to the patch's bounds lies flat along them, and may do better.
   var tries: List<List<Point>> = [first]
   if was_hemmed_in and bounds != census.grid() {
-    tries.push(search(trace, limit, census, bounds).0)
+    tries.push(search(trace, limit, census, inland, bounds).0)
   }
 
   tries.retain(ring => ring.size <= limit)
@@ -28,8 +34,14 @@ pub fn bayed_outline(trace: [Point], limit: CornerLimit, census: Census) -> List
 }
 
 // Also returns whether it had to pass over a change, to stay within `room`.
-fn search(trace: [Point], limit: CornerLimit, census: Census, room: Bounds) -> (List<Point>, Bool) {
-  var ring = Ring(outward.open_pinches(trace), census), was_hemmed_in = false
+fn search(
+  trace: [Point],
+  limit: CornerLimit,
+  census: Census,
+  inland: Set<Point>,
+  room: Bounds,
+) -> (List<Point>, Bool) {
+  var ring = Ring(trace, census, inland), was_hemmed_in = false
   while ring.size > 3 and ring.changes.pop(is_cheaper) is some(change) {
     if not ring.is_current(change) { continue }
 
@@ -50,6 +62,7 @@ type Corner {
   previous: Int,
   next: Int,
   people_west: F64,  // Census.west_of the edge
+  is_inland: Bool,
   version: Int = 0,  // This goes up whenever the changes proposed for the edge go out of date.
 }
 
@@ -81,7 +94,8 @@ type Ring {
   area_price: F64,
 }
 
-fn Ring.new(points: [Point], census: Census) -> Ring {
+fn Ring.new(trace: [Point], census: Census, inland: Set<Point>) -> Ring {
+  points = outward.open_pinches(trace)
   size = points.size
   edges = List.filled_by(size, i => edge_at(points, i))
   bounds = ring_bounds(points)
@@ -91,6 +105,7 @@ fn Ring.new(points: [Point], census: Census) -> Ring {
       previous: (i + size - 1) % size,
       next: (i + 1) % size,
       people_west: census.west_of(edges[i]),
+      is_inland: inland.has(trace[i]),
     }),
     size,
     edges: EdgeTree(edges),
@@ -128,13 +143,14 @@ fn Ring.propose(edit self, position: Int, census: Census) {
   @corners[position].version += 1
   (a, b, c, d) = @stretch_at(position)
   stretch = Stretch { a: @point(a), b: @point(b), c: @point(c), d: @point(d) }
+  place_weight = if @corners[b].is_inland { price.interior_weight } else { 1.0 }
   for (candidate, weight) in [(stretch.bridge(), 1.0), (stretch.join(@reach), price.join_weight)] {
     tip = candidate else continue
     area = stretch.added_area(tip) else panic("a proposed tip only adds ground")
     people = census.west_of(Edge { from: stretch.a, to: tip })
       + census.west_of(Edge { from: tip, to: stretch.d })
       - (@corners[a].people_west + @corners[b].people_west + @corners[c].people_west)
-    cost = if area == 0 { 0.0 } else { weight * (people + @area_price * F64(area)) }
+    cost = if area == 0 { 0.0 } else { place_weight * weight * (people + @area_price * F64(area)) }
     @changes.push(Change { position, version: @corners[b].version, tip, area, cost }, is_cheaper)
   }
 }
@@ -156,6 +172,7 @@ fn Ring.stays_simple(self, change: Change) -> Bool {
 fn Ring.apply(edit self, change: Change, census: Census) {
   (a, b, c, d) = @stretch_at(change.position)
   @corners[b].point = change.tip
+  @corners[b].is_inland = @corners[c].is_inland
   @corners[b].next = d
   @corners[d].previous = b
   @corners[c].version += 1

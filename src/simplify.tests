@@ -227,16 +227,21 @@ test "the new outline warns no more people, and no more of the bays, than it use
 }
 
 // A corner, with its place in the trace, which breaks ties in a ring of just one section.
-data ModelCorner { position: Int, point: Point }
+data ModelCorner { position: Int, point: Point, is_inland: Bool }
 
 // The same search with no heap, tree or cache. Each round prices every change afresh, and tries the
 // whole ring for crossings.
-fn model_outline(trace: [Point], limit: Int, census: Census) -> List<Point> {
+fn model_outline(trace: [Point], limit: Int, census: Census, inland: Set<Point>) -> List<Point> {
   start = outward.open_pinches(trace)
   var bounds = edge_at(start, 0).bounds()
   for i in 0..start.size { bounds = bounds.around(edge_at(start, i).bounds()) }
 
-  var ring = List.filled_by(start.size, i => ModelCorner { position: i, point: start[i] })
+  var ring = List.filled_by(start.size, i => ModelCorner {
+    position: i,
+    point: start[i],
+    is_inland: inland.has(trace[i]),
+  })
+
   while ring.size > 3 {
     changes =
       model_changes(ring, reach_around(bounds), price.area_price(start, bounds, census), census)
@@ -268,10 +273,12 @@ fn model_changes(
       tip = candidate else continue
       area = -turn(a, b, tip) - turn(b, c, tip) - turn(c, d, tip)
       people = people_west_of([a, tip, d], census) - people_west_of([a, b, c, d], census)
-      cost = if area == 0 { 0.0 } else { weight * (people + area_price * F64(area)) }
+      place_weight = if corner.is_inland { price.interior_weight } else { 1.0 }
+      cost = if area == 0 { 0.0 } else { place_weight * weight * (people + area_price * F64(area)) }
 
       var after = copy ring
       after[at].point = tip
+      after[at].is_inland = ring[(at + 1) % ring.size].is_inland
       after.remove((at + 1) % ring.size)
       changes.push((Change { position: corner.position, version: 0, tip, area, cost }, after))
     }
@@ -295,10 +302,11 @@ test "the search always makes the cheapest change that keeps the ring simple and
 ) {
   marks = scattered(seed, 10)
   census = Census(marks, settled(seed, marks))
-  limit = 3 + Int(extra) % 16
+  (limit, halves_inland) = (3 + Int(extra) % 16, each(0, 1))
   for trace in legacy.trace(marks) {
-    (ring, _) = search(trace, limit, census, census.grid())
-    model = model_outline(trace, limit, census)
+    inland = Set.of(trace[..halves_inland * trace.size / 2])
+    (ring, _) = search(trace, limit, census, inland, census.grid())
+    model = model_outline(trace, limit, census, inland)
     first = model.find(ring[0]) else 0
     expect ring == model[first..] + model[..first]
   }
