@@ -31,6 +31,19 @@ def is_on_ragged_bay_shore(x, y):
 old, new = advise(1200, 2000, is_on_ragged_bay_shore, 20)
 assert new < old / 4, (old, new)
 
+
+def is_on_ragged_island_shore(x, y):
+    return abs(math.hypot(x - 600, (y - 1000) * 0.6) - 500) < 50 + 20 * rng.random()
+
+
+old, new = advise(1200, 2000, is_on_ragged_island_shore, 20)
+assert new < old / 4, (old, new)
+
+# 10,000 small rings, each of which is cut, and then one ring as long as a grid can be.
+RING = ["###.", "#.#.", "###.", "...."]
+assert advise(400, 400, lambda x, y: RING[y % 4][x % 4] == "#", 6) == (125_000, 0)
+assert advise(1_000_000, 3, lambda x, y: y != 1 or x in (0, 999_999), 6) == (12_499_975, 0)
+
 # Two rows along the whole length, with a bay of two more between the ends.
 assert advise(1_000_000, 4, lambda x, y: y < 2 or x in (0, 999_999), 8) == (24_999_950, 0)
 assert advise(4, 1_000_000, lambda x, y: x < 2 or y in (0, 999_999), 8) == (24_999_950, 0)

@@ -67,10 +67,10 @@ def covers(ring, point):
     return winding != 0
 
 
-def check(seed, limit):
+def check(seed, limit, middle_row):
     rng = random.Random(seed)
     marks = [
-        [int(abs(math.hypot(x - 14, y - 5) - 10) < 2 + rng.gauss(0, 1)) for x in range(COLUMNS)]
+        [int(abs(math.hypot(x - 14, y - middle_row) - 10) < 2 + rng.gauss(0, 1)) for x in range(COLUMNS)]
         for y in range(ROWS)
     ]
     people = [[rng.randrange(500) for _ in range(COLUMNS)] for _ in range(ROWS)]
@@ -91,6 +91,9 @@ def check(seed, limit):
         assert 3 <= len(ring) <= limit and is_simple(ring), (seed, limit)
         rings.append(ring)
 
+    if advisory["published"] == "new":
+        assert all(0 <= x <= COLUMNS and 0 <= y <= ROWS for ring in rings for x, y in ring)
+
     needless = 0
     for y in range(ROWS):
         for x in range(COLUMNS):
@@ -102,8 +105,16 @@ def check(seed, limit):
 
     assert needless == advisory[advisory["published"]]["needlessly_warned"], (seed, limit)
     assert needless <= advisory["old"]["needlessly_warned"], (seed, limit)
-    return advisory["published"]
+    return advisory
 
 
-published = {check(seed, limit) for seed, limit in enumerate([3, 4, 5, 6, 8, 12, 20, 40])}
-assert published == {"old", "new"}
+LIMITS = [3, 4, 5, 6, 8, 12, 20, 40]
+
+# The grid's southern edge cuts through the ring of marks, which leaves a bay.
+bays = [check(seed, limit, 5) for seed, limit in enumerate(LIMITS)]
+assert {advisory["published"] for advisory in bays} == {"old", "new"}
+
+# The whole ring is on the grid, so it has to be cut to keep its interior out.
+islands = [check(seed, limit, 11) for seed, limit in enumerate(LIMITS)]
+for advisory in islands[-3:]:
+    assert advisory["new"]["needlessly_warned"] < advisory["old"]["needlessly_warned"] / 2
