@@ -34,6 +34,8 @@
 - The limit is for each polygon, so scattered marks can make a long advisory.
 - A cell's people are warned if its centre is inside a polygon or on its edge.
 - If both outlines fail a check, nothing is published. If only the old one does, the new one is.
+- Cuts run along the grid's lines, from an interior's ends: all west and east in a patch, or all
+  north and south, whichever warns fewer people.
 - Polygons may touch or overlap. The new outline drops one whose marked cells are all inside larger
   ones, and the old outline keeps one for every patch.
 - The whole advisory is old or new, and never a mix. On equal counts it's new.

@@ -30,7 +30,11 @@ nobody lives, since keeping that bay spares nobody.
 
 The grids may be cropped to the marks. Nobody can be counted beyond them, so the new outline stays
 on the grid, which can take a few more corners than with a wide margin. The old one may go beyond.
-A polygon has no holes, so marks that go all around an island warn its interior too.
+
+A polygon has no holes, so where marks go all around an island, the old outline warns its interior
+too. The new one cuts such a patch into several polygons, which may touch or overlap, if that warns
+fewer people. It does so for each interior that has people, and at least a tenth as many as the
+marked cells around it. Other interiors are warned.
 
 The output is a GeoJSON FeatureCollection of the published polygons, with these members too:
 
@@ -44,16 +48,16 @@ The output is a GeoJSON FeatureCollection of the published polygons, with these 
 The exit code is 0 if either outline was published, 1 if neither passed the checks, 2 for bad input
 and 3 if output was lost.
 
-On one machine, a smooth patch on 240 million cells (the Philippines at 100 m) took 17 s and 2.7 GB,
-and 4 million cells of pure noise took 10 s. The checks slow down with the square of a polygon's
-corners, which shows from about 10,000. The search is slow on a patch of hundreds of long, thin,
-slanting teeth: a million cells of those took 30 s.
+On one machine, a smooth patch on 240 million cells (the Philippines at 100 m) took 10 s and 2.6 GB,
+and an island's shore there took 12 s and 3 GB. 4 million cells of pure noise took up to 20 s. The
+checks slow down with the square of a polygon's corners, which shows from about 10,000. The search
+is slow on a patch of hundreds of long, thin, slanting teeth: a million cells of those took 30 s.
 
 ## How far to trust it
 The proofs are about runs that finish. They don't rule out a crash, or running out of memory.
 
-**Checked on every run, by checks that are proved.** Nothing is proved about what the C module or
-the new method draws. Whatever that is, an advisory can only be made if:
+**Checked on every run, by checks that are proved.** Whatever the C module or the new method
+draws, and however a patch is cut, an advisory can only be made if:
 - Every marked cell lies wholly inside one of its polygons. That is, the cell's centre is inside by
   the even-odd rule, and no point of any edge is within the cell.
 - No polygon crosses or touches itself.
@@ -89,9 +93,13 @@ the new method draws. Whatever that is, an advisory can only be made if:
   quarters of each wide bay (one at 20 corners, or two at 28), on a cropped grid too, and do no
   worse than its recorded results at 6 to 24. A winding inlet needs more corners. Most of those
   tests see the new outline before the fallback. None uses real data.
+- That it keeps large interiors out: over three quarters of one on a round island at 20 corners, and
+  all of them given corners enough. Which interiors are large is compared with a slow model.
+- That there's at most one more polygon for each large interior, and that cuts are only made if they
+  warn fewer people.
 - The output's other members, and the summary. That includes the text of the two counts.
 
-test/printed.py also checks the first three rules and the published count again, on the built program's
+test/printed.py also checks the four rules and the published count again, on the built program's
 output, in exact fractions.
 
 NOTES.md has the open questions and the smaller rules.

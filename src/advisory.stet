@@ -1,5 +1,5 @@
-// Draws a warning area by both methods, and decides which outline is published. Nothing is proved
-// about either method, so each outline is checked here, and no Advisory can skip the checks.
+// Draws a warning area by both methods, and decides which outline is published. Neither method is
+// proved safe, so each outline is checked here, and no Advisory can skip the checks.
 part proofs/advisory
 
 import ./bayed
