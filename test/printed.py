@@ -67,10 +67,11 @@ def covers(ring, point):
     return winding != 0
 
 
-def check(seed, limit, middle_row):
+def check(seed, limit, level):
+    """The marks are a ragged ring, whose centre is in the row `level`."""
     rng = random.Random(seed)
     marks = [
-        [int(abs(math.hypot(x - 14, y - middle_row) - 10) < 2 + rng.gauss(0, 1)) for x in range(COLUMNS)]
+        [int(abs(math.hypot(x - 14, y - level) - 10) < 2 + rng.gauss(0, 1)) for x in range(COLUMNS)]
         for y in range(ROWS)
     ]
     people = [[rng.randrange(500) for _ in range(COLUMNS)] for _ in range(ROWS)]

@@ -236,9 +236,6 @@ pub proof fn ring_covers_nothing_beyond(
     edge_seen_from_beyond(edge, columns, rows, column, row)
   }
 
-  if column < 0 and 0 <= row < rows and ring.size > 0 {
-    path_passes_by_turns(ring, ring.size, row)
-    prove edges.count(edge => crosses_ray_at(edge, column, row))
-      == edges.count(edge => passes_row(edge, row))
-  }
+  // A ring passes each row an even number of times.
+  if column < 0 and 0 <= row < rows and ring.size > 0 { path_passes_by_turns(ring, ring.size, row) }
 }
