@@ -1,29 +1,36 @@
 # Notes
 
 ## Open questions about the spec
-- **What if a large interior lies within one that isn't large?** That's a ring of marks inside
-  another, with few people between them. One polygon around the outer patch would warn the large
-  interior too. So the two patches and the ground between them are cut as one, with the extra
-  polygon that the inner patch may have.
+None.
 
 ## Rules that must always hold
 1. Nobody in danger is left out: every marked cell lies wholly inside a published polygon.
 2. No published polygon crosses or touches itself.
-3. No published polygon has more corners than the limit.
-4. The new outline never goes out if it warns more people needlessly than a safe old one, wherever
-   they live.
+3. No published polygon has more corners than `--corners`. Whichever outline is published, it fits:
+   it has no more corners in all than `--total`, and no more polygons than `--polygons`.
+4. The new outline never goes out if it warns more people needlessly than a safe old one that fits,
+   wherever they live.
 5. If the new outline fails a check, the old one goes out in its place.
 6. The counts are honest: each person who is warned outside the marked cells counts once.
 7. A large bay stays outside the warning, if the limit leaves corners for it. This yields to rule 4:
    a bay is lost if keeping it warns more people. Over three quarters of each wide, open bay has to
    stay out, given 12 corners and 8 more for each bay. A winding inlet may need more corners.
 8. The new outline stays on the grid, or fails a check. A corner on the grid's edge is on it. From
-   4 corners up there's always room, so it has to pass.
+   4 corners up there's always room, so it has to pass, however tight the other limits are.
 9. The new outline keeps each large interior out, as far as the corners allow. On a round island
    with evenly spread people, at 20 corners, over three quarters of the interior's people stay
    unwarned. Rules 1 to 4 hold however a patch is cut, and for marked cells within an interior.
 10. A patch has at most one more polygon for each large interior. It stays whole if cutting it
     wouldn't warn fewer people.
+11. An outline that fits as it's first drawn is unchanged. Rules 7 and 9 yield to `--total` and
+    `--polygons`, and rules 1 to 6 don't.
+12. An old outline that doesn't fit is drawn at the highest lower `--corners` that does, down to 4.
+    If none does, it's one convex polygon around all the marks, within `--corners` and `--total`.
+13. A new outline that doesn't fit is made to, by joining patches and sharing out the corners to
+    warn as few people as it can. On winding shores in several patches, it warns no more than it
+    would at the highest `--corners` that fits. Summed over such shores, at `--corners 20 --total
+    20`, it warns at most two thirds as many as the old outline.
+14. Bringing 5,000 patches on a million cells down to 40 corners takes under 10 seconds.
 
 ## Other rules
 - Any value above zero marks a cell. Marked cells that share a side or a corner are one patch.
@@ -31,13 +38,18 @@
   It belongs to the patch that directly surrounds it.
 - An interior is large if it has people, and at least a tenth as many as its patch's marked cells.
   A polygon has no holes, so other interiors are warned, and the old outline warns them all.
-- The limit is for each polygon, so scattered marks can make a long advisory.
+- A large interior within one that isn't large is kept out too. The two patches and the ground
+  between them are cut as one, with the extra polygon that the inner patch may have.
+- Without `--total` or `--polygons`, scattered marks can make a long advisory.
+- A corner that two polygons share counts in each.
+- An outline that doesn't fit fails a check, after the others: first for its corners in all, and
+  then for its polygons.
 - A cell's people are warned if its centre is inside a polygon or on its edge.
 - If both outlines fail a check, nothing is published. If only the old one does, the new one is.
 - Cuts run along the grid's lines, from an interior's ends: all west and east in a patch, or all
   north and south, whichever warns fewer people.
 - Polygons may touch or overlap. The new outline drops one whose marked cells are all inside larger
-  ones, and the old outline keeps one for every patch.
+  ones, and the old outline keeps one for every patch, unless rule 12 makes it one polygon.
 - The whole advisory is old or new, and never a mix. On equal counts it's new.
 - The new method can't bring every shape down to 3 corners on the grid. It then fails a check.
 - The old outline may go beyond the grid, where nobody is counted. The output then says so.
