@@ -5,9 +5,12 @@ import ./samples { drawn, in_cells, model_count, model_covers, scattered, settle
 // The marked cell is the middle one of three.
 fn choose_between(convex: List<Point>, bayed: List<Point>) -> Advisory {
   marks = drawn(".#.")
-  Advisory.choose(Drafts { convex: [convex], bayed: [bayed] }, marks, 5, Census(marks, [
-    10, 500, 10.001,
-  ]))
+  Advisory.choose(
+    Drafts { convex: [convex], bayed: [bayed] },
+    marks,
+    Limits(5),
+    Census(marks, [10, 500, 10.001]),
+  )
 }
 
 fn block(west: Int, east: Int) -> List<Point> {
@@ -49,6 +52,29 @@ test "a new outline fails if it goes one step beyond any side of the grid" {
   expect_fallback(beyond.corners(), :beyond_grid)
 }
 
+// The marked cells are the two at the ends, and the old outline is one polygon around both.
+fn verdict_on(bayed: Outline, limits: Limits) -> Verdict {
+  marks = drawn("#.#")
+  drafts = Drafts { convex: [block(0, 3)], bayed }
+  advisory = Advisory.choose(drafts, marks, limits, Census(marks, [1, 7, 1]))
+  expect advisory.outline
+    == if advisory.verdicts.bayed is :passed(_) { bayed } else { [block(0, 3)] }
+  advisory.verdicts.bayed
+}
+
+test "an outline that doesn't fit fails, for its corners first and after the other checks" {
+  apart = [block(0, 1), block(2, 3)]
+  expect verdict_on(apart, Limits(4, total: 8, polygons: 2)) == :passed(0)
+  expect verdict_on(apart, Limits(4, total: 7, polygons: 1)) == :failed(:too_many_in_all)
+  expect verdict_on(apart, Limits(4, total: 8, polygons: 1)) == :failed(:too_many_polygons)
+  expect verdict_on(apart, Limits(4, polygons: 1)) == :failed(:too_many_polygons)
+  expect verdict_on([block(0, 1), block(2, 4)], Limits(4, total: 7)) == :failed(:beyond_grid)
+}
+
+test "a corner that two polygons share counts in each" {
+  expect verdict_on([block(0, 1), block(1, 3)], Limits(4, total: 7)) == :failed(:too_many_in_all)
+}
+
 test "the old outline may go beyond the grid" {
   expect choose_between(block(-1, 2), block(0, 3)).outline == [block(-1, 2)]
 }
@@ -56,26 +82,26 @@ test "the old outline may go beyond the grid" {
 test "a wrong outline from the C module is never published" {
   marks = drawn(".#.")
   Legacy.convex_outline.answer_next(block(0, 1))
-  expect Advisory.draw(marks, 4, [0, 0, 0]).outline == [block(1, 2)]
+  expect Advisory.draw(marks, Limits(4), [0, 0, 0]).outline == [block(1, 2)]
 }
 
 test "the old outline is the C module's answer, whatever that is" {
   Legacy.convex_outline.answer_next(block(1, 3))
-  advisory = Advisory.draw(drawn(".#."), 4, [10, 500, 7])
+  advisory = Advisory.draw(drawn(".#."), Limits(4), [10, 500, 7])
   expect advisory.verdicts == Verdicts { convex: :passed(7), bayed: :passed(0) }
 }
 
 test "nothing is published if the C module's tracing misses a patch" {
   marks = drawn("#.#")
   Legacy.trace.answer_next([block(0, 1)])
-  expect Advisory.draw(marks, 4, [0, 0, 0]) fails NothingSafe { .. }
+  expect Advisory.draw(marks, Limits(4), [0, 0, 0]) fails NothingSafe { .. }
 }
 
 test "any marks get an advisory, which is no worse than the old module's" (seed: Int, extra: u8) {
   marks = scattered(seed, 16)
   population = settled(seed, marks)
   limit = 3 + Int(extra) % 12
-  advisory = Advisory.draw(marks, limit, population)
+  advisory = Advisory.draw(marks, Limits(limit), population)
 
   convex = legacy.trace(marks).map(trace => legacy.convex_outline(trace, limit))
   old_count = model_count(convex, marks, population)
@@ -104,7 +130,7 @@ test "nor is it worse if there are crowds all around the grid" (seed: Int, extra
   marks = scattered(seed, 8)
   population = settled(seed, marks)
   limit = 3 + Int(extra) % 6
-  published = Advisory.draw(marks, limit, population).outline
+  published = Advisory.draw(marks, Limits(limit), population).outline
   convex = legacy.convex_outlines(legacy.trace(marks), limit)
   [count, old_count] = [published, convex].map(outline => {
     model_count(outline, marks, population)
@@ -119,13 +145,13 @@ test "the old outline passes its checks on every grid of three by four cells" {
   limit = each(3, 4)
   for bits in 0..1 << 12 {
     marks = Marks { columns: 4, rows: 3, cells: List.filled_by(12, i => ((bits >> i) & 1) == 1) }
-    expect Advisory.draw(marks, limit, settled(bits, marks)).verdicts.convex is :passed(_)
+    expect Advisory.draw(marks, Limits(limit), settled(bits, marks)).verdicts.convex is :passed(_)
   }
 }
 
 test "an islet in a bay has its own polygon until the bay is filled" {
   marks = drawn("#.#.#\n#...#\n#####")
   population = List.filled(15, People.units(1000))
-  expect Advisory.draw(marks, 8, population).outline.size == 2
-  expect Advisory.draw(marks, 4, population).outline.size == 1
+  expect Advisory.draw(marks, Limits(8), population).outline.size == 2
+  expect Advisory.draw(marks, Limits(4), population).outline.size == 1
 }

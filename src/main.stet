@@ -1,4 +1,4 @@
-// warnarea MARKS POPULATION --corners N
+// warnarea MARKS POPULATION --corners N [--total N] [--polygons N]
 //
 // Prints a warning area's polygons as GeoJSON, and a summary on standard error.
 import cli
@@ -9,27 +9,36 @@ import ./ascii_grid { GridError }
 import ./frame { Frame }
 import ./geometry { CornerLimit }
 import ./legacy
+import ./limits { Limits, PolygonLimit, TotalLimit }
 import ./report
 
 // Draws polygons with few corners around the marked cells of a grid, and prints them as GeoJSON.
 data Options {
-  marks: cli.File,       // an ESRI ASCII grid, in which values above zero mark the cells to warn
-  population: cli.File,  // an ESRI ASCII grid of the people in the same cells
-  corners: CornerLimit,  // the most corners that a polygon may have, from 3 up
+  marks: cli.File,          // an ESRI ASCII grid, in which values above zero mark the cells to warn
+  population: cli.File,     // an ESRI ASCII grid of the people in the same cells
+  corners: CornerLimit,     // the most corners that a polygon may have, from 3 up
+  total: TotalLimit?,       // the most corners in all the polygons together, from 4 up
+  polygons: PolygonLimit?,  // the most polygons, from 1 up
 }
 
 Options is cli.Cli {
-  marks as "MARKS", population as "POPULATION", corners as "-c --corners N"
+  marks as "MARKS",
+  population as "POPULATION",
+  corners as "-c --corners N",
+  total as "--total N",
+  polygons as "--polygons N"
 }
 
 type Failure = nothing_safe(Text) | bad_input(Text) | write_failed(Text)
 
-// What's printed is the advisory for the two files and the limit that the user named, on the marks
+// What's printed is the advisory for the two files and the limits that the user named, on the marks
 // file's own map. The rules that it keeps are those of the Advisory type.
 spec fn is_advisory_for(printed: [u8], options: Options) -> Bool {
   any Advisory.draw(_, _, _) returned advisory {
-    advisory.limit == options.corners
-      and legacy.has_drawn(advisory.drafts.convex, advisory.marks, advisory.limit)
+    advisory.limits.corners == options.corners
+      and advisory.limits.total == options.total
+      and advisory.limits.polygons == options.polygons
+      and legacy.has_drawn(advisory.drafts.convex, advisory.marks, advisory.limits.corners)
       and any io.read_text(marks_path, _) returned marks_file {
         any io.read_text(population_path, _) returned population_file {
           marks_path == options.marks.path()
@@ -83,7 +92,8 @@ fn run(options: Options) {
     fail Failure.bad_input("the grids differ in their size, position or cell size")
   }
 
-  advisory = Advisory.draw(marks, options.corners, population) catch e {
+  limits = Limits(options.corners, options.total, options.polygons)
+  advisory = Advisory.draw(marks, limits, population) catch e {
     fail Failure.nothing_safe(report.comparison(e.verdicts, frame))
   }
 

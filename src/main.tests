@@ -174,10 +174,62 @@ test "both of a patch's interiors are kept out" with scenarios {
   })
 }
 
+// Three square patches, with a narrow, crowded gap and then a wide one that's nearly empty.
+fn write_three_patches() {
+  row = [50, 50, 100, 50, 50, 1, 1, 1, 50, 50]
+  write_grids("##.##...##\n##.##...##", i => row[i % 10])
+}
+
+fn rectangle_feature(west: Str, east: Str) -> Text {
+  `{"type":"Feature","properties":{"corners":4},"geometry":{"type":"Polygon","coordinates":[[`
+    + "[{west},14],[{east},14],[{east},14.02],[{west},14.02],[{west},14]"
+    + `]]}}`
+}
+
+test "an outline that fits is unchanged, and only the limits that were given are printed"
+    with scenarios {
+  (options, members) = each(
+    ("--total 12", `"total_limit":12`),
+    ("--polygons 3", `"polygon_limit":3`),
+    ("--polygons 3 --total 12", `"total_limit":12,"polygon_limit":3`),
+  )
+  with_tool(() => {
+    write_three_patches()
+    features = [("120", "120.02"), ("120.03", "120.05"), ("120.08", "120.1")].map(
+      ((west, east)) => rectangle_feature(west, east)
+    )
+    outcome = run_command("marks people --corners 4 {options}")
+    expect outcome.exit_code == 0
+    expect outcome.stdout
+      == `{"type":"FeatureCollection","corner_limit":4,`
+        + members
+        + `,"published":"new","old":{"needlessly_warned":0},"new":{"needlessly_warned":0},`
+        + `"reaches_beyond_grid":false,"features":[`
+        + features.join(",")
+        + "]}\n"
+  })
+}
+
+test "a bad limit is refused by its name" with scenarios {
+  (option, value) = each(
+    ("--total", "3"),
+    ("--total", "-4"),
+    ("--total", "4.5"),
+    ("--polygons", "0"),
+    ("--polygons", "x"),
+  )
+  with_tool(() => {
+    outcome = run_command("marks people --corners 4 {option} {value}")
+    expect outcome.exit_code == 2 and outcome.stdout == ""
+    expect outcome.stderr.lines()[0].contains(option)
+  })
+}
+
 test "no marks make an advisory with no polygons" with scenarios {
+  options = each("", " --total 4 --polygons 1")
   with_tool(() => {
     write_file("marks", "{header}0 0 0\n0 0 0\n")
-    outcome = run_command("marks people -c 4")
+    outcome = run_command("marks people -c 4{options}")
     expect outcome.exit_code == 0 and outcome.stdout.ends_with(`"features":[]}` + "\n")
   })
 }

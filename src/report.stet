@@ -3,6 +3,7 @@ import json
 import ./advisory { Advisory, Fault, Method, Outline, Verdict, Verdicts, reaches_beyond_grid }
 import ./frame { Frame, spells }
 import ./geometry { Point, cell_steps }
+import ./limits { Limits }
 import ./people { people_text }
 
 const feature_start = `{"type":"Feature","properties":{"corners":`
@@ -19,6 +20,8 @@ fn fault_text(fault: Fault, frame: Frame) -> Text {
     :too_many_corners => "a polygon has too many corners"
     :crosses_itself => "a polygon crosses itself"
     :beyond_grid => "a polygon goes beyond the grid"
+    :too_many_in_all => "the advisory has too many corners"
+    :too_many_polygons => "the advisory has too many polygons"
     // This counts as the file does, from 1 at the north-west.
     :leaves_out(cell) => "row {frame.rows - cell.row}, column {cell.column + 1} is left out"
   }
@@ -61,9 +64,7 @@ pub spec fn is_position(text: [u8], point: Point, frame: Frame) -> Bool {
 pub fn geojson(advisory: Advisory, frame: Frame) -> Text {
   claim shows(result, advisory.outline, frame)
 
-  members = json.object()
-    .text("type", "FeatureCollection")
-    .int("corner_limit", advisory.limit)
+  members = with_limits(json.object().text("type", "FeatureCollection"), advisory.limits)
     .text("published", method_name(advisory.method))
     .object("old", verdict_json(advisory.verdicts.convex, frame))
     .object("new", verdict_json(advisory.verdicts.bayed, frame))
@@ -73,6 +74,13 @@ pub fn geojson(advisory: Advisory, frame: Frame) -> Text {
   // The features are joined by hand, since a proof can't follow raw text through a json.Writer.
   features = advisory.outline.map(ring => feature_json(ring, frame))
   members.trim_suffix("\}") + `,"features":[` + features.join(",") + `]}`
+}
+
+fn with_limits(take members: json.Writer, limits: Limits) -> json.Writer {
+  members = members.int("corner_limit", limits.corners)
+  if limits.total is some(total) { members = members.int("total_limit", total) }
+  if limits.polygons is some(most) { members = members.int("polygon_limit", most) }
+  members
 }
 
 fn verdict_json(verdict: Verdict, frame: Frame) -> json.Writer {

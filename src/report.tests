@@ -12,7 +12,7 @@ fn advisory_with_block(west: Int, south: Int, east: Int, north: Int) -> Advisory
     in_cells([(west, south), (east, south), (east, north), (west, north)]),
   ])
 
-  Advisory.draw(drawn("..#\n#.."), 4, [0, 0, 0, 0, 0, 0])
+  Advisory.draw(drawn("..#\n#.."), Limits(4), [0, 0, 0, 0, 0, 0])
 }
 
 test "a polygon that ends at the grid's sides isn't beyond it" {
@@ -30,6 +30,8 @@ test "each fault is named, and a cell by its place in the file" {
   expect fault_text(:too_many_corners, grid) == "a polygon has too many corners"
   expect fault_text(:crosses_itself, grid) == "a polygon crosses itself"
   expect fault_text(:beyond_grid, grid) == "a polygon goes beyond the grid"
+  expect fault_text(:too_many_in_all, grid) == "the advisory has too many corners"
+  expect fault_text(:too_many_polygons, grid) == "the advisory has too many polygons"
   expect fault_text(:leaves_out(Cell { column: 2, row: 1 }), grid) == "row 1, column 3 is left out"
 }
 

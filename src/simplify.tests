@@ -4,6 +4,7 @@ import ./cover
 import ./crossing
 import ./geometry { turn }
 import ./legacy
+import ./limits { Limits }
 import ./marks { Marks }
 import ./people { People }
 import ./samples { drawn, in_cells, model_covers, scattered, settled }
@@ -155,7 +156,7 @@ test "a bay where people live is kept in what's published" {
     island = coast(seed, bays, settlement)
     expect keeps_its_bays(
       island,
-      Advisory.draw(island.marks, 12 + 8 * bays, island.population).outline,
+      Advisory.draw(island.marks, Limits(12 + 8 * bays), island.population).outline,
     )
   }
 }
@@ -166,7 +167,7 @@ test "bays are kept on a grid that's cropped to its marks, or nearly" {
     island = coast(seed, bays, settlement).with_margin(margin)
     expect keeps_its_bays(
       island,
-      Advisory.draw(island.marks, 12 + 8 * bays, island.population).outline,
+      Advisory.draw(island.marks, Limits(12 + 8 * bays), island.population).outline,
     )
   }
 }
@@ -175,7 +176,8 @@ test "from four corners up, the new outline passes however narrow the margin is"
   (limit, margin) = (each(4..=8), each(0, 1, 3))
   for seed in 0..4 {
     island = coast(seed, 1, :even).with_margin(margin)
-    expect Advisory.draw(island.marks, limit, island.population).verdicts.bayed is :passed(_)
+    expect Advisory.draw(island.marks, Limits(limit), island.population).verdicts.bayed
+      is :passed(_)
   }
 }
 
@@ -198,7 +200,7 @@ test "a margin of a cell or two costs hardly more than none" {
 // The corners that an empty bay takes are missed on the rest of the shore. See NOTES.md.
 test "an empty bay is given up if keeping it would warn more people than the old outline" {
   island = coast(0, 1, :open_water)
-  advisory = Advisory.draw(island.marks, 20, island.population)
+  advisory = Advisory.draw(island.marks, Limits(20), island.population)
   expect advisory.method == :convex and advisory.verdicts.bayed is :passed(_)
   expect not keeps_its_bays(island, advisory.outline)
 }
@@ -216,7 +218,7 @@ test "the new outline warns no more people, and no more of the bays, than it use
   var people: People = 0, cells = 0
   for seed in 0..24 {
     island = coast(seed, 1 + seed / 12, Settlement.all[seed % 4]).with_margin(50)
-    :passed(count) = Advisory.draw(island.marks, limit, island.population).verdicts.bayed
+    :passed(count) = Advisory.draw(island.marks, Limits(limit), island.population).verdicts.bayed
       else panic("the new outline failed a check")
     people += count
     outline = new_outline(island, limit)
