@@ -162,12 +162,12 @@ pub fn Advisory.draw(marks: Marks, limits: Limits, take population: List<People>
     result.marks == marks
       and result.limits == limits
       and result.population == old population
-      and legacy.has_drawn(result.drafts.convex, marks, limits.corners)
+      and legacy.has_drawn(result.drafts.convex, marks, limits)
   }
 
   // The agency is never left without an advisory if either outline passes.
   claim if fails NothingSafe { drafts, .. } {
-    legacy.has_drawn(drafts.convex, marks, limits.corners)
+    legacy.has_drawn(drafts.convex, marks, limits)
       and not is_safe(drafts.convex, marks, limits)
       and not passes(:bayed, drafts.bayed, marks, limits)
   }
@@ -175,7 +175,7 @@ pub fn Advisory.draw(marks: Marks, limits: Limits, take population: List<People>
   lands = land.around_large_interiors(marks, population)
   census = Census(marks, population)
   traces = legacy.trace(marks)
-  convex = legacy.convex_outlines(traces, limits.corners)
+  convex = legacy.fitted_outlines(traces, limits)
   drafts = Drafts { convex, bayed: bayed.draw(traces, lands, marks, limits.corners, census) }
   Advisory.choose(drafts, marks, limits, census)
 }

@@ -1,5 +1,6 @@
 // The old C module, in legacy/. It runs in a sandbox, and legacy.c joins it to this port.
 import ./geometry { CornerLimit, Point, cell_steps }
+import ./limits { Limits, fits }
 import ./marks { Marks }
 
 pub port Legacy {
@@ -7,22 +8,42 @@ pub port Legacy {
   convex_outline(ring: [Point], limit: Int) readonly -> List<Point>
 }
 
-// The polygons are the C module's own answers: one for each patch that it traced in these marks.
-pub spec fn has_drawn(polygons: [List<Point>], marks: Marks, limit: CornerLimit) -> Bool {
+// The polygons are the C module's own answers, for the patches that it traced in these marks.
+pub spec fn has_drawn(polygons: [List<Point>], marks: Marks, limits: Limits) -> Bool {
   any Legacy.trace(cells, columns, rows, cell_size) returned traces {
     cells == marks.cells
       and columns == marks.columns
       and rows == marks.rows
       and cell_size == cell_steps
-      and has_outlined(polygons, traces, limit)
+      and has_fitted(polygons, traces, limits)
   }
 }
 
-pub spec fn has_outlined(
-  polygons: [List<Point>],
-  traces: [List<Point>],
-  limit: CornerLimit,
-) -> Bool {
+// It's the usual outline if that fits. Otherwise it's one at a lower limit that fits where the next
+// one up doesn't, or else one polygon around everything.
+pub spec fn has_fitted(polygons: [List<Point>], traces: [List<Point>], limits: Limits) -> Bool {
+  (has_outlined(polygons, traces, limits.corners) and fits(polygons, limits))
+    or (is_too_long(traces, limits.corners, limits) and any lower in 4..limits.corners {
+      has_outlined(polygons, traces, lower)
+        and fits(polygons, limits)
+        and is_too_long(traces, lower + 1, limits)
+    })
+    or (is_too_long(traces, limits.corners, limits)
+      and is_too_long(traces, min(limits.corners, 4), limits)
+      and any Legacy.convex_outline(points, most) returned polygon {
+        points == traces.flat_map(ring => ring)
+          and most == min(limits.corners, limits.total else limits.corners)
+          and polygons == [polygon]
+      })
+}
+
+spec fn is_too_long(traces: [List<Point>], limit: Int, limits: Limits) -> Bool {
+  any polygons: List<List<Point>> {
+    has_outlined(polygons, traces, limit) and not fits(polygons, limits)
+  }
+}
+
+pub spec fn has_outlined(polygons: [List<Point>], traces: [List<Point>], limit: Int) -> Bool {
   polygons.size == traces.size and every i in 0..traces.size {
     any Legacy.convex_outline(ring, most) returned polygon {
       ring == traces[i] and most == limit and polygon == polygons[i]
@@ -46,4 +67,35 @@ pub fn convex_outlines(traces: [List<Point>], limit: CornerLimit) -> List<List<P
   claim has_outlined(result, traces, limit)
 
   traces.map(ring => convex_outline(ring, limit))
+}
+
+// The old outline: a polygon for each trace with as many corners as fit, or else one around all.
+pub fn fitted_outlines(traces: [List<Point>], limits: Limits) -> List<List<Point>> {
+  claim has_fitted(result, traces, limits)
+
+  usual = convex_outlines(traces, limits.corners)
+  if limits.has_room_for(usual) { return usual }
+
+  var low = min(limits.corners, 4), high = limits.corners
+  var best = convex_outlines(traces, low)
+  if not limits.has_room_for(best) {
+    return [convex_outline(traces.flat_map(ring => ring), limits.for_one_polygon())]
+  }
+
+  // The C module drops corners in the same order whatever its limit, so a lower one never has more.
+  while high - low > 1 {
+    invariant has_outlined(best, traces, low) and fits(best, limits)
+    invariant is_too_long(traces, high, limits)
+
+    middle = low + (high - low) / 2
+    polygons = convex_outlines(traces, middle)
+    if limits.has_room_for(polygons) {
+      best = polygons
+      low = middle
+    } else {
+      high = middle
+    }
+  }
+
+  best
 }

@@ -1,5 +1,5 @@
 import ./geometry { turn }
-import ./samples { drawn, in_cells, scattered }
+import ./samples { drawn, in_cells, model_fits, scattered, tight_limits }
 
 test "a grid with no marks has no patches" { expect trace(drawn("..\n..")).is_empty() }
 
@@ -102,4 +102,36 @@ test "the old outline is convex, within the limit, and holds its ring" (seed: In
       expect outline.count(corner => turn(from, to, corner) > 0) == outline.size - 2
     }
   }
+}
+
+// A slow model, which tries every limit from the top down.
+fn model_fitted(marks: Marks, limits: Limits) -> List<List<Point>> {
+  for limit in reverse min(limits.corners, 4)..=limits.corners {
+    outline = trace(marks).map(ring => convex_outline(ring, limit))
+    if model_fits(outline, limits) { return outline }
+  }
+
+  var corners = List<(Int, Int)>()
+  for index, is_marked in marks.cells {
+    (x, y) = (index % marks.columns, index / marks.columns)
+    if is_marked {
+      corners.extend([(x, y), (x + 1, y), (x, y + 1), (x + 1, y + 1)])
+    }
+  }
+
+  [convex_outline(in_cells(corners), min(limits.corners, limits.total else Int.max_value()))]
+}
+
+test "the old outline has the highest limit that fits, or is one polygon around all" (seed: Int) {
+  (marks, limits) = (scattered(seed, 14), tight_limits(seed))
+  outline = fitted_outlines(trace(marks), limits)
+  expect outline == model_fitted(marks, limits) and model_fits(outline, limits)
+}
+
+test "each lower limit is tried, down to 4 and no further" {
+  traces = trace(drawn(".#...#.\n###.###\n.#...#."))
+  (total, sizes): (Int, List<Int>) =
+    each((16, [8, 8]), (15, [7, 7]), (11, [5, 5]), (8, [4, 4]), (7, [7]), (4, [4]))
+  limits = Limits(each(8, Int.max_value()), total: total)
+  expect fitted_outlines(traces, limits).map(ring => ring.size) == sizes
 }

@@ -38,7 +38,7 @@ spec fn is_advisory_for(printed: [u8], options: Options) -> Bool {
     advisory.limits.corners == options.corners
       and advisory.limits.total == options.total
       and advisory.limits.polygons == options.polygons
-      and legacy.has_drawn(advisory.drafts.convex, advisory.marks, advisory.limits.corners)
+      and legacy.has_drawn(advisory.drafts.convex, advisory.marks, advisory.limits)
       and any io.read_text(marks_path, _) returned marks_file {
         any io.read_text(population_path, _) returned population_file {
           marks_path == options.marks.path()

@@ -1,6 +1,7 @@
 // Sample marks, rings and populations for tests, and slow models to compare the program with.
 import random
 import ./geometry { Point, cell_steps }
+import ./limits { Limits }
 import ./marks { Marks }
 import ./people { People }
 import ./raster { Span }
@@ -174,4 +175,20 @@ pub fn indexes_of(spans: [Span], marks: Marks) -> List<Int> {
   spans.flat_map(
     span => List.filled_by(span.end - span.start, i => span.row * marks.columns + span.start + i)
   )
+}
+
+// Limits that are often tight for a small grid. One of the two on the whole may be left out.
+pub fn tight_limits(seed: Int) -> Limits {
+  var rng = random.stream(seed, 1)
+  kind = rng.below(3)
+  Limits(
+    rng.between(3, 16),
+    total: if kind == 0 { none } else { rng.between(4, 40) },
+    polygons: if kind == 1 { none } else { rng.between(1, 6) },
+  )
+}
+
+pub fn model_fits(outline: [List<Point>], limits: Limits) -> Bool {
+  outline.flat_map(ring => ring).size <= (limits.total else Int.max_value())
+    and outline.size <= (limits.polygons else Int.max_value())
 }
