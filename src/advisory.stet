@@ -2,10 +2,10 @@
 // proved safe, so each outline is checked here, and no Advisory can skip the checks.
 part proofs/advisory
 
-import ./bayed
 import ./census { Census, needless_count, warns_only_the_grid }
 import ./cover
 import ./crossing
+import ./fit
 import ./geometry { Point, boundary, cell_steps }
 import ./land
 import ./legacy
@@ -176,7 +176,7 @@ pub fn Advisory.draw(marks: Marks, limits: Limits, take population: List<People>
   census = Census(marks, population)
   traces = legacy.trace(marks)
   convex = legacy.fitted_outlines(traces, limits)
-  drafts = Drafts { convex, bayed: bayed.draw(traces, lands, marks, limits.corners, census) }
+  drafts = Drafts { convex, bayed: fit.draw(traces, lands, marks, limits, census) }
   Advisory.choose(drafts, marks, limits, census)
 }
 

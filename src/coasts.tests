@@ -49,7 +49,7 @@ pub fn coast(seed: Int, bay_count: Int, settlement: Settlement) -> Coast {
           :nobody => 0
           :even => 10
           :open_water => if is_in_bay { 0 } else { 10 }
-          :towns => rng.below(if rng.chance(0.05) { 500 } else { 10 })
+          :towns => town(edit rng)
         }
       )
     )
@@ -80,4 +80,29 @@ pub fn Coast.with_margin(self, margin: Int) -> Coast {
     population: sources.map(at => if at is some(i) { @population[i] } else { People.units(0) }),
     bays: @bays.map(bay => bay.map(i => (i / side - south) * columns + i % side - west)),
   }
+}
+
+// A winding shore from west to east, in 3 to 8 patches. People live all about, evenly or in towns.
+pub fn broken_shore(seed: Int) -> (Marks, List<People>) {
+  var rng = random.new(seed)
+  (columns, rows, patches) = (120, 60, 3 + seed % 6)
+  (wavelength, phase) = (35.0 + 45.0 * rng.float(), tau * rng.float())
+  (swing, half_width) = (8.0 + 10.0 * rng.float(), 2.5 + 3.0 * rng.float())
+  gaps = List.filled_by(patches - 1, i => (i + 1) * columns / patches + rng.between(-4, 1))
+  cells = List.filled_by(columns * rows, index => {
+    (x, y) = (index % columns, index / columns)
+    angle = phase + tau * F64(x) / wavelength
+    shore = F64(rows / 2) + swing * angle.sin() + 3.0 * (2.7 * angle).sin()
+    3 <= x < columns - 3
+      and not gaps.any(gap => gap <= x < gap + 2 + gap % 3)
+      and (F64(y) - shore).abs() < half_width + rng.float()
+  })
+
+  population =
+    cells.map(_ => People.units(1000 * if seed / 6 % 2 == 0 { 10 } else { town(edit rng) }))
+  (Marks { columns, rows, cells }, population)
+}
+
+fn town(edit rng: random.Rng) -> Int {
+  rng.below(if rng.chance(0.05) { 500 } else { 10 })
 }

@@ -210,6 +210,51 @@ test "an outline that fits is unchanged, and only the limits that were given are
   })
 }
 
+test "four corners in all make one polygon around everything" with scenarios {
+  with_tool(() => {
+    write_three_patches()
+    outcome = run_command("marks people --corners 12 --total 4 --polygons 2")
+    expect outcome.exit_code == 0
+    expect outcome.stdout
+      == `{"type":"FeatureCollection","corner_limit":12,"total_limit":4,`
+        + `"polygon_limit":2,"published":"new","old":{"needlessly_warned":206},`
+        + `"new":{"needlessly_warned":206},"reaches_beyond_grid":false,"features":[`
+        + rectangle_feature("120", "120.1")
+        + "]}\n"
+  })
+}
+
+test "an island stays whole if there's room for just one polygon" with scenarios {
+  with_tool(() => {
+    marks = drawn(island)
+    write_grids(island, i => if marks.cells[i] { 50 } else { 100 })
+    outcome = run_command("marks people --corners 12 --polygons 1")
+    expect outcome.exit_code == 0
+    expect outcome.stdout == new_advisory(12, 900, 900, 4, whole_island)
+      .replace(`,"published"`, `,"polygon_limit":1,"published"`)
+  })
+}
+
+test "the old outline is drawn at the highest limit that fits" with scenarios {
+  with_tool(() => {
+    picture = """
+      ................
+      ................
+      ....###.........
+      ....###.........
+      ..#######.......
+      ..#######...##..
+      ..#######...##..
+      ....###.........
+      ....###.........
+      ................
+      ................
+      """
+    write_grids(picture, _ => 10)
+    expect_summary("marks people --corners 12 --total 10", "Old outline: 140 needlessly warned")
+  })
+}
+
 test "a bad limit is refused by its name" with scenarios {
   (option, value) = each(
     ("--total", "3"),
