@@ -235,6 +235,20 @@ test "an island stays whole if there's room for just one polygon" with scenarios
   })
 }
 
+test "the corners go to the bay where they spare the most people" with scenarios {
+  with_tool(() => {
+    row = [50, 1, 1, 1, 50, 1000, 1000, 50, 100, 100, 100, 50]
+    picture = "#...#..#...#\n#...#..#...#\n#...#..#...#\n#####..#####"
+    marks = drawn(picture)
+    write_grids(picture, i => if marks.cells[i] { 50 } else { row[i % 12] })
+    expect_summary(
+      "marks people --corners 8 --total 12",
+      "Old outline: 909 needlessly warned\nNew outline: 9 needlessly warned\n"
+        + "Published the new outline: 2 polygons, 12 corners",
+    )
+  })
+}
+
 test "the old outline is drawn at the highest limit that fits" with scenarios {
   with_tool(() => {
     picture = """

@@ -35,3 +35,17 @@ pub fn area_price(ring: [Point], bounds: Bounds, census: Census) -> F64 {
   area = 2.0 * F64(bounds.east - bounds.west) * F64(bounds.north - bounds.south) - ring_area(ring)
   max(people / max(area, cell_area), least_density / cell_area)
 }
+
+// An edge's share of the cost of the ground inside a counterclockwise ring, where people decide and
+// area only breaks ties.
+pub fn of_edge(edge: Edge, census: Census) -> F64 {
+  area = F64((edge.from.x + edge.to.x) * (edge.to.y - edge.from.y))
+  census.west_of(edge) + least_density * area / cell_area
+}
+
+// A corner has to spare somebody, or a cell of empty ground, to be worth having.
+pub fn of_polygon(ring: [Point], census: Census) -> F64 {
+  var cost = least_density * F64(ring.size)
+  for i in 0..ring.size { cost += of_edge(edge_at(ring, i), census) }
+  cost
+}

@@ -41,19 +41,28 @@ fn search(
   inland: Set<Point>,
   room: Bounds,
 ) -> (List<Point>, Bool) {
-  var ring = Ring(trace, census, inland), was_hemmed_in = false
-  while ring.size > 3 and ring.changes.pop(is_cheaper) is some(change) {
-    if not ring.is_current(change) { continue }
+  var ring = Ring(trace, census, inland)
+  ring.reduce(limit, room, census)
+  (ring.points(), ring.was_hemmed_in)
+}
 
-    // Within the limit, only corners on a straight line still go.
-    if ring.size <= limit and change.area > 0 { break }
+// The outlines that the search passes through, from the limit down. It skips some of the sizes
+// above 64, where one corner matters little.
+pub fn stages(trace: [Point], limit: CornerLimit, census: Census) -> List<List<Point>> {
+  var found = List<List<Point>>()
+  for room in [census.grid(), ring_bounds(trace)] {
+    var ring = Ring(trace, census, Set()), most = limit
+    while most >= 3 {
+      ring.reduce(most, room, census)
+      if ring.size > most { break }
+      found.push(ring.points())
+      most = ring.size - ring.size.ceil_div(64)
+    }
 
-    // A ring only grows, so what blocks a change now will go on blocking it.
-    if not ring.stays_simple(change) { continue }
-    if room.has(change.tip) { ring.apply(change, census) } else { was_hemmed_in = true }
+    if not ring.was_hemmed_in { break }
   }
 
-  (ring.points(), was_hemmed_in)
+  found
 }
 
 // A corner of the ring, with the edge that starts at it.
@@ -92,6 +101,7 @@ type Ring {
   changes: Heap<Change> = Heap(),
   reach: Bounds,
   area_price: F64,
+  was_hemmed_in: Bool = false,
 }
 
 fn Ring.new(trace: [Point], census: Census, inland: Set<Point>) -> Ring {
@@ -126,6 +136,22 @@ fn reach_around(bounds: Bounds) -> Bounds {
     south: bounds.south - margin,
     east: bounds.east + margin,
     north: bounds.north + margin,
+  }
+}
+
+fn Ring.reduce(edit self, limit: Int, room: Bounds, census: Census) {
+  while @size > 3 and @changes.pop(is_cheaper) is some(change) {
+    if not @is_current(change) { continue }
+
+    // Within the limit, only corners on a straight line still go.
+    if @size <= limit and change.area > 0 {
+      @changes.push(change, is_cheaper)
+      break
+    }
+
+    // A ring only grows, so what blocks a change now will go on blocking it.
+    if not @stays_simple(change) { continue }
+    if room.has(change.tip) { @apply(change, census) } else { @was_hemmed_in = true }
   }
 }
 

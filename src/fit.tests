@@ -1,0 +1,52 @@
+import ./advisory { Advisory }
+import ./coasts { broken_shore }
+import ./land
+import ./people { People }
+import ./samples { model_count, model_fits, scattered, settled, tight_limits, walled }
+
+// The new outline, before the checks and the fallback.
+fn new_outline(marks: Marks, population: [People], limits: Limits) -> Polygons {
+  lands = land.around_large_interiors(marks, population)
+  draw(legacy.trace(marks), lands, marks, limits, Census(marks, population))
+}
+
+fn usual_outline(marks: Marks, population: [People], limit: CornerLimit) -> Polygons {
+  lands = land.around_large_interiors(marks, population)
+  bayed.draw(legacy.trace(marks), lands, marks, limit, Census(marks, population))
+}
+
+test "any marks get an advisory that fits, and from four corners up the new outline passes" (
+  seed: Int,
+) {
+  marks = each(scattered(seed, 14), walled(seed, 18))
+  (population, limits) = (settled(seed, marks), tight_limits(seed))
+  advisory = Advisory.draw(marks, limits, population)
+  :passed(old_count) = advisory.verdicts.convex else panic("the old outline failed a check")
+  expect model_fits(advisory.outline, limits)
+  expect model_count(advisory.outline, marks, population) <= old_count
+  expect advisory.verdicts.bayed is :passed(_)
+    or (limits.corners == 3 and advisory.verdicts.bayed == :failed(:too_many_corners))
+}
+
+test "a new outline that fits is unchanged, even with no room to spare" (seed: Int) {
+  marks = each(scattered(seed, 14), walled(seed, 18))
+  (population, corners) = (settled(seed, marks), tight_limits(seed).corners)
+  usual = usual_outline(marks, population, corners)
+  limits = Limits(corners, max(usual.sum(ring => ring.size), 4), max(usual.size, 1))
+  expect new_outline(marks, population, limits) == usual
+}
+
+test "on a broken shore, it warns no more people than at the highest --corners that fits" {
+  limits = each(Limits(20, total: 20), Limits(12, total: 30), Limits(20, total: 50, polygons: 5))
+  for seed in 0..12 {
+    (marks, population) = broken_shore(seed)
+    census = Census(marks, population)
+    for limit in reverse 4..=limits.corners {
+      usual = usual_outline(marks, population, limit)
+      if not model_fits(usual, limits) { continue }
+      expect census.needlessly_warned(new_outline(marks, population, limits))
+        <= census.needlessly_warned(usual)
+      break
+    }
+  }
+}

@@ -1,0 +1,38 @@
+// What an advisory has room for.
+import ./geometry { CornerLimit, Point }
+
+pub type TotalLimit = Int where it >= 4, "has to be at least 4"
+pub type PolygonLimit = Int where it >= 1, "has to be at least 1"
+
+// `corners` is for each polygon, and `total` for all of them together.
+pub data Limits { corners: CornerLimit, total: TotalLimit?, polygons: PolygonLimit? }
+
+pub fn Limits.new(
+  corners: CornerLimit,
+  total: TotalLimit? = none,
+  polygons: PolygonLimit? = none,
+) -> Limits {
+  Limits { corners, total, polygons }
+}
+
+// A corner that two polygons share counts in each.
+pub spec fn corners_in(outline: [List<Point>]) -> Int { outline.sum(ring => ring.size) }
+
+// The outline keeps the limits on the whole advisory.
+pub spec fn fits(outline: [List<Point>], limits: Limits) -> Bool {
+  (limits.total is not some(total) or corners_in(outline) <= total)
+    and (limits.polygons is not some(most) or outline.size <= most)
+}
+
+pub fn Limits.has_corners_for(self, outline: [List<Point>]) -> Bool {
+  @total is not some(total) or outline.sum(ring => ring.size) <= total
+}
+
+pub fn Limits.has_room_for(self, outline: [List<Point>]) -> Bool {
+  claim result == fits(outline, self)
+
+  @has_corners_for(outline) and (@polygons is not some(most) or outline.size <= most)
+}
+
+// The most corners that any one polygon can have.
+pub fn Limits.for_one_polygon(self) -> CornerLimit { min(@corners, @total else @corners) }
