@@ -54,3 +54,19 @@ fn EdgeTree.meets_below(self, node: Int, probe: Edge, ignored: [Int]) -> Bool {
   position = node - @edges.size
   not ignored.has(position) and @edges[position] is some(edge) and edge.meets(probe)
 }
+
+// The edges that the probe crosses or touches.
+pub fn EdgeTree.all_met_by(self, probe: Edge) -> List<Edge> {
+  var met = List<Edge>(), waiting: List<Int> = if @edges.is_empty() { [] } else { [1] }
+  while waiting.pop() is some(node) {
+    bounds = @bounds[node] else continue
+    if not bounds.overlaps(probe.bounds()) { continue }
+    if node < @edges.size {
+      waiting.extend([2 * node, 2 * node + 1])
+    } else if @edges[node - @edges.size] is some(edge) and edge.meets(probe) {
+      met.push(edge)
+    }
+  }
+
+  met
+}

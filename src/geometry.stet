@@ -10,6 +10,12 @@ pub type Coordinate = Int where -250_000_000 <= it <= 250_000_000
 
 pub data Point { x: Coordinate, y: Coordinate }
 
+// The points that are at most this many steps away, each way.
+pub fn Point.neighbourhood(self, radius: Int) -> List<Point> {
+  side = 2 * radius + 1
+  List.filled_by(side * side, i => Point { x: @x + i % side - radius, y: @y + i / side - radius })
+}
+
 pub type CornerLimit = Int where it >= 3, "has to be at least 3"
 
 // Twice the area of the triangle. It's positive if c is left of the line from a to b, negative if
