@@ -26,6 +26,13 @@ pub fn turn(a: Point, b: Point, c: Point) -> Int {
 
 pub data Edge { from: Point, to: Point }
 
+// The point that's this share of the way along the edge, to the nearest step.
+pub fn Edge.at(self, share: F64) -> Point {
+  x = (share * F64(@to.x - @from.x)).round().to_int() else panic("the share is a number")
+  y = (share * F64(@to.y - @from.y)).round().to_int() else panic("the share is a number")
+  Point { x: @from.x + x, y: @from.y + y }
+}
+
 // The edge that starts at a ring's corner. The last one leads back to the first corner.
 pub fn edge_at(ring: [Point], index: Int) -> Edge {
   require 0 <= index < ring.size

@@ -25,6 +25,12 @@ pub fn outer_boundary(rings: [List<Point>]) -> List<Point>? {
   if is_simple(boundary) { boundary } else { none }
 }
 
+// Whether an edge of one ring crosses or touches an edge of the other.
+pub fn do_meet(one: [Point], other: [Point]) -> Bool {
+  tree = EdgeTree(edges_of(one))
+  edges_of(other).any(edge => tree.meets(edge, []))
+}
+
 pub fn edges_of(ring: [Point]) -> List<Edge> { List.filled_by(ring.size, i => edge_at(ring, i)) }
 
 // The same test as `crossing.is_simple`, which is proved but slow on a long ring.
@@ -103,10 +109,7 @@ fn is_further_right(heading: Edge, one: Edge, other: Edge) -> Bool {
 // Edges seldom cross at a whole step, so this is the nearest one that cuts into neither ring.
 fn outside_corner(arrival: Edge, place: Place, bounds: Bounds) -> Point? {
   (from, to) = (place.edge.from, place.edge.to)
-  share = F64(place.along.part) / F64(place.along.whole)
-  x = from.x + try (share * F64(to.x - from.x)).round().to_int()
-  y = from.y + try (share * F64(to.y - from.y)).round().to_int()
-  near = Point { x, y }
+  near = place.edge.at(F64(place.along.part) / F64(place.along.whole))
   if turn(arrival.from, arrival.to, near) == 0 and turn(from, to, near) == 0 { return near }
 
   near.neighbourhood(4)
