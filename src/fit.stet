@@ -3,18 +3,14 @@ import ./bayed
 import ./census { Census }
 import ./cover
 import ./geometry { CornerLimit, Point }
-import ./ladder
+import ./joining
 import ./land { Land }
 import ./legacy
 import ./limits { Limits }
 import ./marks { Marks }
-import ./shares
 import ./simplify { bayed_outline }
 
 type Polygons = List<List<Point>>
-
-// The rings that polygons are drawn around keep this many corners, or the limit if that's more.
-const detail = 64
 
 // The new outline, which is the usual one if that fits.
 pub fn draw(
@@ -27,25 +23,28 @@ pub fn draw(
   usual = bayed.draw(traces, lands, marks, limits.corners, census)
   if limits.has_room_for(usual) { return usual }
 
+  // Of two that warn as many people the first wins, so a patch is only cut if that warns fewer.
+  var tries = List<Polygons?>()
+  whole = bayed.draw(traces, [], marks, joining.detail(limits), census)
+  tries.push(joining.fitted(whole, limits, census))
+  if not lands.is_empty() {
+    pieces = bayed.draw(traces, lands, marks, joining.detail(limits), census)
+    tries.push(joining.fitted(pieces, limits, census))
+  }
+
+  tries.push(at_lower_limit(limits, corners => bayed.draw(traces, lands, marks, corners, census)))
+
   // From four corners up this always passes, so it's the last resort.
   limit = limits.for_one_polygon()
   around_all = bayed_outline(legacy.hull(traces.flat_map(trace => trace)), limit, census)
-  shared = with_shares(bayed.draw(traces, lands, marks, max(limit, detail), census), limits, census)
-  lower = at_lower_limit(limits, corners => bayed.draw(traces, lands, marks, corners, census))
-  tries = [shared, lower, some([around_all])]
-    .filter_map(outline => outline)
-    .filter(outline => outline.all(ring => ring.size <= limit))
-  best = tries.min_by(outline => census.needlessly_warned(outline)) else [around_all]
+  if around_all.size <= limit { tries.push([around_all]) }
+
+  // Joining rounds the points where edges cross, and isn't known never to cut into a cell.
+  outlines =
+    tries.filter_map(outline => outline).sorted_by(outline => census.needlessly_warned(outline))
+  best = outlines.first_where(outline => cover.first_left_out(outline, marks) is none)
+    else return [around_all]
   cover.without_spares(best, marks)
-}
-
-// A polygon around each ring, with its share of the corners.
-fn with_shares(rings: Polygons, limits: Limits, census: Census) -> Polygons? {
-  if limits.polygons is some(most) and rings.size > most { return none }
-
-  ladders = rings.map(ring => ladder.around(ring, limits.for_one_polygon(), census))
-  levels = try shares.share_out(ladders, limits.total else Int.max_value())
-  List.filled_by(ladders.size, at => ladders[at][levels[at]].ring)
 }
 
 // The usual outline at a lower limit that fits, where the next one up doesn't.

@@ -2,7 +2,9 @@ import ./advisory { Advisory }
 import ./coasts { broken_shore }
 import ./land
 import ./people { People }
-import ./samples { model_count, model_fits, scattered, settled, tight_limits, walled }
+import ./samples {
+  drawn, model_count, model_fits, peopled, scattered, settled, tight_limits, walled,
+}
 
 // The new outline, before the checks and the fallback.
 fn new_outline(marks: Marks, population: [People], limits: Limits) -> Polygons {
@@ -49,4 +51,38 @@ test "on a broken shore, it warns no more people than at the highest --corners t
       break
     }
   }
+}
+
+// Up to five patches, the old outline has a polygon for each, and is harder to beat.
+test "on broken shores at 20 corners in all, it warns at most two thirds as many as the old one" {
+  seeds = List.filled_by(24, seed => seed)
+  var old_total = 0, new_total = 0
+  for seed in each(seeds, seeds.filter(seed => seed % 6 < 3)) {
+    (marks, population) = broken_shore(seed)
+    verdicts = Advisory.draw(marks, Limits(20, total: 20), population).verdicts
+    (:passed(before), :passed(after)) = (verdicts.convex, verdicts.bayed) else panic("both pass")
+    old_total += before.units
+    new_total += after.units
+  }
+
+  expect 3 * new_total <= 2 * old_total
+}
+
+// The number of polygons and the people needlessly warned. Each marked cell has one person.
+fn outcome(picture: Str, limits: Limits) -> (Int, People) {
+  (marks, population) = (drawn(picture), peopled(picture, 1))
+  outline = new_outline(marks, population, limits)
+  expect cover.first_left_out(outline, marks) is none and model_fits(outline, limits)
+  (outline.size, model_count(outline, marks, population))
+}
+
+test "of two islands, the one with more people inland keeps its cut" {
+  picture = "###9###\n#3#9#8#\n###9###"
+  expect outcome(picture, Limits(6, total: 16)) == (3, 3)
+  expect outcome(picture, Limits(6, polygons: 3)) == (3, 3)
+  expect outcome(picture, Limits(6, total: 8)) == (2, 11)
+}
+
+test "an island keeps its cut if it's cheaper to join other patches" {
+  expect outcome("###9#0#\n#8#9#0#\n###9#0#", Limits(6, total: 16)) == (3, 0)
 }

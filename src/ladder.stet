@@ -33,3 +33,10 @@ pub fn around(ring: [Point], limit: CornerLimit, census: Census) -> Ladder {
 
   ladder
 }
+
+// The least that a ladder costs if each corner costs `rate` too. One with no rungs costs more than
+// any other.
+pub fn cost_at(ladder: Ladder, rate: F64) -> F64 {
+  costs = ladder.map(rung => rung.cost + rate * F64(rung.ring.size))
+  costs.min_by(cost => cost) else F64.max_value() / 4.0
+}

@@ -249,6 +249,31 @@ test "the corners go to the bay where they spare the most people" with scenarios
   })
 }
 
+test "a wide, empty gap is joined before a narrow, crowded one" with scenarios {
+  limit = each("--total 8", "--polygons 2")
+  with_tool(() => {
+    write_three_patches()
+    expect_summary(
+      "marks people --corners 4 {limit}",
+      "Old outline: 206 needlessly warned\nNew outline: 6 needlessly warned\n"
+        + "Published the new outline: 2 polygons, 8 corners",
+    )
+  })
+}
+
+test "a joined polygon follows the bay between its patches" with scenarios {
+  with_tool(() => {
+    picture = "#...#\n#...#\n#...#\n##.##"
+    marks = drawn(picture)
+    write_grids(picture, i => if marks.cells[i] { 50 } else if i == 2 { 0 } else { 100 })
+    expect_summary(
+      "marks people --corners 8 --polygons 1",
+      "Old outline: 900 needlessly warned\nNew outline: 0 needlessly warned\n"
+        + "Published the new outline: 1 polygon, 8 corners",
+    )
+  })
+}
+
 test "the old outline is drawn at the highest limit that fits" with scenarios {
   with_tool(() => {
     picture = """

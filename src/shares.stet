@@ -1,19 +1,26 @@
 // Shares out the corners among the polygons, so that they go where they spare the most people.
-import ./ladder { Ladder }
+import ./ladder { Ladder, Rung }
 
 // A bay pays only once it has several corners, so the best step isn't always in the best shares.
 // This many of the last corners are shared out exactly, which is slower.
 const exact_corners = 64
 
 // The rung for each ladder, or none if even the lowest rungs have more corners than the total.
-pub fn share_out(ladders: [Ladder], total: Int) -> List<Int>? {
+pub fn share_out(ladders: [Ladder], total: Int) -> List<Rung>? {
   if ladders.any(ladder => ladder.is_empty()) { return none }
 
   var shares = Shares(ladders, total)
   if shares.spare < 0 { return none }
   _ = shares.climb(ladders, exact_corners)
   shares.finish(ladders)
-  shares.levels
+  List.filled_by(ladders.size, at => ladders[at][shares.levels[at]])
+}
+
+// What one more corner would save, once the total has been shared out.
+pub fn corner_rate(ladders: [Ladder], total: Int) -> F64 {
+  usable = ladders.filter(ladder => not ladder.is_empty())
+  var shares = Shares(usable, total)
+  shares.climb(usable, 0)
 }
 
 type Shares { levels: List<Int>, spare: Int }

@@ -1,6 +1,5 @@
 import random
 import ./geometry { Point }
-import ./ladder { Rung }
 
 // Only the number of a ring's corners matters here.
 fn ladder_of(rungs: [(Int, Int)]) -> Ladder {
@@ -30,16 +29,11 @@ fn model_cost(ladders: [Ladder], total: Int) -> F64? {
     .min_by(cost => cost)
 }
 
-fn rungs_for(ladders: [Ladder], total: Int) -> List<Rung>? {
-  levels = try share_out(ladders, total)
-  List.filled_by(ladders.size, at => ladders[at][levels[at]])
-}
-
 test "a small total is shared out in the best way" (seed: Int) {
   var rng = random.new(seed)
   ladders = List.filled_by(rng.between(1, 5), _ => random_ladder(edit rng))
   total = rng.between(4, 50)
-  rungs = rungs_for(ladders, total)
+  rungs = share_out(ladders, total)
   expect rungs.map(all => all.sum(rung => rung.cost)) == model_cost(ladders, total)
   if rungs is some(all) { expect all.sum(rung => rung.ring.size) <= total }
 }
@@ -48,7 +42,7 @@ test "a large total is kept, and what's left of it would buy no rung" (seed: Int
   var rng = random.new(seed)
   ladders = List.filled_by(100, _ => random_ladder(edit rng))
   total = each(rng.between(400, 1000), Int.max_value())
-  rungs = rungs_for(ladders, total) else panic("there are four corners for each")
+  rungs = share_out(ladders, total) else panic("there are four corners for each")
   spare = total - rungs.sum(rung => rung.ring.size)
   expect spare >= 0
   for at, rung in rungs {
@@ -58,5 +52,5 @@ test "a large total is kept, and what's left of it would buy no rung" (seed: Int
 
 test "of many polygons, the corners go to those that they save the most in" {
   ladders = List.filled_by(200, i => ladder_of([(4, 1000), (8, if i % 2 == 0 { 990 } else { 0 })]))
-  expect share_out(ladders, 1200) == List.filled_by(200, i => i % 2)
+  expect share_out(ladders, 1200) == List.filled_by(200, i => ladders[i][i % 2])
 }

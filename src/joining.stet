@@ -1,0 +1,121 @@
+// Decides which rings are joined. It joins the neighbours that lose the least by it, round after
+// round, and keeps the stage whose polygons cost the least with their shares of the corners.
+import ./census { Census }
+import ./geometry { CornerLimit, Point }
+import ./ladder { Ladder }
+import ./limits { Limits }
+import ./neck
+import ./neighbours
+import ./shares
+import ./simplify { bayed_outline }
+
+type Polygons = List<List<Point>>
+
+// The corners that a ring keeps while it may still be joined.
+pub fn detail(limits: Limits) -> CornerLimit { max(limits.for_one_polygon(), 64) }
+
+// Returns polygons that hold the rings and keep the limits. From four corners up there are some.
+pub fn fitted(rings: Polygons, limits: Limits, census: Census) -> Polygons? {
+  var stage = Stage {
+    limits,
+    parts: List.filled_by(rings.size, id => Part(id, rings[id], limits, census)),
+    next_id: rings.size,
+  }
+
+  var best: Polygons? = none, least = F64.infinity()
+  loop {
+    if stage.shared_out() is some((cost, polygons)) and cost <= least {
+      best = polygons
+      least = cost
+    }
+
+    if stage.parts.size <= 1 { return best }
+    stage.join_some(census)
+  }
+}
+
+// What one polygon is drawn around. No two have had the same id.
+type Part { id: Int, ring: List<Point>, ladder: Ladder }
+
+fn Part.new(id: Int, take ring: List<Point>, limits: Limits, census: Census) -> Part {
+  Part { id, ladder: ladder.around(ring, limits.for_one_polygon(), census), ring }
+}
+
+fn Part.cost_at(self, rate: F64) -> F64 { ladder.cost_at(@ladder, rate) }
+
+type Stage {
+  limits: Limits,
+  parts: List<Part>,
+  next_id: Int,
+  joins: Map<(Int, Int), Part> = Map(),  // what two neighbours would become, by their ids
+}
+
+fn Stage.total(self) -> Int { @limits.total else Int.max_value() }
+
+// The cost of this stage's polygons, and the polygons, if they can keep the limits.
+fn Stage.shared_out(self) -> (F64, Polygons)? {
+  if @limits.polygons is some(most) and @parts.size > most { return none }
+
+  rungs = try shares.share_out(@parts.map(part => part.ladder), @total())
+  (rungs.sum(rung => rung.cost), rungs.map(rung => rung.ring))
+}
+
+// Up to this many parts, a round makes one join.
+const few_parts = 16
+
+// A join frees corners or needs more, and they're worth what they'd save in the other polygons.
+fn Stage.join_some(edit self, census: Census) {
+  rate = shares.corner_rate(@parts.map(part => part.ladder), @total())
+  var offers = List<Offer>()
+  for (i, j) in neighbours.pairs(@parts.map(part => part.ring)) {
+    key = (@parts[i].id, @parts[j].id)
+    if not @joins.has(key) {
+      @joins[key] =
+        Part(@next_id, joined(@parts[i].ring, @parts[j].ring, @limits, census), @limits, census)
+      @next_id += 1
+    }
+
+    loss = @joins[key].cost_at(rate) - @parts[i].cost_at(rate) - @parts[j].cost_at(rate)
+    offers.push(Offer { loss, one: key.0, other: key.1 })
+  }
+
+  // That's only an estimate, so among few parts each join is tried with the corners shared afresh.
+  if @parts.size <= few_parts {
+    tried = offers.filter_map(offer => @cost_after(offer).map(loss => Offer { ..offer, loss }))
+    if not tried.is_empty() { offers = tried }
+  }
+
+  var gone = Set<Int>()
+  for offer in best_offers(offers, @parts.size.ceil_div(few_parts)) {
+    gone.extend([offer.one, offer.other])
+    @parts.push(@joins[(offer.one, offer.other)])
+  }
+
+  @parts.retain(part => not gone.has(part.id))
+  @joins.retain(((one, other), _) => not gone.has(one) and not gone.has(other))
+}
+
+fn Stage.cost_after(self, offer: Offer) -> F64? {
+  var parts = @parts.filter(part => part.id != offer.one and part.id != offer.other)
+  parts.push(@joins[(offer.one, offer.other)])
+  rungs = try shares.share_out(parts.map(part => part.ladder), @total())
+  rungs.sum(rung => rung.cost)
+}
+
+fn joined(one: List<Point>, other: List<Point>, limits: Limits, census: Census) -> List<Point> {
+  bayed_outline(neck.join(one, other, census), detail(limits), census)
+}
+
+type Offer { loss: F64, one: Int, other: Int }
+
+// Those of the best few offers that share no part with a better one that's taken.
+fn best_offers(offers: [Offer], count: Int) -> List<Offer> {
+  var taken = List<Offer>(), gone = Set<Int>()
+  for offer in offers.sorted_by(each => each.loss).first_items(count) {
+    if gone.has(offer.one) or gone.has(offer.other) { continue }
+    gone.extend([offer.one, offer.other])
+    taken.push(offer)
+  }
+
+  taken
+}
