@@ -2,12 +2,12 @@
 import ./bayed
 import ./census { Census }
 import ./cover
-import ./geometry { CornerLimit, Point }
+import ./geometry { CornerLimit, Point, hull }
 import ./joining
 import ./land { Land }
-import ./legacy
 import ./limits { Limits }
 import ./marks { Marks }
+import ./people { People }
 import ./simplify { bayed_outline }
 
 type Polygons = List<List<Point>>
@@ -24,19 +24,24 @@ pub fn draw(
   if limits.has_room_for(usual) { return usual }
 
   // Of two that warn as many people the first wins, so a patch is only cut if that warns fewer.
-  var tries = List<Polygons?>()
-  whole = bayed.draw(traces, [], marks, joining.detail(limits), census)
-  tries.push(joining.fitted(whole, limits, census))
-  if not lands.is_empty() {
-    pieces = bayed.draw(traces, lands, marks, joining.detail(limits), census)
-    tries.push(joining.fitted(pieces, limits, census))
+  detail = joining.detail(limits)
+  whole = joining.fitted(bayed.draw(traces, [], marks, detail, census), limits, census)
+  var tries: List<Polygons?> = [whole]
+  warned = census.needlessly_warned(whole else [])
+  cuts = lands.map(land => Land {
+    ..land,
+    holes: if is_worth_cutting(land, warned, marks, limits, census) { land.holes } else { [] },
+  })
+
+  if cuts.any(land => not land.holes.is_empty()) {
+    tries.push(joining.fitted(bayed.draw(traces, cuts, marks, detail, census), limits, census))
   }
 
   tries.push(at_lower_limit(limits, corners => bayed.draw(traces, lands, marks, corners, census)))
 
   // From four corners up this always passes, so it's the last resort.
   limit = limits.for_one_polygon()
-  around_all = bayed_outline(legacy.hull(traces.flat_map(trace => trace)), limit, census)
+  around_all = bayed_outline(hull(traces.flat_map(trace => trace)), limit, census)
   if around_all.size <= limit { tries.push([around_all]) }
 
   // Joining rounds the points where edges cross, and isn't known never to cut into a cell.
@@ -45,6 +50,27 @@ pub fn draw(
   best = outlines.first_where(outline => cover.first_left_out(outline, marks) is none)
     else return [around_all]
   cover.without_spares(best, marks)
+}
+
+// Each interior takes a polygon to keep out. Those that are too small to spare a fiftieth of the
+// people warned, even with all the polygons that there's room for, aren't worth a second search.
+fn is_worth_cutting(
+  land: Land,
+  warned: People,
+  marks: Marks,
+  limits: Limits,
+  census: Census,
+) -> Bool {
+  land.holes.any(hole => {
+    var people: People = 0
+    for span in hole {
+      for column in span.start..span.end {
+        people += census.unmarked_in(span.row * marks.columns + column)
+      }
+    }
+
+    people.units >= warned.units / 50 / limits.polygon_room()
+  })
 }
 
 // The usual outline at a lower limit that fits, where the next one up doesn't.

@@ -1,7 +1,8 @@
+import random
 import ./advisory { Advisory }
 import ./coasts { broken_shore }
 import ./land
-import ./people { People }
+import ./legacy
 import ./samples {
   drawn, model_count, model_fits, peopled, scattered, settled, tight_limits, walled,
 }
@@ -85,4 +86,27 @@ test "of two islands, the one with more people inland keeps its cut" {
 
 test "an island keeps its cut if it's cheaper to join other patches" {
   expect outcome("###9#0#\n#8#9#0#\n###9#0#", Limits(6, total: 16)) == (3, 0)
+}
+
+test "specks are gathered into their storms, and the ground between those is kept out" {
+  var rng = random.new(each(0..4))
+  is_in_storm = List.filled_by(3600, i => i % 60 / 20 != 1 and i / 60 / 20 != 1)
+  cells =
+    List.filled_by(3600, i => is_in_storm[i] and i % 2 == 0 and i / 60 % 2 == 0 and rng.chance(0.5))
+  marks = Marks { columns: 60, rows: 60, cells }
+  population = is_in_storm.map(is_in => People.units(if is_in { 1 } else { 1_000_000 }))
+  outline = new_outline(marks, population, Limits(4, total: 16))
+  expect outline.size == 4 and model_count(outline, marks, population) < 1000
+  expect cover.first_left_out(outline, marks) is none
+}
+
+test "a large island among many specks keeps its interior out" {
+  cells = List.filled_by(3200, i => {
+    (x, y) = (i % 80, i / 80)
+    if x < 40 { not (3 <= x < 37 and 3 <= y < 37) } else { x > 60 and x % 2 == 0 and y % 2 == 0 }
+  })
+
+  marks = Marks { columns: 80, rows: 40, cells }
+  population = List.filled_by(3200, i => People.units(if i % 80 < 40 { 1000 } else { 1 }))
+  expect model_count(new_outline(marks, population, Limits(8, total: 20)), marks, population) < 2
 }

@@ -51,6 +51,27 @@ pub fn ring_area(ring: [Point]) -> F64 {
   area
 }
 
+// The convex hull, counterclockwise, by Andrew's monotone chain. The C module has one too, but
+// calling that for each pair of specks takes too long.
+pub fn hull(points: [Point]) -> List<Point> {
+  sorted = points.sorted_by(point => (point.x, point.y))
+  half_hull(sorted) + half_hull(sorted.reversed())
+}
+
+fn half_hull(points: [Point]) -> List<Point> {
+  var chain = List<Point>()
+  for point in points {
+    while chain.size >= 2 and turn(chain[chain.size - 2], chain[chain.size - 1], point) <= 0 {
+      _ = chain.pop()
+    }
+
+    chain.push(point)
+  }
+
+  _ = chain.pop()
+  chain
+}
+
 // The smallest upright rectangle around something.
 pub data Bounds { west: Coordinate, south: Coordinate, east: Coordinate, north: Coordinate }
 

@@ -1,21 +1,26 @@
 // Decides which rings are joined. It joins the neighbours that lose the least by it, round after
 // round, and keeps the stage whose polygons cost the least with their shares of the corners.
 import ./census { Census }
-import ./geometry { CornerLimit, Point }
+import ./geometry { CornerLimit, Point, hull }
 import ./ladder { Ladder }
 import ./limits { Limits }
 import ./neck
 import ./neighbours
+import ./price
 import ./shares
 import ./simplify { bayed_outline }
 
 type Polygons = List<List<Point>>
 
+// Up to this many parts, a round makes one join.
+const few_parts = 16
+
 // The corners that a ring keeps while it may still be joined.
 pub fn detail(limits: Limits) -> CornerLimit { max(limits.for_one_polygon(), 64) }
 
 // Returns polygons that hold the rings and keep the limits. From four corners up there are some.
-pub fn fitted(rings: Polygons, limits: Limits, census: Census) -> Polygons? {
+pub fn fitted(given: Polygons, limits: Limits, census: Census) -> Polygons? {
+  rings = gathered(given, limits, census)
   var stage = Stage {
     limits,
     parts: List.filled_by(rings.size, id => Part(id, rings[id], limits, census)),
@@ -24,14 +29,44 @@ pub fn fitted(rings: Polygons, limits: Limits, census: Census) -> Polygons? {
 
   var best: Polygons? = none, least = F64.infinity()
   loop {
-    if stage.shared_out() is some((cost, polygons)) and cost <= least {
-      best = polygons
-      least = cost
+    if stage.shared_out() is some((cost, polygons)) {
+      if cost <= least {
+        best = polygons
+        least = cost
+      } else if stage.parts.size > few_parts and cost > 1.1 * least {
+        return best  // Among many parts, luck evens out, and more joins would only cost more.
+      }
     }
 
     if stage.parts.size <= 1 { return best }
     stage.join_some(census)
   }
+}
+
+// While there are many more rings than there's room for, they're joined by what one convex hull
+// around both would add, which is much quicker to judge.
+fn gathered(take rings: Polygons, limits: Limits, census: Census) -> Polygons {
+  room = limits.polygon_room()
+  while rings.size - room > max(room / 4, few_parts) {
+    hulls = rings.map(ring => hull(ring))
+    costs = rings.map(ring => price.of_polygon(ring, census))
+    offers = neighbours.pairs(rings).map(((one, other)) => {
+      both = price.of_polygon(hull(hulls[one] + hulls[other]), census)
+      Offer { loss: both - costs[one] - costs[other], one, other }
+    })
+
+    for offer in best_offers(offers, offers.size / 3) {
+      // Specks need less detail than a shore that they're joined to.
+      (one, other) = (rings[offer.one], rings[offer.other])
+      kept = max(max(one.size, other.size), max(limits.for_one_polygon(), 16))
+      rings[offer.one] = bayed_outline(neck.join(one, other, census), kept, census)
+      rings[offer.other].clear()
+    }
+
+    rings.retain(ring => not ring.is_empty())
+  }
+
+  rings
 }
 
 // What one polygon is drawn around. No two have had the same id.
@@ -60,18 +95,18 @@ fn Stage.shared_out(self) -> (F64, Polygons)? {
   (rungs.sum(rung => rung.cost), rungs.map(rung => rung.ring))
 }
 
-// Up to this many parts, a round makes one join.
-const few_parts = 16
-
 // A join frees corners or needs more, and they're worth what they'd save in the other polygons.
 fn Stage.join_some(edit self, census: Census) {
-  rate = shares.corner_rate(@parts.map(part => part.ladder), @total())
+  // Until joins have freed some, the rate would be that of the best corner of all, which would make
+  // the largest bay look worthless.
+  rate = shares.corner_rate(@parts.map(part => part.ladder), max(@total(), 5 * @parts.size))
   var offers = List<Offer>()
   for (i, j) in neighbours.pairs(@parts.map(part => part.ring)) {
     key = (@parts[i].id, @parts[j].id)
     if not @joins.has(key) {
-      @joins[key] =
-        Part(@next_id, joined(@parts[i].ring, @parts[j].ring, @limits, census), @limits, census)
+      ring =
+        bayed_outline(neck.join(@parts[i].ring, @parts[j].ring, census), detail(@limits), census)
+      @joins[key] = Part(@next_id, ring, @limits, census)
       @next_id += 1
     }
 
@@ -100,10 +135,6 @@ fn Stage.cost_after(self, offer: Offer) -> F64? {
   parts.push(@joins[(offer.one, offer.other)])
   rungs = try shares.share_out(parts.map(part => part.ladder), @total())
   rungs.sum(rung => rung.cost)
-}
-
-fn joined(one: List<Point>, other: List<Point>, limits: Limits, census: Census) -> List<Point> {
-  bayed_outline(neck.join(one, other, census), detail(limits), census)
 }
 
 type Offer { loss: F64, one: Int, other: Int }

@@ -1,6 +1,6 @@
 // The best polygon that's known around one ring for each number of corners, and what each costs.
 import ./census { Census }
-import ./geometry { CornerLimit, Point, ring_bounds }
+import ./geometry { CornerLimit, Point, hull, ring_bounds }
 import ./legacy
 import ./price
 import ./simplify
@@ -12,17 +12,18 @@ pub type Ladder = List<Rung>
 
 // Every rung holds the ring, is on the grid and is within the limit. From four up, there's a rung.
 pub fn around(ring: [Point], limit: CornerLimit, census: Census) -> Ladder {
-  (bounds, hull) = (ring_bounds(ring), legacy.hull(ring))
+  (bounds, convex) = (ring_bounds(ring), hull(ring))
   var rings: List<List<Point>> = [bounds.corners()]
 
   // With few corners the search does better from the hull, and it can't always reach a triangle.
   rings.append(simplify.stages(ring, limit, census))
-  if hull.size < ring.size { rings.append(simplify.stages(hull, limit, census)) }
-  rings.push(legacy.convex_outline(hull, 3))
+  if convex.size < ring.size { rings.append(simplify.stages(convex, limit, census)) }
+  rings.push(legacy.convex_outline(convex, 3))
 
   grid = census.grid()
   rings.retain(each => each.size <= limit and each.all(point => grid.has(point)))
-  var rungs = rings.map(each => Rung { ring: each, cost: price.of_polygon(each, census) })
+  costs = price.of_polygons(rings, census)
+  var rungs = List.filled_by(rings.size, i => Rung { ring: rings[i], cost: costs[i] })
   rungs.sort_by(rung => (rung.ring.size, rung.cost))
 
   var ladder = List<Rung>()

@@ -62,9 +62,6 @@ pub fn convex_outline(ring: [Point], limit: CornerLimit) -> List<Point> {
   Legacy.convex_outline(ring, limit)
 }
 
-// The convex hull of three points or more, which aren't all on one line.
-pub fn hull(points: [Point]) -> List<Point> { convex_outline(points, points.size) }
-
 // The old method's polygon for each trace.
 pub fn convex_outlines(traces: [List<Point>], limit: CornerLimit) -> List<List<Point>> {
   claim has_outlined(result, traces, limit)

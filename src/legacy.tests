@@ -1,4 +1,4 @@
-import ./geometry { turn }
+import ./geometry { hull, turn }
 import ./samples { drawn, in_cells, model_fits, scattered, tight_limits }
 
 test "a grid with no marks has no patches" { expect trace(drawn("..\n..")).is_empty() }
@@ -134,4 +134,9 @@ test "each lower limit is tried, down to 4 and no further" {
     each((16, [8, 8]), (15, [7, 7]), (11, [5, 5]), (8, [4, 4]), (7, [7]), (4, [4]))
   limits = Limits(each(8, Int.max_value()), total: total)
   expect fitted_outlines(traces, limits).map(ring => ring.size) == sizes
+}
+
+test "the program's own hull is the C module's" (seed: Int) {
+  points = trace(scattered(seed, 14)).flat_map(ring => ring)
+  if not points.is_empty() { expect hull(points) == convex_outline(points, points.size) }
 }

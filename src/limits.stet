@@ -36,3 +36,8 @@ pub fn Limits.has_room_for(self, outline: [List<Point>]) -> Bool {
 
 // The most corners that any one polygon can have.
 pub fn Limits.for_one_polygon(self) -> CornerLimit { min(@corners, @total else @corners) }
+
+// How many polygons of four corners there's room for.
+pub fn Limits.polygon_room(self) -> Int {
+  min(@polygons else Int.max_value(), (@total else Int.max_value()) / 4)
+}

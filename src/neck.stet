@@ -1,7 +1,6 @@
 // Joins two rings into one, by a thin neck across the gap where it's cheapest.
 import ./census { Census }
-import ./geometry { Edge, Point, cell_steps, edge_at, turn }
-import ./legacy
+import ./geometry { Edge, Point, cell_steps, edge_at, hull, turn }
 import ./price
 import ./union { edges_of }
 
@@ -13,8 +12,8 @@ pub fn join(one: List<Point>, other: List<Point>, census: Census) -> List<Point>
   ends = [gap.from, gap.to]
     .flat_map(end => end.neighbourhood(2))
     .filter(point => holds(one, point) or holds(other, point))
-  if has_area(ends) {
-    neck = legacy.hull(ends)
+  neck = hull(ends)
+  if neck.size >= 3 {
     if union.outer_boundary([one, other, neck]) is some(ring)
         and holds(ring, one[0])
         and holds(ring, other[0]) {
@@ -22,11 +21,7 @@ pub fn join(one: List<Point>, other: List<Point>, census: Census) -> List<Point>
     }
   }
 
-  legacy.hull(one + other)
-}
-
-fn has_area(points: [Point]) -> Bool {
-  points.any(point => turn(points[0], points[points.size - 1], point) != 0)
+  hull(one + other)
 }
 
 // Whether the point is inside the ring or on it.

@@ -1,5 +1,6 @@
 import ./cover
 import ./crossing
+import ./legacy
 import ./outward
 import ./people { People }
 import ./samples { drawn, in_cells, model_count, peopled, scattered, settled }

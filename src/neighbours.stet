@@ -7,6 +7,7 @@ const shifts = [0, 0x155_5555, 0x2aa_aaaa]
 
 // Returns pairs of indexes, with the lower first. They link all the rings together.
 pub fn pairs(rings: [List<Point>]) -> List<(Int, Int)> {
+  reach = if rings.size <= 6 { 3 } else { 1 }  // Among a few rings, more pairs cost little.
   var found = Set<(Int, Int)>()
   for shift in shifts {
     var visits = List<(Int, Int)>()
@@ -19,7 +20,7 @@ pub fn pairs(rings: [List<Point>]) -> List<(Int, Int)> {
     visits.sort_by_int(visit => visit.0)
     visits.dedup_by(visit => visit.1)
     for i, (_, one) in visits {
-      for _, (_, other) in visits[i + 1..].first_items(2) {
+      for _, (_, other) in visits[i + 1..].first_items(reach) {
         if one != other { found.add((min(one, other), max(one, other))) }
       }
     }

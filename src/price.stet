@@ -45,7 +45,19 @@ pub fn of_edge(edge: Edge, census: Census) -> F64 {
 
 // A corner has to spare somebody, or a cell of empty ground, to be worth having.
 pub fn of_polygon(ring: [Point], census: Census) -> F64 {
+  of_edges(ring, edge => of_edge(edge, census))
+}
+
+// The same for polygons that share most of their edges.
+pub fn of_polygons(rings: [List<Point>], census: Census) -> List<F64> {
+  var known = Map<Edge, F64>()
+  rings.map(
+    ring => of_edges(ring, edge => known.get_or_insert_by(edge, () => of_edge(edge, census)))
+  )
+}
+
+fn of_edges(ring: [Point], cost_of: fn(Edge) -> F64) -> F64 {
   var cost = least_density * F64(ring.size)
-  for i in 0..ring.size { cost += of_edge(edge_at(ring, i), census) }
+  for i in 0..ring.size { cost += cost_of(edge_at(ring, i)) }
   cost
 }
