@@ -3,10 +3,9 @@
 import ./census { Census }
 import ./cover
 import ./cut
-import ./geometry { Bounds, CornerLimit, Point, cell_steps }
+import ./geometry { CornerLimit, Point }
 import ./land { Land }
 import ./marks { Marks }
-import ./raster { Span }
 import ./simplify { bayed_outline }
 import ./tally { Tally }
 
@@ -27,7 +26,7 @@ pub fn draw(
   // A trace starts at its patch's first cell. Land within an interior has none yet.
   by_start = Map.of_pairs(List.filled_by(traces.size, i => (traces[i][0], i)))
   drawings = lands.map(land => {
-    start = bounds_of(land.cells[0]).corners()[0]
+    start = land.cells[0].bounds().corners()[0]
     Drawing {
       whole: if by_start.get(start) is some(i) {
         wholes[i]
@@ -48,15 +47,6 @@ pub fn draw(
   }
 }
 
-fn bounds_of(span: Span) -> Bounds {
-  Bounds {
-    west: span.start * cell_steps,
-    south: span.row * cell_steps,
-    east: span.end * cell_steps,
-    north: (span.row + 1) * cell_steps,
-  }
-}
-
 // One land's polygon, and those that may stand in for it.
 data Drawing { whole: List<Point>, pieces: Polygons? }
 
@@ -72,7 +62,7 @@ fn draw_pieces(land: Land, limit: CornerLimit, census: Census) -> Polygons? {
 
   var inland = Set<Point>()
   for hole in land.holes {
-    for span in hole { inland.extend(bounds_of(span).corners()) }
+    for span in hole { inland.extend(span.bounds().corners()) }
   }
 
   var ways = cut.Direction.all.map(direction => {

@@ -70,3 +70,20 @@ pub fn EdgeTree.all_met_by(self, probe: Edge) -> List<Edge> {
 
   met
 }
+
+// Whether the bounds of some edge pass a test, which any larger bounds must pass too.
+pub fn EdgeTree.any_bounds(self, passes: fn(Bounds) -> Bool) -> Bool {
+  var node = 1
+  while 0 < node < @bounds.size {
+    if @bounds[node] is some(bounds) and passes(bounds) {
+      if node >= @edges.size { return true }
+      node *= 2
+    } else {
+      // On to the next sibling, of this node or the nearest above it.
+      while node % 2 == 1 { node /= 2 }
+      if node > 0 { node += 1 }
+    }
+  }
+
+  false
+}

@@ -9,6 +9,7 @@ import ./limits { Limits }
 import ./marks { Marks }
 import ./people { People }
 import ./simplify { bayed_outline }
+import ./tighten
 
 type Polygons = List<List<Point>>
 
@@ -49,7 +50,11 @@ pub fn draw(
     tries.filter_map(outline => outline).sorted_by(outline => census.needlessly_warned(outline))
   best = outlines.first_where(outline => cover.first_left_out(outline, marks) is none)
     else return [around_all]
-  cover.without_spares(best, marks)
+
+  // Tightening goes by an estimate of the people, so it's judged again by the count.
+  tight = tighten.tightened(best, marks, census)
+  is_better = census.needlessly_warned(tight) < census.needlessly_warned(best)
+  cover.without_spares(if is_better { tight } else { best }, marks)
 }
 
 // Each interior takes a polygon to keep out. Those that are too small to spare a fiftieth of the

@@ -1,7 +1,7 @@
 // Finds the cells whose centres a polygon covers.
 part proofs/raster
 
-import ./geometry { Edge, Point, boundary, cell_steps, edge_at }
+import ./geometry { Bounds, Edge, Point, boundary, cell_steps, edge_at }
 import ./marks { Cell, Index, Side, grid_bounds, max_side }
 
 // The edge crosses the ray that runs east from a cell's centre. This counts in half steps.
@@ -43,6 +43,15 @@ pub spec fn covers_centre(edges: [Edge], cell: Cell) -> Bool {
 pub data Span { row: Index, start: Int, end: Int }
 
 pub spec fn Span.has(self, cell: Cell) -> Bool { @row == cell.row and @start <= cell.column < @end }
+
+pub fn Span.bounds(self) -> Bounds {
+  Bounds {
+    west: @start * cell_steps,
+    south: @row * cell_steps,
+    east: @end * cell_steps,
+    north: (@row + 1) * cell_steps,
+  }
+}
 
 // Where a cell's centre is along either axis. It's in half steps, since it falls between two steps.
 pub fn centre(index: Index) -> Int { (2 * index + 1) * cell_steps }

@@ -1,0 +1,129 @@
+// Moves an outline's corners to where it warns fewer people. The search only ever adds ground, so
+// its edges stay where they suited corners that have since gone.
+import random
+import ./census { Census }
+import ./edge_tree { EdgeTree }
+import ./geometry { Bounds, Edge, Point, cell_steps, doubles_back, edge_at, ring_bounds, turn }
+import ./groups
+import ./marks { Marks }
+import ./price
+import ./union { edges_of }
+
+// A round tries one move at each corner, and takes time for each edge and each row that it crosses.
+// So a long outline gets fewer rounds, which keeps this to a few seconds.
+fn rounds_for(outline: [List<Point>]) -> Int {
+  edges = outline.flat_map(ring => edges_of(ring))
+  work = edges.sum(edge => 50 + (edge.to.y - edge.from.y).abs() / cell_steps)
+  min(1000, 20_000_000 / work)
+}
+
+// Each polygon keeps its number of corners and its marked cells, and stays simple and on the grid.
+pub fn tightened(
+  take outline: List<List<Point>>,
+  marks: Marks,
+  census: Census,
+) -> List<List<Point>> {
+  // The tree has a diagonal of each span, for the sake of its bounds.
+  marked = EdgeTree(groups.spans_of(marks, true).map(span => {
+    corners = span.bounds().corners()
+    Edge { from: corners[0], to: corners[2] }
+  }))
+
+  // The moves are random, but the same in every run.
+  var rng = random.new(0)
+  rounds = rounds_for(outline)
+  for edit ring in outline {
+    for _ in 0..rounds {
+      for at in 0..ring.size { try_move(edit ring, at, edit rng, marked, census) }
+    }
+  }
+
+  outline
+}
+
+// Moves one corner or both ends of its edge, if that's safe and cheaper.
+fn try_move(edit ring: [Point], at: Int, edit rng: random.Rng, marked: EdgeTree, census: Census) {
+  next = (at + 1) % ring.size
+  (a, b, c, d) =
+    (ring[(at + ring.size - 1) % ring.size], ring[at], ring[next], ring[(at + 2) % ring.size])
+
+  // Sliding corners along the edges beside them leaves those edges where they were.
+  reach = 0.5.pow(1.0 + 8.0 * rng.float())
+  (new_b, new_c) = match rng.below(4) {
+    0 => (slide(b, a, reach, edit rng), c)
+    1 => (slide(b, c, reach, edit rng), c)
+    else => (slide(b, a, reach, edit rng), slide(c, d, reach, edit rng))
+  }
+
+  if not census.grid().has(new_b) or not census.grid().has(new_c) { return }
+  (before, after) = ([a, b, c, d], [a, new_b, new_c, d])
+  if cost(after, census) >= cost(before, census) { return }
+
+  // One corner moves and then the other, in either order.
+  is_safe = (loses_no_mark(a, b, c, new_b, marked) and loses_no_mark(new_b, c, d, new_c, marked))
+    or (loses_no_mark(b, c, d, new_c, marked) and loses_no_mark(a, b, new_c, new_b, marked))
+  if not is_safe { return }
+
+  ring[at] = new_b
+  ring[next] = new_c
+  if not [at + ring.size - 1, at, next].all(index => stays_apart(ring, index % ring.size)) {
+    ring[at] = b
+    ring[next] = c
+  }
+}
+
+// A point on the line through two corners, near the first. It may be a step off, since few whole
+// points are on that line.
+fn slide(corner: Point, toward: Point, reach: F64, edit rng: random.Rng) -> Point {
+  point = Edge { from: corner, to: toward }.at(reach * (2.0 * rng.float() - 1.0))
+  if rng.chance(0.5) { return point }
+  Point { x: point.x + rng.between(-1, 1), y: point.y + rng.between(-1, 1) }
+}
+
+fn cost(path: [Point], census: Census) -> F64 {
+  var total = 0.0
+  for i in 1..path.size {
+    total += price.of_edge(Edge { from: path[i - 1], to: path[i] }, census)
+  }
+
+  total
+}
+
+// Moving b sweeps two triangles. The ring gains one that runs counterclockwise, and loses the other
+// kind.
+fn loses_no_mark(a: Point, b: Point, c: Point, moved: Point, marked: EdgeTree) -> Bool {
+  [[a, b, moved], [b, c, moved]].all(triangle => {
+    turn(triangle[0], triangle[1], triangle[2]) <= 0
+      or not marked.any_bounds(bounds => enters(triangle, bounds))
+  })
+}
+
+// Whether a counterclockwise triangle and a rectangle share more than their borders.
+fn enters(triangle: [Point; 3], bounds: Bounds) -> Bool {
+  around = ring_bounds(triangle)
+  around.west < bounds.east
+    and bounds.west < around.east
+    and around.south < bounds.north
+    and bounds.south < around.north
+    and [0, 1, 2].all(i => {
+      Edge { from, to } = edge_at(triangle, i)
+      leftmost = Point {
+        x: if to.y > from.y { bounds.west } else { bounds.east },
+        y: if to.x > from.x { bounds.north } else { bounds.south },
+      }
+
+      turn(from, to, leftmost) > 0
+    })
+}
+
+// The edge meets no other but its two neighbours, and those only at its ends.
+fn stays_apart(ring: [Point], index: Int) -> Bool {
+  edge = edge_at(ring, index)
+  if doubles_back(ring[(index + ring.size - 1) % ring.size], edge.from, edge.to) { return false }
+  if doubles_back(edge.from, edge.to, ring[(index + 2) % ring.size]) { return false }
+  for offset in 2..ring.size - 1 {
+    if edge.meets(edge_at(ring, (index + offset) % ring.size)) { return false }
+  }
+
+  true
+}
