@@ -110,3 +110,16 @@ test "a large island among many specks keeps its interior out" {
   population = List.filled_by(3200, i => People.units(if i % 80 < 40 { 1000 } else { 1 }))
   expect model_count(new_outline(marks, population, Limits(8, total: 20)), marks, population) < 2
 }
+
+// The gaps have 0, 60, 500, 4, 6, 200 and 3,000 people in each row, and crowds live all around.
+test "a join isn't chosen just because it would leave room for triangles" {
+  row = [
+    200, 200, 50, 50, 50, 0, 0, 50, 50, 10, 10, 10, 10, 10, 10, 50, 50, 50, 50, 100, 100, 100, 100,
+    100, 50, 50, 1, 1, 1, 1, 50, 50, 50, 3, 3, 50, 100, 100, 50, 50, 50, 1000, 1000, 1000, 50, 50,
+    200, 200,
+  ]
+  people = List.filled_by(288, i => if 2 <= i / 48 < 4 { row[i % 48] } else { 200 })
+  marks = Marks { columns: 48, rows: 6, cells: people.map(count => count == 50) }
+  population = people.map(count => People.units(1000 * count))
+  expect model_count(new_outline(marks, population, Limits(4, total: 16)), marks, population) == 140
+}

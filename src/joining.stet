@@ -115,7 +115,8 @@ fn Stage.join_some(edit self, census: Census) {
   }
 
   // That's only an estimate, so among few parts each join is tried with the corners shared afresh.
-  if @parts.size <= few_parts {
+  // It's too soon for that while only triangles would fit, since more joins are still to come.
+  if @parts.size <= few_parts and 4 * (@parts.size - 1) <= @total() {
     tried = offers.filter_map(offer => @cost_after(offer).map(loss => Offer { ..offer, loss }))
     if not tried.is_empty() { offers = tried }
   }

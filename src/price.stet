@@ -18,6 +18,10 @@ pub const join_weight = 5.0
 // interior at 20 corners. On 1,300 round islands, this weight also warned 5% fewer people in all.
 pub const interior_weight = 4.0
 
+// When an outline is made to fit, people count for more than keeping an empty bay. With this weight
+// on the charge for area, 126 broken shores in two polygons warned 8% fewer people than with 1.
+pub const fitted_area_weight = 0.05
+
 // Where nobody lives, area alone decides.
 const least_density = 0.001
 

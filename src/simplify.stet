@@ -51,7 +51,7 @@ fn search(
 pub fn stages(trace: [Point], limit: CornerLimit, census: Census) -> List<List<Point>> {
   var found = List<List<Point>>()
   for room in [census.grid(), ring_bounds(trace)] {
-    var ring = Ring(trace, census, Set()), most = limit
+    var ring = Ring(trace, census, Set(), price.fitted_area_weight), most = limit
     while most >= 3 {
       ring.reduce(most, room, census)
       if ring.size > most { break }
@@ -104,7 +104,7 @@ type Ring {
   was_hemmed_in: Bool = false,
 }
 
-fn Ring.new(trace: [Point], census: Census, inland: Set<Point>) -> Ring {
+fn Ring.new(trace: [Point], census: Census, inland: Set<Point>, area_weight: F64 = 1.0) -> Ring {
   points = outward.open_pinches(trace)
   size = points.size
   edges = List.filled_by(size, i => edge_at(points, i))
@@ -120,7 +120,7 @@ fn Ring.new(trace: [Point], census: Census, inland: Set<Point>) -> Ring {
     size,
     edges: EdgeTree(edges),
     reach: reach_around(bounds),
-    area_price: price.area_price(points, bounds, census),
+    area_price: area_weight * price.area_price(points, bounds, census),
   }
 
   for position in 0..size { ring.propose(position, census) }
