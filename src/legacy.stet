@@ -85,7 +85,9 @@ pub fn fitted_outlines(traces: [List<Point>], limits: Limits) -> List<List<Point
   // The C module drops corners in the same order whatever its limit, so a lower one never has more.
   while high - low > 1 {
     invariant has_outlined(best, traces, low) and fits(best, limits)
-    invariant is_too_long(traces, high, limits)
+    invariant is_too_long(traces, high, limits) and is_too_long(traces, limits.corners, limits)
+    invariant 4 <= low < high <= limits.corners or low == limits.corners
+    invariant high <= limits.corners
 
     middle = low + (high - low) / 2
     polygons = convex_outlines(traces, middle)
