@@ -7,7 +7,7 @@ import random
 import subprocess
 
 
-def advise(columns, rows, is_marked, limit):
+def advise(columns, rows, is_marked, limit, *options):
     header = f"ncols {columns}\nnrows {rows}\nxllcorner 116.9\nyllcorner 4.5\ncellsize 0.0083333\n"
     with open("marks", "w") as marks, open("people", "w") as people:
         marks.write(header)
@@ -15,7 +15,7 @@ def advise(columns, rows, is_marked, limit):
         for y in range(rows):
             marks.write(" ".join("01"[is_marked(x, y)] for x in range(columns)) + "\n")
 
-    command = [os.environ["PROGRAM"], "marks", "people", "--corners", str(limit)]
+    command = [os.environ["PROGRAM"], "marks", "people", "--corners", str(limit), *options]
     output = subprocess.run(command, check=True, stdout=subprocess.PIPE, timeout=120).stdout
     advisory = json.loads(output)
     return advisory["old"]["needlessly_warned"], advisory["new"].get("needlessly_warned")
@@ -37,6 +37,14 @@ def is_on_ragged_island_shore(x, y):
 
 
 old, new = advise(1200, 2000, is_on_ragged_island_shore, 20)
+assert new < old / 4, (old, new)
+
+
+def is_on_broken_shore(x, y):
+    return y % 300 > 20 and is_on_ragged_bay_shore(x, y)
+
+
+old, new = advise(1200, 2000, is_on_broken_shore, 20, "--total", "20")
 assert new < old / 4, (old, new)
 
 # 10,000 small rings, each of which is cut, and then one ring as long as a grid can be.

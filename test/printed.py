@@ -67,17 +67,22 @@ def covers(ring, point):
     return winding != 0
 
 
-def check(seed, limit, level):
+def check(seed, limit, level, total=None, polygons=None):
     """The marks are a ragged ring, whose centre is in the row `level`."""
     rng = random.Random(seed)
     marks = [
         [int(abs(math.hypot(x - 14, y - level) - 10) < 2 + rng.gauss(0, 1)) for x in range(COLUMNS)]
         for y in range(ROWS)
     ]
+    if total or polygons:
+        marks = [[mark * (x % 7 < 5) for x, mark in enumerate(row)] for row in marks]
     people = [[rng.randrange(500) for _ in range(COLUMNS)] for _ in range(ROWS)]
     write_grid("marks", marks)
     write_grid("people", people)
     command = [os.environ["PROGRAM"], "marks", "people", "--corners", str(limit)]
+    for option, value in [("--total", total), ("--polygons", polygons)]:
+        if value:
+            command += [option, str(value)]
     output = subprocess.run(command, check=True, capture_output=True).stdout
     advisory = json.loads(output, parse_float=Fraction)
 
@@ -92,6 +97,8 @@ def check(seed, limit, level):
         assert 3 <= len(ring) <= limit and is_simple(ring), (seed, limit)
         rings.append(ring)
 
+    assert not total or sum(map(len, rings)) <= total, (seed, total)
+    assert not polygons or len(rings) <= polygons, (seed, polygons)
     if advisory["published"] == "new":
         assert all(0 <= x <= COLUMNS and 0 <= y <= ROWS for ring in rings for x, y in ring)
 
@@ -119,3 +126,8 @@ assert {advisory["published"] for advisory in bays} == {"old", "new"}
 islands = [check(seed, limit, 11) for seed, limit in enumerate(LIMITS)]
 for advisory in islands[-3:]:
     assert advisory["new"]["needlessly_warned"] < advisory["old"]["needlessly_warned"] / 2
+
+# The ring is broken into patches, which have to be joined to fit.
+TIGHT = [(3, 4, None), (4, 9, None), (8, None, 1), (12, 20, 2), (20, 20, None), (40, None, 1)]
+broken = [check(seed, limit, 11, total, most) for seed, (limit, total, most) in enumerate(TIGHT)]
+assert all(advisory["published"] == "new" for advisory in broken[-3:])
