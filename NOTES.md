@@ -56,6 +56,12 @@ None.
 - If the search can't reach a limit of 4 or more, the patch gets its bounding rectangle.
 - A change's cost is the people it adds plus a charge for its area, so an empty bay is kept too.
   Along a large interior it's four times that, so a cut patch fits its outer shore less closely.
+- When the new outline is made to fit, people outweigh area, so an empty bay is the first to go. It
+  may use fewer corners or polygons than there's room for, and a polygon may be a triangle.
+- In such an outline a patch isn't cut if its interiors are too small to matter: each has fewer
+  people than a fiftieth of those warned, divided by the polygons of four corners that there's room
+  for.
+- At `--corners 3`, an outline that fits is unchanged even if it then fails a check.
 - A ring's first corner is repeated at its end, as GeoJSON requires, and counts once.
 - Corners stand at 25ths of a cell, and are printed exactly, in the marks grid's own coordinates.
   Rounding them can cut into a marked cell. Nothing is reprojected or wrapped at 180 degrees.

@@ -28,6 +28,21 @@ off within its last number, as from 0.5 to 0.
 corners to follow a bay, and the old outline usually wins. It also tends to win around a bay where
 nobody lives, since keeping that bay spares nobody.
 
+Two more options limit the whole advisory. Either or both may be given, beside `--corners`.
+
+| Option | Meaning |
+|-|-|
+| `--total N` | The most corners in all the polygons, from 4 up. A shared corner counts in each |
+| `--polygons N` | The most polygons, from 1 up |
+
+An outline that already fits is unchanged. Otherwise:
+- The old one is drawn at the highest lower `--corners` that fits, down to 4. If none does, it's one
+  convex polygon around all the marks.
+- The new one joins patches where that warns the fewest people, and gives the corners to the
+  polygons where they spare the most. A joined polygon still follows bays, as far as the limits
+  allow. With corners to spare, it may cross a gap by a neck that's as thin as a 25th of a cell, so
+  don't round its coordinates.
+
 The grids may be cropped to the marks. Nobody can be counted beyond them, so the new outline stays
 on the grid, which can take a few more corners than with a wide margin. The old one may go beyond.
 
@@ -40,7 +55,8 @@ The output is a GeoJSON FeatureCollection of the published polygons, with these 
 
 | Member | Meaning |
 |-|-|
-| `corner_limit` | The limit that was given |
+| `corner_limit` | The limit that was given for each polygon |
+| `total_limit`, `polygon_limit` | `--total` and `--polygons`, each only if it was given |
 | `published` | `"new"` or `"old"` |
 | `old`, `new` | `{"needlessly_warned": 9364}`, or `{"failed_check": "…"}` |
 | `reaches_beyond_grid` | Whether a published polygon goes outside the grid, as only old ones may |
@@ -53,15 +69,22 @@ and an island's shore there took 12 s and 3 GB. 4 million cells of pure noise to
 checks slow down with the square of a polygon's corners, which shows from about 10,000. The search
 is slow on a patch of hundreds of long, thin, slanting teeth: a million cells of those took 30 s.
 
+Making an outline fit takes longer. Down to 40 corners, 5,000 patches on a million cells took 1 to 4
+s, 250,000 took 20 s, 4 million cells of noise 60 s, and a broken shore on 240 million cells 33 s.
+The time grows with the rows that a polygon spans, so 5,000 patches on 300,000 rows took 35 s. It
+grows with the room too: those on a million cells took up to 40 s at `--total 4000`, and 100 s as
+one polygon of 60,000 corners.
+
 ## How far to trust it
 The proofs are about runs that finish. They don't rule out a crash, or running out of memory.
 
 **Checked on every run, by checks that are proved.** Whatever the C module or the new method
-draws, and however a patch is cut, an advisory can only be made if:
+draws, and however patches are cut or joined, an advisory can only be made if:
 - Every marked cell lies wholly inside one of its polygons. That is, the cell's centre is inside by
   the even-odd rule, and no point of any edge is within the cell.
 - No polygon crosses or touches itself.
-- No polygon has more corners than the limit.
+- No polygon has more corners than `--corners`.
+- It has no more corners in all than `--total`, and no more polygons than `--polygons`.
 - If it's the new outline, every corner is on the grid.
 
 **Proved:**
@@ -69,11 +92,14 @@ draws, and however a patch is cut, an advisory can only be made if:
   The fault that's found in a bad one is really there.
 - *The counts.* Each is the people in the unmarked cells whose centres are inside a polygon or on
   its edge, with each cell counted once. Nobody beyond the grid is counted.
-- *The fallback.* The old outline is the C module's answer for these marks and this limit. When it
-  passes the checks, it's published exactly if the new one fails them or has a higher count. So the
-  published count is then never above the old one's. A published new outline warns no cell beyond
-  the grid, so it's no worse whoever lives there. Once the grids are read, an advisory is refused
-  only if both outlines fail.
+- *The old outline.* It's the C module's answer for these marks and `--corners`, if that fits.
+  Otherwise it's the answer at a lower limit, from 4 up, that fits where the next one up doesn't.
+  It's only made one polygon, within both limits on corners, if the answer at 4 doesn't fit either
+  (or at 3, if that was given).
+- *The fallback.* When the old outline passes the checks, it's published exactly if the new one
+  fails them or has a higher count. So the published count is then never above the old one's. A
+  published new outline warns no cell beyond the grid, so it's no worse whoever lives there. Once
+  the grids are read, an advisory is refused only if both outlines fail.
 - *Reading.* If the files are accepted, each cell's mark and people come from that cell's own value
   in the file that was named for them. The grid's size and place are those in the marks file's
   header, to 20 decimal places, and the population grid's sides are within a hundredth of a cell of
@@ -86,7 +112,13 @@ draws, and however a patch is cut, an advisory can only be made if:
 **Only tested:**
 - That valid files are accepted, and the messages and exit codes for those that aren't.
 - That the old method draws a convex outline that passes, and that the new one's passes from
-  4 corners up.
+  4 corners up, however tight the other limits are.
+- That the old outline's lower limit is the highest that fits. It's compared with trying them all.
+- That a new outline that fits is unchanged, and how well one that doesn't is made to. The joins are
+  greedy, and may not be the best. On generated shores in 3 to 8 patches, it has to warn no more
+  than at the highest `--corners` that fits. At `--corners 20 --total 20` it has to warn at most two
+  thirds as many as the old outline, summed over the shores.
+- That 5,000 patches on 1,000 by 1,000 cells come down to 40 corners in under 10 seconds.
 - That time keeps in step with the length of a straight, regular shore.
 - That the new method keeps large bays. It's a greedy search, and may not find the best outline.
   It's compared with a slow model of the same search. On generated coasts, it has to keep over three
@@ -99,7 +131,7 @@ draws, and however a patch is cut, an advisory can only be made if:
   warn fewer people.
 - The output's other members, and the summary. That includes the text of the two counts.
 
-test/printed.py also checks the four rules and the published count again, on the built program's
+test/printed.py also checks the five rules and the published count again, on the built program's
 output, in exact fractions.
 
 NOTES.md has the open questions and the smaller rules.
