@@ -1,7 +1,9 @@
 # Notes
 
 ## Open questions about the spec
-None.
+- **How thin may a joined polygon be?** The ticket asks for as few people as can be, and gives no
+  least width. So with corners to spare, two patches may be joined by a neck of a 25th of a cell.
+  That keeps every rule as printed, but the polygon could touch itself if its corners were rounded.
 
 ## Rules that must always hold
 1. Nobody in danger is left out: every marked cell lies wholly inside a published polygon.
