@@ -1,9 +1,10 @@
 # Notes
 
 ## Open questions about the spec
-- **How thin may a joined polygon be?** The ticket asks for as few people as can be, and gives no
-  least width. So with corners to spare, two patches may be joined by a neck of a 25th of a cell.
-  That keeps every rule as printed, but the polygon could touch itself if its corners were rounded.
+- **May the new outline leave the grid for the sake of `--decimals`?** If a marked cell lies beyond
+  the last short coordinate on the grid, as on a grid that's cropped to its marks, no short outline
+  can hold that cell and stay on the grid. Rule 8 is kept: the new outline fails with "a corner has
+  too many decimals", and the old one goes out. A margin around the marks avoids that.
 
 ## Rules that must always hold
 1. Nobody in danger is left out: every marked cell lies wholly inside a published polygon.
@@ -18,7 +19,8 @@
    a bay is lost if keeping it warns more people. Over three quarters of each wide, open bay has to
    stay out, given 12 corners and 8 more for each bay. A winding inlet may need more corners.
 8. The new outline stays on the grid, or fails a check. A corner on the grid's edge is on it. From
-   4 corners up there's always room, so it has to pass, however tight the other limits are.
+   4 corners up there's always room, so it has to pass, however tight the other limits are. With
+   `--decimals`, there's room if a rectangle with short corners holds the marks and is on the grid.
 9. The new outline keeps each large interior out, as far as the corners allow. On a round island
    with evenly spread people, at 20 corners, over three quarters of the interior's people stay
    unwarned. Rules 1 to 4 hold however a patch is cut, and for marked cells within an interior.
@@ -32,7 +34,15 @@
     warn as few people as it can. On winding shores in several patches, it warns no more than it
     would at the highest `--corners` that fits. Summed over such shores, at `--corners 20 --total
     20`, it warns at most two thirds as many as the old outline.
-14. Bringing 5,000 patches on a million cells down to 40 corners takes under 10 seconds.
+14. Bringing 5,000 patches on 1,000 by 1,000 cells down to 40 corners takes under 10 seconds.
+15. With `--decimals N`, no published coordinate has more than N decimal places, whichever outline
+    goes out. Rules 1 to 6 hold for the coordinates as they're printed.
+16. An outline whose coordinates are already that short is unchanged. Any other is drawn as usual,
+    and then its corners move. Rules 7 and 9 to 13 are about that drawing, and yield only as far as
+    the corners have to move.
+17. Moving them costs little. Take shores with people all about, cells of 0.000833333333 degrees and
+    five unmarked cells on every side. Summed over those, at `--corners 20 --total 20`, `--decimals
+    4` warns at most a tenth more people needlessly.
 
 ## Other rules
 - Any value above zero marks a cell. Marked cells that share a side or a corner are one patch.
@@ -45,7 +55,8 @@
 - Without `--total` or `--polygons`, scattered marks can make a long advisory.
 - A corner that two polygons share counts in each.
 - An outline that doesn't fit fails a check, after the others: first for its corners in all, and
-  then for its polygons.
+  then for its polygons. The check on decimals comes last of all.
+- A joined polygon has no least width.
 - A cell's people are warned if its centre is inside a polygon or on its edge.
 - If both outlines fail a check, nothing is published. If only the old one does, the new one is.
 - Cuts run along the grid's lines, from an interior's ends: all west and east in a patch, or all
@@ -65,8 +76,9 @@
   for.
 - At `--corners 3`, an outline that fits is unchanged even if it then fails a check.
 - A ring's first corner is repeated at its end, as GeoJSON requires, and counts once.
-- Corners stand at 25ths of a cell, and are printed exactly, in the marks grid's own coordinates.
-  Rounding them can cut into a marked cell. Nothing is reprojected or wrapped at 180 degrees.
+- Corners stand at 25ths of a cell unless `--decimals` moves them, and are printed exactly, in the
+  marks grid's own coordinates. Rounding them by hand can cut into a marked cell. Nothing is
+  reprojected or wrapped at 180 degrees.
 - A cell with no data is unmarked, or has nobody in it. Any other negative value is refused.
 - A cell has no data if it holds the NODATA_value, or exactly the nearest 32-bit float to it.
 - A cell's value is read as the nearest 64-bit float, so one as small as 1e-400 is zero.
