@@ -8,6 +8,7 @@ import ./crossing
 import ./fit
 import ./geometry { Point, boundary, cell_steps }
 import ./land
+import ./lattice { steps }
 import ./legacy
 import ./limits { Limits, corners_in, fits }
 import ./marks { Cell, Marks, grid_bounds }
@@ -18,7 +19,7 @@ import ./raster
 pub type Outline = List<List<Point>>
 
 pub spec fn is_safe(outline: Outline, marks: Marks, limits: Limits) -> Bool {
-  cover.leaves_nobody_out(outline, marks)
+  cover.leaves_nobody_out(outline, steps, marks)
     and every ring in outline {
       crossing.never_crosses_itself(ring) and ring.size <= limits.corners
     }
@@ -71,10 +72,10 @@ pub spec fn is_fair(
 ) -> Bool {
   match verdict {
     :passed(count) => passes(method, outline, marks, limits)
-      and count.units == needless_count(outline, marks, population)
+      and count.units == needless_count(outline, steps, marks, population)
     :failed(:too_many_corners) => any ring in outline { ring.size > limits.corners }
     :failed(:crosses_itself) => any ring in outline { not crossing.never_crosses_itself(ring) }
-    :failed(:leaves_out(cell)) => marks.has(cell) and not cover.is_covered(outline, cell)
+    :failed(:leaves_out(cell)) => marks.has(cell) and not cover.is_covered(outline, steps, cell)
     :failed(:beyond_grid) => method == :bayed and not is_on_grid(outline, marks)
     :failed(:too_many_in_all) => limits.total is some(total) and corners_in(outline) > total
     :failed(:too_many_polygons) => limits.polygons is some(most) and outline.size > most
@@ -140,18 +141,18 @@ pub type Advisory {
   claim if is_safe(@drafts.convex, @marks, @limits) {
     (@method == :convex)
       == (not passes(:bayed, @drafts.bayed, @marks, @limits)
-        or needless_count(@drafts.bayed, @marks, @population)
-          > needless_count(@drafts.convex, @marks, @population))
+        or needless_count(@drafts.bayed, steps, @marks, @population)
+          > needless_count(@drafts.convex, steps, @marks, @population))
   }
 
   // The harm: nobody is worse off in total than with the old module.
   claim if is_safe(@drafts.convex, @marks, @limits) {
-    needless_count(@outline, @marks, @population)
-      <= needless_count(@drafts.convex, @marks, @population)
+    needless_count(@outline, steps, @marks, @population)
+      <= needless_count(@drafts.convex, steps, @marks, @population)
   }
 
   // That holds wherever people live, since a new outline that goes out warns nobody uncounted.
-  claim if @method == :bayed { warns_only_the_grid(@outline, @marks) }
+  claim if @method == :bayed { warns_only_the_grid(@outline, steps, @marks) }
 
 pub data NothingSafe { verdicts: Verdicts, drafts: ProofOnly<Drafts> }
 

@@ -2,19 +2,25 @@
 part proofs/census
 
 import ./geometry { Bounds, Edge, Point, boundary }
+import ./lattice { Lattice, steps }
 import ./marks { Cell, Marks, Side, cell_at, grid_bounds }
 import ./people { People }
 import ./raster { covers_centre, covers_centre_at }
 
 // A cell's people are warned if its centre is in some polygon or on its edge.
-pub spec fn is_warned(polygons: [List<Point>], cell: Cell) -> Bool {
-  any ring in polygons { covers_centre(boundary(ring), cell) }
+pub spec fn is_warned(polygons: [List<Point>], lattice: Lattice, cell: Cell) -> Bool {
+  any ring in polygons { covers_centre(boundary(ring), lattice, cell) }
 }
 
 // What the count means, in thousandths of a person: each unmarked cell that's warned counts once.
-pub spec fn needless_count(polygons: [List<Point>], marks: Marks, population: [People]) -> Int {
+pub spec fn needless_count(
+  polygons: [List<Point>],
+  lattice: Lattice,
+  marks: Marks,
+  population: [People],
+) -> Int {
   range_list(0, marks.cells.size)
-    .sum(i => if 0 <= i < marks.cells.size and is_warned(polygons, cell_at(marks, i)) {
+    .sum(i => if 0 <= i < marks.cells.size and is_warned(polygons, lattice, cell_at(marks, i)) {
       unmarked_people(marks, population, i)
     } else {
       0
@@ -22,11 +28,11 @@ pub spec fn needless_count(polygons: [List<Point>], marks: Marks, population: [P
 }
 
 // The count misses nobody, whoever lives beyond the grid, since no cell there is warned.
-pub spec fn warns_only_the_grid(polygons: [List<Point>], marks: Marks) -> Bool {
+pub spec fn warns_only_the_grid(polygons: [List<Point>], lattice: Lattice, marks: Marks) -> Bool {
   every ring in polygons {
     every column: Int {
       every row: Int {
-        if covers_centre_at(boundary(ring), column, row) {
+        if covers_centre_at(boundary(ring), lattice, column, row) {
           0 <= column < marks.columns and 0 <= row < marks.rows
         }
       }
@@ -94,27 +100,27 @@ pub fn Census.unmarked_in(self, index: Int) -> People {
 
 // Counts the people in unmarked cells whose centres are in a polygon or on its edge. Someone who is
 // in several polygons counts once.
-pub fn Census.needlessly_warned(self, polygons: [List<Point>]) -> People {
-  claim result.units == needless_count(polygons, @marks, @population)
+pub fn Census.needlessly_warned(self, polygons: [List<Point>], lattice: Lattice = steps) -> People {
+  claim result.units == needless_count(polygons, lattice, @marks, @population)
 
-  @people_in(@warned_ranges(polygons))
+  @people_in(@warned_ranges(polygons, lattice))
 }
 
 // The warned cells, as ranges of their indexes, which may overlap.
-fn Census.warned_ranges(self, polygons: [List<Point>]) -> List<(Int, Int)> {
+fn Census.warned_ranges(self, polygons: [List<Point>], lattice: Lattice) -> List<(Int, Int)> {
   claim are_on_grid(result, @marks)
   claim every i in 0..@marks.cells.size {
-    is_in(result, i) == is_warned(polygons, cell_at(@marks, i))
+    is_in(result, i) == is_warned(polygons, lattice, cell_at(@marks, i))
   }
 
   var ranges = List<(Int, Int)>()
   for at, ring in polygons {
     invariant every i in 0..@marks.cells.size {
-      is_in(ranges, i) == is_warned(polygons[..at], cell_at(@marks, i))
+      is_in(ranges, i) == is_warned(polygons[..at], lattice, cell_at(@marks, i))
     }
 
     spec earlier = ranges
-    spans = raster.spans(ring, @columns, @rows)
+    spans = raster.spans(ring, @columns, @rows, lattice)
     for done, span in spans {
       invariant are_on_grid(ranges, @marks)
       invariant every i in 0..@marks.cells.size {

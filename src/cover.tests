@@ -1,6 +1,6 @@
 import random
 import ./crossing
-import ./samples { drawn, in_cells, model_covers, wild_ring }
+import ./samples { drawn, in_cells, in_units, model_covers, wild_ring, wild_ring_on_lattice }
 
 test "an edge may run along a cell's side or touch its corner" {
   expect first_left_out([in_cells([(0, 0), (2, 0), (0, 2)])], drawn("..\n#.")) is none
@@ -40,9 +40,9 @@ test "each cell needs a polygon, and two halves don't make one" {
 
 // A simple ring holds a cell if it covers the cell's centre and doesn't meet its border, once the
 // cell has been shrunk by a hair. This works at 10,000 times the scale.
-fn model_holds(ring: [Point], column: Int, row: Int) -> Bool {
+fn model_holds(ring: [Point], column: Int, row: Int, cell: Int = 25) -> Bool {
   large = ring.map(point => Point { x: point.x * 10_000, y: point.y * 10_000 })
-  (west, south, width) = (column * 250_000 + 1, row * 250_000 + 1, 249_998)
+  (west, south, width) = (column * cell * 10_000 + 1, row * cell * 10_000 + 1, cell * 10_000 - 2)
   square = [(0, 0), (1, 0), (1, 1), (0, 1)].map(((x, y)) => Point {
     x: west + x * width,
     y: south + y * width,
@@ -55,7 +55,7 @@ fn model_holds(ring: [Point], column: Int, row: Int) -> Bool {
     }
   }
 
-  model_covers(ring, 50 * column + 25, 50 * row + 25)
+  model_covers(ring, (2 * column + 1) * cell, (2 * row + 1) * cell)
 }
 
 test "a cell passes exactly when the model holds it" (seed: Int) {
@@ -64,6 +64,19 @@ test "a cell passes exactly when the model holds it" (seed: Int) {
   for index in 0..36 {
     marks = Marks { columns: 6, rows: 6, cells: List.filled_by(36, i => i == index) }
     expect (first_left_out([ring], marks) is none) == model_holds(ring, index % 6, index / 6)
+  }
+}
+
+test "and so it does on any lattice" (seed: Int) {
+  var rng = random.new(seed)
+  for _ in 0..20 {
+    (ring, lattice) = wild_ring_on_lattice(edit rng)
+    if not crossing.is_simple(ring) { continue }
+    for index in 0..36 {
+      marks = Marks { columns: 6, rows: 6, cells: List.filled_by(36, i => i == index) }
+      expect (first_left_out([ring], marks, lattice) is none)
+        == model_holds(in_units(ring, lattice), index % 6, index / 6, Int(lattice.cell))
+    }
   }
 }
 

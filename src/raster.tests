@@ -1,5 +1,5 @@
 import random
-import ./samples { in_cells, model_covers, wild_ring }
+import ./samples { in_cells, in_units, model_covers, wild_ring, wild_ring_on_lattice }
 
 test "a centre on an edge is covered" {
   expect spans(in_cells([(0, 0), (2, 0), (0, 2)]), 5, 5)
@@ -21,4 +21,24 @@ test "spans hold exactly the cells whose centres are covered" (seed: Int) {
         == model_covers(ring, 50 * column + 25, 50 * row + 25)
     }
   }
+}
+
+test "on any lattice too, where an edge may run along a row's centres" (seed: Int) {
+  var rng = random.new(seed)
+  for _ in 0..20 {
+    (ring, lattice) = wild_ring_on_lattice(edit rng)
+    (found, cell) = (spans(ring, 6, 6, lattice), Int(lattice.cell))
+    for row in 0..6 {
+      for column in 0..6 {
+        expect found.any(span => span.row == row and span.start <= column < span.end)
+          == model_covers(in_units(ring, lattice), (2 * column + 1) * cell, (2 * row + 1) * cell)
+      }
+    }
+  }
+}
+
+test "a lattice's points may be further apart than an Int can count in cells" {
+  lattice = Lattice { west: -5, south: -5, step: 10_000_000_000_000_000_000_000, cell: 1 }
+  expect spans(in_cells([(-1, -1), (1, -1), (0, 1)]), 3, 1, lattice)
+    == [Span { row: 0, start: 0, end: 3 }]
 }

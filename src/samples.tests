@@ -1,6 +1,7 @@
 // Sample marks, rings and populations for tests, and slow models to compare the program with.
 import random
 import ./geometry { Point, cell_steps }
+import ./lattice { Lattice }
 import ./limits { Limits }
 import ./marks { Marks }
 import ./people { People }
@@ -39,6 +40,25 @@ pub fn wild_ring(edit rng: random.Rng) -> List<Point> {
   List.filled_by(rng.between(3, 8), _ => Point {
     x: rng.below(reach) * unit - cell_steps,
     y: rng.below(reach) * unit - cell_steps,
+  })
+}
+
+// Such a ring on another lattice. Its units are so few that corners often stand at cells' centres.
+pub fn wild_ring_on_lattice(edit rng: random.Rng) -> (List<Point>, Lattice) {
+  (cell, step) = (rng.between(1, 6), rng.between(1, 7))
+  ring = List.filled_by(rng.between(3, 8), _ => Point {
+    x: rng.between(-1, 7 * cell / step + 1),
+    y: rng.between(-1, 7 * cell / step + 1),
+  })
+
+  (ring, Lattice { west: rng.between(-3, 3), south: rng.between(-3, 3), step, cell })
+}
+
+// The ring's corners in the lattice's unit, from the grid's south-west corner.
+pub fn in_units(ring: [Point], lattice: Lattice) -> List<Point> {
+  ring.map(point => Point {
+    x: Int(lattice.west + lattice.step * point.x),
+    y: Int(lattice.south + lattice.step * point.y),
   })
 }
 

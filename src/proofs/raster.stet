@@ -1,54 +1,75 @@
 part of raster
 
-spec fn passes_row(edge: Edge, row: Index) -> Bool {
-  (2 * edge.from.y < centre(row)) != (2 * edge.to.y < centre(row))
+spec fn passes_row(edge: Edge, lattice: Lattice, row: Index) -> Bool {
+  level = (2 * row + 1) * lattice.cell
+  (2 * lattice.spot(edge.from).y < level) != (2 * lattice.spot(edge.to).y < level)
 }
 
-proof fn roundings_are_close(numerator: Int, denominator: Int) {
-  require denominator > 0
-  claim 0 <= numerator.ceil_div(denominator) - numerator.floor_div(denominator) <= 1
+spec fn passes_through(edge: Edge, lattice: Lattice, cell: Cell) -> Bool {
+  touches_centre(edge, lattice, cell) and passes_row(edge, lattice, cell.row)
 }
 
-spec fn crossing_at(edge: Edge, row: Index) -> Crossing {
-  require passes_row(edge, row)
+// The edge touches the centre, and is nowhere south of it.
+spec fn rests_on(edge: Edge, lattice: Lattice, cell: Cell) -> Bool {
+  touches_centre(edge, lattice, cell) and not passes_row(edge, lattice, cell.row)
+}
+
+// The column where an edge's line meets a row's centres, as a fraction.
+spec fn crossing_column(edge: Edge, lattice: Lattice, row: Index) -> (Int, Int) {
+  (low, high) = if edge.from.y < edge.to.y { (edge.from, edge.to) } else { (edge.to, edge.from) }
+  (run, rise) = (high.x - low.x, high.y - low.y)
+  numerator = (2 * lattice.spot(low).x - lattice.cell) * rise
+    + ((2 * row + 1) * lattice.cell - 2 * lattice.spot(low).y) * run
+  (numerator, 2 * lattice.cell * rise)
+}
+
+pub spec fn is_course_of(course: Course, edge: Edge, lattice: Lattice) -> Bool {
+  run = if edge.from.y < edge.to.y { edge.to.x - edge.from.x } else { edge.from.x - edge.to.x }
+  (course.at_first_row, course.per_column) == crossing_column(edge, lattice, 0)
+    and course.per_row == 2 * lattice.cell * run
+}
+
+spec fn crossing_at(edge: Edge, lattice: Lattice, row: Index) -> Crossing {
+  require passes_row(edge, lattice, row)
   claim result.row == row and result.west <= result.east <= result.west + 1
 
-  (low, high) = if edge.from.y < edge.to.y { (edge.from, edge.to) } else { (edge.to, edge.from) }
-  rise = high.y - low.y
-  numerator = (2 * low.x - cell_steps) * rise + (centre(row) - 2 * low.y) * (high.x - low.x)
-  denominator = 2 * cell_steps * rise
-  proof roundings_are_close(numerator, denominator)
-  Crossing { row, west: numerator.floor_div(denominator), east: numerator.ceil_div(denominator) }
+  (numerator, denominator) = crossing_column(edge, lattice, row)
+  east = line_from(numerator, denominator)
+  Crossing { row, west: if denominator * east == numerator { east } else { east - 1 }, east }
 }
 
 // The edge's crossings of the rows below `rows`.
-spec fn edge_crossings(edge: Edge, rows: Int) -> [Crossing] {
+spec fn edge_crossings(edge: Edge, lattice: Lattice, rows: Int) -> [Crossing] {
   require rows <= max_side
   claim every crossing in result {
     crossing.row < rows and crossing.west <= crossing.east <= crossing.west + 1
   }
 
   if rows <= 0 { return [] }
-  earlier = edge_crossings(edge, rows - 1)
-  if passes_row(edge, rows - 1) { earlier + [crossing_at(edge, rows - 1)] } else { earlier }
+  earlier = edge_crossings(edge, lattice, rows - 1)
+  if passes_row(edge, lattice, rows - 1) {
+    earlier + [crossing_at(edge, lattice, rows - 1)]
+  } else {
+    earlier
+  }
 }
 
-proof fn rows_not_passed_add_nothing(edge: Edge, from: Int, to: Int) {
+proof fn rows_not_passed_add_nothing(edge: Edge, lattice: Lattice, from: Int, to: Int) {
   require from <= to <= max_side
-  require every row in max(from, 0)..to { not passes_row(edge, row) }
-  claim edge_crossings(edge, from) == edge_crossings(edge, to)
+  require every row in max(from, 0)..to { not passes_row(edge, lattice, row) }
+  claim edge_crossings(edge, lattice, from) == edge_crossings(edge, lattice, to)
   decreases to - from
 
-  if from < to { rows_not_passed_add_nothing(edge, from, to - 1) }
+  if from < to { rows_not_passed_add_nothing(edge, lattice, from, to - 1) }
 }
 
-spec fn all_crossings(edges: [Edge], rows: Side) -> [Crossing] {
+spec fn all_crossings(edges: [Edge], lattice: Lattice, rows: Side) -> [Crossing] {
   claim every crossing in result {
     crossing.row < rows and crossing.west <= crossing.east <= crossing.west + 1
   }
 
   last = edges.last() else return []
-  all_crossings(edges[..edges.size - 1], rows) + edge_crossings(last, rows)
+  all_crossings(edges[..edges.size - 1], lattice, rows) + edge_crossings(last, lattice, rows)
 }
 
 spec fn Crossing.is_east_of(self, cell: Cell) -> Bool { @row == cell.row and @east > cell.column }
@@ -57,62 +78,108 @@ spec fn Crossing.is_at(self, cell: Cell) -> Bool {
   @row == cell.row and @west == cell.column and @east == cell.column
 }
 
-proof fn crossing_agrees(edge: Edge, cell: Cell) {
-  claim crosses_ray(edge, cell)
-    == (passes_row(edge, cell.row) and crossing_at(edge, cell.row).is_east_of(cell))
-  claim touches_centre(edge, cell)
-    == (passes_row(edge, cell.row) and crossing_at(edge, cell.row).is_at(cell))
+// A level edge is all southern end.
+spec fn is_on_southern_end(edge: Edge, lattice: Lattice, cell: Cell) -> Bool {
+  (x, y) = ((2 * cell.column + 1) * lattice.cell, (2 * cell.row + 1) * lattice.cell)
+  (low, high) = ends(edge, lattice)
+  other = if edge.from.y == edge.to.y { high } else { low }
+  y == 2 * low.y and 2 * min(low.x, other.x) <= x <= 2 * max(low.x, other.x)
 }
 
-proof fn edge_crossings_agree(edge: Edge, rows: Int, cell: Cell) {
+proof fn resting_is_on_the_southern_end(edge: Edge, lattice: Lattice, cell: Cell) {
+  claim rests_on(edge, lattice, cell) == is_on_southern_end(edge, lattice, cell)
+
+  (low, high) = ends(edge, lattice)
+  scaling_keeps_the_sign(lattice.step, edge.to.y - edge.from.y)
+  if high.y > low.y {
+    scaling_keeps_the_sign(high.y - low.y, (2 * cell.column + 1) * lattice.cell - 2 * low.x)
+  }
+}
+
+proof fn line_from_compares(distance: Int, size: Int, line: Index) {
+  require size > 0
+  claim (line_from(distance, size) <= line) == (distance <= size * line)
+  claim if distance == size * line { line_from(distance, size) == line }
+}
+
+// Seen from an edge's southern end, and in half units, a point that's level with the edge is west
+// of its line or east of it, if it's west or east of both ends.
+proof fn side_of_both_ends(x: Int, y: Int, run: Int, rise: Int) {
+  require rise > 0, 0 <= y <= 2 * rise
+  claim if x < 2 * min(run, 0) { x * rise < y * run }
+  claim if x > 2 * max(run, 0) { x * rise > y * run }
+}
+
+proof fn crossing_agrees(edge: Edge, lattice: Lattice, cell: Cell) {
+  claim crosses_ray(edge, lattice, cell)
+    == (passes_row(edge, lattice, cell.row)
+      and crossing_at(edge, lattice, cell.row).is_east_of(cell))
+  claim passes_through(edge, lattice, cell)
+    == (passes_row(edge, lattice, cell.row) and crossing_at(edge, lattice, cell.row).is_at(cell))
+
+  scaling_keeps_the_sign(lattice.step, edge.to.y - edge.from.y)
+  if not passes_row(edge, lattice, cell.row) { return }
+
+  (low, high) = ends(edge, lattice)
+  (x, y) = ((2 * cell.column + 1) * lattice.cell, (2 * cell.row + 1) * lattice.cell)
+  (numerator, denominator) = crossing_column(edge, lattice, cell.row)
+  prove (x - 2 * low.x) * (high.y - low.y) - (y - 2 * low.y) * (high.x - low.x)
+    == lattice.step * (denominator * cell.column - numerator)
+  scaling_keeps_the_sign(lattice.step, denominator * cell.column - numerator)
+  line_from_compares(numerator, denominator, cell.column)
+  side_of_both_ends(x - 2 * low.x, y - 2 * low.y, high.x - low.x, high.y - low.y)
+}
+
+proof fn edge_crossings_agree(edge: Edge, lattice: Lattice, rows: Int, cell: Cell) {
   require rows <= max_side
 
-  spec crossings = edge_crossings(edge, rows)
+  spec crossings = edge_crossings(edge, lattice, rows)
   claim crossings.count(each => each.row == cell.row)
-    == Int(cell.row < rows and passes_row(edge, cell.row))
+    == Int(cell.row < rows and passes_row(edge, lattice, cell.row))
   claim crossings.count(each => each.is_east_of(cell))
-    == Int(cell.row < rows and crosses_ray(edge, cell))
+    == Int(cell.row < rows and crosses_ray(edge, lattice, cell))
   claim crossings.count(each => each.is_at(cell))
-    == Int(cell.row < rows and touches_centre(edge, cell))
+    == Int(cell.row < rows and passes_through(edge, lattice, cell))
 
-  crossing_agrees(edge, cell)
-  if rows > 0 { edge_crossings_agree(edge, rows - 1, cell) }
+  crossing_agrees(edge, lattice, cell)
+  if rows > 0 { edge_crossings_agree(edge, lattice, rows - 1, cell) }
 }
 
-proof fn all_crossings_agree(edges: [Edge], rows: Side, cell: Cell) {
+proof fn all_crossings_agree(edges: [Edge], lattice: Lattice, rows: Side, cell: Cell) {
   require cell.row < rows
 
-  spec crossings = all_crossings(edges, rows)
+  spec crossings = all_crossings(edges, lattice, rows)
   claim crossings.count(each => each.row == cell.row)
-    == edges.count(edge => passes_row(edge, cell.row))
+    == edges.count(edge => passes_row(edge, lattice, cell.row))
   claim crossings.count(each => each.is_east_of(cell))
-    == edges.count(edge => crosses_ray(edge, cell))
-  claim crossings.count(each => each.is_at(cell)) == edges.count(edge => touches_centre(edge, cell))
+    == edges.count(edge => crosses_ray(edge, lattice, cell))
+  claim crossings.count(each => each.is_at(cell))
+    == edges.count(edge => passes_through(edge, lattice, cell))
 
   last = edges.last() else return
-  all_crossings_agree(edges[..edges.size - 1], rows, cell)
-  edge_crossings_agree(last, rows, cell)
+  all_crossings_agree(edges[..edges.size - 1], lattice, rows, cell)
+  edge_crossings_agree(last, lattice, rows, cell)
 }
 
 // A path passes a row an odd number of times if it ends on the other side, and a ring never does.
-proof fn path_passes_by_turns(ring: [Point], size: Int, row: Index) {
+proof fn path_passes_by_turns(ring: [Point], lattice: Lattice, size: Int, row: Index) {
   require 0 <= size <= ring.size, ring.size > 0
-  claim boundary(ring)[..size].count(edge => passes_row(edge, row)) % 2
-    == Int(passes_row(Edge { from: ring[0], to: ring[size % ring.size] }, row))
+  claim boundary(ring)[..size].count(edge => passes_row(edge, lattice, row)) % 2
+    == Int(passes_row(Edge { from: ring[0], to: ring[size % ring.size] }, lattice, row))
 
-  if size > 0 { path_passes_by_turns(ring, size - 1, row) }
+  if size > 0 { path_passes_by_turns(ring, lattice, size - 1, row) }
 }
 
-proof fn crossings_come_in_pairs(ring: [Point], rows: Side, end: Int) {
+proof fn crossings_come_in_pairs(ring: [Point], lattice: Lattice, rows: Side, end: Int) {
   require 0 <= end <= rows
 
-  spec crossings = all_crossings(boundary(ring), rows)
+  spec crossings = all_crossings(boundary(ring), lattice, rows)
   claim crossings.count(each => each.row < end) % 2 == 0
 
   if end == 0 or ring.size == 0 { return }
-  crossings_come_in_pairs(ring, rows, end - 1)
-  path_passes_by_turns(ring, ring.size, end - 1)
-  all_crossings_agree(boundary(ring), rows, Cell { column: 0, row: end - 1 })
+  crossings_come_in_pairs(ring, lattice, rows, end - 1)
+  path_passes_by_turns(ring, lattice, ring.size, end - 1)
+  all_crossings_agree(boundary(ring), lattice, rows, Cell { column: 0, row: end - 1 })
   prove crossings.count(each => each.row < end)
     == crossings.count(each => each.row < end - 1) + crossings.count(each => each.row == end - 1)
 }
@@ -184,58 +251,84 @@ proof fn pairs_follow_the_even_odd_rule(crossings: [Crossing], cell: Cell) {
 proof fn pairs_hold_the_covered_cells(
   crossings: [Crossing],
   ring: [Point],
+  lattice: Lattice,
   rows: Side,
   cell: Cell,
 ) {
-  require is_permutation(crossings, all_crossings(boundary(ring), rows)), is_in_order(crossings)
+  require is_permutation(crossings, all_crossings(boundary(ring), lattice, rows)),
+    is_in_order(crossings)
   require cell.row < rows
-  claim is_between_a_pair(crossings, crossings.size / 2, cell)
-    == covers_centre(boundary(ring), cell)
+  claim covers_centre(boundary(ring), lattice, cell)
+    == (is_between_a_pair(crossings, crossings.size / 2, cell)
+      or boundary(ring).any(edge => rests_on(edge, lattice, cell)))
 
-  crossings_come_in_pairs(ring, rows, cell.row)
-  crossings_come_in_pairs(ring, rows, cell.row + 1)
-  all_crossings_agree(boundary(ring), rows, cell)
+  crossings_come_in_pairs(ring, lattice, rows, cell.row)
+  crossings_come_in_pairs(ring, lattice, rows, cell.row + 1)
+  all_crossings_agree(boundary(ring), lattice, rows, cell)
   pairs_follow_the_even_odd_rule(crossings, cell)
-  prove boundary(ring).count(edge => crosses_ray(edge, cell))
-    == boundary(ring).count(edge => crosses_ray_at(edge, cell.column, cell.row))
+  prove boundary(ring).count(edge => crosses_ray(edge, lattice, cell))
+    == boundary(ring).count(edge => crosses_ray_at(edge, lattice, cell.column, cell.row))
   prove every edge in boundary(ring) {
-    touches_centre(edge, cell) == touches_centre_at(edge, cell.column, cell.row)
+    touches_centre_at(edge, lattice, cell.column, cell.row)
+      == (passes_through(edge, lattice, cell) or rests_on(edge, lattice, cell))
   }
 
-  prove boundary(ring).any(edge => touches_centre(edge, cell))
-    == boundary(ring).any(edge => touches_centre_at(edge, cell.column, cell.row))
+  prove (crossings.count(each => each.is_at(cell)) > 0)
+    == boundary(ring).any(edge => passes_through(edge, lattice, cell))
+  prove boundary(ring).any(edge => touches_centre_at(edge, lattice, cell.column, cell.row))
+    == (boundary(ring).any(edge => passes_through(edge, lattice, cell))
+      or boundary(ring).any(edge => rests_on(edge, lattice, cell)))
 }
 
 // A ray from beyond the grid misses every edge, unless it starts to the west. Then it crosses all
 // that pass its row.
-proof fn edge_seen_from_beyond(edge: Edge, columns: Side, rows: Side, column: Int, row: Int) {
-  require grid_bounds(columns, rows).has(edge.from), grid_bounds(columns, rows).has(edge.to)
-  require not (0 <= column < columns and 0 <= row < rows)
-  claim not touches_centre_at(edge, column, row)
-  claim crosses_ray_at(edge, column, row)
-    == (column < 0 and 0 <= row < rows and passes_row(edge, row))
-}
-
-pub proof fn ring_covers_nothing_beyond(
-  ring: [Point],
+proof fn edge_seen_from_beyond(
+  edge: Edge,
+  lattice: Lattice,
   columns: Side,
   rows: Side,
   column: Int,
   row: Int,
 ) {
-  require every point in ring { grid_bounds(columns, rows).has(point) }
+  require lattice.is_on_grid(edge.from, columns, rows), lattice.is_on_grid(edge.to, columns, rows)
   require not (0 <= column < columns and 0 <= row < rows)
-  claim not covers_centre_at(boundary(ring), column, row)
+  claim not touches_centre_at(edge, lattice, column, row)
+  claim crosses_ray_at(edge, lattice, column, row)
+    == (column < 0 and 0 <= row < rows and passes_row(edge, lattice, row))
+
+  (low, high) = ends(edge, lattice)
+  (x, y) = ((2 * column + 1) * lattice.cell, (2 * row + 1) * lattice.cell)
+  scaling_keeps_the_sign(lattice.step, edge.to.y - edge.from.y)
+  prove (x < 0) == (column < 0) and (x > 2 * columns * lattice.cell) == (column >= columns)
+  prove (0 <= y <= 2 * rows * lattice.cell) == (0 <= row < rows)
+  if 2 * low.y < y <= 2 * high.y {
+    side_of_both_ends(x - 2 * low.x, y - 2 * low.y, high.x - low.x, high.y - low.y)
+  }
+}
+
+pub proof fn ring_covers_nothing_beyond(
+  ring: [Point],
+  lattice: Lattice,
+  columns: Side,
+  rows: Side,
+  column: Int,
+  row: Int,
+) {
+  require every point in ring { lattice.is_on_grid(point, columns, rows) }
+  require not (0 <= column < columns and 0 <= row < rows)
+  claim not covers_centre_at(boundary(ring), lattice, column, row)
 
   edges = boundary(ring)
   prove every edge in edges {
-    not touches_centre_at(edge, column, row)
-      and crosses_ray_at(edge, column, row)
-        == (column < 0 and 0 <= row < rows and passes_row(edge, row))
+    not touches_centre_at(edge, lattice, column, row)
+      and crosses_ray_at(edge, lattice, column, row)
+        == (column < 0 and 0 <= row < rows and passes_row(edge, lattice, row))
   } by {
-    edge_seen_from_beyond(edge, columns, rows, column, row)
+    edge_seen_from_beyond(edge, lattice, columns, rows, column, row)
   }
 
   // A ring passes each row an even number of times.
-  if column < 0 and 0 <= row < rows and ring.size > 0 { path_passes_by_turns(ring, ring.size, row) }
+  if column < 0 and 0 <= row < rows and ring.size > 0 {
+    path_passes_by_turns(ring, lattice, ring.size, row)
+  }
 }

@@ -1,0 +1,55 @@
+// Where an outline's corners can stand. Both methods draw at 25ths of a cell, but short decimals
+// seldom fall on those, or on the grid's lines. So the checks and the count work on any lattice.
+import ./geometry { Point, cell_steps }
+import ./marks { Side, max_side }
+
+// Point (0, 0) is `west` and `south` from the grid's south-west corner, the points are `step`
+// apart, and a cell is `cell` wide. Any unit will do that makes all four whole.
+pub data Lattice { west: i128, south: i128, step: i128, cell: i128 } where step > 0 and cell > 0
+
+// The lattice that both methods draw on.
+pub const steps = Lattice { west: 0, south: 0, step: 1, cell: cell_steps }
+
+// How far a point is from the grid's south-west corner, in a lattice's unit.
+pub spec data Spot { x: Int, y: Int }
+
+pub spec fn Lattice.spot(self, point: Point) -> Spot {
+  Spot { x: @west + @step * point.x, y: @south + @step * point.y }
+}
+
+pub fn Lattice.x_of(self, point: Point) -> i128 { @west + @step * point.x }
+pub fn Lattice.y_of(self, point: Point) -> i128 { @south + @step * point.y }
+
+// A point on the grid's edge is on it.
+pub spec fn Lattice.is_on_grid(self, point: Point, columns: Side, rows: Side) -> Bool {
+  0 <= @spot(point).x <= columns * @cell and 0 <= @spot(point).y <= rows * @cell
+}
+
+pub fn Lattice.is_beyond_grid(self, point: Point, columns: Side, rows: Side) -> Bool {
+  claim result == not @is_on_grid(point, columns, rows)
+
+  not (0 <= @x_of(point) <= @cell * columns and 0 <= @y_of(point) <= @cell * rows)
+}
+
+// The first column or row n for which n * size is at least `distance`. It's `max_side` if no grid
+// has one, since on a coarse lattice it can be too far off for an Int.
+pub spec fn line_from(distance: Int, size: Int) -> Int {
+  require size > 0
+  claim 0 <= result <= max_side
+
+  min(max(distance.ceil_div(size), 0), max_side)
+}
+
+pub inline fn first_line_from(distance: i128, size: i128) -> Int {
+  require size > 0
+  claim result == line_from(distance, size)
+
+  if distance <= 0 { return 0 }
+
+  // On steps the numbers are small, and dividing Ints is much quicker.
+  if Int.of(distance) is some(short) and Int.of(size) is some(small) {
+    return min(short.ceil_div(small), max_side)
+  }
+
+  Int(min((distance - 1) / size + 1, max_side))
+}
