@@ -6,48 +6,56 @@ import ./census { Census, needless_count, warns_only_the_grid }
 import ./cover
 import ./crossing
 import ./fit
-import ./geometry { Point, boundary, cell_steps }
+import ./frame { Frame }
+import ./geometry { boundary }
 import ./land
-import ./lattice { steps }
+import ./lattice { Outline }
 import ./legacy
 import ./limits { Limits, corners_in, fits }
-import ./marks { Cell, Marks, grid_bounds }
+import ./marks { Cell, Marks }
 import ./people { People }
 import ./raster
 
-// A warning area's polygons.
-pub type Outline = List<List<Point>>
-
-pub spec fn is_safe(outline: Outline, marks: Marks, limits: Limits) -> Bool {
-  cover.leaves_nobody_out(outline, steps, marks)
-    and every ring in outline {
+pub spec fn is_safe(outline: Outline, marks: Marks, frame: Frame, limits: Limits) -> Bool {
+  cover.leaves_nobody_out(outline.rings, outline.lattice, marks)
+    and every ring in outline.rings {
       crossing.never_crosses_itself(ring) and ring.size <= limits.corners
     }
-    and fits(outline, limits)
+    and fits(outline.rings, limits)
+    and frame.has_short_corners(outline, limits.decimals)
 }
 
 // A corner on the grid's edge is on it.
 pub spec fn is_on_grid(outline: Outline, marks: Marks) -> Bool {
-  every ring in outline {
-    every point in ring {
-      0 <= point.x <= marks.columns * cell_steps and 0 <= point.y <= marks.rows * cell_steps
-    }
+  every ring in outline.rings {
+    every point in ring { outline.lattice.is_on_grid(point, marks.columns, marks.rows) }
   }
 }
 
 pub fn reaches_beyond_grid(outline: Outline, marks: Marks) -> Bool {
   claim result == not is_on_grid(outline, marks)
 
-  grid = grid_bounds(marks.columns, marks.rows)
-  outline.any(ring => ring.any(point => not grid.has(point)))
+  outline.rings.any(
+    ring => ring.any(point => outline.lattice.is_beyond_grid(point, marks.columns, marks.rows))
+  )
+}
+
+spec fn count_of(outline: Outline, marks: Marks, population: [People]) -> Int {
+  needless_count(outline.rings, outline.lattice, marks, population)
 }
 
 // The old module's method, and the new one.
 pub type Method = convex | bayed
 
 // Nobody can be counted beyond the grid, so only the old outline may go there.
-pub spec fn passes(method: Method, outline: Outline, marks: Marks, limits: Limits) -> Bool {
-  is_safe(outline, marks, limits) and (method == :convex or is_on_grid(outline, marks))
+pub spec fn passes(
+  method: Method,
+  outline: Outline,
+  marks: Marks,
+  frame: Frame,
+  limits: Limits,
+) -> Bool {
+  is_safe(outline, marks, frame, limits) and (method == :convex or is_on_grid(outline, marks))
 }
 
 pub type Fault =
@@ -57,6 +65,7 @@ pub type Fault =
   | beyond_grid
   | too_many_in_all
   | too_many_polygons
+  | too_many_decimals
 
 // An outline that passes the checks has a count of the people whom it warns needlessly.
 pub type Verdict = passed(People) | failed(Fault)
@@ -67,18 +76,23 @@ pub spec fn is_fair(
   method: Method,
   outline: Outline,
   marks: Marks,
+  frame: Frame,
   limits: Limits,
   population: [People],
 ) -> Bool {
   match verdict {
-    :passed(count) => passes(method, outline, marks, limits)
-      and count.units == needless_count(outline, steps, marks, population)
-    :failed(:too_many_corners) => any ring in outline { ring.size > limits.corners }
-    :failed(:crosses_itself) => any ring in outline { not crossing.never_crosses_itself(ring) }
-    :failed(:leaves_out(cell)) => marks.has(cell) and not cover.is_covered(outline, steps, cell)
+    :passed(count) => passes(method, outline, marks, frame, limits)
+      and count.units == count_of(outline, marks, population)
+    :failed(:too_many_corners) => any ring in outline.rings { ring.size > limits.corners }
+    :failed(:crosses_itself) => any ring in outline.rings {
+      not crossing.never_crosses_itself(ring)
+    }
+    :failed(:leaves_out(cell)) =>
+      marks.has(cell) and not cover.is_covered(outline.rings, outline.lattice, cell)
     :failed(:beyond_grid) => method == :bayed and not is_on_grid(outline, marks)
-    :failed(:too_many_in_all) => limits.total is some(total) and corners_in(outline) > total
-    :failed(:too_many_polygons) => limits.polygons is some(most) and outline.size > most
+    :failed(:too_many_in_all) => limits.total is some(total) and corners_in(outline.rings) > total
+    :failed(:too_many_polygons) => limits.polygons is some(most) and outline.rings.size > most
+    :failed(:too_many_decimals) => not frame.has_short_corners(outline, limits.decimals)
   }
 }
 
@@ -86,20 +100,25 @@ fn judge(
   method: Method,
   outline: Outline,
   marks: Marks,
+  frame: Frame,
   limits: Limits,
   census: Census,
 ) -> Verdict {
   proved require census.marks == marks
-  claim (result is :passed(_)) == passes(method, outline, marks, limits)
-  claim is_fair(result, method, outline, marks, limits, census.population)
+  claim (result is :passed(_)) == passes(method, outline, marks, frame, limits)
+  claim is_fair(result, method, outline, marks, frame, limits, census.population)
 
-  if outline.any(ring => ring.size > limits.corners) { return :failed(:too_many_corners) }
-  if not outline.all(ring => crossing.is_simple(ring)) { return :failed(:crosses_itself) }
-  if cover.first_left_out(outline, marks) is some(cell) { return :failed(:leaves_out(cell)) }
+  if outline.rings.any(ring => ring.size > limits.corners) { return :failed(:too_many_corners) }
+  if not outline.rings.all(ring => crossing.is_simple(ring)) { return :failed(:crosses_itself) }
+  if cover.first_left_out(outline.rings, marks, outline.lattice) is some(cell) {
+    return :failed(:leaves_out(cell))
+  }
+
   if method == :bayed and reaches_beyond_grid(outline, marks) { return :failed(:beyond_grid) }
-  if not limits.has_corners_for(outline) { return :failed(:too_many_in_all) }
-  if not limits.has_room_for(outline) { return :failed(:too_many_polygons) }
-  :passed(census.needlessly_warned(outline))
+  if not limits.has_corners_for(outline.rings) { return :failed(:too_many_in_all) }
+  if not limits.has_room_for(outline.rings) { return :failed(:too_many_polygons) }
+  if frame.has_long_corner(outline, limits.decimals) { return :failed(:too_many_decimals) }
+  :passed(census.needlessly_warned(outline.rings, outline.lattice))
 }
 
 pub data Verdicts { convex: Verdict, bayed: Verdict }
@@ -118,6 +137,7 @@ pub data Drafts { convex: Outline, bayed: Outline }
 
 pub type Advisory {
   pub readonly marks: Marks,
+  pub readonly frame: Frame,
   pub readonly limits: Limits,
   pub readonly population: ProofOnly<List<People>>,
   pub readonly drafts: ProofOnly<Drafts>,
@@ -126,77 +146,95 @@ pub type Advisory {
   pub readonly verdicts: Verdicts,
 }
   // Every marked cell is wholly inside a polygon, and none crosses itself or is over a limit.
-  claim is_safe(@outline, @marks, @limits)
+  claim is_safe(@outline, @marks, @frame, @limits)
 
   // The harm: the agency is never handed more coordinates or polygons than it has room to send.
-  claim if @limits.total is some(total) { @outline.sum(ring => ring.size) <= total }
-  claim if @limits.polygons is some(most) { @outline.size <= most }
+  claim if @limits.total is some(total) { @outline.rings.sum(ring => ring.size) <= total }
+  claim if @limits.polygons is some(most) { @outline.rings.size <= most }
 
   // What's said of each method is true.
   claim @outline == if @method == :convex { @drafts.convex } else { @drafts.bayed }
-  claim is_fair(@verdicts.convex, :convex, @drafts.convex, @marks, @limits, @population)
-  claim is_fair(@verdicts.bayed, :bayed, @drafts.bayed, @marks, @limits, @population)
+  claim is_fair(@verdicts.convex, :convex, @drafts.convex, @marks, @frame, @limits, @population)
+  claim is_fair(@verdicts.bayed, :bayed, @drafts.bayed, @marks, @frame, @limits, @population)
 
   // The old outline goes out if the new one fails a check or warns more people, and only then.
-  claim if is_safe(@drafts.convex, @marks, @limits) {
+  claim if is_safe(@drafts.convex, @marks, @frame, @limits) {
     (@method == :convex)
-      == (not passes(:bayed, @drafts.bayed, @marks, @limits)
-        or needless_count(@drafts.bayed, steps, @marks, @population)
-          > needless_count(@drafts.convex, steps, @marks, @population))
+      == (not passes(:bayed, @drafts.bayed, @marks, @frame, @limits)
+        or count_of(@drafts.bayed, @marks, @population)
+          > count_of(@drafts.convex, @marks, @population))
   }
 
   // The harm: nobody is worse off in total than with the old module.
-  claim if is_safe(@drafts.convex, @marks, @limits) {
-    needless_count(@outline, steps, @marks, @population)
-      <= needless_count(@drafts.convex, steps, @marks, @population)
+  claim if is_safe(@drafts.convex, @marks, @frame, @limits) {
+    count_of(@outline, @marks, @population) <= count_of(@drafts.convex, @marks, @population)
   }
 
   // That holds wherever people live, since a new outline that goes out warns nobody uncounted.
-  claim if @method == :bayed { warns_only_the_grid(@outline, steps, @marks) }
+  claim if @method == :bayed {
+    warns_only_the_grid(@outline.rings, @outline.lattice, @marks)
+  }
 
 pub data NothingSafe { verdicts: Verdicts, drafts: ProofOnly<Drafts> }
 
 // `population` has the people in each cell, in the same order as the marks.
-pub fn Advisory.draw(marks: Marks, limits: Limits, take population: List<People>) -> Advisory {
+pub fn Advisory.draw(
+  marks: Marks,
+  frame: Frame,
+  limits: Limits,
+  take population: List<People>,
+) -> Advisory {
   require population.size == marks.cells.size
   claim if succeeds {
     result.marks == marks
+      and result.frame == frame
       and result.limits == limits
       and result.population == old population
-      and legacy.has_drawn(result.drafts.convex, marks, limits)
+      and legacy.has_drawn(result.drafts.convex.rings, marks, limits)
   }
 
   // The agency is never left without an advisory if either outline passes.
   claim if fails NothingSafe { drafts, .. } {
-    legacy.has_drawn(drafts.convex, marks, limits)
-      and not is_safe(drafts.convex, marks, limits)
-      and not passes(:bayed, drafts.bayed, marks, limits)
+    legacy.has_drawn(drafts.convex.rings, marks, limits)
+      and not is_safe(drafts.convex, marks, frame, limits)
+      and not passes(:bayed, drafts.bayed, marks, frame, limits)
   }
 
   lands = land.around_large_interiors(marks, population)
   census = Census(marks, population)
   traces = legacy.trace(marks)
-  convex = legacy.fitted_outlines(traces, limits)
-  drafts = Drafts { convex, bayed: fit.draw(traces, lands, marks, limits, census) }
-  Advisory.choose(drafts, marks, limits, census)
+  convex = Outline { rings: legacy.fitted_outlines(traces, limits) }
+  drafts = Drafts {
+    convex,
+    bayed: Outline { rings: fit.draw(traces, lands, marks, limits, census) },
+  }
+
+  Advisory.choose(drafts, marks, frame, limits, census)
 }
 
-fn Advisory.choose(drafts: Drafts, marks: Marks, limits: Limits, census: Census) -> Advisory {
+fn Advisory.choose(
+  drafts: Drafts,
+  marks: Marks,
+  frame: Frame,
+  limits: Limits,
+  census: Census,
+) -> Advisory {
   proved require census.marks == marks
   claim fails
-    == (not is_safe(drafts.convex, marks, limits)
-      and not passes(:bayed, drafts.bayed, marks, limits))
+    == (not is_safe(drafts.convex, marks, frame, limits)
+      and not passes(:bayed, drafts.bayed, marks, frame, limits))
   claim if fails NothingSafe(refusal) { refusal.drafts == drafts }
   claim if succeeds {
     result.marks == marks
+      and result.frame == frame
       and result.limits == limits
       and result.population == census.population
       and result.drafts == drafts
   }
 
   verdicts = Verdicts {
-    convex: judge(:convex, drafts.convex, marks, limits, census),
-    bayed: judge(:bayed, drafts.bayed, marks, limits, census),
+    convex: judge(:convex, drafts.convex, marks, frame, limits, census),
+    bayed: judge(:bayed, drafts.bayed, marks, frame, limits, census),
   }
 
   method = verdicts.winner() else fail NothingSafe { verdicts, drafts: proof_only(drafts) }
@@ -206,6 +244,7 @@ fn Advisory.choose(drafts: Drafts, marks: Marks, limits: Limits, census: Census)
 
   Advisory {
     marks,
+    frame,
     limits,
     population: proof_only(census.population),
     drafts: proof_only(drafts),

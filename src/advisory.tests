@@ -1,13 +1,15 @@
-import ./geometry { Bounds }
+import ./geometry { Bounds, Point }
 import ./legacy { Legacy }
-import ./samples { drawn, in_cells, model_count, model_covers, scattered, settled }
+import ./marks { grid_bounds }
+import ./samples { drawn, frame_of, in_cells, model_count, model_covers, scattered, settled }
 
 // The marked cell is the middle one of three.
 fn choose_between(convex: List<Point>, bayed: List<Point>) -> Advisory {
   marks = drawn(".#.")
   Advisory.choose(
-    Drafts { convex: [convex], bayed: [bayed] },
+    Drafts { convex: Outline { rings: [convex] }, bayed: Outline { rings: [bayed] } },
     marks,
+    frame_of(marks),
     Limits(5),
     Census(marks, [10, 500, 10.001]),
   )
@@ -20,18 +22,18 @@ fn block(west: Int, east: Int) -> List<Point> {
 test "the new outline is published if it warns fewer people needlessly, or as many" {
   bayed = each(block(1, 2), in_cells([(0, 0), (1, 0), (2, 0), (2, 1), (0, 1)]))
   advisory = choose_between(block(0, 2), bayed)
-  expect advisory.method == :bayed and advisory.outline == [bayed]
+  expect advisory.method == :bayed and advisory.outline.rings == [bayed]
 }
 
 test "the old outline is published if the new one warns even slightly more" {
   advisory = choose_between(block(0, 2), block(1, 3))
-  expect advisory.method == :convex and advisory.outline == [block(0, 2)]
+  expect advisory.method == :convex and advisory.outline.rings == [block(0, 2)]
   expect advisory.verdicts == Verdicts { convex: :passed(10), bayed: :passed(10.001) }
 }
 
 fn expect_fallback(bayed: List<Point>, fault: Fault) {
   advisory = choose_between(block(0, 3), bayed)
-  expect advisory.method == :convex and advisory.outline == [block(0, 3)]
+  expect advisory.method == :convex and advisory.outline.rings == [block(0, 3)]
   expect advisory.verdicts.bayed == :failed(fault)
 }
 
@@ -53,11 +55,17 @@ test "a new outline fails if it goes one step beyond any side of the grid" {
 }
 
 // The marked cells are the two at the ends, and the old outline is one polygon around both.
-fn verdict_on(bayed: Outline, limits: Limits) -> Verdict {
+fn verdict_on(bayed: List<List<Point>>, limits: Limits) -> Verdict {
   marks = drawn("#.#")
-  drafts = Drafts { convex: [block(0, 3)], bayed }
-  advisory = Advisory.choose(drafts, marks, limits, Census(marks, [1, 7, 1]))
-  expect advisory.outline
+  drafts = Drafts { convex: Outline { rings: [block(0, 3)] }, bayed: Outline { rings: bayed } }
+  advisory = Advisory.choose(
+    drafts,
+    marks,
+    frame_of(marks, "120", "-1", "1"),
+    limits,
+    Census(marks, [1, 7, 1]),
+  )
+  expect advisory.outline.rings
     == if advisory.verdicts.bayed is :passed(_) { bayed } else { [block(0, 3)] }
   advisory.verdicts.bayed
 }
@@ -71,41 +79,48 @@ test "an outline that doesn't fit fails, for its corners first and after the oth
   expect verdict_on([block(0, 1), block(2, 4)], Limits(4, total: 7)) == :failed(:beyond_grid)
 }
 
+test "a corner with too many decimals fails, after every other check" {
+  long = [Bounds { west: 0, south: 0, east: 26, north: 25 }.corners(), block(2, 3)]
+  expect verdict_on(long, Limits(4, decimals: 2)) == :passed(0)
+  expect verdict_on(long, Limits(4, decimals: 1)) == :failed(:too_many_decimals)
+  expect verdict_on(long, Limits(4, polygons: 1, decimals: 1)) == :failed(:too_many_polygons)
+}
+
 test "a corner that two polygons share counts in each" {
   expect verdict_on([block(0, 1), block(1, 3)], Limits(4, total: 7)) == :failed(:too_many_in_all)
 }
 
 test "the old outline may go beyond the grid" {
-  expect choose_between(block(-1, 2), block(0, 3)).outline == [block(-1, 2)]
+  expect choose_between(block(-1, 2), block(0, 3)).outline.rings == [block(-1, 2)]
 }
 
 test "a wrong outline from the C module is never published" {
   marks = drawn(".#.")
   Legacy.convex_outline.answer_next(block(0, 1))
-  expect Advisory.draw(marks, Limits(4), [0, 0, 0]).outline == [block(1, 2)]
+  expect Advisory.draw(marks, frame_of(marks), Limits(4), [0, 0, 0]).outline.rings == [block(1, 2)]
 }
 
 test "the old outline is the C module's answer, whatever that is" {
   Legacy.convex_outline.answer_next(block(1, 3))
-  advisory = Advisory.draw(drawn(".#."), Limits(4), [10, 500, 7])
+  advisory = Advisory.draw(drawn(".#."), frame_of(drawn(".#.")), Limits(4), [10, 500, 7])
   expect advisory.verdicts == Verdicts { convex: :passed(7), bayed: :passed(0) }
 }
 
 test "nothing is published if the C module's tracing misses a patch" {
   marks = drawn("#.#")
   Legacy.trace.answer_next([block(0, 1)])
-  expect Advisory.draw(marks, Limits(4), [0, 0, 0]) fails NothingSafe { .. }
+  expect Advisory.draw(marks, frame_of(marks), Limits(4), [0, 0, 0]) fails NothingSafe { .. }
 }
 
 test "any marks get an advisory, which is no worse than the old module's" (seed: Int, extra: u8) {
   marks = scattered(seed, 16)
   population = settled(seed, marks)
   limit = 3 + Int(extra) % 12
-  advisory = Advisory.draw(marks, Limits(limit), population)
+  advisory = Advisory.draw(marks, frame_of(marks), Limits(limit), population)
 
   convex = legacy.trace(marks).map(trace => legacy.convex_outline(trace, limit))
   old_count = model_count(convex, marks, population)
-  count = model_count(advisory.outline, marks, population)
+  count = model_count(advisory.outline.rings, marks, population)
   expect advisory.verdicts.convex == :passed(old_count)
   expect count <= old_count
   if limit > 3 { expect advisory.verdicts.bayed is :passed(_) }
@@ -113,7 +128,7 @@ test "any marks get an advisory, which is no worse than the old module's" (seed:
 }
 
 // The cells beyond the grid that the polygons warn. None reaches four of the grid's lengths away.
-fn cells_warned_beyond(outline: Outline, marks: Marks) -> Int {
+fn cells_warned_beyond(outline: [List<Point>], marks: Marks) -> Int {
   margin = 4 * max(marks.columns, marks.rows)
   var count = 0
   for row in -margin..marks.rows + margin {
@@ -130,7 +145,7 @@ test "nor is it worse if there are crowds all around the grid" (seed: Int, extra
   marks = scattered(seed, 8)
   population = settled(seed, marks)
   limit = 3 + Int(extra) % 6
-  published = Advisory.draw(marks, Limits(limit), population).outline
+  published = Advisory.draw(marks, frame_of(marks), Limits(limit), population).outline.rings
   convex = legacy.convex_outlines(legacy.trace(marks), limit)
   [count, old_count] = [published, convex].map(outline => {
     model_count(outline, marks, population)
@@ -145,13 +160,18 @@ test "the old outline passes its checks on every grid of three by four cells" {
   limit = each(3, 4)
   for bits in 0..1 << 12 {
     marks = Marks { columns: 4, rows: 3, cells: List.filled_by(12, i => ((bits >> i) & 1) == 1) }
-    expect Advisory.draw(marks, Limits(limit), settled(bits, marks)).verdicts.convex is :passed(_)
+    expect Advisory.draw(
+      marks,
+      frame_of(marks),
+      Limits(limit),
+      settled(bits, marks),
+    ).verdicts.convex is :passed(_)
   }
 }
 
 test "an islet in a bay has its own polygon until the bay is filled" {
   marks = drawn("#.#.#\n#...#\n#####")
   population = List.filled(15, People.units(1000))
-  expect Advisory.draw(marks, Limits(8), population).outline.size == 2
-  expect Advisory.draw(marks, Limits(4), population).outline.size == 1
+  expect Advisory.draw(marks, frame_of(marks), Limits(8), population).outline.rings.size == 2
+  expect Advisory.draw(marks, frame_of(marks), Limits(4), population).outline.rings.size == 1
 }

@@ -4,8 +4,8 @@ import ./legacy
 import ./limits { Limits }
 import ./people { People }
 import ./samples {
-  drawn, in_cells, model_count, model_covers, model_large_interiors, peopled, scattered, settled,
-  walled,
+  drawn, frame_of, in_cells, model_count, model_covers, model_large_interiors, peopled, scattered,
+  settled, walled,
 }
 
 // The new outline, before the checks and the fallback.
@@ -64,7 +64,8 @@ test "cuts pass the checks, take a polygon for each large interior at most, and 
   limit = 4 + Int(extra) % 16
   outline = new_outline(marks, population, limit)
   count = model_count(outline, marks, population)
-  expect Advisory.draw(marks, Limits(limit), population).verdicts.bayed == :passed(count)
+  expect Advisory.draw(marks, frame_of(marks), Limits(limit), population).verdicts.bayed
+    == :passed(count)
 
   large = model_large_interiors(marks, population).size
   expect outline.size <= groups.patches(marks).size + large
@@ -106,7 +107,8 @@ test "at 20 corners, over three quarters of a round island's interior stays unwa
     ((x, y)) => F64((x - 25 * side).pow(2) + (y - 25 * side).pow(2)).sqrt() / F64(25 * diameter)
   )
   marks = Marks { columns: side, rows: side, cells: distances.map(out => inland <= out < 1.0) }
-  outline = Advisory.draw(marks, Limits(20), List.filled(side * side, 10)).outline
+  outline =
+    Advisory.draw(marks, frame_of(marks), Limits(20), List.filled(side * side, 10)).outline.rings
 
   var interior = 0, warned = 0
   for i, (x, y) in places {

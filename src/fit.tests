@@ -4,7 +4,7 @@ import ./coasts { broken_shore }
 import ./land
 import ./legacy
 import ./samples {
-  drawn, model_count, model_fits, peopled, scattered, settled, tight_limits, walled,
+  drawn, frame_of, model_count, model_fits, peopled, scattered, settled, tight_limits, walled,
 }
 
 // The new outline, before the checks and the fallback.
@@ -23,10 +23,10 @@ test "any marks get an advisory that fits, and from four corners up the new outl
 ) {
   marks = each(scattered(seed, 14), walled(seed, 18))
   (population, limits) = (settled(seed, marks), tight_limits(seed))
-  advisory = Advisory.draw(marks, limits, population)
+  advisory = Advisory.draw(marks, frame_of(marks), limits, population)
   :passed(old_count) = advisory.verdicts.convex else panic("the old outline failed a check")
-  expect model_fits(advisory.outline, limits)
-  expect model_count(advisory.outline, marks, population) <= old_count
+  expect model_fits(advisory.outline.rings, limits)
+  expect model_count(advisory.outline.rings, marks, population) <= old_count
   expect advisory.verdicts.bayed is :passed(_)
     or (limits.corners == 3 and advisory.verdicts.bayed == :failed(:too_many_corners))
 }
@@ -60,7 +60,7 @@ test "on broken shores at 20 corners in all, it warns at most two thirds as many
   var old_total = 0, new_total = 0
   for seed in each(seeds, seeds.filter(seed => seed % 6 < 3)) {
     (marks, population) = broken_shore(seed)
-    verdicts = Advisory.draw(marks, Limits(20, total: 20), population).verdicts
+    verdicts = Advisory.draw(marks, frame_of(marks), Limits(20, total: 20), population).verdicts
     (:passed(before), :passed(after)) = (verdicts.convex, verdicts.bayed) else panic("both pass")
     old_total += before.units
     new_total += after.units

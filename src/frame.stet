@@ -2,7 +2,9 @@
 // printed are the very ones that were checked.
 part proofs/frame
 
-import ./geometry { Coordinate, Point, cell_steps }
+import ./geometry { Point, cell_steps }
+import ./lattice { Lattice, Outline, Spot, steps }
+import ./limits { DecimalLimit }
 import ./marks { Side }
 
 // A header's numbers are read to 20 decimal places. Two more let a cell be split into steps.
@@ -43,11 +45,24 @@ pub spec fn measure_in(word: [u8]) -> Int? {
   (try number_in(word)).to_places(places_read) * pow10(places - places_read)
 }
 
-// The text is exactly this measure, with nothing rounded.
+// The text is exactly this measure, with nothing rounded and no zero at the end of its decimals.
 pub spec fn spells(text: [u8], measure: Int) -> Bool {
   number_in(text) is some(number)
     and number.exponent >= -places
     and number.to_places(places) == measure
+    and (number.exponent >= 0 or number.digits % 10 != 0)
+}
+
+// The measure can be written with this many decimal places.
+pub spec fn is_short(measure: Int, decimals: DecimalLimit) -> Bool {
+  measure % pow10(places - decimals) == 0
+}
+
+// What the last of those places is worth.
+pub fn last_place(decimals: DecimalLimit) -> Measure {
+  claim result == pow10(places - decimals)
+
+  i128(10.pow(places - 8)) * 10.pow(8 - decimals)
 }
 
 // Reads a number such as 120.5 or 8.3e-03, if it's less than a billion in size.
@@ -147,12 +162,46 @@ pub fn Frame.matches(self, other: Frame) -> Bool {
     and gaps.all(gap => gap.abs() <= @cell_size / 100)
 }
 
-// The point's place on the map, east and then north.
-pub fn Frame.locate(self, point: Point) -> (Text, Text) {
-  claim spells(result.0, @west + @cell_size * point.x / cell_steps)
-  claim spells(result.1, @south + @cell_size * point.y / cell_steps)
+// The lattice's unit is a whole measure, so its points have exact places on the map.
+pub fn Frame.can_place(self, lattice: Lattice) -> Bool { @cell_size % lattice.cell == 0 }
 
-  (measure_text(@west + @distance(point.x)), measure_text(@south + @distance(point.y)))
+pub spec fn Frame.place_of(self, point: Point, lattice: Lattice) -> Spot {
+  unit = @cell_size / lattice.cell
+  Spot { x: @west + unit * lattice.spot(point).x, y: @south + unit * lattice.spot(point).y }
 }
 
-fn Frame.distance(self, steps: Coordinate) -> Measure { @cell_size / cell_steps * steps }
+fn Frame.measures_of(self, point: Point, lattice: Lattice) -> (Measure, Measure) {
+  claim result.0 == @place_of(point, lattice).x and result.1 == @place_of(point, lattice).y
+
+  unit = @cell_size / lattice.cell
+  (@west + unit * lattice.x_of(point), @south + unit * lattice.y_of(point))
+}
+
+// The point's place on the map, east and then north.
+pub fn Frame.locate(self, point: Point, lattice: Lattice = steps) -> (Text, Text) {
+  claim spells(result.0, @place_of(point, lattice).x)
+  claim spells(result.1, @place_of(point, lattice).y)
+
+  (east, north) = @measures_of(point, lattice)
+  (measure_text(east), measure_text(north))
+}
+
+// No coordinate has more decimal places than the limit, if there is one.
+pub spec fn Frame.has_short_corners(self, outline: Outline, limit: DecimalLimit?) -> Bool {
+  limit is not some(decimals) or every ring in outline.rings {
+    every point in ring {
+      is_short(@place_of(point, outline.lattice).x, decimals)
+        and is_short(@place_of(point, outline.lattice).y, decimals)
+    }
+  }
+}
+
+pub fn Frame.has_long_corner(self, outline: Outline, limit: DecimalLimit?) -> Bool {
+  claim result == not @has_short_corners(outline, limit)
+
+  unit = last_place(limit else return false)
+  outline.rings.any(ring => ring.any(point => {
+    (east, north) = @measures_of(point, outline.lattice)
+    east % unit != 0 or north % unit != 0
+  }))
+}

@@ -10,6 +10,9 @@ pub data Lattice { west: i128, south: i128, step: i128, cell: i128 } where step 
 // The lattice that both methods draw on.
 pub const steps = Lattice { west: 0, south: 0, step: 1, cell: cell_steps }
 
+// A warning area's polygons.
+pub data Outline { rings: List<List<Point>>, lattice: Lattice = steps }
+
 // How far a point is from the grid's south-west corner, in a lattice's unit.
 pub spec data Spot { x: Int, y: Int }
 

@@ -3,16 +3,24 @@ import ./geometry { CornerLimit, Point }
 
 pub type TotalLimit = Int where it >= 4, "has to be at least 4"
 pub type PolygonLimit = Int where it >= 1, "has to be at least 1"
+pub type DecimalLimit = Int where 0 <= it <= 8, "has to be from 0 to 8"
 
-// `corners` is for each polygon, and `total` for all of them together.
-pub data Limits { corners: CornerLimit, total: TotalLimit?, polygons: PolygonLimit? }
+// `corners` is for each polygon, and `total` for all of them together. `decimals` is the most
+// decimal places in a coordinate.
+pub data Limits {
+  corners: CornerLimit,
+  total: TotalLimit?,
+  polygons: PolygonLimit?,
+  decimals: DecimalLimit?,
+}
 
 pub fn Limits.new(
   corners: CornerLimit,
   total: TotalLimit? = none,
   polygons: PolygonLimit? = none,
+  decimals: DecimalLimit? = none,
 ) -> Limits {
-  Limits { corners, total, polygons }
+  Limits { corners, total, polygons, decimals }
 }
 
 // A corner that two polygons share counts in each.

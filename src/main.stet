@@ -1,4 +1,4 @@
-// warnarea MARKS POPULATION --corners N [--total N] [--polygons N]
+// warnarea MARKS POPULATION --corners N [--total N] [--polygons N] [--decimals N]
 //
 // Prints a warning area's polygons as GeoJSON, and a summary on standard error.
 import cli
@@ -9,7 +9,7 @@ import ./ascii_grid { GridError }
 import ./frame { Frame }
 import ./geometry { CornerLimit }
 import ./legacy
-import ./limits { Limits, PolygonLimit, TotalLimit }
+import ./limits { DecimalLimit, Limits, PolygonLimit, TotalLimit }
 import ./report
 
 // Draws polygons with few corners around the marked cells of a grid, and prints them as GeoJSON.
@@ -19,6 +19,7 @@ data Options {
   corners: CornerLimit,     // the most corners that a polygon may have, from 3 up
   total: TotalLimit?,       // the most corners in all the polygons together, from 4 up
   polygons: PolygonLimit?,  // the most polygons, from 1 up
+  decimals: DecimalLimit?,  // the most decimal places in a coordinate, from 0 to 8
 }
 
 Options is cli.Cli {
@@ -26,7 +27,8 @@ Options is cli.Cli {
   population as "POPULATION",
   corners as "-c --corners N",
   total as "--total N",
-  polygons as "--polygons N"
+  polygons as "--polygons N",
+  decimals as "--decimals N"
 }
 
 type Failure = nothing_safe(Text) | bad_input(Text) | write_failed(Text)
@@ -34,11 +36,12 @@ type Failure = nothing_safe(Text) | bad_input(Text) | write_failed(Text)
 // What's printed is the advisory for the two files and the limits that the user named, on the marks
 // file's own map. The rules that it keeps are those of the Advisory type.
 spec fn is_advisory_for(printed: [u8], options: Options) -> Bool {
-  any Advisory.draw(_, _, _) returned advisory {
+  any Advisory.draw(_, _, _, _) returned advisory {
     advisory.limits.corners == options.corners
       and advisory.limits.total == options.total
       and advisory.limits.polygons == options.polygons
-      and legacy.has_drawn(advisory.drafts.convex, advisory.marks, advisory.limits)
+      and advisory.limits.decimals == options.decimals
+      and legacy.has_drawn(advisory.drafts.convex.rings, advisory.marks, advisory.limits)
       and any io.read_text(marks_path, _) returned marks_file {
         any io.read_text(population_path, _) returned population_file {
           marks_path == options.marks.path()
@@ -55,15 +58,13 @@ spec fn is_drawn_from(
   marks_file: [u8],
   population_file: [u8],
 ) -> Bool {
-  any frame: Frame {
-    ascii_grid.has_marks(marks_file, frame, advisory.marks)
-      and printed.strip_suffix("\n") is some(line)
-      and report.shows(line, advisory.outline, frame)
-      and any other: Frame {
-        frame.has_cells_of(other)
-          and ascii_grid.has_population(population_file, other, advisory.population)
-      }
-  }
+  ascii_grid.has_marks(marks_file, advisory.frame, advisory.marks)
+    and printed.strip_suffix("\n") is some(line)
+    and report.shows(line, advisory.outline, advisory.frame)
+    and any other: Frame {
+      advisory.frame.has_cells_of(other)
+        and ascii_grid.has_population(population_file, other, advisory.population)
+    }
 }
 
 // Only `run` prints, apart from the help, and it's given the options that the user wrote.
@@ -92,16 +93,14 @@ fn run(options: Options) {
     fail Failure.bad_input("the grids differ in their size, position or cell size")
   }
 
-  limits = Limits(options.corners, options.total, options.polygons)
-  advisory = Advisory.draw(marks, limits, population) catch e {
+  limits = Limits(options.corners, options.total, options.polygons, options.decimals)
+  advisory = Advisory.draw(marks, frame, limits, population) catch e {
     fail Failure.nothing_safe(report.comparison(e.verdicts, frame))
   }
 
-  io.write_stdout("{report.geojson(advisory, frame)}\n") catch e {
-    fail Failure.write_failed("{e}")
-  }
+  io.write_stdout("{report.geojson(advisory)}\n") catch e { fail Failure.write_failed("{e}") }
 
-  io.print_error(report.summary(advisory, frame))
+  io.print_error(report.summary(advisory))
 }
 
 fn report_error(exit_code: u8, message: Str) -> u8 {

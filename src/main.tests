@@ -49,8 +49,12 @@ test "the old outline is published when the new one can't meet the limit" with s
 
 // Writes both grids, with cells of 0.01 degrees. In the picture of the marks, north is at the top.
 fn write_grids(picture: Str, people: fn(Int) -> Int) {
+  write_grids_at("120", "14", "0.01", picture, people)
+}
+
+fn write_grids_at(west: Str, south: Str, cell_size: Str, picture: Str, people: fn(Int) -> Int) {
   marks = drawn(picture)
-  place = "xllcorner 120\nyllcorner 14\ncellsize 0.01"
+  place = "xllcorner {west}\nyllcorner {south}\ncellsize {cell_size}"
   cells = marks.cells.map(is_marked => "{Int(is_marked)}")
   write_file("marks", grid_text(cells, marks.columns, place))
   population = List.filled_by(cells.size, i => "{people(i)}")
@@ -80,9 +84,9 @@ fn new_advisory(limit: Int, old_count: Int, new_count: Int, corners: Int, ring: 
 test "the new outline doesn't take in ground beyond a cropped grid" with scenarios {
   with_tool(() => {
     write_grids("####\n#...\n###.\n####", _ => 10)
-    square = "[120,14],[120.04,14],[120.04,14.04],[120,14.04],[120,14]"
+    whole_grid = "[120,14],[120.04,14],[120.04,14.04],[120,14.04],[120,14]"
     outcome = run_command("marks people --corners 4")
-    expect outcome.exit_code == 0 and outcome.stdout == new_advisory(4, 40, 40, 4, square)
+    expect outcome.exit_code == 0 and outcome.stdout == new_advisory(4, 40, 40, 4, whole_grid)
   })
 }
 
@@ -294,6 +298,56 @@ test "the old outline is drawn at the highest limit that fits" with scenarios {
   })
 }
 
+const square = "....\n.##.\n.##.\n...."
+
+fn with_decimal_limit(advisory: Str, decimals: Int) -> Text {
+  advisory.replace(`,"published"`, `,"decimal_limit":` + "{decimals}" + `,"published"`)
+}
+
+test "an outline whose coordinates are short enough is unchanged" with scenarios {
+  (west, south, decimals, ring) = each(
+    ("120", "14", 4, "[120.01,14.01],[120.03,14.01],[120.03,14.03],[120.01,14.03],[120.01,14.01]"),
+    ("-0.03", "-0.02", 2, "[-0.02,-0.01],[0,-0.01],[0,0.01],[-0.02,0.01],[-0.02,-0.01]"),
+  )
+  with_tool(() => {
+    write_grids_at(west, south, "0.01", square, _ => 10)
+    outcome = run_command("marks people --corners 4 --decimals {decimals}")
+    expect outcome.exit_code == 0
+    expect outcome.stdout == with_decimal_limit(new_advisory(4, 0, 0, 4, ring), decimals)
+  })
+}
+
+test "the limit on decimals follows the others, and counts aren't shortened" with scenarios {
+  with_tool(() => {
+    place = "ncols 3\nnrows 1\nxllcorner 500000\nyllcorner 1600000\ncellsize 100\n"
+    write_file("marks", "{place}1 0 1\n")
+    write_file("people", "{place}7 2.125 7\n")
+    outcome = run_command("marks people --decimals 0 --polygons 1 --total 4 --corners 4")
+    expect outcome.exit_code == 0
+    expect outcome.stdout
+      == `{"type":"FeatureCollection","corner_limit":4,"total_limit":4,"polygon_limit":1,`
+        + `"decimal_limit":0,"published":"new","old":{"needlessly_warned":2.125},`
+        + `"new":{"needlessly_warned":2.125},"reaches_beyond_grid":false,"features":[`
+        + `{"type":"Feature","properties":{"corners":4},"geometry":{"type":"Polygon",`
+        + `"coordinates":[[[500000,1600000],[500300,1600000],[500300,1600100],[500000,1600100],`
+        + `[500000,1600000]]]}}]}`
+        + "\n"
+  })
+}
+
+test "with no marks, there's nothing to shorten" with scenarios {
+  with_tool(() => {
+    write_grids_at("120.399583333333", "14.299583333333", "0.000833333333", "..\n..", _ => 5)
+    outcome = run_command("marks people --corners 12 --decimals 8")
+    expect outcome.exit_code == 0
+    expect outcome.stdout
+      == `{"type":"FeatureCollection","corner_limit":12,"decimal_limit":8,"published":"new",`
+        + `"old":{"needlessly_warned":0},"new":{"needlessly_warned":0},`
+        + `"reaches_beyond_grid":false,"features":[]}`
+        + "\n"
+  })
+}
+
 test "a bad limit is refused by its name" with scenarios {
   (option, value) = each(
     ("--total", "3"),
@@ -301,6 +355,9 @@ test "a bad limit is refused by its name" with scenarios {
     ("--total", "4.5"),
     ("--polygons", "0"),
     ("--polygons", "x"),
+    ("--decimals", "9"),
+    ("--decimals", "-1"),
+    ("--decimals", "2.5"),
   )
   with_tool(() => {
     outcome = run_command("marks people --corners 4 {option} {value}")

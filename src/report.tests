@@ -12,18 +12,18 @@ fn advisory_with_block(west: Int, south: Int, east: Int, north: Int) -> Advisory
     in_cells([(west, south), (east, south), (east, north), (west, north)]),
   ])
 
-  Advisory.draw(drawn("..#\n#.."), Limits(4), [0, 0, 0, 0, 0, 0])
+  Advisory.draw(drawn("..#\n#.."), grid, Limits(4), [0, 0, 0, 0, 0, 0])
 }
 
 test "a polygon that ends at the grid's sides isn't beyond it" {
-  expect geojson(advisory_with_block(0, 0, 3, 2), grid).contains(`"reaches_beyond_grid":false`)
+  expect geojson(advisory_with_block(0, 0, 3, 2)).contains(`"reaches_beyond_grid":false`)
 }
 
 test "the reader is told of a polygon that's beyond any side of the grid" {
   (west, south, east, north) = each((-1, 1, 3, 2), (2, -1, 3, 2), (2, 1, 4, 2), (2, 1, 3, 3))
   advisory = advisory_with_block(west, south, east, north)
-  expect geojson(advisory, grid).contains(`"reaches_beyond_grid":true`)
-  expect summary(advisory, grid).ends_with("anyone who lives there isn't counted")
+  expect geojson(advisory).contains(`"reaches_beyond_grid":true`)
+  expect summary(advisory).ends_with("anyone who lives there isn't counted")
 }
 
 test "each fault is named, and a cell by its place in the file" {
@@ -32,6 +32,7 @@ test "each fault is named, and a cell by its place in the file" {
   expect fault_text(:beyond_grid, grid) == "a polygon goes beyond the grid"
   expect fault_text(:too_many_in_all, grid) == "the advisory has too many corners"
   expect fault_text(:too_many_polygons, grid) == "the advisory has too many polygons"
+  expect fault_text(:too_many_decimals, grid) == "a corner has too many decimals"
   expect fault_text(:leaves_out(Cell { column: 2, row: 1 }), grid) == "row 1, column 3 is left out"
 }
 

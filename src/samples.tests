@@ -1,5 +1,6 @@
 // Sample marks, rings and populations for tests, and slow models to compare the program with.
 import random
+import ./frame { Frame, read_measure }
 import ./geometry { Point, cell_steps }
 import ./lattice { Lattice }
 import ./limits { Limits }
@@ -16,6 +17,18 @@ pub fn drawn(picture: Str) -> Marks {
   }
 
   Marks { columns: lines[0].size, rows: lines.size, cells }
+}
+
+// The marks' place on the map. By default the cells are 3 arc-seconds wide.
+pub fn frame_of(
+  marks: Marks,
+  west: Str = "120.399583333333",
+  south: Str = "14.299583333333",
+  cell_size: Str = "0.000833333333",
+) -> Frame {
+  [some(x), some(y), some(size)] =
+    [west, south, cell_size].map(word => read_measure(word)) else panic("those aren't numbers")
+  Frame { columns: marks.columns, rows: marks.rows, west: x, south: y, cell_size: size }
 }
 
 // Marks cells at random, from a few specks to nearly all, on a grid of up to `side` each way.

@@ -7,7 +7,7 @@ import ./legacy
 import ./limits { Limits }
 import ./marks { Marks }
 import ./people { People }
-import ./samples { drawn, in_cells, model_covers, scattered, settled }
+import ./samples { drawn, frame_of, in_cells, model_covers, scattered, settled }
 
 // In the picture, a digit is an unmarked cell with that many hundred people.
 fn outline_of(picture: Str, limit: CornerLimit) -> List<Point> {
@@ -156,7 +156,12 @@ test "a bay where people live is kept in what's published" {
     island = coast(seed, bays, settlement)
     expect keeps_its_bays(
       island,
-      Advisory.draw(island.marks, Limits(12 + 8 * bays), island.population).outline,
+      Advisory.draw(
+        island.marks,
+        frame_of(island.marks),
+        Limits(12 + 8 * bays),
+        island.population,
+      ).outline.rings,
     )
   }
 }
@@ -167,7 +172,12 @@ test "bays are kept on a grid that's cropped to its marks, or nearly" {
     island = coast(seed, bays, settlement).with_margin(margin)
     expect keeps_its_bays(
       island,
-      Advisory.draw(island.marks, Limits(12 + 8 * bays), island.population).outline,
+      Advisory.draw(
+        island.marks,
+        frame_of(island.marks),
+        Limits(12 + 8 * bays),
+        island.population,
+      ).outline.rings,
     )
   }
 }
@@ -176,8 +186,12 @@ test "from four corners up, the new outline passes however narrow the margin is"
   (limit, margin) = (each(4..=8), each(0, 1, 3))
   for seed in 0..4 {
     island = coast(seed, 1, :even).with_margin(margin)
-    expect Advisory.draw(island.marks, Limits(limit), island.population).verdicts.bayed
-      is :passed(_)
+    expect Advisory.draw(
+      island.marks,
+      frame_of(island.marks),
+      Limits(limit),
+      island.population,
+    ).verdicts.bayed is :passed(_)
   }
 }
 
@@ -200,9 +214,9 @@ test "a margin of a cell or two costs hardly more than none" {
 // The corners that an empty bay takes are missed on the rest of the shore. See NOTES.md.
 test "an empty bay is given up if keeping it would warn more people than the old outline" {
   island = coast(0, 1, :open_water)
-  advisory = Advisory.draw(island.marks, Limits(20), island.population)
+  advisory = Advisory.draw(island.marks, frame_of(island.marks), Limits(20), island.population)
   expect advisory.method == :convex and advisory.verdicts.bayed is :passed(_)
-  expect not keeps_its_bays(island, advisory.outline)
+  expect not keeps_its_bays(island, advisory.outline.rings)
 }
 
 // The fallback would hide a worse search, so these are its results before the fallback, added up
@@ -218,8 +232,12 @@ test "the new outline warns no more people, and no more of the bays, than it use
   var people: People = 0, cells = 0
   for seed in 0..24 {
     island = coast(seed, 1 + seed / 12, Settlement.all[seed % 4]).with_margin(50)
-    :passed(count) = Advisory.draw(island.marks, Limits(limit), island.population).verdicts.bayed
-      else panic("the new outline failed a check")
+    :passed(count) = Advisory.draw(
+      island.marks,
+      frame_of(island.marks),
+      Limits(limit),
+      island.population,
+    ).verdicts.bayed else panic("the new outline failed a check")
     people += count
     outline = new_outline(island, limit)
     cells += island.bays.sum(bay => warned_cells(bay, island, outline))

@@ -35,3 +35,4 @@ expect_exit 0 "$PROGRAM" --help
 expect_text out usage
 expect_text out '--total N'
 expect_text out '--polygons N'
+expect_text out '--decimals N'

@@ -2,17 +2,17 @@ part of advisory
 
 proof fn on_grid_warns_only_the_grid(outline: Outline, marks: Marks) {
   require is_on_grid(outline, marks)
-  claim warns_only_the_grid(outline, steps, marks)
+  claim warns_only_the_grid(outline.rings, outline.lattice, marks)
 
-  prove every ring in outline {
+  prove every ring in outline.rings {
     every column: Int {
       every row: Int {
         if not (0 <= column < marks.columns and 0 <= row < marks.rows) {
-          not raster.covers_centre_at(boundary(ring), steps, column, row)
+          not raster.covers_centre_at(boundary(ring), outline.lattice, column, row)
         }
       }
     }
   } by {
-    raster.ring_covers_nothing_beyond(ring, steps, marks.columns, marks.rows, column, row)
+    raster.ring_covers_nothing_beyond(ring, outline.lattice, marks.columns, marks.rows, column, row)
   }
 }
