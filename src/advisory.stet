@@ -7,7 +7,7 @@ import ./cover
 import ./crossing
 import ./fit
 import ./frame { Frame }
-import ./geometry { boundary }
+import ./geometry { Point, boundary }
 import ./land
 import ./lattice { Outline }
 import ./legacy
@@ -15,6 +15,7 @@ import ./limits { Limits, corners_in, fits }
 import ./marks { Cell, Marks }
 import ./people { People }
 import ./raster
+import ./shorten
 
 pub spec fn is_safe(outline: Outline, marks: Marks, frame: Frame, limits: Limits) -> Bool {
   cover.leaves_nobody_out(outline.rings, outline.lattice, marks)
@@ -177,6 +178,14 @@ pub type Advisory {
 
 pub data NothingSafe { verdicts: Verdicts, drafts: ProofOnly<Drafts> }
 
+// The outline is what the C module drew for these marks, unless that had too many decimals.
+pub spec fn is_old_outline(outline: Outline, marks: Marks, frame: Frame, limits: Limits) -> Bool {
+  any drawn: List<List<Point>> {
+    legacy.has_drawn(drawn, marks, limits)
+      and shorten.is_unchanged_if_short(outline, drawn, frame, limits.decimals)
+  }
+}
+
 // `population` has the people in each cell, in the same order as the marks.
 pub fn Advisory.draw(
   marks: Marks,
@@ -190,12 +199,12 @@ pub fn Advisory.draw(
       and result.frame == frame
       and result.limits == limits
       and result.population == old population
-      and legacy.has_drawn(result.drafts.convex.rings, marks, limits)
+      and is_old_outline(result.drafts.convex, marks, frame, limits)
   }
 
   // The agency is never left without an advisory if either outline passes.
   claim if fails NothingSafe { drafts, .. } {
-    legacy.has_drawn(drafts.convex.rings, marks, limits)
+    is_old_outline(drafts.convex, marks, frame, limits)
       and not is_safe(drafts.convex, marks, frame, limits)
       and not passes(:bayed, drafts.bayed, marks, frame, limits)
   }
@@ -203,7 +212,7 @@ pub fn Advisory.draw(
   lands = land.around_large_interiors(marks, population)
   census = Census(marks, population)
   traces = legacy.trace(marks)
-  convex = Outline { rings: legacy.fitted_outlines(traces, limits) }
+  convex = shorten.convex(legacy.fitted_outlines(traces, limits), frame, limits.decimals)
   drafts = Drafts {
     convex,
     bayed: Outline { rings: fit.draw(traces, lands, marks, limits, census) },

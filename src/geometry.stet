@@ -75,6 +75,8 @@ fn half_hull(points: [Point]) -> List<Point> {
 // The smallest upright rectangle around something.
 pub data Bounds { west: Coordinate, south: Coordinate, east: Coordinate, north: Coordinate }
 
+pub fn Point.bounds(self) -> Bounds { Bounds { west: @x, south: @y, east: @x, north: @y } }
+
 pub fn Edge.bounds(self) -> Bounds {
   Bounds {
     west: min(@from.x, @to.x),

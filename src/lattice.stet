@@ -1,6 +1,6 @@
 // Where an outline's corners can stand. Both methods draw at 25ths of a cell, but short decimals
 // seldom fall on those, or on the grid's lines. So the checks and the count work on any lattice.
-import ./geometry { Point, cell_steps }
+import ./geometry { Bounds, Point, cell_steps }
 import ./marks { Side, max_side }
 
 // Point (0, 0) is `west` and `south` from the grid's south-west corner, the points are `step`
@@ -22,6 +22,19 @@ pub spec fn Lattice.spot(self, point: Point) -> Spot {
 
 pub fn Lattice.x_of(self, point: Point) -> i128 { @west + @step * point.x }
 pub fn Lattice.y_of(self, point: Point) -> i128 { @south + @step * point.y }
+
+// The smallest rectangle on this lattice that holds one that's given in steps.
+pub fn Lattice.around(self, bounds: Bounds) -> Bounds {
+  require @cell % cell_steps == 0
+
+  unit = @cell / cell_steps
+  Bounds {
+    west: Int((unit * bounds.west - @west).floor_div(@step)),
+    south: Int((unit * bounds.south - @south).floor_div(@step)),
+    east: -Int((@west - unit * bounds.east).floor_div(@step)),
+    north: -Int((@south - unit * bounds.north).floor_div(@step)),
+  }
+}
 
 // A point on the grid's edge is on it.
 pub spec fn Lattice.is_on_grid(self, point: Point, columns: Side, rows: Side) -> Bool {

@@ -4,11 +4,10 @@
 import cli
 import io
 import system
-import ./advisory { Advisory }
+import ./advisory { Advisory, is_old_outline }
 import ./ascii_grid { GridError }
 import ./frame { Frame }
 import ./geometry { CornerLimit }
-import ./legacy
 import ./limits { DecimalLimit, Limits, PolygonLimit, TotalLimit }
 import ./report
 
@@ -41,7 +40,7 @@ spec fn is_advisory_for(printed: [u8], options: Options) -> Bool {
       and advisory.limits.total == options.total
       and advisory.limits.polygons == options.polygons
       and advisory.limits.decimals == options.decimals
-      and legacy.has_drawn(advisory.drafts.convex.rings, advisory.marks, advisory.limits)
+      and is_old_outline(advisory.drafts.convex, advisory.marks, advisory.frame, advisory.limits)
       and any io.read_text(marks_path, _) returned marks_file {
         any io.read_text(population_path, _) returned population_file {
           marks_path == options.marks.path()

@@ -335,6 +335,24 @@ test "the limit on decimals follows the others, and counts aren't shortened" wit
   })
 }
 
+test "the old outline goes out if no short one holds the marks and stays on the grid"
+    with scenarios {
+  with_tool(() => {
+    write_grids_at("120.004", "14", "0.01", "##.\n##.", _ => 10)
+    outcome = run_command("marks people --corners 4 --decimals 2")
+    expect outcome.exit_code == 0
+    expect outcome.stdout.contains(`"new":{"failed_check":"a corner has too many decimals"}`)
+    expect outcome.stdout.contains("[[[120,14],[120.03,14],[120.03,14.02],[120,14.02],[120,14]]]")
+    expect outcome.stderr == """
+      Old outline: 20 needlessly warned
+      New outline: failed a check: a corner has too many decimals
+      Published the old outline: 1 polygon, 4 corners
+      It reaches beyond the grid, and anyone who lives there isn't counted
+
+      """
+  })
+}
+
 test "with no marks, there's nothing to shorten" with scenarios {
   with_tool(() => {
     write_grids_at("120.399583333333", "14.299583333333", "0.000833333333", "..\n..", _ => 5)
