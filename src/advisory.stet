@@ -213,12 +213,9 @@ pub fn Advisory.draw(
   census = Census(marks, population)
   traces = legacy.trace(marks)
   convex = shorten.convex(legacy.fitted_outlines(traces, limits), frame, limits.decimals)
-  drafts = Drafts {
-    convex,
-    bayed: Outline { rings: fit.draw(traces, lands, marks, limits, census) },
-  }
-
-  Advisory.choose(drafts, marks, frame, limits, census)
+  drawn = fit.draw(traces, lands, marks, limits, census)
+  bayed = shorten.bayed(drawn, traces, lands, marks, frame, limits, census)
+  Advisory.choose(Drafts { convex, bayed }, marks, frame, limits, census)
 }
 
 fn Advisory.choose(

@@ -27,16 +27,22 @@ fn is_at_edge(span: Span, marks: Marks) -> Bool {
 pub fn spans_of(marks: Marks, is_marked: Bool) -> List<Span> {
   var spans = List<Span>()
   for row in 0..marks.rows {
-    cells = marks.cells[row * marks.columns..(row + 1) * marks.columns]
-    var end = 0
-    while cells[end..].find(is_marked) is some(gap) {
-      start = end + gap
-      end = start + (cells[start..].find(not is_marked) else cells.size - start)
-      spans.push(Span { row, start, end })
-    }
+    add_spans(edit spans, Span { row, start: 0, end: marks.columns }, marks, is_marked)
   }
 
   spans
+}
+
+// Adds those that are within a span.
+pub fn add_spans(edit spans: List<Span>, within: Span, marks: Marks, is_marked: Bool) {
+  row = within.row
+  cells = marks.cells[row * marks.columns..row * marks.columns + within.end]
+  var end = within.start
+  while cells[end..].find(is_marked) is some(gap) {
+    start = end + gap
+    end = start + (cells[start..].find(not is_marked) else cells.size - start)
+    spans.push(Span { row, start, end })
+  }
 }
 
 // `are_joined` is asked of each two spans that share a side or a corner, with the southern first.

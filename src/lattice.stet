@@ -36,6 +36,15 @@ pub fn Lattice.around(self, bounds: Bounds) -> Bounds {
   }
 }
 
+// The nearest point in steps to one that's on the grid.
+pub fn Lattice.nearest_step(self, point: Point) -> Point {
+  Point { x: @in_steps(@x_of(point)), y: @in_steps(@y_of(point)) }
+}
+
+fn Lattice.in_steps(self, distance: i128) -> Int {
+  (F64(distance) / F64(@cell) * F64(cell_steps)).round().to_int() else panic("it's on the grid")
+}
+
 // A point on the grid's edge is on it.
 pub spec fn Lattice.is_on_grid(self, point: Point, columns: Side, rows: Side) -> Bool {
   0 <= @spot(point).x <= columns * @cell and 0 <= @spot(point).y <= rows * @cell

@@ -335,6 +335,16 @@ test "the limit on decimals follows the others, and counts aren't shortened" wit
   })
 }
 
+test "corners move outward to short coordinates" with scenarios {
+  with_tool(() => {
+    write_grids_at("120.00008", "14.00008", "0.00996", square, _ => 10)
+    ring = "[120.01,14.01],[120.03,14.01],[120.03,14.03],[120.01,14.03],[120.01,14.01]"
+    outcome = run_command("marks people --corners 4 --decimals 4")
+    expect outcome.exit_code == 0 and outcome.stderr.contains("New outline: 0 needlessly warned")
+    expect outcome.stdout == with_decimal_limit(new_advisory(4, 0, 0, 4, ring), 4)
+  })
+}
+
 test "the old outline goes out if no short one holds the marks and stays on the grid"
     with scenarios {
   with_tool(() => {

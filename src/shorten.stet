@@ -1,11 +1,20 @@
 // Moves an outline's corners to coordinates with few decimals. An outline is returned as it was
 // drawn if it needs no change, or if none is found. In that case it goes on to fail the check.
+import ./census { Census }
+import ./cover
+import ./edge_tree { EdgeTree }
+import ./fit
 import ./frame { Frame, Measure, last_place }
-import ./geometry { Bounds, Edge, Point, cell_steps, ring_bounds }
-import ./lattice { Lattice, Outline }
+import ./geometry { Bounds, Point, cell_steps, ring_bounds }
+import ./groups
+import ./land { Land }
+import ./lattice { Lattice, Outline, steps }
 import ./legacy
-import ./limits { DecimalLimit }
-import ./marks { grid_bounds }
+import ./limits { DecimalLimit, Limits }
+import ./marks { Marks, grid_bounds }
+import ./raster { Span }
+import ./simplify { bayed_outline }
+import ./snap { Mesh }
 
 type Polygons = List<List<Point>>
 
@@ -39,6 +48,128 @@ pub fn convex(drawn: Polygons, frame: Frame, limit: DecimalLimit?) -> Outline {
   Outline { rings, lattice }
 }
 
+// The new outline, which stays on the grid. `drawn` is what `fit.draw` made of the traces and
+// lands.
+pub fn bayed(
+  drawn: Polygons,
+  traces: [List<Point>],
+  lands: [Land],
+  marks: Marks,
+  frame: Frame,
+  limits: Limits,
+  census: Census,
+) -> Outline {
+  claim is_unchanged_if_short(result, drawn, frame, limits.decimals)
+
+  usual = Outline { rings: drawn }
+  decimals = limits.decimals else return usual
+  if not frame.has_long_corner(usual, decimals) { return usual }
+
+  marked = ring_bounds(traces.flat_map(trace => trace))
+  mesh = mesh_for(marked, frame, decimals) else return usual
+  var tries = List<Polygons?>()
+
+  // The pieces of a cut patch grow into its interior, so whether the cuts pay is judged again.
+  // Of two that warn as many people, the first wins.
+  if not lands.is_empty() {
+    whole = fit.draw(traces, [], marks, limits, census)
+    tries.push(fitted(whole, traces, [], marks, limits, mesh, census))
+  }
+
+  tries.push(fitted(drawn, traces, lands, marks, limits, mesh, census))
+  found = tries.filter_map(rings => rings)
+  best = found.min_by(rings => census.needlessly_warned(rings, mesh.lattice)) else return usual
+  Outline { rings: best, lattice: mesh.lattice }
+}
+
+// The polygons on the mesh, within the limits. If triangles gain more corners than there's room
+// for, the outline is drawn again with that many to spare.
+fn fitted(
+  drawn: Polygons,
+  traces: [List<Point>],
+  lands: [Land],
+  marks: Marks,
+  limits: Limits,
+  mesh: Mesh,
+  census: Census,
+) -> Polygons? {
+  var source = copy drawn, room = drawn.sum(ring => ring.size)
+  loop {
+    moved = source.filter_map(ring => on_mesh(ring, marks, mesh, census))
+    rings = cover.without_spares(moved, marks, mesh.lattice)
+    if rings.any(ring => ring.size > limits.corners) { return none }
+
+    excess = rings.sum(ring => ring.size) - (limits.total else return rings)
+    if excess <= 0 { return rings }
+    if room <= 4 { return none }
+    room = max(room - excess, 4)
+    source = fit.draw(traces, lands, marks, Limits { ..limits, total: room }, census)
+  }
+}
+
+// A polygon on the mesh that holds all the marked cells that the drawn one does, or none if that
+// holds none. Only a triangle may gain a corner.
+fn on_mesh(drawn: [Point], marks: Marks, mesh: Mesh, census: Census) -> List<Point>? {
+  held = held_marks(drawn, steps, marks)
+  var extent = (try held.first()).bounds()
+  for span in held { extent = extent.around(span.bounds()) }
+  rectangle = mesh.around(extent).corners()
+
+  // Where the mesh is too coarse for the polygon, the search takes off its finest details.
+  cells = EdgeTree(held.map(span => mesh.lattice.around(span.bounds()).diagonal()))
+  var ring = copy drawn
+  loop {
+    if snap.snapped(ring, cells, mesh, census) is some(short)
+        and holds_all(held_marks(short, mesh.lattice, marks), held) {
+      is_worse = drawn.size > 3
+        and census.needlessly_warned([short], mesh.lattice)
+          > census.needlessly_warned([rectangle], mesh.lattice)
+      return if is_worse { rectangle } else { short }
+    }
+
+    if ring.size <= 4 { return rectangle }
+    ring = bayed_outline(ring, ring.size - ring.size.ceil_div(8), census)
+  }
+}
+
+// The marked cells that are wholly inside the ring, from the south-west.
+fn held_marks(ring: [Point], lattice: Lattice, marks: Marks) -> List<Span> {
+  var held = List<Span>()
+  for span in cover.held_spans(ring, marks.columns, marks.rows, lattice) {
+    groups.add_spans(edit held, span, marks, true)
+  }
+
+  held
+}
+
+fn holds_all(spans: [Span], others: [Span]) -> Bool {
+  others.all(other => {
+    at = spans.partition_point(span => (span.row, span.end) < (other.row, other.end))
+    spans.get(at) is some(span) and span.row == other.row and span.start <= other.start
+  })
+}
+
+// The short points on the grid, if there are some on every side of the marks.
+fn mesh_for(marked: Bounds, frame: Frame, decimals: DecimalLimit) -> Mesh? {
+  unit = last_place(decimals)
+  if unit > frame.cell_size * min(frame.columns, frame.rows) { return none }
+
+  // Each try has the spacing of its mesh, and its lattice's finest step. On a large grid the first
+  // skips some short points, perhaps those on the grid's far sides, which one of whole cells has.
+  var spacings: List<(Measure, Measure)> = [(unit, 1)]
+  if frame.cell_size % unit == 0 { spacings.push((frame.cell_size, frame.cell_size / 100)) }
+  for (spacing, finest) in spacings {
+    lattice = try decimal_lattice(frame, grid_bounds(frame.columns, frame.rows), decimals, finest)
+    pitch = Int(max(spacing / lattice.step, 1))
+    east = Int((frame.cell_size * frame.columns - lattice.west) / lattice.step) / pitch * pitch
+    north = Int((frame.cell_size * frame.rows - lattice.south) / lattice.step) / pitch * pitch
+    mesh = Mesh { lattice, pitch, room: Bounds { west: 0, south: 0, east, north } }
+    if mesh.around(marked).corners().all(point => mesh.room.has(point)) { return mesh }
+  }
+
+  none
+}
+
 // Both leave room for a polygon that grows to ten times its size: the first within a Coordinate,
 // and the second within the i128 in which the checks multiply a distance by a number of steps.
 const most_steps = 25_000_000
@@ -60,7 +191,7 @@ fn decimal_lattice(
     step *= 10
   }
 
-  unit = max(step, last_place(decimals))
+  unit = last_place(decimals)
   Lattice {
     west: (-frame.west).floor_mod(unit),
     south: (-frame.south).floor_mod(unit),

@@ -1,9 +1,10 @@
 import random
-import ./advisory { Advisory }
+import ./advisory { Advisory, Verdict }
+import ./coasts { Settlement, broken_shore, coast }
 import ./geometry { turn }
 import ./limits { Limits }
-import ./marks { Marks }
-import ./samples { drawn, frame_of, scattered, settled, tight_limits, walled }
+import ./people { People }
+import ./samples { drawn, frame_of, peopled, scattered, settled, tight_limits, walled }
 
 // Short coordinates may be far apart or close, and on the grid's lines, its centres or neither.
 fn wild_frame(seed: Int, marks: Marks) -> Frame {
@@ -44,4 +45,124 @@ test "and so it does with the smallest cells and the largest" {
   frame = frame_of(marks, "-999999999.12345678901234567891", "-2e-20", cell_size)
   advisory = Advisory.draw(marks, frame, Limits(corners, decimals: decimals), List.filled(24, 1))
   expect advisory.verdicts.convex is :passed(_)
+}
+
+// A slow model of whether the grid has a short coordinate on each side of the marks.
+fn has_short_margin(marks: Marks, frame: Frame, decimals: Int) -> Bool {
+  unit = i128(10.pow(14)) * 10.pow(8 - decimals)
+  marks.cells.size == List.filled_by(marks.cells.size, i => i).count(index => {
+    sides = [
+      (frame.west, index % marks.columns, marks.columns),
+      (frame.south, index / marks.columns, marks.rows),
+    ]
+    not marks.cells[index] or sides.all(((origin, line, lines)) => {
+      (start, end) = (origin + frame.cell_size * line, origin + frame.cell_size * (line + 1))
+      start - start.floor_mod(unit) >= origin
+        and end + (-end).floor_mod(unit) <= origin + frame.cell_size * lines
+    })
+  })
+}
+
+fn with_margin(marks: Marks, margin: Int) -> Marks {
+  (columns, rows) = (marks.columns + 2 * margin, marks.rows + 2 * margin)
+  cells = List.filled_by(columns * rows, i => {
+    (x, y) = (i % columns - margin, i / columns - margin)
+    0 <= x < marks.columns and 0 <= y < marks.rows and marks.cells[y * marks.columns + x]
+  })
+
+  Marks { columns, rows, cells }
+}
+
+test "from four corners up, the new outline passes exactly if the grid has room for one" (
+  seed: Int,
+) {
+  marks = with_margin(each(scattered(seed, 10), walled(seed, 12)), seed.floor_mod(4))
+  (frame, limits) = (wild_frame(seed, marks), wild_limits(seed))
+  verdict = Advisory.draw(marks, frame, limits, settled(seed, marks)).verdicts.bayed
+  has_room = has_short_margin(marks, frame, limits.decimals else panic("there's a limit"))
+  if limits.corners == 3 {
+    expect verdict is :passed(_) | :failed(:too_many_corners) | :failed(:too_many_decimals)
+  } else if has_room {
+    expect verdict is :passed(_)
+  } else {
+    expect verdict == :failed(:too_many_decimals)
+  }
+}
+
+test "a cropped grid with short sides has room, however many short coordinates it spans" {
+  marks = drawn(".#{".".repeat(498)}\n#{".".repeat(499)}\n{"#".repeat(500)}")
+  frame = frame_of(marks, "120.00000001", "14", "0.00833333")
+  advisory = Advisory.draw(marks, frame, Limits(20, decimals: 8), List.filled(1500, 1))
+  expect advisory.verdicts.bayed is :passed(_) and advisory.outline.lattice != steps
+}
+
+fn count(verdict: Verdict) -> Int {
+  :passed(people) = verdict else panic("the outline failed a check")
+  people.units
+}
+
+test "on broken shores, four decimals warn at most a tenth more people by either method" {
+  var old_total = 0, new_total = 0, short_old_total = 0, short_new_total = 0
+  for seed in 0..12 {
+    (cropped, _) = broken_shore(seed)
+    marks = with_margin(cropped, 2)
+    population = if seed % 2 == 0 {
+      settled(seed, marks)
+    } else {
+      marks.cells.map(_ => People.units(10_000))
+    }
+
+    usual = Advisory.draw(marks, frame_of(marks), Limits(20, total: 20), population).verdicts
+    short =
+      Advisory.draw(marks, frame_of(marks), Limits(20, total: 20, decimals: 4), population).verdicts
+    old_total += count(usual.convex)
+    new_total += count(usual.bayed)
+    short_old_total += count(short.convex)
+    short_new_total += count(short.bayed)
+  }
+
+  expect 10 * short_old_total <= 11 * old_total and 10 * short_new_total <= 11 * new_total
+}
+
+test "large bays stay out, even if nobody lives in them" {
+  (settlement, decimals) = (each(Settlement.all), each(3, 4))
+  for seed in 0..6 {
+    island = coast(seed, 1, settlement)
+    (marks, limits) = (island.marks, Limits(20, decimals: decimals))
+    (traces, census) = (legacy.trace(marks), Census(marks, island.population))
+    usual = fit.draw(traces, [], marks, limits, census)
+    short = bayed(usual, traces, [], marks, frame_of(marks), limits, census)
+    bay = Set.of(island.bays[0])
+    in_bay = Census(marks, List.filled_by(marks.cells.size, i => People.units(Int(bay.has(i)))))
+    expect short.lattice != steps
+    expect 4 * in_bay.needlessly_warned(short.rings, short.lattice).units < bay.size
+  }
+}
+
+test "a patch stays whole if its pieces would grow over the interior" {
+  picture = "########\n########\n########\n##9999##\n########\n########"
+  (marks, population) = (drawn(picture), peopled(picture, 1))
+  frame = frame_of(marks, "0", "0", "0.5")
+  wide = Advisory.draw(marks, frame, Limits(8, decimals: 1), population)
+  expect wide.outline.rings.size == 2 and wide.verdicts.bayed == :passed(0)
+
+  // Whole numbers are two cells apart, and the interior is one cell high.
+  narrow = Advisory.draw(marks, frame, Limits(8, decimals: 0), population)
+  expect narrow.outline.rings.size == 1 and narrow.verdicts.bayed == :passed(36)
+}
+
+fn expect_to_pass_with_no_decimals(seed: Int, cell_size: Str) {
+  marks = with_margin(scattered(seed, 16), seed % 3)
+  (frame, limits) = (frame_of(marks, "0", "0", cell_size), Limits(6, 7 + seed % 8, decimals: 0))
+  expect Advisory.draw(marks, frame, limits, settled(seed, marks)).verdicts.bayed is :passed(_)
+}
+
+// These two are rare, and their seeds were found by a search.
+test "a triangle that becomes a rectangle doesn't take the outline over its total" {
+  (seed, cell_size) = each((98, "0.2"), (152, "0.2"), (262, "0.5"))
+  expect_to_pass_with_no_decimals(seed, cell_size)
+}
+
+test "a polygon isn't kept if rounding takes it right past a cell" {
+  expect_to_pass_with_no_decimals(287, "0.2")
 }

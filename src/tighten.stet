@@ -24,10 +24,7 @@ pub fn tightened(
   census: Census,
 ) -> List<List<Point>> {
   // The tree has a diagonal of each span, for the sake of its bounds.
-  marked = EdgeTree(groups.spans_of(marks, true).map(span => {
-    corners = span.bounds().corners()
-    Edge { from: corners[0], to: corners[2] }
-  }))
+  marked = EdgeTree(groups.spans_of(marks, true).map(span => span.bounds().diagonal()))
 
   // The moves are random, but the same in every run.
   var rng = random.new(0)
@@ -58,11 +55,7 @@ fn try_move(edit ring: [Point], at: Int, edit rng: random.Rng, marked: EdgeTree,
   if not census.grid().has(new_b) or not census.grid().has(new_c) { return }
   (before, after) = ([a, b, c, d], [a, new_b, new_c, d])
   if cost(after, census) >= cost(before, census) { return }
-
-  // One corner moves and then the other, in either order.
-  is_safe = (loses_no_mark(a, b, c, new_b, marked) and loses_no_mark(new_b, c, d, new_c, marked))
-    or (loses_no_mark(b, c, d, new_c, marked) and loses_no_mark(a, b, new_c, new_b, marked))
-  if not is_safe { return }
+  if not keeps_marks(before, new_b, new_c, marked) { return }
 
   ring[at] = new_b
   ring[next] = new_c
@@ -80,7 +73,7 @@ fn slide(corner: Point, toward: Point, reach: F64, edit rng: random.Rng) -> Poin
   Point { x: point.x + rng.between(-1, 1), y: point.y + rng.between(-1, 1) }
 }
 
-fn cost(path: [Point], census: Census) -> F64 {
+pub fn cost(path: [Point], census: Census) -> F64 {
   var total = 0.0
   for i in 1..path.size {
     total += price.of_edge(Edge { from: path[i - 1], to: path[i] }, census)
@@ -89,31 +82,38 @@ fn cost(path: [Point], census: Census) -> F64 {
   total
 }
 
+// A stretch's two middle corners move, one and then the other, in either order.
+pub fn keeps_marks(stretch: [Point; 4], new_b: Point, new_c: Point, marked: EdgeTree) -> Bool {
+  [a, b, c, d] = stretch
+  (loses_no_mark(a, b, c, new_b, marked) and loses_no_mark(new_b, c, d, new_c, marked))
+    or (loses_no_mark(b, c, d, new_c, marked) and loses_no_mark(a, b, new_c, new_b, marked))
+}
+
 // Moving b sweeps two triangles. The ring gains one that runs counterclockwise, and loses the other
 // kind.
-fn loses_no_mark(a: Point, b: Point, c: Point, moved: Point, marked: EdgeTree) -> Bool {
+pub fn loses_no_mark(a: Point, b: Point, c: Point, moved: Point, marked: EdgeTree) -> Bool {
   [[a, b, moved], [b, c, moved]].all(triangle => {
     turn(triangle[0], triangle[1], triangle[2]) <= 0
       or not marked.any_bounds(bounds => enters(triangle, bounds))
   })
 }
 
-// Whether a counterclockwise triangle and a rectangle share more than their borders.
-fn enters(triangle: [Point; 3], bounds: Bounds) -> Bool {
-  around = ring_bounds(triangle)
-  around.west < bounds.east
-    and bounds.west < around.east
-    and around.south < bounds.north
-    and bounds.south < around.north
-    and [0, 1, 2].all(i => {
-      Edge { from, to } = edge_at(triangle, i)
-      leftmost = Point {
-        x: if to.y > from.y { bounds.west } else { bounds.east },
-        y: if to.x > from.x { bounds.north } else { bounds.south },
-      }
+// Whether a counterclockwise triangle, or the edge between two points, reaches inside a rectangle.
+pub fn enters<n>(shape: [Point; n], bounds: Bounds) -> Bool {
+  around = ring_bounds(shape)
+  if around.west >= bounds.east or bounds.west >= around.east { return false }
+  if around.south >= bounds.north or bounds.south >= around.north { return false }
+  for i in 0..n {
+    Edge { from, to } = edge_at(shape, i)
+    leftmost = Point {
+      x: if to.y > from.y { bounds.west } else { bounds.east },
+      y: if to.x > from.x { bounds.north } else { bounds.south },
+    }
 
-      turn(from, to, leftmost) > 0
-    })
+    if turn(from, to, leftmost) <= 0 { return false }
+  }
+
+  true
 }
 
 // The edge meets no other but its two neighbours, and those only at its ends.

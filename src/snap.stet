@@ -1,0 +1,190 @@
+// Moves one polygon's corners to nearby points of a mesh. They're rounded outward, and then moved a
+// little at a time: first to mend any faults, and then to warn fewer people.
+import arrays
+import ./census { Census }
+import ./edge_tree { EdgeTree }
+import ./geometry { Bounds, Edge, Point, doubles_back, edge_at, ring_area }
+import ./lattice { Lattice }
+import ./tighten { enters, keeps_marks }
+import ./union { edges_of }
+
+// The points of a lattice, within `room`, whose coordinates are multiples of `pitch`. The points
+// between them give the cells' sides closely enough for a search, with no wide arithmetic.
+pub data Mesh { lattice: Lattice, pitch: Int, room: Bounds } where pitch > 0
+
+// The smallest rectangle on the mesh, perhaps beyond the room, that holds one given in steps.
+pub fn Mesh.around(self, bounds: Bounds) -> Bounds {
+  fine = @lattice.around(bounds)
+  Bounds {
+    west: fine.west.floor_div(@pitch) * @pitch,
+    south: fine.south.floor_div(@pitch) * @pitch,
+    east: fine.east.ceil_div(@pitch) * @pitch,
+    north: fine.north.ceil_div(@pitch) * @pitch,
+  }
+}
+
+// The mesh's nearest point to one that's this far east and north of another.
+fn Mesh.near(self, point: Point, east: Int, north: Int) -> Point {
+  Point {
+    x: ((point.x + east + @pitch / 2).floor_div(@pitch) * @pitch).clamp(@room.west, @room.east),
+    y: ((point.y + north + @pitch / 2).floor_div(@pitch) * @pitch).clamp(@room.south, @room.north),
+  }
+}
+
+fn Mesh.round_outward(self, ring: [Point]) -> List<Point> {
+  List.filled_by(ring.size, i => {
+    (before, after) = (ring[(i + ring.size - 1) % ring.size], ring[(i + 1) % ring.size])
+    around = @around(ring[i].bounds())
+    x = if after.y > before.y { around.east } else { around.west }
+    y = if after.x > before.x { around.south } else { around.north }
+    @near(Point { x, y }, 0, 0)
+  })
+}
+
+const directions = [(1, 0), (1, 1), (0, 1), (-1, 1), (-1, 0), (-1, -1), (0, -1), (1, -1)]
+
+// New places for b and c, on a stretch a, b, c. Either b moves or both do, by about this many
+// points of the mesh, or b slides along one of its edges.
+fn Mesh.moves(self, a: Point, b: Point, c: Point, points: Int) -> List<(Point, Point)> {
+  reach = points * @pitch
+  var moves = List<(Point, Point)>()
+  for (east, north) in directions {
+    new_b = @near(b, east * reach, north * reach)
+    moves.extend([(new_b, c), (new_b, @near(c, east * reach, north * reach))])
+  }
+
+  for other in [a, c] {
+    (run, rise) = (other.x - b.x, other.y - b.y)
+    length = max(run.abs(), rise.abs())
+    if length == 0 { continue }
+    for distance in [-3 * reach, -2 * reach, 2 * reach, 3 * reach] {
+      moves.push((@near(b, run * distance / length, rise * distance / length), c))
+    }
+  }
+
+  moves
+}
+
+fn Mesh.cost(self, path: [Point; 4], census: Census) -> F64 {
+  tighten.cost(arrays.map(path, point => @lattice.nearest_step(point)), census)
+}
+
+// Faults can be passed around without end, and later rounds of polishing gain little.
+const mending_rounds = 20
+const polishing_rounds = 4
+
+// Returns a simple polygon on the mesh, with no more corners than one that's given in steps, that
+// cuts none of the cells whose bounds are in `held`. On a coarse mesh it may miss some altogether.
+pub fn snapped(drawn: [Point], held: EdgeTree, mesh: Mesh, census: Census) -> List<Point>? {
+  var corners = mesh.round_outward(drawn)
+  corners.dedup()
+  if corners.last() == corners.first() { _ = corners.pop() }
+  if corners.size < 3 { return none }
+
+  var ring = Ring { mesh, edges: EdgeTree(edges_of(corners)), corners }
+  if not ring.mend(held, census) or ring_area(ring.corners) < 0.0 { return none }
+  for _ in 0..polishing_rounds {
+    before = copy ring.corners
+    for at in 0..ring.corners.size { _ = ring.improve(at, 1, held, census) }
+    if ring.corners == before { break }
+  }
+
+  ring.corners
+}
+
+// Positions go on around the ring, both ways.
+type Ring { mesh: Mesh, corners: List<Point>, edges: EdgeTree }
+
+fn Ring.position(self, at: Int) -> Int { at.floor_mod(@corners.size) }
+fn Ring.corner(self, at: Int) -> Point { @corners[@position(at)] }
+
+fn Ring.place(edit self, at: Int, point: Point) {
+  if @corner(at) == point { return }
+  @corners[@position(at)] = point
+  for i in [@position(at - 1), @position(at)] { @edges.set(i, edge_at(@corners, i)) }
+}
+
+// The edge between two corners, in place of any one between them, has a fault if it meets another
+// edge, and one if it cuts a cell.
+fn Ring.faults_between(self, from: Int, to: Int, held: EdgeTree) -> Int {
+  edge = Edge { from: @corner(from), to: @corner(to) }
+  clashes = doubles_back(@corner(from - 1), edge.from, edge.to)
+    or doubles_back(edge.from, edge.to, @corner(to + 1))
+    or @edges.meets(edge, [@position(from - 1), @position(from), @position(to - 1), @position(to)])
+  Int(clashes) + Int(held.any_bounds(bounds => enters([edge.from, edge.to], bounds)))
+}
+
+// The faults of all the edges between two corners.
+fn Ring.faults(self, from: Int, to: Int, held: EdgeTree) -> Int {
+  var total = 0
+  for at in from..to { total += @faults_between(at, at + 1, held) }
+  total
+}
+
+// Returns whether every fault was mended. A corner is only dropped when no move helps.
+fn Ring.mend(edit self, held: EdgeTree, census: Census) -> Bool {
+  // A long ring that's mostly faults has details that the mesh can't show, and would take too long.
+  if @faults(0, @corners.size, held) > 20 + @corners.size / 2 { return false }
+
+  var stuck = Set<(Point, Point, Point)>()
+  for _ in 0..mending_rounds {
+    var has_faults = false, has_moved = false
+    for at in 0..@corners.size {
+      if @faults(at - 1, at + 1, held) == 0 { continue }
+      has_faults = true
+
+      // Trying every move again where nothing has changed would take most of the time.
+      stretch = (@corner(at - 1), @corner(at), @corner(at + 1))
+      if stuck.has(stretch) { continue }
+      if [1, 2, 4, 8, 16].any(points => @improve(at, points, held, census)) {
+        has_moved = true
+      } else {
+        stuck.add(stretch)
+      }
+    }
+
+    if not has_faults { return true }
+    if not has_moved and not @drop_corners(held) { return false }
+  }
+
+  false
+}
+
+// Drops the corners at faults, where that makes nothing worse. Returns whether it found any.
+fn Ring.drop_corners(edit self, held: EdgeTree) -> Bool {
+  size = @corners.size
+  for at in reverse 0..size {
+    (a, b, c) = (@corner(at - 1), @corner(at), @corner(at + 1))
+    faults = @faults(at - 1, at + 1, held)
+    if @corners.size > 3
+        and faults > 0
+        and @faults_between(at - 1, at + 1, held) <= faults
+        and tighten.loses_no_mark(a, b, c, a, held) {
+      _ = @corners.remove(at)
+      @edges = EdgeTree(edges_of(@corners))
+    }
+  }
+
+  @corners.size < size
+}
+
+// Makes the cheapest move at a corner that leaves fewer faults, or that saves something if there
+// are none. Returns whether it found one.
+fn Ring.improve(edit self, at: Int, points: Int, held: EdgeTree, census: Census) -> Bool {
+  (a, b, c, d) = (@corner(at - 1), @corner(at), @corner(at + 1), @corner(at + 2))
+  (faults, cost) = (@faults(at - 1, at + 2, held), @mesh.cost([a, b, c, d], census))
+  var moves = @mesh.moves(a, b, c, points)
+    .map(((new_b, new_c)) => (@mesh.cost([a, new_b, new_c, d], census), new_b, new_c))
+  moves.retain(move => faults > 0 or move.0 < cost)
+  moves.sort_by(move => move.0)
+  for (_, new_b, new_c) in moves {
+    if not keeps_marks([a, b, c, d], new_b, new_c, held) { continue }
+    @place(at, new_b)
+    @place(at + 1, new_c)
+    if @faults(at - 1, at + 2, held) < max(faults, 1) { return true }
+  }
+
+  @place(at, b)
+  @place(at + 1, c)
+  false
+}
