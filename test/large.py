@@ -47,6 +47,11 @@ def is_on_broken_shore(x, y):
 old, new = advise(1200, 2000, is_on_broken_shore, 20, "--total", "20")
 assert new < old / 4, (old, new)
 
+# The cells are 0.0083333 wide, so at 2 decimals the corners move by over a cell.
+for decimals in ["2", "8"]:
+    old, new = advise(1200, 2000, is_on_ragged_island_shore, 20, "--decimals", decimals)
+    assert new < old / 4, (old, new)
+
 # 10,000 small rings, each of which is cut, and then one ring as long as a grid can be.
 RING = ["###.", "#.#.", "###.", "...."]
 assert advise(400, 400, lambda x, y: RING[y % 4][x % 4] == "#", 6) == (125_000, 0)
@@ -55,6 +60,10 @@ assert advise(1_000_000, 3, lambda x, y: y != 1 or x in (0, 999_999), 6) == (12_
 # Two rows along the whole length, with a bay of two more between the ends.
 assert advise(1_000_000, 4, lambda x, y: y < 2 or x in (0, 999_999), 8) == (24_999_950, 0)
 assert advise(4, 1_000_000, lambda x, y: x < 2 or y in (0, 999_999), 8) == (24_999_950, 0)
+
+# This grid spans far more short coordinates than a corner can have.
+old, new = advise(1_000_000, 4, lambda x, y: 0 < x < 999_999 and 0 < y < 3, 8, "--decimals", "6")
+assert old == new == 0
 
 # A straight shore with a notch in every other row. It takes seconds.
 old, new = advise(4, 300_000, lambda x, y: x < 2 + y % 2, 20)

@@ -7,17 +7,18 @@ import json
 import math
 import os
 import random
+import re
 import subprocess
 from fractions import Fraction
 
 COLUMNS, ROWS = 28, 22
-WEST, SOUTH, CELL = "120.404166666667", "-0.05", "8.3333333333333e-03"
+PLACE = "120.404166666667", "-0.05", "8.3333333333333e-03"
 
 
-def write_grid(name, rows):
+def write_grid(name, rows, west, south, cell):
     with open(name, "w") as file:
         file.write(f"ncols {COLUMNS}\nnrows {ROWS}\n")
-        file.write(f"xllcorner {WEST}\nyllcorner {SOUTH}\ncellsize {CELL}\n")
+        file.write(f"xllcorner {west}\nyllcorner {south}\ncellsize {cell}\n")
         file.writelines(" ".join(map(str, row)) + "\n" for row in reversed(rows))
 
 
@@ -67,7 +68,15 @@ def covers(ring, point):
     return winding != 0
 
 
-def check(seed, limit, level, total=None, polygons=None):
+def has_room(lines, count, start, cell, decimals):
+    """Whether the grid has a short coordinate on each side of these columns or rows."""
+    unit = Fraction(1, 10**decimals)
+    low = math.floor((start + cell * min(lines)) / unit) * unit
+    high = math.ceil((start + cell * (max(lines) + 1)) / unit) * unit
+    return start <= low and high <= start + cell * count
+
+
+def check(seed, limit, level, total=None, polygons=None, decimals=None, place=PLACE):
     """The marks are a ragged ring, whose centre is in the row `level`."""
     rng = random.Random(seed)
     marks = [
@@ -77,23 +86,23 @@ def check(seed, limit, level, total=None, polygons=None):
     if total or polygons:
         marks = [[mark * (x % 7 < 5) for x, mark in enumerate(row)] for row in marks]
     people = [[rng.randrange(500) for _ in range(COLUMNS)] for _ in range(ROWS)]
-    write_grid("marks", marks)
-    write_grid("people", people)
+    write_grid("marks", marks, *place)
+    write_grid("people", people, *place)
     command = [os.environ["PROGRAM"], "marks", "people", "--corners", str(limit)]
-    for option, value in [("--total", total), ("--polygons", polygons)]:
-        if value:
+    for option, value in [("--total", total), ("--polygons", polygons), ("--decimals", decimals)]:
+        if value is not None:
             command += [option, str(value)]
     output = subprocess.run(command, check=True, capture_output=True).stdout
     advisory = json.loads(output, parse_float=Fraction)
+    for places in re.findall(rb"\.(\d*)", output.partition(b'"features"')[2]):
+        assert not places.endswith(b"0") and (decimals is None or len(places) <= decimals), places
 
+    west, south, cell = map(Fraction, place)
     rings = []
     for feature in advisory["features"]:
         [positions] = feature["geometry"]["coordinates"]
         assert positions[0] == positions[-1]
-        ring = [
-            ((x - Fraction(WEST)) / Fraction(CELL), (y - Fraction(SOUTH)) / Fraction(CELL))
-            for x, y in positions[:-1]
-        ]
+        ring = [((x - west) / cell, (y - south) / cell) for x, y in positions[:-1]]
         assert 3 <= len(ring) <= limit and is_simple(ring), (seed, limit)
         rings.append(ring)
 
@@ -101,6 +110,13 @@ def check(seed, limit, level, total=None, polygons=None):
     assert not polygons or len(rings) <= polygons, (seed, polygons)
     if advisory["published"] == "new":
         assert all(0 <= x <= COLUMNS and 0 <= y <= ROWS for ring in rings for x, y in ring)
+
+    if decimals is not None and limit > 3:
+        xs, ys = zip(*((x, y) for y in range(ROWS) for x in range(COLUMNS) if marks[y][x]))
+        sides = [(xs, COLUMNS, west), (ys, ROWS, south)]
+        fits = all(has_room(*side, cell, decimals) for side in sides)
+        fault = None if fits else "a corner has too many decimals"
+        assert advisory["new"].get("failed_check") == fault, (seed, decimals)
 
     needless = 0
     for y in range(ROWS):
@@ -131,3 +147,14 @@ for advisory in islands[-3:]:
 TIGHT = [(3, 4, None), (4, 9, None), (8, None, 1), (12, 20, 2), (20, 20, None), (40, None, 1)]
 broken = [check(seed, limit, 11, total, most) for seed, (limit, total, most) in enumerate(TIGHT)]
 assert all(advisory["published"] == "new" for advisory in broken[-3:])
+
+# The marks reach the grid's southern edge, which is short from 2 decimals up. Some reach its
+# eastern edge too, which is never short.
+short = [check(seed, 20, 5, decimals=seed) for seed in range(9)]
+assert {advisory["published"] for advisory in short} == {"old", "new"}
+assert check(0, 3, 11, decimals=0)["published"] == "old"
+
+# Short coordinates are at the cells' centres, on their sides, or a hair's breadth from those.
+for seed, start in enumerate(["-0.005", "0", "1e-20"]):
+    for limit, total in [(6, None), (40, None), (20, 20)]:
+        check(seed, limit, 9, total, decimals=2, place=(start, start, "0.01"))

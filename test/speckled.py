@@ -51,6 +51,9 @@ assert new <= old, (old, new)
 old, new = counts(lambda x, y: abs(y - 500 - 300 * math.sin(x / 90)) < 90, "--corners", "20")
 assert new < old / 2, (old, new)
 
+old, new = counts(lambda x, y: 4 < x < 990 and 4 < y < 990, "--corners", "40", "--decimals", "4")
+assert new <= old, (old, new)
+
 STORMS = [(150, 150), (800, 200), (500, 550), (150, 850), (850, 800)]
 old, new = counts(lambda *at: any(math.dist(at, eye) < 100 for eye in STORMS), "--corners", "12")
 assert new < old / 3, (old, new)
