@@ -133,8 +133,9 @@ fn Verdicts.winner(self) -> Method? {
   }
 }
 
-// What each method drew, before any check.
-pub data Drafts { convex: Outline, bayed: Outline }
+// What each method drew, before any check. `unshortened` is the old outline before its corners
+// moved.
+pub data Drafts { convex: Outline, bayed: Outline, unshortened: List<List<Point>> }
 
 pub type Advisory {
   pub readonly marks: Marks,
@@ -178,12 +179,10 @@ pub type Advisory {
 
 pub data NothingSafe { verdicts: Verdicts, drafts: ProofOnly<Drafts> }
 
-// The outline is what the C module drew for these marks, unless that had too many decimals.
-pub spec fn is_old_outline(outline: Outline, marks: Marks, frame: Frame, limits: Limits) -> Bool {
-  any drawn: List<List<Point>> {
-    legacy.has_drawn(drawn, marks, limits)
-      and shorten.is_unchanged_if_short(outline, drawn, frame, limits.decimals)
-  }
+// The old outline is what the C module drew for these marks, unless that had too many decimals.
+pub spec fn has_old_outline(drafts: Drafts, marks: Marks, frame: Frame, limits: Limits) -> Bool {
+  legacy.has_drawn(drafts.unshortened, marks, limits)
+    and shorten.is_unchanged_if_short(drafts.convex, drafts.unshortened, frame, limits.decimals)
 }
 
 // `population` has the people in each cell, in the same order as the marks.
@@ -199,12 +198,12 @@ pub fn Advisory.draw(
       and result.frame == frame
       and result.limits == limits
       and result.population == old population
-      and is_old_outline(result.drafts.convex, marks, frame, limits)
+      and has_old_outline(result.drafts, marks, frame, limits)
   }
 
   // The agency is never left without an advisory if either outline passes.
   claim if fails NothingSafe { drafts, .. } {
-    is_old_outline(drafts.convex, marks, frame, limits)
+    has_old_outline(drafts, marks, frame, limits)
       and not is_safe(drafts.convex, marks, frame, limits)
       and not passes(:bayed, drafts.bayed, marks, frame, limits)
   }
@@ -212,10 +211,11 @@ pub fn Advisory.draw(
   lands = land.around_large_interiors(marks, population)
   census = Census(marks, population)
   traces = legacy.trace(marks)
-  convex = shorten.convex(legacy.fitted_outlines(traces, limits), frame, limits.decimals)
+  unshortened = legacy.fitted_outlines(traces, limits)
+  convex = shorten.convex(unshortened, frame, limits.decimals)
   drawn = fit.draw(traces, lands, marks, limits, census)
   bayed = shorten.bayed(drawn, traces, lands, marks, frame, limits, census)
-  Advisory.choose(Drafts { convex, bayed }, marks, frame, limits, census)
+  Advisory.choose(Drafts { convex, bayed, unshortened }, marks, frame, limits, census)
 }
 
 fn Advisory.choose(

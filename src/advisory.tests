@@ -1,13 +1,17 @@
-import ./geometry { Bounds, Point }
+import ./geometry { Bounds }
 import ./legacy { Legacy }
 import ./marks { grid_bounds }
 import ./samples { drawn, frame_of, in_cells, model_count, model_covers, scattered, settled }
+
+fn drafts_of(convex: List<List<Point>>, bayed: List<List<Point>>) -> Drafts {
+  Drafts { convex: Outline { rings: convex }, bayed: Outline { rings: bayed }, unshortened: convex }
+}
 
 // The marked cell is the middle one of three.
 fn choose_between(convex: List<Point>, bayed: List<Point>) -> Advisory {
   marks = drawn(".#.")
   Advisory.choose(
-    Drafts { convex: Outline { rings: [convex] }, bayed: Outline { rings: [bayed] } },
+    drafts_of([convex], [bayed]),
     marks,
     frame_of(marks),
     Limits(5),
@@ -57,7 +61,7 @@ test "a new outline fails if it goes one step beyond any side of the grid" {
 // The marked cells are the two at the ends, and the old outline is one polygon around both.
 fn verdict_on(bayed: List<List<Point>>, limits: Limits) -> Verdict {
   marks = drawn("#.#")
-  drafts = Drafts { convex: Outline { rings: [block(0, 3)] }, bayed: Outline { rings: bayed } }
+  drafts = drafts_of([block(0, 3)], bayed)
   advisory = Advisory.choose(
     drafts,
     marks,

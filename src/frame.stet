@@ -58,6 +58,17 @@ pub spec fn is_short(measure: Int, decimals: DecimalLimit) -> Bool {
   measure % pow10(places - decimals) == 0
 }
 
+// The harm: a coordinate that passes the check is never printed too long for the alert form.
+pub proof fn short_measure_is_printed_short(text: [u8], measure: Int, decimals: DecimalLimit) {
+  require spells(text, measure), is_short(measure, decimals)
+  claim number_in(text) is some(number) and -number.exponent <= decimals
+
+  number = number_in(text) else return
+  if -number.exponent > decimals {
+    digits_end_in_zero(number.digits, number.exponent + places, places - decimals, measure)
+  }
+}
+
 // What the last of those places is worth.
 pub fn last_place(decimals: DecimalLimit) -> Measure {
   claim result == pow10(places - decimals)

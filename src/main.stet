@@ -4,7 +4,7 @@
 import cli
 import io
 import system
-import ./advisory { Advisory, is_old_outline }
+import ./advisory { Advisory, has_old_outline }
 import ./ascii_grid { GridError }
 import ./frame { Frame }
 import ./geometry { CornerLimit }
@@ -40,7 +40,7 @@ spec fn is_advisory_for(printed: [u8], options: Options) -> Bool {
       and advisory.limits.total == options.total
       and advisory.limits.polygons == options.polygons
       and advisory.limits.decimals == options.decimals
-      and is_old_outline(advisory.drafts.convex, advisory.marks, advisory.frame, advisory.limits)
+      and has_old_outline(advisory.drafts, advisory.marks, advisory.frame, advisory.limits)
       and any io.read_text(marks_path, _) returned marks_file {
         any io.read_text(population_path, _) returned population_file {
           marks_path == options.marks.path()

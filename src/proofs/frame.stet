@@ -45,3 +45,15 @@ proof fn dropping_digits_divides(digits: [u8], count: Int) {
   earlier = digits[..digits.size - 1]
   dropping_digits_divides(earlier, count)
 }
+
+proof fn digits_end_in_zero(digits: Int, shift: Int, zeros: Int, measure: Int) {
+  require 0 <= shift < zeros, measure % pow10(zeros) == 0
+  require measure == digits * pow10(shift) or measure == -(digits * pow10(shift))
+  claim digits % 10 == 0
+
+  pow10_of_sum(shift, zeros - shift)
+  prove pow10(zeros - shift) == 10 * pow10(zeros - shift - 1)
+  multiple = measure / pow10(zeros) * pow10(zeros - shift - 1)
+  prove measure == 10 * multiple * pow10(shift)
+  prove digits == 10 * multiple or digits == -10 * multiple
+}
