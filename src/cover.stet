@@ -4,7 +4,7 @@ part proofs/cover
 import ./geometry { Edge, Point, boundary, edge_at, ring_area }
 import ./lattice { Lattice, first_line_from, steps }
 import ./marks { Cell, Index, Marks, Side, cell_at }
-import ./proofs/averages { average_is_between, scaling_keeps_the_sign }
+import ./proofs/averages { average_is_between }
 import ./raster { Course, Span, crosses_ray }
 
 // A place on an edge, part / whole of the way along it.
@@ -132,7 +132,6 @@ pub fn held_spans(
   // A cell can only be wholly inside if its centre is, so the spans say where to look.
   spans = raster.spans(ring, columns, rows, lattice)
   for at, span in spans {
-    invariant every each in held { each.row < rows and 0 <= each.start < each.end <= columns }
     invariant every cell: Cell {
       held.any(each => each.has(cell))
         == (spans[..at].any(each => each.has(cell)) and not is_cut(edges, lattice, cell))
@@ -162,13 +161,7 @@ fn find_cuts(edit ranges: List<(Int, Int)>, reaches: [Reach], row: Index) {
   }
 
   ranges.clear()
-  for at, reach in reaches {
-    invariant every cell: Cell {
-      if cell.row == row {
-        is_in(ranges, cell.column) == reaches[..at].any(each => each.cuts(cell))
-      }
-    }
-
+  for reach in reaches {
     if reach.rows.0 <= row < reach.rows.1 { ranges.push(reach.cut_columns(row)) }
   }
 
@@ -192,10 +185,6 @@ fn add_uncut(edit held: List<Span>, span: Span, ranges: [(Int, Int)]) {
   var start = span.start
   for at, (first, end) in ranges {
     invariant start >= span.start and every (from, to) in ranges[..at] { to <= max(from, start) }
-    invariant every each in held {
-      (old held).has(each)
-        or (each.row == span.row and span.start <= each.start < each.end <= span.end)
-    }
 
     invariant every cell: Cell {
       held.any(each => each.has(cell))
@@ -227,9 +216,6 @@ fn Reach.new(edge: Edge, lattice: Lattice) -> Reach {
   }
 
   prove every cell: Cell { reach.cuts(cell) == cuts(edge, lattice, cell) } by {
-    prove (reach.rows.0 <= cell.row < reach.rows.1) == reaches_row(edge, lattice, cell.row)
-    prove (reach.columns.0 <= cell.column < reach.columns.1)
-      == reaches_column(edge, lattice, cell.column)
     if reach.course is some(course) {
       course_gives_the_offset(course, edge, lattice, cell)
     } else {

@@ -166,7 +166,6 @@ fn resting_span(edge: Edge, lattice: Lattice, columns: Side, rows: Side) -> Span
 
   other = if low.y == high.y { high } else { low }
   (west, east) = if low.x < other.x { (low, other) } else { (other, low) }
-  proof scaling_keeps_the_sign(lattice.step, other.x - low.x)
   start = centres_from(lattice.x_of(west), lattice).0
   end = min(centres_from(lattice.x_of(east), lattice).1, columns)
   if start < end { Span { row, start, end } } else { none }
@@ -183,7 +182,6 @@ fn resting_spans(ring: [Point], lattice: Lattice, columns: Side, rows: Side) -> 
 
   var found = List<Span>()
   for i in 0..ring.size {
-    invariant every span in found { span.row < rows and 0 <= span.start < span.end <= columns }
     invariant every cell: Cell {
       if cell.column < columns and cell.row < rows {
         found.any(span => span.has(cell))

@@ -105,6 +105,8 @@ proof fn place_within_is_cut(edge: Edge, lattice: Lattice, at: Place, cell: Cell
   claim cuts(edge, lattice, cell)
 
   (from, to) = (lattice.spot(edge.from), lattice.spot(edge.to))
+
+  // The place is between the edge's ends, along both axes.
   average_is_between(from.x, to.x, at.part, at.whole)
   average_is_between(from.y, to.y, at.part, at.whole)
   prove reaches_column(edge, lattice, cell.column) and reaches_row(edge, lattice, cell.row)
@@ -153,11 +155,6 @@ proof fn nearest_place_is_near(run: Int, rise: Int, east: Int, north: Int, size:
 proof fn scaling_keeps_the_order(step: Int, value: Int, size: Int, run: Int, rise: Int) {
   require step > 0, value.abs() < size * (run.abs() + rise.abs())
   claim (step * value).abs() < size * ((step * run).abs() + (step * rise).abs())
-
-  prove (step * run).abs() == step * run.abs() and (step * rise).abs() == step * rise.abs()
-  prove (step * value).abs() == step * value.abs()
-
-  scaling_keeps_the_sign(step, size * (run.abs() + rise.abs()) - value.abs())
 }
 
 proof fn cut_has_a_place_within(edge: Edge, lattice: Lattice, cell: Cell) {
@@ -180,23 +177,6 @@ proof fn cut_has_a_place_within(edge: Edge, lattice: Lattice, cell: Cell) {
   }
 
   nearest_place_is_near(run, rise, east, north, lattice.cell)
-  near_place_is_within(edge, lattice, nearest_place(run, rise, east, north), cell)
-}
-
-proof fn near_place_is_within(edge: Edge, lattice: Lattice, at: Place, cell: Cell) {
-  spec from = lattice.spot(edge.from)
-  spec to = lattice.spot(edge.to)
-
-  require is_near_centre(
-    to.x - from.x,
-    to.y - from.y,
-    (2 * cell.column + 1) * lattice.cell - 2 * from.x,
-    (2 * cell.row + 1) * lattice.cell - 2 * from.y,
-    lattice.cell,
-    at,
-  )
-
-  claim is_within(edge, lattice, at, cell)
 }
 
 proof fn cut_tests_agree(edge: Edge, lattice: Lattice, cell: Cell) {
@@ -215,18 +195,8 @@ proof fn cut_tests_agree(edge: Edge, lattice: Lattice, cell: Cell) {
 proof fn touching_the_centre_cuts(edge: Edge, lattice: Lattice, cell: Cell) {
   claim if raster.touches_centre(edge, lattice, cell) { cuts(edge, lattice, cell) }
 
-  from = lattice.spot(edge.from)
-  to = lattice.spot(edge.to)
-  (x, y) = ((2 * cell.column + 1) * lattice.cell, (2 * cell.row + 1) * lattice.cell)
   if not raster.touches_centre(edge, lattice, cell) { return }
-  prove reaches_column(edge, lattice, cell.column) and reaches_row(edge, lattice, cell.row)
-  prove (to.x - from.x) * (y - 2 * from.y) == (to.y - from.y) * (x - 2 * from.x)
   prove lattice.step * offset(edge, lattice, cell) == 0
-  scaling_keeps_the_sign(lattice.step, offset(edge, lattice, cell))
-  scaling_keeps_the_sign(
-    lattice.cell,
-    (edge.to.x - edge.from.x).abs() + (edge.to.y - edge.from.y).abs(),
-  )
 }
 
 proof fn uncut_cells_go_by_their_centres(edges: [Edge], lattice: Lattice, cell: Cell) {

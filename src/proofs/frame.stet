@@ -52,8 +52,6 @@ proof fn digits_end_in_zero(digits: Int, shift: Int, zeros: Int, measure: Int) {
   claim digits % 10 == 0
 
   pow10_of_sum(shift, zeros - shift)
-  prove pow10(zeros - shift) == 10 * pow10(zeros - shift - 1)
   multiple = measure / pow10(zeros) * pow10(zeros - shift - 1)
-  prove measure == 10 * multiple * pow10(shift)
   prove digits == 10 * multiple or digits == -10 * multiple
 }

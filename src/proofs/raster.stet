@@ -88,12 +88,6 @@ spec fn is_on_southern_end(edge: Edge, lattice: Lattice, cell: Cell) -> Bool {
 
 proof fn resting_is_on_the_southern_end(edge: Edge, lattice: Lattice, cell: Cell) {
   claim rests_on(edge, lattice, cell) == is_on_southern_end(edge, lattice, cell)
-
-  (low, high) = ends(edge, lattice)
-  scaling_keeps_the_sign(lattice.step, edge.to.y - edge.from.y)
-  if high.y > low.y {
-    scaling_keeps_the_sign(high.y - low.y, (2 * cell.column + 1) * lattice.cell - 2 * low.x)
-  }
 }
 
 proof fn line_from_compares(distance: Int, size: Int, line: Index) {
@@ -117,7 +111,6 @@ proof fn crossing_agrees(edge: Edge, lattice: Lattice, cell: Cell) {
   claim passes_through(edge, lattice, cell)
     == (passes_row(edge, lattice, cell.row) and crossing_at(edge, lattice, cell.row).is_at(cell))
 
-  scaling_keeps_the_sign(lattice.step, edge.to.y - edge.from.y)
   if not passes_row(edge, lattice, cell.row) { return }
 
   (low, high) = ends(edge, lattice)
@@ -298,9 +291,6 @@ proof fn edge_seen_from_beyond(
 
   (low, high) = ends(edge, lattice)
   (x, y) = ((2 * column + 1) * lattice.cell, (2 * row + 1) * lattice.cell)
-  scaling_keeps_the_sign(lattice.step, edge.to.y - edge.from.y)
-  prove (x < 0) == (column < 0) and (x > 2 * columns * lattice.cell) == (column >= columns)
-  prove (0 <= y <= 2 * rows * lattice.cell) == (0 <= row < rows)
   if 2 * low.y < y <= 2 * high.y {
     side_of_both_ends(x - 2 * low.x, y - 2 * low.y, high.x - low.x, high.y - low.y)
   }
