@@ -79,6 +79,14 @@
 - Corners stand at 25ths of a cell unless `--decimals` moves them, and are printed exactly, in the
   marks grid's own coordinates. Rounding them by hand can cut into a marked cell. Nothing is
   reprojected or wrapped at 180 degrees.
+- When corners move, each polygon keeps the marked cells that it held, and gains no corner. The one
+  exception is a new triangle, which may become a rectangle if the limits allow. Old polygons stay
+  convex. A new one loses any details that short coordinates can't show.
+- Once they've moved, the cuts are judged again, all together. The patches stay whole unless the
+  outline with cuts still warns fewer people.
+- On a grid that spans over 25 million short coordinates, as a quarter of a degree does at 8
+  decimals, corners only move to some of them. A mark at its north or east edge may then fail the
+  new outline, unless the cells' size is short. Beyond about 10^12 units across, both outlines fail.
 - A cell with no data is unmarked, or has nobody in it. Any other negative value is refused.
 - A cell has no data if it holds the NODATA_value, or exactly the nearest 32-bit float to it.
 - A cell's value is read as the nearest 64-bit float, so one as small as 1e-400 is zero.

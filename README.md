@@ -41,10 +41,23 @@ An outline that already fits is unchanged. Otherwise:
 - The new one joins patches where that warns the fewest people, and gives the corners to the
   polygons where they spare the most. A joined polygon still follows bays, as far as the limits
   allow. With corners to spare, it may cross a gap by a neck that's as thin as a 25th of a cell, so
-  don't round its coordinates.
+  don't round its coordinates by hand.
 
-The grids may be cropped to the marks. Nobody can be counted beyond them, so the new outline stays
-on the grid, which can take a few more corners than with a wide margin. The old one may go beyond.
+`--decimals N`, from 0 to 8, is the most decimal places in any published coordinate. It goes with
+any other options. An outline that's already that short is unchanged. Otherwise its corners move,
+by either method, and the checks and the counts are of the moved polygons. Counts aren't shortened.
+- It costs little while the last place is small beside a cell. On generated shores with cells of 3
+  arc-seconds, at `--corners 20 --total 20`, 4 decimals warned at most 2% more people needlessly. 3
+  decimals, which are coarser than those cells, warned 10% to 85% more. Polygons with thousands of
+  corners can lose many of them, and one such outline warned 27% more at 4 decimals.
+- Leave a margin of unmarked cells, as wide as the last place is worth: one cell at 4 decimals on
+  such a grid. If no short coordinate lies between a mark and the grid's edge, or on that edge, the
+  new outline can't stay on the grid. It fails with "a corner has too many decimals", and the old
+  one goes out.
+
+Without that option, the grids may be cropped to the marks. Nobody can be counted beyond them, so
+the new outline stays on the grid, which can take a few more corners than with a wide margin. The
+old one may go beyond.
 
 A polygon has no holes, so where marks go all around an island, the old outline warns its interior
 too. The new one cuts such a patch into several polygons, which may touch or overlap, if that warns
@@ -57,6 +70,7 @@ The output is a GeoJSON FeatureCollection of the published polygons, with these 
 |-|-|
 | `corner_limit` | The limit that was given for each polygon |
 | `total_limit`, `polygon_limit` | `--total` and `--polygons`, each only if it was given |
+| `decimal_limit` | `--decimals`, only if it was given |
 | `published` | `"new"` or `"old"` |
 | `old`, `new` | `{"needlessly_warned": 9364}`, or `{"failed_check": "…"}` |
 | `reaches_beyond_grid` | Whether a published polygon goes outside the grid, as only old ones may |
@@ -75,16 +89,21 @@ The time grows with the rows that a polygon spans, so 5,000 patches on 300,000 r
 grows with the room too: those on a million cells took up to 40 s at `--total 4000`, and 100 s as
 one polygon of 60,000 corners.
 
+`--decimals 4` added under a second on 240 million cells, and 3 s for 23,000 polygons. That grows to
+10 s or more when the last place is many cells wide. With large interiors, the new outline is drawn
+twice.
+
 ## How far to trust it
 The proofs are about runs that finish. They don't rule out a crash, or running out of memory.
 
 **Checked on every run, by checks that are proved.** Whatever the C module or the new method
-draws, and however patches are cut or joined, an advisory can only be made if:
+draws, and however patches are cut or joined or corners are moved, an advisory can only be made if:
 - Every marked cell lies wholly inside one of its polygons. That is, the cell's centre is inside by
   the even-odd rule, and no point of any edge is within the cell.
 - No polygon crosses or touches itself.
 - No polygon has more corners than `--corners`.
 - It has no more corners in all than `--total`, and no more polygons than `--polygons`.
+- No coordinate needs more decimal places than `--decimals`.
 - If it's the new outline, every corner is on the grid.
 
 **Proved:**
@@ -95,7 +114,9 @@ draws, and however patches are cut or joined, an advisory can only be made if:
 - *The old outline.* It's the C module's answer for these marks and `--corners`, if that fits.
   Otherwise it's the answer at a lower limit, from 4 up, that fits where the next one up doesn't.
   It's only made one polygon, within both limits on corners, if the answer at 4 doesn't fit either
-  (or at 3, if that was given).
+  (or at 3, if that was given). With `--decimals`, this is about the outline before its corners
+  move. Where they move to is only tested.
+- *Short outlines.* By either method, one that needs no more decimals than `--decimals` isn't moved.
 - *The fallback.* When the old outline passes the checks, it's published exactly if the new one
   fails them or has a higher count. So the published count is then never above the old one's. A
   published new outline warns no cell beyond the grid, so it's no worse whoever lives there. Once
@@ -106,18 +127,23 @@ draws, and however patches are cut or joined, an advisory can only be made if:
   its sides. A grid is refused unless each cell is a number from 0 up, or has no data. Turning a
   cell's value into a float is left to Stet's library.
 - *Printing.* The output's `features` are the published polygons, each with its corners in order,
-  and each corner's digits are exactly its place on the marks file's map. Apart from the help,
+  and each corner's digits are exactly its place on the marks file's map. Its decimals never end in
+  a zero, so a coordinate that passed the check has no more than `--decimals`. Apart from the help,
   nothing but the advisory goes to standard output.
 
 **Only tested:**
 - That valid files are accepted, and the messages and exit codes for those that aren't.
 - That the old method draws a convex outline that passes, and that the new one's passes from
-  4 corners up, however tight the other limits are.
+  4 corners up, however tight `--total` and `--polygons` are.
 - That the old outline's lower limit is the highest that fits. It's compared with trying them all.
 - That a new outline that fits is unchanged, and how well one that doesn't is made to. The joins are
   greedy, and may not be the best. On generated shores in 3 to 8 patches, it has to warn no more
   than at the highest `--corners` that fits. At `--corners 20 --total 20` it has to warn at most two
   thirds as many as the old outline, summed over the shores.
+- That `--decimals` finds an outline. The old one has to pass and stay convex. From 4 corners up,
+  the new one has to pass exactly if the grid has a short coordinate on each side of the marks.
+- That it costs little. Summed over generated shores, 4 decimals may warn at most a tenth more
+  people by either method, and large bays have to stay out.
 - That 5,000 patches on 1,000 by 1,000 cells come down to 40 corners in under 10 seconds.
 - That time keeps in step with the length of a straight, regular shore.
 - That the new method keeps large bays. It's a greedy search, and may not find the best outline.
@@ -131,7 +157,7 @@ draws, and however patches are cut or joined, an advisory can only be made if:
   warn fewer people.
 - The output's other members, and the summary. That includes the text of the two counts.
 
-test/printed.py also checks the five rules and the published count again, on the built program's
+test/printed.py also checks the six rules and the published count again, on the built program's
 output, in exact fractions.
 
 NOTES.md has the open questions and the smaller rules.
