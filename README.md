@@ -89,9 +89,8 @@ The time grows with the rows that a polygon spans, so 5,000 patches on 300,000 r
 grows with the room too: those on a million cells took up to 40 s at `--total 4000`, and 100 s as
 one polygon of 60,000 corners.
 
-`--decimals 4` added under a second on 240 million cells, and 3 s for 23,000 polygons. That grows to
-10 s or more when the last place is many cells wide. With large interiors, the new outline is drawn
-twice.
+`--decimals 4` added under a second on 240 million cells, and 7 s on noise in 23,000 polygons, which
+grew to 17 s at 2 decimals. With large interiors, it draws the new outline twice.
 
 ## How far to trust it
 The proofs are about runs that finish. They don't rule out a crash, or running out of memory.

@@ -1,6 +1,5 @@
 // Moves one polygon's corners to nearby points of a mesh. They're rounded outward, and then moved a
 // little at a time: first to mend any faults, and then to warn fewer people.
-import arrays
 import ./census { Census }
 import ./edge_tree { EdgeTree }
 import ./geometry { Bounds, Edge, Point, doubles_back, edge_at, ring_area }
@@ -66,7 +65,7 @@ fn Mesh.moves(self, a: Point, b: Point, c: Point, points: Int) -> List<(Point, P
 }
 
 fn Mesh.cost(self, path: [Point; 4], census: Census) -> F64 {
-  tighten.cost(arrays.map(path, point => @lattice.nearest_step(point)), census)
+  tighten.cost(path.map(point => @lattice.nearest_step(point)), census)
 }
 
 // Faults can be passed around without end, and later rounds of polishing gain little.
