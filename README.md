@@ -113,18 +113,22 @@ draws, and however patches are cut or joined or corners are moved, an advisory c
 - *The old outline.* It's the C module's answer for these marks and `--corners`, if that fits.
   Otherwise it's the answer at a lower limit, from 4 up, that fits where the next one up doesn't.
   It's only made one polygon, within both limits on corners, if the answer at 4 doesn't fit either
-  (or at 3, if that was given). With `--decimals`, this is about the outline before its corners
-  move. Where they move to is only tested.
-- *Short outlines.* By either method, one that needs no more decimals than `--decimals` isn't moved.
+  (or at 3, if that was given). `--decimals` may then move its corners, and nothing proves that they
+  stay close.
+- *Short outlines.* An old outline that's already short enough for `--decimals` isn't moved. For the
+  new one, that's proved only of the step that moves corners, and tested of the whole run.
 - *The fallback.* When the old outline passes the checks, it's published exactly if the new one
-  fails them or has a higher count. So the published count is then never above the old one's. A
-  published new outline warns no cell beyond the grid, so it's no worse whoever lives there. Once
-  the grids are read, an advisory is refused only if both outlines fail.
+  fails them or has a higher count. So the published count is then never above the old one's. With
+  `--decimals`, both are counted after their corners move, so it can be above the count of the C
+  module's own answer. Once the grids are read, an advisory is refused only if both outlines fail.
+- *Beyond the grid.* A published new outline warns no cell there, so the comparison holds whoever
+  lives there. A published old one may, and can then warn more people than the new one would have.
 - *Reading.* If the files are accepted, each cell's mark and people come from that cell's own value
-  in the file that was named for them. The grid's size and place are those in the marks file's
-  header, to 20 decimal places, and the population grid's sides are within a hundredth of a cell of
-  its sides. A grid is refused unless each cell is a number from 0 up, or has no data. Turning a
-  cell's value into a float is left to Stet's library.
+  in the file that was named for them, with people rounded to a thousandth. This assumes that a file
+  has no more values than cells. Refusing one that has more is only tested. The grid's size and
+  place are those in the marks file's header, to 20 decimal places, and the population grid's sides
+  are within a hundredth of a cell of its sides. A grid is refused unless each cell is a number from
+  0 up, or has no data. Turning a cell's value into a float is left to Stet's library.
 - *Printing.* The output's `features` are the published polygons, each with its corners in order,
   and each corner's digits are exactly its place on the marks file's map. Its decimals never end in
   a zero, so a coordinate that passed the check has no more than `--decimals`. Apart from the help,
