@@ -63,3 +63,69 @@ README.md or NOTES.md names each of these gaps, but they could hurt.
   beyond the grid.
 - **A positive NODATA_value that's rounded in the cells marks them.** With `9.969209968386869e+36`
   in the header and `9.96921e+36` in the cells, all of those are warned, and nothing says so.
+
+## 2027-01-07, of 41ecdca
+The code is the same as in the last review, whose bugs and gaps still stand. This one looked
+elsewhere, again on the built program and with generated data only:
+- 43,000 small grids, many of them cropped, at seven places and cell sizes. None crashed, the old
+  outline always passed, and so did the new one wherever rule 8 says that there's room.
+- 14,000 floods, rivers, rings and shores, and 6,000 sets of villages, with and without
+  `--decimals`. On 1,800 grids, raising a limit step by step never made the count much worse.
+- Islands with one to five bays of many sizes, and off-centre interiors. Rule 9 held.
+- The time for dikes around 10,000 fields, nested rings, a spiral, river networks, 30 ring islands,
+  slanting bands, 25 million cells of noise, and grids of 1,000,000 by 1 or 3 cells. The slowest
+  took 28 s.
+- Files and the program reached through links, CRLF, UTF-16, gzip, names that aren't ASCII, closed
+  streams and malformed options. Each was read correctly or refused.
+
+The formulas, the header and the 10 people in a cell are as in the last review.
+
+### Bugs, worst first
+**1. `--decimals` can fill the gap between two joined patches.** On 400 by 400 cells, mark two
+villages: `220 <= x < 230 and 210 <= y < 220 or 310 <= x < 320 and 130 <= y < 140`.
+
+| Added to `--corners 20 --polygons 1` | Published | Needlessly warned | Corners |
+|-|-|-|-|
+| nothing | new | 0 | 10 |
+| `--decimals 4` | new | 400 | 10 |
+| `--decimals 5` | new | 7,290 | 8 |
+| `--decimals 6` | new | 8,020 | 8 |
+| `--decimals 7` | new | 0 | 10 |
+
+At 5 or 6 decimals the count should be no more than about 400, since the outline at 4 is valid for
+those too. The ticket says that moving "should cost little", and rule 16 lets the drawing yield
+"only as far as the corners have to move", which at 6 decimals is 11 cm. Instead the thin neck
+between the villages becomes a wedge of 800 cells, about 10 km long. Nothing says so. Unlike the
+last review's first bug, this is in the new outline, with corners to spare.
+
+It happens at the alert form's 4 decimals too. On 100 by 100 cells, mark three squares, with their
+south-west cells at (30, 20), (60, 30) and (60, 40), and sides of 2, 3 and 10. `--corners 12
+--polygons 1` warns 130. Adding `--decimals 4` warns 2,700, though `--decimals 3` warns just 660.
+
+Of 3,473 random sets of two to five square villages, each joined at four sets of limits, 82 had a
+count that more than doubled and rose by over 500, at 4 or 6 decimals. For 47, that happened at 4.
+
+**2. A wide, open bay on a large island is half warned, or wholly.** On 420 by 420 cells, mark
+`hypot(x-210, y-210) < 200 and hypot(x-350, y-350) >= 30`. That's a smooth, round island with one
+half-round bay, 60 cells wide. Take the bay to be the 1,133 cells where `hypot(x-350, y-350) < 28
+and hypot(x-210, y-210) < 197`, which leaves out its shore and its mouth.
+
+Rule 7 says that over three quarters of it has to stay out at `--corners 20`.
+
+| People in each cell within 30 of (350, 350) | Old count | New count | Published | Bay left out |
+|-|-|-|-|-|
+| 10, as everywhere | 30,740 | 24,720 | new | 55% |
+| 3 | 20,758 | 20,694 | new | none |
+
+Rule 4 doesn't excuse it, and there are corners enough. With 100 people in each of those cells, the
+program draws 20 corners that leave 83% of the bay out. With 10 everywhere, that polygon warns about
+22,000, fewer than either outline in the first row. `--corners 24` still leaves out only 55%.
+
+With the bay's centre at (390, 210), 45% stays out. On islands of 27 to 100 cells in radius, whose
+bays were wider beside them, under 1% of 5,500 draws broke the rule.
+
+### For the owner to decide
+- **Files in the wrong order give an advisory that looks perfect.** README.md names this gap.
+  `tmp/main examples/population.asc examples/marks.asc --corners 12` exits with 0, and warns
+  everywhere that people live. Its summary says "0 needlessly warned" for both outlines, and nothing
+  tells how many people are warned in all.
