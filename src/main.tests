@@ -376,6 +376,39 @@ test "with no marks, there's nothing to shorten" with scenarios {
   })
 }
 
+// Writes a grid of one row, with cells of 0.01 degrees.
+fn write_row(name: Str, no_data: Str, cells: Str) {
+  place = "xllcorner 120\nyllcorner 14\ncellsize 0.01\nNODATA_value {no_data}"
+  write_file(name, "ncols {cells.words().count()}\nnrows 1\n{place}\n{cells}\n")
+}
+
+test "a huge NODATA_value may be rounded in the marks, and a small one may not" with scenarios {
+  (no_data, cells) = each(
+    ("9.969209968386869e+36", "1 0 9.96921e+36"),
+    ("1e+20", "1.00002e+20 0 1.000005e+20"),
+    ("9999", "9999.01 0 9999"),
+  )
+  with_tool(() => {
+    write_row("marks", no_data, cells)
+    write_row("people", "-9999", "10 10 10")
+    first_cell = "[120,14],[120.01,14],[120.01,14.01],[120,14.01],[120,14]"
+    outcome = run_command("marks people --corners 4")
+    expect outcome.exit_code == 0 and outcome.stdout == new_advisory(4, 0, 0, 4, first_cell)
+  })
+}
+
+test "it may be rounded in the population too" with scenarios {
+  with_tool(() => {
+    write_row("marks", "-9999", "1 0 0 1")
+    write_row("people", "-3.4028234663852886e+38", "10 -3.40282e+38 7 10")
+    whole_row = "[120,14],[120.04,14],[120.04,14.01],[120,14.01],[120,14]"
+    outcome = run_command("marks people --corners 4 --polygons 1")
+    expect outcome.exit_code == 0
+    expect outcome.stdout == new_advisory(4, 7, 7, 4, whole_row)
+      .replace(`,"published"`, `,"polygon_limit":1,"published"`)
+  })
+}
+
 test "a bad limit is refused by its name" with scenarios {
   (option, value) = each(
     ("--total", "3"),
