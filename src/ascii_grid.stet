@@ -79,8 +79,12 @@ pub spec fn spells_nan(word: [u8]) -> Bool {
 }
 
 // A grid of 32-bit floats can't hold every NODATA_value, so it stores the nearest one that it can.
+// A huge one may also be printed to just six digits.
 pub spec fn means_no_data(value: F64, no_data: F64?) -> Bool {
-  no_data is some(declared) and (value == declared or value == F64(F32(declared)))
+  no_data is some(declared)
+    and (value == declared
+      or value == F64(F32(declared))
+      or (declared.abs() >= 1e12 and (value - declared).abs() <= declared.abs() / 100_000.0))
 }
 
 pub spec fn no_data_in(header: [List<u8>]) -> F64? {

@@ -1,3 +1,4 @@
+import random
 import ./geometry { Point }
 import ./samples { drawn, grid_text, scattered, settled }
 
@@ -37,7 +38,7 @@ test "a 32-bit grid's cells with no data are unmarked, and have nobody in them" 
 }
 
 // The harm runs both ways: an empty cell that's warned, or a marked one that's taken to be empty.
-test "no data is what either kind of grid stores for it, and nothing near that" (
+test "no data is what either kind of grid stores for it, and below 1e12 nothing near that" (
   digits: u32,
   exponent: u8,
 ) {
@@ -45,7 +46,29 @@ test "no data is what either kind of grid stores for it, and nothing near that" 
   stored = F32(declared)
   (below, above) = (F64(stored.nextafter(0.0)), F64(stored.nextafter(F32.max_value())))
   cells = "{declared} {F64(stored)} 0\n{below} {above} {declared * 1.000_000_000_001}"
-  expect read_marks("{header}NODATA_value {declared}\n{cells}").1 == drawn("...\n###")
+  expect read_marks("{header}NODATA_value {declared}\n{cells}").1
+    == drawn(if declared < 1e12 { "...\n###" } else { "...\n..." })
+}
+
+test "a huge NODATA_value of either sign is known by any six or more of its first digits" (
+  seed: Int,
+) {
+  var rng = random.new(seed)
+  (sign, exponent) = (each("", "-"), rng.between(12, if rng.chance(0.5) { 38 } else { 307 }))
+  digits = "{rng.between(1, 9)}.{rng.below(10.pow(15)).zero_pad(15)}"
+  cells = [6, 7, 8, 9, 12, 15].map(kept => "{sign}{digits[..kept + 1]}e+{exponent}")
+  text = "{header}NODATA_value {sign}{digits}e+{exponent}\n{cells.join(" ")}"
+  expect read_marks(text).1 == drawn("...\n...")
+  expect read_population(text).1.all(people => people == 0)
+}
+
+test "that starts at 1e12, and ends a hundred-thousandth away" {
+  cells = "999990000000 1000000500000 1000010000000\n999989999999 1 1000010000001"
+  expect read_marks("{header}NODATA_value 1e12\n{cells}").1 == drawn("...\n###")
+  expect read_marks("{header}NODATA_value {each("999999999999", "-1e12")}\n{cells}").1
+    == drawn("###\n###")
+  expect refusal("{header}NODATA_value -1e12\n-1000010000000 -1000010000001 0\n0 0 0")
+    == "row 1, column 2: expected a number from 0 up, or the NODATA_value"
 }
 
 test "a header may be in any order and case, and rows may be wrapped" {
