@@ -89,6 +89,7 @@
   new outline, unless the cells' size is short. Beyond about 10^12 units across, both outlines fail.
 - A cell with no data is unmarked, or has nobody in it. Any other negative value is refused.
 - A cell has no data if it holds the NODATA_value, or exactly the nearest 32-bit float to it.
+  From 1e12 up in size it only has to be near, as README.md says.
 - A cell's value is read as the nearest 64-bit float, so one as small as 1e-400 is zero.
 - Each cell's people are rounded to a thousandth.
 - Each line of a header has one name and one value.

@@ -24,6 +24,10 @@ first, a value above zero marks a cell. The second has each cell's people. Two m
 noticed: files in the wrong order, which warns everywhere that people live, and a file that's cut
 off within its last number, as from 0.5 to 0.
 
+A cell with no data is unmarked, or has nobody in it. Tools often round a huge NODATA_value in the
+cells, as to `9.96921e+36`. So where it's 1e12 or more in size, of either sign, a cell in either file
+has no data if it differs from that value by at most a hundred-thousandth of it.
+
 `--corners` is the limit for each polygon, from 3 up. Below about 10, there are seldom enough
 corners to follow a bay, and the old outline usually wins. It also tends to win around a bay where
 nobody lives, since keeping that bay spares nobody.

@@ -200,7 +200,11 @@ fn cell_value(word: Str, no_data: F64?) -> F64? {
   claim identical(result, value_of(word, no_data))
 
   value = word.to_float() else return if no_data is none and is_nan(word) { 0.0 } else { none }
-  if no_data is some(declared) and (value == declared or value == F64(F32(declared))) { return 0.0 }
+  if no_data is some(declared) {
+    if value == declared or value == F64(F32(declared)) { return 0.0 }
+    if declared.abs() >= 1e12 and (value - declared).abs() <= declared.abs() / 1e5 { return 0.0 }
+  }
+
   if value >= 0.0 { value } else { none }
 }
 
