@@ -363,6 +363,31 @@ test "the old outline goes out if no short one holds the marks and stays on the 
   })
 }
 
+test "a grid that's cropped to its marks keeps its new outline" with scenarios {
+  with_tool(() => {
+    write_grids_at("120", "14", "0.000833333333", "##\n##", _ => 10)
+    expect_summary("marks people --corners 4 --decimals 4", "Published the new outline")
+
+    bay = "###......###\n".repeat(9) + "############\n".repeat(3)
+    write_grids_at("120", "14", "0.000833333333", bay, _ => 10)
+    expect_summary("marks people --corners 8 --decimals 4", "New outline: 0 needlessly warned")
+  })
+}
+
+test "a short outline may stand under half a cell beyond the grid, and says so" with scenarios {
+  with_tool(() => {
+    write_grids_at("0.4", "0.4", "1.2", "#", _ => 10)
+    outcome = run_command("marks people --corners 4 --decimals 0")
+    expect outcome.exit_code == 0 and outcome.stderr.contains("beyond the grid")
+    expect outcome.stdout
+      == with_decimal_limit(new_advisory(4, 0, 0, 4, "[0,0],[2,0],[2,2],[0,2],[0,0]"), 0)
+        .replace(`"reaches_beyond_grid":false`, `"reaches_beyond_grid":true`)
+
+    write_grids_at("0.5", "0.5", "1", "#", _ => 10)
+    expect_summary("marks people --corners 4 --decimals 0", "Published the old outline")
+  })
+}
+
 test "with no marks, there's nothing to shorten" with scenarios {
   with_tool(() => {
     write_grids_at("120.399583333333", "14.299583333333", "0.000833333333", "..\n..", _ => 5)

@@ -19,6 +19,12 @@ pub fn drawn(picture: Str) -> Marks {
   Marks { columns: lines[0].size, rows: lines.size, cells }
 }
 
+// Marks the cells that pass a test of their column and row.
+pub fn shaped(columns: Int, rows: Int, is_marked: fn(F64, F64) -> Bool) -> Marks {
+  cells = List.filled_by(columns * rows, i => is_marked(F64(i % columns), F64(i / columns)))
+  Marks { columns, rows, cells }
+}
+
 // The marks' place on the map. By default the cells are 3 arc-seconds wide.
 pub fn frame_of(
   marks: Marks,

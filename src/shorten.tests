@@ -4,7 +4,7 @@ import ./coasts { Settlement, broken_shore, coast }
 import ./geometry { turn }
 import ./limits { Limits }
 import ./people { People }
-import ./samples { drawn, frame_of, peopled, scattered, settled, tight_limits, walled }
+import ./samples { drawn, frame_of, peopled, scattered, settled, shaped, tight_limits, walled }
 
 // Short coordinates may be far apart or close, and on the grid's lines, its centres or neither.
 fn wild_frame(seed: Int, marks: Marks) -> Frame {
@@ -165,4 +165,20 @@ test "a triangle that becomes a rectangle doesn't take the outline over its tota
 
 test "a polygon isn't kept if rounding takes it right past a cell" {
   expect_to_pass_with_no_decimals(287, "0.2")
+}
+
+// The grid starts at 120, 14, and has 10 people in each cell.
+fn advise(marks: Marks, limits: Limits, cell_size: Str = "0.000833333333") -> Advisory {
+  frame = frame_of(marks, "120", "14", cell_size)
+  Advisory.draw(marks, frame, limits, List.filled(marks.cells.size, 10))
+}
+
+test "a shore that runs off both sides of the grid keeps its new outline" {
+  (columns, cell_size, decimals) = each((100, "0.000833333333", 4), (1000, "0.00083333333", 8))
+  stretch = 0.12 * F64(columns)
+  marks = shaped(columns, 60, (x, y) => (y - 30.0 - 20.0 * (x / stretch).sin()).abs() < 4.0)
+  usual = advise(marks, Limits(20), cell_size)
+  short = advise(marks, Limits(20, decimals: decimals), cell_size)
+  expect short.method == :bayed
+  expect 4 * count(short.verdicts.bayed) <= 5 * count(usual.verdicts.bayed)
 }
