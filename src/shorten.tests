@@ -1,5 +1,5 @@
 import random
-import ./advisory { Advisory, Verdict }
+import ./advisory { Advisory, Verdict, reaches_beyond_grid }
 import ./coasts { Settlement, broken_shore, coast }
 import ./geometry { turn }
 import ./limits { Limits }
@@ -47,8 +47,9 @@ test "and so it does with the smallest cells and the largest" {
   expect advisory.verdicts.convex is :passed(_)
 }
 
-// A slow model of whether the grid has a short coordinate on each side of the marks.
-fn has_short_margin(marks: Marks, frame: Frame, decimals: Int) -> Bool {
+// A slow model of whether there's a short coordinate on each side of the marks, at most `slack`
+// beyond the grid.
+fn has_short_margin(marks: Marks, frame: Frame, decimals: Int, slack: Measure) -> Bool {
   unit = i128(10.pow(14)) * 10.pow(8 - decimals)
   marks.cells.size == List.filled_by(marks.cells.size, i => i).count(index => {
     sides = [
@@ -57,8 +58,8 @@ fn has_short_margin(marks: Marks, frame: Frame, decimals: Int) -> Bool {
     ]
     not marks.cells[index] or sides.all(((origin, line, lines)) => {
       (start, end) = (origin + frame.cell_size * line, origin + frame.cell_size * (line + 1))
-      start - start.floor_mod(unit) >= origin
-        and end + (-end).floor_mod(unit) <= origin + frame.cell_size * lines
+      start - start.floor_mod(unit) >= origin - slack
+        and end + (-end).floor_mod(unit) <= origin + frame.cell_size * lines + slack
     })
   })
 }
@@ -73,20 +74,42 @@ fn with_margin(marks: Marks, margin: Int) -> Marks {
   Marks { columns, rows, cells }
 }
 
-test "from four corners up, the new outline passes exactly if the grid has room for one" (
+test "from four corners up, the new outline passes exactly if it has room within half a cell" (
   seed: Int,
 ) {
   marks = with_margin(each(scattered(seed, 10), walled(seed, 12)), seed.floor_mod(4))
   (frame, limits) = (wild_frame(seed, marks), wild_limits(seed))
-  verdict = Advisory.draw(marks, frame, limits, settled(seed, marks)).verdicts.bayed
-  has_room = has_short_margin(marks, frame, limits.decimals else panic("there's a limit"))
+  advisory = Advisory.draw(marks, frame, limits, settled(seed, marks))
+  (verdict, decimals) = (advisory.verdicts.bayed, limits.decimals else panic("there's a limit"))
   if limits.corners == 3 {
     expect verdict is :passed(_) | :failed(:too_many_corners) | :failed(:too_many_decimals)
-  } else if has_room {
+  } else if has_short_margin(marks, frame, decimals, frame.cell_size / 2 - 1) {
     expect verdict is :passed(_)
   } else {
     expect verdict == :failed(:too_many_decimals)
   }
+
+  // It only leaves the grid if it has to.
+  if advisory.method == :bayed and has_short_margin(marks, frame, decimals, 0) {
+    expect not reaches_beyond_grid(advisory.outline, marks)
+  }
+}
+
+test "it passes on a cropped grid of up to 20 degrees, if the last place is under half a cell" (
+  seed: Int,
+) {
+  var rng = random.new(seed)
+  seconds = [1, 1, 3, 7, 30, 73][rng.below(6)]
+  length = 20 * 3600 / seconds / [1, 3, 20, 150][rng.below(4)]
+  (columns, rows) = if rng.chance(0.8) { (length, 2) } else { (2, length) }
+  marks = shaped(columns, rows, (x, y) => x == 0.0 or y == 0.0)
+  cell_size =
+    frame_of(marks, cell_size: (F64(seconds) / 3600.0).to_fixed(rng.between(8, 18))).cell_size
+  frame = Frame { ..wild_frame(seed, marks), cell_size }
+  decimals = rng.between(if seconds > 72 { 2 } else if seconds > 7 { 3 } else { 4 }, 8)
+  limits = Limits(rng.between(4, 8), decimals: decimals)
+  expect Advisory.draw(marks, frame, limits, List.filled(2 * length, 1)).verdicts.bayed
+    is :passed(_)
 }
 
 test "a cropped grid with short sides has room, however many short coordinates it spans" {
@@ -94,6 +117,7 @@ test "a cropped grid with short sides has room, however many short coordinates i
   frame = frame_of(marks, "120.00000001", "14", "0.00833333")
   advisory = Advisory.draw(marks, frame, Limits(20, decimals: 8), List.filled(1500, 1))
   expect advisory.verdicts.bayed is :passed(_) and advisory.outline.lattice != steps
+  expect not reaches_beyond_grid(advisory.outline, marks)
 }
 
 fn count(verdict: Verdict) -> Int {
