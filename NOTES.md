@@ -1,10 +1,7 @@
 # Notes
 
 ## Open questions about the spec
-- **May the new outline leave the grid for the sake of `--decimals`?** If a marked cell lies beyond
-  the last short coordinate on the grid, as on a grid that's cropped to its marks, no short outline
-  can hold that cell and stay on the grid. Rule 8 is kept: the new outline fails with "a corner has
-  too many decimals", and the old one goes out. A margin around the marks avoids that.
+None.
 
 ## Rules that must always hold
 1. Nobody in danger is left out: every marked cell lies wholly inside a published polygon.
@@ -18,9 +15,12 @@
 7. A large bay stays outside the warning, if the limit leaves corners for it. This yields to rule 4:
    a bay is lost if keeping it warns more people. Over three quarters of each wide, open bay has to
    stay out, given 12 corners and 8 more for each bay. A winding inlet may need more corners.
-8. The new outline stays on the grid, or fails a check. A corner on the grid's edge is on it. From
-   4 corners up there's always room, so it has to pass, however tight the other limits are. With
-   `--decimals`, there's room if a rectangle with short corners holds the marks and is on the grid.
+8. A published new outline warns no cell beyond the grid. Without `--decimals` it stays on the grid,
+   or fails a check, and a corner on the grid's edge is on it. From 4 corners up there's always
+   room, so it has to pass, however tight the other limits are. With `--decimals`, one that can't be
+   shortened on the grid may stand less than half a cell beyond it. There's room if a rectangle with
+   short corners holds the marks and goes no further. On a grid of up to 20 degrees with cells of an
+   arc-second or more, it has to pass whenever the last place is under half a cell.
 9. The new outline keeps each large interior out, as far as the corners allow. On a round island
    with evenly spread people, at 20 corners, over three quarters of the interior's people stay
    unwarned. Rules 1 to 4 hold however a patch is cut, and for marked cells within an interior.
@@ -65,7 +65,10 @@
   ones, and the old outline keeps one for every patch, unless rule 12 makes it one polygon.
 - The whole advisory is old or new, and never a mix. On equal counts it's new.
 - The new method can't bring every shape down to 3 corners on the grid. It then fails a check.
-- The old outline may go beyond the grid, where nobody is counted. The output then says so.
+- The old outline may go beyond the grid, where nobody is counted. The output tells of any published
+  corner off the grid, in the same words for either outline.
+- A shortened new outline only leaves the grid on a side where the marks have no short coordinate on
+  it, and only as far as the next one. It doesn't leave it just to stay a triangle.
 - If the search can't reach a limit of 4 or more, the patch gets its bounding rectangle.
 - A change's cost is the people it adds plus a charge for its area, so an empty bay is kept too.
   Along a large interior it's four times that, so a cut patch fits its outer shore less closely.
@@ -85,8 +88,9 @@
 - Once they've moved, the cuts are judged again, all together. The patches stay whole unless the
   outline with cuts still warns fewer people.
 - On a grid that spans over 25 million short coordinates, as a quarter of a degree does at 8
-  decimals, corners only move to some of them. A mark at its north or east edge may then fail the
-  new outline, unless the cells' size is short. Beyond about 10^12 units across, both outlines fail.
+  decimals, corners only move to some of them. A mark at its north or east edge may then take the
+  new outline just off the grid, unless the cells' size is short. Beyond about 10^12 units across,
+  both outlines fail.
 - A cell with no data is unmarked, or has nobody in it. Any other negative value is refused.
 - A cell has no data if it holds the NODATA_value, or exactly the nearest 32-bit float to it.
   From 1e12 up in size it only has to be near, as README.md says.

@@ -54,12 +54,12 @@ by either method, and the checks and the counts are of the moved polygons. Count
   arc-seconds, at `--corners 20 --total 20`, 4 decimals warned at most 2% more people needlessly. 3
   decimals, which are coarser than those cells, warned 10% to 85% more. Polygons with thousands of
   corners can lose many of them, and one such outline warned 27% more at 4 decimals.
-- Leave a margin of unmarked cells, as wide as the last place is worth: one cell at 4 decimals on
-  such a grid. If no short coordinate lies between a mark and the grid's edge, or on that edge, the
-  new outline can't stay on the grid. It fails with "a corner has too many decimals", and the old
-  one goes out.
+- If no short coordinate lies between a mark and the grid's edge, or on that edge, the new outline
+  stands beyond the grid there, by less than half a cell, where it takes in no cell's centre. That's
+  enough while the last place is under half a cell. For a coarser one, leave a margin of unmarked
+  cells that's as wide, or the new outline may fail with "a corner has too many decimals".
 
-Without that option, the grids may be cropped to the marks. Nobody can be counted beyond them, so
+The grids may be cropped to the marks. Nobody can be counted beyond them, so without `--decimals`
 the new outline stays on the grid, which can take a few more corners than with a wide margin. The
 old one may go beyond.
 
@@ -77,7 +77,7 @@ The output is a GeoJSON FeatureCollection of the published polygons, with these 
 | `decimal_limit` | `--decimals`, only if it was given |
 | `published` | `"new"` or `"old"` |
 | `old`, `new` | `{"needlessly_warned": 9364}`, or `{"failed_check": "…"}` |
-| `reaches_beyond_grid` | Whether a published polygon goes outside the grid, as only old ones may |
+| `reaches_beyond_grid` | Whether any published corner is off the grid, in either outline |
 
 The exit code is 0 if either outline was published, 1 if neither passed the checks, 2 for bad input
 and 3 if output was lost.
@@ -107,7 +107,8 @@ draws, and however patches are cut or joined or corners are moved, an advisory c
 - No polygon has more corners than `--corners`.
 - It has no more corners in all than `--total`, and no more polygons than `--polygons`.
 - No coordinate needs more decimal places than `--decimals`.
-- If it's the new outline, every corner is on the grid.
+- If it's the new outline, every corner is on the grid, or with `--decimals` less than half a cell
+  beyond it.
 
 **Proved:**
 - *The checks.* An outline passes exactly if it keeps those rules, so no good one is refused.
@@ -148,7 +149,9 @@ draws, and however patches are cut or joined or corners are moved, an advisory c
   than at the highest `--corners` that fits. At `--corners 20 --total 20` it has to warn at most two
   thirds as many as the old outline, summed over the shores.
 - That `--decimals` finds an outline. The old one has to pass and stay convex. From 4 corners up,
-  the new one has to pass exactly if the grid has a short coordinate on each side of the marks.
+  the new one has to pass exactly if there's a short coordinate on each side of the marks, less than
+  half a cell beyond the grid. That includes cropped grids of up to 20 degrees. On small grids it
+  may only leave the grid if it has to.
 - That it costs little. Summed over generated shores, 4 decimals may warn at most a tenth more
   people by either method, and large bays have to stay out.
 - That 5,000 patches on 1,000 by 1,000 cells come down to 40 corners in under 10 seconds.

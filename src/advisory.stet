@@ -41,6 +41,28 @@ pub fn reaches_beyond_grid(outline: Outline, marks: Marks) -> Bool {
   )
 }
 
+pub spec fn is_near_grid(outline: Outline, marks: Marks) -> Bool {
+  every ring in outline.rings {
+    every point in ring {
+      outline.lattice.is_near_grid(point, marks.columns, marks.rows)
+    }
+  }
+}
+
+// For the sake of short coordinates, a corner may be less than half a cell beyond the grid.
+pub spec fn keeps_to_grid(outline: Outline, marks: Marks, limits: Limits) -> Bool {
+  if limits.decimals is none { is_on_grid(outline, marks) } else { is_near_grid(outline, marks) }
+}
+
+fn strays_from_grid(outline: Outline, marks: Marks, limits: Limits) -> Bool {
+  claim result == not keeps_to_grid(outline, marks, limits)
+
+  if limits.decimals is none { return reaches_beyond_grid(outline, marks) }
+  outline.rings.any(
+    ring => ring.any(point => outline.lattice.is_far_from_grid(point, marks.columns, marks.rows))
+  )
+}
+
 spec fn count_of(outline: Outline, marks: Marks, population: [People]) -> Int {
   needless_count(outline.rings, outline.lattice, marks, population)
 }
@@ -48,7 +70,7 @@ spec fn count_of(outline: Outline, marks: Marks, population: [People]) -> Int {
 // The old module's method, and the new one.
 pub type Method = convex | bayed
 
-// Nobody can be counted beyond the grid, so only the old outline may go there.
+// Nobody can be counted beyond the grid, so only the old outline may warn cells there.
 pub spec fn passes(
   method: Method,
   outline: Outline,
@@ -56,7 +78,8 @@ pub spec fn passes(
   frame: Frame,
   limits: Limits,
 ) -> Bool {
-  is_safe(outline, marks, frame, limits) and (method == :convex or is_on_grid(outline, marks))
+  is_safe(outline, marks, frame, limits)
+    and (method == :convex or keeps_to_grid(outline, marks, limits))
 }
 
 pub type Fault =
@@ -90,7 +113,7 @@ pub spec fn is_fair(
     }
     :failed(:leaves_out(cell)) =>
       marks.has(cell) and not cover.is_covered(outline.rings, outline.lattice, cell)
-    :failed(:beyond_grid) => method == :bayed and not is_on_grid(outline, marks)
+    :failed(:beyond_grid) => method == :bayed and not keeps_to_grid(outline, marks, limits)
     :failed(:too_many_in_all) => limits.total is some(total) and corners_in(outline.rings) > total
     :failed(:too_many_polygons) => limits.polygons is some(most) and outline.rings.size > most
     :failed(:too_many_decimals) => not frame.has_short_corners(outline, limits.decimals)
@@ -115,7 +138,7 @@ fn judge(
     return :failed(:leaves_out(cell))
   }
 
-  if method == :bayed and reaches_beyond_grid(outline, marks) { return :failed(:beyond_grid) }
+  if method == :bayed and strays_from_grid(outline, marks, limits) { return :failed(:beyond_grid) }
   if not limits.has_corners_for(outline.rings) { return :failed(:too_many_in_all) }
   if not limits.has_room_for(outline.rings) { return :failed(:too_many_polygons) }
   if frame.has_long_corner(outline, limits.decimals) { return :failed(:too_many_decimals) }
@@ -245,7 +268,7 @@ fn Advisory.choose(
 
   method = verdicts.winner() else fail NothingSafe { verdicts, drafts: proof_only(drafts) }
   if method == :bayed {
-    proof on_grid_warns_only_the_grid(drafts.bayed, marks)
+    proof near_grid_warns_only_the_grid(drafts.bayed, marks)
   }
 
   Advisory {

@@ -1,4 +1,5 @@
 import ./geometry { Bounds }
+import ./lattice { Lattice }
 import ./legacy { Legacy }
 import ./marks { grid_bounds }
 import ./samples { drawn, frame_of, in_cells, model_count, model_covers, scattered, settled }
@@ -56,6 +57,22 @@ test "a new outline fails if it goes one step beyond any side of the grid" {
     Bounds { ..grid, north: 26 },
   )
   expect_fallback(beyond.corners(), :beyond_grid)
+}
+
+test "with a limit on decimals, it only fails from half a cell beyond" {
+  (grid, out) = (Bounds { west: 0, south: 0, east: 300, north: 100 }, each(1, 49, 50))
+  beyond = each(
+    Bounds { ..grid, west: -out },
+    Bounds { ..grid, south: -out },
+    Bounds { ..grid, east: 300 + out },
+    Bounds { ..grid, north: 100 + out },
+  )
+  lattice = Lattice { west: 0, south: 0, step: 1, cell: 100 }
+  bayed = Outline { rings: [beyond.corners()], lattice }
+  marks = drawn(".#.")
+  (frame, census) = (frame_of(marks, "120", "14", "1"), Census(marks, [1, 7, 1]))
+  expect judge(:bayed, bayed, marks, frame, Limits(4, decimals: 2), census)
+    == if out < 50 { :passed(2) } else { :failed(:beyond_grid) }
 }
 
 // The marked cells are the two at the ends, and the old outline is one polygon around both.

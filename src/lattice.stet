@@ -36,13 +36,13 @@ pub fn Lattice.around(self, bounds: Bounds) -> Bounds {
   }
 }
 
-// The nearest point in steps to one that's on the grid.
+// The nearest point in steps to one that's near the grid.
 pub fn Lattice.nearest_step(self, point: Point) -> Point {
   Point { x: @in_steps(@x_of(point)), y: @in_steps(@y_of(point)) }
 }
 
 fn Lattice.in_steps(self, distance: i128) -> Int {
-  (F64(distance) / F64(@cell) * F64(cell_steps)).round().to_int() else panic("it's on the grid")
+  (F64(distance) / F64(@cell) * F64(cell_steps)).round().to_int() else panic("it's near the grid")
 }
 
 // A point on the grid's edge is on it.
@@ -54,6 +54,19 @@ pub fn Lattice.is_beyond_grid(self, point: Point, columns: Side, rows: Side) -> 
   claim result == not @is_on_grid(point, columns, rows)
 
   not (0 <= @x_of(point) <= @cell * columns and 0 <= @y_of(point) <= @cell * rows)
+}
+
+// It's on the grid, or less than half a cell beyond it.
+pub spec fn Lattice.is_near_grid(self, point: Point, columns: Side, rows: Side) -> Bool {
+  -@cell < 2 * @spot(point).x < (2 * columns + 1) * @cell
+    and -@cell < 2 * @spot(point).y < (2 * rows + 1) * @cell
+}
+
+pub fn Lattice.is_far_from_grid(self, point: Point, columns: Side, rows: Side) -> Bool {
+  claim result == not @is_near_grid(point, columns, rows)
+
+  (x, y) = (@x_of(point), @y_of(point))
+  [-x, -y, x - @cell * columns, y - @cell * rows].any(beyond => 2 * beyond >= @cell)
 }
 
 // The first column or row n for which n * size is at least `distance`. It's `max_side` if no grid

@@ -345,10 +345,10 @@ test "corners move outward to short coordinates" with scenarios {
   })
 }
 
-test "the old outline goes out if no short one holds the marks and stays on the grid"
+test "the old outline goes out if no short one holds the marks and stays near the grid"
     with scenarios {
   with_tool(() => {
-    write_grids_at("120.004", "14", "0.01", "##.\n##.", _ => 10)
+    write_grids_at("120.005", "14", "0.01", "##.\n##.", _ => 10)
     outcome = run_command("marks people --corners 4 --decimals 2")
     expect outcome.exit_code == 0
     expect outcome.stdout.contains(`"new":{"failed_check":"a corner has too many decimals"}`)

@@ -48,8 +48,8 @@ pub fn convex(drawn: Polygons, frame: Frame, limit: DecimalLimit?) -> Outline {
   Outline { rings, lattice }
 }
 
-// The new outline, which stays on the grid. `drawn` is what `fit.draw` made of the traces and
-// lands.
+// The new outline, which stays within half a cell of the grid. `drawn` is what `fit.draw` made of
+// the traces and lands.
 pub fn bayed(
   drawn: Polygons,
   traces: [List<Point>],
@@ -149,25 +149,40 @@ fn holds_all(spans: [Span], others: [Span]) -> Bool {
   })
 }
 
-// The short points on the grid, if there are some on every side of the marks.
+// The short points on the grid. If the marks have none of those on some side, the mesh goes on to
+// the next ones there, so long as they're less than half a cell beyond the grid.
 fn mesh_for(marked: Bounds, frame: Frame, decimals: DecimalLimit) -> Mesh? {
+  meshes = meshes_on_grid(frame, decimals)
+  for mesh in meshes {
+    if mesh.around(marked).corners().all(point => mesh.room.has(point)) { return mesh }
+  }
+
+  finest = try meshes.first()
+  room = finest.room.around(finest.around(marked))
+  if room.corners().any(at => finest.lattice.is_far_from_grid(at, frame.columns, frame.rows)) {
+    return none
+  }
+
+  Mesh { ..finest, room }
+}
+
+// The meshes of short points on the grid, with the finest first. A room may be empty.
+fn meshes_on_grid(frame: Frame, decimals: DecimalLimit) -> List<Mesh> {
   unit = last_place(decimals)
-  if unit > frame.cell_size * min(frame.columns, frame.rows) { return none }
+  if unit > frame.cell_size * (min(frame.columns, frame.rows) + 1) { return [] }
 
   // Each try has the spacing of its mesh, and its lattice's finest step. On a large grid the first
   // skips some short points, perhaps those on the grid's far sides, which one of whole cells has.
   var spacings: List<(Measure, Measure)> = [(unit, 1)]
   if frame.cell_size % unit == 0 { spacings.push((frame.cell_size, frame.cell_size / 100)) }
-  for (spacing, finest) in spacings {
+  spacings.filter_map(((spacing, finest)) => {
     lattice = try decimal_lattice(frame, grid_bounds(frame.columns, frame.rows), decimals, finest)
     pitch = Int(max(spacing / lattice.step, 1))
-    east = Int((frame.cell_size * frame.columns - lattice.west) / lattice.step) / pitch * pitch
-    north = Int((frame.cell_size * frame.rows - lattice.south) / lattice.step) / pitch * pitch
-    mesh = Mesh { lattice, pitch, room: Bounds { west: 0, south: 0, east, north } }
-    if mesh.around(marked).corners().all(point => mesh.room.has(point)) { return mesh }
-  }
-
-  none
+    east = Int((frame.cell_size * frame.columns - lattice.west).floor_div(lattice.step * pitch))
+    north = Int((frame.cell_size * frame.rows - lattice.south).floor_div(lattice.step * pitch))
+    room = Bounds { west: 0, south: 0, east: east * pitch, north: north * pitch }
+    Mesh { lattice, pitch, room }
+  })
 }
 
 // Both leave room for a polygon that grows to ten times its size: the first within a Coordinate,
@@ -176,7 +191,8 @@ const most_steps = 25_000_000
 const largest_product = i128(10.pow(18)) * 10.pow(17)
 
 // The finest lattice, from `finest` up by tens, that can span `reach`. Its point (0, 0) is the
-// first one on the grid that has short coordinates. There's none only if `reach` is absurdly large.
+// first short one from the grid's south-west corner. There's none only if `reach` is absurdly
+// large.
 fn decimal_lattice(
   frame: Frame,
   reach: Bounds,

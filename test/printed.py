@@ -68,12 +68,12 @@ def covers(ring, point):
     return winding != 0
 
 
-def has_room(lines, count, start, cell, decimals):
-    """Whether the grid has a short coordinate on each side of these columns or rows."""
+def overhang(lines, count, start, cell, decimals):
+    """How many cells beyond the grid the short coordinates around these columns or rows are."""
     unit = Fraction(1, 10**decimals)
     low = math.floor((start + cell * min(lines)) / unit) * unit
     high = math.ceil((start + cell * (max(lines) + 1)) / unit) * unit
-    return start <= low and high <= start + cell * count
+    return max(0, start - low, high - start - cell * count) / cell
 
 
 def check(seed, limit, level, total=None, polygons=None, decimals=None, place=PLACE):
@@ -108,14 +108,19 @@ def check(seed, limit, level, total=None, polygons=None, decimals=None, place=PL
 
     assert not total or sum(map(len, rings)) <= total, (seed, total)
     assert not polygons or len(rings) <= polygons, (seed, polygons)
-    if advisory["published"] == "new":
-        assert all(0 <= x <= COLUMNS and 0 <= y <= ROWS for ring in rings for x, y in ring)
-
-    if decimals is not None and limit > 3:
+    needed = 0
+    if decimals is not None:
         xs, ys = zip(*((x, y) for y in range(ROWS) for x in range(COLUMNS) if marks[y][x]))
         sides = [(xs, COLUMNS, west), (ys, ROWS, south)]
-        fits = all(has_room(*side, cell, decimals) for side in sides)
-        fault = None if fits else "a corner has too many decimals"
+        needed = max(overhang(*side, cell, decimals) for side in sides)
+
+    beyond = max(max(-x, -y, x - COLUMNS, y - ROWS) for ring in rings for x, y in ring)
+    assert advisory["reaches_beyond_grid"] == (beyond > 0), (seed, decimals)
+    if advisory["published"] == "new":
+        assert beyond <= needed < Fraction(1, 2), (seed, decimals)
+
+    if decimals is not None and limit > 3:
+        fault = None if needed < Fraction(1, 2) else "a corner has too many decimals"
         assert advisory["new"].get("failed_check") == fault, (seed, decimals)
 
     needless = 0

@@ -1,7 +1,7 @@
 part of advisory
 
-proof fn on_grid_warns_only_the_grid(outline: Outline, marks: Marks) {
-  require is_on_grid(outline, marks)
+proof fn near_grid_warns_only_the_grid(outline: Outline, marks: Marks) {
+  require is_near_grid(outline, marks)
   claim warns_only_the_grid(outline.rings, outline.lattice, marks)
 
   prove every ring in outline.rings {
