@@ -206,3 +206,13 @@ test "a shore that runs off both sides of the grid keeps its new outline" {
   expect short.method == :bayed
   expect 4 * count(short.verdicts.bayed) <= 5 * count(usual.verdicts.bayed)
 }
+
+test "a thin old polygon warns few more people when it's shortened" {
+  band = shaped(64, 60, (x, y) => 10.0 <= y < 50.0 and 0.0 <= x - y < 5.0)
+  wedge = shaped(400, 8, (x, y) => (y / 8.0 - x / 400.0).abs() * 8.0 < 4.0 * (x / 400.0))
+  (marks, corners) = each((band, 3), (with_margin(wedge, 10), 4))
+  (decimals, percent) = each((4, 125), (8, 110))
+  usual = advise(marks, Limits(corners)).verdicts.convex
+  short = advise(marks, Limits(corners, decimals: decimals)).verdicts.convex
+  expect 100 * count(short) <= percent * count(usual)
+}
