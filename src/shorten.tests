@@ -1,7 +1,7 @@
 import random
 import ./advisory { Advisory, Verdict, reaches_beyond_grid }
 import ./coasts { Settlement, broken_shore, coast }
-import ./geometry { turn }
+import ./geometry { edge_at, ring_area, turn }
 import ./limits { Limits }
 import ./people { People }
 import ./samples { drawn, frame_of, peopled, scattered, settled, shaped, tight_limits, walled }
@@ -215,4 +215,40 @@ test "a thin old polygon warns few more people when it's shortened" {
   usual = advise(marks, Limits(corners)).verdicts.convex
   short = advise(marks, Limits(corners, decimals: decimals)).verdicts.convex
   expect 100 * count(short) <= percent * count(usual)
+}
+
+// A band or a wedge, one to six cells wide, that runs from corner to corner or nearly.
+fn sliver(seed: Int) -> Marks {
+  var rng = random.new(seed)
+  (columns, rows) = (rng.between(4, 120), rng.between(4, 60))
+  (width, taper) = (1.0 + 5.0 * rng.float(), if rng.chance(0.5) { 0.0 } else { rng.float() })
+  (angle, is_mirrored) = (F64(rows).atan2(F64(columns)) + 0.05 * rng.float(), rng.chance(0.5))
+  shaped(columns, rows, (x, row) => {
+    y = if is_mirrored { F64(rows - 1) - row } else { row }
+    2.0 * (y * angle.cos() - x * angle.sin()).abs() < width * (1.0 - taper * x / F64(columns))
+  })
+}
+
+// A ring's area and the length of its boundary, along the grid's lines. Both are in cells.
+fn measured(ring: [Point], lattice: Lattice) -> (F64, F64) {
+  scale = F64(lattice.step) / F64(lattice.cell)
+  edges = List.filled_by(ring.size, i => edge_at(ring, i))
+  length = edges.sum(edge => (edge.to.x - edge.from.x).abs() + (edge.to.y - edge.from.y).abs())
+  (ring_area(ring) / 2.0 * scale * scale, F64(length) * scale)
+}
+
+test "no old polygon gains more ground than a border that's two last places wide" (seed: Int) {
+  marks = each(sliver(seed), scattered(seed, 10))
+  (frame, limits) = (wild_frame(seed, marks), Limits(each(3, 4, 5, 12)))
+  usual = legacy.fitted_outlines(legacy.trace(marks), limits)
+  for decimals in 0..=8 {
+    short = convex(usual, frame, decimals)
+
+    // Corners needn't move to the very nearest short coordinates, if those are tiny beside a cell.
+    border = 2.0 * max(10.0.powi(22 - decimals) / F64(frame.cell_size), 0.001)
+    for i, ring in usual {
+      (area, length) = measured(ring, steps)
+      expect measured(short.rings[i], short.lattice).0 <= area + border * (length + 4.0 * border)
+    }
+  }
 }
