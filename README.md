@@ -153,7 +153,8 @@ draws, and however patches are cut or joined or corners are moved, an advisory c
   half a cell beyond the grid. That includes cropped grids of up to 20 degrees. On small grids it
   may only leave the grid if it has to.
 - That it costs little. Summed over generated shores, 4 decimals may warn at most a tenth more
-  people by either method, and large bays have to stay out.
+  people by either method, and large bays have to stay out. Each old polygon, however thin, may only
+  gain as much ground as a narrow border.
 - That 5,000 patches on 1,000 by 1,000 cells come down to 40 corners in under 10 seconds.
 - That time keeps in step with the length of a straight, regular shore.
 - That the new method keeps large bays. It's a greedy search, and may not find the best outline.

@@ -9,12 +9,12 @@ import ./geometry { Bounds, Point, cell_steps, ring_bounds }
 import ./groups
 import ./land { Land }
 import ./lattice { Lattice, Outline, steps }
-import ./legacy
 import ./limits { DecimalLimit, Limits }
 import ./marks { Marks, grid_bounds }
 import ./raster { Span }
 import ./simplify { bayed_outline }
 import ./snap { Mesh }
+import ./wrap
 
 type Polygons = List<List<Point>>
 
@@ -28,8 +28,8 @@ pub spec fn is_unchanged_if_short(
     or outline == Outline { rings: drawn }
 }
 
-// The old outline. The C module wraps each polygon in one with no more corners, from the short
-// coordinates around its own, so it stays convex. It may go beyond the grid.
+// The old outline. Each polygon is wrapped in a convex one with no more corners, which may go
+// beyond the grid.
 pub fn convex(drawn: Polygons, frame: Frame, limit: DecimalLimit?) -> Outline {
   claim is_unchanged_if_short(result, drawn, frame, limit)
 
@@ -40,12 +40,7 @@ pub fn convex(drawn: Polygons, frame: Frame, limit: DecimalLimit?) -> Outline {
   var reach = grid_bounds(frame.columns, frame.rows)
   for ring in drawn { reach = reach.around(ring_bounds(ring)) }
   lattice = decimal_lattice(frame, reach, decimals, last_place(decimals)) else return usual
-  rings = drawn.map(ring => {
-    points = ring.flat_map(point => lattice.around(point.bounds()).corners())
-    legacy.convex_outline(points, ring.size)
-  })
-
-  Outline { rings, lattice }
+  Outline { rings: drawn.map(ring => wrap.wrapped(ring, lattice)), lattice }
 }
 
 // The new outline, which stays within half a cell of the grid. `drawn` is what `fit.draw` made of

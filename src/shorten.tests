@@ -2,6 +2,7 @@ import random
 import ./advisory { Advisory, Verdict, reaches_beyond_grid }
 import ./coasts { Settlement, broken_shore, coast }
 import ./geometry { edge_at, ring_area, turn }
+import ./legacy
 import ./limits { Limits }
 import ./people { People }
 import ./samples { drawn, frame_of, peopled, scattered, settled, shaped, tight_limits, walled }
