@@ -253,3 +253,22 @@ test "no old polygon gains more ground than a border that's two last places wide
     }
   }
 }
+
+// Each village is a square, given by its south-west cell and its side.
+fn villages(grid_side: Int, squares: [(Int, Int, Int)]) -> Marks {
+  shaped(grid_side, grid_side, (x, y) => squares.any(((west, south, side)) => {
+    F64(west) <= x < F64(west + side) and F64(south) <= y < F64(south + side)
+  }))
+}
+
+test "the gap between two joined villages isn't filled" {
+  marks = villages(400, [(220, 210, 10), (310, 130, 10)])
+  advisory = advise(marks, Limits(20, polygons: 1, decimals: each(4..=8)))
+  expect advisory.verdicts.bayed is :passed(people) and people <= 500
+}
+
+test "nor are the gaps between three" {
+  marks = villages(100, [(30, 20, 2), (60, 30, 3), (60, 40, 10)])
+  advisory = advise(marks, Limits(12, polygons: 1, decimals: 4))
+  expect advisory.verdicts.bayed is :passed(people) and people <= 660
+}
