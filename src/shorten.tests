@@ -272,3 +272,30 @@ test "nor are the gaps between three" {
   advisory = advise(marks, Limits(12, polygons: 1, decimals: 4))
   expect advisory.verdicts.bayed is :passed(people) and people <= 660
 }
+
+// A neck is hardest to keep where it runs corner to corner, so most villages have a corner on one
+// of the grid's diagonals.
+fn scattered_villages(seed: Int) -> Marks {
+  var rng = random.new(seed)
+  squares = List.filled_by(rng.between(2, 5), _ => {
+    (x, side) = (rng.between(10, 70), rng.between(1, 10))
+    y = if rng.chance(0.2) { rng.between(10, 70) } else if rng.chance(0.5) { x } else { 80 - x }
+    (x - side * rng.below(2), y - side * rng.below(2), side)
+  })
+
+  villages(80, squares)
+}
+
+test "joined villages gain no more than a narrow border, whoever lives between them" (seed: Int) {
+  marks = scattered_villages(seed)
+  census = Census(marks, List.filled(marks.cells.size, People.units(each(0, 10_000))))
+  (traces, limits) = (legacy.trace(marks), Limits(12 + seed.floor_mod(29), polygons: 1))
+  usual = fit.draw(traces, [], marks, limits, census)
+  (area, length) = measured(usual[0], steps)
+  for decimals in 4..=8 {
+    frame = frame_of(marks, "120", "14")
+    short = bayed(usual, traces, [], marks, frame, Limits { ..limits, decimals }, census)
+    border = if decimals == 4 { 0.25 } else { 0.05 }
+    expect measured(short.rings[0], short.lattice).0 <= area + border * length
+  }
+}
