@@ -43,7 +43,8 @@ None.
 17. Moving them costs little. Take shores with people all about, cells of 0.000833333333 degrees and
     five unmarked cells on every side. Summed over those, at `--corners 20 --total 20`, `--decimals
     4` warns at most a tenth more people needlessly. However thin an old polygon is, it gains no
-    more ground than a border of two last places, or of a 500th of a cell if that's wider.
+    more ground than a border of two last places, or of a 500th of a cell if that's wider. A thin
+    neck between joined patches stays thin, though it may widen over a line of cells' centres.
 
 ## Other rules
 - Any value above zero marks a cell. Marked cells that share a side or a corner are one patch.

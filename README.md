@@ -54,6 +54,8 @@ by either method, and the checks and the counts are of the moved polygons. Count
   arc-seconds, at `--corners 20 --total 20`, 4 decimals warned at most 2% more people needlessly. 3
   decimals, which are coarser than those cells, warned 10% to 85% more. Polygons with thousands of
   corners can lose many of them, and one such outline warned 27% more at 4 decimals.
+- A thin neck stays thin, but can widen by a last place or two. One that runs exactly diagonally may
+  then take in the centres of the cells along it.
 - If no short coordinate lies between a mark and the grid's edge, or on that edge, the new outline
   stands beyond the grid there, by less than half a cell, where it takes in no cell's centre. That's
   enough while the last place is under half a cell. For a coarser one, leave a margin of unmarked
@@ -154,7 +156,7 @@ draws, and however patches are cut or joined or corners are moved, an advisory c
   may only leave the grid if it has to.
 - That it costs little. Summed over generated shores, 4 decimals may warn at most a tenth more
   people by either method, and large bays have to stay out. Each old polygon, however thin, may only
-  gain as much ground as a narrow border.
+  gain as much ground as a narrow border, and so may joined villages, from 4 decimals up.
 - That 5,000 patches on 1,000 by 1,000 cells come down to 40 corners in under 10 seconds.
 - That time keeps in step with the length of a straight, regular shore.
 - That the new method keeps large bays. It's a greedy search, and may not find the best outline.

@@ -5,7 +5,7 @@ import ./cover
 import ./edge_tree { EdgeTree }
 import ./fit
 import ./frame { Frame, Measure, last_place }
-import ./geometry { Bounds, Point, cell_steps, ring_bounds }
+import ./geometry { Bounds, Point, cell_steps, ring_area, ring_bounds }
 import ./groups
 import ./land { Land }
 import ./lattice { Lattice, Outline, steps }
@@ -114,8 +114,10 @@ fn on_mesh(drawn: [Point], marks: Marks, mesh: Mesh, census: Census) -> List<Poi
   cells = EdgeTree(held.map(span => mesh.lattice.around(span.bounds()).diagonal()))
   var ring = copy drawn
   loop {
-    if snap.snapped(ring, cells, mesh, census) is some(short)
-        and holds_all(held_marks(short, mesh.lattice, marks), held) {
+    var found = snap.snapped(ring, cells, mesh, census)
+    found.retain(short => holds_all(held_marks(short, mesh.lattice, marks), held))
+    found.sort_by(short => (census.needlessly_warned([short], mesh.lattice), ring_area(short)))
+    if found.first() is some(short) {
       is_worse = drawn.size > 3
         and census.needlessly_warned([short], mesh.lattice)
           > census.needlessly_warned([rectangle], mesh.lattice)

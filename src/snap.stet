@@ -1,11 +1,12 @@
-// Moves one polygon's corners to nearby points of a mesh. They're rounded outward, and then moved a
-// little at a time: first to mend any faults, and then to warn fewer people.
+// Moves one polygon's corners to nearby points of a mesh. They're rounded or pushed outward, and
+// then moved a little at a time: first to mend any faults, and then to warn fewer people.
 import ./census { Census }
 import ./edge_tree { EdgeTree }
 import ./geometry { Bounds, Edge, Point, doubles_back, edge_at, ring_area }
 import ./lattice { Lattice }
 import ./tighten { enters, keeps_marks }
 import ./union { edges_of }
+import ./wrap
 
 // The points of a lattice, within `room`, whose coordinates are multiples of `pitch`. The points
 // between them give the cells' sides closely enough for a search, with no wide arithmetic.
@@ -40,6 +41,20 @@ fn Mesh.round_outward(self, ring: [Point]) -> List<Point> {
   })
 }
 
+// Rounding can take one side of a thin neck through the other. This puts each corner on the outer
+// side of both its edges, so that none moves inward, but a sharp one may have a long way to go.
+fn Mesh.push_outward(self, ring: [Point]) -> List<Point> {
+  var corners = @round_outward(ring)
+  points = Lattice { ..@lattice, step: @lattice.step * @pitch }
+  for i, corner in ring {
+    (before, after) = (ring[(i + ring.size - 1) % ring.size], ring[(i + 1) % ring.size])
+    tip = wrap.tip_beyond(before, corner, after, points) else continue
+    corners[i] = @near(Point { x: 0, y: 0 }, tip.x * @pitch, tip.y * @pitch)
+  }
+
+  corners
+}
+
 const directions = [(1, 0), (1, 1), (0, 1), (-1, 1), (-1, 0), (-1, -1), (0, -1), (1, -1)]
 
 // New places for b and c, on a stretch a, b, c. Either b moves or both do, by about this many
@@ -72,10 +87,18 @@ fn Mesh.cost(self, path: [Point; 4], census: Census) -> F64 {
 const mending_rounds = 20
 const polishing_rounds = 4
 
-// Returns a simple polygon on the mesh, with no more corners than one that's given in steps, that
-// cuts none of the cells whose bounds are in `held`. On a coarse mesh it may miss some altogether.
-pub fn snapped(drawn: [Point], held: EdgeTree, mesh: Mesh, census: Census) -> List<Point>? {
-  var corners = mesh.round_outward(drawn)
+// Returns simple polygons on the mesh, with no more corners than one that's given in steps, that
+// cut none of the cells whose bounds are in `held`. On a coarse mesh they may miss some altogether.
+pub fn snapped(drawn: [Point], held: EdgeTree, mesh: Mesh, census: Census) -> List<List<Point>> {
+  start = mesh.round_outward(drawn)
+  rounded = settled(start, held, mesh, census)
+
+  // A second try is only worth its time if mending the first took in more ground.
+  if rounded is some(ring) and ring_area(ring) <= ring_area(start) { return [ring] }
+  [rounded, settled(mesh.push_outward(drawn), held, mesh, census)].filter_map(ring => ring)
+}
+
+fn settled(take corners: List<Point>, held: EdgeTree, mesh: Mesh, census: Census) -> List<Point>? {
   corners.dedup()
   if corners.last() == corners.first() { _ = corners.pop() }
   if corners.size < 3 { return none }

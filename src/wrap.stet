@@ -1,5 +1,5 @@
 // Wraps a convex polygon that's given in steps in one on another lattice, with no more corners.
-import ./geometry { Point, cell_steps, hull, ring_area }
+import ./geometry { Point, cell_steps, hull, ring_area, turn }
 import ./lattice { Lattice }
 import ./legacy
 
@@ -24,11 +24,12 @@ fn pushed_out(ring: [Point], lattice: Lattice) -> List<Point>? {
 }
 
 // A point of the lattice near the corner b that's on the outer side of both its edges. The sharper
-// the corner, the further off that is, but a polygon is at least a cell wide.
-fn tip_beyond(a: Point, b: Point, c: Point, lattice: Lattice) -> Point? {
+// the corner, the further off that is. This looks far enough for a wedge that's a cell wide.
+pub fn tip_beyond(a: Point, b: Point, c: Point, lattice: Lattice) -> Point? {
   near = lattice.around(b.bounds())
-  (east, north) = (2 * b.x - a.x - c.x, 2 * b.y - a.y - c.y)
-  length = max(east.abs(), north.abs())
+  side = turn(a, b, c).sign()
+  (east, north) = (side * (2 * b.x - a.x - c.x), side * (2 * b.y - a.y - c.y))
+  length = max(max(east.abs(), north.abs()), 1)
   for distance in 0..2 * length.ceil_div(cell_steps) {
     centre = Point {
       x: near.west + east * distance / length,
