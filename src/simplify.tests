@@ -7,7 +7,7 @@ import ./legacy
 import ./limits { Limits }
 import ./marks { Marks }
 import ./people { People }
-import ./samples { drawn, frame_of, in_cells, model_covers, scattered, settled }
+import ./samples { drawn, frame_of, in_cells, model_covers, scattered, settled, shaped }
 
 // In the picture, a digit is an unmarked cell with that many hundred people.
 fn outline_of(picture: Str, limit: CornerLimit) -> List<Point> {
@@ -209,6 +209,32 @@ test "a margin of a cell or two costs hardly more than none" {
   }) else panic("there are two")
 
   expect 100 * narrow <= 101 * cropped
+}
+
+// A smooth, round island with 10 people in every cell, and a round bay whose centre is this far
+// east and north of its own. The cells at the bay's shore and mouth don't count as part of it.
+fn round_island(radius: Int, margin: Int, bay_radius: F64, east: F64, north: F64) -> Coast {
+  (side, centre) = (2 * (radius + margin), F64(radius + margin))
+  marks = shaped(side, side, (x, y) => {
+    (x - centre).hypot(y - centre) < F64(radius)
+      and (x - centre - east).hypot(y - centre - north) >= bay_radius
+  })
+
+  bay = shaped(side, side, (x, y) => {
+    (x - centre).hypot(y - centre) < F64(radius - 3)
+      and (x - centre - east).hypot(y - centre - north) < bay_radius - 2.0
+  })
+
+  cells = List.filled_by(side * side, i => i).filter(i => bay.cells[i])
+  Coast { marks, population: List.filled(side * side, 10), bays: [cells] }
+}
+
+test "a wide bay on a large island is kept" {
+  (east, north, most) = each((140.0, 140.0, 24_720), (180.0, 0.0, 32_580))
+  island = round_island(200, 10, 30.0, east, north)
+  advisory = Advisory.draw(island.marks, frame_of(island.marks), Limits(20), island.population)
+  expect keeps_its_bays(island, advisory.outline.rings)
+  expect advisory.verdicts.bayed is :passed(count) and count.units <= 1000 * most
 }
 
 // The corners that an empty bay takes are missed on the rest of the shore. See NOTES.md.
