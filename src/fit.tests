@@ -69,6 +69,25 @@ test "on broken shores at 20 corners in all, it warns at most two thirds as many
   expect 3 * new_total <= 2 * old_total
 }
 
+// Lower the numbers when the search improves.
+test "summed over broken shores, it warns no more people than it used to" {
+  (limits, most) = each(
+    (Limits(6), 67_985),
+    (Limits(12), 22_788),
+    (Limits(20, total: 20), 76_584),
+    (Limits(20, total: 20, decimals: 4), 77_386),
+  )
+  var total: People = 0
+  for seed in 0..12 {
+    (marks, population) = broken_shore(seed)
+    :passed(count) = Advisory.draw(marks, frame_of(marks), limits, population).verdicts.bayed
+      else panic("the new outline failed a check")
+    total += count
+  }
+
+  expect total.units <= 1000 * most
+}
+
 // The number of polygons and the people needlessly warned. Each marked cell has one person.
 fn outcome(picture: Str, limits: Limits) -> (Int, People) {
   (marks, population) = (drawn(picture), peopled(picture, 1))

@@ -1,3 +1,5 @@
+import math { tau }
+import random
 import ./advisory { Advisory }
 import ./coasts { Coast, Settlement, coast }
 import ./cover
@@ -235,6 +237,22 @@ test "a wide bay on a large island is kept" {
   advisory = Advisory.draw(island.marks, frame_of(island.marks), Limits(20), island.population)
   expect keeps_its_bays(island, advisory.outline.rings)
   expect advisory.verdicts.bayed is :passed(count) and count.units <= 1000 * most
+}
+
+// The search is greedy, so now and then each outline that it finds with the bay warns more people.
+test "nearly every bay that's a seventh as wide as its island is kept, whichever way it faces" {
+  var lost = 0
+  for seed in 0..40 {
+    var rng = random.new(seed)
+    (radius, margin, heading) = (rng.between(60, 240), rng.below(12), tau * rng.float())
+    bay_radius = F64(radius) / 7.0
+    out = F64(radius) - 0.7 * bay_radius * rng.float()
+    island = round_island(radius, margin, bay_radius, out * heading.cos(), out * heading.sin())
+    advisory = Advisory.draw(island.marks, frame_of(island.marks), Limits(20), island.population)
+    if not keeps_its_bays(island, advisory.outline.rings) { lost += 1 }
+  }
+
+  expect lost <= 1
 }
 
 // The corners that an empty bay takes are missed on the rest of the shore. See NOTES.md.
