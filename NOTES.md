@@ -13,8 +13,9 @@ None.
 5. If the new outline fails a check, the old one goes out in its place.
 6. The counts are honest: each person who is warned outside the marked cells counts once.
 7. A large bay stays outside the warning, if the limit leaves corners for it. This yields to rule 4:
-   a bay is lost if keeping it warns more people. Over three quarters of each wide, open bay has to
-   stay out, given 12 corners and 8 more for each bay. A winding inlet may need more corners.
+   a bay is lost if the outlines found that keep it warn more people. Over three quarters of each
+   wide, open bay has to stay out, given 12 corners and 8 more for each bay. README.md says how wide
+   that is beside its patch. A winding inlet may need more corners.
 8. A published new outline warns no cell beyond the grid. Without `--decimals` it stays on the grid,
    or fails a check, and a corner on the grid's edge is on it. From 4 corners up there's always
    room, so it has to pass, however tight the other limits are. With `--decimals`, one that can't be
@@ -45,6 +46,7 @@ None.
     4` warns at most a tenth more people needlessly. However thin an old polygon is, it gains no
     more ground than a border of two last places, or of a 500th of a cell if that's wider. A thin
     neck between joined patches stays thin, though it may widen over a line of cells' centres.
+18. Summed over generated shores, the new outline warns no more people than it used to.
 
 ## Other rules
 - Any value above zero marks a cell. Marked cells that share a side or a corner are one patch.

@@ -32,6 +32,11 @@ has no data if it differs from that value by at most a hundred-thousandth of it.
 corners to follow a bay, and the old outline usually wins. It also tends to win around a bay where
 nobody lives, since keeping that bay spares nobody.
 
+A bay can be as small as a seventh of its patch's width and still be kept, if it's at least 20 cells
+wide and half as deep. On round islands with people spread evenly, 20 corners left over three
+quarters of such a bay out 98 times in 100. At a tenth of the width it was 84 times in 100. A bay
+that's smaller, or has fewer people, needs more corners, since they go where they spare the most.
+
 Two more options limit the whole advisory. Either or both may be given, beside `--corners`.
 
 | Option | Meaning |
@@ -162,8 +167,9 @@ draws, and however patches are cut or joined or corners are moved, an advisory c
 - That the new method keeps large bays. It's a greedy search, and may not find the best outline.
   It's compared with a slow model of the same search. On generated coasts, it has to keep over three
   quarters of each wide bay (one at 20 corners, or two at 28), on a cropped grid too, and do no
-  worse than its recorded results at 6 to 24. A winding inlet needs more corners. Most of those
-  tests see the new outline before the fallback. None uses real data.
+  worse than its recorded results at 6 to 24, or on broken shores. It has to keep 39 of 40 bays that
+  are a seventh as wide as their islands. A winding inlet needs more corners. Most of those tests
+  see the new outline before the fallback. None uses real data.
 - That it keeps large interiors out: over three quarters of one on a round island at 20 corners, and
   all of them given corners enough. Which interiors are large is compared with a slow model.
 - That there's at most one more polygon for each large interior, and that cuts are only made if they

@@ -6,7 +6,7 @@ import ./cut
 import ./geometry { CornerLimit, Point }
 import ./land { Land }
 import ./marks { Marks }
-import ./simplify { bayed_outline }
+import ./simplify { bayed_outline, patch_outline }
 import ./tally { Tally }
 
 type Polygons = List<List<Point>>
@@ -19,7 +19,7 @@ pub fn draw(
   limit: CornerLimit,
   census: Census,
 ) -> Polygons {
-  wholes = traces.map(trace => bayed_outline(trace, limit, census))
+  wholes = traces.map(trace => patch_outline(trace, limit, census))
   uncut = cover.without_spares(wholes, marks)
   if lands.is_empty() { return uncut }
 
@@ -31,7 +31,7 @@ pub fn draw(
       whole: if by_start.get(start) is some(i) {
         wholes[i]
       } else {
-        bayed_outline(cut.trace(land.cells), limit, census)
+        patch_outline(cut.trace(land.cells), limit, census)
       },
       pieces: draw_pieces(land, limit, census),
     }

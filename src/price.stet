@@ -13,6 +13,11 @@ const cell_area = F64(2 * cell_steps * cell_steps)
 // needlessly than a weight of 1 did, with 8 to 20 corners. From 3 to 5 did about as well.
 pub const join_weight = 5.0
 
+// Few edges come after a search's last changes, so these weights are tried for those too, with the
+// kindest to bays first. That's only worth its time if the changes added this much area.
+pub const retried_join_weights = [0.5, 1.0]
+pub const retried_area = 75.0 * cell_area
+
 // A cut is made for the sake of a large interior, so a change along its side costs more than one on
 // the outer shore. With a weight of 1, a small island with a thick shore could lose a third of its
 // interior at 20 corners. On 1,300 round islands, this weight also warned 5% fewer people in all.

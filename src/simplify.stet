@@ -2,8 +2,11 @@
 // the ring simple and on the grid, again and again, until few enough corners are left.
 import ./census { Census }
 import ./edge_tree { EdgeTree }
-import ./geometry { Bounds, CornerLimit, Edge, Point, doubles_back, edge_at, ring_bounds }
+import ./geometry {
+  Bounds, CornerLimit, Edge, Point, doubles_back, edge_at, ring_area, ring_bounds,
+}
 import ./outward { Stretch }
+import ./people { People }
 import ./price
 
 // Returns the outline of one traced patch, which stays on the grid. With a limit of three it's over
@@ -17,15 +20,53 @@ pub fn bayed_outline(
 ) -> List<Point> {
   claim limit == 3 or result.size <= limit
 
+  finished(search(trace, limit, census, inland, census.grid()), trace, limit, census, inland)
+}
+
+// The same for a whole patch, with more care for its bays. The search shuns joins, so on a smooth
+// shore it may fill a bay where a join would cost less. Its last changes are therefore made again
+// with cheaper joins, and the first outline that does better is kept.
+pub fn patch_outline(trace: [Point], limit: CornerLimit, census: Census) -> List<Point> {
+  claim limit == 3 or result.size <= limit
+
+  found = search(trace, limit, census, Set(), census.grid())
+  usual = finished(found, trace, limit, census, Set())
+  if ring_area(usual) - ring_area(found.detailed) < price.retried_area { return usual }
+
+  for join_weight in price.retried_join_weights {
+    var ring = Ring(found.detailed, census, Set(), join_weight: join_weight)
+    ring.reduce(limit, census.grid(), census)
+    other = ring.points()
+    if other.size <= limit and waste(other, census) < waste(usual, census) { return other }
+  }
+
+  usual
+}
+
+// Area breaks ties, so that a bay is kept where nobody lives too.
+fn waste(ring: List<Point>, census: Census) -> (People, F64) {
+  (census.needlessly_warned([ring]), ring_area(ring))
+}
+
+// What the search found on the whole grid, unless it was hemmed in or fell short of the limit.
+fn finished(
+  found: Found,
+  trace: [Point],
+  limit: CornerLimit,
+  census: Census,
+  inland: Set<Point>,
+) -> List<Point> {
+  claim limit == 3 or result.size <= limit
+
   bounds = ring_bounds(trace)
-  (first, was_hemmed_in) = search(trace, limit, census, inland, census.grid())
+  Found { ring: first, was_hemmed_in, .. } = found
   if first.size <= limit and not was_hemmed_in { return first }
 
   // A ring that grows into a narrow margin meets the grid's side at a point, and can lose neither
   // edge there. One that's held to the patch's bounds lies flat along them, and may do better.
   var tries: List<List<Point>> = [first]
   if was_hemmed_in and bounds != census.grid() {
-    tries.push(search(trace, limit, census, inland, bounds).0)
+    tries.push(search(trace, limit, census, inland, bounds).ring)
   }
 
   tries.retain(ring => ring.size <= limit)
@@ -33,17 +74,24 @@ pub fn bayed_outline(
   if limit > 3 { bounds.corners() } else { first }
 }
 
-// Also returns whether it had to pass over a change, to stay within `room`.
+type Found {
+  ring: List<Point>,
+  detailed: List<Point>,  // the ring as it was at twice the limit
+  was_hemmed_in: Bool,    // whether the search passed over a change, to stay within its room
+}
+
 fn search(
   trace: [Point],
   limit: CornerLimit,
   census: Census,
   inland: Set<Point>,
   room: Bounds,
-) -> (List<Point>, Bool) {
+) -> Found {
   var ring = Ring(trace, census, inland)
+  ring.reduce(2 * min(limit, trace.size), room, census)
+  detailed = ring.points()
   ring.reduce(limit, room, census)
-  (ring.points(), ring.was_hemmed_in)
+  Found { ring: ring.points(), detailed, was_hemmed_in: ring.was_hemmed_in }
 }
 
 // The outlines that the search passes through, from the limit down. It skips some of the sizes
@@ -101,10 +149,17 @@ type Ring {
   changes: Heap<Change> = Heap(),
   reach: Bounds,
   area_price: F64,
+  join_weight: F64,
   was_hemmed_in: Bool = false,
 }
 
-fn Ring.new(trace: [Point], census: Census, inland: Set<Point>, area_weight: F64 = 1.0) -> Ring {
+fn Ring.new(
+  trace: [Point],
+  census: Census,
+  inland: Set<Point>,
+  area_weight: F64 = 1.0,
+  join_weight: F64 = price.join_weight,
+) -> Ring {
   points = outward.open_pinches(trace)
   size = points.size
   edges = List.filled_by(size, i => edge_at(points, i))
@@ -120,6 +175,7 @@ fn Ring.new(trace: [Point], census: Census, inland: Set<Point>, area_weight: F64
     size,
     edges: EdgeTree(edges),
     reach: reach_around(bounds),
+    join_weight,
     area_price: area_weight * price.area_price(points, bounds, census),
   }
 
@@ -170,7 +226,7 @@ fn Ring.propose(edit self, position: Int, census: Census) {
   (a, b, c, d) = @stretch_at(position)
   stretch = Stretch { a: @point(a), b: @point(b), c: @point(c), d: @point(d) }
   place_weight = if @corners[b].is_inland { price.interior_weight } else { 1.0 }
-  for (candidate, weight) in [(stretch.bridge(), 1.0), (stretch.join(@reach), price.join_weight)] {
+  for (candidate, weight) in [(stretch.bridge(), 1.0), (stretch.join(@reach), @join_weight)] {
     tip = candidate else continue
     area = stretch.added_area(tip) else panic("a proposed tip only adds ground")
     people = census.west_of(Edge { from: stretch.a, to: tip })

@@ -78,7 +78,11 @@ test "a spiral is closed without crossing itself" {
 test "a rectangle can't be brought down to three corners" { expect outline_of("##", 3).size == 4 }
 
 fn expect_sound_outlines(marks: Marks, census: Census, limit: CornerLimit) {
-  rings = legacy.trace(marks).map(trace => bayed_outline(trace, limit, census))
+  expect_sound(legacy.trace(marks).map(trace => bayed_outline(trace, limit, census)), marks, limit)
+  expect_sound(legacy.trace(marks).map(trace => patch_outline(trace, limit, census)), marks, limit)
+}
+
+fn expect_sound(rings: [List<Point>], marks: Marks, limit: CornerLimit) {
   for ring in rings {
     expect ring.size <= limit and crossing.is_simple(ring)
     expect ring.all(point => 0 <= point.x <= 25 * marks.columns and 0 <= point.y <= 25 * marks.rows)
@@ -132,7 +136,7 @@ test "a pentagon that has outgrown its patch can still lose a corner" {
 // The new method's polygons, whether or not they'd be published.
 fn new_outline(island: Coast, limit: CornerLimit) -> List<List<Point>> {
   census = Census(island.marks, island.population)
-  legacy.trace(island.marks).map(trace => bayed_outline(trace, limit, census))
+  legacy.trace(island.marks).map(trace => patch_outline(trace, limit, census))
 }
 
 fn warned_cells(bay: [Int], island: Coast, outline: [List<Point>]) -> Int {
@@ -267,11 +271,11 @@ test "an empty bay is given up if keeping it would warn more people than the old
 // over 24 coasts with wide margins. Lower the numbers when the search improves.
 test "the new outline warns no more people, and no more of the bays, than it used to" {
   (limit, most_people, most_cells) = each(
-    (6, 158_327, 6061),
-    (8, 133_595, 6061),
-    (12, 84_973, 3401),
-    (16, 56_231, 783),
-    (24, 43_010, 94),
+    (6, 157_197, 5971),
+    (8, 125_933, 3919),
+    (12, 70_686, 1499),
+    (16, 54_286, 552),
+    (24, 42_575, 77),
   )
   var people: People = 0, cells = 0
   for seed in 0..24 {
@@ -369,7 +373,7 @@ test "the search always makes the cheapest change that keeps the ring simple and
   (limit, halves_inland) = (3 + Int(extra) % 16, each(0, 1))
   for trace in legacy.trace(marks) {
     inland = Set.of(trace[..halves_inland * trace.size / 2])
-    (ring, _) = search(trace, limit, census, inland, census.grid())
+    ring = search(trace, limit, census, inland, census.grid()).ring
     model = model_outline(trace, limit, census, inland)
     first = model.find(ring[0]) else 0
     expect ring == model[first..] + model[..first]
