@@ -208,6 +208,14 @@ test "a shore that runs off both sides of the grid keeps its new outline" {
   expect 4 * count(short.verdicts.bayed) <= 5 * count(usual.verdicts.bayed)
 }
 
+test "so does one with a sharp tip in the grid's corner, which has to go beyond two sides" {
+  marks = shaped(198, 44, (x, y) => (y - 22.0 - 20.0 * (x / 31.995 + 4.1501).sin()).abs() < 6.163)
+  population = List.filled(marks.cells.size, People.units(10_000))
+  usual = Advisory.draw(marks, frame_of(marks), Limits(12), population)
+  short = Advisory.draw(marks, frame_of(marks), Limits(12, decimals: 8), population)
+  expect 4 * count(short.verdicts.bayed) <= 5 * count(usual.verdicts.bayed)
+}
+
 test "a thin old polygon warns few more people when it's shortened" {
   band = shaped(64, 60, (x, y) => 10.0 <= y < 50.0 and 0.0 <= x - y < 5.0)
   wedge = shaped(400, 8, (x, y) => (y / 8.0 - x / 400.0).abs() * 8.0 < 4.0 * (x / 400.0))
