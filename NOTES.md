@@ -71,8 +71,8 @@ None.
 - The new method can't bring every shape down to 3 corners on the grid. It then fails a check.
 - The old outline may go beyond the grid, where nobody is counted. The output tells of any published
   corner off the grid, in the same words for either outline.
-- A shortened new outline only leaves the grid on a side where the marks have no short coordinate on
-  it, and only as far as the next one. It doesn't leave it just to stay a triangle.
+- A shortened new outline only leaves the grid if the marks have no short coordinate on it on some
+  side, and may then do so on any side. It doesn't leave it just to stay a triangle.
 - If the search can't reach a limit of 4 or more, the patch gets its bounding rectangle.
 - A change's cost is the people it adds plus a charge for its area, so an empty bay is kept too.
   Along a large interior it's four times that, so a cut patch fits its outer shore less closely.

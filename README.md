@@ -25,8 +25,8 @@ noticed: files in the wrong order, which warns everywhere that people live, and 
 off within its last number, as from 0.5 to 0.
 
 A cell with no data is unmarked, or has nobody in it. Tools often round a huge NODATA_value in the
-cells, as to `9.96921e+36`. So where it's 1e12 or more in size, of either sign, a cell in either file
-has no data if it differs from that value by at most a hundred-thousandth of it.
+cells, as to `9.96921e+36`. So where it's 1e12 or more in size, of either sign, a cell in either
+file has no data if it differs from that value by at most a hundred-thousandth of it.
 
 `--corners` is the limit for each polygon, from 3 up. Below about 10, there are seldom enough
 corners to follow a bay, and the old outline usually wins. It also tends to win around a bay where
@@ -62,7 +62,7 @@ by either method, and the checks and the counts are of the moved polygons. Count
 - A thin neck stays thin, but can widen by a last place or two. One that runs exactly diagonally may
   then take in the centres of the cells along it.
 - If no short coordinate lies between a mark and the grid's edge, or on that edge, the new outline
-  stands beyond the grid there, by less than half a cell, where it takes in no cell's centre. That's
+  may stand beyond the grid by less than half a cell, where it takes in no cell's centre. That's
   enough while the last place is under half a cell. For a coarser one, leave a margin of unmarked
   cells that's as wide, or the new outline may fail with "a corner has too many decimals".
 

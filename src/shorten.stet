@@ -146,40 +146,38 @@ fn holds_all(spans: [Span], others: [Span]) -> Bool {
   })
 }
 
-// The short points on the grid. If the marks have none of those on some side, the mesh goes on to
-// the next ones there, so long as they're less than half a cell beyond the grid.
+// The short points on the grid, if there are some on every side of the marks. Failing that, it has
+// those less than half a cell beyond the grid too.
 fn mesh_for(marked: Bounds, frame: Frame, decimals: DecimalLimit) -> Mesh? {
-  meshes = meshes_on_grid(frame, decimals)
-  for mesh in meshes {
-    if mesh.around(marked).corners().all(point => mesh.room.has(point)) { return mesh }
-  }
-
-  finest = try meshes.first()
-  room = finest.room.around(finest.around(marked))
-  if room.corners().any(at => finest.lattice.is_far_from_grid(at, frame.columns, frame.rows)) {
-    return none
-  }
-
-  Mesh { ..finest, room }
-}
-
-// The meshes of short points on the grid, with the finest first. A room may be empty.
-fn meshes_on_grid(frame: Frame, decimals: DecimalLimit) -> List<Mesh> {
   unit = last_place(decimals)
-  if unit > frame.cell_size * (min(frame.columns, frame.rows) + 1) { return [] }
+  if unit > frame.cell_size * (min(frame.columns, frame.rows) + 1) { return none }
 
   // Each try has the spacing of its mesh, and its lattice's finest step. On a large grid the first
   // skips some short points, perhaps those on the grid's far sides, which one of whole cells has.
   var spacings: List<(Measure, Measure)> = [(unit, 1)]
   if frame.cell_size % unit == 0 { spacings.push((frame.cell_size, frame.cell_size / 100)) }
-  spacings.filter_map(((spacing, finest)) => {
-    lattice = try decimal_lattice(frame, grid_bounds(frame.columns, frame.rows), decimals, finest)
-    pitch = Int(max(spacing / lattice.step, 1))
-    east = Int((frame.cell_size * frame.columns - lattice.west).floor_div(lattice.step * pitch))
-    north = Int((frame.cell_size * frame.rows - lattice.south).floor_div(lattice.step * pitch))
-    room = Bounds { west: 0, south: 0, east: east * pitch, north: north * pitch }
-    Mesh { lattice, pitch, room }
-  })
+  grid = grid_bounds(frame.columns, frame.rows)
+  for margin in [0, (frame.cell_size - 1) / 2] {
+    for (spacing, finest) in spacings {
+      lattice = try decimal_lattice(frame, grid, decimals, finest)
+      pitch = Int(max(spacing / lattice.step, 1))
+      mesh = Mesh { lattice, pitch, room: room_within(margin, frame, lattice, pitch) }
+      if mesh.around(marked).corners().all(point => mesh.room.has(point)) { return mesh }
+    }
+  }
+
+  none
+}
+
+// The bounds of a mesh's points that are at most `margin` beyond the grid.
+fn room_within(margin: Measure, frame: Frame, lattice: Lattice, pitch: Int) -> Bounds {
+  spacing = lattice.step * pitch
+  Bounds {
+    west: -pitch * Int((margin + lattice.west) / spacing),
+    south: -pitch * Int((margin + lattice.south) / spacing),
+    east: pitch * Int((frame.cell_size * frame.columns + margin - lattice.west).floor_div(spacing)),
+    north: pitch * Int((frame.cell_size * frame.rows + margin - lattice.south).floor_div(spacing)),
+  }
 }
 
 // Both leave room for a polygon that grows to ten times its size: the first within a Coordinate,

@@ -65,6 +65,10 @@ assert advise(4, 1_000_000, lambda x, y: x < 2 or y in (0, 999_999), 8) == (24_9
 old, new = advise(1_000_000, 4, lambda x, y: 0 < x < 999_999 and 0 < y < 3, 8, "--decimals", "6")
 assert old == new == 0
 
+# So does this one, which is cropped to its marks, and whose old polygon has a very sharp corner.
+old, new = advise(1_000_000, 4, lambda x, y: x <= 250_000 * (y + 1), 20, "--decimals", "8")
+assert new == 0 and old < 1.1 * 4_687_500, (old, new)
+
 # A straight shore with a notch in every other row. It takes seconds.
 old, new = advise(4, 300_000, lambda x, y: x < 2 + y % 2, 20)
 assert new <= old == 1_875_000, (old, new)

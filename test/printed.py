@@ -117,7 +117,7 @@ def check(seed, limit, level, total=None, polygons=None, decimals=None, place=PL
     beyond = max(max(-x, -y, x - COLUMNS, y - ROWS) for ring in rings for x, y in ring)
     assert advisory["reaches_beyond_grid"] == (beyond > 0), (seed, decimals)
     if advisory["published"] == "new":
-        assert beyond <= needed < Fraction(1, 2), (seed, decimals)
+        assert beyond < Fraction(1, 2) if needed else beyond <= 0, (seed, decimals)
 
     if decimals is not None and limit > 3:
         fault = None if needed < Fraction(1, 2) else "a corner has too many decimals"
