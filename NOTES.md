@@ -60,11 +60,8 @@ and yield to `--decimals` only as far as its corners then have to move.
 - A cell also has no data if it holds exactly the nearest 32-bit float to the NODATA_value.
 - A cell's value is read as the nearest 64-bit float, so one as small as 1e-400 is zero.
 - Each line of a header has one name and one value.
-- To keep the arithmetic exact, a grid has at most 1,000,000 cells each way. A header's position and
-  cell size have to be below a billion.
 
 ### Drawing
-- Marked cells that share a side or a corner are one patch.
 - An interior's cells are joined by their sides, and none is at the grid's edge. It belongs to the
   patch that directly surrounds it.
 - The new outline drops a polygon whose marked cells are all inside larger ones. The old outline
@@ -82,7 +79,6 @@ and yield to `--decimals` only as far as its corners then have to move.
   people than a fiftieth of those warned, divided by the polygons of four corners that there's room
   for.
 - A joined polygon has no least width.
-- Without either option, scattered marks can make a long advisory.
 
 ### Shortening for `--decimals`
 - When corners move, each polygon keeps the marked cells that it held, and gains no corner. The one
@@ -96,14 +92,10 @@ and yield to `--decimals` only as far as its corners then have to move.
   both outlines fail.
 
 ### Publishing
-- A cell's people are warned if its centre is inside a polygon or on its edge.
 - The whole advisory is old or new, and never a mix. On equal counts it's new, and so it is if only
   the old outline fails a check.
 - An outline is said to fail just its first check. The last three are on its corners in all, its
   polygons and its decimals, in that order.
 - The output tells of any published corner off the grid, in the same words for either outline.
-- A ring's first corner is repeated at its end, as GeoJSON requires, and counts once.
 - Corners stand at 25ths of a cell unless `--decimals` moves them.
-- Corners are printed exactly, in the marks grid's own coordinates. Rounding them by hand can cut
-  into a marked cell. Nothing is reprojected or wrapped at 180 degrees.
 - A grid with no marks gives an advisory with no polygons.

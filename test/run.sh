@@ -20,9 +20,15 @@ expect_text() {
 
 examples=$(dirname "$0")/../examples
 
+# These two are the examples in README.md.
 expect_exit 0 "$PROGRAM" "$examples/marks.asc" "$examples/population.asc" --corners 12
 expect_text out '"published":"new","old":{"needlessly_warned":33640},"new":{"needlessly_warned":9364}'
 expect_text err 'Published the new outline: 2 polygons, 16 corners'
+
+expect_exit 0 "$PROGRAM" "$examples/marks.asc" "$examples/population.asc" \
+  --corners 20 --total 20 --decimals 4
+expect_text out '"published":"new","old":{"needlessly_warned":33640},"new":{"needlessly_warned":5011}'
+expect_text err 'Published the new outline: 2 polygons, 20 corners'
 
 # Six corners are too few to follow this bay, and the new outline warns more people than the old.
 expect_exit 0 "$PROGRAM" "$examples/marks.asc" "$examples/population.asc" --corners 6
