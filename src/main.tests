@@ -1,6 +1,7 @@
 // These tests run the real main, and the real C module, on a simulated machine.
 import server/scenarios { CommandResult, run_command, start_command, write_file }
 import ./legacy { Legacy }
+import ./limits { Limits }
 import ./samples { drawn, grid_text }
 
 const header = "ncols 3\nnrows 2\nxllcorner 120\nyllcorner 14\ncellsize 0.5\n"
@@ -14,15 +15,66 @@ fn with_tool(scene: fn()) {
   })
 }
 
+// Writes both grids, with cells of 0.01 degrees. In the picture of the marks, north is at the top.
+fn write_grids(picture: Str, people: fn(Int) -> Int) {
+  write_grids_at("120", "14", "0.01", picture, people)
+}
+
+fn write_grids_at(west: Str, south: Str, cell_size: Str, picture: Str, people: fn(Int) -> Int) {
+  marks = drawn(picture)
+  place = "xllcorner {west}\nyllcorner {south}\ncellsize {cell_size}"
+  cells = marks.cells.map(is_marked => "{Int(is_marked)}")
+  write_file("marks", grid_text(cells, marks.columns, place))
+  population = List.filled_by(cells.size, i => "{people(i)}")
+  write_file("people", grid_text(population, marks.columns, place))
+}
+
+// The whole output for a new outline. Each ring has its first corner again at its end.
+fn geojson(
+  limits: Limits,
+  old_count: Str,
+  new_count: Str,
+  rings: List<Text>,
+  is_beyond_grid: Bool = false,
+) -> Text {
+  named: List<(Str, Int?)> = [
+    ("corner", limits.corners),
+    ("total", limits.total),
+    ("polygon", limits.polygons),
+    ("decimal", limits.decimals),
+  ]
+  given = named.filter_map(((name, limit)) => "\"{name}_limit\":{try limit}")
+  features = rings.map(ring => {
+    "\{\"type\":\"Feature\",\"properties\":\{\"corners\":{ring.count("[") - 1}\},"
+      + "\"geometry\":\{\"type\":\"Polygon\",\"coordinates\":[[{ring}]]\}\}"
+  })
+
+  "\{\"type\":\"FeatureCollection\",{given.join(",")},\"published\":\"new\","
+    + "\"old\":\{\"needlessly_warned\":{old_count}\},\"new\":\{\"needlessly_warned\":{new_count}\},"
+    + "\"reaches_beyond_grid\":{is_beyond_grid},\"features\":[{features.join(",")}]\}\n"
+}
+
+fn expect_output(arguments: Str, output: Str, summary_part: Str = "") {
+  outcome = run_command(arguments)
+  expect outcome.exit_code == 0 and outcome.stdout == output
+  expect outcome.stderr.contains(summary_part)
+}
+
+fn expect_summary(arguments: Str, part: Str) {
+  outcome = run_command(arguments)
+  expect outcome.exit_code == 0 and outcome.stderr.contains(part)
+}
+
+fn expect_refusal(arguments: Str, message: Str) {
+  expect run_command(arguments) == CommandResult { exit_code: 2, stderr: "warnarea: {message}\n" }
+}
+
 test "the new outline follows a bay" with scenarios {
   with_tool(() => {
+    ring = "[120,14],[121.5,14],[121.5,15],[121,15],[121,14.5],[120.5,14.5],[120.5,15],[120,15],"
+      + "[120,14]"
     expect run_command("marks people --corners 8") == CommandResult {
-      stdout: `{"type":"FeatureCollection","corner_limit":8,"published":"new",`
-        + `"old":{"needlessly_warned":1234.5},"new":{"needlessly_warned":0},`
-        + `"reaches_beyond_grid":false,"features":[{"type":"Feature","properties":{"corners":8},`
-        + `"geometry":{"type":"Polygon","coordinates":[[[120,14],[121.5,14],[121.5,15],[121,15],`
-        + `[121,14.5],[120.5,14.5],[120.5,15],[120,15],[120,14]]]}}]}`
-        + "\n",
+      stdout: geojson(Limits(8), "1234.5", "0", [ring]),
       stderr: "Old outline: 1,234.5 needlessly warned\nNew outline: 0 needlessly warned\n"
         + "Published the new outline: 1 polygon, 8 corners\n",
     }
@@ -47,46 +99,11 @@ test "the old outline is published when the new one can't meet the limit" with s
   })
 }
 
-// Writes both grids, with cells of 0.01 degrees. In the picture of the marks, north is at the top.
-fn write_grids(picture: Str, people: fn(Int) -> Int) {
-  write_grids_at("120", "14", "0.01", picture, people)
-}
-
-fn write_grids_at(west: Str, south: Str, cell_size: Str, picture: Str, people: fn(Int) -> Int) {
-  marks = drawn(picture)
-  place = "xllcorner {west}\nyllcorner {south}\ncellsize {cell_size}"
-  cells = marks.cells.map(is_marked => "{Int(is_marked)}")
-  write_file("marks", grid_text(cells, marks.columns, place))
-  population = List.filled_by(cells.size, i => "{people(i)}")
-  write_file("people", grid_text(population, marks.columns, place))
-}
-
-// The output for a new outline of one polygon.
-fn new_advisory(limit: Int, old_count: Int, new_count: Int, corners: Int, ring: Str) -> Text {
-  `{"type":"FeatureCollection","corner_limit":`
-    + "{limit}"
-    + `,"published":"new",`
-    + `"old":{"needlessly_warned":`
-    + "{old_count}"
-    + `},`
-    + `"new":{"needlessly_warned":`
-    + "{new_count}"
-    + `},"reaches_beyond_grid":false,`
-    + `"features":[{"type":"Feature","properties":{"corners":`
-    + "{corners}"
-    + `},`
-    + `"geometry":{"type":"Polygon","coordinates":[[`
-    + ring
-    + `]]}}]}`
-    + "\n"
-}
-
 test "the new outline doesn't take in ground beyond a cropped grid" with scenarios {
   with_tool(() => {
     write_grids("####\n#...\n###.\n####", _ => 10)
     whole_grid = "[120,14],[120.04,14],[120.04,14.04],[120,14.04],[120,14]"
-    outcome = run_command("marks people --corners 4")
-    expect outcome.exit_code == 0 and outcome.stdout == new_advisory(4, 40, 40, 4, whole_grid)
+    expect_output("marks people --corners 4", geojson(Limits(4), "40", "40", [whole_grid]))
   })
 }
 
@@ -95,8 +112,7 @@ test "the new outline follows a bay on a cropped grid" with scenarios {
     write_grids("#...#\n#...#\n#...#\n#####", _ => 10)
     ring = "[120,14],[120.05,14],[120.05,14.04],[120.04,14.04],[120.04,14.01],[120.01,14.01],"
       + "[120.01,14.04],[120,14.04],[120,14]"
-    outcome = run_command("marks people --corners 8")
-    expect outcome.exit_code == 0 and outcome.stdout == new_advisory(8, 90, 0, 8, ring)
+    expect_output("marks people --corners 8", geojson(Limits(8), "90", "0", [ring]))
   })
 }
 
@@ -121,11 +137,6 @@ fn write_island(north_east: Int) {
 
 const whole_island = "[120.01,14.01],[120.06,14.01],[120.06,14.06],[120.01,14.06],[120.01,14.01]"
 
-fn expect_summary(arguments: Str, part: Str) {
-  outcome = run_command(arguments)
-  expect outcome.exit_code == 0 and outcome.stderr.contains(part)
-}
-
 test "an interior with a tenth as many people as its shore is kept out" with scenarios {
   with_tool(() => {
     write_island(20)
@@ -139,11 +150,9 @@ test "an interior with a tenth as many people as its shore is kept out" with sce
 test "an interior with fewer is warned, and so is an empty one" with scenarios {
   with_tool(() => {
     write_island(19)
-    expect run_command("marks people --corners 12").stdout
-      == new_advisory(12, 159, 159, 4, whole_island)
+    expect_output("marks people --corners 12", geojson(Limits(12), "159", "159", [whole_island]))
     write_grids(island, _ => 0)
-    expect run_command("marks people --corners 12").stdout
-      == new_advisory(12, 0, 0, 4, whole_island)
+    expect_output("marks people --corners 12", geojson(Limits(12), "0", "0", [whole_island]))
   })
 }
 
@@ -184,47 +193,33 @@ fn write_three_patches() {
   write_grids("##.##...##\n##.##...##", i => row[i % 10])
 }
 
-fn rectangle_feature(west: Str, east: Str) -> Text {
-  `{"type":"Feature","properties":{"corners":4},"geometry":{"type":"Polygon","coordinates":[[`
-    + "[{west},14],[{east},14],[{east},14.02],[{west},14.02],[{west},14]"
-    + `]]}}`
+fn rectangle(west: Str, east: Str) -> Text {
+  "[{west},14],[{east},14],[{east},14.02],[{west},14.02],[{west},14]"
 }
 
 test "an outline that fits is unchanged, and only the limits that were given are printed"
     with scenarios {
-  (options, members) = each(
-    ("--total 12", `"total_limit":12`),
-    ("--polygons 3", `"polygon_limit":3`),
-    ("--polygons 3 --total 12", `"total_limit":12,"polygon_limit":3`),
+  (options, limits) = each(
+    ("--total 12", Limits(4, total: 12)),
+    ("--polygons 3", Limits(4, polygons: 3)),
+    ("--polygons 3 --total 12", Limits(4, total: 12, polygons: 3)),
   )
   with_tool(() => {
     write_three_patches()
-    features = [("120", "120.02"), ("120.03", "120.05"), ("120.08", "120.1")].map(
-      ((west, east)) => rectangle_feature(west, east)
+    rings = [("120", "120.02"), ("120.03", "120.05"), ("120.08", "120.1")].map(
+      ((west, east)) => rectangle(west, east)
     )
-    outcome = run_command("marks people --corners 4 {options}")
-    expect outcome.exit_code == 0
-    expect outcome.stdout
-      == `{"type":"FeatureCollection","corner_limit":4,`
-        + members
-        + `,"published":"new","old":{"needlessly_warned":0},"new":{"needlessly_warned":0},`
-        + `"reaches_beyond_grid":false,"features":[`
-        + features.join(",")
-        + "]}\n"
+    expect_output("marks people --corners 4 {options}", geojson(limits, "0", "0", rings))
   })
 }
 
 test "four corners in all make one polygon around everything" with scenarios {
   with_tool(() => {
     write_three_patches()
-    outcome = run_command("marks people --corners 12 --total 4 --polygons 2")
-    expect outcome.exit_code == 0
-    expect outcome.stdout
-      == `{"type":"FeatureCollection","corner_limit":12,"total_limit":4,`
-        + `"polygon_limit":2,"published":"new","old":{"needlessly_warned":206},`
-        + `"new":{"needlessly_warned":206},"reaches_beyond_grid":false,"features":[`
-        + rectangle_feature("120", "120.1")
-        + "]}\n"
+    expect_output(
+      "marks people --corners 12 --total 4 --polygons 2",
+      geojson(Limits(12, total: 4, polygons: 2), "206", "206", [rectangle("120", "120.1")]),
+    )
   })
 }
 
@@ -232,10 +227,10 @@ test "an island stays whole if there's room for just one polygon" with scenarios
   with_tool(() => {
     marks = drawn(island)
     write_grids(island, i => if marks.cells[i] { 50 } else { 100 })
-    outcome = run_command("marks people --corners 12 --polygons 1")
-    expect outcome.exit_code == 0
-    expect outcome.stdout == new_advisory(12, 900, 900, 4, whole_island)
-      .replace(`,"published"`, `,"polygon_limit":1,"published"`)
+    expect_output(
+      "marks people --corners 12 --polygons 1",
+      geojson(Limits(12, polygons: 1), "900", "900", [whole_island]),
+    )
   })
 }
 
@@ -300,10 +295,6 @@ test "the old outline is drawn at the highest limit that fits" with scenarios {
 
 const square = "....\n.##.\n.##.\n...."
 
-fn with_decimal_limit(advisory: Str, decimals: Int) -> Text {
-  advisory.replace(`,"published"`, `,"decimal_limit":` + "{decimals}" + `,"published"`)
-}
-
 test "an outline whose coordinates are short enough is unchanged" with scenarios {
   (west, south, decimals, ring) = each(
     ("120", "14", 4, "[120.01,14.01],[120.03,14.01],[120.03,14.03],[120.01,14.03],[120.01,14.01]"),
@@ -311,9 +302,10 @@ test "an outline whose coordinates are short enough is unchanged" with scenarios
   )
   with_tool(() => {
     write_grids_at(west, south, "0.01", square, _ => 10)
-    outcome = run_command("marks people --corners 4 --decimals {decimals}")
-    expect outcome.exit_code == 0
-    expect outcome.stdout == with_decimal_limit(new_advisory(4, 0, 0, 4, ring), decimals)
+    expect_output(
+      "marks people --corners 4 --decimals {decimals}",
+      geojson(Limits(4, decimals: decimals), "0", "0", [ring]),
+    )
   })
 }
 
@@ -322,16 +314,11 @@ test "the limit on decimals follows the others, and counts aren't shortened" wit
     place = "ncols 3\nnrows 1\nxllcorner 500000\nyllcorner 1600000\ncellsize 100\n"
     write_file("marks", "{place}1 0 1\n")
     write_file("people", "{place}7 2.125 7\n")
-    outcome = run_command("marks people --decimals 0 --polygons 1 --total 4 --corners 4")
-    expect outcome.exit_code == 0
-    expect outcome.stdout
-      == `{"type":"FeatureCollection","corner_limit":4,"total_limit":4,"polygon_limit":1,`
-        + `"decimal_limit":0,"published":"new","old":{"needlessly_warned":2.125},`
-        + `"new":{"needlessly_warned":2.125},"reaches_beyond_grid":false,"features":[`
-        + `{"type":"Feature","properties":{"corners":4},"geometry":{"type":"Polygon",`
-        + `"coordinates":[[[500000,1600000],[500300,1600000],[500300,1600100],[500000,1600100],`
-        + `[500000,1600000]]]}}]}`
-        + "\n"
+    ring = "[500000,1600000],[500300,1600000],[500300,1600100],[500000,1600100],[500000,1600000]"
+    expect_output(
+      "marks people --decimals 0 --polygons 1 --total 4 --corners 4",
+      geojson(Limits(4, total: 4, polygons: 1, decimals: 0), "2.125", "2.125", [ring]),
+    )
   })
 }
 
@@ -339,9 +326,11 @@ test "corners move outward to short coordinates" with scenarios {
   with_tool(() => {
     write_grids_at("120.00008", "14.00008", "0.00996", square, _ => 10)
     ring = "[120.01,14.01],[120.03,14.01],[120.03,14.03],[120.01,14.03],[120.01,14.01]"
-    outcome = run_command("marks people --corners 4 --decimals 4")
-    expect outcome.exit_code == 0 and outcome.stderr.contains("New outline: 0 needlessly warned")
-    expect outcome.stdout == with_decimal_limit(new_advisory(4, 0, 0, 4, ring), 4)
+    expect_output(
+      "marks people --corners 4 --decimals 4",
+      geojson(Limits(4, decimals: 4), "0", "0", [ring]),
+      "New outline: 0 needlessly warned",
+    )
   })
 }
 
@@ -377,11 +366,12 @@ test "a grid that's cropped to its marks keeps its new outline" with scenarios {
 test "a short outline may stand under half a cell beyond the grid, and says so" with scenarios {
   with_tool(() => {
     write_grids_at("0.4", "0.4", "1.2", "#", _ => 10)
-    outcome = run_command("marks people --corners 4 --decimals 0")
-    expect outcome.exit_code == 0 and outcome.stderr.contains("beyond the grid")
-    expect outcome.stdout
-      == with_decimal_limit(new_advisory(4, 0, 0, 4, "[0,0],[2,0],[2,2],[0,2],[0,0]"), 0)
-        .replace(`"reaches_beyond_grid":false`, `"reaches_beyond_grid":true`)
+    ring = "[0,0],[2,0],[2,2],[0,2],[0,0]"
+    expect_output(
+      "marks people --corners 4 --decimals 0",
+      geojson(Limits(4, decimals: 0), "0", "0", [ring], is_beyond_grid: true),
+      "beyond the grid",
+    )
 
     write_grids_at("0.5", "0.5", "1", "#", _ => 10)
     expect_summary("marks people --corners 4 --decimals 0", "Published the old outline")
@@ -391,13 +381,10 @@ test "a short outline may stand under half a cell beyond the grid, and says so" 
 test "with no marks, there's nothing to shorten" with scenarios {
   with_tool(() => {
     write_grids_at("120.399583333333", "14.299583333333", "0.000833333333", "..\n..", _ => 5)
-    outcome = run_command("marks people --corners 12 --decimals 8")
-    expect outcome.exit_code == 0
-    expect outcome.stdout
-      == `{"type":"FeatureCollection","corner_limit":12,"decimal_limit":8,"published":"new",`
-        + `"old":{"needlessly_warned":0},"new":{"needlessly_warned":0},`
-        + `"reaches_beyond_grid":false,"features":[]}`
-        + "\n"
+    expect_output(
+      "marks people --corners 12 --decimals 8",
+      geojson(Limits(12, decimals: 8), "0", "0", []),
+    )
   })
 }
 
@@ -417,8 +404,7 @@ test "a huge NODATA_value may be rounded in the marks, and a small one may not" 
     write_row("marks", no_data, cells)
     write_row("people", "-9999", "10 10 10")
     first_cell = "[120,14],[120.01,14],[120.01,14.01],[120,14.01],[120,14]"
-    outcome = run_command("marks people --corners 4")
-    expect outcome.exit_code == 0 and outcome.stdout == new_advisory(4, 0, 0, 4, first_cell)
+    expect_output("marks people --corners 4", geojson(Limits(4), "0", "0", [first_cell]))
   })
 }
 
@@ -427,10 +413,10 @@ test "it may be rounded in the population too" with scenarios {
     write_row("marks", "-9999", "1 0 0 1")
     write_row("people", "-3.4028234663852886e+38", "10 -3.40282e+38 7 10")
     whole_row = "[120,14],[120.04,14],[120.04,14.01],[120,14.01],[120,14]"
-    outcome = run_command("marks people --corners 4 --polygons 1")
-    expect outcome.exit_code == 0
-    expect outcome.stdout == new_advisory(4, 7, 7, 4, whole_row)
-      .replace(`,"published"`, `,"polygon_limit":1,"published"`)
+    expect_output(
+      "marks people --corners 4 --polygons 1",
+      geojson(Limits(4, polygons: 1), "7", "7", [whole_row]),
+    )
   })
 }
 
@@ -474,10 +460,6 @@ test "nothing is printed if neither outline is safe" with scenarios {
         """,
     }
   })
-}
-
-fn expect_refusal(arguments: Str, message: Str) {
-  expect run_command(arguments) == CommandResult { exit_code: 2, stderr: "warnarea: {message}\n" }
 }
 
 test "bad input is refused" with scenarios {
