@@ -123,6 +123,28 @@ test "the old outline is published if no triangle fits on the grid" with scenari
   })
 }
 
+test "the old outline is published if it warns fewer people than the new one" with scenarios {
+  with_tool(() => {
+    write_grids("........\n........\n..#..#..\n...###..\n...#.#..\n........\n........", _ => 10)
+    expect_summary(
+      "marks people --corners 4",
+      "Old outline: 40 needlessly warned\nNew outline: 50 needlessly warned\n"
+        + "Published the old outline: 1 polygon, 4 corners",
+    )
+  })
+}
+
+test "two marks that share only a corner get one polygon, which warns nobody else" with scenarios {
+  with_tool(() => {
+    write_grids(".#\n#.", i => [10, 4, 3, 10][i])
+    expect_summary(
+      "marks people --corners 8",
+      "Old outline: 7 needlessly warned\nNew outline: 0 needlessly warned\n"
+        + "Published the new outline: 1 polygon, 8 corners",
+    )
+  })
+}
+
 const island = ".......\n.#####.\n.#...#.\n.#...#.\n.#...#.\n.#####.\n......."
 
 // The shore has 1,600 people, and the interior has 140 and those in its north-eastern cell.
@@ -378,6 +400,19 @@ test "a short outline may stand under half a cell beyond the grid, and says so" 
   })
 }
 
+test "a patch isn't cut if short coordinates can't keep its interior out" with scenarios {
+  with_tool(() => {
+    picture = "########\n########\n########\n##....##\n########\n########"
+    marks = drawn(picture)
+    write_grids_at("120", "14", "0.005", picture, i => if marks.cells[i] { 10 } else { 50 })
+    expect_summary(
+      "marks people --corners 8 --decimals 2",
+      "Old outline: 200 needlessly warned\nNew outline: 200 needlessly warned\n"
+        + "Published the new outline: 1 polygon, 4 corners",
+    )
+  })
+}
+
 test "with no marks, there's nothing to shorten" with scenarios {
   with_tool(() => {
     write_grids_at("120.399583333333", "14.299583333333", "0.000833333333", "..\n..", _ => 5)
@@ -389,8 +424,8 @@ test "with no marks, there's nothing to shorten" with scenarios {
 }
 
 // Writes a grid of one row, with cells of 0.01 degrees.
-fn write_row(name: Str, no_data: Str, cells: Str) {
-  place = "xllcorner 120\nyllcorner 14\ncellsize 0.01\nNODATA_value {no_data}"
+fn write_row(name: Str, no_data: Str, cells: Str, west: Str = "120") {
+  place = "xllcorner {west}\nyllcorner 14\ncellsize 0.01\nNODATA_value {no_data}"
   write_file(name, "ncols {cells.words().count()}\nnrows 1\n{place}\n{cells}\n")
 }
 
@@ -408,15 +443,44 @@ test "a huge NODATA_value may be rounded in the marks, and a small one may not" 
   })
 }
 
+const whole_row = "[120,14],[120.04,14],[120.04,14.01],[120,14.01],[120,14]"
+
 test "it may be rounded in the population too" with scenarios {
   with_tool(() => {
     write_row("marks", "-9999", "1 0 0 1")
     write_row("people", "-3.4028234663852886e+38", "10 -3.40282e+38 7 10")
-    whole_row = "[120,14],[120.04,14],[120.04,14.01],[120,14.01],[120,14]"
     expect_output(
       "marks people --corners 4 --polygons 1",
       geojson(Limits(4, polygons: 1), "7", "7", [whole_row]),
     )
+  })
+}
+
+test "the two files may describe the same cells in different ways" with scenarios {
+  with_tool(() => {
+    write_grids("..\n..", _ => 10)
+    write_file(
+      "marks",
+      "NROWS 2\r\nNCOLS 2\r\nXLLCENTER 120.005\r\nYLLCENTER 14.005\r\nCELLSIZE 1e-2\r\n"
+        + "NODATA_VALUE nan\r\nnan 0.5 0\r\nnan\r\n",
+    )
+    ring = "[120.01,14.01],[120.02,14.01],[120.02,14.02],[120.01,14.02],[120.01,14.01]"
+    expect_output("marks people -c 4", geojson(Limits(4), "0", "0", [ring]))
+  })
+}
+
+test "the two grids may be a hundredth of a cell apart, and no more" with scenarios {
+  with_tool(() => {
+    write_row("marks", "-9999", "1 0 0 1")
+    write_row("people", "-9999", "10 0.0004 1234.5006 10", west: "120.0001")
+    expect_output(
+      "marks people --corners 4 --polygons 1",
+      geojson(Limits(4, polygons: 1), "1234.501", "1234.501", [whole_row]),
+      "1,234.501 needlessly warned",
+    )
+
+    write_row("people", "-9999", "10 10 10 10", west: "120.00011")
+    expect_refusal("marks people -c 4", "the grids differ in their size, position or cell size")
   })
 }
 
@@ -471,6 +535,20 @@ test "bad input is refused" with scenarios {
     expect_refusal("marks moved -c 4", "the grids differ in their size, position or cell size")
     expect run_command("marks people").exit_code == 2
     expect run_command("marks people -c 2").stderr.contains("has to be at least 3")
+  })
+}
+
+test "a grid with a negative or a missing cell is refused by its file's name" with scenarios {
+  with_tool(() => {
+    write_grids("#.\n..", i => if i == 0 { -1 } else { 10 })
+    expect_refusal(
+      "marks people --corners 4",
+      "people: row 2, column 1: expected a number from 0 up, or the NODATA_value",
+    )
+
+    write_grids("#.\n..", _ => 10)
+    write_file("marks", "ncols 2\nnrows 2\nxllcorner 120\nyllcorner 14\ncellsize 0.01\n1 0\n0\n")
+    expect_refusal("marks people -c 4", "marks: the header promises 4 cells, but there are 3")
   })
 }
 
