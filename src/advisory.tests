@@ -2,7 +2,9 @@ import ./geometry { Bounds }
 import ./lattice { Lattice }
 import ./legacy { Legacy }
 import ./marks { grid_bounds }
-import ./samples { drawn, frame_of, in_cells, model_count, model_covers, scattered, settled }
+import ./samples {
+  drawn, frame_of, in_cells, model_count, model_covers_centre, scattered, settled, strip,
+}
 
 fn drafts_of(convex: List<List<Point>>, bayed: List<List<Point>>) -> Drafts {
   Drafts { convex: Outline { rings: convex }, bayed: Outline { rings: bayed }, unshortened: convex }
@@ -20,32 +22,28 @@ fn choose_between(convex: List<Point>, bayed: List<Point>) -> Advisory {
   )
 }
 
-fn block(west: Int, east: Int) -> List<Point> {
-  in_cells([(west, 0), (east, 0), (east, 1), (west, 1)])
-}
-
 test "the new outline is published if it warns fewer people needlessly, or as many" {
-  bayed = each(block(1, 2), in_cells([(0, 0), (1, 0), (2, 0), (2, 1), (0, 1)]))
-  advisory = choose_between(block(0, 2), bayed)
+  bayed = each(strip(1, 2), in_cells([(0, 0), (1, 0), (2, 0), (2, 1), (0, 1)]))
+  advisory = choose_between(strip(0, 2), bayed)
   expect advisory.method == :bayed and advisory.outline.rings == [bayed]
 }
 
 test "the old outline is published if the new one warns even slightly more" {
-  advisory = choose_between(block(0, 2), block(1, 3))
-  expect advisory.method == :convex and advisory.outline.rings == [block(0, 2)]
+  advisory = choose_between(strip(0, 2), strip(1, 3))
+  expect advisory.method == :convex and advisory.outline.rings == [strip(0, 2)]
   expect advisory.verdicts == Verdicts { convex: :passed(10), bayed: :passed(10.001) }
 }
 
 fn expect_fallback(bayed: List<Point>, fault: Fault) {
-  advisory = choose_between(block(0, 3), bayed)
-  expect advisory.method == :convex and advisory.outline.rings == [block(0, 3)]
+  advisory = choose_between(strip(0, 3), bayed)
+  expect advisory.method == :convex and advisory.outline.rings == [strip(0, 3)]
   expect advisory.verdicts.bayed == :failed(fault)
 }
 
 test "the old outline is published if the new one fails any check" {
   expect_fallback(in_cells([(1, -1), (2, -1), (2, 0), (2, 1), (1, 1), (1, 0)]), :too_many_corners)
   expect_fallback(in_cells([(1, 0), (2, 0), (2, 2), (3, 1), (1, 1)]), :crosses_itself)
-  expect_fallback(block(0, 1), :leaves_out(Cell { column: 1, row: 0 }))
+  expect_fallback(strip(0, 1), :leaves_out(Cell { column: 1, row: 0 }))
 }
 
 test "a new outline fails if it goes one step beyond any side of the grid" {
@@ -78,7 +76,7 @@ test "with a limit on decimals, it only fails from half a cell beyond" {
 // The marked cells are the two at the ends, and the old outline is one polygon around both.
 fn verdict_on(bayed: List<List<Point>>, limits: Limits) -> Verdict {
   marks = drawn("#.#")
-  drafts = drafts_of([block(0, 3)], bayed)
+  drafts = drafts_of([strip(0, 3)], bayed)
   advisory = Advisory.choose(
     drafts,
     marks,
@@ -87,49 +85,49 @@ fn verdict_on(bayed: List<List<Point>>, limits: Limits) -> Verdict {
     Census(marks, [1, 7, 1]),
   )
   expect advisory.outline.rings
-    == if advisory.verdicts.bayed is :passed(_) { bayed } else { [block(0, 3)] }
+    == if advisory.verdicts.bayed is :passed(_) { bayed } else { [strip(0, 3)] }
   advisory.verdicts.bayed
 }
 
 test "an outline that doesn't fit fails, for its corners first and after the other checks" {
-  apart = [block(0, 1), block(2, 3)]
+  apart = [strip(0, 1), strip(2, 3)]
   expect verdict_on(apart, Limits(4, total: 8, polygons: 2)) == :passed(0)
   expect verdict_on(apart, Limits(4, total: 7, polygons: 1)) == :failed(:too_many_in_all)
   expect verdict_on(apart, Limits(4, total: 8, polygons: 1)) == :failed(:too_many_polygons)
   expect verdict_on(apart, Limits(4, polygons: 1)) == :failed(:too_many_polygons)
-  expect verdict_on([block(0, 1), block(2, 4)], Limits(4, total: 7)) == :failed(:beyond_grid)
+  expect verdict_on([strip(0, 1), strip(2, 4)], Limits(4, total: 7)) == :failed(:beyond_grid)
 }
 
 test "a corner with too many decimals fails, after every other check" {
-  long = [Bounds { west: 0, south: 0, east: 26, north: 25 }.corners(), block(2, 3)]
+  long = [Bounds { west: 0, south: 0, east: 26, north: 25 }.corners(), strip(2, 3)]
   expect verdict_on(long, Limits(4, decimals: 2)) == :passed(0)
   expect verdict_on(long, Limits(4, decimals: 1)) == :failed(:too_many_decimals)
   expect verdict_on(long, Limits(4, polygons: 1, decimals: 1)) == :failed(:too_many_polygons)
 }
 
 test "a corner that two polygons share counts in each" {
-  expect verdict_on([block(0, 1), block(1, 3)], Limits(4, total: 7)) == :failed(:too_many_in_all)
+  expect verdict_on([strip(0, 1), strip(1, 3)], Limits(4, total: 7)) == :failed(:too_many_in_all)
 }
 
 test "the old outline may go beyond the grid" {
-  expect choose_between(block(-1, 2), block(0, 3)).outline.rings == [block(-1, 2)]
+  expect choose_between(strip(-1, 2), strip(0, 3)).outline.rings == [strip(-1, 2)]
 }
 
 test "a wrong outline from the C module is never published" {
   marks = drawn(".#.")
-  Legacy.convex_outline.answer_next(block(0, 1))
-  expect Advisory.draw(marks, frame_of(marks), Limits(4), [0, 0, 0]).outline.rings == [block(1, 2)]
+  Legacy.convex_outline.answer_next(strip(0, 1))
+  expect Advisory.draw(marks, frame_of(marks), Limits(4), [0, 0, 0]).outline.rings == [strip(1, 2)]
 }
 
 test "the old outline is the C module's answer, whatever that is" {
-  Legacy.convex_outline.answer_next(block(1, 3))
+  Legacy.convex_outline.answer_next(strip(1, 3))
   advisory = Advisory.draw(drawn(".#."), frame_of(drawn(".#.")), Limits(4), [10, 500, 7])
   expect advisory.verdicts == Verdicts { convex: :passed(7), bayed: :passed(0) }
 }
 
 test "nothing is published if the C module's tracing misses a patch" {
   marks = drawn("#.#")
-  Legacy.trace.answer_next([block(0, 1)])
+  Legacy.trace.answer_next([strip(0, 1)])
   expect Advisory.draw(marks, frame_of(marks), Limits(4), [0, 0, 0]) fails NothingSafe { .. }
 }
 
@@ -155,7 +153,7 @@ fn cells_warned_beyond(outline: [List<Point>], marks: Marks) -> Int {
   for row in -margin..marks.rows + margin {
     for column in -margin..marks.columns + margin {
       if 0 <= column < marks.columns and 0 <= row < marks.rows { continue }
-      if outline.any(ring => model_covers(ring, 50 * column + 25, 50 * row + 25)) { count += 1 }
+      if outline.any(ring => model_covers_centre(ring, column, row)) { count += 1 }
     }
   }
 

@@ -4,7 +4,7 @@ import ./legacy
 import ./limits { Limits }
 import ./people { People }
 import ./samples {
-  drawn, frame_of, in_cells, model_count, model_covers, model_large_interiors, peopled, scattered,
+  block, drawn, frame_of, model_count, model_large_interiors, model_warns, peopled, scattered,
   settled, walled,
 }
 
@@ -50,7 +50,7 @@ test "a cut is undone if a neighbour's polygon warns the same people" {
   census = Census(marks, List.filled(21, 10))
   drawings = groups.patches(marks)
     .map(patch => Drawing { whole: cut.trace(patch), pieces: cut.trace_pieces(patch, :east_west) })
-  neighbour = Drawing { whole: in_cells([(1, 1), (2, 1), (2, 4), (1, 4)]), pieces: none }
+  neighbour = Drawing { whole: block(1, 1, 2, 4), pieces: none }
   expect keep_useful_cuts(drawings + [neighbour], marks, census)
     == [drawings[0].whole] + drawings[1].polygons() + [neighbour.whole]
 }
@@ -78,8 +78,7 @@ test "with corners enough, no large interior's people are warned" (seed: Int) {
   population = settled(seed, marks)
   outline = new_outline(marks, population, 1000)
   for index in model_large_interiors(marks, population).flat_map(cells => cells) {
-    (x, y) = (50 * (index % marks.columns) + 25, 50 * (index / marks.columns) + 25)
-    expect population[index] == 0 or not outline.any(ring => model_covers(ring, x, y))
+    expect population[index] == 0 or not model_warns(outline, marks, index)
   }
 }
 
@@ -102,19 +101,20 @@ test "at 20 corners, over three quarters of a round island's interior stays unwa
   diameter = each(13, 16, 17, 20, 26, 50, 120)
   inland = min(each(0.33, 0.6, 0.85), 1.0 - 2.4 / F64(diameter))
   side = diameter + each(0, 1, 2, 3, 40)
-  places = List.filled_by(side * side, i => (50 * (i % side) + 25, 50 * (i / side) + 25))
-  distances = places.map(
-    ((x, y)) => F64((x - 25 * side).pow(2) + (y - 25 * side).pow(2)).sqrt() / F64(25 * diameter)
-  )
+  distances = List.filled_by(side * side, i => {
+    (east, north) = (2 * (i % side) + 1 - side, 2 * (i / side) + 1 - side)  // in half cells
+    F64(east * east + north * north).sqrt() / F64(diameter)
+  })
+
   marks = Marks { columns: side, rows: side, cells: distances.map(out => inland <= out < 1.0) }
   outline =
     Advisory.draw(marks, frame_of(marks), Limits(20), List.filled(side * side, 10)).outline.rings
 
   var interior = 0, warned = 0
-  for i, (x, y) in places {
-    if distances[i] >= inland { continue }
+  for index, distance in distances {
+    if distance >= inland { continue }
     interior += 1
-    if outline.any(ring => model_covers(ring, x, y)) { warned += 1 }
+    if model_warns(outline, marks, index) { warned += 1 }
   }
 
   expect outline.size == 2 and 4 * warned < interior

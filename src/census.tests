@@ -1,21 +1,17 @@
 import random
 import ./geometry { edge_at }
 import ./legacy
-import ./samples { drawn, in_cells, model_count, scattered, settled, wild_ring }
+import ./samples { drawn, model_count, scattered, settled, strip, wild_ring }
 
 fn row_of_four() -> Census { Census(drawn(".#.."), [1, 20, 300, 4000]) }
 
-fn block(west: Int, east: Int) -> List<Point> {
-  in_cells([(west, 0), (east, 0), (east, 1), (west, 1)])
-}
-
 test "people in marked cells aren't warned needlessly" {
-  expect row_of_four().needlessly_warned([block(1, 2)]) == 0
-  expect row_of_four().needlessly_warned([block(0, 3)]) == 301
+  expect row_of_four().needlessly_warned([strip(1, 2)]) == 0
+  expect row_of_four().needlessly_warned([strip(0, 3)]) == 301
 }
 
 test "people in two polygons count once" {
-  expect row_of_four().needlessly_warned([block(2, 4), block(0, 3), block(2, 3)]) == 4301
+  expect row_of_four().needlessly_warned([strip(2, 4), strip(0, 3), strip(2, 3)]) == 4301
 }
 
 test "the count matches a model that tries every cell" (seed: Int) {

@@ -1,6 +1,10 @@
 import random
 import ./crossing
-import ./samples { drawn, in_cells, in_units, model_covers, wild_ring, wild_ring_on_lattice }
+import ./geometry { cell_steps }
+import ./samples {
+  block, drawn, in_cells, in_units, model_covers, model_covers_centre, wild_ring,
+  wild_ring_on_lattice,
+}
 
 test "an edge may run along a cell's side or touch its corner" {
   expect first_left_out([in_cells([(0, 0), (2, 0), (0, 2)])], drawn("..\n#.")) is none
@@ -28,8 +32,8 @@ test "a cell in a bay is left out" {
 }
 
 test "each cell needs a polygon, and two halves don't make one" {
-  west = in_cells([(0, 0), (1, 0), (1, 1), (0, 1)])
-  east = in_cells([(2, 0), (3, 0), (3, 1), (2, 1)])
+  west = block(0, 0, 1, 1)
+  east = block(2, 0, 3, 1)
   expect first_left_out([west, east], drawn("#.#")) is none
   expect first_left_out([west], drawn("#.#")) == Cell { column: 2, row: 0 }
   expect first_left_out([], drawn("...")) is none
@@ -40,7 +44,7 @@ test "each cell needs a polygon, and two halves don't make one" {
 
 // A simple ring holds a cell if it covers the cell's centre and doesn't meet its border, once the
 // cell has been shrunk by a hair. This works at 10,000 times the scale.
-fn model_holds(ring: [Point], column: Int, row: Int, cell: Int = 25) -> Bool {
+fn model_holds(ring: [Point], column: Int, row: Int, cell: Int = cell_steps) -> Bool {
   large = ring.map(point => Point { x: point.x * 10_000, y: point.y * 10_000 })
   (west, south, width) = (column * cell * 10_000 + 1, row * cell * 10_000 + 1, cell * 10_000 - 2)
   square = [(0, 0), (1, 0), (1, 1), (0, 1)].map(((x, y)) => Point {
@@ -55,7 +59,7 @@ fn model_holds(ring: [Point], column: Int, row: Int, cell: Int = 25) -> Bool {
     }
   }
 
-  model_covers(ring, (2 * column + 1) * cell, (2 * row + 1) * cell)
+  model_covers_centre(ring, column, row, cell)
 }
 
 test "a cell passes exactly when the model holds it" (seed: Int) {
@@ -82,8 +86,8 @@ test "and so it does on any lattice" (seed: Int) {
 
 test "a polygon is spare only if larger ones hold all of its marked cells" {
   marks = drawn("#.#.##")
-  inside = in_cells([(0, 0), (1, 0), (1, 1), (0, 1)])
-  overlapping = in_cells([(4, 0), (6, 0), (6, 1), (4, 1)])
-  large = in_cells([(0, 0), (5, 0), (5, 1), (0, 1)])
+  inside = block(0, 0, 1, 1)
+  overlapping = block(4, 0, 6, 1)
+  large = block(0, 0, 5, 1)
   expect without_spares([inside, overlapping, large], marks) == [large, overlapping]
 }

@@ -1,5 +1,5 @@
 import ./geometry { ring_area }
-import ./samples { drawn, in_cells, indexes_of, model_covers, scattered, walled }
+import ./samples { drawn, in_cells, indexes_of, model_covers_centre, scattered, walled }
 
 test "a rectangular ring is cut into two Ls" {
   expect trace_pieces(groups.patches(drawn(".####\n.#..#\n.####\n....."))[0], :east_west) == [
@@ -29,8 +29,8 @@ test "each hole makes one more piece at most, and the pieces hold just the patch
 
     cells = Set.of(indexes_of(patch, marks))
     for index in 0..marks.cells.size {
-      (x, y) = (50 * (index % marks.columns) + 25, 50 * (index / marks.columns) + 25)
-      expect rings.count(ring => model_covers(ring, x, y)) == Int(cells.has(index))
+      (column, row) = (index % marks.columns, index / marks.columns)
+      expect rings.count(ring => model_covers_centre(ring, column, row)) == Int(cells.has(index))
     }
   }
 }

@@ -1,5 +1,5 @@
 import ./geometry { hull, turn }
-import ./samples { drawn, in_cells, model_fits, scattered, tight_limits }
+import ./samples { block, drawn, in_cells, model_fits, scattered, tight_limits }
 
 test "a grid with no marks has no patches" { expect trace(drawn("..\n..")).is_empty() }
 
@@ -8,8 +8,7 @@ test "a patch is traced counterclockwise, with a point only where it turns" {
 }
 
 test "separate patches are traced separately" {
-  expect trace(drawn("#.#"))
-    == [in_cells([(0, 0), (1, 0), (1, 1), (0, 1)]), in_cells([(2, 0), (3, 0), (3, 1), (2, 1)])]
+  expect trace(drawn("#.#")) == [block(0, 0, 1, 1), block(2, 0, 3, 1)]
 }
 
 test "cells that share a corner are one patch" {
@@ -18,8 +17,7 @@ test "cells that share a corner are one patch" {
 }
 
 test "a lake and its island are inside the patch around them" {
-  expect trace(drawn("#####\n#...#\n#.#.#\n#...#\n#####"))
-    == [in_cells([(0, 0), (5, 0), (5, 5), (0, 5)])]
+  expect trace(drawn("#####\n#...#\n#.#.#\n#...#\n#####")) == [block(0, 0, 5, 5)]
 }
 
 // The cells that can be reached from beyond the grid without stepping on a mark.
@@ -68,13 +66,13 @@ fn outline_of(picture: Str, limit: CornerLimit) -> List<Point> {
 }
 
 test "the old outline closes a bay, however many corners it may have" {
-  expect outline_of("#.#\n#.#\n###", 100) == in_cells([(0, 0), (3, 0), (3, 3), (0, 3)])
+  expect outline_of("#.#\n#.#\n###", 100) == block(0, 0, 3, 3)
 }
 
 test "the edge that adds the least area is dropped" {
   picture = "##..\n####\n####"
   expect outline_of(picture, 5) == in_cells([(0, 0), (4, 0), (4, 2), (2, 3), (0, 3)])
-  expect outline_of(picture, 4) == in_cells([(0, 0), (4, 0), (4, 3), (0, 3)])
+  expect outline_of(picture, 4) == block(0, 0, 4, 3)
 }
 
 test "a staircase becomes the triangle along its steps, which is smaller than doubling two sides" {

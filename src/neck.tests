@@ -3,7 +3,7 @@ import ./crossing
 import ./legacy
 import ./outward
 import ./people { People }
-import ./samples { drawn, in_cells, model_count, peopled, scattered, settled }
+import ./samples { block, drawn, model_count, peopled, scattered, settled }
 
 fn joined(picture: Str) -> List<Point> {
   marks = drawn(picture)
@@ -45,9 +45,8 @@ test "patches that are joined one by one make a simple ring on the grid that hol
 test "rings that touch at a corner are joined there, and a ring within another adds nothing" {
   marks = drawn("###.\n###.\n###.\n...#")
   population = List.filled(16, People.units(1000))
-  large = in_cells([(0, 1), (3, 1), (3, 4), (0, 4)])
-  small =
-    each(in_cells([(3, 0), (4, 0), (4, 1), (3, 1)]), in_cells([(1, 2), (2, 2), (2, 3), (1, 3)]))
+  large = block(0, 1, 3, 4)
+  small = each(block(3, 0, 4, 1), block(1, 2, 2, 3))
   ring = join(small, large, Census(marks, population))
   expect model_count([ring], marks, population) == 0
   expect (small + large).all(point => holds(ring, point))

@@ -1,5 +1,5 @@
 import random
-import ./samples { in_cells, in_units, model_covers, wild_ring, wild_ring_on_lattice }
+import ./samples { block, in_cells, in_units, model_covers_centre, wild_ring, wild_ring_on_lattice }
 
 test "a centre on an edge is covered" {
   expect spans(in_cells([(0, 0), (2, 0), (0, 2)]), 5, 5)
@@ -7,8 +7,7 @@ test "a centre on an edge is covered" {
 }
 
 test "spans stop at the edge of the grid" {
-  expect spans(in_cells([(-9, -9), (9, -9), (9, 9), (-9, 9)]), 3, 1)
-    == [Span { row: 0, start: 0, end: 3 }]
+  expect spans(block(-9, -9, 9, 9), 3, 1) == [Span { row: 0, start: 0, end: 3 }]
 }
 
 test "spans hold exactly the cells whose centres are covered" (seed: Int) {
@@ -18,7 +17,7 @@ test "spans hold exactly the cells whose centres are covered" (seed: Int) {
   for row in 0..6 {
     for column in 0..6 {
       expect found.any(span => span.row == row and span.start <= column < span.end)
-        == model_covers(ring, 50 * column + 25, 50 * row + 25)
+        == model_covers_centre(ring, column, row)
     }
   }
 }
@@ -31,7 +30,7 @@ test "on any lattice too, where an edge may run along a row's centres" (seed: In
     for row in 0..6 {
       for column in 0..6 {
         expect found.any(span => span.row == row and span.start <= column < span.end)
-          == model_covers(in_units(ring, lattice), (2 * column + 1) * cell, (2 * row + 1) * cell)
+          == model_covers_centre(in_units(ring, lattice), column, row, cell)
       }
     }
   }

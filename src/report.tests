@@ -1,16 +1,13 @@
 import ./legacy { Legacy }
 import ./marks { Cell }
 import ./people { People }
-import ./samples { drawn, in_cells }
+import ./samples { block, drawn }
 
 const grid = Frame { columns: 3, rows: 2, west: 0, south: 0, cell_size: 25 }
 
 // The second patch is traced as this block of cells, so both methods draw it.
 fn advisory_with_block(west: Int, south: Int, east: Int, north: Int) -> Advisory {
-  Legacy.trace.answer_next([
-    in_cells([(0, 0), (1, 0), (1, 1), (0, 1)]),
-    in_cells([(west, south), (east, south), (east, north), (west, north)]),
-  ])
+  Legacy.trace.answer_next([block(0, 0, 1, 1), block(west, south, east, north)])
 
   Advisory.draw(drawn("..#\n#.."), grid, Limits(4), [0, 0, 0, 0, 0, 0])
 }

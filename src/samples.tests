@@ -51,6 +51,14 @@ pub fn in_cells(corners: [(Int, Int)]) -> List<Point> {
   corners.map(((x, y)) => Point { x: x * cell_steps, y: y * cell_steps })
 }
 
+// A rectangle between these of the grid's lines.
+pub fn block(west: Int, south: Int, east: Int, north: Int) -> List<Point> {
+  in_cells([(west, south), (east, south), (east, north), (west, north)])
+}
+
+// A block in the grid's southern row.
+pub fn strip(west: Int, east: Int) -> List<Point> { block(west, 0, east, 1) }
+
 // A ring of 3 to 8 corners anywhere on or near a grid of 6 by 6 cells. It may cross itself.
 pub fn wild_ring(edit rng: random.Rng) -> List<Point> {
   // Whole cells often put a centre right on an edge.
@@ -96,12 +104,21 @@ pub fn model_covers(ring: [Point], x: Int, y: Int) -> Bool {
   is_inside
 }
 
+// `cell` is a cell's width, in the unit of the ring's corners.
+pub fn model_covers_centre(ring: [Point], column: Int, row: Int, cell: Int = cell_steps) -> Bool {
+  model_covers(ring, (2 * column + 1) * cell, (2 * row + 1) * cell)
+}
+
+// Whether some polygon covers the centre of the cell with this index.
+pub fn model_warns(polygons: [List<Point>], marks: Marks, index: Int) -> Bool {
+  polygons.any(ring => model_covers_centre(ring, index % marks.columns, index / marks.columns))
+}
+
 // A slow model of the count, which asks of each cell whether some polygon covers its centre.
 pub fn model_count(polygons: [List<Point>], marks: Marks, population: [People]) -> People {
   var total: People = 0
   for index, people in population {
-    (x, y) = (50 * (index % marks.columns) + 25, 50 * (index / marks.columns) + 25)
-    if not marks.cells[index] and polygons.any(ring => model_covers(ring, x, y)) { total += people }
+    if not marks.cells[index] and model_warns(polygons, marks, index) { total += people }
   }
 
   total

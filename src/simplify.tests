@@ -4,12 +4,14 @@ import ./advisory { Advisory }
 import ./coasts { Coast, Settlement, coast }
 import ./cover
 import ./crossing
-import ./geometry { turn }
+import ./geometry { cell_steps, turn }
 import ./legacy
 import ./limits { Limits }
 import ./marks { Marks }
 import ./people { People }
-import ./samples { drawn, frame_of, in_cells, model_covers, scattered, settled, shaped }
+import ./samples {
+  drawn, frame_of, in_cells, model_covers_centre, model_warns, scattered, settled, shaped,
+}
 
 // In the picture, a digit is an unmarked cell with that many hundred people.
 fn outline_of(picture: Str, limit: CornerLimit) -> List<Point> {
@@ -22,10 +24,6 @@ fn outline_of(picture: Str, limit: CornerLimit) -> List<Point> {
 
   marks = drawn(picture)
   bayed_outline(legacy.trace(marks)[0], limit, Census(marks, population))
-}
-
-fn warns(ring: [Point], column: Int, row: Int) -> Bool {
-  model_covers(ring, 50 * column + 25, 50 * row + 25)
 }
 
 test "a trace that's within the limit is kept as it is" {
@@ -45,16 +43,16 @@ test "notches are filled before a large bay, even one where nobody lives" {
   ring = outline_of(picture, 8)
   expect ring.size == 8
   for column in 3..6 {
-    for row in 3..6 { expect not warns(ring, column, row) }
+    for row in 3..6 { expect not model_covers_centre(ring, column, row) }
   }
 }
 
 test "of two like inlets, the one with fewer people is filled" {
   ring = outline_of("##1##9##\n##1##9##\n##1##9##\n########", 8)
-  expect warns(ring, 2, 2) and not warns(ring, 5, 2)
+  expect model_covers_centre(ring, 2, 2) and not model_covers_centre(ring, 5, 2)
 
   mirrored = outline_of("##9##1##\n##9##1##\n##9##1##\n########", 8)
-  expect warns(mirrored, 5, 2) and not warns(mirrored, 2, 2)
+  expect model_covers_centre(mirrored, 5, 2) and not model_covers_centre(mirrored, 2, 2)
 }
 
 test "a spiral is closed without crossing itself" {
@@ -85,7 +83,10 @@ fn expect_sound_outlines(marks: Marks, census: Census, limit: CornerLimit) {
 fn expect_sound(rings: [List<Point>], marks: Marks, limit: CornerLimit) {
   for ring in rings {
     expect ring.size <= limit and crossing.is_simple(ring)
-    expect ring.all(point => 0 <= point.x <= 25 * marks.columns and 0 <= point.y <= 25 * marks.rows)
+    expect ring.all(
+      point => 0 <= point.x <= cell_steps * marks.columns
+        and 0 <= point.y <= cell_steps * marks.rows
+    )
     expect List.filled_by(ring.size, i => turn(ring[0], ring[i], edge_at(ring, i).to)).sum() > 0
   }
 
@@ -140,8 +141,7 @@ fn new_outline(island: Coast, limit: CornerLimit) -> List<List<Point>> {
 }
 
 fn warned_cells(bay: [Int], island: Coast, outline: [List<Point>]) -> Int {
-  columns = island.marks.columns
-  bay.count(index => outline.any(ring => warns(ring, index % columns, index / columns)))
+  bay.count(index => model_warns(outline, island.marks, index))
 }
 
 fn keeps_its_bays(island: Coast, outline: [List<Point>]) -> Bool {

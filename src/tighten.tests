@@ -3,7 +3,7 @@ import ./crossing
 import ./geometry { ring_area }
 import ./legacy
 import ./people { People }
-import ./samples { drawn, in_cells, model_count, scattered, settled }
+import ./samples { block, drawn, model_count, scattered, settled }
 import ./simplify { bayed_outline }
 
 test "tightened polygons keep their corners and cells, and stay simple and on the grid" (
@@ -27,7 +27,7 @@ test "tightened polygons keep their corners and cells, and stay simple and on th
 test "a loose square closes in on a slanting strip" {
   marks = drawn("......\n....#.\n...#..\n..#...\n.#....\n......")
   population = List.filled(36, People.units(1000))
-  loose = in_cells([(0, 0), (6, 0), (6, 6), (0, 6)])
+  loose = block(0, 0, 6, 6)
   tight = tightened([loose], marks, Census(marks, population))
 
   // The square warns 32. Six centres are on the sides of any convex polygon around the strip.

@@ -1,11 +1,7 @@
 import random
 import ./crossing as checked
 import ./geometry
-import ./samples { in_cells, model_covers, wild_ring }
-
-fn block(west: Int, south: Int, east: Int, north: Int) -> List<Point> {
-  in_cells([(west, south), (east, south), (east, north), (west, north)])
-}
+import ./samples { block, in_cells, model_covers, wild_ring }
 
 test "rings that cross are followed around the outside" {
   expect outer_boundary([block(1, 1, 3, 3), block(0, 0, 2, 2)])
