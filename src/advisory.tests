@@ -1,3 +1,4 @@
+import ./drawings { advise }
 import ./geometry { Bounds }
 import ./lattice { Lattice }
 import ./legacy { Legacy }
@@ -116,26 +117,26 @@ test "the old outline may go beyond the grid" {
 test "a wrong outline from the C module is never published" {
   marks = drawn(".#.")
   Legacy.convex_outline.answer_next(strip(0, 1))
-  expect Advisory.draw(marks, frame_of(marks), Limits(4), [0, 0, 0]).outline.rings == [strip(1, 2)]
+  expect advise(marks, [0, 0, 0], Limits(4)).outline.rings == [strip(1, 2)]
 }
 
 test "the old outline is the C module's answer, whatever that is" {
   Legacy.convex_outline.answer_next(strip(1, 3))
-  advisory = Advisory.draw(drawn(".#."), frame_of(drawn(".#.")), Limits(4), [10, 500, 7])
+  advisory = advise(drawn(".#."), [10, 500, 7], Limits(4))
   expect advisory.verdicts == Verdicts { convex: :passed(7), bayed: :passed(0) }
 }
 
 test "nothing is published if the C module's tracing misses a patch" {
   marks = drawn("#.#")
   Legacy.trace.answer_next([strip(0, 1)])
-  expect Advisory.draw(marks, frame_of(marks), Limits(4), [0, 0, 0]) fails NothingSafe { .. }
+  expect advise(marks, [0, 0, 0], Limits(4)) fails NothingSafe { .. }
 }
 
 test "any marks get an advisory, which is no worse than the old module's" (seed: Int, extra: u8) {
   marks = scattered(seed, 16)
   population = settled(seed, marks)
   limit = 3 + Int(extra) % 12
-  advisory = Advisory.draw(marks, frame_of(marks), Limits(limit), population)
+  advisory = advise(marks, population, Limits(limit))
 
   convex = legacy.trace(marks).map(trace => legacy.convex_outline(trace, limit))
   old_count = model_count(convex, marks, population)
@@ -164,7 +165,7 @@ test "nor is it worse if there are crowds all around the grid" (seed: Int, extra
   marks = scattered(seed, 8)
   population = settled(seed, marks)
   limit = 3 + Int(extra) % 6
-  published = Advisory.draw(marks, frame_of(marks), Limits(limit), population).outline.rings
+  published = advise(marks, population, Limits(limit)).outline.rings
   convex = legacy.convex_outlines(legacy.trace(marks), limit)
   [count, old_count] = [published, convex].map(outline => {
     model_count(outline, marks, population)
@@ -179,18 +180,13 @@ test "the old outline passes its checks on every grid of three by four cells" {
   limit = each(3, 4)
   for bits in 0..1 << 12 {
     marks = Marks { columns: 4, rows: 3, cells: List.filled_by(12, i => ((bits >> i) & 1) == 1) }
-    expect Advisory.draw(
-      marks,
-      frame_of(marks),
-      Limits(limit),
-      settled(bits, marks),
-    ).verdicts.convex is :passed(_)
+    expect advise(marks, settled(bits, marks), Limits(limit)).verdicts.convex is :passed(_)
   }
 }
 
 test "an islet in a bay has its own polygon until the bay is filled" {
   marks = drawn("#.#.#\n#...#\n#####")
   population = List.filled(15, People.units(1000))
-  expect Advisory.draw(marks, frame_of(marks), Limits(8), population).outline.rings.size == 2
-  expect Advisory.draw(marks, frame_of(marks), Limits(4), population).outline.rings.size == 1
+  expect advise(marks, population, Limits(8)).outline.rings.size == 2
+  expect advise(marks, population, Limits(4)).outline.rings.size == 1
 }

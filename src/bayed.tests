@@ -1,34 +1,19 @@
-import ./advisory { Advisory }
+import ./drawings { advise, outcome, usual_outline }
 import ./groups
 import ./legacy
 import ./limits { Limits }
 import ./people { People }
 import ./samples {
-  block, drawn, frame_of, model_count, model_large_interiors, model_warns, peopled, scattered,
-  settled, walled,
-}
-
-// The new outline, before the checks and the fallback.
-fn new_outline(marks: Marks, population: [People], limit: CornerLimit) -> Polygons {
-  lands = land.around_large_interiors(marks, population)
-  draw(legacy.trace(marks), lands, marks, limit, Census(marks, population))
-}
-
-// The number of polygons and the people needlessly warned. Each marked cell has one person.
-fn outcome(picture: Str, limit: CornerLimit) -> (Int, People) {
-  (marks, population) = (drawn(picture), peopled(picture, 1))
-  outline = new_outline(marks, population, limit)
-  expect cover.first_left_out(outline, marks) is none
-  (outline.size, model_count(outline, marks, population))
+  block, drawn, model_count, model_large_interiors, model_warns, scattered, settled, walled,
 }
 
 test "a patch stays whole if there are too few corners to spare anyone" {
-  expect outcome("###\n#9#\n###", 6) == (2, 0)
-  expect outcome("###\n#9#\n###", 4) == (1, 9)
+  expect outcome("###\n#9#\n###", Limits(6)) == (2, 0)
+  expect outcome("###\n#9#\n###", Limits(4)) == (1, 9)
 }
 
 test "an interior that isn't large is warned, though the patch is cut through it" {
-  expect outcome("#######\n#1#9#1#\n#######", 20) == (2, 2)
+  expect outcome("#######\n#1#9#1#\n#######", Limits(20)) == (2, 2)
 }
 
 test "a ring within a ring is cut too, whether or not the ground between them is kept out" {
@@ -41,8 +26,8 @@ test "a ring within a ring is cut too, whether or not the ground between them is
     #00000#
     #######
     """
-  expect outcome(picture.replace("X", "3"), 8) == (4, 0)
-  expect outcome(picture.replace("X", "2"), 8) == (2, 2)
+  expect outcome(picture.replace("X", "3"), Limits(8)) == (4, 0)
+  expect outcome(picture.replace("X", "2"), Limits(8)) == (2, 2)
 }
 
 test "a cut is undone if a neighbour's polygon warns the same people" {
@@ -62,10 +47,9 @@ test "cuts pass the checks, take a polygon for each large interior at most, and 
   marks = each(scattered(seed, 14), walled(seed, 18))
   population = settled(seed, marks)
   limit = 4 + Int(extra) % 16
-  outline = new_outline(marks, population, limit)
+  outline = usual_outline(marks, population, limit)
   count = model_count(outline, marks, population)
-  expect Advisory.draw(marks, frame_of(marks), Limits(limit), population).verdicts.bayed
-    == :passed(count)
+  expect advise(marks, population, Limits(limit)).verdicts.bayed == :passed(count)
 
   large = model_large_interiors(marks, population).size
   expect outline.size <= groups.patches(marks).size + large
@@ -76,7 +60,7 @@ test "cuts pass the checks, take a polygon for each large interior at most, and 
 test "with corners enough, no large interior's people are warned" (seed: Int) {
   marks = each(scattered(seed, 14), walled(seed, 18))
   population = settled(seed, marks)
-  outline = new_outline(marks, population, 1000)
+  outline = usual_outline(marks, population, 1000)
   for index in model_large_interiors(marks, population).flat_map(cells => cells) {
     expect population[index] == 0 or not model_warns(outline, marks, index)
   }
@@ -91,7 +75,7 @@ test "a chain of round interiors is kept out, whichever way it runs" {
   )
   marks = Marks { columns, rows, cells }
   population = List.filled(2400, People.units(1000))
-  warned = model_count(new_outline(marks, population, 20), marks, population)
+  warned = model_count(usual_outline(marks, population, 20), marks, population)
   expect 4 * warned.units < 1000 * cells.count(is_marked => not is_marked)
 }
 
@@ -107,8 +91,7 @@ test "at 20 corners, over three quarters of a round island's interior stays unwa
   })
 
   marks = Marks { columns: side, rows: side, cells: distances.map(out => inland <= out < 1.0) }
-  outline =
-    Advisory.draw(marks, frame_of(marks), Limits(20), List.filled(side * side, 10)).outline.rings
+  outline = advise(marks, List.filled(side * side, 10), Limits(20)).outline.rings
 
   var interior = 0, warned = 0
   for index, distance in distances {

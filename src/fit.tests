@@ -1,29 +1,14 @@
 import random
-import ./advisory { Advisory }
 import ./coasts { broken_shore }
-import ./land
-import ./legacy
-import ./samples {
-  drawn, frame_of, model_count, model_fits, peopled, scattered, settled, tight_limits, walled,
-}
-
-// The new outline, before the checks and the fallback.
-fn new_outline(marks: Marks, population: [People], limits: Limits) -> Polygons {
-  lands = land.around_large_interiors(marks, population)
-  draw(legacy.trace(marks), lands, marks, limits, Census(marks, population))
-}
-
-fn usual_outline(marks: Marks, population: [People], limit: CornerLimit) -> Polygons {
-  lands = land.around_large_interiors(marks, population)
-  bayed.draw(legacy.trace(marks), lands, marks, limit, Census(marks, population))
-}
+import ./drawings { advise, count_in, new_outline, outcome, usual_outline }
+import ./samples { model_count, model_fits, scattered, settled, tight_limits, walled }
 
 test "any marks get an advisory that fits, and from four corners up the new outline passes" (
   seed: Int,
 ) {
   marks = each(scattered(seed, 14), walled(seed, 18))
   (population, limits) = (settled(seed, marks), tight_limits(seed))
-  advisory = Advisory.draw(marks, frame_of(marks), limits, population)
+  advisory = advise(marks, population, limits)
   :passed(old_count) = advisory.verdicts.convex else panic("the old outline failed a check")
   expect model_fits(advisory.outline.rings, limits)
   expect model_count(advisory.outline.rings, marks, population) <= old_count
@@ -60,10 +45,9 @@ test "on broken shores at 20 corners in all, it warns at most two thirds as many
   var old_total = 0, new_total = 0
   for seed in each(seeds, seeds.filter(seed => seed % 6 < 3)) {
     (marks, population) = broken_shore(seed)
-    verdicts = Advisory.draw(marks, frame_of(marks), Limits(20, total: 20), population).verdicts
-    (:passed(before), :passed(after)) = (verdicts.convex, verdicts.bayed) else panic("both pass")
-    old_total += before.units
-    new_total += after.units
+    verdicts = advise(marks, population, Limits(20, total: 20)).verdicts
+    old_total += count_in(verdicts.convex)
+    new_total += count_in(verdicts.bayed)
   }
 
   expect 3 * new_total <= 2 * old_total
@@ -77,23 +61,13 @@ test "summed over broken shores, it warns no more people than it used to" {
     (Limits(20, total: 20), 76_584),
     (Limits(20, total: 20, decimals: 4), 77_386),
   )
-  var total: People = 0
+  var total = 0
   for seed in 0..12 {
     (marks, population) = broken_shore(seed)
-    :passed(count) = Advisory.draw(marks, frame_of(marks), limits, population).verdicts.bayed
-      else panic("the new outline failed a check")
-    total += count
+    total += count_in(advise(marks, population, limits).verdicts.bayed)
   }
 
-  expect total.units <= 1000 * most
-}
-
-// The number of polygons and the people needlessly warned. Each marked cell has one person.
-fn outcome(picture: Str, limits: Limits) -> (Int, People) {
-  (marks, population) = (drawn(picture), peopled(picture, 1))
-  outline = new_outline(marks, population, limits)
-  expect cover.first_left_out(outline, marks) is none and model_fits(outline, limits)
-  (outline.size, model_count(outline, marks, population))
+  expect total <= 1000 * most
 }
 
 test "of two islands, the one with more people inland keeps its cut" {

@@ -1,6 +1,7 @@
 import random
-import ./advisory { Advisory, Verdict, reaches_beyond_grid }
+import ./advisory { Advisory, reaches_beyond_grid }
 import ./coasts { Settlement, broken_shore, coast }
+import ./drawings { advise, count_in }
 import ./geometry { edge_at, ring_area, turn }
 import ./legacy
 import ./limits { Limits }
@@ -121,11 +122,6 @@ test "a cropped grid with short sides has room, however many short coordinates i
   expect not reaches_beyond_grid(advisory.outline, marks)
 }
 
-fn count(verdict: Verdict) -> Int {
-  :passed(people) = verdict else panic("the outline failed a check")
-  people.units
-}
-
 test "on broken shores, four decimals warn at most a tenth more people by either method" {
   var old_total = 0, new_total = 0, short_old_total = 0, short_new_total = 0
   for seed in 0..12 {
@@ -137,13 +133,12 @@ test "on broken shores, four decimals warn at most a tenth more people by either
       marks.cells.map(_ => People.units(10_000))
     }
 
-    usual = Advisory.draw(marks, frame_of(marks), Limits(20, total: 20), population).verdicts
-    short =
-      Advisory.draw(marks, frame_of(marks), Limits(20, total: 20, decimals: 4), population).verdicts
-    old_total += count(usual.convex)
-    new_total += count(usual.bayed)
-    short_old_total += count(short.convex)
-    short_new_total += count(short.bayed)
+    usual = advise(marks, population, Limits(20, total: 20)).verdicts
+    short = advise(marks, population, Limits(20, total: 20, decimals: 4)).verdicts
+    old_total += count_in(usual.convex)
+    new_total += count_in(usual.bayed)
+    short_old_total += count_in(short.convex)
+    short_new_total += count_in(short.bayed)
   }
 
   expect 10 * short_old_total <= 11 * old_total and 10 * short_new_total <= 11 * new_total
@@ -193,7 +188,7 @@ test "a polygon isn't kept if rounding takes it right past a cell" {
 }
 
 // The grid starts at 120, 14, and has 10 people in each cell.
-fn advise(marks: Marks, limits: Limits, cell_size: Str = "0.000833333333") -> Advisory {
+fn advise_evenly(marks: Marks, limits: Limits, cell_size: Str = "0.000833333333") -> Advisory {
   frame = frame_of(marks, "120", "14", cell_size)
   Advisory.draw(marks, frame, limits, List.filled(marks.cells.size, 10))
 }
@@ -202,18 +197,18 @@ test "a shore that runs off both sides of the grid keeps its new outline" {
   (columns, cell_size, decimals) = each((100, "0.000833333333", 4), (1000, "0.00083333333", 8))
   stretch = 0.12 * F64(columns)
   marks = shaped(columns, 60, (x, y) => (y - 30.0 - 20.0 * (x / stretch).sin()).abs() < 4.0)
-  usual = advise(marks, Limits(20), cell_size)
-  short = advise(marks, Limits(20, decimals: decimals), cell_size)
+  usual = advise_evenly(marks, Limits(20), cell_size)
+  short = advise_evenly(marks, Limits(20, decimals: decimals), cell_size)
   expect short.method == :bayed
-  expect 4 * count(short.verdicts.bayed) <= 5 * count(usual.verdicts.bayed)
+  expect 4 * count_in(short.verdicts.bayed) <= 5 * count_in(usual.verdicts.bayed)
 }
 
 test "so does one with a sharp tip in the grid's corner, which has to go beyond two sides" {
   marks = shaped(198, 44, (x, y) => (y - 22.0 - 20.0 * (x / 31.995 + 4.1501).sin()).abs() < 6.163)
   population = List.filled(marks.cells.size, People.units(10_000))
-  usual = Advisory.draw(marks, frame_of(marks), Limits(12), population)
-  short = Advisory.draw(marks, frame_of(marks), Limits(12, decimals: 8), population)
-  expect 4 * count(short.verdicts.bayed) <= 5 * count(usual.verdicts.bayed)
+  usual = advise(marks, population, Limits(12))
+  short = advise(marks, population, Limits(12, decimals: 8))
+  expect 4 * count_in(short.verdicts.bayed) <= 5 * count_in(usual.verdicts.bayed)
 }
 
 test "a thin old polygon warns few more people when it's shortened" {
@@ -221,9 +216,9 @@ test "a thin old polygon warns few more people when it's shortened" {
   wedge = shaped(400, 8, (x, y) => (y / 8.0 - x / 400.0).abs() * 8.0 < 4.0 * (x / 400.0))
   (marks, corners) = each((band, 3), (with_margin(wedge, 10), 4))
   (decimals, percent) = each((4, 125), (8, 110))
-  usual = advise(marks, Limits(corners)).verdicts.convex
-  short = advise(marks, Limits(corners, decimals: decimals)).verdicts.convex
-  expect 100 * count(short) <= percent * count(usual)
+  usual = advise_evenly(marks, Limits(corners)).verdicts.convex
+  short = advise_evenly(marks, Limits(corners, decimals: decimals)).verdicts.convex
+  expect 100 * count_in(short) <= percent * count_in(usual)
 }
 
 // A band or a wedge, one to six cells wide, that runs from corner to corner or nearly.
@@ -271,13 +266,13 @@ fn villages(grid_side: Int, squares: [(Int, Int, Int)]) -> Marks {
 
 test "the gap between two joined villages isn't filled" {
   marks = villages(400, [(220, 210, 10), (310, 130, 10)])
-  advisory = advise(marks, Limits(20, polygons: 1, decimals: each(4..=8)))
+  advisory = advise_evenly(marks, Limits(20, polygons: 1, decimals: each(4..=8)))
   expect advisory.verdicts.bayed is :passed(people) and people <= 500
 }
 
 test "nor are the gaps between three" {
   marks = villages(100, [(30, 20, 2), (60, 30, 3), (60, 40, 10)])
-  advisory = advise(marks, Limits(12, polygons: 1, decimals: 4))
+  advisory = advise_evenly(marks, Limits(12, polygons: 1, decimals: 4))
   expect advisory.verdicts.bayed is :passed(people) and people <= 660
 }
 

@@ -4,14 +4,13 @@ import ./advisory { Advisory }
 import ./coasts { Coast, Settlement, coast }
 import ./cover
 import ./crossing
+import ./drawings { advise }
 import ./geometry { cell_steps, turn }
 import ./legacy
 import ./limits { Limits }
 import ./marks { Marks }
 import ./people { People }
-import ./samples {
-  drawn, frame_of, in_cells, model_covers_centre, model_warns, scattered, settled, shaped,
-}
+import ./samples { drawn, in_cells, model_covers_centre, model_warns, scattered, settled, shaped }
 
 // In the picture, a digit is an unmarked cell with that many hundred people.
 fn outline_of(picture: Str, limit: CornerLimit) -> List<Point> {
@@ -134,10 +133,14 @@ test "a pentagon that has outgrown its patch can still lose a corner" {
   expect stretches.any(stretch => stretch.join(reach) is not none)
 }
 
-// The new method's polygons, whether or not they'd be published.
-fn new_outline(island: Coast, limit: CornerLimit) -> List<List<Point>> {
-  census = Census(island.marks, island.population)
-  legacy.trace(island.marks).map(trace => patch_outline(trace, limit, census))
+// Each patch's polygon, whether or not it would be published.
+fn Coast.simplified(self, limit: CornerLimit) -> List<List<Point>> {
+  census = Census(@marks, @population)
+  legacy.trace(@marks).map(trace => patch_outline(trace, limit, census))
+}
+
+fn Coast.advisory(self, limit: CornerLimit) -> Advisory {
+  advise(@marks, @population, Limits(limit))
 }
 
 fn warned_cells(bay: [Int], island: Coast, outline: [List<Point>]) -> Int {
@@ -152,7 +155,7 @@ test "over three quarters of each large bay is kept, with 12 corners and 8 more 
   (bays, settlement) = (each(1, 2), each(Settlement.all))
   for seed in 0..12 {
     island = coast(seed, bays, settlement)
-    expect keeps_its_bays(island, new_outline(island, 12 + 8 * bays))
+    expect keeps_its_bays(island, island.simplified(12 + 8 * bays))
   }
 }
 
@@ -160,15 +163,7 @@ test "a bay where people live is kept in what's published" {
   (bays, settlement) = (each(1, 2), each(Settlement.even, Settlement.towns))
   for seed in 0..12 {
     island = coast(seed, bays, settlement)
-    expect keeps_its_bays(
-      island,
-      Advisory.draw(
-        island.marks,
-        frame_of(island.marks),
-        Limits(12 + 8 * bays),
-        island.population,
-      ).outline.rings,
-    )
+    expect keeps_its_bays(island, island.advisory(12 + 8 * bays).outline.rings)
   }
 }
 
@@ -176,15 +171,7 @@ test "bays are kept on a grid that's cropped to its marks, or nearly" {
   (bays, settlement, margin) = (each(1, 2), each(Settlement.even, Settlement.towns), each(0, 1))
   for seed in 0..12 {
     island = coast(seed, bays, settlement).with_margin(margin)
-    expect keeps_its_bays(
-      island,
-      Advisory.draw(
-        island.marks,
-        frame_of(island.marks),
-        Limits(12 + 8 * bays),
-        island.population,
-      ).outline.rings,
-    )
+    expect keeps_its_bays(island, island.advisory(12 + 8 * bays).outline.rings)
   }
 }
 
@@ -192,12 +179,7 @@ test "from four corners up, the new outline passes however narrow the margin is"
   (limit, margin) = (each(4..=8), each(0, 1, 3))
   for seed in 0..4 {
     island = coast(seed, 1, :even).with_margin(margin)
-    expect Advisory.draw(
-      island.marks,
-      frame_of(island.marks),
-      Limits(limit),
-      island.population,
-    ).verdicts.bayed is :passed(_)
+    expect island.advisory(limit).verdicts.bayed is :passed(_)
   }
 }
 
@@ -207,8 +189,7 @@ test "a margin of a cell or two costs hardly more than none" {
     var people: People = 0
     for seed in 0..12 {
       island = coast(seed, 1, :even).with_margin(margin)
-      people += Census(island.marks, island.population)
-        .needlessly_warned(new_outline(island, limit))
+      people += Census(island.marks, island.population).needlessly_warned(island.simplified(limit))
     }
 
     people.units
@@ -238,7 +219,7 @@ fn round_island(radius: Int, margin: Int, bay_radius: F64, east: F64, north: F64
 test "a wide bay on a large island is kept" {
   (east, north, most) = each((140.0, 140.0, 24_720), (180.0, 0.0, 32_580))
   island = round_island(200, 10, 30.0, east, north)
-  advisory = Advisory.draw(island.marks, frame_of(island.marks), Limits(20), island.population)
+  advisory = island.advisory(20)
   expect keeps_its_bays(island, advisory.outline.rings)
   expect advisory.verdicts.bayed is :passed(count) and count.units <= 1000 * most
 }
@@ -252,7 +233,7 @@ test "nearly every bay that's a seventh as wide as its island is kept, whichever
     bay_radius = F64(radius) / 7.0
     out = F64(radius) - 0.7 * bay_radius * rng.float()
     island = round_island(radius, margin, bay_radius, out * heading.cos(), out * heading.sin())
-    advisory = Advisory.draw(island.marks, frame_of(island.marks), Limits(20), island.population)
+    advisory = island.advisory(20)
     if not keeps_its_bays(island, advisory.outline.rings) { lost += 1 }
   }
 
@@ -262,7 +243,7 @@ test "nearly every bay that's a seventh as wide as its island is kept, whichever
 // The corners that an empty bay takes are missed on the rest of the shore. See NOTES.md.
 test "an empty bay is given up if keeping it would warn more people than the old outline" {
   island = coast(0, 1, :open_water)
-  advisory = Advisory.draw(island.marks, frame_of(island.marks), Limits(20), island.population)
+  advisory = island.advisory(20)
   expect advisory.method == :convex and advisory.verdicts.bayed is :passed(_)
   expect not keeps_its_bays(island, advisory.outline.rings)
 }
@@ -280,14 +261,10 @@ test "the new outline warns no more people, and no more of the bays, than it use
   var people: People = 0, cells = 0
   for seed in 0..24 {
     island = coast(seed, 1 + seed / 12, Settlement.all[seed % 4]).with_margin(50)
-    :passed(count) = Advisory.draw(
-      island.marks,
-      frame_of(island.marks),
-      Limits(limit),
-      island.population,
-    ).verdicts.bayed else panic("the new outline failed a check")
+    :passed(count) =
+      island.advisory(limit).verdicts.bayed else panic("the new outline failed a check")
     people += count
-    outline = new_outline(island, limit)
+    outline = island.simplified(limit)
     cells += island.bays.sum(bay => warned_cells(bay, island, outline))
   }
 
