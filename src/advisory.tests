@@ -58,7 +58,7 @@ test "a new outline fails if it goes one step beyond any side of the grid" {
   expect_fallback(beyond.corners(), :beyond_grid)
 }
 
-test "with a limit on decimals, it only fails from half a cell beyond" {
+test "with a limit on decimals, a new outline only fails from half a cell beyond the grid" {
   (grid, out) = (Bounds { west: 0, south: 0, east: 300, north: 100 }, each(1, 49, 50))
   beyond = each(
     Bounds { ..grid, west: -out },
@@ -161,7 +161,10 @@ fn cells_warned_beyond(outline: [List<Point>], marks: Marks) -> Int {
   count
 }
 
-test "nor is it worse if there are crowds all around the grid" (seed: Int, extra: u8) {
+test "an advisory is no worse than the old module's if crowds live all around the grid" (
+  seed: Int,
+  extra: u8,
+) {
   marks = scattered(seed, 8)
   population = settled(seed, marks)
   limit = 3 + Int(extra) % 6

@@ -62,7 +62,7 @@ test "a huge NODATA_value of either sign is known by any six or more of its firs
   expect read_population(text).1.all(people => people == 0)
 }
 
-test "that starts at 1e12, and ends a hundred-thousandth away" {
+test "a NODATA_value may be rounded only from 1e12 up, and by a hundred-thousandth at most" {
   cells = "999990000000 1000000500000 1000010000000\n999989999999 1 1000010000001"
   expect read_marks("{header}NODATA_value 1e12\n{cells}").1 == drawn("...\n###")
   expect read_marks("{header}NODATA_value {each("999999999999", "-1e12")}\n{cells}").1

@@ -71,7 +71,7 @@ test "a cell passes exactly when the model holds it" (seed: Int) {
   }
 }
 
-test "and so it does on any lattice" (seed: Int) {
+test "on any lattice, a cell passes exactly when the model holds it" (seed: Int) {
   var rng = random.new(seed)
   for _ in 0..20 {
     (ring, lattice) = wild_ring_on_lattice(edit rng)

@@ -24,7 +24,7 @@ test "a new outline that fits is unchanged, even with no room to spare" (seed: I
   expect new_outline(marks, population, limits) == usual
 }
 
-test "on a broken shore, it warns no more people than at the highest --corners that fits" {
+test "a fitted outline of a broken shore warns no more than at the highest --corners that fits" {
   limits = each(Limits(20, total: 20), Limits(12, total: 30), Limits(20, total: 50, polygons: 5))
   for seed in 0..12 {
     (marks, population) = broken_shore(seed)
@@ -40,7 +40,7 @@ test "on a broken shore, it warns no more people than at the highest --corners t
 }
 
 // Up to five patches, the old outline has a polygon for each, and is harder to beat.
-test "on broken shores at 20 corners in all, it warns at most two thirds as many as the old one" {
+test "on broken shores at 20 corners in all, the new count is at most two thirds of the old" {
   seeds = List.filled_by(24, seed => seed)
   var old_total = 0, new_total = 0
   for seed in each(seeds, seeds.filter(seed => seed % 6 < 3)) {
@@ -54,7 +54,7 @@ test "on broken shores at 20 corners in all, it warns at most two thirds as many
 }
 
 // Lower the numbers when the search improves.
-test "summed over broken shores, it warns no more people than it used to" {
+test "summed over broken shores, the new outline warns no more than its recorded results" {
   (limits, most) = each(
     (Limits(6), 67_985),
     (Limits(12), 22_788),

@@ -39,7 +39,7 @@ test "a number is accepted wherever its exponent puts the point" (whole: u16, fr
   }
 }
 
-test "other words aren't numbers" {
+test "a word isn't a measure unless it's a decimal number below a billion" {
   expect read_measure(each("", "east", "nan", "inf", "1e9", "1,5", "1.2.3", "0x10")) is none
 }
 

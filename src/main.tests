@@ -169,7 +169,8 @@ test "an interior with a tenth as many people as its shore is kept out" with sce
   })
 }
 
-test "an interior with fewer is warned, and so is an empty one" with scenarios {
+test "an interior is warned if it's empty, or has under a tenth of its shore's people"
+    with scenarios {
   with_tool(() => {
     write_island(19)
     expect_output("marks people --corners 12", geojson(Limits(12), "159", "159", [whole_island]))
@@ -445,7 +446,7 @@ test "a huge NODATA_value may be rounded in the marks, and a small one may not" 
 
 const whole_row = "[120,14],[120.04,14],[120.04,14.01],[120,14.01],[120,14]"
 
-test "it may be rounded in the population too" with scenarios {
+test "a huge NODATA_value may be rounded in the population" with scenarios {
   with_tool(() => {
     write_row("marks", "-9999", "1 0 0 1")
     write_row("people", "-3.4028234663852886e+38", "10 -3.40282e+38 7 10")

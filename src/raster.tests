@@ -22,7 +22,7 @@ test "spans hold exactly the cells whose centres are covered" (seed: Int) {
   }
 }
 
-test "on any lattice too, where an edge may run along a row's centres" (seed: Int) {
+test "spans hold the covered centres on any lattice, where an edge may run along them" (seed: Int) {
   var rng = random.new(seed)
   for _ in 0..20 {
     (ring, lattice) = wild_ring_on_lattice(edit rng)

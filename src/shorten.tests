@@ -22,7 +22,7 @@ fn wild_limits(seed: Int) -> Limits {
   Limits { ..limits, decimals: rng.below(if rng.chance(0.5) { 4 } else { 9 }) }
 }
 
-test "the old outline always passes, and its polygons stay convex with no more corners" (
+test "a shortened old outline passes, and its polygons stay convex with no more corners" (
   seed: Int,
 ) {
   marks = each(scattered(seed, 10), walled(seed, 12))
@@ -40,7 +40,7 @@ test "the old outline always passes, and its polygons stay convex with no more c
   }
 }
 
-test "and so it does with the smallest cells and the largest" {
+test "a shortened old outline passes with the smallest cells and the largest" {
   cell_size = each("1e-20", "0.00000000123", "1000.00000000000000000001", "999999999.123456789")
   (corners, decimals) = (each(3, 8), each(0, 8))
   marks = drawn("......\n.#..#.\n.####.\n......")
@@ -97,7 +97,7 @@ test "from four corners up, the new outline passes exactly if it has room within
   }
 }
 
-test "it passes on a cropped grid of up to 20 degrees, if the last place is under half a cell" (
+test "a new outline passes on a cropped grid of up to 20 degrees, at places under half a cell" (
   seed: Int,
 ) {
   var rng = random.new(seed)
@@ -144,7 +144,7 @@ test "on broken shores, four decimals warn at most a tenth more people by either
   expect 10 * short_old_total <= 11 * old_total and 10 * short_new_total <= 11 * new_total
 }
 
-test "large bays stay out, even if nobody lives in them" {
+test "large bays stay out of a shortened outline, even if nobody lives in them" {
   (settlement, decimals) = (each(Settlement.all), each(3, 4))
   for seed in 0..6 {
     island = coast(seed, 1, settlement)
@@ -203,7 +203,7 @@ test "a shore that runs off both sides of the grid keeps its new outline" {
   expect 4 * count_in(short.verdicts.bayed) <= 5 * count_in(usual.verdicts.bayed)
 }
 
-test "so does one with a sharp tip in the grid's corner, which has to go beyond two sides" {
+test "a shore's sharp tip in the grid's corner goes beyond both sides, and costs little" {
   marks = shaped(198, 44, (x, y) => (y - 22.0 - 20.0 * (x / 31.995 + 4.1501).sin()).abs() < 6.163)
   population = List.filled(marks.cells.size, People.units(10_000))
   usual = advise(marks, population, Limits(12))
@@ -270,7 +270,7 @@ test "the gap between two joined villages isn't filled" {
   expect advisory.verdicts.bayed is :passed(people) and people <= 500
 }
 
-test "nor are the gaps between three" {
+test "the gaps between three joined villages aren't filled" {
   marks = villages(100, [(30, 20, 2), (60, 30, 3), (60, 40, 10)])
   advisory = advise_evenly(marks, Limits(12, polygons: 1, decimals: 4))
   expect advisory.verdicts.bayed is :passed(people) and people <= 660

@@ -101,7 +101,7 @@ test "outlines are simple, counterclockwise, on the grid, within the limit and h
   expect_sound_outlines(marks, Census(marks, settled(seed, marks)), 4 + Int(extra) % 20)
 }
 
-test "so is the outline of every grid of three by four cells" {
+test "every grid of three by four cells gets sound outlines" {
   for bits in 0..1 << 12 {
     marks = Marks { columns: 4, rows: 3, cells: List.filled_by(12, i => ((bits >> i) & 1) == 1) }
     expect_sound_outlines(marks, Census(marks, settled(bits, marks)), 4 + bits % 3)
@@ -240,7 +240,7 @@ test "nearly every bay that's a seventh as wide as its island is kept, whichever
   expect lost <= 1
 }
 
-// The corners that an empty bay takes are missed on the rest of the shore. See NOTES.md.
+// The corners that an empty bay takes are missed on the rest of the shore.
 test "an empty bay is given up if keeping it would warn more people than the old outline" {
   island = coast(0, 1, :open_water)
   advisory = island.advisory(20)
@@ -250,7 +250,7 @@ test "an empty bay is given up if keeping it would warn more people than the old
 
 // The fallback would hide a worse search, so these are its results before the fallback, added up
 // over 24 coasts with wide margins. Lower the numbers when the search improves.
-test "the new outline warns no more people, and no more of the bays, than it used to" {
+test "on coasts, the new outline warns no more people or bay cells than its recorded results" {
   (limit, most_people, most_cells) = each(
     (6, 157_197, 5971),
     (8, 125_933, 3919),
