@@ -4,34 +4,20 @@
 Such a shore has many changes of the same cost. This compares the processor time of two lengths,
 so it doesn't depend on the machine's speed.
 """
-import os
 import random
-import resource
-import subprocess
+
+from helpers import timed_run, write_grid
 
 COLUMNS, SHORT, SCALE = 8, 5_000, 8
-
-
-def write_grid(name, rows, value):
-    with open(name, "w") as file:
-        file.write(f"ncols {COLUMNS}\nnrows {rows}\nxllcorner 0\nyllcorner 0\ncellsize 100\n")
-        for y in range(rows):
-            file.write(" ".join(str(value(x, y)) for x in range(COLUMNS)) + "\n")
-
-
-def seconds_used():
-    usage = resource.getrusage(resource.RUSAGE_CHILDREN)
-    return usage.ru_utime + usage.ru_stime
+PLACE = "0", "0", "100"
 
 
 def seconds_for(rows, shore, people):
     """`shore` has the marked columns of each row, until it repeats."""
-    write_grid("marks", rows, lambda x, y: int(x in shore[y % len(shore)]))
-    write_grid("people", rows, lambda x, y: people())
-    command = [os.environ["PROGRAM"], "marks", "people", "--corners", "20"]
-    before = seconds_used()
-    subprocess.run(command, check=True, capture_output=True)
-    return seconds_used() - before
+    write_grid("marks", COLUMNS, rows, PLACE, lambda x, y: int(x in shore[y % len(shore)]))
+    write_grid("people", COLUMNS, rows, PLACE, lambda x, y: people())
+    _, seconds = timed_run("--corners", 20)
+    return seconds
 
 
 rng = random.Random(1)

@@ -2,22 +2,17 @@
 """Runs $PROGRAM on a grid as large as the Philippines at 1 km, and on the widest and the tallest."""
 import json
 import math
-import os
 import random
-import subprocess
+
+from helpers import run, write_grid
+
+PLACE = "116.9", "4.5", "0.0083333"
 
 
 def advise(columns, rows, is_marked, limit, *options):
-    header = f"ncols {columns}\nnrows {rows}\nxllcorner 116.9\nyllcorner 4.5\ncellsize 0.0083333\n"
-    with open("marks", "w") as marks, open("people", "w") as people:
-        marks.write(header)
-        people.write(header + "12.5 " * (columns * rows))
-        for y in range(rows):
-            marks.write(" ".join("01"[is_marked(x, y)] for x in range(columns)) + "\n")
-
-    command = [os.environ["PROGRAM"], "marks", "people", "--corners", str(limit), *options]
-    output = subprocess.run(command, check=True, stdout=subprocess.PIPE, timeout=120).stdout
-    advisory = json.loads(output)
+    write_grid("marks", columns, rows, PLACE, lambda x, y: "01"[is_marked(x, y)])
+    write_grid("people", columns, rows, PLACE, lambda x, y: "12.5")
+    advisory = json.loads(run("--corners", limit, *options))
     return advisory["old"]["needlessly_warned"], advisory["new"].get("needlessly_warned")
 
 

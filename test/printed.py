@@ -5,21 +5,14 @@ This shares nothing with the program, and goes another way: it clips each polygo
 """
 import json
 import math
-import os
 import random
 import re
-import subprocess
 from fractions import Fraction
+
+from helpers import run, write_grid
 
 COLUMNS, ROWS = 28, 22
 PLACE = "120.404166666667", "-0.05", "8.3333333333333e-03"
-
-
-def write_grid(name, rows, west, south, cell):
-    with open(name, "w") as file:
-        file.write(f"ncols {COLUMNS}\nnrows {ROWS}\n")
-        file.write(f"xllcorner {west}\nyllcorner {south}\ncellsize {cell}\n")
-        file.writelines(" ".join(map(str, row)) + "\n" for row in reversed(rows))
 
 
 def edges(ring):
@@ -86,13 +79,13 @@ def check(seed, limit, level, total=None, polygons=None, decimals=None, place=PL
     if total or polygons:
         marks = [[mark * (x % 7 < 5) for x, mark in enumerate(row)] for row in marks]
     people = [[rng.randrange(500) for _ in range(COLUMNS)] for _ in range(ROWS)]
-    write_grid("marks", marks, *place)
-    write_grid("people", people, *place)
-    command = [os.environ["PROGRAM"], "marks", "people", "--corners", str(limit)]
+    write_grid("marks", COLUMNS, ROWS, place, lambda x, y: marks[ROWS - 1 - y][x])
+    write_grid("people", COLUMNS, ROWS, place, lambda x, y: people[ROWS - 1 - y][x])
+    options = ["--corners", limit]
     for option, value in [("--total", total), ("--polygons", polygons), ("--decimals", decimals)]:
         if value is not None:
-            command += [option, str(value)]
-    output = subprocess.run(command, check=True, capture_output=True).stdout
+            options += [option, value]
+    output = run(*options)
     advisory = json.loads(output, parse_float=Fraction)
     for places in re.findall(rb"\.(\d*)", output.partition(b'"features"')[2]):
         assert not places.endswith(b"0") and (decimals is None or len(places) <= decimals), places

@@ -5,25 +5,13 @@ It counts processor time, so other work on the machine doesn't matter.
 """
 import json
 import math
-import os
 import random
-import resource
-import subprocess
+
+from helpers import timed_run, write_grid
 
 SIDE, PATCHES = 1000, 5000
+PLACE = "120", "14", "0.001"
 rng = random.Random(1)
-
-
-def write_grid(name, value):
-    with open(name, "w") as file:
-        file.write(f"ncols {SIDE}\nnrows {SIDE}\nxllcorner 120\nyllcorner 14\ncellsize 0.001\n")
-        for y in range(SIDE):
-            file.write(" ".join(str(value(x, y)) for x in range(SIDE)) + "\n")
-
-
-def seconds_used():
-    usage = resource.getrusage(resource.RUSAGE_CHILDREN)
-    return usage.ru_utime + usage.ru_stime
 
 
 def counts(is_raining, *options):
@@ -34,16 +22,15 @@ def counts(is_raining, *options):
         marked.add((x, y))
         marked.update((x + rng.randint(-1, 1), y + rng.randint(-1, 1)) for _ in range(5))
 
-    write_grid("marks", lambda x, y: int((x, y) in marked))
-    command = [os.environ["PROGRAM"], "marks", "people", "--total", "40", *options]
-    before = seconds_used()
-    advisory = json.loads(subprocess.run(command, check=True, capture_output=True).stdout)
-    assert seconds_used() - before < 10, options
+    write_grid("marks", SIDE, SIDE, PLACE, lambda x, y: int((x, y) in marked))
+    output, seconds = timed_run("--total", 40, *options)
+    assert seconds < 10, options
+    advisory = json.loads(output)
     assert sum(feature["properties"]["corners"] for feature in advisory["features"]) <= 40
     return advisory["old"]["needlessly_warned"], advisory["new"]["needlessly_warned"]
 
 
-write_grid("people", lambda x, y: rng.randrange(40))
+write_grid("people", SIDE, SIDE, PLACE, lambda x, y: rng.randrange(40))
 
 old, new = counts(lambda x, y: True, "--corners", "40")
 assert new <= old, (old, new)
