@@ -7,7 +7,7 @@ import ./cover
 import ./crossing
 import ./fit
 import ./frame { Frame }
-import ./geometry { Point, boundary }
+import ./geometry { Polygons, boundary }
 import ./land
 import ./lattice { Outline }
 import ./legacy
@@ -158,7 +158,7 @@ fn Verdicts.winner(self) -> Method? {
 
 // What each method drew, before any check. `unshortened` is the old outline before its corners
 // moved.
-pub data Drafts { convex: Outline, bayed: Outline, unshortened: List<List<Point>> }
+pub data Drafts { convex: Outline, bayed: Outline, unshortened: Polygons }
 
 pub type Advisory {
   pub readonly marks: Marks,

@@ -1,5 +1,5 @@
 import ./drawings { advise }
-import ./geometry { Bounds }
+import ./geometry { Bounds, Point }
 import ./lattice { Lattice }
 import ./legacy { Legacy }
 import ./marks { grid_bounds }
@@ -7,7 +7,7 @@ import ./samples {
   drawn, frame_of, in_cells, model_count, model_covers_centre, scattered, settled, strip,
 }
 
-fn drafts_of(convex: List<List<Point>>, bayed: List<List<Point>>) -> Drafts {
+fn drafts_of(convex: Polygons, bayed: Polygons) -> Drafts {
   Drafts { convex: Outline { rings: convex }, bayed: Outline { rings: bayed }, unshortened: convex }
 }
 
@@ -75,7 +75,7 @@ test "with a limit on decimals, a new outline only fails from half a cell beyond
 }
 
 // The marked cells are the two at the ends, and the old outline is one polygon around both.
-fn verdict_on(bayed: List<List<Point>>, limits: Limits) -> Verdict {
+fn verdict_on(bayed: Polygons, limits: Limits) -> Verdict {
   marks = drawn("#.#")
   drafts = drafts_of([strip(0, 3)], bayed)
   advisory = Advisory.choose(
@@ -148,7 +148,7 @@ test "any marks get an advisory, which is no worse than the old module's" (seed:
 }
 
 // The cells beyond the grid that the polygons warn. None reaches four of the grid's lengths away.
-fn cells_warned_beyond(outline: [List<Point>], marks: Marks) -> Int {
+fn cells_warned_beyond(outline: Polygons, marks: Marks) -> Int {
   margin = 4 * max(marks.columns, marks.rows)
   var count = 0
   for row in -margin..marks.rows + margin {

@@ -3,17 +3,15 @@
 import ./census { Census }
 import ./cover
 import ./cut
-import ./geometry { CornerLimit, Point }
+import ./geometry { CornerLimit, Point, Polygons }
 import ./land { Land }
 import ./marks { Marks }
 import ./simplify { bayed_outline, patch_outline }
 import ./tally { Tally }
 
-type Polygons = List<List<Point>>
-
 // `traces` are the C module's, and `lands` is empty if there's no large interior.
 pub fn draw(
-  traces: [List<Point>],
+  traces: Polygons,
   lands: [Land],
   marks: Marks,
   limit: CornerLimit,
@@ -52,9 +50,7 @@ data Drawing { whole: List<Point>, pieces: Polygons? }
 
 fn Drawing.polygons(self) -> Polygons { @pieces else [@whole] }
 
-fn fit(polygons: [List<Point>], limit: CornerLimit) -> Bool {
-  polygons.all(ring => ring.size <= limit)
-}
+fn fit(polygons: Polygons, limit: CornerLimit) -> Bool { polygons.all(ring => ring.size <= limit) }
 
 // The land's pieces, cut in the direction that warns fewer people.
 fn draw_pieces(land: Land, limit: CornerLimit, census: Census) -> Polygons? {

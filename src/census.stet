@@ -1,20 +1,20 @@
 // Counts the people whom a warning reaches needlessly: those who live outside the marked cells.
 part proofs/census
 
-import ./geometry { Bounds, Edge, Point, boundary }
+import ./geometry { Bounds, Edge, Polygons, boundary }
 import ./lattice { Lattice, steps }
 import ./marks { Cell, Marks, Side, cell_at, grid_bounds }
 import ./people { People }
 import ./raster { covers_centre, covers_centre_at }
 
 // A cell's people are warned if its centre is in some polygon or on its edge.
-pub spec fn is_warned(polygons: [List<Point>], lattice: Lattice, cell: Cell) -> Bool {
+pub spec fn is_warned(polygons: Polygons, lattice: Lattice, cell: Cell) -> Bool {
   any ring in polygons { covers_centre(boundary(ring), lattice, cell) }
 }
 
 // What the count means, in thousandths of a person: each unmarked cell that's warned counts once.
 pub spec fn needless_count(
-  polygons: [List<Point>],
+  polygons: Polygons,
   lattice: Lattice,
   marks: Marks,
   population: [People],
@@ -28,7 +28,7 @@ pub spec fn needless_count(
 }
 
 // The count misses nobody, whoever lives beyond the grid, since no cell there is warned.
-pub spec fn warns_only_the_grid(polygons: [List<Point>], lattice: Lattice, marks: Marks) -> Bool {
+pub spec fn warns_only_the_grid(polygons: Polygons, lattice: Lattice, marks: Marks) -> Bool {
   every ring in polygons {
     every column: Int {
       every row: Int {
@@ -100,14 +100,14 @@ pub fn Census.unmarked_in(self, index: Int) -> People {
 
 // Counts the people in unmarked cells whose centres are in a polygon or on its edge. Someone who is
 // in several polygons counts once.
-pub fn Census.needlessly_warned(self, polygons: [List<Point>], lattice: Lattice = steps) -> People {
+pub fn Census.needlessly_warned(self, polygons: Polygons, lattice: Lattice = steps) -> People {
   claim result.units == needless_count(polygons, lattice, @marks, @population)
 
   @people_in(@warned_ranges(polygons, lattice))
 }
 
 // The warned cells, as ranges of their indexes, which may overlap.
-fn Census.warned_ranges(self, polygons: [List<Point>], lattice: Lattice) -> List<(Int, Int)> {
+fn Census.warned_ranges(self, polygons: Polygons, lattice: Lattice) -> List<(Int, Int)> {
   claim are_on_grid(result, @marks)
   claim every i in 0..@marks.cells.size {
     is_in(result, i) == is_warned(polygons, lattice, cell_at(@marks, i))

@@ -1,5 +1,5 @@
 import random
-import ./geometry { edge_at }
+import ./geometry { Point, edge_at }
 import ./legacy
 import ./samples { drawn, model_count, scattered, settled, strip, wild_ring }
 

@@ -1,7 +1,7 @@
 // The check that every marked cell lies wholly inside one polygon.
 part proofs/cover
 
-import ./geometry { Edge, Point, boundary, edge_at, ring_area }
+import ./geometry { Edge, Point, Polygons, boundary, edge_at, ring_area }
 import ./lattice { Lattice, first_line_from, steps }
 import ./marks { Cell, Index, Marks, Side, cell_at }
 import ./proofs/averages { average_is_between }
@@ -28,18 +28,18 @@ pub spec fn encloses(edges: [Edge], lattice: Lattice, cell: Cell) -> Bool {
   }
 }
 
-pub spec fn is_covered(polygons: [List<Point>], lattice: Lattice, cell: Cell) -> Bool {
+pub spec fn is_covered(polygons: Polygons, lattice: Lattice, cell: Cell) -> Bool {
   any ring in polygons { encloses(boundary(ring), lattice, cell) }
 }
 
-pub spec fn leaves_nobody_out(polygons: [List<Point>], lattice: Lattice, marks: Marks) -> Bool {
+pub spec fn leaves_nobody_out(polygons: Polygons, lattice: Lattice, marks: Marks) -> Bool {
   every index, is_marked in marks.cells {
     if is_marked { is_covered(polygons, lattice, cell_at(marks, index)) }
   }
 }
 
 // Returns a marked cell that isn't wholly inside any one of the polygons, if there is one.
-pub fn first_left_out(polygons: [List<Point>], marks: Marks, lattice: Lattice = steps) -> Cell? {
+pub fn first_left_out(polygons: Polygons, marks: Marks, lattice: Lattice = steps) -> Cell? {
   claim (result is none) == leaves_nobody_out(polygons, lattice, marks)
   claim if result is some(cell) { marks.has(cell) and not is_covered(polygons, lattice, cell) }
 
@@ -56,15 +56,11 @@ pub fn first_left_out(polygons: [List<Point>], marks: Marks, lattice: Lattice = 
 
 // Returns the polygons from the largest down, without those whose marked cells are all inside
 // larger ones. A widened outline often swallows the specks along its shore.
-pub fn without_spares(
-  polygons: [List<Point>],
-  marks: Marks,
-  lattice: Lattice = steps,
-) -> List<List<Point>> {
+pub fn without_spares(polygons: Polygons, marks: Marks, lattice: Lattice = steps) -> Polygons {
   claim every ring in result { polygons.has(ring) }
   claim if leaves_nobody_out(polygons, lattice, marks) { leaves_nobody_out(result, lattice, marks) }
 
-  var waiting = copy marks.cells, needed = List<List<Point>>()
+  var waiting = copy marks.cells, needed = Polygons()
   by_size = polygons.sorted_by(each => -ring_area(each))
   for at, ring in by_size {
     invariant are_waiting(waiting, by_size[..at], lattice, marks)

@@ -1,5 +1,5 @@
 // Cuts land that has holes into pieces that have none, and traces them with the C module.
-import ./geometry { Point, cell_steps }
+import ./geometry { Point, Polygons, cell_steps }
 import ./groups { Group }
 import ./legacy
 import ./marks { Marks }
@@ -31,7 +31,7 @@ fn pieces(land: Marks) -> List<Group> {
 pub type Direction = east_west | north_south
 
 // The outer boundary of each of the land's pieces.
-pub fn trace_pieces(land: Group, direction: Direction) -> List<List<Point>> {
+pub fn trace_pieces(land: Group, direction: Direction) -> Polygons {
   crop = Crop(land)
   rings = match direction {
     :east_west => pieces(crop.marks).map(piece => trace(piece))

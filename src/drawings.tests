@@ -4,7 +4,7 @@ import ./bayed
 import ./census { Census }
 import ./cover
 import ./fit
-import ./geometry { CornerLimit, Point }
+import ./geometry { CornerLimit, Polygons }
 import ./land
 import ./legacy
 import ./limits { Limits }
@@ -24,13 +24,13 @@ pub fn count_in(verdict: Verdict) -> Int {
 }
 
 // The new outline, before it's made to fit.
-pub fn usual_outline(marks: Marks, population: [People], limit: CornerLimit) -> List<List<Point>> {
+pub fn usual_outline(marks: Marks, population: [People], limit: CornerLimit) -> Polygons {
   lands = land.around_large_interiors(marks, population)
   bayed.draw(legacy.trace(marks), lands, marks, limit, Census(marks, population))
 }
 
 // The new outline once it fits, before the checks and the fallback.
-pub fn new_outline(marks: Marks, population: [People], limits: Limits) -> List<List<Point>> {
+pub fn new_outline(marks: Marks, population: [People], limits: Limits) -> Polygons {
   lands = land.around_large_interiors(marks, population)
   fit.draw(legacy.trace(marks), lands, marks, limits, Census(marks, population))
 }

@@ -2,7 +2,7 @@
 import ./bayed
 import ./census { Census }
 import ./cover
-import ./geometry { CornerLimit, Point, hull }
+import ./geometry { CornerLimit, Polygons, hull }
 import ./joining
 import ./land { Land }
 import ./limits { Limits }
@@ -11,11 +11,9 @@ import ./people { People }
 import ./simplify { bayed_outline }
 import ./tighten
 
-type Polygons = List<List<Point>>
-
 // The new outline, which is the usual one if that fits.
 pub fn draw(
-  traces: [List<Point>],
+  traces: Polygons,
   lands: [Land],
   marks: Marks,
   limits: Limits,

@@ -16,6 +16,9 @@ pub fn Point.neighbourhood(self, radius: Int) -> List<Point> {
   List.filled_by(side * side, i => Point { x: @x + i % side - radius, y: @y + i / side - radius })
 }
 
+// Each polygon is a ring: a list of its corners, in which the first isn't repeated at the end.
+pub type Polygons = List<List<Point>>
+
 pub type CornerLimit = Int where it >= 3, "has to be at least 3"
 
 // Twice the area of the triangle. It's positive if c is left of the line from a to b, negative if

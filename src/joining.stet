@@ -1,7 +1,7 @@
 // Decides which rings are joined. It joins the neighbours that lose the least by it, round after
 // round, and keeps the stage whose polygons cost the least with their shares of the corners.
 import ./census { Census }
-import ./geometry { CornerLimit, Point, hull }
+import ./geometry { CornerLimit, Point, Polygons, hull }
 import ./ladder { Ladder }
 import ./limits { Limits }
 import ./neck
@@ -9,8 +9,6 @@ import ./neighbours
 import ./price
 import ./shares
 import ./simplify { bayed_outline }
-
-type Polygons = List<List<Point>>
 
 // Up to this many parts, a round makes one join.
 const few_parts = 16

@@ -1,6 +1,6 @@
 // The best polygon that's known around one ring for each number of corners, and what each costs.
 import ./census { Census }
-import ./geometry { CornerLimit, Point, hull, ring_bounds }
+import ./geometry { CornerLimit, Point, Polygons, hull, ring_bounds }
 import ./legacy
 import ./price
 import ./simplify
@@ -13,7 +13,7 @@ pub type Ladder = List<Rung>
 // Every rung holds the ring, is on the grid and is within the limit. From four up, there's a rung.
 pub fn around(ring: [Point], limit: CornerLimit, census: Census) -> Ladder {
   (bounds, convex) = (ring_bounds(ring), hull(ring))
-  var rings: List<List<Point>> = [bounds.corners()]
+  var rings: Polygons = [bounds.corners()]
 
   // With few corners the search does better from the hull, and it can't always reach a triangle.
   rings.append(simplify.stages(ring, limit, census))

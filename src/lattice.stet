@@ -1,6 +1,6 @@
 // Where an outline's corners can stand. Both methods draw at 25ths of a cell, but short decimals
 // seldom fall on those, or on the grid's lines. So the checks and the count work on any lattice.
-import ./geometry { Bounds, Point, cell_steps }
+import ./geometry { Bounds, Point, Polygons, cell_steps }
 import ./marks { Side, max_side }
 
 // Point (0, 0) is `west` and `south` from the grid's south-west corner, the points are `step`
@@ -11,7 +11,7 @@ pub data Lattice { west: i128, south: i128, step: i128, cell: i128 } where step 
 pub const steps = Lattice { west: 0, south: 0, step: 1, cell: cell_steps }
 
 // A warning area's polygons.
-pub data Outline { rings: List<List<Point>>, lattice: Lattice = steps }
+pub data Outline { rings: Polygons, lattice: Lattice = steps }
 
 // How far a point is from the grid's south-west corner, in a lattice's unit.
 pub spec data Spot { x: Int, y: Int }

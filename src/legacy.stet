@@ -1,15 +1,15 @@
 // The old C module, in legacy/. It runs in a sandbox, and legacy.c joins it to this port.
-import ./geometry { CornerLimit, Point, cell_steps }
+import ./geometry { CornerLimit, Point, Polygons, cell_steps }
 import ./limits { Limits, fits }
 import ./marks { Marks }
 
 pub port Legacy {
-  trace(cells: [Bool], columns: Int, rows: Int, cell_size: Int) readonly -> List<List<Point>>
+  trace(cells: [Bool], columns: Int, rows: Int, cell_size: Int) readonly -> Polygons
   convex_outline(ring: [Point], limit: Int) readonly -> List<Point>
 }
 
 // The polygons are the C module's own answers, for the patches that it traced in these marks.
-pub spec fn has_drawn(polygons: [List<Point>], marks: Marks, limits: Limits) -> Bool {
+pub spec fn has_drawn(polygons: Polygons, marks: Marks, limits: Limits) -> Bool {
   any Legacy.trace(cells, columns, rows, cell_size) returned traces {
     cells == marks.cells
       and columns == marks.columns
@@ -21,7 +21,7 @@ pub spec fn has_drawn(polygons: [List<Point>], marks: Marks, limits: Limits) -> 
 
 // It's the usual outline if that fits. Otherwise it's one at a lower limit that fits where the next
 // one up doesn't, or else one polygon around everything.
-pub spec fn has_fitted(polygons: [List<Point>], traces: [List<Point>], limits: Limits) -> Bool {
+pub spec fn has_fitted(polygons: Polygons, traces: Polygons, limits: Limits) -> Bool {
   (has_outlined(polygons, traces, limits.corners) and fits(polygons, limits))
     or (is_too_long(traces, limits.corners, limits) and any lower in 4..limits.corners {
       has_outlined(polygons, traces, lower)
@@ -37,13 +37,13 @@ pub spec fn has_fitted(polygons: [List<Point>], traces: [List<Point>], limits: L
       })
 }
 
-spec fn is_too_long(traces: [List<Point>], limit: Int, limits: Limits) -> Bool {
-  any polygons: List<List<Point>> {
+spec fn is_too_long(traces: Polygons, limit: Int, limits: Limits) -> Bool {
+  any polygons: Polygons {
     has_outlined(polygons, traces, limit) and not fits(polygons, limits)
   }
 }
 
-pub spec fn has_outlined(polygons: [List<Point>], traces: [List<Point>], limit: Int) -> Bool {
+pub spec fn has_outlined(polygons: Polygons, traces: Polygons, limit: Int) -> Bool {
   polygons.size == traces.size and every i in 0..traces.size {
     any Legacy.convex_outline(ring, most) returned polygon {
       ring == traces[i] and most == limit and polygon == polygons[i]
@@ -53,7 +53,7 @@ pub spec fn has_outlined(polygons: [List<Point>], traces: [List<Point>], limit: 
 
 // Returns the outer boundary of each patch of marked cells, counterclockwise. Where two cells share
 // only a corner, a boundary may pass that corner twice.
-pub fn trace(marks: Marks) -> List<List<Point>> {
+pub fn trace(marks: Marks) -> Polygons {
   Legacy.trace(marks.cells, marks.columns, marks.rows, cell_steps)
 }
 
@@ -63,14 +63,14 @@ pub fn convex_outline(ring: [Point], limit: CornerLimit) -> List<Point> {
 }
 
 // The old method's polygon for each trace.
-pub fn convex_outlines(traces: [List<Point>], limit: CornerLimit) -> List<List<Point>> {
+pub fn convex_outlines(traces: Polygons, limit: CornerLimit) -> Polygons {
   claim has_outlined(result, traces, limit)
 
   traces.map(ring => convex_outline(ring, limit))
 }
 
 // The old outline: a polygon for each trace with as many corners as fit, or else one around all.
-pub fn fitted_outlines(traces: [List<Point>], limits: Limits) -> List<List<Point>> {
+pub fn fitted_outlines(traces: Polygons, limits: Limits) -> Polygons {
   claim has_fitted(result, traces, limits)
 
   usual = convex_outlines(traces, limits.corners)

@@ -35,7 +35,7 @@ fn open_country(marks: Marks) -> Set<(Int, Int)> {
 }
 
 // How often the rings go around a cell, counted from the upright edges east of it.
-fn windings(rings: [List<Point>], column: Int, row: Int) -> Int {
+fn windings(rings: Polygons, column: Int, row: Int) -> Int {
   var total = 0
   level = row * cell_steps + 1
   for ring in rings {
@@ -103,7 +103,7 @@ test "the old outline is convex, within the limit, and holds its ring" (seed: In
 }
 
 // A slow model, which tries every limit from the top down.
-fn model_fitted(marks: Marks, limits: Limits) -> List<List<Point>> {
+fn model_fitted(marks: Marks, limits: Limits) -> Polygons {
   for limit in reverse min(limits.corners, 4)..=limits.corners {
     outline = trace(marks).map(ring => convex_outline(ring, limit))
     if model_fits(outline, limits) { return outline }

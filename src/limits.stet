@@ -1,5 +1,5 @@
 // What an advisory has room for.
-import ./geometry { CornerLimit, Point }
+import ./geometry { CornerLimit, Polygons }
 
 pub type TotalLimit = Int where it >= 4, "has to be at least 4"
 pub type PolygonLimit = Int where it >= 1, "has to be at least 1"
@@ -24,19 +24,19 @@ pub fn Limits.new(
 }
 
 // A corner that two polygons share counts in each.
-pub spec fn corners_in(outline: [List<Point>]) -> Int { outline.sum(ring => ring.size) }
+pub spec fn corners_in(outline: Polygons) -> Int { outline.sum(ring => ring.size) }
 
 // The outline keeps the limits on the whole advisory.
-pub spec fn fits(outline: [List<Point>], limits: Limits) -> Bool {
+pub spec fn fits(outline: Polygons, limits: Limits) -> Bool {
   (limits.total is not some(total) or corners_in(outline) <= total)
     and (limits.polygons is not some(most) or outline.size <= most)
 }
 
-pub fn Limits.has_corners_for(self, outline: [List<Point>]) -> Bool {
+pub fn Limits.has_corners_for(self, outline: Polygons) -> Bool {
   @total is not some(total) or outline.sum(ring => ring.size) <= total
 }
 
-pub fn Limits.has_room_for(self, outline: [List<Point>]) -> Bool {
+pub fn Limits.has_room_for(self, outline: Polygons) -> Bool {
   claim result == fits(outline, self)
 
   @has_corners_for(outline) and (@polygons is not some(most) or outline.size <= most)

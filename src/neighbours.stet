@@ -1,12 +1,12 @@
 // Finds the rings that are near each other, without trying every pair.
-import ./geometry { Point }
+import ./geometry { Polygons }
 
 // A Z-order curve passes close points one after another, except where it jumps. Shifted by a third
 // and two thirds of its whole width, it jumps in other places.
 const shifts = [0, 0x155_5555, 0x2aa_aaaa]
 
 // Returns pairs of indexes, with the lower first. They link all the rings together.
-pub fn pairs(rings: [List<Point>]) -> List<(Int, Int)> {
+pub fn pairs(rings: Polygons) -> List<(Int, Int)> {
   reach = if rings.size <= 6 { 3 } else { 1 }  // Among a few rings, more pairs cost little.
   var found = Set<(Int, Int)>()
   for shift in shifts {

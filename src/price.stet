@@ -3,7 +3,7 @@
 // It's the people who live on that ground, plus a charge for its area. Without that charge a bay of
 // open water would be free to fill, and would go before the smallest notch on land.
 import ./census { Census }
-import ./geometry { Bounds, Edge, Point, cell_steps, edge_at, ring_area }
+import ./geometry { Bounds, Edge, Point, Polygons, cell_steps, edge_at, ring_area }
 
 // A cell's area as `turn` gives it.
 const cell_area = F64(2 * cell_steps * cell_steps)
@@ -58,7 +58,7 @@ pub fn of_polygon(ring: [Point], census: Census) -> F64 {
 }
 
 // The same for polygons that share most of their edges.
-pub fn of_polygons(rings: [List<Point>], census: Census) -> List<F64> {
+pub fn of_polygons(rings: Polygons, census: Census) -> List<F64> {
   var known = Map<Edge, F64>()
   rings.map(
     ring => of_edges(ring, edge => known.get_or_insert_by(edge, () => of_edge(edge, census)))

@@ -1,7 +1,7 @@
 // Sample marks, rings and populations for tests, and slow models to compare the program with.
 import random
 import ./frame { Frame, read_measure }
-import ./geometry { Point, cell_steps }
+import ./geometry { Point, Polygons, cell_steps }
 import ./lattice { Lattice }
 import ./limits { Limits }
 import ./marks { Marks }
@@ -110,12 +110,12 @@ pub fn model_covers_centre(ring: [Point], column: Int, row: Int, cell: Int = cel
 }
 
 // Whether some polygon covers the centre of the cell with this index.
-pub fn model_warns(polygons: [List<Point>], marks: Marks, index: Int) -> Bool {
+pub fn model_warns(polygons: Polygons, marks: Marks, index: Int) -> Bool {
   polygons.any(ring => model_covers_centre(ring, index % marks.columns, index / marks.columns))
 }
 
 // A slow model of the count, which asks of each cell whether some polygon covers its centre.
-pub fn model_count(polygons: [List<Point>], marks: Marks, population: [People]) -> People {
+pub fn model_count(polygons: Polygons, marks: Marks, population: [People]) -> People {
   var total: People = 0
   for index, people in population {
     if not marks.cells[index] and model_warns(polygons, marks, index) { total += people }
@@ -244,7 +244,7 @@ pub fn tight_limits(seed: Int) -> Limits {
   )
 }
 
-pub fn model_fits(outline: [List<Point>], limits: Limits) -> Bool {
+pub fn model_fits(outline: Polygons, limits: Limits) -> Bool {
   outline.flat_map(ring => ring).size <= (limits.total else Int.max_value())
     and outline.size <= (limits.polygons else Int.max_value())
 }

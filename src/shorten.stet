@@ -5,7 +5,7 @@ import ./cover
 import ./edge_tree { EdgeTree }
 import ./fit
 import ./frame { Frame, Measure, last_place }
-import ./geometry { Bounds, Point, cell_steps, ring_area, ring_bounds }
+import ./geometry { Bounds, Point, Polygons, cell_steps, ring_area, ring_bounds }
 import ./groups
 import ./land { Land }
 import ./lattice { Lattice, Outline, steps }
@@ -15,8 +15,6 @@ import ./raster { Span }
 import ./simplify { bayed_outline }
 import ./snap { Mesh }
 import ./wrap
-
-type Polygons = List<List<Point>>
 
 pub spec fn is_unchanged_if_short(
   outline: Outline,
@@ -47,7 +45,7 @@ pub fn convex(drawn: Polygons, frame: Frame, limit: DecimalLimit?) -> Outline {
 // the traces and lands.
 pub fn bayed(
   drawn: Polygons,
-  traces: [List<Point>],
+  traces: Polygons,
   lands: [Land],
   marks: Marks,
   frame: Frame,
@@ -81,7 +79,7 @@ pub fn bayed(
 // for, the outline is drawn again with that many to spare.
 fn fitted(
   drawn: Polygons,
-  traces: [List<Point>],
+  traces: Polygons,
   lands: [Land],
   marks: Marks,
   limits: Limits,

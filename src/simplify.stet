@@ -3,7 +3,7 @@
 import ./census { Census }
 import ./edge_tree { EdgeTree }
 import ./geometry {
-  Bounds, CornerLimit, Edge, Point, doubles_back, edge_at, ring_area, ring_bounds,
+  Bounds, CornerLimit, Edge, Point, Polygons, doubles_back, edge_at, ring_area, ring_bounds,
 }
 import ./outward { Stretch }
 import ./people { People }
@@ -64,7 +64,7 @@ fn finished(
 
   // A ring that grows into a narrow margin meets the grid's side at a point, and can lose neither
   // edge there. One that's held to the patch's bounds lies flat along them, and may do better.
-  var tries: List<List<Point>> = [first]
+  var tries: Polygons = [first]
   if was_hemmed_in and bounds != census.grid() {
     tries.push(search(trace, limit, census, inland, bounds).ring)
   }
@@ -96,8 +96,8 @@ fn search(
 
 // The outlines that the search passes through, from the limit down. It skips some of the sizes
 // above 64, where one corner matters little.
-pub fn stages(trace: [Point], limit: CornerLimit, census: Census) -> List<List<Point>> {
-  var found = List<List<Point>>()
+pub fn stages(trace: [Point], limit: CornerLimit, census: Census) -> Polygons {
+  var found = Polygons()
   for room in [census.grid(), ring_bounds(trace)] {
     var ring = Ring(trace, census, Set(), price.fitted_area_weight), most = limit
     while most >= 3 {

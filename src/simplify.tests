@@ -79,7 +79,7 @@ fn expect_sound_outlines(marks: Marks, census: Census, limit: CornerLimit) {
   expect_sound(legacy.trace(marks).map(trace => patch_outline(trace, limit, census)), marks, limit)
 }
 
-fn expect_sound(rings: [List<Point>], marks: Marks, limit: CornerLimit) {
+fn expect_sound(rings: Polygons, marks: Marks, limit: CornerLimit) {
   for ring in rings {
     expect ring.size <= limit and crossing.is_simple(ring)
     expect ring.all(
@@ -134,7 +134,7 @@ test "a pentagon that has outgrown its patch can still lose a corner" {
 }
 
 // Each patch's polygon, whether or not it would be published.
-fn Coast.simplified(self, limit: CornerLimit) -> List<List<Point>> {
+fn Coast.simplified(self, limit: CornerLimit) -> Polygons {
   census = Census(@marks, @population)
   legacy.trace(@marks).map(trace => patch_outline(trace, limit, census))
 }
@@ -143,11 +143,11 @@ fn Coast.advisory(self, limit: CornerLimit) -> Advisory {
   advise(@marks, @population, Limits(limit))
 }
 
-fn warned_cells(bay: [Int], island: Coast, outline: [List<Point>]) -> Int {
+fn warned_cells(bay: [Int], island: Coast, outline: Polygons) -> Int {
   bay.count(index => model_warns(outline, island.marks, index))
 }
 
-fn keeps_its_bays(island: Coast, outline: [List<Point>]) -> Bool {
+fn keeps_its_bays(island: Coast, outline: Polygons) -> Bool {
   island.bays.all(bay => 4 * warned_cells(bay, island, outline) < bay.size)
 }
 

@@ -2,7 +2,7 @@
 // then moved a little at a time: first to mend any faults, and then to warn fewer people.
 import ./census { Census }
 import ./edge_tree { EdgeTree }
-import ./geometry { Bounds, Edge, Point, doubles_back, edge_at, ring_area }
+import ./geometry { Bounds, Edge, Point, Polygons, doubles_back, edge_at, ring_area }
 import ./lattice { Lattice }
 import ./tighten { enters, keeps_marks }
 import ./union { edges_of }
@@ -89,7 +89,7 @@ const polishing_rounds = 4
 
 // Returns simple polygons on the mesh, with no more corners than one that's given in steps, that
 // cut none of the cells whose bounds are in `held`. On a coarse mesh they may miss some altogether.
-pub fn snapped(drawn: [Point], held: EdgeTree, mesh: Mesh, census: Census) -> List<List<Point>> {
+pub fn snapped(drawn: [Point], held: EdgeTree, mesh: Mesh, census: Census) -> Polygons {
   start = mesh.round_outward(drawn)
   rounded = settled(start, held, mesh, census)
 

@@ -1,7 +1,7 @@
 // Keeps count of the people needlessly warned while polygons come and go. Each change takes time
 // for its own polygons alone, so thousands of patches can each be tried both ways.
 import ./census { Census }
-import ./geometry { Point }
+import ./geometry { Polygons }
 import ./marks { Marks, Side }
 import ./people { People }
 import ./raster
@@ -17,16 +17,12 @@ pub fn Tally.new(marks: Marks) -> Tally {
   Tally { columns: marks.columns, rows: marks.rows, depths: List.filled(marks.cells.size, 0) }
 }
 
-pub fn Tally.add(edit self, polygons: [List<Point>], census: Census) {
-  @change(polygons, 1, census)
-}
+pub fn Tally.add(edit self, polygons: Polygons, census: Census) { @change(polygons, 1, census) }
 
 // The polygons have to have been added.
-pub fn Tally.remove(edit self, polygons: [List<Point>], census: Census) {
-  @change(polygons, -1, census)
-}
+pub fn Tally.remove(edit self, polygons: Polygons, census: Census) { @change(polygons, -1, census) }
 
-fn Tally.change(edit self, polygons: [List<Point>], step: i32, census: Census) {
+fn Tally.change(edit self, polygons: Polygons, step: i32, census: Census) {
   for ring in polygons {
     for span in raster.spans(ring, @columns, @rows) {
       for index in span.row * @columns + span.start..span.row * @columns + span.end {

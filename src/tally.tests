@@ -5,7 +5,7 @@ test "the tally is the count for the polygons that are left" (seed: Int) {
   marks = scattered(seed, 6)
   population = settled(seed, marks)
   census = Census(marks, population)
-  var rng = random.new(seed), tally = Tally(marks), polygons = List<List<Point>>()
+  var rng = random.new(seed), tally = Tally(marks), polygons = Polygons()
   for _ in 0..12 {
     if polygons.is_empty() or rng.chance(0.6) {
       polygons.push(wild_ring(edit rng))

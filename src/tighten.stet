@@ -3,7 +3,9 @@
 import random
 import ./census { Census }
 import ./edge_tree { EdgeTree }
-import ./geometry { Bounds, Edge, Point, cell_steps, doubles_back, edge_at, ring_bounds, turn }
+import ./geometry {
+  Bounds, Edge, Point, Polygons, cell_steps, doubles_back, edge_at, ring_bounds, turn,
+}
 import ./groups
 import ./marks { Marks }
 import ./price
@@ -11,18 +13,14 @@ import ./union { edges_of }
 
 // A round tries one move at each corner, and takes time for each edge and each row that it crosses.
 // So a long outline gets fewer rounds, which keeps this to a few seconds.
-fn rounds_for(outline: [List<Point>]) -> Int {
+fn rounds_for(outline: Polygons) -> Int {
   edges = outline.flat_map(ring => edges_of(ring))
   work = edges.sum(edge => 50 + (edge.to.y - edge.from.y).abs() / cell_steps)
   min(1000, 20_000_000 / work)
 }
 
 // Each polygon keeps its number of corners and its marked cells, and stays simple and on the grid.
-pub fn tightened(
-  take outline: List<List<Point>>,
-  marks: Marks,
-  census: Census,
-) -> List<List<Point>> {
+pub fn tightened(take outline: Polygons, marks: Marks, census: Census) -> Polygons {
   // The tree has a diagonal of each span, for the sake of its bounds.
   marked = EdgeTree(groups.spans_of(marks, true).map(span => span.bounds().diagonal()))
 

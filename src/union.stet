@@ -1,10 +1,10 @@
 // Finds the outer boundary of counterclockwise rings that touch or overlap.
 import ./edge_tree { EdgeTree }
-import ./geometry { Bounds, Edge, Point, doubles_back, edge_at, ring_bounds, turn }
+import ./geometry { Bounds, Edge, Point, Polygons, doubles_back, edge_at, ring_bounds, turn }
 
 // Returns a simple ring around those that are joined to the southmost corner. It's none if there's
 // no such ring close to them, as when two touch at just one point.
-pub fn outer_boundary(rings: [List<Point>]) -> List<Point>? {
+pub fn outer_boundary(rings: Polygons) -> List<Point>? {
   edges = rings.flat_map(ring => edges_of(ring))
   (tree, bounds) = (EdgeTree(edges), ring_bounds(rings.flat_map(ring => ring)))
   start = edges.map(edge => edge.from).min_by(point => (point.y, point.x))

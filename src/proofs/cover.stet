@@ -1,12 +1,7 @@
 part of cover
 
 // The waiting cells are the marked ones that none of the polygons holds.
-spec fn are_waiting(
-  waiting: [Bool],
-  polygons: [List<Point>],
-  lattice: Lattice,
-  marks: Marks,
-) -> Bool {
+spec fn are_waiting(waiting: [Bool], polygons: Polygons, lattice: Lattice, marks: Marks) -> Bool {
   waiting.size == marks.cells.size and every i, is_marked in marks.cells {
     waiting[i] == (is_marked and not is_covered(polygons, lattice, cell_at(marks, i)))
   }
