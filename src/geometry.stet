@@ -36,12 +36,33 @@ pub fn Edge.at(self, share: F64) -> Point {
   Point { x: @from.x + x, y: @from.y + y }
 }
 
-// The edge that starts at a ring's corner. The last one leads back to the first corner.
+// The index of the corner at a position, which may go on around the ring either way.
+pub fn index_in(ring: [Point], position: Int) -> Int {
+  if 0 <= position < ring.size { position } else { position.floor_mod(ring.size) }
+}
+
+pub fn corner_at(ring: [Point], position: Int) -> Point { ring[index_in(ring, position)] }
+
+// The corners before and after the one at a position.
+pub fn corners_beside(ring: [Point], position: Int) -> (Point, Point) {
+  (corner_at(ring, position - 1), corner_at(ring, position + 1))
+}
+
+// The ends of the edge that starts at a position, with the corner before them and the one after.
+pub fn stretch_at(ring: [Point], position: Int) -> [Point; 4] {
+  (before, after) = corners_beside(ring, position)
+  [before, corner_at(ring, position), after, corner_at(ring, position + 2)]
+}
+
+// The edge that starts at a ring's corner. The last one leads back to the first corner. The checks
+// call this for every pair of edges, so for speed it doesn't go through `corner_at`.
 pub fn edge_at(ring: [Point], index: Int) -> Edge {
   require 0 <= index < ring.size
 
   Edge { from: ring[index], to: ring[if index + 1 == ring.size { 0 } else { index + 1 }] }
 }
+
+pub fn edges_of(ring: [Point]) -> List<Edge> { List.filled_by(ring.size, i => edge_at(ring, i)) }
 
 pub spec fn boundary(ring: [Point]) -> [Edge] {
   range_list(0, ring.size).map(i => Edge { from: ring[i], to: ring[(i + 1) % ring.size] })

@@ -1,8 +1,8 @@
 // Joins two rings into one, by a thin neck across the gap where it's cheapest.
 import ./census { Census }
-import ./geometry { Edge, Point, cell_steps, edge_at, hull, turn }
+import ./geometry { Edge, Point, cell_steps, edge_at, edges_of, hull, turn }
 import ./price
-import ./union { edges_of }
+import ./union
 
 // Returns a simple ring that holds both. It's their convex hull if no closer one is found.
 pub fn join(one: List<Point>, other: List<Point>, census: Census) -> List<Point> {

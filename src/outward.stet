@@ -3,7 +3,7 @@
 // Each replaces the corners b and c, on a stretch a, b, c, d, with a single tip that's on the outer
 // side of all three edges. The ring gains the three triangles between those edges and the tip. So
 // if it's still simple afterward, it holds all that it held before.
-import ./geometry { Bounds, Point, turn }
+import ./geometry { Bounds, Point, corners_beside, turn }
 
 pub data Stretch { a: Point, b: Point, c: Point, d: Point }
 
@@ -65,8 +65,7 @@ pub fn open_pinches(trace: [Point]) -> List<Point> {
     point = trace[i]
     if passes[point] == 1 { return point }
 
-    before = trace[(i + trace.size - 1) % trace.size]
-    after = trace[(i + 1) % trace.size]
+    (before, after) = corners_beside(trace, i)
     Point {
       x: point.x + (before.x - point.x).sign() + (after.x - point.x).sign(),
       y: point.y + (before.y - point.y).sign() + (after.y - point.y).sign(),

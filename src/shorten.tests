@@ -2,7 +2,7 @@ import random
 import ./advisory { Advisory, reaches_beyond_grid }
 import ./coasts { Settlement, broken_shore, coast }
 import ./drawings { advise, count_in }
-import ./geometry { edge_at, ring_area, turn }
+import ./geometry { edges_of, ring_area, turn }
 import ./legacy
 import ./limits { Limits }
 import ./people { People }
@@ -236,7 +236,7 @@ fn sliver(seed: Int) -> Marks {
 // A ring's area and the length of its boundary, along the grid's lines. Both are in cells.
 fn measured(ring: [Point], lattice: Lattice) -> (F64, F64) {
   scale = F64(lattice.step) / F64(lattice.cell)
-  edges = List.filled_by(ring.size, i => edge_at(ring, i))
+  edges = edges_of(ring)
   length = edges.sum(edge => (edge.to.x - edge.from.x).abs() + (edge.to.y - edge.from.y).abs())
   (ring_area(ring) / 2.0 * scale * scale, F64(length) * scale)
 }

@@ -3,7 +3,8 @@
 import ./census { Census }
 import ./edge_tree { EdgeTree }
 import ./geometry {
-  Bounds, CornerLimit, Edge, Point, Polygons, doubles_back, edge_at, ring_area, ring_bounds,
+  Bounds, CornerLimit, Edge, Point, Polygons, doubles_back, edges_of, index_in, ring_area,
+  ring_bounds,
 }
 import ./outward { Stretch }
 import ./people { People }
@@ -162,13 +163,13 @@ fn Ring.new(
 ) -> Ring {
   points = outward.open_pinches(trace)
   size = points.size
-  edges = List.filled_by(size, i => edge_at(points, i))
+  edges = edges_of(points)
   bounds = ring_bounds(points)
   var ring = Ring {
     corners: List.filled_by(size, i => Corner {
       point: points[i],
-      previous: (i + size - 1) % size,
-      next: (i + 1) % size,
+      previous: index_in(points, i - 1),
+      next: index_in(points, i + 1),
       people_west: census.west_of(edges[i]),
       is_inland: inland.has(trace[i]),
     }),

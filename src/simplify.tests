@@ -5,7 +5,7 @@ import ./coasts { Coast, Settlement, coast }
 import ./cover
 import ./crossing
 import ./drawings { advise }
-import ./geometry { cell_steps, turn }
+import ./geometry { cell_steps, edge_at, turn }
 import ./legacy
 import ./limits { Limits }
 import ./marks { Marks }

@@ -2,10 +2,12 @@
 // then moved a little at a time: first to mend any faults, and then to warn fewer people.
 import ./census { Census }
 import ./edge_tree { EdgeTree }
-import ./geometry { Bounds, Edge, Point, Polygons, doubles_back, edge_at, ring_area }
+import ./geometry {
+  Bounds, Edge, Point, Polygons, corner_at, corners_beside, doubles_back, edge_at, edges_of,
+  index_in, ring_area, stretch_at,
+}
 import ./lattice { Lattice }
 import ./tighten { enters, keeps_marks }
-import ./union { edges_of }
 import ./wrap
 
 // The points of a lattice, within `room`, whose coordinates are multiples of `pitch`. The points
@@ -33,7 +35,7 @@ fn Mesh.near(self, point: Point, east: Int, north: Int) -> Point {
 
 fn Mesh.round_outward(self, ring: [Point]) -> List<Point> {
   List.filled_by(ring.size, i => {
-    (before, after) = (ring[(i + ring.size - 1) % ring.size], ring[(i + 1) % ring.size])
+    (before, after) = corners_beside(ring, i)
     around = @around(ring[i].bounds())
     x = if after.y > before.y { around.east } else { around.west }
     y = if after.x > before.x { around.south } else { around.north }
@@ -47,7 +49,7 @@ fn Mesh.push_outward(self, ring: [Point]) -> List<Point> {
   var corners = @round_outward(ring)
   points = Lattice { ..@lattice, step: @lattice.step * @pitch }
   for i, corner in ring {
-    (before, after) = (ring[(i + ring.size - 1) % ring.size], ring[(i + 1) % ring.size])
+    (before, after) = corners_beside(ring, i)
     tip = wrap.tip_beyond(before, corner, after, points) else continue
     corners[i] = @near(Point { x: 0, y: 0 }, tip.x * @pitch, tip.y * @pitch)
   }
@@ -117,13 +119,13 @@ fn settled(take corners: List<Point>, held: EdgeTree, mesh: Mesh, census: Census
 // Positions go on around the ring, both ways.
 type Ring { mesh: Mesh, corners: List<Point>, edges: EdgeTree }
 
-fn Ring.position(self, at: Int) -> Int { at.floor_mod(@corners.size) }
-fn Ring.corner(self, at: Int) -> Point { @corners[@position(at)] }
+fn Ring.index(self, at: Int) -> Int { index_in(@corners, at) }
+fn Ring.corner(self, at: Int) -> Point { corner_at(@corners, at) }
 
 fn Ring.place(edit self, at: Int, point: Point) {
   if @corner(at) == point { return }
-  @corners[@position(at)] = point
-  for i in [@position(at - 1), @position(at)] { @edges.set(i, edge_at(@corners, i)) }
+  @corners[@index(at)] = point
+  for i in [@index(at - 1), @index(at)] { @edges.set(i, edge_at(@corners, i)) }
 }
 
 // The edge between two corners, in place of any one between them, has a fault if it meets another
@@ -132,7 +134,7 @@ fn Ring.faults_between(self, from: Int, to: Int, held: EdgeTree) -> Int {
   edge = Edge { from: @corner(from), to: @corner(to) }
   clashes = doubles_back(@corner(from - 1), edge.from, edge.to)
     or doubles_back(edge.from, edge.to, @corner(to + 1))
-    or @edges.meets(edge, [@position(from - 1), @position(from), @position(to - 1), @position(to)])
+    or @edges.meets(edge, [@index(from - 1), @index(from), @index(to - 1), @index(to)])
   Int(clashes) + Int(held.any_bounds(bounds => enters([edge.from, edge.to], bounds)))
 }
 
@@ -193,7 +195,7 @@ fn Ring.drop_corners(edit self, held: EdgeTree) -> Bool {
 // Makes the cheapest move at a corner that leaves fewer faults, or that saves something if there
 // are none. Returns whether it found one.
 fn Ring.improve(edit self, at: Int, points: Int, held: EdgeTree, census: Census) -> Bool {
-  (a, b, c, d) = (@corner(at - 1), @corner(at), @corner(at + 1), @corner(at + 2))
+  [a, b, c, d] = stretch_at(@corners, at)
   (faults, cost) = (@faults(at - 1, at + 2, held), @mesh.cost([a, b, c, d], census))
   var moves = @mesh.moves(a, b, c, points)
     .map(((new_b, new_c)) => (@mesh.cost([a, new_b, new_c, d], census), new_b, new_c))

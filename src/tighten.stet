@@ -4,12 +4,12 @@ import random
 import ./census { Census }
 import ./edge_tree { EdgeTree }
 import ./geometry {
-  Bounds, Edge, Point, Polygons, cell_steps, doubles_back, edge_at, ring_bounds, turn,
+  Bounds, Edge, Point, Polygons, cell_steps, corner_at, doubles_back, edge_at, edges_of, index_in,
+  ring_bounds, stretch_at, turn,
 }
 import ./groups
 import ./marks { Marks }
 import ./price
-import ./union { edges_of }
 
 // A round tries one move at each corner, and takes time for each edge and each row that it crosses.
 // So a long outline gets fewer rounds, which keeps this to a few seconds.
@@ -38,9 +38,7 @@ pub fn tightened(take outline: Polygons, marks: Marks, census: Census) -> Polygo
 
 // Moves one corner or both ends of its edge, if that's safe and cheaper.
 fn try_move(edit ring: [Point], at: Int, edit rng: random.Rng, marked: EdgeTree, census: Census) {
-  next = (at + 1) % ring.size
-  (a, b, c, d) =
-    (ring[(at + ring.size - 1) % ring.size], ring[at], ring[next], ring[(at + 2) % ring.size])
+  [a, b, c, d] = stretch_at(ring, at)
 
   // Sliding corners along the edges beside them leaves those edges where they were.
   reach = 0.5.pow(1.0 + 8.0 * rng.float())
@@ -55,9 +53,10 @@ fn try_move(edit ring: [Point], at: Int, edit rng: random.Rng, marked: EdgeTree,
   if cost(after, census) >= cost(before, census) { return }
   if not keeps_marks(before, new_b, new_c, marked) { return }
 
+  next = index_in(ring, at + 1)
   ring[at] = new_b
   ring[next] = new_c
-  if not [at + ring.size - 1, at, next].all(index => stays_apart(ring, index % ring.size)) {
+  if not [index_in(ring, at - 1), at, next].all(index => stays_apart(ring, index)) {
     ring[at] = b
     ring[next] = c
   }
@@ -114,13 +113,15 @@ pub fn enters<n>(shape: [Point; n], bounds: Bounds) -> Bool {
   true
 }
 
-// The edge meets no other but its two neighbours, and those only at its ends.
+// The edge meets no other but its two neighbours, and those only at its ends. Few moves get this
+// far, so the ring has no EdgeTree to keep up.
 fn stays_apart(ring: [Point], index: Int) -> Bool {
-  edge = edge_at(ring, index)
-  if doubles_back(ring[(index + ring.size - 1) % ring.size], edge.from, edge.to) { return false }
-  if doubles_back(edge.from, edge.to, ring[(index + 2) % ring.size]) { return false }
+  [a, b, c, d] = stretch_at(ring, index)
+  if doubles_back(a, b, c) or doubles_back(b, c, d) { return false }
+
+  edge = Edge { from: b, to: c }
   for offset in 2..ring.size - 1 {
-    if edge.meets(edge_at(ring, (index + offset) % ring.size)) { return false }
+    if edge.meets(edge_at(ring, index_in(ring, index + offset))) { return false }
   }
 
   true

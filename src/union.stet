@@ -1,6 +1,8 @@
 // Finds the outer boundary of counterclockwise rings that touch or overlap.
 import ./edge_tree { EdgeTree }
-import ./geometry { Bounds, Edge, Point, Polygons, doubles_back, edge_at, ring_bounds, turn }
+import ./geometry {
+  Bounds, Edge, Point, Polygons, doubles_back, edges_of, index_in, ring_bounds, turn,
+}
 
 // Returns a simple ring around those that are joined to the southmost corner. It's none if there's
 // no such ring close to them, as when two touch at just one point.
@@ -31,14 +33,12 @@ pub fn do_meet(one: [Point], other: [Point]) -> Bool {
   edges_of(other).any(edge => tree.meets(edge, []))
 }
 
-pub fn edges_of(ring: [Point]) -> List<Edge> { List.filled_by(ring.size, i => edge_at(ring, i)) }
-
 // The same test as `crossing.is_simple`, which is proved but slow on a long ring.
 fn is_simple(ring: [Point]) -> Bool {
   edges = edges_of(ring)
   tree = EdgeTree(edges)
   for i, edge in edges {
-    (previous, next) = ((i + ring.size - 1) % ring.size, (i + 1) % ring.size)
+    (previous, next) = (index_in(ring, i - 1), index_in(ring, i + 1))
     if doubles_back(edge.from, edge.to, edges[next].to) { return false }
     if tree.meets(edge, [previous, i, next]) { return false }
   }
@@ -89,7 +89,11 @@ fn Place.next_turn(self, tree: EdgeTree) -> Place {
 // Another edge can be taken where this one ends, or sooner if it heads to the right.
 fn Place.way_onto(self, other: Edge) -> (Fraction, Place)? {
   if turn(other.from, other.to, @edge.to) == 0 and other.bounds().has(@edge.to) {
-    along = Fraction { part: steps(other.from, @edge.to), whole: steps(other.from, other.to) }
+    along = Fraction {
+      part: taxicab_distance(other.from, @edge.to),
+      whole: taxicab_distance(other.from, other.to),
+    }
+
     return if other.to == @edge.to { none } else { (end, Place { edge: other, along }) }
   }
 
@@ -99,7 +103,7 @@ fn Place.way_onto(self, other: Edge) -> (Fraction, Place)? {
   (reached, Place { edge: other, along: crossing(other, @edge) })
 }
 
-fn steps(a: Point, b: Point) -> Int { (a.x - b.x).abs() + (a.y - b.y).abs() }
+fn taxicab_distance(a: Point, b: Point) -> Int { (a.x - b.x).abs() + (a.y - b.y).abs() }
 
 fn is_further_right(heading: Edge, one: Edge, other: Edge) -> Bool {
   (side, other_side) = (bend(heading, one).sign(), bend(heading, other).sign())
@@ -118,5 +122,5 @@ fn outside_corner(arrival: Edge, place: Place, bounds: Bounds) -> Point? {
         and turn(arrival.from, arrival.to, point) <= 0
         and turn(from, to, point) <= 0
     )
-    .min_by(point => steps(point, near))
+    .min_by(point => taxicab_distance(point, near))
 }

@@ -1,5 +1,5 @@
 // Wraps a convex polygon that's given in steps in one on another lattice, with no more corners.
-import ./geometry { Point, cell_steps, hull, ring_area, turn }
+import ./geometry { Point, cell_steps, corners_beside, hull, ring_area, turn }
 import ./lattice { Lattice }
 import ./legacy
 
@@ -16,7 +16,7 @@ pub fn wrapped(ring: [Point], lattice: Lattice) -> List<Point> {
 fn pushed_out(ring: [Point], lattice: Lattice) -> List<Point>? {
   var tips = List<Point>()
   for i, corner in ring {
-    (before, after) = (ring[(i + ring.size - 1) % ring.size], ring[(i + 1) % ring.size])
+    (before, after) = corners_beside(ring, i)
     tips.push(try tip_beyond(before, corner, after, lattice))
   }
 
