@@ -46,7 +46,7 @@ const tried_corners = 64
 // The cheapest of the lines from a corner of either ring to the nearest point of the other.
 fn cheapest_gap(one: [Point], other: [Point], census: Census) -> Edge {
   gaps = gaps_from(one, other) + gaps_from(other, one)
-  gaps.min_by(gap => cost(gap, census)) else panic("a ring has corners")
+  gaps.min_by(gap => strip_cost(gap, census)) else panic("a ring has corners")
 }
 
 fn gaps_from(ring: [Point], target: [Point]) -> List<Edge> {
@@ -78,14 +78,13 @@ fn nearest_on(edge: Edge, point: Point) -> Point {
 }
 
 // The cost of a strip along the gap that's one cell wide.
-fn cost(gap: Edge, census: Census) -> F64 {
+fn strip_cost(gap: Edge, census: Census) -> F64 {
   is_level = (gap.to.x - gap.from.x).abs() > (gap.to.y - gap.from.y).abs()
   (low, high) = (cell_steps / 2 - cell_steps, cell_steps / 2)
-  strip = [(gap.from, low), (gap.to, low), (gap.to, high), (gap.from, high)].map(((end, shift)) => {
+  corners = [(gap.from, low), (gap.to, low), (gap.to, high), (gap.from, high), (gap.from, low)]
+  around = corners.map(((end, shift)) => {
     if is_level { Point { ..end, y: end.y + shift } } else { Point { ..end, x: end.x + shift } }
   })
 
-  var total = 0.0
-  for edge in edges_of(strip) { total += price.of_edge(edge, census) }
-  total.abs()
+  price.of_path(around, census).abs()
 }

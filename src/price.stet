@@ -47,26 +47,34 @@ pub fn area_price(ring: [Point], bounds: Bounds, census: Census) -> F64 {
 
 // An edge's share of the cost of the ground inside a counterclockwise ring, where people decide and
 // area only breaks ties.
-pub fn of_edge(edge: Edge, census: Census) -> F64 {
+fn of_edge(edge: Edge, census: Census) -> F64 {
   area = F64((edge.from.x + edge.to.x) * (edge.to.y - edge.from.y))
   census.west_of(edge) + least_density * area / cell_area
 }
 
-// A corner has to spare somebody, or a cell of empty ground, to be worth having.
+// The share of the edges that lead from the path's first point to its last.
+pub fn of_path(path: [Point], census: Census) -> F64 {
+  plus_edges(0.0, path, path.size - 1, edge => of_edge(edge, census))
+}
+
 pub fn of_polygon(ring: [Point], census: Census) -> F64 {
-  of_edges(ring, edge => of_edge(edge, census))
+  plus_edges(of_corners(ring), ring, ring.size, edge => of_edge(edge, census))
 }
 
 // The same for polygons that share most of their edges.
 pub fn of_polygons(rings: Polygons, census: Census) -> List<F64> {
   var known = Map<Edge, F64>()
-  rings.map(
-    ring => of_edges(ring, edge => known.get_or_insert_by(edge, () => of_edge(edge, census)))
-  )
+  rings.map(ring => plus_edges(of_corners(ring), ring, ring.size, edge => {
+    known.get_or_insert_by(edge, () => of_edge(edge, census))
+  }))
 }
 
-fn of_edges(ring: [Point], cost_of: fn(Edge) -> F64) -> F64 {
-  var cost = least_density * F64(ring.size)
-  for i in 0..ring.size { cost += cost_of(edge_at(ring, i)) }
+// A corner has to spare somebody, or a cell of empty ground, to be worth having.
+fn of_corners(ring: [Point]) -> F64 { least_density * F64(ring.size) }
+
+// Adds the costs of the first `count` edges to `base`.
+fn plus_edges(base: F64, points: [Point], count: Int, cost_of: fn(Edge) -> F64) -> F64 {
+  var cost = base
+  for i in 0..count { cost += cost_of(edge_at(points, i)) }
   cost
 }

@@ -7,6 +7,7 @@ import ./geometry {
   index_in, ring_area, stretch_at,
 }
 import ./lattice { Lattice }
+import ./price
 import ./tighten { enters, keeps_marks }
 import ./wrap
 
@@ -82,7 +83,7 @@ fn Mesh.moves(self, a: Point, b: Point, c: Point, points: Int) -> List<(Point, P
 }
 
 fn Mesh.cost(self, path: [Point; 4], census: Census) -> F64 {
-  tighten.cost(path.map(point => @lattice.nearest_step(point)), census)
+  price.of_path(path.map(point => @lattice.nearest_step(point)), census)
 }
 
 // Faults can be passed around without end, and later rounds of polishing gain little.

@@ -50,7 +50,7 @@ fn try_move(edit ring: [Point], at: Int, edit rng: random.Rng, marked: EdgeTree,
 
   if not census.grid().has(new_b) or not census.grid().has(new_c) { return }
   (before, after) = ([a, b, c, d], [a, new_b, new_c, d])
-  if cost(after, census) >= cost(before, census) { return }
+  if price.of_path(after, census) >= price.of_path(before, census) { return }
   if not keeps_marks(before, new_b, new_c, marked) { return }
 
   next = index_in(ring, at + 1)
@@ -68,15 +68,6 @@ fn slide(corner: Point, toward: Point, reach: F64, edit rng: random.Rng) -> Poin
   point = Edge { from: corner, to: toward }.at(reach * (2.0 * rng.float() - 1.0))
   if rng.chance(0.5) { return point }
   Point { x: point.x + rng.between(-1, 1), y: point.y + rng.between(-1, 1) }
-}
-
-pub fn cost(path: [Point], census: Census) -> F64 {
-  var total = 0.0
-  for i in 1..path.size {
-    total += price.of_edge(Edge { from: path[i - 1], to: path[i] }, census)
-  }
-
-  total
 }
 
 // A stretch's two middle corners move, one and then the other, in either order.
