@@ -20,6 +20,9 @@ test "the tree agrees with trying every edge, as edges move and go" (seed: Int) 
 
     expect tree.meets(probe, [ignored]) == expected
 
+    met = model.filter_map(slot => slot).filter(edge => edge.meets(probe))
+    expect Set.of(tree.all_met_by(probe)) == Set.of(met)
+
     position = rng.below(edges.size)
     model[position] = if rng.chance(0.3) { none } else { short_edge(edit rng) }
     tree.set(position, model[position])

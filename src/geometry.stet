@@ -139,10 +139,6 @@ pub fn Bounds.corners(self) -> List<Point> {
   ]
 }
 
-pub fn Bounds.diagonal(self) -> Edge {
-  Edge { from: Point { x: @west, y: @south }, to: Point { x: @east, y: @north } }
-}
-
 pub fn Bounds.overlaps(self, other: Bounds) -> Bool {
   @west <= other.east and other.west <= @east and @south <= other.north and other.south <= @north
 }

@@ -2,7 +2,6 @@
 // drawn if it needs no change, or if none is found. In that case it goes on to fail the check.
 import ./census { Census }
 import ./cover
-import ./edge_tree { EdgeTree }
 import ./fit
 import ./frame { Frame, Measure, last_place }
 import ./geometry { Bounds, Point, Polygons, cell_steps, ring_area, ring_bounds }
@@ -10,6 +9,7 @@ import ./groups
 import ./land { Land }
 import ./lattice { Lattice, Outline, steps }
 import ./limits { DecimalLimit, Limits }
+import ./marked_ground { MarkedGround }
 import ./marks { Marks, grid_bounds }
 import ./raster { Span }
 import ./simplify { bayed_outline }
@@ -109,7 +109,7 @@ fn on_mesh(drawn: [Point], marks: Marks, mesh: Mesh, census: Census) -> List<Poi
   rectangle = mesh.around(extent).corners()
 
   // Where the mesh is too coarse for the polygon, the search takes off its finest details.
-  cells = EdgeTree(held.map(span => mesh.lattice.around(span.bounds()).diagonal()))
+  cells = MarkedGround(held, span => mesh.lattice.around(span.bounds()))
   var ring = copy drawn
   loop {
     var found = snap.snapped(ring, cells, mesh, census)

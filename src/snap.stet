@@ -7,8 +7,8 @@ import ./geometry {
   index_in, ring_area, stretch_at,
 }
 import ./lattice { Lattice }
+import ./marked_ground { MarkedGround }
 import ./price
-import ./tighten { enters, keeps_marks }
 import ./wrap
 
 // The points of a lattice, within `room`, whose coordinates are multiples of `pitch`. The points
@@ -91,8 +91,8 @@ const mending_rounds = 20
 const polishing_rounds = 4
 
 // Returns simple polygons on the mesh, with no more corners than one that's given in steps, that
-// cut none of the cells whose bounds are in `held`. On a coarse mesh they may miss some altogether.
-pub fn snapped(drawn: [Point], held: EdgeTree, mesh: Mesh, census: Census) -> Polygons {
+// cut none of the cells in `held`. On a coarse mesh they may miss some altogether.
+pub fn snapped(drawn: [Point], held: MarkedGround, mesh: Mesh, census: Census) -> Polygons {
   start = mesh.round_outward(drawn)
   rounded = settled(start, held, mesh, census)
 
@@ -101,7 +101,12 @@ pub fn snapped(drawn: [Point], held: EdgeTree, mesh: Mesh, census: Census) -> Po
   [rounded, settled(mesh.push_outward(drawn), held, mesh, census)].filter_map(ring => ring)
 }
 
-fn settled(take corners: List<Point>, held: EdgeTree, mesh: Mesh, census: Census) -> List<Point>? {
+fn settled(
+  take corners: List<Point>,
+  held: MarkedGround,
+  mesh: Mesh,
+  census: Census,
+) -> List<Point>? {
   corners.dedup()
   if corners.last() == corners.first() { _ = corners.pop() }
   if corners.size < 3 { return none }
@@ -131,23 +136,23 @@ fn Ring.place(edit self, at: Int, point: Point) {
 
 // The edge between two corners, in place of any one between them, has a fault if it meets another
 // edge, and one if it cuts a cell.
-fn Ring.faults_between(self, from: Int, to: Int, held: EdgeTree) -> Int {
+fn Ring.faults_between(self, from: Int, to: Int, held: MarkedGround) -> Int {
   edge = Edge { from: @corner(from), to: @corner(to) }
   clashes = doubles_back(@corner(from - 1), edge.from, edge.to)
     or doubles_back(edge.from, edge.to, @corner(to + 1))
     or @edges.meets(edge, [@index(from - 1), @index(from), @index(to - 1), @index(to)])
-  Int(clashes) + Int(held.any_bounds(bounds => enters([edge.from, edge.to], bounds)))
+  Int(clashes) + Int(held.is_cut_by(edge))
 }
 
 // The faults of all the edges between two corners.
-fn Ring.faults(self, from: Int, to: Int, held: EdgeTree) -> Int {
+fn Ring.faults(self, from: Int, to: Int, held: MarkedGround) -> Int {
   var total = 0
   for at in from..to { total += @faults_between(at, at + 1, held) }
   total
 }
 
 // Returns whether every fault was mended. A corner is only dropped when no move helps.
-fn Ring.mend(edit self, held: EdgeTree, census: Census) -> Bool {
+fn Ring.mend(edit self, held: MarkedGround, census: Census) -> Bool {
   // A long ring that's mostly faults has details that the mesh can't show, and would take too long.
   if @faults(0, @corners.size, held) > 20 + @corners.size / 2 { return false }
 
@@ -176,7 +181,7 @@ fn Ring.mend(edit self, held: EdgeTree, census: Census) -> Bool {
 }
 
 // Drops the corners at faults, where that makes nothing worse. Returns whether it found any.
-fn Ring.drop_corners(edit self, held: EdgeTree) -> Bool {
+fn Ring.drop_corners(edit self, held: MarkedGround) -> Bool {
   size = @corners.size
   for at in reverse 0..size {
     (a, b, c) = (@corner(at - 1), @corner(at), @corner(at + 1))
@@ -184,7 +189,7 @@ fn Ring.drop_corners(edit self, held: EdgeTree) -> Bool {
     if @corners.size > 3
         and faults > 0
         and @faults_between(at - 1, at + 1, held) <= faults
-        and tighten.loses_no_mark(a, b, c, a, held) {
+        and held.allows_drop(a, b, c) {
       _ = @corners.remove(at)
       @edges = EdgeTree(edges_of(@corners))
     }
@@ -195,7 +200,7 @@ fn Ring.drop_corners(edit self, held: EdgeTree) -> Bool {
 
 // Makes the cheapest move at a corner that leaves fewer faults, or that saves something if there
 // are none. Returns whether it found one.
-fn Ring.improve(edit self, at: Int, points: Int, held: EdgeTree, census: Census) -> Bool {
+fn Ring.improve(edit self, at: Int, points: Int, held: MarkedGround, census: Census) -> Bool {
   [a, b, c, d] = stretch_at(@corners, at)
   (faults, cost) = (@faults(at - 1, at + 2, held), @mesh.cost([a, b, c, d], census))
   var moves = @mesh.moves(a, b, c, points)
@@ -203,7 +208,7 @@ fn Ring.improve(edit self, at: Int, points: Int, held: EdgeTree, census: Census)
   moves.retain(move => faults > 0 or move.0 < cost)
   moves.sort_by(move => move.0)
   for (_, new_b, new_c) in moves {
-    if not keeps_marks([a, b, c, d], new_b, new_c, held) { continue }
+    if not held.allows_moves([a, b, c, d], new_b, new_c) { continue }
     @place(at, new_b)
     @place(at + 1, new_c)
     if @faults(at - 1, at + 2, held) < max(faults, 1) { return true }

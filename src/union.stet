@@ -70,10 +70,11 @@ fn bend(first: Edge, second: Edge) -> Int {
 
 type Place { edge: Edge, along: Fraction }
 
-// Where the walk leaves this edge, as a place on the one that it takes.
+// Where the walk leaves this edge, as a place on the one that it takes. Of two that lead the same
+// way from the same point, it takes the later in the tree.
 fn Place.next_turn(self, tree: EdgeTree) -> Place {
   var best: (Fraction, Place)? = none
-  for other in tree.all_met_by(@edge) {
+  for other in reverse tree.all_met_by(@edge) {
     (reached, place) = @way_onto(other) else continue
     if best is some((nearest, chosen)) {
       order = reached.compare(nearest)
