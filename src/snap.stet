@@ -9,7 +9,7 @@ import ./geometry {
 import ./lattice { Lattice }
 import ./marked_ground { MarkedGround }
 import ./price
-import ./wrap
+import ./tips
 
 // The points of a lattice, within `room`, whose coordinates are multiples of `pitch`. The points
 // between them give the cells' sides closely enough for a search, with no wide arithmetic.
@@ -26,11 +26,11 @@ pub fn Mesh.around(self, bounds: Bounds) -> Bounds {
   }
 }
 
-// The mesh's nearest point to one that's this far east and north of another.
-fn Mesh.near(self, point: Point, east: Int, north: Int) -> Point {
+// The mesh's nearest point to a place on its lattice, which may be too far off to be a Point.
+fn Mesh.nearest(self, x: Int, y: Int) -> Point {
   Point {
-    x: ((point.x + east + @pitch / 2).floor_div(@pitch) * @pitch).clamp(@room.west, @room.east),
-    y: ((point.y + north + @pitch / 2).floor_div(@pitch) * @pitch).clamp(@room.south, @room.north),
+    x: ((x + @pitch / 2).floor_div(@pitch) * @pitch).clamp(@room.west, @room.east),
+    y: ((y + @pitch / 2).floor_div(@pitch) * @pitch).clamp(@room.south, @room.north),
   }
 }
 
@@ -40,7 +40,7 @@ fn Mesh.round_outward(self, ring: [Point]) -> List<Point> {
     around = @around(ring[i].bounds())
     x = if after.y > before.y { around.east } else { around.west }
     y = if after.x > before.x { around.south } else { around.north }
-    @near(Point { x, y }, 0, 0)
+    @nearest(x, y)
   })
 }
 
@@ -49,10 +49,8 @@ fn Mesh.round_outward(self, ring: [Point]) -> List<Point> {
 fn Mesh.push_outward(self, ring: [Point]) -> List<Point> {
   var corners = @round_outward(ring)
   points = Lattice { ..@lattice, step: @lattice.step * @pitch }
-  for i, corner in ring {
-    (before, after) = corners_beside(ring, i)
-    tip = wrap.tip_beyond(before, corner, after, points) else continue
-    corners[i] = @near(Point { x: 0, y: 0 }, tip.x * @pitch, tip.y * @pitch)
+  for i, found in tips.beyond_corners(ring, points) {
+    if found is some(tip) { corners[i] = @nearest(tip.x * @pitch, tip.y * @pitch) }
   }
 
   corners
@@ -66,8 +64,8 @@ fn Mesh.moves(self, a: Point, b: Point, c: Point, points: Int) -> List<(Point, P
   reach = points * @pitch
   var moves = List<(Point, Point)>()
   for (east, north) in directions {
-    new_b = @near(b, east * reach, north * reach)
-    moves.extend([(new_b, c), (new_b, @near(c, east * reach, north * reach))])
+    new_b = @nearest(b.x + east * reach, b.y + north * reach)
+    moves.extend([(new_b, c), (new_b, @nearest(c.x + east * reach, c.y + north * reach))])
   }
 
   for other in [a, c] {
@@ -75,7 +73,7 @@ fn Mesh.moves(self, a: Point, b: Point, c: Point, points: Int) -> List<(Point, P
     length = max(run.abs(), rise.abs())
     if length == 0 { continue }
     for distance in [-3 * reach, -2 * reach, 2 * reach, 3 * reach] {
-      moves.push((@near(b, run * distance / length, rise * distance / length), c))
+      moves.push((@nearest(b.x + run * distance / length, b.y + rise * distance / length), c))
     }
   }
 

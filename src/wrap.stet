@@ -1,56 +1,18 @@
 // Wraps a convex polygon that's given in steps in one on another lattice, with no more corners.
-import ./geometry { Point, cell_steps, corners_beside, hull, ring_area, turn }
+import ./geometry { Point, hull, ring_area }
 import ./lattice { Lattice }
 import ./legacy
+import ./tips
 
 // The C module only looks a few points away for a tip. At a sharp corner it may find none, and then
 // widens the polygon elsewhere. So each corner is also pushed outward, and the smaller result wins.
 pub fn wrapped(ring: [Point], lattice: Lattice) -> List<Point> {
   points = ring.flat_map(point => lattice.around(point.bounds()).corners())
   reduced = legacy.convex_outline(points, ring.size)
-  pushed = pushed_out(ring, lattice) else return reduced
+  found = tips.beyond_corners(ring, lattice).filter_map(tip => tip)
+  if found.size < ring.size { return reduced }
+
+  // Whichever way a corner is furthest out, its tip is at least as far, so this holds the ring.
+  pushed = hull(found)
   if ring_area(pushed) < ring_area(reduced) { pushed } else { reduced }
-}
-
-// Whichever way a corner is furthest out, its tip is at least as far. So their hull holds the ring.
-fn pushed_out(ring: [Point], lattice: Lattice) -> List<Point>? {
-  var tips = List<Point>()
-  for i, corner in ring {
-    (before, after) = corners_beside(ring, i)
-    tips.push(try tip_beyond(before, corner, after, lattice))
-  }
-
-  hull(tips)
-}
-
-// A point of the lattice near the corner b that's on the outer side of both its edges. The sharper
-// the corner, the further off that is. This looks far enough for a wedge that's a cell wide.
-pub fn tip_beyond(a: Point, b: Point, c: Point, lattice: Lattice) -> Point? {
-  near = lattice.around(b.bounds())
-  side = turn(a, b, c).sign()
-  (east, north) = (side * (2 * b.x - a.x - c.x), side * (2 * b.y - a.y - c.y))
-  length = max(max(east.abs(), north.abs()), 1)
-  for distance in 0..2 * length.ceil_div(cell_steps) {
-    centre = Point {
-      x: near.west + east * distance / length,
-      y: near.south + north * distance / length,
-    }
-
-    tips = centre.neighbourhood(2).filter_map(tip => {
-      (tip, (try clearance(a, b, tip, lattice)) + (try clearance(b, c, tip, lattice)))
-    })
-
-    if tips.min_by(((_, added)) => added) is some((tip, _)) { return tip }
-  }
-
-  none
-}
-
-// A measure of the area between an edge in steps and a point of the lattice. It's none if the point
-// is on the edge's inner side, or if the cells are so absurdly large that it overflows.
-fn clearance(from: Point, to: Point, point: Point, lattice: Lattice) -> F64? {
-  unit = lattice.cell / cell_steps
-  across = try (lattice.x_of(point) - unit * from.x).checked_mul(to.y - from.y)
-  along = try (lattice.y_of(point) - unit * from.y).checked_mul(to.x - from.x)
-  if across >= along { F64(try across.checked_sub(along)) } else { none }
 }
