@@ -3,17 +3,18 @@
 import ./census { Census }
 import ./cover
 import ./fit
-import ./frame { Frame, Measure, last_place }
-import ./geometry { Bounds, Point, Polygons, cell_steps, ring_area, ring_bounds }
+import ./frame { Frame, last_place }
+import ./geometry { Point, Polygons, ring_area, ring_bounds }
 import ./groups
 import ./land { Land }
 import ./lattice { Lattice, Outline, steps }
 import ./limits { DecimalLimit, Limits }
 import ./marked_ground { MarkedGround }
 import ./marks { Marks, grid_bounds }
+import ./mesh { Mesh, decimal_lattice }
 import ./raster { Span }
 import ./simplify { bayed_outline }
-import ./snap { Mesh }
+import ./snap
 import ./wrap
 
 pub spec fn is_unchanged_if_short(
@@ -59,7 +60,7 @@ pub fn bayed(
   if not frame.has_long_corner(usual, decimals) { return usual }
 
   marked = ring_bounds(traces.flat_map(trace => trace))
-  mesh = mesh_for(marked, frame, decimals) else return usual
+  mesh = Mesh.for_marks(marked, frame, decimals) else return usual
   var tries = List<Polygons?>()
 
   // The pieces of a cut patch grow into its interior, so whether the cuts pay is judged again.
@@ -142,69 +143,4 @@ fn holds_all(spans: [Span], others: [Span]) -> Bool {
     at = spans.partition_point(span => (span.row, span.end) < (other.row, other.end))
     spans.get(at) is some(span) and span.row == other.row and span.start <= other.start
   })
-}
-
-// The short points on the grid, if there are some on every side of the marks. Failing that, it has
-// those less than half a cell beyond the grid too.
-fn mesh_for(marked: Bounds, frame: Frame, decimals: DecimalLimit) -> Mesh? {
-  unit = last_place(decimals)
-  if unit > frame.cell_size * (min(frame.columns, frame.rows) + 1) { return none }
-
-  // Each try has the spacing of its mesh, and its lattice's finest step. On a large grid the first
-  // skips some short points, perhaps those on the grid's far sides, which one of whole cells has.
-  var spacings: List<(Measure, Measure)> = [(unit, 1)]
-  if frame.cell_size % unit == 0 { spacings.push((frame.cell_size, frame.cell_size / 100)) }
-  grid = grid_bounds(frame.columns, frame.rows)
-  for margin in [0, (frame.cell_size - 1) / 2] {
-    for (spacing, finest) in spacings {
-      lattice = try decimal_lattice(frame, grid, decimals, finest)
-      pitch = Int(max(spacing / lattice.step, 1))
-      mesh = Mesh { lattice, pitch, room: room_within(margin, frame, lattice, pitch) }
-      if mesh.around(marked).corners().all(point => mesh.room.has(point)) { return mesh }
-    }
-  }
-
-  none
-}
-
-// The bounds of a mesh's points that are at most `margin` beyond the grid.
-fn room_within(margin: Measure, frame: Frame, lattice: Lattice, pitch: Int) -> Bounds {
-  spacing = lattice.step * pitch
-  Bounds {
-    west: -pitch * Int((margin + lattice.west) / spacing),
-    south: -pitch * Int((margin + lattice.south) / spacing),
-    east: pitch * Int((frame.cell_size * frame.columns + margin - lattice.west).floor_div(spacing)),
-    north: pitch * Int((frame.cell_size * frame.rows + margin - lattice.south).floor_div(spacing)),
-  }
-}
-
-// Both leave room for a polygon that grows to ten times its size: the first within a Coordinate,
-// and the second within the i128 in which the checks multiply a distance by a number of steps.
-const most_steps = 25_000_000
-const largest_product = i128(10.pow(18)) * 10.pow(17)
-
-// The finest lattice, from `finest` up by tens, that can span `reach`. Its point (0, 0) is the
-// first short one from the grid's south-west corner. There's none only if `reach` is absurdly
-// large.
-fn decimal_lattice(
-  frame: Frame,
-  reach: Bounds,
-  decimals: DecimalLimit,
-  finest: Measure,
-) -> Lattice? {
-  furthest = max(max(reach.east, reach.north), -min(reach.west, reach.south))
-  length = frame.cell_size / cell_steps * furthest
-  var step = finest
-  while length / step > most_steps or length / step + 1 > largest_product / (length + step) {
-    if length + step > largest_product { return none }
-    step *= 10
-  }
-
-  unit = last_place(decimals)
-  Lattice {
-    west: (-frame.west).floor_mod(unit),
-    south: (-frame.south).floor_mod(unit),
-    step,
-    cell: frame.cell_size,
-  }
 }

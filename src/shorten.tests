@@ -2,6 +2,7 @@ import random
 import ./advisory { Advisory, reaches_beyond_grid }
 import ./coasts { Settlement, broken_shore, coast }
 import ./drawings { advise, count_in }
+import ./frame { Measure }
 import ./geometry { edges_of, ring_area, turn }
 import ./legacy
 import ./limits { Limits }

@@ -3,69 +3,23 @@
 import ./census { Census }
 import ./edge_tree { EdgeTree }
 import ./geometry {
-  Bounds, Edge, Point, Polygons, corner_at, corners_beside, doubles_back, edge_at, edges_of,
-  index_in, ring_area, stretch_at,
+  Edge, Point, Polygons, corner_at, doubles_back, edge_at, edges_of, index_in, ring_area,
+  stretch_at,
 }
-import ./lattice { Lattice }
 import ./marked_ground { MarkedGround }
+import ./mesh { Mesh }
 import ./price
-import ./tips
-
-// The points of a lattice, within `room`, whose coordinates are multiples of `pitch`. The points
-// between them give the cells' sides closely enough for a search, with no wide arithmetic.
-pub data Mesh { lattice: Lattice, pitch: Int, room: Bounds } where pitch > 0
-
-// The smallest rectangle on the mesh, perhaps beyond the room, that holds one given in steps.
-pub fn Mesh.around(self, bounds: Bounds) -> Bounds {
-  fine = @lattice.around(bounds)
-  Bounds {
-    west: fine.west.floor_div(@pitch) * @pitch,
-    south: fine.south.floor_div(@pitch) * @pitch,
-    east: fine.east.ceil_div(@pitch) * @pitch,
-    north: fine.north.ceil_div(@pitch) * @pitch,
-  }
-}
-
-// The mesh's nearest point to a place on its lattice, which may be too far off to be a Point.
-fn Mesh.nearest(self, x: Int, y: Int) -> Point {
-  Point {
-    x: ((x + @pitch / 2).floor_div(@pitch) * @pitch).clamp(@room.west, @room.east),
-    y: ((y + @pitch / 2).floor_div(@pitch) * @pitch).clamp(@room.south, @room.north),
-  }
-}
-
-fn Mesh.round_outward(self, ring: [Point]) -> List<Point> {
-  List.filled_by(ring.size, i => {
-    (before, after) = corners_beside(ring, i)
-    around = @around(ring[i].bounds())
-    x = if after.y > before.y { around.east } else { around.west }
-    y = if after.x > before.x { around.south } else { around.north }
-    @nearest(x, y)
-  })
-}
-
-// Rounding can take one side of a thin neck through the other. This puts each corner on the outer
-// side of both its edges, so that none moves inward, but a sharp one may have a long way to go.
-fn Mesh.push_outward(self, ring: [Point]) -> List<Point> {
-  var corners = @round_outward(ring)
-  points = Lattice { ..@lattice, step: @lattice.step * @pitch }
-  for i, found in tips.beyond_corners(ring, points) {
-    if found is some(tip) { corners[i] = @nearest(tip.x * @pitch, tip.y * @pitch) }
-  }
-
-  corners
-}
 
 const directions = [(1, 0), (1, 1), (0, 1), (-1, 1), (-1, 0), (-1, -1), (0, -1), (1, -1)]
 
 // New places for b and c, on a stretch a, b, c. Either b moves or both do, by about this many
 // points of the mesh, or b slides along one of its edges.
-fn Mesh.moves(self, a: Point, b: Point, c: Point, points: Int) -> List<(Point, Point)> {
-  reach = points * @pitch
+fn moves_on(mesh: Mesh, a: Point, b: Point, c: Point, points: Int) -> List<(Point, Point)> {
+  reach = points * mesh.pitch
   var moves = List<(Point, Point)>()
   for (east, north) in directions {
-    new_b = @nearest(b.x + east * reach, b.y + north * reach)
-    moves.extend([(new_b, c), (new_b, @nearest(c.x + east * reach, c.y + north * reach))])
+    new_b = mesh.nearest(b.x + east * reach, b.y + north * reach)
+    moves.extend([(new_b, c), (new_b, mesh.nearest(c.x + east * reach, c.y + north * reach))])
   }
 
   for other in [a, c] {
@@ -73,15 +27,11 @@ fn Mesh.moves(self, a: Point, b: Point, c: Point, points: Int) -> List<(Point, P
     length = max(run.abs(), rise.abs())
     if length == 0 { continue }
     for distance in [-3 * reach, -2 * reach, 2 * reach, 3 * reach] {
-      moves.push((@nearest(b.x + run * distance / length, b.y + rise * distance / length), c))
+      moves.push((mesh.nearest(b.x + run * distance / length, b.y + rise * distance / length), c))
     }
   }
 
   moves
-}
-
-fn Mesh.cost(self, path: [Point; 4], census: Census) -> F64 {
-  price.of_path(path.map(point => @lattice.nearest_step(point)), census)
 }
 
 // Faults can be passed around without end, and later rounds of polishing gain little.
@@ -109,7 +59,7 @@ fn settled(
   if corners.last() == corners.first() { _ = corners.pop() }
   if corners.size < 3 { return none }
 
-  var ring = Ring { mesh, edges: EdgeTree(edges_of(corners)), corners }
+  var ring = MeshRing { mesh, edges: EdgeTree(edges_of(corners)), corners }
   if not ring.mend(held, census) or ring_area(ring.corners) < 0.0 { return none }
   for _ in 0..polishing_rounds {
     before = copy ring.corners
@@ -120,13 +70,13 @@ fn settled(
   ring.corners
 }
 
-// Positions go on around the ring, both ways.
-type Ring { mesh: Mesh, corners: List<Point>, edges: EdgeTree }
+// A ring whose corners are on the mesh. Positions go on around it, both ways.
+type MeshRing { mesh: Mesh, corners: List<Point>, edges: EdgeTree }
 
-fn Ring.index(self, at: Int) -> Int { index_in(@corners, at) }
-fn Ring.corner(self, at: Int) -> Point { corner_at(@corners, at) }
+fn MeshRing.index(self, at: Int) -> Int { index_in(@corners, at) }
+fn MeshRing.corner(self, at: Int) -> Point { corner_at(@corners, at) }
 
-fn Ring.place(edit self, at: Int, point: Point) {
+fn MeshRing.place(edit self, at: Int, point: Point) {
   if @corner(at) == point { return }
   @corners[@index(at)] = point
   for i in [@index(at - 1), @index(at)] { @edges.set(i, edge_at(@corners, i)) }
@@ -134,7 +84,7 @@ fn Ring.place(edit self, at: Int, point: Point) {
 
 // The edge between two corners, in place of any one between them, has a fault if it meets another
 // edge, and one if it cuts a cell.
-fn Ring.faults_between(self, from: Int, to: Int, held: MarkedGround) -> Int {
+fn MeshRing.faults_between(self, from: Int, to: Int, held: MarkedGround) -> Int {
   edge = Edge { from: @corner(from), to: @corner(to) }
   clashes = doubles_back(@corner(from - 1), edge.from, edge.to)
     or doubles_back(edge.from, edge.to, @corner(to + 1))
@@ -143,14 +93,14 @@ fn Ring.faults_between(self, from: Int, to: Int, held: MarkedGround) -> Int {
 }
 
 // The faults of all the edges between two corners.
-fn Ring.faults(self, from: Int, to: Int, held: MarkedGround) -> Int {
+fn MeshRing.faults(self, from: Int, to: Int, held: MarkedGround) -> Int {
   var total = 0
   for at in from..to { total += @faults_between(at, at + 1, held) }
   total
 }
 
 // Returns whether every fault was mended. A corner is only dropped when no move helps.
-fn Ring.mend(edit self, held: MarkedGround, census: Census) -> Bool {
+fn MeshRing.mend(edit self, held: MarkedGround, census: Census) -> Bool {
   // A long ring that's mostly faults has details that the mesh can't show, and would take too long.
   if @faults(0, @corners.size, held) > 20 + @corners.size / 2 { return false }
 
@@ -179,7 +129,7 @@ fn Ring.mend(edit self, held: MarkedGround, census: Census) -> Bool {
 }
 
 // Drops the corners at faults, where that makes nothing worse. Returns whether it found any.
-fn Ring.drop_corners(edit self, held: MarkedGround) -> Bool {
+fn MeshRing.drop_corners(edit self, held: MarkedGround) -> Bool {
   size = @corners.size
   for at in reverse 0..size {
     (a, b, c) = (@corner(at - 1), @corner(at), @corner(at + 1))
@@ -196,13 +146,17 @@ fn Ring.drop_corners(edit self, held: MarkedGround) -> Bool {
   @corners.size < size
 }
 
+fn MeshRing.cost_of(self, path: [Point; 4], census: Census) -> F64 {
+  price.of_path(path.map(point => @mesh.lattice.nearest_step(point)), census)
+}
+
 // Makes the cheapest move at a corner that leaves fewer faults, or that saves something if there
 // are none. Returns whether it found one.
-fn Ring.improve(edit self, at: Int, points: Int, held: MarkedGround, census: Census) -> Bool {
+fn MeshRing.improve(edit self, at: Int, points: Int, held: MarkedGround, census: Census) -> Bool {
   [a, b, c, d] = stretch_at(@corners, at)
-  (faults, cost) = (@faults(at - 1, at + 2, held), @mesh.cost([a, b, c, d], census))
-  var moves = @mesh.moves(a, b, c, points)
-    .map(((new_b, new_c)) => (@mesh.cost([a, new_b, new_c, d], census), new_b, new_c))
+  (faults, cost) = (@faults(at - 1, at + 2, held), @cost_of([a, b, c, d], census))
+  var moves = moves_on(@mesh, a, b, c, points)
+    .map(((new_b, new_c)) => (@cost_of([a, new_b, new_c, d], census), new_b, new_c))
   moves.retain(move => faults > 0 or move.0 < cost)
   moves.sort_by(move => move.0)
   for (_, new_b, new_c) in moves {
