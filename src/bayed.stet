@@ -6,7 +6,7 @@ import ./cut
 import ./geometry { CornerLimit, Point, Polygons }
 import ./land { Land }
 import ./marks { Marks }
-import ./simplify { bayed_outline, patch_outline }
+import ./simplify { simplified_patch, simplified_ring }
 import ./tally { Tally }
 
 // `traces` are the C module's, and `lands` is empty if there's no large interior.
@@ -17,7 +17,7 @@ pub fn draw(
   limit: CornerLimit,
   census: Census,
 ) -> Polygons {
-  wholes = traces.map(trace => patch_outline(trace, limit, census))
+  wholes = traces.map(trace => simplified_patch(trace, limit, census))
   uncut = cover.without_spares(wholes, marks)
   if lands.is_empty() { return uncut }
 
@@ -29,7 +29,7 @@ pub fn draw(
       whole: if by_start.get(start) is some(i) {
         wholes[i]
       } else {
-        patch_outline(cut.trace(land.cells), limit, census)
+        simplified_patch(cut.trace(land.cells), limit, census)
       },
       pieces: draw_pieces(land, limit, census),
     }
@@ -63,7 +63,7 @@ fn draw_pieces(land: Land, limit: CornerLimit, census: Census) -> Polygons? {
 
   var ways = cut.Direction.all.map(direction => {
     cut.trace_pieces(land.cells, direction)
-      .map(trace => bayed_outline(trace, limit, census, inland))
+      .map(trace => simplified_ring(trace, limit, census, inland))
   })
 
   ways.retain(pieces => fit(pieces, limit))

@@ -8,7 +8,7 @@ import ./land { Land }
 import ./limits { Limits }
 import ./marks { Marks }
 import ./people { People }
-import ./simplify { bayed_outline }
+import ./simplify { simplified_ring }
 import ./tighten
 
 // The new outline, which is the usual one if that fits.
@@ -40,7 +40,7 @@ pub fn draw(
 
   // From four corners up this always passes, so it's the last resort.
   limit = limits.for_one_polygon()
-  around_all = bayed_outline(hull(traces.flat_map(trace => trace)), limit, census)
+  around_all = simplified_ring(hull(traces.flat_map(trace => trace)), limit, census)
   if around_all.size <= limit { tries.push([around_all]) }
 
   // Joining rounds the points where edges cross, and isn't known never to cut into a cell.

@@ -8,7 +8,7 @@ import ./neck
 import ./neighbours
 import ./price
 import ./shares
-import ./simplify { bayed_outline }
+import ./simplify { simplified_ring }
 
 // Up to this many parts, a round makes one join.
 const few_parts = 16
@@ -57,7 +57,7 @@ fn gathered(take rings: Polygons, limits: Limits, census: Census) -> Polygons {
       // Specks need less detail than a shore that they're joined to.
       (one, other) = (rings[offer.one], rings[offer.other])
       kept = max(max(one.size, other.size), max(limits.for_one_polygon(), 16))
-      rings[offer.one] = bayed_outline(neck.join(one, other, census), kept, census)
+      rings[offer.one] = simplified_ring(neck.join(one, other, census), kept, census)
       rings[offer.other].clear()
     }
 
@@ -103,7 +103,7 @@ fn Stage.join_some(edit self, census: Census) {
     key = (@parts[i].id, @parts[j].id)
     if not @joins.has(key) {
       ring =
-        bayed_outline(neck.join(@parts[i].ring, @parts[j].ring, census), detail(@limits), census)
+        simplified_ring(neck.join(@parts[i].ring, @parts[j].ring, census), detail(@limits), census)
       @joins[key] = Part(@next_id, ring, @limits, census)
       @next_id += 1
     }

@@ -3,7 +3,7 @@ import ./census { Census }
 import ./geometry { CornerLimit, Point, Polygons, hull, ring_bounds }
 import ./legacy
 import ./price
-import ./simplify
+import ./search { Search }
 
 pub data Rung { ring: List<Point>, cost: F64 }
 
@@ -16,8 +16,8 @@ pub fn around(ring: [Point], limit: CornerLimit, census: Census) -> Ladder {
   var rings: Polygons = [bounds.corners()]
 
   // With few corners the search does better from the hull, and it can't always reach a triangle.
-  rings.append(simplify.stages(ring, limit, census))
-  if convex.size < ring.size { rings.append(simplify.stages(convex, limit, census)) }
+  rings.append(passed_through(ring, limit, census))
+  if convex.size < ring.size { rings.append(passed_through(convex, limit, census)) }
   rings.push(legacy.convex_outline(convex, 3))
 
   grid = census.grid()
@@ -33,6 +33,26 @@ pub fn around(ring: [Point], limit: CornerLimit, census: Census) -> Ladder {
   }
 
   ladder
+}
+
+// The rings that the search passes through, from the limit down. It skips some of the sizes above
+// 64, where one corner matters little. As in simplify.stet, a search that the grid hems in is made
+// again within the ring's bounds, but here the rings of both are kept.
+fn passed_through(ring: [Point], limit: CornerLimit, census: Census) -> Polygons {
+  var found = Polygons()
+  for room in [census.grid(), ring_bounds(ring)] {
+    var search = Search(ring, room, census, area_weight: price.fitted_area_weight), most = limit
+    while most >= 3 {
+      search.reduce(most, census)
+      if search.size > most { break }
+      found.push(search.points())
+      most = search.size - search.size.ceil_div(64)
+    }
+
+    if not search.was_hemmed_in { break }
+  }
+
+  found
 }
 
 // The least that a ladder costs if each corner costs `rate` too. One with no rungs costs more than

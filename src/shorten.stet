@@ -13,7 +13,7 @@ import ./marked_ground { MarkedGround }
 import ./marks { Marks, grid_bounds }
 import ./mesh { Mesh, decimal_lattice }
 import ./raster { Span }
-import ./simplify { bayed_outline }
+import ./simplify { simplified_ring }
 import ./snap
 import ./wrap
 
@@ -124,7 +124,7 @@ fn on_mesh(drawn: [Point], marks: Marks, mesh: Mesh, census: Census) -> List<Poi
     }
 
     if ring.size <= 4 { return rectangle }
-    ring = bayed_outline(ring, ring.size - ring.size.ceil_div(8), census)
+    ring = simplified_ring(ring, ring.size - ring.size.ceil_div(8), census)
   }
 }
 

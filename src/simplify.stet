@@ -1,285 +1,96 @@
-// The new method. It starts from a patch's trace, and makes the cheapest outward change that keeps
-// the ring simple and on the grid, again and again, until few enough corners are left.
+// Brings one ring down to a limit on its corners. The search is greedy, so after a first one on the
+// whole grid, these are tried in turn:
+// 1. If the grid's side got in its way, there's another search within the ring's own bounds.
+// 2. If no search reached the limit, the ring gets its bounding rectangle.
+// 3. For a whole patch only, the last changes are made again with cheaper joins.
+//
+// The result holds the ring, and is on the grid. It may be over a limit of three, since the changes
+// can run out first, as they do for a rectangle.
 import ./census { Census }
-import ./edge_tree { EdgeTree }
-import ./geometry {
-  Bounds, CornerLimit, Edge, Point, Polygons, doubles_back, edges_of, index_in, ring_area,
-  ring_bounds,
-}
-import ./outward { Stretch }
+import ./geometry { CornerLimit, Point, Polygons, ring_area, ring_bounds }
 import ./people { People }
 import ./price
+import ./search { Search }
 
-// Returns the outline of one traced patch, which stays on the grid. With a limit of three it's over
-// the limit if the changes run out first, as they do for a rectangle. `inland` has the corners of
-// any large interiors.
-pub fn bayed_outline(
-  trace: [Point],
+// This is for a piece of a cut patch, a hull, or a ring that's already been drawn or joined.
+// `inland` has the corners of any large interiors.
+pub fn simplified_ring(
+  ring: [Point],
   limit: CornerLimit,
   census: Census,
   inland: Set<Point> = Set(),
 ) -> List<Point> {
   claim limit == 3 or result.size <= limit
 
-  finished(search(trace, limit, census, inland, census.grid()), trace, limit, census, inland)
+  finish(Search(ring, census.grid(), census, inland), ring, limit, census, inland)
 }
 
-// The same for a whole patch, with more care for its bays. The search shuns joins, so on a smooth
-// shore it may fill a bay where a join would cost less. Its last changes are therefore made again
-// with cheaper joins, and the first outline that does better is kept.
-pub fn patch_outline(trace: [Point], limit: CornerLimit, census: Census) -> List<Point> {
+// This is for the trace of a whole patch, and takes more care of its bays.
+pub fn simplified_patch(trace: [Point], limit: CornerLimit, census: Census) -> List<Point> {
   claim limit == 3 or result.size <= limit
 
-  found = search(trace, limit, census, Set(), census.grid())
-  usual = finished(found, trace, limit, census, Set())
-  if ring_area(usual) - ring_area(found.detailed) < price.retried_area { return usual }
-
-  for join_weight in price.retried_join_weights {
-    var ring = Ring(found.detailed, census, Set(), join_weight: join_weight)
-    ring.reduce(limit, census.grid(), census)
-    other = ring.points()
-    if other.size <= limit and waste(other, census) < waste(usual, census) { return other }
-  }
-
-  usual
+  var search = Search(trace, census.grid(), census)
+  search.reduce(2 * min(limit, trace.size), census)
+  detailed = search.points()
+  usual = finish(search, trace, limit, census, Set())
+  retry_with_cheaper_joins(detailed, usual, limit, census) else usual
 }
 
-// Area breaks ties, so that a bay is kept where nobody lives too.
-fn waste(ring: List<Point>, census: Census) -> (People, F64) {
-  (census.needlessly_warned([ring]), ring_area(ring))
-}
-
-// What the search found on the whole grid, unless it was hemmed in or fell short of the limit.
-fn finished(
-  found: Found,
-  trace: [Point],
+// Takes a search of this ring on to the limit, and then makes tries 1 and 2.
+fn finish(
+  take search: Search,
+  ring: [Point],
   limit: CornerLimit,
   census: Census,
   inland: Set<Point>,
 ) -> List<Point> {
   claim limit == 3 or result.size <= limit
 
-  bounds = ring_bounds(trace)
-  Found { ring: first, was_hemmed_in, .. } = found
+  (first, was_hemmed_in) = run_out(search, limit, census)
   if first.size <= limit and not was_hemmed_in { return first }
 
   // A ring that grows into a narrow margin meets the grid's side at a point, and can lose neither
-  // edge there. One that's held to the patch's bounds lies flat along them, and may do better.
+  // edge there. One that's held to its own bounds lies flat along them, and may do better.
+  bounds = ring_bounds(ring)
   var tries: Polygons = [first]
   if was_hemmed_in and bounds != census.grid() {
-    tries.push(search(trace, limit, census, inland, bounds).ring)
+    (second, _) = run_out(Search(ring, bounds, census, inland), limit, census)
+    tries.push(second)
   }
 
-  tries.retain(ring => ring.size <= limit)
-  if tries.min_by(ring => census.needlessly_warned([ring])) is some(best) { return best }
+  tries.retain(each => each.size <= limit)
+  if tries.min_by(each => census.needlessly_warned([each])) is some(best) { return best }
   if limit > 3 { bounds.corners() } else { first }
 }
 
-type Found {
-  ring: List<Point>,
-  detailed: List<Point>,  // the ring as it was at twice the limit
-  was_hemmed_in: Bool,    // whether the search passed over a change, to stay within its room
+// The search's ring at the limit, and whether it was hemmed in. This frees the search's memory.
+fn run_out(take search: Search, limit: CornerLimit, census: Census) -> (List<Point>, Bool) {
+  search.reduce(limit, census)
+  (search.points(), search.was_hemmed_in)
 }
 
-fn search(
-  trace: [Point],
+// The search shuns joins, so on a smooth shore it may fill a bay where a join would cost less. This
+// starts again from the ring as it was at twice the limit, and returns the first that beats
+// `usual`.
+fn retry_with_cheaper_joins(
+  detailed: [Point],
+  usual: List<Point>,
   limit: CornerLimit,
   census: Census,
-  inland: Set<Point>,
-  room: Bounds,
-) -> Found {
-  var ring = Ring(trace, census, inland)
-  ring.reduce(2 * min(limit, trace.size), room, census)
-  detailed = ring.points()
-  ring.reduce(limit, room, census)
-  Found { ring: ring.points(), detailed, was_hemmed_in: ring.was_hemmed_in }
-}
+) -> List<Point>? {
+  claim if result is some(ring) { ring.size <= limit }
 
-// The outlines that the search passes through, from the limit down. It skips some of the sizes
-// above 64, where one corner matters little.
-pub fn stages(trace: [Point], limit: CornerLimit, census: Census) -> Polygons {
-  var found = Polygons()
-  for room in [census.grid(), ring_bounds(trace)] {
-    var ring = Ring(trace, census, Set(), price.fitted_area_weight), most = limit
-    while most >= 3 {
-      ring.reduce(most, room, census)
-      if ring.size > most { break }
-      found.push(ring.points())
-      most = ring.size - ring.size.ceil_div(64)
-    }
-
-    if not ring.was_hemmed_in { break }
+  if ring_area(usual) - ring_area(detailed) < price.retried_area { return none }
+  for weight in price.retried_join_weights {
+    (other, _) =
+      run_out(Search(detailed, census.grid(), census, join_weight: weight), limit, census)
+    if other.size <= limit and waste(other, census) < waste(usual, census) { return other }
   }
 
-  found
+  none
 }
 
-// A corner of the ring, with the edge that starts at it.
-type Corner {
-  point: Point,
-  previous: Int,
-  next: Int,
-  people_west: F64,  // Census.west_of the edge
-  is_inland: Bool,
-  version: Int = 0,  // This goes up whenever the changes proposed for the edge go out of date.
-}
-
-// Replaces the corner at `position` and the next one with `tip`.
-type Change { position: Int, version: Int, tip: Point, area: Int, cost: F64 }
-
-// Ties are broken by position, so the result doesn't depend on the heap's own order.
-fn is_cheaper(a: Change, b: Change) -> Bool {
-  if a.cost != b.cost { return a.cost < b.cost }
-  (tie_rank(a.position), a.tip.x, a.tip.y) < (tie_rank(b.position), b.tip.x, b.tip.y)
-}
-
-const section_corners = 512
-
-// A straight shore's notches all cost the same. Filled in order, they would lengthen one edge a
-// step at a time, and each step would price that whole edge again. So the sections of a long ring
-// take turns, in the order 0, 4, 2, 6, 1, 5, 3, 7, which joins edges of about the same length.
-fn tie_rank(position: Int) -> (Int, u64) {
-  (position % section_corners, u64(position / section_corners).reverse_bits())
-}
-
-type Ring {
-  corners: List<Corner>,  // Removed corners keep their places, and are unlinked.
-  size: Int,
-  start: Int = 0,  // the position of a corner that's still in the ring
-  edges: EdgeTree,
-  changes: Heap<Change> = Heap(),
-  reach: Bounds,
-  area_price: F64,
-  join_weight: F64,
-  was_hemmed_in: Bool = false,
-}
-
-fn Ring.new(
-  trace: [Point],
-  census: Census,
-  inland: Set<Point>,
-  area_weight: F64 = 1.0,
-  join_weight: F64 = price.join_weight,
-) -> Ring {
-  points = outward.open_pinches(trace)
-  size = points.size
-  edges = edges_of(points)
-  bounds = ring_bounds(points)
-  var ring = Ring {
-    corners: List.filled_by(size, i => Corner {
-      point: points[i],
-      previous: index_in(points, i - 1),
-      next: index_in(points, i + 1),
-      people_west: census.west_of(edges[i]),
-      is_inland: inland.has(trace[i]),
-    }),
-    size,
-    edges: EdgeTree(edges),
-    reach: reach_around(bounds),
-    join_weight,
-    area_price: area_weight * price.area_price(points, bounds, census),
-  }
-
-  for position in 0..size { ring.propose(position, census) }
-  ring
-}
-
-// Nearly parallel edges meet far away, so a corner may only go three of the patch's lengths beyond
-// it. With just one, a ring that has already grown can get stuck at five corners.
-fn reach_around(bounds: Bounds) -> Bounds {
-  margin = 3 * max(bounds.east - bounds.west, bounds.north - bounds.south)
-  Bounds {
-    west: bounds.west - margin,
-    south: bounds.south - margin,
-    east: bounds.east + margin,
-    north: bounds.north + margin,
-  }
-}
-
-fn Ring.reduce(edit self, limit: Int, room: Bounds, census: Census) {
-  while @size > 3 and @changes.pop(is_cheaper) is some(change) {
-    if not @is_current(change) { continue }
-
-    // Within the limit, only corners on a straight line still go.
-    if @size <= limit and change.area > 0 {
-      @changes.push(change, is_cheaper)
-      break
-    }
-
-    // A ring only grows, so what blocks a change now will go on blocking it.
-    if not @stays_simple(change) { continue }
-    if room.has(change.tip) { @apply(change, census) } else { @was_hemmed_in = true }
-  }
-}
-
-fn Ring.point(self, position: Int) -> Point { @corners[position].point }
-fn Ring.previous(self, position: Int) -> Int { @corners[position].previous }
-fn Ring.next(self, position: Int) -> Int { @corners[position].next }
-
-// The positions of the stretch whose middle edge starts at b.
-fn Ring.stretch_at(self, b: Int) -> (Int, Int, Int, Int) {
-  (@previous(b), b, @next(b), @next(@next(b)))
-}
-
-// Queues the changes that would remove the edge at a position, in place of any earlier ones.
-fn Ring.propose(edit self, position: Int, census: Census) {
-  @corners[position].version += 1
-  (a, b, c, d) = @stretch_at(position)
-  stretch = Stretch { a: @point(a), b: @point(b), c: @point(c), d: @point(d) }
-  place_weight = if @corners[b].is_inland { price.interior_weight } else { 1.0 }
-  for (candidate, weight) in [(stretch.bridge(), 1.0), (stretch.join(@reach), @join_weight)] {
-    tip = candidate else continue
-    area = stretch.added_area(tip) else panic("a proposed tip only adds ground")
-    people = census.west_of(Edge { from: stretch.a, to: tip })
-      + census.west_of(Edge { from: tip, to: stretch.d })
-      - (@corners[a].people_west + @corners[b].people_west + @corners[c].people_west)
-    cost = if area == 0 { 0.0 } else { place_weight * weight * (people + @area_price * F64(area)) }
-    @changes.push(Change { position, version: @corners[b].version, tip, area, cost }, is_cheaper)
-  }
-}
-
-fn Ring.is_current(self, change: Change) -> Bool {
-  change.version == @corners[change.position].version
-}
-
-fn Ring.stays_simple(self, change: Change) -> Bool {
-  (a, b, c, d) = @stretch_at(change.position)
-  (start, tip, end) = (@point(a), change.tip, @point(d))
-  not doubles_back(@point(@previous(a)), start, tip)
-    and not doubles_back(start, tip, end)
-    and not doubles_back(tip, end, @point(@next(d)))
-    and not @edges.meets(Edge { from: start, to: tip }, [@previous(a), a, b, c])
-    and not @edges.meets(Edge { from: tip, to: end }, [a, b, c, d])
-}
-
-fn Ring.apply(edit self, change: Change, census: Census) {
-  (a, b, c, d) = @stretch_at(change.position)
-  @corners[b].point = change.tip
-  @corners[b].is_inland = @corners[c].is_inland
-  @corners[b].next = d
-  @corners[d].previous = b
-  @corners[c].version += 1
-  @edges.set(c, none)
-  @size -= 1
-  @start = b
-
-  for position in [a, b] {
-    edge = Edge { from: @point(position), to: @point(@next(position)) }
-    @edges.set(position, edge)
-    @corners[position].people_west = census.west_of(edge)
-  }
-
-  for position in [@previous(a), a, b, d] { @propose(position, census) }
-}
-
-// The corners that are left, from the one furthest south, and then furthest west.
-fn Ring.points(self) -> List<Point> {
-  var points = List<Point>(), position = @start
-  for _ in 0..@size {
-    points.push(@point(position))
-    position = @next(position)
-  }
-
-  first = points.find_min_by(point => (point.y, point.x)) else panic("a ring has corners")
-  points[first..] + points[..first]
+// Area breaks ties, so that a bay is kept where nobody lives too.
+fn waste(ring: List<Point>, census: Census) -> (People, F64) {
+  (census.needlessly_warned([ring]), ring_area(ring))
 }

@@ -4,7 +4,7 @@ import ./geometry { ring_area }
 import ./legacy
 import ./people { People }
 import ./samples { block, drawn, model_count, scattered, settled }
-import ./simplify { bayed_outline }
+import ./simplify { simplified_ring }
 
 test "tightened polygons keep their corners and cells, and stay simple and on the grid" (
   seed: Int,
@@ -12,7 +12,7 @@ test "tightened polygons keep their corners and cells, and stay simple and on th
 ) {
   marks = scattered(seed, 8)
   census = Census(marks, settled(seed, marks))
-  loose = legacy.trace(marks).map(trace => bayed_outline(trace, 3 + Int(extra) % 10, census))
+  loose = legacy.trace(marks).map(trace => simplified_ring(trace, 3 + Int(extra) % 10, census))
   if loose.is_empty() { return }
 
   tight = tightened(loose, marks, census)
