@@ -9,7 +9,7 @@ import ./fit
 import ./frame { Frame }
 import ./geometry { Polygons, boundary }
 import ./land
-import ./lattice { Outline }
+import ./lattice { Leeway, Outline }
 import ./legacy
 import ./limits { Limits, corners_in, fits }
 import ./marks { Cell, Marks }
@@ -26,41 +26,25 @@ pub spec fn is_safe(outline: Outline, marks: Marks, frame: Frame, limits: Limits
     and frame.has_short_corners(outline, limits.decimals)
 }
 
-// A corner on the grid's edge is on it.
-pub spec fn is_on_grid(outline: Outline, marks: Marks) -> Bool {
-  every ring in outline.rings {
-    every point in ring { outline.lattice.is_on_grid(point, marks.columns, marks.rows) }
-  }
-}
-
-pub fn reaches_beyond_grid(outline: Outline, marks: Marks) -> Bool {
-  claim result == not is_on_grid(outline, marks)
-
-  outline.rings.any(
-    ring => ring.any(point => outline.lattice.is_beyond_grid(point, marks.columns, marks.rows))
-  )
-}
-
-pub spec fn is_near_grid(outline: Outline, marks: Marks) -> Bool {
+pub spec fn keeps_to_grid(outline: Outline, marks: Marks, leeway: Leeway) -> Bool {
   every ring in outline.rings {
     every point in ring {
-      outline.lattice.is_near_grid(point, marks.columns, marks.rows)
+      outline.lattice.keeps_to_grid(point, marks.columns, marks.rows, leeway)
     }
   }
 }
 
-// For the sake of short coordinates, a corner may be less than half a cell beyond the grid.
-pub spec fn keeps_to_grid(outline: Outline, marks: Marks, limits: Limits) -> Bool {
-  if limits.decimals is none { is_on_grid(outline, marks) } else { is_near_grid(outline, marks) }
+pub fn check_keeps_to_grid(outline: Outline, marks: Marks, leeway: Leeway) -> Bool {
+  claim result == keeps_to_grid(outline, marks, leeway)
+
+  outline.rings.all(ring => ring.all(point => {
+    outline.lattice.check_keeps_to_grid(point, marks.columns, marks.rows, leeway)
+  }))
 }
 
-fn strays_from_grid(outline: Outline, marks: Marks, limits: Limits) -> Bool {
-  claim result == not keeps_to_grid(outline, marks, limits)
-
-  if limits.decimals is none { return reaches_beyond_grid(outline, marks) }
-  outline.rings.any(
-    ring => ring.any(point => outline.lattice.is_far_from_grid(point, marks.columns, marks.rows))
-  )
+// A corner may only leave the grid for the sake of short coordinates.
+pub spec fn leeway_for(limits: Limits) -> Leeway {
+  if limits.decimals is none { :no_leeway } else { :under_half_a_cell }
 }
 
 spec fn count_of(outline: Outline, marks: Marks, population: [People]) -> Int {
@@ -79,7 +63,7 @@ pub spec fn passes(
   limits: Limits,
 ) -> Bool {
   is_safe(outline, marks, frame, limits)
-    and (method == :convex or keeps_to_grid(outline, marks, limits))
+    and (method == :convex or keeps_to_grid(outline, marks, leeway_for(limits)))
 }
 
 pub type Fault =
@@ -113,7 +97,8 @@ pub spec fn is_fair(
     }
     :failed(:leaves_out(cell)) =>
       marks.has(cell) and not cover.is_covered(outline.rings, outline.lattice, cell)
-    :failed(:beyond_grid) => method == :bayed and not keeps_to_grid(outline, marks, limits)
+    :failed(:beyond_grid) =>
+      method == :bayed and not keeps_to_grid(outline, marks, leeway_for(limits))
     :failed(:too_many_in_all) => limits.total is some(total) and corners_in(outline.rings) > total
     :failed(:too_many_polygons) => limits.polygons is some(most) and outline.rings.size > most
     :failed(:too_many_decimals) => not frame.has_short_corners(outline, limits.decimals)
@@ -138,7 +123,11 @@ fn judge(
     return :failed(:leaves_out(cell))
   }
 
-  if method == :bayed and strays_from_grid(outline, marks, limits) { return :failed(:beyond_grid) }
+  leeway: Leeway = if limits.decimals is none { :no_leeway } else { :under_half_a_cell }
+  if method == :bayed and not check_keeps_to_grid(outline, marks, leeway) {
+    return :failed(:beyond_grid)
+  }
+
   if not limits.has_corners_for(outline.rings) { return :failed(:too_many_in_all) }
   if not limits.has_room_for(outline.rings) { return :failed(:too_many_polygons) }
   if frame.has_long_corner(outline, limits.decimals) { return :failed(:too_many_decimals) }

@@ -45,28 +45,39 @@ fn Lattice.in_steps(self, distance: i128) -> Int {
   (F64(distance) / F64(@cell) * F64(cell_steps)).round().to_int() else panic("it's near the grid")
 }
 
-// A point on the grid's edge is on it.
-pub spec fn Lattice.is_on_grid(self, point: Point, columns: Side, rows: Side) -> Bool {
-  0 <= @spot(point).x <= columns * @cell and 0 <= @spot(point).y <= rows * @cell
+// How far beyond the grid a point may be. One on the grid's edge needs no leeway.
+pub type Leeway = no_leeway | under_half_a_cell
+
+pub spec fn Lattice.keeps_to_grid(
+  self,
+  point: Point,
+  columns: Side,
+  rows: Side,
+  leeway: Leeway,
+) -> Bool {
+  Spot { x, y } = @spot(point)
+  match leeway {
+    :no_leeway => 0 <= x <= columns * @cell and 0 <= y <= rows * @cell
+    :under_half_a_cell =>
+      -@cell < 2 * x < (2 * columns + 1) * @cell and -@cell < 2 * y < (2 * rows + 1) * @cell
+  }
 }
 
-pub fn Lattice.is_beyond_grid(self, point: Point, columns: Side, rows: Side) -> Bool {
-  claim result == not @is_on_grid(point, columns, rows)
-
-  not (0 <= @x_of(point) <= @cell * columns and 0 <= @y_of(point) <= @cell * rows)
-}
-
-// It's on the grid, or less than half a cell beyond it.
-pub spec fn Lattice.is_near_grid(self, point: Point, columns: Side, rows: Side) -> Bool {
-  -@cell < 2 * @spot(point).x < (2 * columns + 1) * @cell
-    and -@cell < 2 * @spot(point).y < (2 * rows + 1) * @cell
-}
-
-pub fn Lattice.is_far_from_grid(self, point: Point, columns: Side, rows: Side) -> Bool {
-  claim result == not @is_near_grid(point, columns, rows)
+pub fn Lattice.check_keeps_to_grid(
+  self,
+  point: Point,
+  columns: Side,
+  rows: Side,
+  leeway: Leeway,
+) -> Bool {
+  claim result == @keeps_to_grid(point, columns, rows, leeway)
 
   (x, y) = (@x_of(point), @y_of(point))
-  [-x, -y, x - @cell * columns, y - @cell * rows].any(beyond => 2 * beyond >= @cell)
+  beyond = max(max(-x, x - @cell * columns), max(-y, y - @cell * rows))
+  match leeway {
+    :no_leeway => beyond <= 0
+    :under_half_a_cell => 2 * beyond < @cell
+  }
 }
 
 // The first column or row n for which n * size is at least `distance`. It's `max_side` if no grid

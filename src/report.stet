@@ -1,6 +1,6 @@
 // Writes an advisory as GeoJSON for programs, and sums it up for people.
 import json
-import ./advisory { Advisory, Fault, Method, Verdict, Verdicts, reaches_beyond_grid }
+import ./advisory { Advisory, Fault, Method, Verdict, Verdicts, check_keeps_to_grid }
 import ./frame { Frame, spells }
 import ./geometry { Point }
 import ./lattice { Lattice, Outline }
@@ -27,6 +27,10 @@ fn fault_text(fault: Fault, frame: Frame) -> Text {
     // This counts as the file does, from 1 at the north-west.
     :leaves_out(cell) => "row {frame.rows - cell.row}, column {cell.column + 1} is left out"
   }
+}
+
+fn reaches_beyond_grid(advisory: Advisory) -> Bool {
+  not check_keeps_to_grid(advisory.outline, advisory.marks, :no_leeway)
 }
 
 // The text ends with a feature for each of the polygons, in order, and no others.
@@ -73,7 +77,7 @@ pub fn geojson(advisory: Advisory) -> Text {
     .text("published", method_name(advisory.method))
     .object("old", verdict_json(advisory.verdicts.convex, frame))
     .object("new", verdict_json(advisory.verdicts.bayed, frame))
-    .bool("reaches_beyond_grid", reaches_beyond_grid(outline, advisory.marks))
+    .bool("reaches_beyond_grid", reaches_beyond_grid(advisory))
     .finish()
 
   // The features are joined by hand, since a proof can't follow raw text through a json.Writer.
@@ -129,7 +133,7 @@ pub fn summary(advisory: Advisory) -> Text {
   corners = advisory.outline.rings.sum(ring => ring.size).with_noun("corner", "corners")
   var text = comparison(advisory.verdicts, advisory.frame)
   text.add("\nPublished the {method_name(advisory.method)} outline: {polygons}, {corners}")
-  if reaches_beyond_grid(advisory.outline, advisory.marks) {
+  if reaches_beyond_grid(advisory) {
     text.add("\nIt reaches beyond the grid, and anyone who lives there isn't counted")
   }
 

@@ -1,5 +1,5 @@
 import random
-import ./advisory { Advisory, reaches_beyond_grid }
+import ./advisory { Advisory, check_keeps_to_grid }
 import ./coasts { Settlement, broken_shore, coast }
 import ./drawings { advise, count_in }
 import ./frame { Measure }
@@ -94,7 +94,7 @@ test "from four corners up, the new outline passes exactly if it has room within
 
   // It only leaves the grid if it has to.
   if advisory.method == :bayed and has_short_margin(marks, frame, decimals, 0) {
-    expect not reaches_beyond_grid(advisory.outline, marks)
+    expect check_keeps_to_grid(advisory.outline, marks, :no_leeway)
   }
 }
 
@@ -120,7 +120,7 @@ test "a cropped grid with short sides has room, however many short coordinates i
   frame = frame_of(marks, "120.00000001", "14", "0.00833333")
   advisory = Advisory.draw(marks, frame, Limits(20, decimals: 8), List.filled(1500, 1))
   expect advisory.verdicts.bayed is :passed(_) and advisory.outline.lattice != steps
-  expect not reaches_beyond_grid(advisory.outline, marks)
+  expect check_keeps_to_grid(advisory.outline, marks, :no_leeway)
 }
 
 test "on broken shores, four decimals warn at most a tenth more people by either method" {

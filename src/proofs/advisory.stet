@@ -1,7 +1,7 @@
 part of advisory
 
 proof fn near_grid_warns_only_the_grid(outline: Outline, marks: Marks) {
-  require is_near_grid(outline, marks)
+  require keeps_to_grid(outline, marks, :under_half_a_cell)
   claim warns_only_the_grid(outline.rings, outline.lattice, marks)
 
   prove every ring in outline.rings {

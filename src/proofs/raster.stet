@@ -283,8 +283,8 @@ proof fn edge_seen_from_beyond(
   column: Int,
   row: Int,
 ) {
-  require lattice.is_near_grid(edge.from, columns, rows),
-    lattice.is_near_grid(edge.to, columns, rows)
+  require lattice.keeps_to_grid(edge.from, columns, rows, :under_half_a_cell),
+    lattice.keeps_to_grid(edge.to, columns, rows, :under_half_a_cell)
   require not (0 <= column < columns and 0 <= row < rows)
   claim not touches_centre_at(edge, lattice, column, row)
   claim crosses_ray_at(edge, lattice, column, row)
@@ -305,7 +305,10 @@ pub proof fn ring_covers_nothing_beyond(
   column: Int,
   row: Int,
 ) {
-  require every point in ring { lattice.is_near_grid(point, columns, rows) }
+  require every point in ring {
+    lattice.keeps_to_grid(point, columns, rows, :under_half_a_cell)
+  }
+
   require not (0 <= column < columns and 0 <= row < rows)
   claim not covers_centre_at(boundary(ring), lattice, column, row)
 
