@@ -11,7 +11,7 @@ import ./geometry { Polygons, boundary }
 import ./land
 import ./lattice { Leeway, Outline }
 import ./legacy
-import ./limits { Limits, corners_in, fits }
+import ./limits { Limits, corners_in, fits, is_each_within }
 import ./marks { Cell, Marks }
 import ./people { People }
 import ./raster
@@ -19,9 +19,7 @@ import ./shorten
 
 pub spec fn is_safe(outline: Outline, marks: Marks, frame: Frame, limits: Limits) -> Bool {
   cover.leaves_nobody_out(outline.rings, outline.lattice, marks)
-    and every ring in outline.rings {
-      crossing.never_crosses_itself(ring) and ring.size <= limits.corners
-    }
+    and every ring in outline.rings { crossing.is_simple(ring) and ring.size <= limits.corners }
     and fits(outline.rings, limits)
     and frame.has_short_corners(outline, limits.decimals)
 }
@@ -92,9 +90,7 @@ pub spec fn is_fair(
     :passed(count) => passes(method, outline, marks, frame, limits)
       and count.units == count_of(outline, marks, population)
     :failed(:too_many_corners) => any ring in outline.rings { ring.size > limits.corners }
-    :failed(:crosses_itself) => any ring in outline.rings {
-      not crossing.never_crosses_itself(ring)
-    }
+    :failed(:crosses_itself) => any ring in outline.rings { not crossing.is_simple(ring) }
     :failed(:leaves_out(cell)) =>
       marks.has(cell) and not cover.is_covered(outline.rings, outline.lattice, cell)
     :failed(:beyond_grid) =>
@@ -117,8 +113,11 @@ fn judge(
   claim (result is :passed(_)) == passes(method, outline, marks, frame, limits)
   claim is_fair(result, method, outline, marks, frame, limits, census.population)
 
-  if outline.rings.any(ring => ring.size > limits.corners) { return :failed(:too_many_corners) }
-  if not outline.rings.all(ring => crossing.is_simple(ring)) { return :failed(:crosses_itself) }
+  if not is_each_within(outline.rings, limits.corners) { return :failed(:too_many_corners) }
+  if not outline.rings.all(ring => crossing.check_is_simple(ring)) {
+    return :failed(:crosses_itself)
+  }
+
   if cover.first_left_out(outline.rings, marks, outline.lattice) is some(cell) {
     return :failed(:leaves_out(cell))
   }
@@ -129,8 +128,11 @@ fn judge(
   }
 
   if not limits.has_corners_for(outline.rings) { return :failed(:too_many_in_all) }
-  if not limits.has_room_for(outline.rings) { return :failed(:too_many_polygons) }
-  if frame.has_long_corner(outline, limits.decimals) { return :failed(:too_many_decimals) }
+  if not limits.has_polygons_for(outline.rings) { return :failed(:too_many_polygons) }
+  if not frame.check_has_short_corners(outline, limits.decimals) {
+    return :failed(:too_many_decimals)
+  }
+
   :passed(census.needlessly_warned(outline.rings, outline.lattice))
 }
 

@@ -5,6 +5,7 @@ import ./cover
 import ./cut
 import ./geometry { CornerLimit, Point, Polygons }
 import ./land { Land }
+import ./limits { is_each_within }
 import ./marks { Marks }
 import ./simplify { simplified_patch, simplified_ring }
 import ./tally { Tally }
@@ -37,7 +38,7 @@ pub fn draw(
 
   // The cuts were judged one at a time, and with spare polygons, so the outcome is judged again.
   with_cuts = cover.without_spares(keep_useful_cuts(drawings, marks, census), marks)
-  if fit(with_cuts, limit)
+  if is_each_within(with_cuts, limit)
       and census.needlessly_warned(with_cuts) < census.needlessly_warned(uncut) {
     with_cuts
   } else {
@@ -49,8 +50,6 @@ pub fn draw(
 data Drawing { whole: List<Point>, pieces: Polygons? }
 
 fn Drawing.polygons(self) -> Polygons { @pieces else [@whole] }
-
-fn fit(polygons: Polygons, limit: CornerLimit) -> Bool { polygons.all(ring => ring.size <= limit) }
 
 // The land's pieces, cut in the direction that warns fewer people.
 fn draw_pieces(land: Land, limit: CornerLimit, census: Census) -> Polygons? {
@@ -66,7 +65,7 @@ fn draw_pieces(land: Land, limit: CornerLimit, census: Census) -> Polygons? {
       .map(trace => simplified_ring(trace, limit, census, inland))
   })
 
-  ways.retain(pieces => fit(pieces, limit))
+  ways.retain(pieces => is_each_within(pieces, limit))
   ways.min_by(pieces => census.needlessly_warned(pieces))
 }
 

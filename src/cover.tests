@@ -64,7 +64,7 @@ fn model_holds(ring: [Point], column: Int, row: Int, cell: Int = cell_steps) -> 
 
 test "a cell passes exactly when the model holds it" (seed: Int) {
   var rng = random.new(seed), ring = wild_ring(edit rng)
-  while not crossing.is_simple(ring) { ring = wild_ring(edit rng) }
+  while not crossing.check_is_simple(ring) { ring = wild_ring(edit rng) }
   for index in 0..36 {
     marks = Marks { columns: 6, rows: 6, cells: List.filled_by(36, i => i == index) }
     expect (first_left_out([ring], marks) is none) == model_holds(ring, index % 6, index / 6)
@@ -75,7 +75,7 @@ test "on any lattice, a cell passes exactly when the model holds it" (seed: Int)
   var rng = random.new(seed)
   for _ in 0..20 {
     (ring, lattice) = wild_ring_on_lattice(edit rng)
-    if not crossing.is_simple(ring) { continue }
+    if not crossing.check_is_simple(ring) { continue }
     for index in 0..36 {
       marks = Marks { columns: 6, rows: 6, cells: List.filled_by(36, i => i == index) }
       expect (first_left_out([ring], marks, lattice) is none)

@@ -1,4 +1,4 @@
-// The check that a polygon doesn't cross or touch itself.
+// The check that a polygon is simple, which means that it doesn't cross or touch itself.
 part proofs/crossing
 
 import ./geometry { Edge, Point, doubles_back, edge_at, turn }
@@ -36,15 +36,15 @@ pub spec fn sides_stay_apart(ring: [Point], i: Int, j: Int) -> Bool {
   }
 }
 
-pub spec fn never_crosses_itself(ring: [Point]) -> Bool {
+pub spec fn is_simple(ring: [Point]) -> Bool {
   ring.size >= 3 and every j in 0..ring.size {
     every i in 0..j { sides_stay_apart(ring, i, j) }
   }
 }
 
 // This refuses no good polygon, since that could leave the agency with no advisory.
-pub fn is_simple(ring: [Point]) -> Bool {
-  claim result == never_crosses_itself(ring)
+pub fn check_is_simple(ring: [Point]) -> Bool {
+  claim result == is_simple(ring)
 
   if ring.size < 3 { return false }
   for j in 0..ring.size {

@@ -1,25 +1,34 @@
 import ./samples { in_cells }
 
 test "convex and bayed polygons are simple, even with a straight corner" {
-  expect is_simple(in_cells([(0, 0), (1, 0), (0, 1)]))
-  expect is_simple(in_cells([(0, 0), (4, 0), (4, 4), (2, 1), (0, 4)]))
-  expect is_simple(in_cells([(0, 0), (1, 0), (2, 0), (3, 0), (0, 1)]))
+  expect check_is_simple(in_cells([(0, 0), (1, 0), (0, 1)]))
+  expect check_is_simple(in_cells([(0, 0), (4, 0), (4, 4), (2, 1), (0, 4)]))
+  expect check_is_simple(in_cells([(0, 0), (1, 0), (2, 0), (3, 0), (0, 1)]))
 }
 
 test "a bow tie crosses itself" {
-  expect not is_simple(in_cells([(0, 0), (2, 2), (2, 0), (0, 2)]))
+  expect not check_is_simple(in_cells([(0, 0), (2, 2), (2, 0), (0, 2)]))
 }
 
 test "a corner mustn't touch a side or another corner" {
-  expect not is_simple(in_cells([(0, 0), (4, 0), (4, 4), (2, 0), (0, 4)]))
-  expect not is_simple(in_cells([(0, 0), (1, 0), (1, 1), (2, 1), (2, 2), (1, 2), (1, 1), (0, 1)]))
+  expect not check_is_simple(in_cells([(0, 0), (4, 0), (4, 4), (2, 0), (0, 4)]))
+  expect not check_is_simple(in_cells([
+    (0, 0),
+    (1, 0),
+    (1, 1),
+    (2, 1),
+    (2, 2),
+    (1, 2),
+    (1, 1),
+    (0, 1),
+  ]))
 }
 
 test "a polygon needs three different corners, and some area" {
-  expect not is_simple([])
-  expect not is_simple(in_cells([(0, 0), (1, 0)]))
-  expect not is_simple(in_cells([(0, 0), (1, 0), (2, 0)]))
-  expect not is_simple(in_cells([(0, 0), (1, 0), (1, 0), (0, 1)]))
+  expect not check_is_simple([])
+  expect not check_is_simple(in_cells([(0, 0), (1, 0)]))
+  expect not check_is_simple(in_cells([(0, 0), (1, 0), (2, 0)]))
+  expect not check_is_simple(in_cells([(0, 0), (1, 0), (1, 0), (0, 1)]))
 }
 
 // On a board of 3 by 3 points, edges can only meet at fractions whose denominators are at most 8.

@@ -20,7 +20,7 @@ pub fn draw(
   census: Census,
 ) -> Polygons {
   usual = bayed.draw(traces, lands, marks, limits.corners, census)
-  if limits.has_room_for(usual) { return usual }
+  if limits.check_fits(usual) { return usual }
 
   // Of two that warn as many people the first wins, so a patch is only cut if that warns fewer.
   detail = joining.detail(limits)
@@ -82,11 +82,11 @@ fn at_lower_limit(limits: Limits, draw_at: fn(CornerLimit) -> Polygons) -> Polyg
   if high <= low { return none }
 
   var best = draw_at(low)
-  if not limits.has_room_for(best) { return none }
+  if not limits.check_fits(best) { return none }
   while high - low > 1 {
     middle = min(2 * low, low + (high - low) / 2)
     outline = draw_at(middle)
-    if limits.has_room_for(outline) {
+    if limits.check_fits(outline) {
       best = outline
       low = middle
     } else {

@@ -162,7 +162,7 @@ pub spec fn Frame.is_near(self, side: Int, other: Int) -> Bool {
   100 * (side - other).abs() <= @cell_size
 }
 
-pub fn Frame.matches(self, other: Frame) -> Bool {
+pub fn Frame.check_has_cells_of(self, other: Frame) -> Bool {
   claim result == @has_cells_of(other)
 
   (west_gap, south_gap) = (@west - other.west, @south - other.south)
@@ -207,12 +207,12 @@ pub spec fn Frame.has_short_corners(self, outline: Outline, limit: DecimalLimit?
   }
 }
 
-pub fn Frame.has_long_corner(self, outline: Outline, limit: DecimalLimit?) -> Bool {
-  claim result == not @has_short_corners(outline, limit)
+pub fn Frame.check_has_short_corners(self, outline: Outline, limit: DecimalLimit?) -> Bool {
+  claim result == @has_short_corners(outline, limit)
 
-  unit = last_place(limit else return false)
-  outline.rings.any(ring => ring.any(point => {
+  unit = last_place(limit else return true)
+  outline.rings.all(ring => ring.all(point => {
     (east, north) = @measures_of(point, outline.lattice)
-    east % unit != 0 or north % unit != 0
+    east % unit == 0 and north % unit == 0
   }))
 }

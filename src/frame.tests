@@ -64,9 +64,9 @@ test "the furthest point on the coarsest grid can be located" {
 
 test "frames match if they differ only by rounding" {
   exact = frame("120", "0.0083333333333333")
-  expect exact.matches(frame("120.000000001", "0.008333333333"))
-  expect not exact.matches(frame("120.004", "0.0083333333333333"))
-  expect not exact.matches(frame("120", "0.00833"))
-  expect not exact.matches(Frame { ..exact, south: measure("14.004") })
-  expect not exact.matches(Frame { ..exact, rows: 999 })
+  expect exact.check_has_cells_of(frame("120.000000001", "0.008333333333"))
+  expect not exact.check_has_cells_of(frame("120.004", "0.0083333333333333"))
+  expect not exact.check_has_cells_of(frame("120", "0.00833"))
+  expect not exact.check_has_cells_of(Frame { ..exact, south: measure("14.004") })
+  expect not exact.check_has_cells_of(Frame { ..exact, rows: 999 })
 }

@@ -18,7 +18,7 @@ test "each rung is simple, on the grid, within the limit and holds its patch" (
     ladder = around(outward.open_pinches(cut.trace(patch)), limit, census)
     expect ladder[0].ring.size <= 4
     for at, rung in ladder {
-      expect rung.ring.size <= limit and crossing.is_simple(rung.ring)
+      expect rung.ring.size <= limit and crossing.check_is_simple(rung.ring)
       expect rung.ring.all(point => census.grid().has(point))
       expect cover.first_left_out([rung.ring], alone) is none
       if at > 0 {

@@ -74,11 +74,11 @@ pub fn fitted_outlines(traces: Polygons, limits: Limits) -> Polygons {
   claim has_fitted(result, traces, limits)
 
   usual = convex_outlines(traces, limits.corners)
-  if limits.has_room_for(usual) { return usual }
+  if limits.check_fits(usual) { return usual }
 
   var low = min(limits.corners, 4), high = limits.corners
   var best = convex_outlines(traces, low)
-  if not limits.has_room_for(best) {
+  if not limits.check_fits(best) {
     return [convex_outline(traces.flat_map(ring => ring), limits.for_one_polygon())]
   }
 
@@ -91,7 +91,7 @@ pub fn fitted_outlines(traces: Polygons, limits: Limits) -> Polygons {
 
     middle = low + (high - low) / 2
     polygons = convex_outlines(traces, middle)
-    if limits.has_room_for(polygons) {
+    if limits.check_fits(polygons) {
       best = polygons
       low = middle
     } else {

@@ -32,14 +32,23 @@ pub spec fn fits(outline: Polygons, limits: Limits) -> Bool {
     and (limits.polygons is not some(most) or outline.size <= most)
 }
 
+pub fn Limits.check_fits(self, outline: Polygons) -> Bool {
+  claim result == fits(outline, self)
+
+  @has_corners_for(outline) and @has_polygons_for(outline)
+}
+
 pub fn Limits.has_corners_for(self, outline: Polygons) -> Bool {
   @total is not some(total) or outline.sum(ring => ring.size) <= total
 }
 
-pub fn Limits.has_room_for(self, outline: Polygons) -> Bool {
-  claim result == fits(outline, self)
+pub fn Limits.has_polygons_for(self, outline: Polygons) -> Bool {
+  @polygons is not some(most) or outline.size <= most
+}
 
-  @has_corners_for(outline) and (@polygons is not some(most) or outline.size <= most)
+// The limit on each polygon's own corners is no part of whether an outline fits.
+pub fn is_each_within(outline: Polygons, limit: CornerLimit) -> Bool {
+  outline.all(ring => ring.size <= limit)
 }
 
 // The most corners that any one polygon can have.

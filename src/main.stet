@@ -88,7 +88,7 @@ fn run(options: Options) {
   (frame, marks) = read_grid(options.marks, text => ascii_grid.read_marks(text))
   (other_frame, population) =
     read_grid(options.population, text => ascii_grid.read_population(text))
-  if not frame.matches(other_frame) {
+  if not frame.check_has_cells_of(other_frame) {
     fail Failure.bad_input("the grids differ in their size, position or cell size")
   }
 

@@ -36,7 +36,7 @@ test "patches that are joined one by one make a simple ring on the grid that hol
   var whole = rings.first() else return
   for ring in rings[1..] {
     whole = join(whole, ring, census)
-    expect crossing.is_simple(whole) and whole.all(point => census.grid().has(point))
+    expect crossing.check_is_simple(whole) and whole.all(point => census.grid().has(point))
   }
 
   expect cover.first_left_out([whole], marks) is none

@@ -41,6 +41,6 @@ test "edges that are parallel or part ways can't be joined" {
 test "with their pinches opened, traces are simple and hold every marked cell" (seed: Int) {
   marks = scattered(seed, 14)
   rings = legacy.trace(marks).map(trace => open_pinches(trace))
-  expect rings.all(ring => crossing.is_simple(ring))
+  expect rings.all(ring => crossing.check_is_simple(ring))
   expect cover.first_left_out(rings, marks) is none
 }

@@ -40,7 +40,7 @@ fn model_outline(trace: [Point], limit: Int, census: Census, inland: Set<Point>)
     (_, next) = changes.first_where(((change, after)) => {
       (ring.size > limit or change.area == 0)
         and after.all(corner => census.grid().has(corner.point))
-        and crossing.is_simple(after.map(corner => corner.point))
+        and crossing.check_is_simple(after.map(corner => corner.point))
     }) else break
 
     ring = next

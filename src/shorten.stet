@@ -8,7 +8,7 @@ import ./geometry { Point, Polygons, ring_area, ring_bounds }
 import ./groups
 import ./land { Land }
 import ./lattice { Lattice, Outline, steps }
-import ./limits { DecimalLimit, Limits }
+import ./limits { DecimalLimit, Limits, is_each_within }
 import ./marked_ground { MarkedGround }
 import ./marks { Marks, grid_bounds }
 import ./mesh { Mesh, decimal_lattice }
@@ -34,7 +34,7 @@ pub fn convex(drawn: Polygons, frame: Frame, limit: DecimalLimit?) -> Outline {
 
   usual = Outline { rings: drawn }
   decimals = limit else return usual
-  if not frame.has_long_corner(usual, limit) { return usual }
+  if frame.check_has_short_corners(usual, limit) { return usual }
 
   var reach = grid_bounds(frame.columns, frame.rows)
   for ring in drawn { reach = reach.around(ring_bounds(ring)) }
@@ -57,7 +57,7 @@ pub fn bayed(
 
   usual = Outline { rings: drawn }
   decimals = limits.decimals else return usual
-  if not frame.has_long_corner(usual, decimals) { return usual }
+  if frame.check_has_short_corners(usual, decimals) { return usual }
 
   marked = ring_bounds(traces.flat_map(trace => trace))
   mesh = Mesh.for_marks(marked, frame, decimals) else return usual
@@ -91,7 +91,7 @@ fn fitted(
   loop {
     moved = source.filter_map(ring => on_mesh(ring, marks, mesh, census))
     rings = cover.without_spares(moved, marks, mesh.lattice)
-    if rings.any(ring => ring.size > limits.corners) { return none }
+    if not is_each_within(rings, limits.corners) { return none }
 
     excess = rings.sum(ring => ring.size) - (limits.total else return rings)
     if excess <= 0 { return rings }

@@ -68,7 +68,7 @@ test "a spiral is closed without crossing itself" {
     """
   limit = each(4..=22)
   ring = outline_of(picture, limit)
-  expect ring.size <= limit and crossing.is_simple(ring)
+  expect ring.size <= limit and crossing.check_is_simple(ring)
   expect cover.first_left_out([ring], drawn(picture)) is none
 }
 
@@ -89,7 +89,7 @@ fn expect_sound_outlines(marks: Marks, census: Census, limit: CornerLimit) {
 
 fn expect_sound(rings: Polygons, marks: Marks, limit: CornerLimit) {
   for ring in rings {
-    expect ring.size <= limit and crossing.is_simple(ring)
+    expect ring.size <= limit and crossing.check_is_simple(ring)
     expect ring.all(
       point => 0 <= point.x <= cell_steps * marks.columns
         and 0 <= point.y <= cell_steps * marks.rows

@@ -19,7 +19,7 @@ test "tightened polygons keep their corners and cells, and stay simple and on th
   expect tight.map(ring => ring.size) == loose.map(ring => ring.size)
   expect cover.first_left_out(tight, marks) is none
   for ring in tight {
-    expect crossing.is_simple(ring) and ring_area(ring) > 0.0
+    expect crossing.check_is_simple(ring) and ring_area(ring) > 0.0
     expect ring.all(point => census.grid().has(point))
   }
 }

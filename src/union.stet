@@ -33,7 +33,7 @@ pub fn do_meet(one: [Point], other: [Point]) -> Bool {
   edges_of(other).any(edge => tree.meets(edge, []))
 }
 
-// The same test as `crossing.is_simple`, which is proved but slow on a long ring.
+// The same test as `crossing.check_is_simple`, which is proved but slow on a long ring.
 fn is_simple(ring: [Point]) -> Bool {
   edges = edges_of(ring)
   tree = EdgeTree(edges)

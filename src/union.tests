@@ -29,7 +29,7 @@ test "rings that touch at one point have no simple boundary" {
 fn simple_ring(edit rng: random.Rng) -> List<Point> {
   loop {
     ring = wild_ring(edit rng)
-    if checked.is_simple(ring) and geometry.ring_area(ring) > 0.0 { return ring }
+    if checked.check_is_simple(ring) and geometry.ring_area(ring) > 0.0 { return ring }
   }
 }
 
@@ -44,7 +44,7 @@ test "the boundary of rings that meet is simple and holds them, and is seldom mi
     tried += 1
     boundary = outer_boundary(rings) else continue
     found += 1
-    expect checked.is_simple(boundary)
+    expect checked.check_is_simple(boundary)
     for edge in rings.flat_map(ring => edges_of(ring)) {
       expect model_covers(boundary, 2 * edge.from.x, 2 * edge.from.y)
       expect model_covers(boundary, edge.from.x + edge.to.x, edge.from.y + edge.to.y)
@@ -57,5 +57,5 @@ test "the boundary of rings that meet is simple and holds them, and is seldom mi
 test "the quick test for a simple ring agrees with the proved one" (seed: Int) {
   var rng = random.new(seed)
   ring = wild_ring(edit rng)
-  expect is_simple(ring) == checked.is_simple(ring)
+  expect is_simple(ring) == checked.check_is_simple(ring)
 }
