@@ -8,7 +8,6 @@ import ./crossing
 import ./fit
 import ./frame { Frame }
 import ./geometry { Polygons, boundary }
-import ./land
 import ./lattice { Leeway, Outline }
 import ./legacy
 import ./limits { Limits, corners_in, fits, is_each_within }
@@ -16,6 +15,7 @@ import ./marks { Cell, Marks }
 import ./people { People }
 import ./raster
 import ./shorten
+import ./survey { Survey }
 
 pub spec fn is_safe(outline: Outline, marks: Marks, frame: Frame, limits: Limits) -> Bool {
   cover.leaves_nobody_out(outline.rings, outline.lattice, marks)
@@ -222,14 +222,12 @@ pub fn Advisory.draw(
       and not passes(:bayed, drafts.bayed, marks, frame, limits)
   }
 
-  lands = land.around_large_interiors(marks, population)
-  census = Census(marks, population)
-  traces = legacy.trace(marks)
-  unshortened = legacy.fitted_outlines(traces, limits)
-  convex = shorten.convex(unshortened, frame, limits.decimals)
-  drawn = fit.draw(traces, lands, marks, limits, census)
-  bayed = shorten.bayed(drawn, traces, lands, marks, frame, limits, census)
-  Advisory.choose(Drafts { convex, bayed, unshortened }, marks, frame, limits, census)
+  survey = Survey(marks, population)
+  unshortened = legacy.fitted_outlines(survey.traces, limits)
+  convex = shorten.old_outline(unshortened, frame, limits.decimals)
+  drawn = fit.draw_to_fit(survey, survey.all_cuts, limits)
+  bayed = shorten.new_outline(drawn, survey, survey.all_cuts, frame, limits)
+  Advisory.choose(Drafts { convex, bayed, unshortened }, marks, frame, limits, survey.census)
 }
 
 fn Advisory.choose(

@@ -1,16 +1,14 @@
 // Runs the program's drawing for tests, either whole or up to one of the new outline's stages.
 import ./advisory { Advisory, Verdict }
-import ./bayed
-import ./census { Census }
+import ./patches
 import ./cover
 import ./fit
 import ./geometry { CornerLimit, Polygons }
-import ./land
-import ./legacy
 import ./limits { Limits }
 import ./marks { Marks }
 import ./people { People }
 import ./samples { drawn, frame_of, model_count, model_fits, peopled }
+import ./survey { Survey }
 
 // The advisory for a grid at the usual place on the map.
 pub fn advise(marks: Marks, population: [People], limits: Limits) -> Advisory {
@@ -25,20 +23,20 @@ pub fn count_in(verdict: Verdict) -> Int {
 
 // The new outline, before it's made to fit.
 pub fn usual_outline(marks: Marks, population: [People], limit: CornerLimit) -> Polygons {
-  lands = land.around_large_interiors(marks, population)
-  bayed.draw(legacy.trace(marks), lands, marks, limit, Census(marks, population))
+  survey = Survey(marks, population)
+  patches.draw_each(survey, survey.all_cuts, limit)
 }
 
 // The new outline once it fits, before the checks and the fallback.
-pub fn new_outline(marks: Marks, population: [People], limits: Limits) -> Polygons {
-  lands = land.around_large_interiors(marks, population)
-  fit.draw(legacy.trace(marks), lands, marks, limits, Census(marks, population))
+pub fn fitted_outline(marks: Marks, population: [People], limits: Limits) -> Polygons {
+  survey = Survey(marks, population)
+  fit.draw_to_fit(survey, survey.all_cuts, limits)
 }
 
 // The new outline's number of polygons, and its count. Each marked cell has one person.
 pub fn outcome(picture: Str, limits: Limits) -> (Int, People) {
   (marks, population) = (drawn(picture), peopled(picture, 1))
-  outline = new_outline(marks, population, limits)
+  outline = fitted_outline(marks, population, limits)
   expect cover.first_left_out(outline, marks) is none and model_fits(outline, limits)
   (outline.size, model_count(outline, marks, population))
 }

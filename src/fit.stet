@@ -1,42 +1,29 @@
-// Makes the new outline fit the limits on the whole advisory.
-import ./bayed
-import ./census { Census }
+// The new outline's second stage, which makes it fit the limits on the whole advisory.
+import ./groups { Group }
+import ./patches
+import ./census
 import ./cover
 import ./geometry { CornerLimit, Polygons, hull }
 import ./joining
-import ./land { Land }
+import ./land { Cuts, Land }
 import ./limits { Limits }
-import ./marks { Marks }
 import ./people { People }
 import ./simplify { simplified_ring }
+import ./survey { Survey }
 import ./tighten
 
 // The new outline, which is the usual one if that fits.
-pub fn draw(
-  traces: Polygons,
-  lands: [Land],
-  marks: Marks,
-  limits: Limits,
-  census: Census,
-) -> Polygons {
-  usual = bayed.draw(traces, lands, marks, limits.corners, census)
+pub fn draw_to_fit(survey: Survey, cuts: Cuts, limits: Limits) -> Polygons {
+  Survey { marks, census, traces, .. } = survey
+  usual = patches.draw_each(survey, cuts, limits.corners)
   if limits.check_fits(usual) { return usual }
 
   // Of two that warn as many people the first wins, so a patch is only cut if that warns fewer.
-  detail = joining.detail(limits)
-  whole = joining.fitted(bayed.draw(traces, [], marks, detail, census), limits, census)
+  whole = draw_joined(survey, :no_cuts, limits)
   var tries: List<Polygons?> = [whole]
-  warned = census.needlessly_warned(whole else [])
-  cuts = lands.map(land => Land {
-    ..land,
-    holes: if is_worth_cutting(land, warned, marks, limits, census) { land.holes } else { [] },
-  })
-
-  if cuts.any(land => not land.holes.is_empty()) {
-    tries.push(joining.fitted(bayed.draw(traces, cuts, marks, detail, census), limits, census))
-  }
-
-  tries.push(at_lower_limit(limits, corners => bayed.draw(traces, lands, marks, corners, census)))
+  worthwhile = worthwhile_cuts(survey, cuts, census.needlessly_warned(whole else []), limits)
+  if worthwhile is not :no_cuts { tries.push(draw_joined(survey, worthwhile, limits)) }
+  tries.push(at_lower_limit(limits, corners => patches.draw_each(survey, cuts, corners)))
 
   // From four corners up this always passes, so it's the last resort.
   limit = limits.for_one_polygon()
@@ -55,25 +42,33 @@ pub fn draw(
   cover.without_spares(if is_better { tight } else { best }, marks)
 }
 
+fn draw_joined(survey: Survey, cuts: Cuts, limits: Limits) -> Polygons? {
+  detailed = patches.draw_each(survey, cuts, joining.detail(limits))
+  joining.join_and_share(detailed, limits, survey.census)
+}
+
 // Each interior takes a polygon to keep out. Those that are too small to spare a fiftieth of the
 // people warned, even with all the polygons that there's room for, aren't worth a second search.
-fn is_worth_cutting(
-  land: Land,
-  warned: People,
-  marks: Marks,
-  limits: Limits,
-  census: Census,
-) -> Bool {
-  land.holes.any(hole => {
-    var people: People = 0
-    for span in hole {
-      for column in span.start..span.end {
-        people += census.unmarked_in(span.row * marks.columns + column)
-      }
-    }
-
-    people.units >= warned.units / 50 / limits.polygon_room()
+fn worthwhile_cuts(survey: Survey, cuts: Cuts, warned: People, limits: Limits) -> Cuts {
+  :at_holes_of(lands) = cuts else return :no_cuts
+  least = warned.units / 50 / limits.polygon_room()
+  kept = lands.map(land => {
+    is_worth_it = land.holes.any(hole => people_in(hole, survey).units >= least)
+    Land { ..land, holes: if is_worth_it { land.holes } else { [] } }
   })
+
+  if kept.all(land => land.holes.is_empty()) { :no_cuts } else { :at_holes_of(kept) }
+}
+
+fn people_in(hole: Group, survey: Survey) -> People {
+  var people: People = 0
+  for span in hole {
+    for column in span.start..span.end {
+      people += survey.census.unmarked_in(span.row * survey.marks.columns + column)
+    }
+  }
+
+  people
 }
 
 // The usual outline at a lower limit that fits, where the next one up doesn't.

@@ -1,6 +1,8 @@
 import random
+import ./census { Census }
 import ./coasts { broken_shore }
-import ./drawings { advise, count_in, new_outline, outcome, usual_outline }
+import ./drawings { advise, count_in, fitted_outline, outcome, usual_outline }
+import ./marks { Marks }
 import ./samples { model_count, model_fits, scattered, settled, tight_limits, walled }
 
 test "any marks get an advisory that fits, and from four corners up the new outline passes" (
@@ -21,7 +23,7 @@ test "a new outline that fits is unchanged, even with no room to spare" (seed: I
   (population, corners) = (settled(seed, marks), tight_limits(seed).corners)
   usual = usual_outline(marks, population, corners)
   limits = Limits(corners, max(usual.sum(ring => ring.size), 4), max(usual.size, 1))
-  expect new_outline(marks, population, limits) == usual
+  expect fitted_outline(marks, population, limits) == usual
 }
 
 test "a fitted outline of a broken shore warns no more than at the highest --corners that fits" {
@@ -32,7 +34,7 @@ test "a fitted outline of a broken shore warns no more than at the highest --cor
     for limit in reverse 4..=limits.corners {
       usual = usual_outline(marks, population, limit)
       if not model_fits(usual, limits) { continue }
-      expect census.needlessly_warned(new_outline(marks, population, limits))
+      expect census.needlessly_warned(fitted_outline(marks, population, limits))
         <= census.needlessly_warned(usual)
       break
     }
@@ -88,7 +90,7 @@ test "specks are gathered into their storms, and the ground between those is kep
     List.filled_by(3600, i => is_in_storm[i] and i % 2 == 0 and i / 60 % 2 == 0 and rng.chance(0.5))
   marks = Marks { columns: 60, rows: 60, cells }
   population = is_in_storm.map(is_in => People.units(if is_in { 1 } else { 1_000_000 }))
-  outline = new_outline(marks, population, Limits(4, total: 16))
+  outline = fitted_outline(marks, population, Limits(4, total: 16))
   expect outline.size == 4 and model_count(outline, marks, population) < 1000
   expect cover.first_left_out(outline, marks) is none
 }
@@ -101,7 +103,7 @@ test "a large island among many specks keeps its interior out" {
 
   marks = Marks { columns: 80, rows: 40, cells }
   population = List.filled_by(3200, i => People.units(if i % 80 < 40 { 1000 } else { 1 }))
-  expect model_count(new_outline(marks, population, Limits(8, total: 20)), marks, population) < 2
+  expect model_count(fitted_outline(marks, population, Limits(8, total: 20)), marks, population) < 2
 }
 
 // The gaps have 0, 60, 500, 4, 6, 200 and 3,000 people in each row, and crowds live all around.
@@ -114,5 +116,6 @@ test "a join isn't chosen just because it would leave room for triangles" {
   people = List.filled_by(288, i => if 2 <= i / 48 < 4 { row[i % 48] } else { 200 })
   marks = Marks { columns: 48, rows: 6, cells: people.map(count => count == 50) }
   population = people.map(count => People.units(1000 * count))
-  expect model_count(new_outline(marks, population, Limits(4, total: 16)), marks, population) == 140
+  expect model_count(fitted_outline(marks, population, Limits(4, total: 16)), marks, population)
+    == 140
 }

@@ -17,7 +17,7 @@ const few_parts = 16
 pub fn detail(limits: Limits) -> CornerLimit { max(limits.for_one_polygon(), 64) }
 
 // Returns polygons that hold the rings and keep the limits. From four corners up there are some.
-pub fn fitted(given: Polygons, limits: Limits, census: Census) -> Polygons? {
+pub fn join_and_share(given: Polygons, limits: Limits, census: Census) -> Polygons? {
   rings = gathered(given, limits, census)
   var stage = Stage {
     limits,

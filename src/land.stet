@@ -7,10 +7,12 @@ import ./people { People }
 // within those. So any hole that it has is a large interior.
 pub data Land { cells: Group, holes: List<Group> }
 
-// Returns all the grid's land, or none of it if there's no large interior to keep out.
-pub fn around_large_interiors(marks: Marks, population: [People]) -> List<Land> {
+// Where a drawing may cut. The list has all of the grid's land, including any that has no holes.
+pub type Cuts = no_cuts | at_holes_of(List<Land>)
+
+pub fn cuts_for_large_interiors(marks: Marks, population: [People]) -> Cuts {
   interiors = groups.interiors(marks)
-  if interiors.is_empty() { return [] }
+  if interiors.is_empty() { return :no_cuts }
 
   // The cell just west of an interior's first span is in the patch that directly surrounds it.
   by_start = Map.of_pairs(
@@ -29,9 +31,10 @@ pub fn around_large_interiors(marks: Marks, population: [People]) -> List<Land> 
     }
   }
 
-  if large.is_empty() { return [] }
-  groups.patches(filled)
+  if large.is_empty() { return :no_cuts }
+  lands = groups.patches(filled)
     .map(cells => Land { cells, holes: cells.filter_map(span => large.get((span.row, span.end))) })
+  :at_holes_of(lands)
 }
 
 fn is_large(interior: People, at_risk: People) -> Bool {

@@ -5,8 +5,9 @@ import ./samples {
 
 // For each land, its number of cells and whether it has holes.
 fn land_in(picture: Str, at_risk: People) -> List<(Int, Bool)> {
-  around_large_interiors(drawn(picture), peopled(picture, at_risk))
-    .map(land => (land.cells.sum(span => span.end - span.start), land.holes.size > 0))
+  cuts = cuts_for_large_interiors(drawn(picture), peopled(picture, at_risk))
+  :at_holes_of(lands) = cuts else return []
+  lands.map(land => (land.cells.sum(span => span.end - span.start), land.holes.size > 0))
 }
 
 test "an interior is large from exactly a tenth of its patch's people" {
@@ -41,9 +42,9 @@ test "the land is the marks and the interiors that a slow model doesn't find lar
   marks = each(scattered(seed, 12), walled(seed, 16))
   population = settled(seed, marks)
   large = model_large_interiors(marks, population)
-  lands = around_large_interiors(marks, population)
+  cuts = cuts_for_large_interiors(marks, population)
   if large.is_empty() {
-    expect lands.is_empty()
+    expect cuts == :no_cuts
     return
   }
 
@@ -52,6 +53,7 @@ test "the land is the marks and the interiors that a slow model doesn't find lar
     for index in interior { filled.cells[index] = true }
   }
 
+  :at_holes_of(lands) = cuts else panic("a large interior was missed")
   expect lands.map(land => indexes_of(land.cells, marks)) == model_groups(filled, true)
   for land in lands {
     var alone = Marks { ..marks, cells: List.filled(marks.cells.size, false) }

@@ -10,12 +10,18 @@ pub port Legacy {
 
 // The polygons are the C module's own answers, for the patches that it traced in these marks.
 pub spec fn has_drawn(polygons: Polygons, marks: Marks, limits: Limits) -> Bool {
-  any Legacy.trace(cells, columns, rows, cell_size) returned traces {
+  any traces: Polygons {
+    has_traced(traces, marks) and has_fitted(polygons, traces, limits)
+  }
+}
+
+pub spec fn has_traced(traces: Polygons, marks: Marks) -> Bool {
+  any Legacy.trace(cells, columns, rows, cell_size) returned answer {
     cells == marks.cells
       and columns == marks.columns
       and rows == marks.rows
       and cell_size == cell_steps
-      and has_fitted(polygons, traces, limits)
+      and answer == traces
   }
 }
 

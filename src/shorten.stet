@@ -1,12 +1,12 @@
 // Moves an outline's corners to coordinates with few decimals. An outline is returned as it was
 // drawn if it needs no change, or if none is found. In that case it goes on to fail the check.
-import ./census { Census }
+import ./census
 import ./cover
 import ./fit
 import ./frame { Frame, last_place }
 import ./geometry { Point, Polygons, ring_area, ring_bounds }
 import ./groups
-import ./land { Land }
+import ./land { Cuts }
 import ./lattice { Lattice, Outline, steps }
 import ./limits { DecimalLimit, Limits, is_each_within }
 import ./marked_ground { MarkedGround }
@@ -15,6 +15,7 @@ import ./mesh { Mesh, decimal_lattice }
 import ./raster { Span }
 import ./simplify { simplified_ring }
 import ./snap
+import ./survey { Survey }
 import ./wrap
 
 pub spec fn is_unchanged_if_short(
@@ -27,9 +28,8 @@ pub spec fn is_unchanged_if_short(
     or outline == Outline { rings: drawn }
 }
 
-// The old outline. Each polygon is wrapped in a convex one with no more corners, which may go
-// beyond the grid.
-pub fn convex(drawn: Polygons, frame: Frame, limit: DecimalLimit?) -> Outline {
+// Each polygon is wrapped in a convex one with no more corners, which may go beyond the grid.
+pub fn old_outline(drawn: Polygons, frame: Frame, limit: DecimalLimit?) -> Outline {
   claim is_unchanged_if_short(result, drawn, frame, limit)
 
   usual = Outline { rings: drawn }
@@ -42,16 +42,14 @@ pub fn convex(drawn: Polygons, frame: Frame, limit: DecimalLimit?) -> Outline {
   Outline { rings: drawn.map(ring => wrap.wrapped(ring, lattice)), lattice }
 }
 
-// The new outline, which stays within half a cell of the grid. `drawn` is what `fit.draw` made of
-// the traces and lands.
-pub fn bayed(
+// The new outline's last stage, after which it's within half a cell of the grid. `drawn` is what
+// `fit.draw_to_fit` made of the same survey and cuts.
+pub fn new_outline(
   drawn: Polygons,
-  traces: Polygons,
-  lands: [Land],
-  marks: Marks,
+  survey: Survey,
+  cuts: Cuts,
   frame: Frame,
   limits: Limits,
-  census: Census,
 ) -> Outline {
   claim is_unchanged_if_short(result, drawn, frame, limits.decimals)
 
@@ -59,51 +57,51 @@ pub fn bayed(
   decimals = limits.decimals else return usual
   if frame.check_has_short_corners(usual, decimals) { return usual }
 
-  marked = ring_bounds(traces.flat_map(trace => trace))
+  marked = ring_bounds(survey.traces.flat_map(trace => trace))
   mesh = Mesh.for_marks(marked, frame, decimals) else return usual
   var tries = List<Polygons?>()
 
   // The pieces of a cut patch grow into its interior, so whether the cuts pay is judged again.
   // Of two that warn as many people, the first wins.
-  if not lands.is_empty() {
-    whole = fit.draw(traces, [], marks, limits, census)
-    tries.push(fitted(whole, traces, [], marks, limits, mesh, census))
+  if cuts is not :no_cuts {
+    whole = fit.draw_to_fit(survey, :no_cuts, limits)
+    tries.push(move_outline(whole, survey, :no_cuts, limits, mesh))
   }
 
-  tries.push(fitted(drawn, traces, lands, marks, limits, mesh, census))
+  tries.push(move_outline(drawn, survey, cuts, limits, mesh))
   found = tries.filter_map(rings => rings)
-  best = found.min_by(rings => census.needlessly_warned(rings, mesh.lattice)) else return usual
+  best =
+    found.min_by(rings => survey.census.needlessly_warned(rings, mesh.lattice)) else return usual
   Outline { rings: best, lattice: mesh.lattice }
 }
 
 // The polygons on the mesh, within the limits. If triangles gain more corners than there's room
 // for, the outline is drawn again with that many to spare.
-fn fitted(
+fn move_outline(
   drawn: Polygons,
-  traces: Polygons,
-  lands: [Land],
-  marks: Marks,
+  survey: Survey,
+  cuts: Cuts,
   limits: Limits,
   mesh: Mesh,
-  census: Census,
 ) -> Polygons? {
   var source = copy drawn, room = drawn.sum(ring => ring.size)
   loop {
-    moved = source.filter_map(ring => on_mesh(ring, marks, mesh, census))
-    rings = cover.without_spares(moved, marks, mesh.lattice)
+    moved = source.filter_map(ring => move_polygon(ring, survey, mesh))
+    rings = cover.without_spares(moved, survey.marks, mesh.lattice)
     if not is_each_within(rings, limits.corners) { return none }
 
     excess = rings.sum(ring => ring.size) - (limits.total else return rings)
     if excess <= 0 { return rings }
     if room <= 4 { return none }
     room = max(room - excess, 4)
-    source = fit.draw(traces, lands, marks, Limits { ..limits, total: room }, census)
+    source = fit.draw_to_fit(survey, cuts, Limits { ..limits, total: room })
   }
 }
 
 // A polygon on the mesh that holds all the marked cells that the drawn one does, or none if that
 // holds none. Only a triangle may gain a corner.
-fn on_mesh(drawn: [Point], marks: Marks, mesh: Mesh, census: Census) -> List<Point>? {
+fn move_polygon(drawn: [Point], survey: Survey, mesh: Mesh) -> List<Point>? {
+  Survey { marks, census, .. } = survey
   held = held_marks(drawn, steps, marks)
   var extent = (try held.first()).bounds()
   for span in held { extent = extent.around(span.bounds()) }

@@ -1,5 +1,6 @@
 import random
 import ./advisory { Advisory, check_keeps_to_grid }
+import ./census { Census }
 import ./coasts { Settlement, broken_shore, coast }
 import ./drawings { advise, count_in }
 import ./frame { Measure }
@@ -31,7 +32,7 @@ test "a shortened old outline passes, and its polygons stay convex with no more 
   expect Advisory.draw(marks, frame, limits, settled(seed, marks)).verdicts.convex is :passed(_)
 
   usual = legacy.fitted_outlines(legacy.trace(marks), limits)
-  short = convex(usual, frame, limits.decimals).rings
+  short = old_outline(usual, frame, limits.decimals).rings
   expect short.size == usual.size
   for i, ring in short {
     expect ring.size <= usual[i].size
@@ -150,9 +151,9 @@ test "large bays stay out of a shortened outline, even if nobody lives in them" 
   for seed in 0..6 {
     island = coast(seed, 1, settlement)
     (marks, limits) = (island.marks, Limits(20, decimals: decimals))
-    (traces, census) = (legacy.trace(marks), Census(marks, island.population))
-    usual = fit.draw(traces, [], marks, limits, census)
-    short = bayed(usual, traces, [], marks, frame_of(marks), limits, census)
+    survey = Survey(marks, island.population)
+    usual = fit.draw_to_fit(survey, :no_cuts, limits)
+    short = new_outline(usual, survey, :no_cuts, frame_of(marks), limits)
     bay = Set.of(island.bays[0])
     in_bay = Census(marks, List.filled_by(marks.cells.size, i => People.units(Int(bay.has(i)))))
     expect short.lattice != steps
@@ -247,7 +248,7 @@ test "no old polygon gains more ground than a border that's two last places wide
   (frame, limits) = (wild_frame(seed, marks), Limits(each(3, 4, 5, 12)))
   usual = legacy.fitted_outlines(legacy.trace(marks), limits)
   for decimals in 0..=8 {
-    short = convex(usual, frame, decimals)
+    short = old_outline(usual, frame, decimals)
 
     // Corners needn't move to the very nearest short coordinates, if those are tiny beside a cell.
     border = 2.0 * max(10.0.powi(22 - decimals) / F64(frame.cell_size), 0.001)
@@ -292,13 +293,13 @@ fn scattered_villages(seed: Int) -> Marks {
 
 test "joined villages gain no more than a narrow border, whoever lives between them" (seed: Int) {
   marks = scattered_villages(seed)
-  census = Census(marks, List.filled(marks.cells.size, People.units(each(0, 10_000))))
-  (traces, limits) = (legacy.trace(marks), Limits(12 + seed.floor_mod(29), polygons: 1))
-  usual = fit.draw(traces, [], marks, limits, census)
+  survey = Survey(marks, List.filled(marks.cells.size, People.units(each(0, 10_000))))
+  limits = Limits(12 + seed.floor_mod(29), polygons: 1)
+  usual = fit.draw_to_fit(survey, :no_cuts, limits)
   (area, length) = measured(usual[0], steps)
   for decimals in 4..=8 {
     frame = frame_of(marks, "120", "14")
-    short = bayed(usual, traces, [], marks, frame, Limits { ..limits, decimals }, census)
+    short = new_outline(usual, survey, :no_cuts, frame, Limits { ..limits, decimals })
     border = if decimals == 4 { 0.25 } else { 0.05 }
     expect measured(short.rings[0], short.lattice).0 <= area + border * length
   }

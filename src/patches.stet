@@ -1,26 +1,22 @@
-// The new method's whole outline. Each patch is drawn as one polygon, or as several if that keeps
+// The new outline's first stage. Each patch is drawn as one polygon, or as several if that keeps
 // the people of a large interior out.
 import ./census { Census }
 import ./cover
 import ./cut
 import ./geometry { CornerLimit, Point, Polygons }
-import ./land { Land }
+import ./land { Cuts, Land }
 import ./limits { is_each_within }
 import ./marks { Marks }
 import ./simplify { simplified_patch, simplified_ring }
+import ./survey { Survey }
 import ./tally { Tally }
 
-// `traces` are the C module's, and `lands` is empty if there's no large interior.
-pub fn draw(
-  traces: Polygons,
-  lands: [Land],
-  marks: Marks,
-  limit: CornerLimit,
-  census: Census,
-) -> Polygons {
+// The usual outline, which takes no account of the limits on the whole advisory.
+pub fn draw_each(survey: Survey, cuts: Cuts, limit: CornerLimit) -> Polygons {
+  Survey { marks, census, traces, .. } = survey
   wholes = traces.map(trace => simplified_patch(trace, limit, census))
   uncut = cover.without_spares(wholes, marks)
-  if lands.is_empty() { return uncut }
+  :at_holes_of(lands) = cuts else return uncut
 
   // A trace starts at its patch's first cell. Land within an interior has none yet.
   by_start = Map.of_pairs(List.filled_by(traces.size, i => (traces[i][0], i)))

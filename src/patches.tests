@@ -1,6 +1,5 @@
 import ./drawings { advise, outcome, usual_outline }
 import ./groups
-import ./legacy
 import ./limits { Limits }
 import ./people { People }
 import ./samples {
@@ -53,7 +52,7 @@ test "cuts pass the checks, take a polygon for each large interior at most, and 
 
   large = model_large_interiors(marks, population).size
   expect outline.size <= groups.patches(marks).size + large
-  uncut = draw(legacy.trace(marks), [], marks, limit, Census(marks, population))
+  uncut = draw_each(Survey(marks, population), :no_cuts, limit)
   expect outline == uncut or (large > 0 and count < model_count(uncut, marks, population))
 }
 
