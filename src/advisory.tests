@@ -1,8 +1,9 @@
+import ./checks { Fault }
 import ./drawings { advise }
-import ./geometry { Bounds, Point }
+import ./geometry { Bounds, Point, Polygons }
 import ./lattice { Lattice }
 import ./legacy { Legacy }
-import ./marks { grid_bounds }
+import ./marks { Cell, grid_bounds }
 import ./samples {
   drawn, frame_of, in_cells, model_count, model_covers_centre, scattered, settled, strip,
 }

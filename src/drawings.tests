@@ -1,5 +1,6 @@
 // Runs the program's drawing for tests, either whole or up to one of the new outline's stages.
-import ./advisory { Advisory, Verdict }
+import ./advisory { Advisory }
+import ./checks { Verdict }
 import ./patches
 import ./cover
 import ./fit

@@ -4,8 +4,9 @@
 import cli
 import io
 import system
-import ./advisory { Advisory, has_old_outline }
+import ./advisory { Advisory }
 import ./ascii_grid { GridError }
+import ./drafts { has_old_outline }
 import ./frame { Frame }
 import ./geometry { CornerLimit }
 import ./limits { DecimalLimit, Limits, PolygonLimit, TotalLimit }

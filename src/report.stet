@@ -1,6 +1,7 @@
 // Writes an advisory as GeoJSON for programs, and sums it up for people.
 import json
-import ./advisory { Advisory, Fault, Method, Verdict, Verdicts, check_keeps_to_grid }
+import ./advisory { Advisory, Verdicts }
+import ./checks { Fault, Method, Verdict, check_keeps_to_grid }
 import ./frame { Frame, spells }
 import ./geometry { Point }
 import ./lattice { Lattice, Outline }

@@ -1,6 +1,7 @@
 import random
-import ./advisory { Advisory, check_keeps_to_grid }
+import ./advisory { Advisory }
 import ./census { Census }
+import ./checks { check_keeps_to_grid }
 import ./coasts { Settlement, broken_shore, coast }
 import ./drawings { advise, count_in }
 import ./frame { Measure }
