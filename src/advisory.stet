@@ -90,7 +90,11 @@ pub fn Advisory.draw(
   }
 
   survey = Survey(marks, population)
-  Advisory.choose(Drafts.draw(survey, frame, limits), marks, frame, limits, survey.census)
+  drafts = Drafts.draw(survey, frame, limits)
+
+  // Without this step, the claims above take a long search.
+  prove has_old_outline(drafts, marks, frame, limits)
+  Advisory.choose(drafts, marks, frame, limits, survey.census)
 }
 
 fn Advisory.choose(
