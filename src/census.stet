@@ -115,6 +115,7 @@ fn Census.warned_ranges(self, polygons: Polygons, lattice: Lattice) -> List<(Int
 
   var ranges = List<(Int, Int)>()
   for at, ring in polygons {
+    // The ranges have just the cells that the polygons so far warn.
     invariant every i in 0..@marks.cells.size {
       is_in(ranges, i) == is_warned(polygons[..at], lattice, cell_at(@marks, i))
     }

@@ -1,12 +1,12 @@
 // Runs the program's drawing for tests, either whole or up to one of the new outline's stages.
 import ./advisory { Advisory }
 import ./checks { Verdict }
-import ./patches
 import ./cover
 import ./fit
 import ./geometry { CornerLimit, Polygons }
 import ./limits { Limits }
 import ./marks { Marks }
+import ./patches
 import ./people { People }
 import ./samples { drawn, frame_of, model_count, model_fits, peopled }
 import ./survey { Survey }

@@ -1,12 +1,11 @@
 // The new outline's second stage, which makes it fit the limits on the whole advisory.
-import ./groups { Group }
-import ./patches
-import ./census
 import ./cover
 import ./geometry { CornerLimit, Polygons, hull }
+import ./groups { Group }
 import ./joining
 import ./land { Cuts, Land }
 import ./limits { Limits }
+import ./patches
 import ./people { People }
 import ./simplify { simplified_ring }
 import ./survey { Survey }

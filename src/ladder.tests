@@ -1,7 +1,7 @@
 import ./cover
 import ./crossing
-import ./groups
 import ./cut
+import ./groups
 import ./marks { Marks }
 import ./outward
 import ./samples { drawn, scattered, settled }

@@ -1,6 +1,5 @@
 // Moves an outline's corners to coordinates with few decimals. An outline is returned as it was
 // drawn if it needs no change, or if none is found. In that case it goes on to fail the check.
-import ./census
 import ./cover
 import ./fit
 import ./frame { Frame, last_place }

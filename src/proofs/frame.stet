@@ -21,6 +21,7 @@ proof fn padding_keeps_value(number: Int, width: Int) {
   spec padded = decimal(number).pad_start(width, '0')
   claim value_of_digits(padded, 10) == number and every c in padded { '0' <= c <= '9' }
 
+  // The padding is all leading zeros.
   leading_zeros_add_nothing(width - decimal(number).char_count(), decimal(number))
 }
 

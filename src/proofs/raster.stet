@@ -118,6 +118,8 @@ proof fn crossing_agrees(edge: Edge, lattice: Lattice, cell: Cell) {
   (numerator, denominator) = crossing_column(edge, lattice, cell.row)
   prove (x - 2 * low.x) * (high.y - low.y) - (y - 2 * low.y) * (high.x - low.x)
     == lattice.step * (denominator * cell.column - numerator)
+
+  // The step is above zero, so the column alone says which side of the edge the centre is on.
   scaling_keeps_the_sign(lattice.step, denominator * cell.column - numerator)
   line_from_compares(numerator, denominator, cell.column)
   side_of_both_ends(x - 2 * low.x, y - 2 * low.y, high.x - low.x, high.y - low.y)
