@@ -3,7 +3,7 @@
 ## Open questions about the spec
 - Is rule 11 meant for patches of any shape? Round and speckled ones meet it, but long, slanting
   ones may not. Marking the cells where `(x + y) % 3 == 0 and x % 67 > 1` makes 5,319 of those,
-  which have taken from 10 to 16 seconds at `--corners 20 --total 40`.
+  which have taken from 9 to 16 seconds at `--corners 20 --total 40`.
 
 ## Rules that must always hold
 Rules 1 to 6 never yield. They hold for the coordinates as they're printed, however patches are cut
