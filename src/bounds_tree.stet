@@ -38,7 +38,7 @@ fn BoundsTree.refresh(edit self, node: Int) {
 // returns whether it did. If some bounds pass the test, any larger ones have to pass it too.
 pub fn BoundsTree.any(self, passes: fn(Bounds) -> Bool, is_wanted: fn(Int) -> Bool) -> Bool {
   var node = 1
-  while 0 < node < @nodes.size {
+  while node < @nodes.size {
     if @nodes[node] is some(bounds) and passes(bounds) {
       if node < @size {
         node *= 2
@@ -48,9 +48,9 @@ pub fn BoundsTree.any(self, passes: fn(Bounds) -> Bool, is_wanted: fn(Int) -> Bo
       if is_wanted(node - @size) { return true }
     }
 
-    // On to the next sibling, of this node or the nearest above it.
-    while node % 2 == 1 { node /= 2 }
-    if node > 0 { node += 1 }
+    // On to the next sibling, of this node or the nearest above it. After the last comes the root.
+    node = (node + 1) >> u64(node + 1).trailing_zeros()
+    if node == 1 { break }
   }
 
   false
